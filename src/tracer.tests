@@ -1,0 +1,92 @@
+import graph
+import random
+import ./parcels { Label, Part }
+
+test "two loads from one heap can't both have its certified cotton" {
+  var history = History.new()
+  now = Moment.epoch()
+  organic = history.introduce(:lot("organic", 60), now, 60)
+  plain = history.introduce(:lot("plain", 0), now, 40)
+  load = Part { ..history.combine(:unnamed, now, [organic, plain]), grams: 40 }
+  first = history.combine(:unnamed, now, [load])
+  second = history.combine(:unnamed, now, [load])
+  both = history.combine(:made("both"), now, [first, second])
+
+  var tracer = Tracer.new(history)
+  expect tracer.certified(first.parcel) == Range { least: 0, most: 40 }
+  expect tracer.certified(both.parcel) == Range { least: 40, most: 60 }
+  expect tracer.shares(first.parcel, :parents).map(share => share.least) == [0, 0]
+  expect tracer.shares(both.parcel, :parents).map(share => share.least) == [40, 20]
+}
+
+// A tangled history, in which no parcel gives out more than it weighs.
+fn random_history(seed: u64) -> History {
+  var rng = random.new(seed), history = History.new(), unused = List<Part>()
+  for _ in 0..25 {
+    if unused.size < 3 or rng.below(6) == 0 {
+      grams = 1 + rng.below(50)
+      certified = [0, grams, rng.below(grams)][rng.below(3)]
+      unused.push(history.introduce(:lot("lot", certified), Moment.epoch(), grams))
+      continue
+    }
+
+    var parts = List<Part>()
+    for _ in 0..=rng.below(3) {
+      whole = unused.swap_remove(rng.below(unused.size))
+      grams = min(whole.grams, 1 + rng.below(40))
+      parts.push(Part { ..whole, grams })
+      if grams < whole.grams { unused.push(Part { ..whole, grams: whole.grams - grams }) }
+    }
+
+    label: Label = if rng.below(4) == 0 { :made("batch") } else { :unnamed }
+    unused.push(history.combine(label, Moment.epoch(), parts))
+  }
+
+  history
+}
+
+// The library's maximum flow to the target, over the whole history.
+fn most_from(
+  history: History,
+  target: ParcelId,
+  depth: Depth,
+  offer: fn(Int, Parcel) -> Int,
+) -> Int {
+  start = history.parcels.size
+  var edges = List<(Int, Int)>(), capacities = List<u32>()
+  for id, parcel in history.parcels {
+    is_source = parcel.label is :lot(_, _) or (depth is :parents and parcel.label is :made(_))
+    if is_source and id != target {
+      edges.push((start, id))
+      capacities.push(u32(offer(id, parcel)))
+      continue
+    }
+
+    for part in parcel.parts {
+      edges.push((part.parcel, id))
+      capacities.push(u32(part.grams))
+    }
+  }
+
+  network = graph.Network.from_edges(start + 1, edges) else panic("every end is a node")
+  network.max_flow(start, target, capacities).total
+}
+
+test "agrees with the library's maximum flow" (seed: u64, depth: Depth) {
+  history = random_history(seed)
+  var tracer = Tracer.new(history)
+  for target, parcel in history.parcels {
+    if parcel.parts.is_empty() { continue }
+    most = most_from(history, target, :origins, (_, lot) => lot.certified_on_arrival())
+    other = most_from(history, target, :origins, (_, lot) => lot.grams - lot.certified_on_arrival())
+    expect tracer.certified(target) == Range { least: parcel.grams - other, most }
+
+    for share in tracer.shares(target, depth) {
+      rest = most_from(history, target, depth, (id, source) => {
+        if id == share.source { 0 } else { source.grams }
+      })
+
+      expect share.least == parcel.grams - rest
+    }
+  }
+}
