@@ -1,0 +1,142 @@
+// Reads stock books, and merges their rows into one list in order of time.
+import time
+import ./parcels { Grams }
+import ./places { PlaceId, Places, supplier }
+import ./sheet { Location, Row, Sheet }
+
+pub type From = supplier(certified: Int) | place(PlaceId) | shipment(Text)
+pub type To = place(PlaceId) | shipment(Text) | waste | supplier
+
+// `batch` names what's moved, if it becomes a batch by this row.
+pub data Movement { from: From, to: To, grams: Grams, batch: Text? }
+
+pub type Event = moved(Movement) | emptied(PlaceId)
+pub data Entry { location: Location, time: Moment, event: Event }
+
+const action_columns: [Str] = ["from", "to", "grams", "batch", "certified_grams"]
+const columns: [Str] = ["time", "action", "from", "to", "grams", "batch", "certified_grams"]
+
+type Action = receive | move | make | waste | return_ | ship | empty
+
+fn Action.word(self) -> Str {
+  if self is :return_ { "return" } else { @name }
+}
+
+fn Action.has_column(self, column: Str) -> Bool {
+  match self {
+    :receive => column is "to" | "grams" | "batch" | "certified_grams"
+    :move | :return_ | :ship => column is "from" | "to" | "grams"
+    :make => column is "from" | "to" | "grams" | "batch"
+    :waste => column is "from" | "grams"
+    :empty => column == "from"
+  }
+}
+
+// Rows with the same time stay in the order that they were given in.
+pub fn read(books: [Sheet], places: Places) -> List<Entry> {
+  claim if succeeds {
+    every at in 1..result.size { result[at - 1].time <= result[at].time }
+  }
+
+  var entries = List<Entry>(), is_day_timed = Map<time.Date, Bool>(), total_grams = 0
+  for book in books {
+    book.each_row(columns, row => {
+      (date, time_of_day) = read_time(row)
+      is_timed = time_of_day is not none
+      if is_day_timed.get_or_insert(date, is_timed) != is_timed {
+        fail row.mistake("only some rows of {date} have a time of day, so their order is unknown")
+      }
+
+      // No later sum is more than this one, so none of them can overflow.
+      event = read_event(row, places)
+      if event is :moved(movement) {
+        total_grams = total_grams.checked_add(movement.grams)
+          else fail row.mistake("the books' weights add up to more than can be counted")
+      }
+
+      moment = if time_of_day is some(clock) { date.at(clock) } else { date.start_of_day() }
+      entries.push(Entry { location: row.location, time: moment, event })
+    })
+  }
+
+  entries.sort_by(entry => entry.time)
+  entries
+}
+
+fn read_time(row: Row) -> (time.Date, time.TimeOfDay?) {
+  text = row.required("time")
+  parse_time(text)
+    else fail row.mistake("the time '{text}' isn't like 2026-03-02 or 2026-03-02 14:30")
+}
+
+fn parse_time(text: Str) -> (time.Date, time.TimeOfDay?)? {
+  (day, clock) = if text.has('T') { text.cut('T') } else { text.cut(' ') }
+  date = try time.Date.parse(day)
+  if clock is some(digits) { (date, try time.TimeOfDay.parse(digits)) } else { (date, none) }
+}
+
+fn read_event(row: Row, places: Places) -> Event {
+  action = read_action(row)
+  from: From = match action {
+    :empty => return :emptied(read_place(row, "from", places))
+    :receive => :supplier(read_certified(row))
+    :return_ if places.find(row.cell("from")) is none => :shipment(row.required("from"))
+    :move | :make | :waste | :return_ | :ship => :place(read_place(row, "from", places))
+  }
+
+  to: To = match action {
+    :waste => :waste
+    :ship => :shipment(read_shipment(row, places))
+    :return_ if row.cell("to") == supplier and from is :place(_) => :supplier
+    else => :place(read_place(row, "to", places))
+  }
+
+  if from is :place(id) and to == :place(id) { fail row.mistake("'from' and 'to' are the same") }
+  batch: Text? = if action.has_column("batch") { row.required("batch") } else { none }
+  :moved(Movement { from, to, grams: read_grams(row), batch })
+}
+
+// A cell that the action has no use for is refused, since its writer would expect it to count.
+fn read_action(row: Row) -> Action {
+  word = row.required("action")
+  action = Action.all.first_where(each => word.equals_no_case_ascii(each.word())) else {
+    known = Action.all.map(each => each.word()).join(", ")
+    fail row.mistake("the action '{word}' isn't one of {known}")
+  }
+
+  for column in action_columns {
+    if not action.has_column(column) and not row.cell(column).is_empty() {
+      fail row.mistake("'{column}' has to be blank when the action is {action.word()}")
+    }
+  }
+
+  action
+}
+
+fn read_place(row: Row, column: Str, places: Places) -> PlaceId {
+  name = row.required(column)
+  places.find(name) else fail row.mistake("'{name}' isn't in the note of places")
+}
+
+fn read_shipment(row: Row, places: Places) -> Text {
+  name = row.required("to")
+  if name == supplier or places.find(name) is not none {
+    fail row.mistake("'{name}' is a place, so it can't name a shipment")
+  }
+
+  name
+}
+
+fn read_grams(row: Row) -> Grams {
+  text = row.required("grams")
+  if text.to_int() is some(grams) and grams >= 1 { return grams }
+  fail row.mistake("the weight '{text}' isn't a whole number of grams above 0")
+}
+
+fn read_certified(row: Row) -> Int {
+  text = row.cell("certified_grams")
+  if text.is_empty() { return 0 }
+  grams = read_grams(row)
+  if text.to_int() is some(certified) and 0 <= certified <= grams { return certified }
+  fail row.mistake("the certified weight '{text}' isn't a whole number of grams from 0 to {grams}")
+}

@@ -1,0 +1,76 @@
+import ./factory
+
+fn event_of(row: Str) -> Event { factory.entries([row])[0].event }
+
+fn moved(take from: From, take to: To, take batch: Text? = none) -> Event {
+  :moved(Movement { from, to, grams: 5, batch })
+}
+
+expect event_of("receive,,heap,5,A,3") == moved(:supplier(3), :place(0), "A")
+expect event_of("Receive,, heap ,5,A,") == moved(:supplier(0), :place(0), "A")
+expect event_of("move,heap,knit,5,,") == moved(:place(0), :place(2))
+expect event_of("make,knit,shelf,5,F,") == moved(:place(2), :place(1), "F")
+expect event_of("waste,knit,,5,,") == moved(:place(2), :waste)
+expect event_of("return,knit,heap,5,,") == moved(:place(2), :place(0))
+expect event_of("return,heap,supplier,5,,") == moved(:place(0), :supplier)
+expect event_of("return,S,heap,5,,") == moved(:shipment("S"), :place(0))
+expect event_of("ship,shelf,S,5,,") == moved(:place(1), :shipment("S"))
+expect event_of("empty,dye,,,,") == :emptied(3)
+
+// The rows' locations in the order that they're followed, or why the books are refused.
+fn order_of(texts: [Str]) -> Text {
+  sheets =
+    List.filled_by(texts.size, at => Sheet { name: "b{at}", text: factory.header + texts[at] })
+  entries = read(sheets, factory.all_places()) catch e { return e.text() }
+  entries.map(entry => entry.location.text()).join(" ")
+}
+
+test "books are merged by time, and ties keep their order" {
+  first =
+    "9999-12-31,empty,heap,,,,\n2026-03-02 09:00,empty,heap,,,,\n2026-03-02 09:00,empty,dye,,,,"
+  second = "2026-03-02T09:00:00,empty,heap,,,,\n2026-03-02 08:59:59,empty,heap,,,,"
+  expect order_of([first, second]) == "b1:3 b0:3 b0:4 b1:2 b0:2"
+  expect order_of(["", ""]) == ""
+}
+
+test "a row that can't be placed in time is refused" {
+  expect order_of(["2026-03-02,empty,heap,,,,", "2026-03-02 09:00,empty,heap,,,,"])
+    == "b1:2: only some rows of 2026-03-02 have a time of day, so their order is unknown"
+  text = each("2026-02-30", "2/3/2026", "2026-03-02 24:00", "2026-03-02T09:00:00+06:00")
+  expect order_of(["{text},empty,heap,,,,"])
+    == "b0:2: the time '{text}' isn't like 2026-03-02 or 2026-03-02 14:30"
+}
+
+fn refusal(rows: [Str]) -> Text {
+  _ = factory.entries(rows) catch e { return e.message }
+  "accepted"
+}
+
+test "a weight is a whole number of grams" {
+  text = each("0", "-5", "1.500", "5 kg", "99999999999999999999")
+  expect refusal(["waste,heap,,{text},,"])
+    == "the weight '{text}' isn't a whole number of grams above 0"
+}
+
+test "a lot can't have more certified cotton than it weighs" {
+  text = each("6", "-1", "50%")
+  expect refusal(["receive,,heap,5,A,{text}"])
+    == "the certified weight '{text}' isn't a whole number of grams from 0 to 5"
+}
+
+expect refusal(["receive,,heap,9223372036854775807,A,", "receive,,heap,1,B,"])
+  == "the books' weights add up to more than can be counted"
+
+expect refusal(["sell,heap,S,5,,"])
+  == "the action 'sell' isn't one of receive, move, make, waste, return, ship, empty"
+
+expect refusal(["move,heap,loom,5,,"]) == "'loom' isn't in the note of places"
+expect refusal(["move,heap,heap,5,,"]) == "'from' and 'to' are the same"
+expect refusal(["make,knit,heap,5,,"]) == "'batch' is blank"
+expect refusal(["return,heap,,5,,"]) == "'to' is blank"
+expect refusal(["ship,heap,shelf,5,,"]) == "'shelf' is a place, so it can't name a shipment"
+
+expect refusal(["make,knit,heap,5,F,5"])
+  == "'certified_grams' has to be blank when the action is make"
+
+expect refusal(["empty,heap,,5,,"]) == "'grams' has to be blank when the action is empty"
