@@ -1,0 +1,150 @@
+// Adds up the weights that enter and leave each place.
+import ./books { Entry, Event }
+import ./parcels { Grams }
+import ./places { Place, PlaceId }
+
+// One use of a place. It begins with a load into the empty place, and lasts until the place is
+// recorded as empty, or is loaded again after giving out all that went in.
+pub type Run {
+  pub readonly first_entry: Size,
+  pub readonly started: Moment,
+  pub readonly ended: Moment,  // the time of its latest row
+  pub readonly grams_in: Int = 0,
+  pub readonly grams_out: Int = 0,
+  pub readonly waste: Int = 0,
+  pub readonly discrepancy: Int = 0,  // below 0 if more came out than went in
+  is_emptied: Bool = false,
+}
+  claim @grams_in == @grams_out + @waste + @discrepancy
+
+// Whether its discrepancy is material that's still there, as far as the books know.
+pub fn Run.is_open(self) -> Bool { not @is_emptied and @discrepancy > 0 }
+
+pub type Account { pub readonly place: Place, pub readonly runs: List<Run> = [] }
+
+pub fn Account.on_hand(self) -> Int {
+  if @runs.last() is some(run) and run.is_open() { run.discrepancy } else { 0 }
+}
+
+spec fn Account.total_in(self) -> Int { @runs.sum(run => run.grams_in) }
+spec fn Account.total_out(self) -> Int { @runs.sum(run => run.grams_out) }
+spec fn Account.total_waste(self) -> Int { @runs.sum(run => run.waste) }
+
+fn Account.load(edit self, position: Size, time: Moment, grams: Grams) {
+  claim @total_in() == old @total_in() + grams
+  claim @total_out() == old @total_out() and @total_waste() == old @total_waste()
+
+  if @on_hand() == 0 {
+    @runs.push(Run { first_entry: position, started: time, ended: time })
+  }
+
+  edit run = @runs[@runs.size - 1]
+  run = Run {
+    ..run,
+    ended: time,
+    grams_in: run.grams_in + grams,
+    discrepancy: run.discrepancy + grams,
+  }
+}
+
+// A machine may give out more than it was given, as a dye bath does, but a bin may not.
+fn Account.unload(edit self, entry: Entry, grams: Grams, is_waste: Bool) {
+  claim if succeeds {
+    @total_in() == old @total_in()
+      and @total_out() == old @total_out() + (if is_waste { 0 } else { grams })
+      and @total_waste() == old @total_waste() + (if is_waste { grams } else { 0 })
+  }
+
+  if @place.kind is not :machine and grams > @on_hand() {
+    fail entry.location.mistake("{grams} g leaves '{@place.name}', which holds {@on_hand()} g")
+  }
+
+  if @runs.is_empty() or @runs[@runs.size - 1].is_emptied {
+    fail entry.location.mistake("{grams} g leaves '{@place.name}', which hasn't been loaded")
+  }
+
+  edit run = @runs[@runs.size - 1]
+  run = Run {
+    ..run,
+    ended: entry.time,
+    grams_out: if is_waste { run.grams_out } else { run.grams_out + grams },
+    waste: if is_waste { run.waste + grams } else { run.waste },
+    discrepancy: run.discrepancy - grams,
+  }
+}
+
+fn Account.empty(edit self, time: Moment) {
+  claim @total_in() == old @total_in()
+  claim @total_out() == old @total_out() and @total_waste() == old @total_waste()
+
+  edit run = @runs.last() else return
+  run = Run { ..run, ended: if run.is_open() { time } else { run.ended }, is_emptied: true }
+}
+
+// What one row of the books says about one place.
+spec fn recorded_in(event: Event, place: Int) -> Int {
+  if event is :moved(row) and row.to is :place(to) and to == place { row.grams } else { 0 }
+}
+
+spec fn recorded_out(event: Event, place: Int) -> Int {
+  if event is :moved(row) and row.from is :place(from) and from == place and row.to is not :waste {
+    row.grams
+  } else {
+    0
+  }
+}
+
+spec fn recorded_waste(event: Event, place: Int) -> Int {
+  if event is :moved(row) and row.from is :place(from) and from == place and row.to is :waste {
+    row.grams
+  } else {
+    0
+  }
+}
+
+spec fn agree(accounts: [Account], entries: [Entry]) -> Bool {
+  every place, account in accounts {
+    account.total_in() == entries.sum(entry => recorded_in(entry.event, place))
+      and account.total_out() == entries.sum(entry => recorded_out(entry.event, place))
+      and account.total_waste() == entries.sum(entry => recorded_waste(entry.event, place))
+  }
+}
+
+fn post(edit accounts: List<Account>, position: Size, entry: Entry) {
+  claim accounts.size == old accounts.size
+  claim if succeeds {
+    every place, account in accounts {
+      account.total_in() == (old accounts)[place].total_in() + recorded_in(entry.event, place)
+        and account.total_out()
+          == (old accounts)[place].total_out() + recorded_out(entry.event, place)
+        and account.total_waste()
+          == (old accounts)[place].total_waste() + recorded_waste(entry.event, place)
+    }
+  }
+
+  match entry.event {
+    :emptied(place) => accounts[place].empty(entry.time)
+    :moved(movement) => {
+      if movement.from is :place(from) {
+        accounts[from].unload(entry, movement.grams, movement.to is :waste)
+      }
+
+      if movement.to is :place(to) { accounts[to].load(position, entry.time, movement.grams) }
+    }
+  }
+}
+
+// An account for each place, in the same order.
+pub fn balance(places: [Place], entries: [Entry]) -> List<Account> {
+  // Every gram that the books record is counted once, at its own place and under its own heading.
+  claim if succeeds { result.size == places.size and agree(result, entries) }
+
+  var accounts = places.map(place => Account { place })
+  for position, entry in entries {
+    invariant accounts.size == places.size and agree(accounts, entries[..position])
+
+    post(edit accounts, position, entry)
+  }
+
+  accounts
+}
