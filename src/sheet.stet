@@ -35,7 +35,9 @@ fn Sheet.read_rows(self, columns: [Str], visit: fn(Row) fails Mistake) {
   reader.rename_columns(name => name.trim().lower_ascii())
   for column in columns {
     if not reader.names.any(name => name == column) {
-      fail Location { file: @name, line: reader.line }.mistake("the header has no '{column}' column")
+      fail Location { file: @name, line: reader.line }.mistake(
+        "the header has no '{column}' column"
+      )
     }
   }
 
