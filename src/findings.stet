@@ -1,4 +1,5 @@
-// What's reported, in the names that the books use.
+// What's reported, in the names that the books use. The fields' names are the JSON report's too.
+import json { Json }
 import time
 import ./ancestry { Ancestry }
 import ./parcels { Depth, ParcelId }
@@ -10,10 +11,10 @@ pub data Link { batch: Text, certainty: Certainty, least_grams: Int }
 // What a batch or a shipment is made of.
 pub data Contents { grams: Int, certified_grams: Range, parents: List<Link>, origins: List<Link> }
 
-pub data Batch { name: Text, time: Text, made_in: Text?, contents: Contents }
-pub data Shipment { name: Text, time: Text, returned_grams: Int, contents: Contents }
+pub data Batch is Json { name: Text, time: Text, made_in: Text?, contents: Contents }
+pub data Shipment is Json { name: Text, time: Text, returned_grams: Int, contents: Contents }
 
-pub data Run {
+pub data Run is Json {
   machine: Text,
   started: Text,
   ended: Text,
@@ -24,7 +25,7 @@ pub data Run {
   is_open: Bool,
 }
 
-pub data Bin {
+pub data Bin is Json {
   name: Text,
   in_grams: Int,
   out_grams: Int,

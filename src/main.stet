@@ -4,6 +4,7 @@ import io
 import system
 import ./ancestry { Ancestry }
 import ./books
+import ./json_report
 import ./places
 import ./sheet { Mistake, Sheet }
 import ./text_report
@@ -14,6 +15,7 @@ data Options {
   note: cli.File,  // CSV with the columns place and kind (mixed, oldest-first or machine)
   // CSV with the columns time, action, from, to, grams, batch and certified_grams
   books: BookFiles,
+  json: Bool,  // write JSON, for a traceability service
 }
 
 type BookFiles = List<cli.File> where it.size > 0
@@ -54,7 +56,9 @@ fn main() -> u8 {
     }
   }
 
-  io.with_stdout(add => text_report.write(followed, add)) catch e {
+  io.with_stdout(add => {
+    if options.json { json_report.write(followed, add) } else { text_report.write(followed, add) }
+  }) catch e {
     return report_error(3, "the output is incomplete: {e}")
   }
 

@@ -1,6 +1,8 @@
 // These tests run the real main on a simulated machine.
+import json
 import server/scenarios { CommandResult, run_command, write_file }
 import ./factory
+import ./findings
 
 fn with_book(rows: [Str], scene: fn()) {
   files = [("note", factory.note), ("book", factory.book(rows)[..])]
@@ -36,6 +38,31 @@ test "a name can't forge a line of the report" with scenarios {
   with_book(["receive,,heap,4,\"A\nB\u{1b}[0m\",", "ship,heap,S,3,,"], () => {
     report = run_command("note book").stdout
     expect report.count("A\u{fffd}B\u{fffd}[0m") == 2
+  })
+}
+
+test "the JSON report has one record on each line" with scenarios {
+  rows: List<Str> = [
+    "receive,,heap,4,\"A\"\"\",3", "move,heap,knit,4,,", "make,knit,shelf,3,F,", "ship,shelf,S,2,,",
+  ]
+  with_book(rows, () => {
+    report = run_command("note book --json").stdout
+    expect json.parse(report).at("batches").item(0).at("name").text() == "A\""
+    expect report.lines()[5]
+      == [
+        `{"name":"S","time":"2026-03-02 08:03:00","returned_grams":0,"contents":{"grams":2,`,
+        `"certified_grams":{"least":1,"most":2},`,
+        `"parents":[{"batch":"F","certainty":"certain","least_grams":2}],`,
+        `"origins":[{"batch":"A\"","certainty":"certain","least_grams":2}]}}`,
+      ].join("")
+  })
+}
+
+test "a book with no rows gives empty lists" with scenarios {
+  with_book([], () => {
+    report = json.parse(run_command("note book --json").stdout)
+    expect report.at("batches").decode<List<findings.Batch>>().is_empty()
+    expect report.at("bins").decode<List<findings.Bin>>().map(bin => bin.in_grams) == [0, 0]
   })
 }
 
