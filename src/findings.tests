@@ -1,0 +1,88 @@
+import ./books
+import ./factory
+import ./model { Gram, Row }
+import ./sheet { Sheet }
+
+fn follow(rows: [Row]) -> Ancestry {
+  note = factory.all_places()
+  book = Sheet { name: "book", text: factory.header + rows.map(row => row.line()).join("") }
+  ancestry.follow(note.all, books.read([book], note))
+}
+
+// A source is possible if it's there in some world, and certain if it's there in all of them.
+fn expected_links(rows: [Row], worlds: [List<Gram>], source: fn(Gram) -> Text) -> List<Link> {
+  rows.filter_map(row => {
+    counts = worlds.map(grams => grams.count(gram => source(gram) == row.batch))
+    if row.batch == "" or counts.all(count => count == 0) { return none }
+    certainty: Certainty = if counts.has(0) { :possible } else { :certain }
+    Link { batch: row.batch, certainty, least_grams: try counts.min() }
+  })
+}
+
+fn expected_contents(rows: [Row], worlds: [List<Gram>]) -> Contents {
+  certified = worlds.map(grams => grams.count(gram => gram.is_certified)).sorted()
+  Contents {
+    grams: worlds[0].size,
+    certified_grams: Range { least: certified[0], most: certified[certified.size - 1] },
+    parents: expected_links(rows, worlds, gram => gram.batch),
+    origins: expected_links(rows, worlds, gram => gram.lot),
+  }
+}
+
+// A few books allow a great many worlds, so those are shortened until the model can list them all.
+fn small_enough_case(seed: u64, row_count: Int) -> (List<Row>, Map<Text, List<List<Gram>>>) {
+  rows = model.random_rows(seed, row_count)
+  possible = model.possible_contents(rows, 300) else return small_enough_case(seed, row_count - 3)
+  (rows, possible)
+}
+
+test "links and ranges are just what trying every gram's every path gives" (seed: u64) {
+  (rows, possible) = small_enough_case(seed, 18)
+  followed = follow(rows)
+  var found = Map<Text, Contents>()
+  each_batch(followed, batch => if batch.made_in is not none { found[batch.name] = batch.contents })
+  each_shipment(followed, shipment => found[shipment.name] = shipment.contents)
+
+  expected = possible.map((name, worlds) => (name, expected_contents(rows, worlds)))
+  expect found == Map.of_pairs(expected)
+}
+
+test "no batch descends from a later row" (seed: u64) {
+  rows = model.random_rows(seed, 28)
+  order = rows.map(row => row.batch)
+  each_batch(follow(rows), batch => {
+    earlier = order[..order.find(batch.name) else panic("a row names it")]
+    expect (batch.contents.parents + batch.contents.origins).all(link => earlier.has(link.batch))
+  })
+}
+
+// The grams in, out and wasted at one place, by the rows.
+fn recorded(rows: [Row], place: Str) -> (Int, Int, Int) {
+  leaving = rows.filter(row => model.site_name(row.from) == place)
+  (
+    rows.filter(row => model.site_name(row.to) == place).sum(row => row.grams),
+    leaving.filter(row => row.action != "waste").sum(row => row.grams),
+    leaving.filter(row => row.action == "waste").sum(row => row.grams),
+  )
+}
+
+test "the reported balances are the book's own weights" (seed: u64) {
+  rows = model.random_rows(seed, 28)
+  followed = follow(rows)
+  for machine in ["knit", "dye"] {
+    own = runs(followed).filter(run => run.machine == machine)
+    expect (
+      own.sum(run => run.in_grams),
+      own.sum(run => run.out_grams),
+      own.sum(run => run.waste_grams),
+    ) == recorded(rows, machine)
+  }
+
+  expect bins(followed).map(bin => bin.name) == ["heap", "shelf"]
+  for bin in bins(followed) {
+    expect (bin.in_grams, bin.out_grams, bin.waste_grams) == recorded(rows, bin.name)
+    expect bin.in_grams
+      == bin.out_grams + bin.waste_grams + bin.discrepancy_grams + bin.on_hand_grams
+    expect bin.discrepancy_grams >= 0 and bin.on_hand_grams >= 0
+  }
+}

@@ -1,0 +1,146 @@
+// A slow model of the spec, which shares no code with the program. It makes up a small stock book,
+// and keeps every world that the book allows: every way that each single gram could have gone.
+import random
+
+// A gram that a machine gained has "" for its lot and its batch.
+pub data Gram { lot: Text, batch: Text, is_certified: Bool, arrived: Int = 0 }
+Gram is Ordered
+
+// The grams in each of `sites`, and those that the current row has picked up.
+data World { held: List<List<Gram>>, load: List<Gram> = [] }
+
+const sites: [Str] = ["heap", "shelf", "knit", "dye", "S", "T"]
+const shelf = 1
+const nowhere = -1
+fn is_machine(site: Int) -> Bool { site is 2 | 3 }
+fn is_shipment(site: Int) -> Bool { site is 4 | 5 }
+
+pub data Row {
+  minute: Int,
+  action: Text,
+  from: Int = nowhere,
+  to: Int = nowhere,
+  grams: Int,
+  batch: Text = "",
+  certified: Int = 0,
+  hidden_gain: Int = 0,  // what slips into a machine with this load, unrecorded
+}
+
+fn propose_row(edit rng: random.Rng, minute: Int, batch: Str, weights: [Int]) -> Row? {
+  from = rng.below(6)
+  to = rng.below(4)
+  grams = 1 + rng.below(4)
+  if rng.below(7) == 0 {
+    return Row { minute, action: "receive", to, grams, batch, certified: rng.below(grams + 1) }
+  }
+
+  if from == to or (grams > weights[from] and not is_machine(from)) { return none }
+  if is_shipment(from) { return Row { minute, action: "return", from, to, grams } }
+  match rng.below(12) {
+    0 => Row { minute, action: "empty", from, grams: 0 }
+    1 => Row { minute, action: "waste", from, grams }
+    2 => Row { minute, action: "return", from, grams }
+    3..=5 => Row { minute, action: "move", from, to, grams }
+    6..=9 => Row { minute, action: "make", from, to, grams, batch }
+    else => Row { minute, action: "ship", from, to: 4 + rng.below(2), grams }
+  }
+}
+
+pub fn random_rows(seed: u64, count: Int) -> List<Row> {
+  var rng = random.new(seed), rows = List<Row>(), minute = 0
+  var weights = List.filled(6, 0), run_starts = Map<Int, Int>(), came_back = Set<Int>()
+  while rows.size < count {
+    row = propose_row(edit rng, minute, "B{rows.size}", weights) else continue
+    if came_back.has(row.to) { continue }
+    if is_machine(row.from) {
+      start = run_starts.get(row.from) else continue
+      gain = max(row.grams - weights[row.from], 0)
+      if gain > 1 { continue }
+      rows[start].hidden_gain += gain
+      weights[row.from] += gain
+    }
+
+    if is_shipment(row.from) { came_back.add(row.from) }
+    if is_machine(row.to) and weights[row.to] == 0 { run_starts[row.to] = rows.size }
+    if row.from != nowhere { weights[row.from] -= row.grams }
+    if row.to != nowhere { weights[row.to] += row.grams }
+    if row.action == "empty" {
+      weights[row.from] = 0
+      _ = run_starts.swap_remove(row.from)
+    }
+
+    rows.push(row)
+    minute += rng.below(3)
+  }
+
+  rows
+}
+
+pub fn site_name(site: Int) -> Str {
+  if site == nowhere { "" } else { sites[site] }
+}
+
+pub fn Row.line(self) -> Text {
+  to = if @action == "return" and @to == nowhere { "supplier" } else { site_name(@to) }
+  grams = if @action == "empty" { "" } else { "{@grams}" }
+  certified = if @action == "receive" { "{@certified}" } else { "" }
+  time = "2026-03-02 08:{@minute.zero_pad(2)}"
+  "{time},{@action},{site_name(@from)},{to},{grams},{@batch},{certified}\n"
+}
+
+fn pick_up_one_gram(worlds: Set<World>, site: Int) -> Set<World> {
+  var next = Set<World>()
+  for world in worlds {
+    for at, gram in world.held[site] {
+      if site == shelf and world.held[site].any(other => other.arrived < gram.arrived) { continue }
+      var changed = world
+      changed.load.push(changed.held[site].remove(at))
+      changed.load.sort()
+      next.add(changed)
+    }
+  }
+
+  next
+}
+
+// For each batch and shipment, what it's made of in each world. It's none if there are too many.
+pub fn possible_contents(rows: [Row], max_worlds: Int) -> Map<Text, List<List<Gram>>>? {
+  var worlds = Set.of([World { held: List.filled(6, List<Gram>()) }])
+  var contents = Map<Text, List<List<Gram>>>()
+  for row in rows {
+    if row.from != nowhere {
+      for _ in 0..row.grams { worlds = pick_up_one_gram(worlds, row.from) }
+    }
+
+    if worlds.size > max_worlds { return none }
+    if row.action == "make" { contents[row.batch] = worlds.map(world => world.load) }
+    worlds = Set.of(worlds.map(world => put_down(world, row)))
+    if row.action == "ship" {
+      contents[sites[row.to]] = worlds.map(world => world.held[row.to])
+    }
+  }
+
+  contents
+}
+
+fn put_down(world: World, row: Row) -> World {
+  var held = world.held, load = world.load
+  if row.action == "empty" { held[row.from].clear() }
+  if row.to == nowhere { return World { held } }
+  if row.action == "receive" {
+    load = List.filled_by(row.grams, at => Gram {
+      lot: row.batch,
+      batch: row.batch,
+      is_certified: at < row.certified,
+    })
+  }
+
+  for gram in load {
+    batch = if row.action == "make" { row.batch } else { gram.batch }
+    held[row.to].push(Gram { ..gram, batch, arrived: if row.to == shelf { row.minute } else { 0 } })
+  }
+
+  held[row.to].grow_by(row.hidden_gain, Gram { lot: "", batch: "", is_certified: false })
+  held[row.to].sort()
+  World { held }
+}
