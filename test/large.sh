@@ -1,0 +1,38 @@
+#!/bin/sh
+# Runs the built program on a long book, and on the heaviest one that it can count.
+set -eu
+
+printf 'place,kind\nyarn,oldest-first\nknit,machine\ngoods,mixed\n' > places.csv
+header=time,action,from,to,grams,batch,certified_grams
+
+# In each of 20,000 rounds, 600 g of certified yarn and 400 g of plain yarn yield a 900 g shipment.
+{
+  echo "$header"
+  awk 'BEGIN {
+    for (i = 0; i < 20000; i++) {
+      day = sprintf("%d-01-%02d", 2000 + int(i / 20), 1 + i % 20)
+      print day " 08:00,receive,,yarn,600,A" i ",600"
+      print day " 09:00,receive,,yarn,400,B" i ","
+      print day " 10:00,move,yarn,knit,1000,,"
+      print day " 11:00,make,knit,goods,900,F" i ","
+      print day " 12:00,waste,knit,,70,,"
+      print day " 13:00,empty,knit,,,,"
+      print day " 14:00,ship,goods,S" i ",900,,"
+    }
+  }'
+} > long.csv
+
+"$PROGRAM" places.csv long.csv --json > report.json
+test "$(grep -c '^{"name":"S.*{"least":500,"most":600}' report.json)" = 20000
+test "$(grep -c '"waste_grams":70,"discrepancy_grams":30,' report.json)" = 20000
+test "$(grep -c possible report.json)" = 0
+
+# These weights add up to 2^63 - 1.
+cat > heavy.csv <<BOOK
+$header
+2026-03-02,receive,,goods,4611686018427387904,A,4611686018427387903
+2026-03-03,ship,goods,S,4611686018427387903,,
+BOOK
+
+"$PROGRAM" places.csv heavy.csv > report.txt
+grep -qF '387,902 to 4,611,686,018,427,387,903 g (99.9% to 100.0%)' report.txt
