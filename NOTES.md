@@ -6,6 +6,7 @@
 - **May a bin give out more than it holds?** The program says no and refuses the books, since that usually means that a row is missing or has the wrong time.
 - **How old is material in an oldest-first bin?** Its age counts from when it last entered that bin, so a return goes to the back. Loads that enter at the same recorded time are equally old, and either may be used first.
 - **Which grams are missing when an oldest-first bin is found empty?** They're taken to be the ones that the books still had there. If they really vanished earlier, later loads were reached sooner than the program says.
+- **Which comes first, of two rows with the same time?** The one that's higher in its book, or in the book that's named first. Books that share a place and give only dates can therefore give other links when they're named in another order.
 
 ## Rules that must always hold
 1. For every process, grams in equal grams out plus recorded waste and a reported discrepancy.
@@ -14,3 +15,16 @@
 4. An origin is called certain only if the books can't be explained without it, and no origin that they allow is left out.
 5. A shipment's certified cotton is never below the least or above the most that's reported, and the books allow both figures.
 6. Books that can't be followed are refused, with the file and the line, and nothing is reported from them.
+
+## Other rules
+- A machine's run ends at an `empty` row, or when it's loaded again after giving out all that went in. Nothing, not even waste, may leave it between an `empty` row and its next load.
+- A run that still holds material when the books end shows it as its discrepancy, and is marked as open.
+- A bin is emptied by an `empty` row, or by having its last gram taken.
+- Each batch is named on one row only. Rolls or deliveries of one lot need a name each.
+- Only a `make` row makes a batch. What leaves a machine by any other row keeps the batches that it went in as.
+- A shipment's figures are for all that was shipped, and its time is that of its last row. A return may be any part of it, can't exceed what's still out, and closes it to further rows.
+- The rows of one day must all have a time of day, or all lack one. A time with a zone is refused.
+- Weights are whole grams above 0, and all the books' weights together must be under 2^63.
+- A filled cell that the row's action doesn't use is refused. So are a place that isn't in the note, a place called `supplier`, a shipment with a place's name, and a book that's given twice.
+- Names are compared exactly, apart from spaces around them. Headings, actions and kinds may be in any case. Other columns are ignored, and cells may be separated by commas, semicolons, tabs or bars.
+- The text report leaves out origins that just repeat the parents. It rounds a least or an exact percentage down, and a most up.
