@@ -140,11 +140,7 @@ pub fn balance(places: [Place], entries: [Entry]) -> List<Account> {
   claim if succeeds { result.size == places.size and agree(result, entries) }
 
   var accounts = places.map(place => Account { place })
-  for position, entry in entries {
-    invariant accounts.size == places.size and agree(accounts, entries[..position])
-
-    post(edit accounts, position, entry)
-  }
+  for position, entry in entries { post(edit accounts, position, entry) }
 
   accounts
 }

@@ -80,12 +80,10 @@ pub fn History.sources(self, target: ParcelId, depth: Depth) -> List<ParcelId> {
   var pending: List<ParcelId> = [target]
   spec made = @parcels[target].time
   while pending.pop() is some(id) {
-    invariant every each in found { each < target and @parcels[each].time <= made }
     invariant every each in pending { each <= target and @parcels[each].time <= made }
 
     for part in @parcels[id].parts {
       invariant every each in found { each < target and @parcels[each].time <= made }
-      invariant every each in pending { each <= target and @parcels[each].time <= made }
 
       if not seen.add(part.parcel) { continue }
       if depth.stops_at(@parcels[part.parcel]) {

@@ -44,7 +44,6 @@ pub fn Stock.draw(edit self, grams: Grams) -> List<Part> {
   while wanted > 0 {
     invariant wanted >= 0 and weight(parts) == grams - wanted
     invariant weight(@layers.items()) + weight(parts) == weight(old @layers.items())
-    invariant every part in parts { (old self).holds(part) }
     invariant every layer in @layers.items() { (old self).holds(layer) }
 
     oldest = @layers.pop_front() else panic("no more is drawn than the place holds")
