@@ -1,12 +1,12 @@
 import ./books
-import ./factory
-import ./model { Gram, Row }
+import ./model { Gram, Layout, Row }
+import ./places
 import ./sheet { Sheet }
 
-fn follow(rows: [Row]) -> Ancestry {
-  note = factory.all_places()
-  book = Sheet { name: "book", text: factory.header + rows.map(row => row.line()).join("") }
-  ancestry.follow(note.all, books.read([book], note))
+fn follow(rows: [Row], seed: u64) -> Ancestry {
+  note = places.read(Sheet { name: "note", text: model.note })
+  sheets = model.deal(rows, seed).map(text => Sheet { name: "book", text })
+  ancestry.follow(note.all, books.read(sheets, note))
 }
 
 // A source is possible if it's there in some world, and certain if it's there in all of them.
@@ -30,15 +30,21 @@ fn expected_contents(rows: [Row], worlds: [List<Gram>]) -> Contents {
 }
 
 // A few books allow a great many worlds, so those are shortened until the model can list them all.
-fn small_enough_case(seed: u64, row_count: Int) -> (List<Row>, Map<Text, List<List<Gram>>>) {
-  rows = model.random_rows(seed, row_count)
-  possible = model.possible_contents(rows, 300) else return small_enough_case(seed, row_count - 3)
+fn small_enough_case(
+  seed: u64,
+  layout: Layout,
+  row_count: Int,
+) -> (List<Row>, Map<Text, List<List<Gram>>>) {
+  rows = model.random_rows(seed, layout, row_count)
+  possible =
+    model.possible_contents(rows, 300) else return small_enough_case(seed, layout, row_count - 3)
   (rows, possible)
 }
 
 test "links and ranges are just what trying every gram's every path gives" (seed: u64) {
-  (rows, possible) = small_enough_case(seed, 18)
-  followed = follow(rows)
+  layout = each(Layout.all)
+  (rows, possible) = small_enough_case(seed, layout, 18)
+  followed = follow(rows, seed)
   var found = Map<Text, Contents>()
   each_batch(followed, batch => if batch.made_in is not none { found[batch.name] = batch.contents })
   each_shipment(followed, shipment => found[shipment.name] = shipment.contents)
@@ -48,9 +54,10 @@ test "links and ranges are just what trying every gram's every path gives" (seed
 }
 
 test "no batch descends from a later row" (seed: u64) {
-  rows = model.random_rows(seed, 28)
+  layout = each(Layout.all)
+  rows = model.random_rows(seed, layout, 28)
   order = rows.map(row => row.batch)
-  each_batch(follow(rows), batch => {
+  each_batch(follow(rows, seed), batch => {
     earlier = order[..order.find(batch.name) else panic("a row names it")]
     expect (batch.contents.parents + batch.contents.origins).all(link => earlier.has(link.batch))
   })
@@ -67,8 +74,9 @@ fn recorded(rows: [Row], place: Str) -> (Int, Int, Int) {
 }
 
 test "the reported balances are the book's own weights" (seed: u64) {
-  rows = model.random_rows(seed, 28)
-  followed = follow(rows)
+  layout = each(Layout.all)
+  rows = model.random_rows(seed, layout, 28)
+  followed = follow(rows, seed)
   for machine in ["knit", "dye"] {
     own = runs(followed).filter(run => run.machine == machine)
     expect (
@@ -78,11 +86,30 @@ test "the reported balances are the book's own weights" (seed: u64) {
     ) == recorded(rows, machine)
   }
 
-  expect bins(followed).map(bin => bin.name) == ["heap", "shelf"]
+  expect bins(followed).map(bin => bin.name) == ["heap", "pile", "shelf", "rack"]
   for bin in bins(followed) {
     expect (bin.in_grams, bin.out_grams, bin.waste_grams) == recorded(rows, bin.name)
     expect bin.in_grams
       == bin.out_grams + bin.waste_grams + bin.discrepancy_grams + bin.on_hand_grams
     expect bin.discrepancy_grams >= 0 and bin.on_hand_grams >= 0
   }
+}
+
+test "the model's books move material between bins of every kind" {
+  var routes = Set<(Str, Str)>()
+  for seed in 0..10 {
+    for layout in Layout.all {
+      (rows, _) = small_enough_case(u64(seed), layout, 18)
+      for row in rows {
+        routes.add((model.site_name(row.from), model.site_name(row.to)))
+      }
+    }
+  }
+
+  expect routes.has_all(Set.of([
+    ("heap", "pile"),
+    ("shelf", "rack"),
+    ("heap", "shelf"),
+    ("shelf", "heap"),
+  ]))
 }

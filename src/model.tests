@@ -9,11 +9,30 @@ Gram is Ordered
 // The grams in each of `sites`, and those that the current row has picked up.
 data World { held: List<List<Gram>>, load: List<Gram> = [] }
 
-const sites: [Str] = ["heap", "shelf", "knit", "dye", "S", "T"]
-const shelf = 1
+const sites: [Str] = ["heap", "pile", "shelf", "rack", "knit", "dye", "S", "T"]
+const shipments: [Int] = [6, 7]
 const nowhere = -1
-fn is_machine(site: Int) -> Bool { site is 2 | 3 }
-fn is_shipment(site: Int) -> Bool { site is 4 | 5 }
+fn is_oldest_first(site: Int) -> Bool { site is 2 | 3 }
+fn is_machine(site: Int) -> Bool { site is 4 | 5 }
+fn is_shipment(site: Int) -> Bool { shipments.has(site) }
+
+pub const note = """
+  place,kind
+  heap,mixed
+  pile,mixed
+  shelf,oldest-first
+  rack,oldest-first
+  knit,machine
+  dye,machine
+  """
+
+// The places that a book uses. The fewer they are, the more often material meets itself again.
+pub table Layout    | places: [Int] {
+  one_bin_of_each   | [0, 2, 4, 5]
+  mixed_bins        | [0, 1]
+  oldest_first_bins | [2, 3]
+  everything        | [0, 1, 2, 3, 4, 5]
+}
 
 pub data Row {
   minute: Int,
@@ -26,9 +45,15 @@ pub data Row {
   hidden_gain: Int = 0,  // what slips into a machine with this load, unrecorded
 }
 
-fn propose_row(edit rng: random.Rng, minute: Int, batch: Str, weights: [Int]) -> Row? {
-  from = rng.below(6)
-  to = rng.below(4)
+fn propose_row(
+  edit rng: random.Rng,
+  layout: Layout,
+  minute: Int,
+  batch: Str,
+  weights: [Int],
+) -> Row? {
+  from = try rng.choice(layout.places + shipments)
+  to = try rng.choice(layout.places)
   grams = 1 + rng.below(4)
   if rng.below(7) == 0 {
     return Row { minute, action: "receive", to, grams, batch, certified: rng.below(grams + 1) }
@@ -42,15 +67,15 @@ fn propose_row(edit rng: random.Rng, minute: Int, batch: Str, weights: [Int]) ->
     2 => Row { minute, action: "return", from, grams }
     3..=5 => Row { minute, action: "move", from, to, grams }
     6..=9 => Row { minute, action: "make", from, to, grams, batch }
-    else => Row { minute, action: "ship", from, to: 4 + rng.below(2), grams }
+    else => Row { minute, action: "ship", from, to: try rng.choice(shipments), grams }
   }
 }
 
-pub fn random_rows(seed: u64, count: Int) -> List<Row> {
+pub fn random_rows(seed: u64, layout: Layout, count: Int) -> List<Row> {
   var rng = random.new(seed), rows = List<Row>(), minute = 0
-  var weights = List.filled(6, 0), run_starts = Map<Int, Int>(), came_back = Set<Int>()
+  var weights = List.filled(sites.size, 0), run_starts = Map<Int, Int>(), came_back = Set<Int>()
   while rows.size < count {
-    row = propose_row(edit rng, minute, "B{rows.size}", weights) else continue
+    row = propose_row(edit rng, layout, minute, "B{rows.size}", weights) else continue
     if came_back.has(row.to) { continue }
     if is_machine(row.from) {
       start = run_starts.get(row.from) else continue
@@ -80,7 +105,7 @@ pub fn site_name(site: Int) -> Str {
   if site == nowhere { "" } else { sites[site] }
 }
 
-pub fn Row.line(self) -> Text {
+fn Row.line(self) -> Text {
   to = if @action == "return" and @to == nowhere { "supplier" } else { site_name(@to) }
   grams = if @action == "empty" { "" } else { "{@grams}" }
   certified = if @action == "receive" { "{@certified}" } else { "" }
@@ -88,11 +113,33 @@ pub fn Row.line(self) -> Text {
   "{time},{@action},{site_name(@from)},{to},{grams},{@batch},{certified}\n"
 }
 
+// Deals the rows out to three books, and jumbles each. Only rows of one minute keep their order,
+// which the books have to give by their own order and that of their lines.
+pub fn deal(rows: [Row], seed: u64) -> List<Text> {
+  var rng = random.new(seed), minutes = List<List<Row>>()
+  for same_minute in rows.chunks_by(row => row.minute) { minutes.push(copy same_minute) }
+  rng.shuffle(edit minutes)
+
+  var books = List<Text>.filled(3, "time,action,from,to,grams,batch,certified_grams\n")
+  for same_minute in minutes {
+    var book = 0
+    for row in same_minute {
+      book += rng.below(books.size - book)
+      books[book].add(row.line())
+    }
+  }
+
+  books
+}
+
 fn pick_up_one_gram(worlds: Set<World>, site: Int) -> Set<World> {
   var next = Set<World>()
   for world in worlds {
     for at, gram in world.held[site] {
-      if site == shelf and world.held[site].any(other => other.arrived < gram.arrived) { continue }
+      if is_oldest_first(site) and world.held[site].any(other => other.arrived < gram.arrived) {
+        continue
+      }
+
       var changed = world
       changed.load.push(changed.held[site].remove(at))
       changed.load.sort()
@@ -105,7 +152,7 @@ fn pick_up_one_gram(worlds: Set<World>, site: Int) -> Set<World> {
 
 // For each batch and shipment, what it's made of in each world. It's none if there are too many.
 pub fn possible_contents(rows: [Row], max_worlds: Int) -> Map<Text, List<List<Gram>>>? {
-  var worlds = Set.of([World { held: List.filled(6, List<Gram>()) }])
+  var worlds = Set.of([World { held: List.filled(sites.size, List<Gram>()) }])
   var contents = Map<Text, List<List<Gram>>>()
   for row in rows {
     if row.from != nowhere {
@@ -137,7 +184,11 @@ fn put_down(world: World, row: Row) -> World {
 
   for gram in load {
     batch = if row.action == "make" { row.batch } else { gram.batch }
-    held[row.to].push(Gram { ..gram, batch, arrived: if row.to == shelf { row.minute } else { 0 } })
+    held[row.to].push(Gram {
+      ..gram,
+      batch,
+      arrived: if is_oldest_first(row.to) { row.minute } else { 0 },
+    })
   }
 
   held[row.to].grow_by(row.hidden_gain, Gram { lot: "", batch: "", is_certified: false })
