@@ -1,7 +1,8 @@
 import ./books
+import ./factory
 import ./model { Gram, Layout, Row }
 import ./places
-import ./sheet { Sheet }
+import ./sheet { Location, Mistake, Sheet }
 
 fn follow(rows: [Row], seed: u64) -> Ancestry {
   note = places.read(Sheet { name: "note", text: model.note })
@@ -92,6 +93,72 @@ test "the reported balances are the book's own weights" (seed: u64) {
     expect bin.in_grams
       == bin.out_grams + bin.waste_grams + bin.discrepancy_grams + bin.on_hand_grams
     expect bin.discrepancy_grams >= 0 and bin.on_hand_grams >= 0
+    site = model.sites.find(bin.name) else panic("it's in the note")
+    expect bin.on_hand_grams == model.weight(rows, site)
+  }
+}
+
+// The run that these rows begin with. They're all of one machine's rows, up to its next run.
+fn expected_run(rows: [Row], machine: Int) -> Run {
+  (in_grams, out_grams, waste_grams) = recorded(rows, model.site_name(machine))
+  emptied = rows.find_where(row => row.action == "empty")
+  left_over = model.weight(rows[..emptied else rows.size], machine)
+
+  // An `empty` row only ends a run that still had something in it.
+  last = if emptied is some(at) {
+    if left_over > 0 { at } else { at - 1 }
+  } else {
+    rows.size - 1
+  }
+
+  Run {
+    machine: model.site_name(machine),
+    started: rows[0].time(),
+    ended: rows[last].time(),
+    in_grams,
+    out_grams,
+    waste_grams,
+    discrepancy_grams: left_over - rows[0].hidden_gain,
+    is_open: emptied is none and left_over > 0,
+  }
+}
+
+test "runs begin and end where the model's do, and show its losses and gains" (seed: u64) {
+  rows = model.random_rows(seed, each(Layout.one_bin_of_each, :everything), 28)
+  var expected = List<Run>()
+  for machine in 0..model.sites.size {
+    own = rows.filter(row => row.from == machine or row.to == machine)
+    starts =
+      List.filled_by(own.size, at => at).filter(at => own[at].starts_run and own[at].to == machine)
+    for number, start in starts {
+      expected.push(expected_run(own[start..starts.get(number + 1) else own.size], machine))
+    }
+  }
+
+  expect runs(follow(rows, seed)) == expected
+}
+
+// One gram too many for a bin or a shipment, or one from a machine that isn't loaded.
+fn impossible_row(rows: [Row], from: Int) -> Row? {
+  minute = rows.last()?.minute else 0
+  if model.is_machine(from) {
+    latest = rows.last_where(row => row.from == from or row.to == from)
+    if latest is some(row) and row.action != "empty" { return none }
+  }
+
+  grams = model.weight(rows, from) + 1
+  Row { minute, action: "return", from, to: if from == 0 { 1 } else { 0 }, grams }
+}
+
+test "a row that takes what isn't there is refused, with its own file and line" (seed: u64) {
+  rows = model.random_rows(seed, :everything, Int(seed % 28))
+  wrong = impossible_row(rows, each(0..model.sites.size)) else return
+  var sheets = model.deal(rows, seed).map(text => Sheet { name: "earlier", text })
+  sheets.push(Sheet { name: "last", text: "{factory.header}\n{wrong.line()}" })
+  note = places.read(Sheet { name: "note", text: model.note })
+  expect ancestry.follow(note.all, books.read(sheets, note)) fails Mistake {
+    location: Location { file: "last", line: 3 },
+    ..,
   }
 }
 

@@ -9,12 +9,12 @@ Gram is Ordered
 // The grams in each of `sites`, and those that the current row has picked up.
 data World { held: List<List<Gram>>, load: List<Gram> = [] }
 
-const sites: [Str] = ["heap", "pile", "shelf", "rack", "knit", "dye", "S", "T"]
+pub const sites: [Str] = ["heap", "pile", "shelf", "rack", "knit", "dye", "S", "T"]
 const shipments: [Int] = [6, 7]
-const nowhere = -1
+pub const nowhere = -1
 fn is_oldest_first(site: Int) -> Bool { site is 2 | 3 }
-fn is_machine(site: Int) -> Bool { site is 4 | 5 }
-fn is_shipment(site: Int) -> Bool { shipments.has(site) }
+pub fn is_machine(site: Int) -> Bool { site is 4 | 5 }
+pub fn is_shipment(site: Int) -> Bool { shipments.has(site) }
 
 pub const note = """
   place,kind
@@ -43,6 +43,7 @@ pub data Row {
   batch: Text = "",
   certified: Int = 0,
   hidden_gain: Int = 0,  // what slips into a machine with this load, unrecorded
+  starts_run: Bool = false,
 }
 
 fn propose_row(
@@ -75,7 +76,7 @@ pub fn random_rows(seed: u64, layout: Layout, count: Int) -> List<Row> {
   var rng = random.new(seed), rows = List<Row>(), minute = 0
   var weights = List.filled(sites.size, 0), run_starts = Map<Int, Int>(), came_back = Set<Int>()
   while rows.size < count {
-    row = propose_row(edit rng, layout, minute, "B{rows.size}", weights) else continue
+    var row = propose_row(edit rng, layout, minute, "B{rows.size}", weights) else continue
     if came_back.has(row.to) { continue }
     if is_machine(row.from) {
       start = run_starts.get(row.from) else continue
@@ -86,7 +87,8 @@ pub fn random_rows(seed: u64, layout: Layout, count: Int) -> List<Row> {
     }
 
     if is_shipment(row.from) { came_back.add(row.from) }
-    if is_machine(row.to) and weights[row.to] == 0 { run_starts[row.to] = rows.size }
+    row.starts_run = is_machine(row.to) and weights[row.to] == 0
+    if row.starts_run { run_starts[row.to] = rows.size }
     if row.from != nowhere { weights[row.from] -= row.grams }
     if row.to != nowhere { weights[row.to] += row.grams }
     if row.action == "empty" {
@@ -105,12 +107,27 @@ pub fn site_name(site: Int) -> Str {
   if site == nowhere { "" } else { sites[site] }
 }
 
-fn Row.line(self) -> Text {
+pub fn Row.time(self) -> Text { "2026-03-02 08:{@minute.zero_pad(2)}:00" }
+
+pub fn Row.line(self) -> Text {
   to = if @action == "return" and @to == nowhere { "supplier" } else { site_name(@to) }
   grams = if @action == "empty" { "" } else { "{@grams}" }
   certified = if @action == "receive" { "{@certified}" } else { "" }
-  time = "2026-03-02 08:{@minute.zero_pad(2)}"
-  "{time},{@action},{site_name(@from)},{to},{grams},{@batch},{certified}\n"
+  "{@time()},{@action},{site_name(@from)},{to},{grams},{@batch},{certified}\n"
+}
+
+// The grams that are really in a site after these rows.
+pub fn weight(rows: [Row], site: Int) -> Int {
+  since = rows.find_last_where(row => row.action == "empty" and row.from == site) else 0
+  rows[since..].sum(row => {
+    if row.to == site {
+      row.grams + row.hidden_gain
+    } else if row.from == site {
+      -row.grams
+    } else {
+      0
+    }
+  })
 }
 
 // Deals the rows out to three books, and jumbles each. Only rows of one minute keep their order,

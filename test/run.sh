@@ -10,3 +10,9 @@ diff "$example/report.txt" report.txt
 # Rows are followed by their times, whichever book comes first.
 "$PROGRAM" "$example/places.csv" "$example/sewing.csv" "$example/mill.csv" > report.txt
 diff "$example/report.txt" report.txt
+
+# A report that can't be written mustn't look like a success.
+status=0
+"$PROGRAM" "$example/places.csv" "$example/mill.csv" > /dev/full 2> errors.txt || status=$?
+test "$status" = 3
+grep -q 'the output is incomplete' errors.txt
