@@ -42,6 +42,10 @@ pub type History { pub readonly parcels: List<Parcel> }
 
 pub fn History.new() -> History { History { parcels: [] } }
 
+pub spec fn History.time_of(self, part: Part) -> Moment {
+  @parcels.get(part.parcel)?.time else Moment.epoch()
+}
+
 // Records material that has no earlier history, and returns all of it.
 pub fn History.introduce(edit self, take label: Label, time: Moment, grams: Grams) -> Part {
   @parcels.push(Parcel { label, time, grams, parts: [] })

@@ -6,6 +6,7 @@ pub type Order = mixed | oldest_first
 // Any gram of a layer may be taken before any other, but no layer is touched until those in front
 // of it are gone. Mixed stock is all one layer.
 pub type Stock { order: Order, layers: Deque<Part> }
+  claim @order is :oldest_first or @layers.size <= 1
 
 pub fn Stock.new(order: Order) -> Stock { Stock { order, layers: Deque() } }
 
@@ -15,10 +16,34 @@ spec fn Stock.holds(self, part: Part) -> Bool {
 
 spec fn weight(parts: [Part]) -> Int { parts.sum(part => part.grams) }
 
+// Each layer came in later than those in front of it, and none after `now`.
+pub spec fn Stock.is_by_age(self, history: History, now: Moment) -> Bool {
+  (every layer in @layers.items() {
+    layer.parcel < history.parcels.size and history.time_of(layer) <= now
+  })
+    and every back in 0..@layers.size {
+      every front in 0..back {
+        history.time_of(@layers[front]) < history.time_of(@layers[back])
+      }
+    }
+}
+
 // Puts a load in, at the time of its parcel.
 pub fn Stock.add(edit self, edit history: History, load: Part) {
   // In an empty place, a load is mixed with nothing.
   claim if (old @layers).is_empty() { @layers.size == 1 and @layers[0] == load }
+
+  // A load goes to the back, and in oldest-first stock it's never mixed with older material.
+  claim if (old self).is_by_age(old history, (old history).time_of(load)) {
+    @is_by_age(history, history.time_of(load))
+  }
+
+  claim @layers.last() is some(back) and history.time_of(back) == history.time_of(load)
+  claim every at, layer in (old @layers).items() {
+    if @order is :oldest_first and history.time_of(layer) != history.time_of(load) {
+      @layers.get(at) == layer
+    }
+  }
 
   now = history.parcels[load.parcel].time
   if @layers.last() is some(newest)
@@ -40,11 +65,38 @@ pub fn Stock.draw(edit self, grams: Grams) -> List<Part> {
 
   claim if grams == weight(old @layers.items()) { @layers.is_empty() }
 
+  // The layers go from the front, and only the last one that's reached may be split.
+  claim 1 <= result.size <= old @layers.size
+  claim every at, part in result { part.parcel == (old @layers)[at].parcel }
+  claim every at in 0..result.size - 1 { result[at] == (old @layers)[at] }
+  claim every at, layer in @layers.items() {
+    layer.parcel == (old @layers)[old @layers.size - @layers.size + at].parcel
+  }
+
+  // Nothing leaves while something older stays.
+  claim every history: History {
+    every now: Moment {
+      if (old self).is_by_age(history, now) {
+        @is_by_age(history, now) and every part in result {
+          every layer in @layers.items() { history.time_of(part) <= history.time_of(layer) }
+        }
+      }
+    }
+  }
+
   var parts = List<Part>(), wanted: Int = grams
   while wanted > 0 {
     invariant wanted >= 0 and weight(parts) == grams - wanted
     invariant weight(@layers.items()) + weight(parts) == weight(old @layers.items())
     invariant every layer in @layers.items() { (old self).holds(layer) }
+    invariant if wanted > 0 { parts + @layers.items() == (old @layers).items() }
+    invariant parts.size <= old @layers.size
+    invariant parts.size - 1 <= old @layers.size - @layers.size <= parts.size
+    invariant every at, part in parts { part.parcel == (old @layers)[at].parcel }
+    invariant every at in 0..parts.size - 1 { parts[at] == (old @layers)[at] }
+    invariant every at, layer in @layers.items() {
+      layer.parcel == (old @layers)[old @layers.size - @layers.size + at].parcel
+    }
 
     oldest = @layers.pop_front() else panic("no more is drawn than the place holds")
     taken = min(wanted, oldest.grams)
