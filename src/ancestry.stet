@@ -13,30 +13,43 @@ pub data Batch { parcel: ParcelId, made_in: Text?, location: Location }
 pub data Shipment { parcel: ParcelId, grams: Grams, returned: Int = 0 }
 
 pub type Ancestry {
-  pub readonly history: History = History.new(),
-  pub readonly batches: Map<Text, Batch> = Map(),
-  pub readonly shipments: Map<Text, Shipment> = Map(),
+  pub readonly history: History,
+  pub readonly batches: Map<Text, Batch>,
+  pub readonly shipments: Map<Text, Shipment>,
   pub readonly accounts: List<Account>,
+  pub readonly entries: ProofOnly<List<Entry>>,  // the rows that were followed
+}
+  claim balances.agree(@accounts, @entries)
+
+// The factory, partway through the books.
+type Factory {
+  history: History = History.new(),
+  batches: Map<Text, Batch> = Map(),
+  shipments: Map<Text, Shipment> = Map(),
   stocks: List<Stock>,
 }
 
 // The entries have to be in order of time, as `books.read` leaves them.
 pub fn follow(places: [Place], entries: [Entry]) -> Ancestry {
+  claim if succeeds { result.entries == entries }
+  claim if succeeds { result.accounts.map(account => account.place) == places }
+
   accounts = balances.balance(places, entries)
   gains = gains_by_first_entry(accounts)
-  var ancestry = Ancestry { accounts, stocks: places.map(place => Stock.new(place.kind.order)) }
+  var factory = Factory { stocks: places.map(place => Stock.new(place.kind.order)) }
   for position, entry in entries {
     match entry.event {
-      :emptied(place) => ancestry.stocks[place].clear()
+      :emptied(place) => factory.stocks[place].clear()
       :moved(movement) => {
-        load = ancestry.pick_up(entry, movement)
-        ancestry.record_batch(entry, movement, load)
-        ancestry.put_down(entry, movement, load, gains.get(position))
+        load = factory.pick_up(entry, movement)
+        factory.record_batch(places, entry, movement, load)
+        factory.put_down(entry, movement, load, gains.get(position))
       }
     }
   }
 
-  ancestry
+  Factory { history, batches, shipments, .. } = take factory
+  Ancestry { history, batches, shipments, accounts, entries: proof_only(entries) }
 }
 
 // A gain only shows at the end of a run, but may be in anything that the run gave out. So it goes
@@ -53,7 +66,7 @@ fn gains_by_first_entry(accounts: [Account]) -> Map<Int, Grams> {
   gains
 }
 
-fn Ancestry.pick_up(edit self, entry: Entry, movement: Movement) -> Part {
+fn Factory.pick_up(edit self, entry: Entry, movement: Movement) -> Part {
   parts: List<Part> = match movement.from {
     :supplier(certified) => {
       name = movement.batch else panic("a lot that's received has a name")
@@ -69,7 +82,7 @@ fn Ancestry.pick_up(edit self, entry: Entry, movement: Movement) -> Part {
   @history.combine(label, entry.time, parts)
 }
 
-fn Ancestry.take_back(edit self, entry: Entry, name: Str, grams: Grams) -> Part {
+fn Factory.take_back(edit self, entry: Entry, name: Str, grams: Grams) -> Part {
   edit shipment = @shipments.get(name)
     else fail entry.location.mistake("'{name}' is neither a place nor an earlier shipment")
   still_out = shipment.grams - shipment.returned
@@ -81,17 +94,17 @@ fn Ancestry.take_back(edit self, entry: Entry, name: Str, grams: Grams) -> Part 
   Part { parcel: shipment.parcel, grams }
 }
 
-fn Ancestry.record_batch(edit self, entry: Entry, movement: Movement, load: Part) {
+fn Factory.record_batch(edit self, places: [Place], entry: Entry, movement: Movement, load: Part) {
   name = movement.batch else return
   if @batches.get(name) is some(earlier) {
     fail entry.location.mistake("the batch '{name}' was already named at {earlier.location.text()}")
   }
 
-  made_in: Text? = if movement.from is :place(place) { @accounts[place].place.name } else { none }
+  made_in: Text? = if movement.from is :place(place) { places[place].name } else { none }
   @batches[name] = Batch { parcel: load.parcel, made_in, location: entry.location }
 }
 
-fn Ancestry.put_down(edit self, entry: Entry, movement: Movement, load: Part, gain: Grams?) {
+fn Factory.put_down(edit self, entry: Entry, movement: Movement, load: Part, gain: Grams?) {
   match movement.to {
     :place(place) => {
       @stocks[place].add(edit @history, load)
@@ -105,7 +118,7 @@ fn Ancestry.put_down(edit self, entry: Entry, movement: Movement, load: Part, ga
   }
 }
 
-fn Ancestry.ship(edit self, entry: Entry, name: Str, load: Part) {
+fn Factory.ship(edit self, entry: Entry, name: Str, load: Part) {
   var whole = load
   if @shipments.get(name) is some(earlier) {
     // What came back could go out again, and the shipment would then count the same grams twice.

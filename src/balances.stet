@@ -21,16 +21,19 @@ pub type Run {
 pub fn Run.is_open(self) -> Bool { not @is_emptied and @discrepancy > 0 }
 
 pub type Account { pub readonly place: Place, pub readonly runs: List<Run> = [] }
+  // Only a machine can gain weight.
+  claim @place.kind is :machine or every run in @runs { run.discrepancy >= 0 }
 
 pub fn Account.on_hand(self) -> Int {
   if @runs.last() is some(run) and run.is_open() { run.discrepancy } else { 0 }
 }
 
-spec fn Account.total_in(self) -> Int { @runs.sum(run => run.grams_in) }
-spec fn Account.total_out(self) -> Int { @runs.sum(run => run.grams_out) }
-spec fn Account.total_waste(self) -> Int { @runs.sum(run => run.waste) }
+pub spec fn Account.total_in(self) -> Int { @runs.sum(run => run.grams_in) }
+pub spec fn Account.total_out(self) -> Int { @runs.sum(run => run.grams_out) }
+pub spec fn Account.total_waste(self) -> Int { @runs.sum(run => run.waste) }
 
 fn Account.load(edit self, position: Size, time: Moment, grams: Grams) {
+  claim @place == old @place and @on_hand() == old @on_hand() + grams
   claim @total_in() == old @total_in() + grams
   claim @total_out() == old @total_out() and @total_waste() == old @total_waste()
 
@@ -49,6 +52,11 @@ fn Account.load(edit self, position: Size, time: Moment, grams: Grams) {
 
 // A machine may give out more than it was given, as a dye bath does, but a bin may not.
 fn Account.unload(edit self, entry: Entry, grams: Grams, is_waste: Bool) {
+  claim @place == old @place
+  claim if @place.kind is not :machine {
+    if grams <= old @on_hand() { succeeds and @on_hand() == old @on_hand() - grams } else { fails }
+  }
+
   claim if succeeds {
     @total_in() == old @total_in()
       and @total_out() == old @total_out() + (if is_waste { 0 } else { grams })
@@ -74,6 +82,7 @@ fn Account.unload(edit self, entry: Entry, grams: Grams, is_waste: Bool) {
 }
 
 fn Account.empty(edit self, time: Moment) {
+  claim @place == old @place and @on_hand() == 0
   claim @total_in() == old @total_in()
   claim @total_out() == old @total_out() and @total_waste() == old @total_waste()
 
@@ -82,11 +91,11 @@ fn Account.empty(edit self, time: Moment) {
 }
 
 // What one row of the books says about one place.
-spec fn recorded_in(event: Event, place: Int) -> Int {
+pub spec fn recorded_in(event: Event, place: Int) -> Int {
   if event is :moved(row) and row.to is :place(to) and to == place { row.grams } else { 0 }
 }
 
-spec fn recorded_out(event: Event, place: Int) -> Int {
+pub spec fn recorded_out(event: Event, place: Int) -> Int {
   if event is :moved(row) and row.from is :place(from) and from == place and row.to is not :waste {
     row.grams
   } else {
@@ -94,7 +103,7 @@ spec fn recorded_out(event: Event, place: Int) -> Int {
   }
 }
 
-spec fn recorded_waste(event: Event, place: Int) -> Int {
+pub spec fn recorded_waste(event: Event, place: Int) -> Int {
   if event is :moved(row) and row.from is :place(from) and from == place and row.to is :waste {
     row.grams
   } else {
@@ -102,16 +111,41 @@ spec fn recorded_waste(event: Event, place: Int) -> Int {
   }
 }
 
-spec fn agree(accounts: [Account], entries: [Entry]) -> Bool {
+// What a bin holds after these rows: all that came in since it was found empty, less all that left.
+pub spec fn held(entries: [Entry], bin: Int) -> Int {
+  entry = entries.last() else return 0
+  if entry.event is :emptied(place) and place == bin { return 0 }
+  held(entries[..entries.size - 1], bin) + recorded_change(entry.event, bin)
+}
+
+pub spec fn recorded_change(event: Event, place: Int) -> Int {
+  recorded_in(event, place) - recorded_out(event, place) - recorded_waste(event, place)
+}
+
+pub spec fn agree(accounts: [Account], entries: [Entry]) -> Bool {
   every place, account in accounts {
     account.total_in() == entries.sum(entry => recorded_in(entry.event, place))
       and account.total_out() == entries.sum(entry => recorded_out(entry.event, place))
       and account.total_waste() == entries.sum(entry => recorded_waste(entry.event, place))
+      and (account.place.kind is :machine or account.on_hand() == held(entries, place))
   }
 }
 
 fn post(edit accounts: List<Account>, position: Size, entry: Entry) {
   claim accounts.size == old accounts.size
+  claim every place, account in accounts { account.place == (old accounts)[place].place }
+  claim if succeeds {
+    every place, account in accounts {
+      account.place.kind is :machine
+        or account.on_hand()
+          == if entry.event is :emptied(emptied) and emptied == place {
+            0
+          } else {
+            (old accounts)[place].on_hand() + recorded_change(entry.event, place)
+          }
+    }
+  }
+
   claim if succeeds {
     every place, account in accounts {
       account.total_in() == (old accounts)[place].total_in() + recorded_in(entry.event, place)
@@ -138,9 +172,27 @@ fn post(edit accounts: List<Account>, position: Size, entry: Entry) {
 pub fn balance(places: [Place], entries: [Entry]) -> List<Account> {
   // Every gram that the books record is counted once, at its own place and under its own heading.
   claim if succeeds { result.size == places.size and agree(result, entries) }
+  claim if succeeds {
+    every place, account in result { account.place == places[place] }
+  }
+
+  // Books in which a bin ever gives out more than it holds are refused.
+  claim if succeeds {
+    every count in 0..=entries.size {
+      every bin, place in places { place.kind is :machine or held(entries[..count], bin) >= 0 }
+    }
+  }
 
   var accounts = places.map(place => Account { place })
-  for position, entry in entries { post(edit accounts, position, entry) }
+  for position, entry in entries {
+    invariant accounts.size == places.size and agree(accounts, entries[..position])
+    invariant every place, account in accounts { account.place == places[place] }
+    invariant every count in 0..=position {
+      every bin, place in places { place.kind is :machine or held(entries[..count], bin) >= 0 }
+    }
+
+    post(edit accounts, position, entry)
+  }
 
   accounts
 }

@@ -2,6 +2,8 @@
 import json { Json }
 import time
 import ./ancestry { Ancestry }
+import ./balances { Account }
+import ./books { Entry }
 import ./parcels { Depth, ParcelId }
 import ./tracer { Range, Tracer }
 
@@ -82,15 +84,34 @@ fn links(ancestry: Ancestry, edit tracer: Tracer, id: ParcelId, depth: Depth) ->
   })
 }
 
+spec fn Run.weights(self) -> (Text, Int, Int, Int) {
+  (@machine, @in_grams, @out_grams, @waste_grams)
+}
+
+spec fn weights_of_runs(account: Account) -> [(Text, Int, Int, Int)] {
+  if account.place.kind is not :machine { return [] }
+  account.runs.map(run => (account.place.name, run.grams_in, run.grams_out, run.waste))
+}
+
 pub fn runs(ancestry: Ancestry) -> List<Run> {
   claim every run in result {
     run.in_grams == run.out_grams + run.waste_grams + run.discrepancy_grams
   }
 
+  // Every machine's runs are reported, once each and with their own weights.
+  claim result.map(run => run.weights())
+    == ancestry.accounts.flat_map(account => weights_of_runs(account))
+
   var found = List<Run>()
-  for account in ancestry.accounts {
+  for place, account in ancestry.accounts {
+    invariant found.map(run => run.weights())
+      == ancestry.accounts[..place].flat_map(each => weights_of_runs(each))
+
     if account.place.kind is not :machine { continue }
-    for run in account.runs {
+    spec earlier = found.map(run => run.weights())
+    for at, run in account.runs {
+      invariant found.map(each => each.weights()) == earlier + weights_of_runs(account)[..at]
+
       found.push(Run {
         machine: account.place.name,
         started: clock_text(run.started),
@@ -107,15 +128,46 @@ pub fn runs(ancestry: Ancestry) -> List<Run> {
   found
 }
 
+// Whether these are the figures that the rows give for the bin at this position in the note.
+spec fn Bin.is_as_recorded(self, entries: [Entry], place: Int) -> Bool {
+  @in_grams == entries.sum(entry => balances.recorded_in(entry.event, place))
+    and @out_grams == entries.sum(entry => balances.recorded_out(entry.event, place))
+    and @waste_grams == entries.sum(entry => balances.recorded_waste(entry.event, place))
+    and @on_hand_grams == balances.held(entries, place)
+}
+
 pub fn bins(ancestry: Ancestry) -> List<Bin> {
-  ancestry.accounts.filter(account => account.place.kind is not :machine).map(account => Bin {
+  // A bin balances, and can lose weight but never gain it.
+  claim every bin in result {
+    bin.in_grams == bin.out_grams + bin.waste_grams + bin.discrepancy_grams + bin.on_hand_grams
+      and bin.discrepancy_grams >= 0
+      and bin.on_hand_grams >= 0
+  }
+
+  // Every bin is reported with the books' own figures, and nothing else is.
+  claim result.size == ancestry.accounts.count(account => account.place.kind is not :machine)
+  claim every place, account in ancestry.accounts {
+    account.place.kind is :machine or any bin in result {
+      bin.name == account.place.name and bin.is_as_recorded(ancestry.entries, place)
+    }
+  }
+
+  ancestry.accounts.filter(account => account.place.kind is not :machine).map(bin_of)
+}
+
+fn bin_of(account: Account) -> Bin {
+  claim result.in_grams
+    == result.out_grams + result.waste_grams + result.discrepancy_grams + result.on_hand_grams
+  claim account.place.kind is :machine or result.discrepancy_grams >= 0
+
+  Bin {
     name: account.place.name,
     in_grams: account.runs.sum(run => run.grams_in),
     out_grams: account.runs.sum(run => run.grams_out),
     waste_grams: account.runs.sum(run => run.waste),
     discrepancy_grams: account.runs.sum(run => run.discrepancy) - account.on_hand(),
     on_hand_grams: account.on_hand(),
-  })
+  }
 }
 
 // The books' clock is the factory's own, so no time zone is shown.
