@@ -2,6 +2,7 @@
 import ./books { Entry, Event }
 import ./parcels { Grams }
 import ./places { Place, PlaceId }
+import ./sheet { Mistake }
 
 // One use of a place. It begins with a load into the empty place, and lasts until the place is
 // recorded as empty, or is loaded again after giving out all that went in.
@@ -28,12 +29,18 @@ pub fn Account.on_hand(self) -> Int {
   if @runs.last() is some(run) and run.is_open() { run.discrepancy } else { 0 }
 }
 
+spec fn Account.is_loaded(self) -> Bool { @runs.last() is some(run) and not run.is_emptied }
+
+spec fn Account.can_give(self, grams: Int) -> Bool {
+  if @place.kind is :machine { @is_loaded() } else { grams <= @on_hand() }
+}
+
 pub spec fn Account.total_in(self) -> Int { @runs.sum(run => run.grams_in) }
 pub spec fn Account.total_out(self) -> Int { @runs.sum(run => run.grams_out) }
 pub spec fn Account.total_waste(self) -> Int { @runs.sum(run => run.waste) }
 
 fn Account.load(edit self, position: Size, time: Moment, grams: Grams) {
-  claim @place == old @place and @on_hand() == old @on_hand() + grams
+  claim @place == old @place and @on_hand() == old @on_hand() + grams and @is_loaded()
   claim @total_in() == old @total_in() + grams
   claim @total_out() == old @total_out() and @total_waste() == old @total_waste()
 
@@ -53,8 +60,10 @@ fn Account.load(edit self, position: Size, time: Moment, grams: Grams) {
 // A machine may give out more than it was given, as a dye bath does, but a bin may not.
 fn Account.unload(edit self, entry: Entry, grams: Grams, is_waste: Bool) {
   claim @place == old @place
-  claim if @place.kind is not :machine {
-    if grams <= old @on_hand() { succeeds and @on_hand() == old @on_hand() - grams } else { fails }
+  claim succeeds == (old self).can_give(grams)
+  claim if fails Mistake(mistake) { mistake.location == entry.location }
+  claim if succeeds {
+    @is_loaded() and (@place.kind is :machine or @on_hand() == old @on_hand() - grams)
   }
 
   claim if succeeds {
@@ -83,6 +92,7 @@ fn Account.unload(edit self, entry: Entry, grams: Grams, is_waste: Bool) {
 
 fn Account.empty(edit self, time: Moment) {
   claim @place == old @place and @on_hand() == 0
+  claim not @is_loaded()
   claim @total_in() == old @total_in()
   claim @total_out() == old @total_out() and @total_waste() == old @total_waste()
 
@@ -122,6 +132,24 @@ pub spec fn recorded_change(event: Event, place: Int) -> Int {
   recorded_in(event, place) - recorded_out(event, place) - recorded_waste(event, place)
 }
 
+// Whether anything has gone into a machine since it was last found empty.
+spec fn is_loaded(entries: [Entry], machine: Int) -> Bool {
+  entry = entries.last() else return false
+  if entry.event is :emptied(place) and place == machine { return false }
+  recorded_in(entry.event, machine) > 0 or is_loaded(entries[..entries.size - 1], machine)
+}
+
+// Whether this row takes from a place what the earlier rows haven't put there.
+spec fn overdraws(places: [Place], earlier: [Entry], entry: Entry) -> Bool {
+  :moved(row) = entry.event else return false
+  :place(from) = row.from else return false
+  if places.get(from)?.kind == :machine {
+    not is_loaded(earlier, from)
+  } else {
+    row.grams > held(earlier, from)
+  }
+}
+
 pub spec fn agree(accounts: [Account], entries: [Entry]) -> Bool {
   every place, account in accounts {
     account.total_in() == entries.sum(entry => recorded_in(entry.event, place))
@@ -134,6 +162,19 @@ pub spec fn agree(accounts: [Account], entries: [Entry]) -> Bool {
 fn post(edit accounts: List<Account>, position: Size, entry: Entry) {
   claim accounts.size == old accounts.size
   claim every place, account in accounts { account.place == (old accounts)[place].place }
+  claim fails
+    == (entry.event is :moved(row)
+      and row.from is :place(from)
+      and not ((old accounts).get(from) is some(account) and account.can_give(row.grams)))
+  claim if fails Mistake(mistake) { mistake.location == entry.location }
+  claim if succeeds {
+    every place, account in accounts {
+      account.is_loaded()
+        == (entry.event != :emptied(place)
+          and (recorded_in(entry.event, place) > 0 or (old accounts)[place].is_loaded()))
+    }
+  }
+
   claim if succeeds {
     every place, account in accounts {
       account.place.kind is :machine
@@ -176,7 +217,18 @@ pub fn balance(places: [Place], entries: [Entry]) -> List<Account> {
     every place, account in result { account.place == places[place] }
   }
 
-  // Books in which a bin ever gives out more than it holds are refused.
+  // Books are refused just when a row takes what isn't there, and the mistake names such a row.
+  claim if succeeds {
+    every at, entry in entries { not overdraws(places, entries[..at], entry) }
+  }
+
+  claim if fails Mistake(mistake) {
+    any at, entry in entries {
+      overdraws(places, entries[..at], entry) and mistake.location == entry.location
+    }
+  }
+
+  // So no bin ever holds less than nothing.
   claim if succeeds {
     every count in 0..=entries.size {
       every bin, place in places { place.kind is :machine or held(entries[..count], bin) >= 0 }
@@ -187,6 +239,11 @@ pub fn balance(places: [Place], entries: [Entry]) -> List<Account> {
   for position, entry in entries {
     invariant accounts.size == places.size and agree(accounts, entries[..position])
     invariant every place, account in accounts { account.place == places[place] }
+    invariant every place, account in accounts {
+      account.is_loaded() == is_loaded(entries[..position], place)
+    }
+
+    invariant every at in 0..position { not overdraws(places, entries[..at], entries[at]) }
     invariant every count in 0..=position {
       every bin, place in places { place.kind is :machine or held(entries[..count], bin) >= 0 }
     }
