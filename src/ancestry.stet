@@ -3,11 +3,11 @@ import ./balances { Account }
 import ./books { Entry, Movement }
 import ./parcels { Grams, History, Label, ParcelId, Part }
 import ./places { Place }
-import ./sheet { Location }
 import ./stock { Stock }
 
-// `made_in` is none for a lot that came from a supplier.
-pub data Batch { parcel: ParcelId, made_in: Text?, location: Location }
+// `made_in` is none for a lot that came from a supplier. `row` is the position of the entry that
+// names it.
+pub data Batch { parcel: ParcelId, made_in: Text?, row: Size }
 
 // Its parcel is all that was shipped, including what came back later.
 pub data Shipment { parcel: ParcelId, grams: Grams, returned: Int = 0 }
@@ -20,6 +20,50 @@ pub type Ancestry {
   pub readonly entries: ProofOnly<List<Entry>>,  // the rows that were followed
 }
   claim balances.agree(@accounts, @entries)
+  claim books.are_in_order(@entries)
+  claim batches_agree(@batches, @history, @entries)
+  claim shipments_agree(@shipments, @history, @entries)
+
+// The batches are just those that the rows name, each with the time and the weight of its one row.
+pub spec fn batches_agree(batches: Map<Text, Batch>, history: History, entries: [Entry]) -> Bool {
+  (every name, batch in batches {
+    batch.row < entries.size
+      and entries[batch.row].names(name)
+      and history.is_parcel_of(batch.parcel, entries[batch.row].time, entries[batch.row].grams())
+  })
+    and every at, entry in entries {
+      if entry.event is :moved(row) and row.batch is some(name) {
+        batches.get(name) is some(batch) and batch.row == at
+      }
+    }
+}
+
+pub spec fn shipped(entries: [Entry], name: Text) -> Int {
+  entries.sum(entry => if entry.ships(name) { entry.grams() } else { 0 })
+}
+
+pub spec fn last_shipped(entries: [Entry], name: Text) -> Moment? {
+  entry = try entries.last()
+  if entry.ships(name) { entry.time } else { last_shipped(entries[..entries.size - 1], name) }
+}
+
+// The shipments are just those that the rows name. Each weighs all that was shipped in it, and has
+// the time of its last row.
+pub spec fn shipments_agree(
+  shipments: Map<Text, Shipment>,
+  history: History,
+  entries: [Entry],
+) -> Bool {
+  every name: Text {
+    if shipments.get(name) is some(shipment) {
+      shipment.grams == shipped(entries, name)
+        and last_shipped(entries, name) is some(time)
+        and history.is_parcel_of(shipment.parcel, time, shipment.grams)
+    } else {
+      shipped(entries, name) == 0
+    }
+  }
+}
 
 // The factory, partway through the books.
 type Factory {
@@ -29,27 +73,57 @@ type Factory {
   stocks: List<Stock>,
 }
 
-// The entries have to be in order of time, as `books.read` leaves them.
+// Whether all that lies in a place or has been shipped was there by now, and is kept by its age.
+spec fn Factory.is_at(self, now: Moment) -> Bool {
+  (every stock in @stocks { stock.is_by_age(@history, now) })
+    and every _, shipment in @shipments { @history.has_by(shipment.parcel, now) }
+}
+
+spec fn Factory.has_followed(self, entries: [Entry]) -> Bool {
+  batches_agree(@batches, @history, entries) and shipments_agree(@shipments, @history, entries)
+}
+
 pub fn follow(places: [Place], entries: [Entry]) -> Ancestry {
+  proved require books.are_in_order(entries)
+
   claim if succeeds { result.entries == entries }
   claim if succeeds { result.accounts.map(account => account.place) == places }
 
   accounts = balances.balance(places, entries)
   gains = gains_by_first_entry(accounts)
   var factory = Factory { stocks: places.map(place => Stock.new(place.kind.order)) }
-  for position, entry in entries {
-    match entry.event {
-      :emptied(place) => factory.stocks[place].clear()
-      :moved(movement) => {
-        load = factory.pick_up(entry, movement)
-        factory.record_batch(places, entry, movement, load)
-        factory.put_down(entry, movement, load, gains.get(position))
-      }
-    }
+  for position in 0..entries.size {
+    invariant every entry in entries[position..] { factory.is_at(entry.time) }
+    invariant factory.has_followed(entries[..position])
+
+    factory.follow_row(places, entries, position, gains.get(position))
   }
 
   Factory { history, batches, shipments, .. } = take factory
   Ancestry { history, batches, shipments, accounts, entries: proof_only(entries) }
+}
+
+fn Factory.follow_row(edit self, places: [Place], entries: [Entry], at: Size, gain: Grams?) {
+  require at < entries.size
+  proved require @is_at(entries[at].time) and @has_followed(entries[..at])
+
+  claim if succeeds {
+    @is_at(entries[at].time) and @has_followed(entries[..at + 1])
+  }
+
+  entry = entries[at]
+  match entry.event {
+    :emptied(place) => @stocks[place].clear()
+    :moved(movement) => {
+      load = @pick_up(entry, movement)
+      if movement.batch is some(name) {
+        made_in: Text? = if movement.from is :place(place) { places[place].name } else { none }
+        @record_batch(entries, name, Batch { parcel: load.parcel, made_in, row: at })
+      }
+
+      @put_down(entry, movement, load, gain)
+    }
+  }
 }
 
 // A gain only shows at the end of a run, but may be in anything that the run gave out. So it goes
@@ -67,6 +141,21 @@ fn gains_by_first_entry(accounts: [Account]) -> Map<Int, Grams> {
 }
 
 fn Factory.pick_up(edit self, entry: Entry, movement: Movement) -> Part {
+  proved require @is_at(entry.time)
+
+  claim if succeeds {
+    @is_at(entry.time)
+      and @history.is_parcel_of(result.parcel, entry.time, movement.grams)
+      and result.grams == movement.grams
+  }
+
+  claim (old @history).parcels.is_prefix_of(@history.parcels)
+  claim identical(@batches, old @batches)
+  claim every name: Text {
+    @shipments.get(name)?.parcel == (old @shipments).get(name)?.parcel
+      and @shipments.get(name)?.grams == (old @shipments).get(name)?.grams
+  }
+
   parts: List<Part> = match movement.from {
     :supplier(certified) => {
       name = movement.batch else panic("a lot that's received has a name")
@@ -77,8 +166,6 @@ fn Factory.pick_up(edit self, entry: Entry, movement: Movement) -> Part {
   }
 
   label: Label = if movement.batch is some(name) { :made(name) } else { :unnamed }
-
-  // allow(slow-guard): each part is looked at once.
   @history.combine(label, entry.time, parts)
 }
 
@@ -94,17 +181,33 @@ fn Factory.take_back(edit self, entry: Entry, name: Str, grams: Grams) -> Part {
   Part { parcel: shipment.parcel, grams }
 }
 
-fn Factory.record_batch(edit self, places: [Place], entry: Entry, movement: Movement, load: Part) {
-  name = movement.batch else return
+fn Factory.record_batch(edit self, entries: [Entry], name: Str, take batch: Batch) {
   if @batches.get(name) is some(earlier) {
-    fail entry.location.mistake("the batch '{name}' was already named at {earlier.location.text()}")
+    first = entries[earlier.row].location.text()
+    fail entries[batch.row].location.mistake("the batch '{name}' was already named at {first}")
   }
 
-  made_in: Text? = if movement.from is :place(place) { places[place].name } else { none }
-  @batches[name] = Batch { parcel: load.parcel, made_in, location: entry.location }
+  @batches[name] = batch
 }
 
 fn Factory.put_down(edit self, entry: Entry, movement: Movement, load: Part, gain: Grams?) {
+  proved require @is_at(entry.time) and @history.is_parcel_of(load.parcel, entry.time, load.grams)
+
+  claim if succeeds { @is_at(entry.time) }
+  claim (old @history).parcels.is_prefix_of(@history.parcels)
+  claim identical(@batches, old @batches)
+  claim if succeeds {
+    every name: Text {
+      if movement.to == :shipment(name) {
+        @shipments.get(name) is some(shipment)
+          and shipment.grams == ((old @shipments).get(name)?.grams else 0) + load.grams
+          and @history.is_parcel_of(shipment.parcel, entry.time, shipment.grams)
+      } else {
+        @shipments.get(name) == (old @shipments).get(name)
+      }
+    }
+  }
+
   match movement.to {
     :place(place) => {
       @stocks[place].add(edit @history, load)
@@ -119,6 +222,8 @@ fn Factory.put_down(edit self, entry: Entry, movement: Movement, load: Part, gai
 }
 
 fn Factory.ship(edit self, entry: Entry, name: Str, load: Part) {
+  proved require @is_at(entry.time) and @history.has_by(load.parcel, entry.time)
+
   var whole = load
   if @shipments.get(name) is some(earlier) {
     // What came back could go out again, and the shipment would then count the same grams twice.
@@ -127,8 +232,6 @@ fn Factory.ship(edit self, entry: Entry, name: Str, load: Part) {
     }
 
     so_far = Part { parcel: earlier.parcel, grams: earlier.grams }
-
-    // allow(slow-guard): it looks at two parts.
     whole = @history.combine(:unnamed, entry.time, [so_far, load])
   }
 

@@ -13,6 +13,22 @@ pub data Movement { from: From, to: To, grams: Grams, batch: Text? }
 pub type Event = moved(Movement) | emptied(PlaceId)
 pub data Entry { location: Location, time: Moment, event: Event }
 
+pub spec fn Entry.names(self, batch: Text) -> Bool { @event is :moved(row) and row.batch == batch }
+
+pub spec fn Entry.ships(self, name: Text) -> Bool {
+  @event is :moved(row) and row.to is :shipment(to) and to == name
+}
+
+pub spec fn Entry.grams(self) -> Int {
+  if @event is :moved(row) { row.grams } else { 0 }
+}
+
+pub spec fn are_in_order(entries: [Entry]) -> Bool {
+  every later in 0..entries.size {
+    every earlier in 0..later { entries[earlier].time <= entries[later].time }
+  }
+}
+
 const action_columns: [Str] = ["from", "to", "grams", "batch", "certified_grams"]
 const columns: [Str] = ["time", "action", "from", "to", "grams", "batch", "certified_grams"]
 
@@ -34,9 +50,7 @@ fn Action.has_column(self, column: Str) -> Bool {
 
 // Rows with the same time stay in the order that they were given in.
 pub fn read(books: [Sheet], places: Places) -> List<Entry> {
-  claim if succeeds {
-    every at in 1..result.size { result[at - 1].time <= result[at].time }
-  }
+  claim if succeeds { are_in_order(result) }
 
   var entries = List<Entry>(), is_day_timed = Map<time.Date, Bool>(), total_grams = 0
   for book in books {

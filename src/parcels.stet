@@ -46,6 +46,15 @@ pub spec fn History.time_of(self, part: Part) -> Moment {
   @parcels.get(part.parcel)?.time else Moment.epoch()
 }
 
+// Whether this parcel is there by that time.
+pub spec fn History.has_by(self, id: Int, time: Moment) -> Bool {
+  0 <= id < @parcels.size and @parcels[id].time <= time
+}
+
+pub spec fn History.is_parcel_of(self, id: Int, time: Moment, grams: Int) -> Bool {
+  @parcels.get(id) is some(parcel) and parcel.time == time and parcel.grams == grams
+}
+
 // Records material that has no earlier history, and returns all of it.
 pub fn History.introduce(edit self, take label: Label, time: Moment, grams: Grams) -> Part {
   @parcels.push(Parcel { label, time, grams, parts: [] })
@@ -55,9 +64,7 @@ pub fn History.introduce(edit self, take label: Label, time: Moment, grams: Gram
 // Records a parcel that's made of these parts, and returns all of it.
 pub fn History.combine(edit self, take label: Label, time: Moment, take parts: List<Part>) -> Part {
   require not parts.is_empty()
-  require every part in parts {
-    part.parcel < @parcels.size and @parcels[part.parcel].time <= time
-  }
+  proved require every part in parts { @has_by(part.parcel, time) }
 
   claim result.grams == (old parts).sum(part => part.grams)
 

@@ -18,9 +18,7 @@ spec fn weight(parts: [Part]) -> Int { parts.sum(part => part.grams) }
 
 // Each layer came in later than those in front of it, and none after `now`.
 pub spec fn Stock.is_by_age(self, history: History, now: Moment) -> Bool {
-  (every layer in @layers.items() {
-    layer.parcel < history.parcels.size and history.time_of(layer) <= now
-  })
+  (every layer in @layers.items() { history.has_by(layer.parcel, now) })
     and every back in 0..@layers.size {
       every front in 0..back {
         history.time_of(@layers[front]) < history.time_of(@layers[back])
@@ -30,14 +28,15 @@ pub spec fn Stock.is_by_age(self, history: History, now: Moment) -> Bool {
 
 // Puts a load in, at the time of its parcel.
 pub fn Stock.add(edit self, edit history: History, load: Part) {
+  proved require load.parcel < history.parcels.size and @is_by_age(history, history.time_of(load))
+
+  claim (old history).parcels.is_prefix_of(history.parcels)
+
   // In an empty place, a load is mixed with nothing.
   claim if (old @layers).is_empty() { @layers.size == 1 and @layers[0] == load }
 
   // A load goes to the back, and in oldest-first stock it's never mixed with older material.
-  claim if (old self).is_by_age(old history, (old history).time_of(load)) {
-    @is_by_age(history, history.time_of(load))
-  }
-
+  claim @is_by_age(history, history.time_of(load))
   claim @layers.last() is some(back) and history.time_of(back) == history.time_of(load)
   claim every at, layer in (old @layers).items() {
     if @order is :oldest_first and history.time_of(layer) != history.time_of(load) {
@@ -48,7 +47,6 @@ pub fn Stock.add(edit self, edit history: History, load: Part) {
   now = history.parcels[load.parcel].time
   if @layers.last() is some(newest)
       and (@order is :mixed or history.parcels[newest.parcel].time == now) {
-    // allow(slow-guard): it looks at two parts.
     @layers.set(@layers.size - 1, history.combine(:unnamed, now, [newest, load]))
   } else {
     @layers.push_back(load)
