@@ -1,8 +1,9 @@
 // Follows the material through the books, row by row, and builds its history.
 import ./balances { Account }
-import ./books { Entry, Movement }
+import ./books { Entry, Movement, To }
 import ./parcels { Grams, History, Label, ParcelId, Part }
 import ./places { Place }
+import ./routes
 import ./stock { Stock }
 
 // `made_in` is none for a lot that came from a supplier. `row` is the position of the entry that
@@ -17,12 +18,17 @@ pub type Ancestry {
   pub readonly batches: Map<Text, Batch>,
   pub readonly shipments: Map<Text, Shipment>,
   pub readonly accounts: List<Account>,
+  pub readonly places: ProofOnly<List<Place>>,
   pub readonly entries: ProofOnly<List<Entry>>,  // the rows that were followed
 }
+  claim @accounts.map(account => account.place) == @places
   claim balances.agree(@accounts, @entries)
   claim books.are_in_order(@entries)
   claim batches_agree(@batches, @history, @entries)
   claim shipments_agree(@shipments, @history, @entries)
+  // Nothing is in a batch or a shipment unless the rows give it a route there.
+  claim batches_have_routes(@batches, @history, @places, @entries)
+  claim shipments_have_routes(@shipments, @history, @places, @entries)
 
 // The batches are just those that the rows name, each with the time and the weight of its one row.
 pub spec fn batches_agree(batches: Map<Text, Batch>, history: History, entries: [Entry]) -> Bool {
@@ -39,12 +45,16 @@ pub spec fn batches_agree(batches: Map<Text, Batch>, history: History, entries: 
 }
 
 pub spec fn shipped(entries: [Entry], name: Text) -> Int {
-  entries.sum(entry => if entry.ships(name) { entry.grams() } else { 0 })
+  entries.sum(entry => if entry.goes_to(:shipment(name)) { entry.grams() } else { 0 })
 }
 
 pub spec fn last_shipped(entries: [Entry], name: Text) -> Moment? {
   entry = try entries.last()
-  if entry.ships(name) { entry.time } else { last_shipped(entries[..entries.size - 1], name) }
+  if entry.goes_to(:shipment(name)) {
+    entry.time
+  } else {
+    last_shipped(entries[..entries.size - 1], name)
+  }
 }
 
 // The shipments are just those that the rows name. Each weighs all that was shipped in it, and has
@@ -65,6 +75,37 @@ pub spec fn shipments_agree(
   }
 }
 
+pub spec fn batches_have_routes(
+  batches: Map<Text, Batch>,
+  history: History,
+  places: [Place],
+  entries: [Entry],
+) -> Bool {
+  every _, batch in batches {
+    every source: Text {
+      if history.may_contain(batch.parcel, source) {
+        batch.row < entries.size
+          and routes.may_move(places, entries[..batch.row], entries[batch.row], source)
+      }
+    }
+  }
+}
+
+pub spec fn shipments_have_routes(
+  shipments: Map<Text, Shipment>,
+  history: History,
+  places: [Place],
+  entries: [Entry],
+) -> Bool {
+  every name, shipment in shipments {
+    every source: Text {
+      if history.may_contain(shipment.parcel, source) {
+        routes.may_hold(places, entries, :shipment(name), source)
+      }
+    }
+  }
+}
+
 // The factory, partway through the books.
 type Factory {
   history: History = History.new(),
@@ -79,36 +120,72 @@ spec fn Factory.is_at(self, now: Moment) -> Bool {
     and every _, shipment in @shipments { @history.has_by(shipment.parcel, now) }
 }
 
-spec fn Factory.has_followed(self, entries: [Entry]) -> Bool {
-  batches_agree(@batches, @history, entries) and shipments_agree(@shipments, @history, entries)
+// Whether a place or a shipment has a parcel that goes back to the batch.
+spec fn Factory.may_hold(self, site: To, batch: Text) -> Bool {
+  match site {
+    :place(id) => @stocks.get(id) is some(stock) and stock.may_contain(@history, batch)
+    :shipment(name) =>
+      @shipments.get(name) is some(shipment) and @history.may_contain(shipment.parcel, batch)
+    :waste | :supplier => false
+  }
+}
+
+spec fn Factory.has_followed(self, places: [Place], entries: [Entry]) -> Bool {
+  batches_agree(@batches, @history, entries)
+    and shipments_agree(@shipments, @history, entries)
+    and batches_have_routes(@batches, @history, places, entries)
+    and @stocks.size == places.size
+    and (every id, place in places {
+      place.kind is :machine or @stocks[id].grams() == balances.held(entries, id)
+    })
+    and every site: To {
+      every batch: Text {
+        if @may_hold(site, batch) { routes.may_hold(places, entries, site, batch) }
+      }
+    }
+}
+
+// Whether this row puts nothing into a bin.
+spec fn fills_no_bin(places: [Place], entry: Entry) -> Bool {
+  every id, place in places {
+    place.kind is :machine or balances.recorded_in(entry.event, id) == 0
+  }
 }
 
 pub fn follow(places: [Place], entries: [Entry]) -> Ancestry {
   proved require books.are_in_order(entries)
 
-  claim if succeeds { result.entries == entries }
-  claim if succeeds { result.accounts.map(account => account.place) == places }
+  claim if succeeds { result.places == places and result.entries == entries }
 
   accounts = balances.balance(places, entries)
   gains = gains_by_first_entry(accounts)
+  prove every at, _ in gains { fills_no_bin(places, entries[at]) }
   var factory = Factory { stocks: places.map(place => Stock.new(place.kind.order)) }
   for position in 0..entries.size {
     invariant every entry in entries[position..] { factory.is_at(entry.time) }
-    invariant factory.has_followed(entries[..position])
+    invariant factory.has_followed(places, entries[..position])
 
     factory.follow_row(places, entries, position, gains.get(position))
   }
 
   Factory { history, batches, shipments, .. } = take factory
-  Ancestry { history, batches, shipments, accounts, entries: proof_only(entries) }
+  Ancestry {
+    history,
+    batches,
+    shipments,
+    accounts,
+    places: proof_only(places),
+    entries: proof_only(entries),
+  }
 }
 
 fn Factory.follow_row(edit self, places: [Place], entries: [Entry], at: Size, gain: Grams?) {
   require at < entries.size
-  proved require @is_at(entries[at].time) and @has_followed(entries[..at])
+  proved require @is_at(entries[at].time) and @has_followed(places, entries[..at])
+  proved require gain is none or fills_no_bin(places, entries[at])
 
   claim if succeeds {
-    @is_at(entries[at].time) and @has_followed(entries[..at + 1])
+    @is_at(entries[at].time) and @has_followed(places, entries[..at + 1])
   }
 
   entry = entries[at]
@@ -129,8 +206,14 @@ fn Factory.follow_row(edit self, places: [Place], entries: [Entry], at: Size, ga
 // A gain only shows at the end of a run, but may be in anything that the run gave out. So it goes
 // in with the run's first load. Adding it to the last batch would overstate what the others must
 // hold.
-fn gains_by_first_entry(accounts: [Account]) -> Map<Int, Grams> {
-  var gains = Map<Int, Grams>()
+fn gains_by_first_entry(accounts: [Account]) -> Map<Size, Grams> {
+  claim every at, _ in result {
+    any account in accounts {
+      account.place.kind is :machine and account.first_entries().has(at)
+    }
+  }
+
+  var gains = Map<Size, Grams>()
   for account in accounts {
     for run in account.runs {
       if run.discrepancy < 0 { gains[run.first_entry] = -run.discrepancy }
@@ -149,8 +232,35 @@ fn Factory.pick_up(edit self, entry: Entry, movement: Movement) -> Part {
       and result.grams == movement.grams
   }
 
-  claim (old @history).parcels.is_prefix_of(@history.parcels)
+  claim @history.continues(old @history) and @stocks.size == old @stocks.size
   claim identical(@batches, old @batches)
+  claim if succeeds {
+    every id, stock in @stocks {
+      stock.grams()
+        == (old @stocks)[id].grams()
+          - if movement.from is :place(from) and from == id { movement.grams } else { 0 }
+    }
+  }
+
+  // The load is made only of what was where it came from.
+  claim if succeeds {
+    every batch: Text {
+      if @history.may_contain(result.parcel, batch) {
+        movement.batch == batch or match movement.from {
+          :supplier(_) => false
+          :place(id) => (old self).may_hold(:place(id), batch)
+          :shipment(name) => (old self).may_hold(:shipment(name), batch)
+        }
+      }
+    }
+  }
+
+  claim every id, stock in @stocks {
+    every batch: Text {
+      if stock.may_contain(@history, batch) { (old self).may_hold(:place(id), batch) }
+    }
+  }
+
   claim every name: Text {
     @shipments.get(name)?.parcel == (old @shipments).get(name)?.parcel
       and @shipments.get(name)?.grams == (old @shipments).get(name)?.grams
@@ -194,7 +304,7 @@ fn Factory.put_down(edit self, entry: Entry, movement: Movement, load: Part, gai
   proved require @is_at(entry.time) and @history.is_parcel_of(load.parcel, entry.time, load.grams)
 
   claim if succeeds { @is_at(entry.time) }
-  claim (old @history).parcels.is_prefix_of(@history.parcels)
+  claim @history.continues(old @history) and @stocks.size == old @stocks.size
   claim identical(@batches, old @batches)
   claim if succeeds {
     every name: Text {
@@ -204,6 +314,26 @@ fn Factory.put_down(edit self, entry: Entry, movement: Movement, load: Part, gai
           and @history.is_parcel_of(shipment.parcel, entry.time, shipment.grams)
       } else {
         @shipments.get(name) == (old @shipments).get(name)
+      }
+    }
+  }
+
+  claim if succeeds {
+    every id, stock in @stocks {
+      stock.grams()
+        == (old @stocks)[id].grams()
+          + if movement.to is :place(to) and to == id { load.grams + (gain else 0) } else { 0 }
+    }
+  }
+
+  // The load goes where the row says, and nowhere else.
+  claim if succeeds {
+    every site: To {
+      every batch: Text {
+        if @may_hold(site, batch) {
+          (old self).may_hold(site, batch)
+            or (site == movement.to and @history.may_contain(load.parcel, batch))
+        }
       }
     }
   }

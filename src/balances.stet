@@ -29,6 +29,8 @@ pub fn Account.on_hand(self) -> Int {
   if @runs.last() is some(run) and run.is_open() { run.discrepancy } else { 0 }
 }
 
+pub spec fn Account.first_entries(self) -> [Size] { @runs.map(run => run.first_entry) }
+
 spec fn Account.is_loaded(self) -> Bool { @runs.last() is some(run) and not run.is_emptied }
 
 spec fn Account.can_give(self, grams: Int) -> Bool {
@@ -41,6 +43,7 @@ pub spec fn Account.total_waste(self) -> Int { @runs.sum(run => run.waste) }
 
 fn Account.load(edit self, position: Size, time: Moment, grams: Grams) {
   claim @place == old @place and @on_hand() == old @on_hand() + grams and @is_loaded()
+  claim every first in @first_entries() { first == position or (old @first_entries()).has(first) }
   claim @total_in() == old @total_in() + grams
   claim @total_out() == old @total_out() and @total_waste() == old @total_waste()
 
@@ -59,7 +62,7 @@ fn Account.load(edit self, position: Size, time: Moment, grams: Grams) {
 
 // A machine may give out more than it was given, as a dye bath does, but a bin may not.
 fn Account.unload(edit self, entry: Entry, grams: Grams, is_waste: Bool) {
-  claim @place == old @place
+  claim @place == old @place and @first_entries() == old @first_entries()
   claim succeeds == (old self).can_give(grams)
   claim if fails Mistake(mistake) { mistake.location == entry.location }
   claim if succeeds {
@@ -92,7 +95,7 @@ fn Account.unload(edit self, entry: Entry, grams: Grams, is_waste: Bool) {
 
 fn Account.empty(edit self, time: Moment) {
   claim @place == old @place and @on_hand() == 0
-  claim not @is_loaded()
+  claim not @is_loaded() and @first_entries() == old @first_entries()
   claim @total_in() == old @total_in()
   claim @total_out() == old @total_out() and @total_waste() == old @total_waste()
 
@@ -159,9 +162,24 @@ pub spec fn agree(accounts: [Account], entries: [Entry]) -> Bool {
   }
 }
 
+pub spec fn runs_begin_with_loads(accounts: [Account], entries: [Entry]) -> Bool {
+  every place, account in accounts {
+    every first in account.first_entries() {
+      entries.get(first) is some(entry) and recorded_in(entry.event, place) > 0
+    }
+  }
+}
+
 fn post(edit accounts: List<Account>, position: Size, entry: Entry) {
   claim accounts.size == old accounts.size
   claim every place, account in accounts { account.place == (old accounts)[place].place }
+  claim every place, account in accounts {
+    every first in account.first_entries() {
+      (old accounts)[place].first_entries().has(first)
+        or (first == position and recorded_in(entry.event, place) > 0)
+    }
+  }
+
   claim fails
     == (entry.event is :moved(row)
       and row.from is :place(from)
@@ -217,6 +235,8 @@ pub fn balance(places: [Place], entries: [Entry]) -> List<Account> {
     every place, account in result { account.place == places[place] }
   }
 
+  claim if succeeds { runs_begin_with_loads(result, entries) }
+
   // Books are refused just when a row takes what isn't there, and the mistake names such a row.
   claim if succeeds {
     every at, entry in entries { not overdraws(places, entries[..at], entry) }
@@ -244,6 +264,7 @@ pub fn balance(places: [Place], entries: [Entry]) -> List<Account> {
     }
 
     invariant every at in 0..position { not overdraws(places, entries[..at], entries[at]) }
+    invariant runs_begin_with_loads(accounts, entries)
     invariant every count in 0..=position {
       every bin, place in places { place.kind is :machine or held(entries[..count], bin) >= 0 }
     }

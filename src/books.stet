@@ -15,9 +15,7 @@ pub data Entry { location: Location, time: Moment, event: Event }
 
 pub spec fn Entry.names(self, batch: Text) -> Bool { @event is :moved(row) and row.batch == batch }
 
-pub spec fn Entry.ships(self, name: Text) -> Bool {
-  @event is :moved(row) and row.to is :shipment(to) and to == name
-}
+pub spec fn Entry.goes_to(self, site: To) -> Bool { @event is :moved(row) and row.to == site }
 
 pub spec fn Entry.grams(self) -> Int {
   if @event is :moved(row) { row.grams } else { 0 }

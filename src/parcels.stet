@@ -15,6 +15,10 @@ pub type Label =
   | gain                             // weight that left a machine and was never put in
   | unnamed                          // a load or a heap, which is no batch of its own
 
+pub spec fn Label.names(self, batch: Text) -> Bool {
+  (self is :lot(name, _) and name == batch) or (self is :made(made) and made == batch)
+}
+
 pub data Parcel { label: Label, time: Moment, grams: Grams, parts: List<Part> }
 
 pub fn Parcel.batch_name(self) -> Str? {
@@ -55,9 +59,46 @@ pub spec fn History.is_parcel_of(self, id: Int, time: Moment, grams: Int) -> Boo
   @parcels.get(id) is some(parcel) and parcel.time == time and parcel.grams == grams
 }
 
+// Whether the parcel is that batch, or has a part that goes back to it.
+pub spec fn History.may_contain(self, id: Int, batch: Text) -> Bool {
+  decreases id
+
+  parcel = @parcels.get(id) else return false
+  parcel.label.names(batch)
+    or any part in parcel.parts { part.parcel < id and @may_contain(part.parcel, batch) }
+}
+
+// Whether this history goes on from that one, and changes nothing in it.
+pub spec fn History.continues(self, earlier: History) -> Bool {
+  earlier.parcels.is_prefix_of(@parcels) and every id in 0..earlier.parcels.size {
+    every batch: Text { @may_contain(id, batch) == earlier.may_contain(id, batch) }
+  }
+}
+
+proof fn past_is_kept(earlier: History, later: History, count: Int) {
+  require earlier.parcels.is_prefix_of(later.parcels) and 0 <= count <= earlier.parcels.size
+
+  claim every id in 0..count {
+    every batch: Text {
+      later.may_contain(id, batch) == earlier.may_contain(id, batch)
+    }
+  }
+
+  if count > 0 { past_is_kept(earlier, later, count - 1) }
+}
+
 // Records material that has no earlier history, and returns all of it.
 pub fn History.introduce(edit self, take label: Label, time: Moment, grams: Grams) -> Part {
+  claim @continues(old self) and @parcels.size == old @parcels.size + 1
+  claim result == Part { parcel: old @parcels.size, grams }
+    and @is_parcel_of(result.parcel, time, grams)
+  claim every batch: Text {
+    @may_contain(result.parcel, batch) == (old label).names(batch)
+  }
+
+  spec earlier = self
   @parcels.push(Parcel { label, time, grams, parts: [] })
+  proof past_is_kept(earlier, self, earlier.parcels.size)
   Part { parcel: @parcels.size - 1, grams }
 }
 
@@ -67,9 +108,17 @@ pub fn History.combine(edit self, take label: Label, time: Moment, take parts: L
   proved require every part in parts { @has_by(part.parcel, time) }
 
   claim result.grams == (old parts).sum(part => part.grams)
+  claim @continues(old self) and @parcels.size == old @parcels.size + 1
+  claim result.parcel == old @parcels.size and @is_parcel_of(result.parcel, time, result.grams)
+  claim every batch: Text {
+    @may_contain(result.parcel, batch)
+      == ((old label).names(batch) or any part in old parts { @may_contain(part.parcel, batch) })
+  }
 
+  spec earlier = self
   grams = parts.sum(part => part.grams)
   @parcels.push(Parcel { label, time, grams, parts })
+  proof past_is_kept(earlier, self, earlier.parcels.size)
   Part { parcel: @parcels.size - 1, grams }
 }
 
@@ -80,6 +129,13 @@ pub fn Depth.stops_at(self, parcel: Parcel) -> Bool {
   parcel.parts.is_empty() or (self is :parents and parcel.label is :made(_))
 }
 
+// Whether the target may contain every batch that the source may.
+pub spec fn History.passes_on_to(self, source: Int, target: Int) -> Bool {
+  every batch: Text {
+    if @may_contain(source, batch) { @may_contain(target, batch) }
+  }
+}
+
 // The parcels at that depth which the target may have material from, oldest first.
 pub fn History.sources(self, target: ParcelId, depth: Depth) -> List<ParcelId> {
   require target < @parcels.size
@@ -87,14 +143,18 @@ pub fn History.sources(self, target: ParcelId, depth: Depth) -> List<ParcelId> {
     source < target and @parcels[source].time <= @parcels[target].time
   }
 
+  claim every source in result { @passes_on_to(source, target) }
+
   var found = List<ParcelId>(), seen = Set<ParcelId>()
   var pending: List<ParcelId> = [target]
   spec made = @parcels[target].time
   while pending.pop() is some(id) {
     invariant every each in pending { each <= target and @parcels[each].time <= made }
+    invariant every each in pending + found { @passes_on_to(each, target) }
 
     for part in @parcels[id].parts {
       invariant every each in found { each < target and @parcels[each].time <= made }
+      invariant every each in pending + found { @passes_on_to(each, target) }
 
       if not seen.add(part.parcel) { continue }
       if depth.stops_at(@parcels[part.parcel]) {

@@ -16,6 +16,12 @@ spec fn Stock.holds(self, part: Part) -> Bool {
 
 spec fn weight(parts: [Part]) -> Int { parts.sum(part => part.grams) }
 
+pub spec fn Stock.grams(self) -> Int { weight(@layers.items()) }
+
+pub spec fn Stock.may_contain(self, history: History, batch: Text) -> Bool {
+  any layer in @layers.items() { history.may_contain(layer.parcel, batch) }
+}
+
 // Each layer came in later than those in front of it, and none after `now`.
 pub spec fn Stock.is_by_age(self, history: History, now: Moment) -> Bool {
   (every layer in @layers.items() { history.has_by(layer.parcel, now) })
@@ -30,7 +36,11 @@ pub spec fn Stock.is_by_age(self, history: History, now: Moment) -> Bool {
 pub fn Stock.add(edit self, edit history: History, load: Part) {
   proved require load.parcel < history.parcels.size and @is_by_age(history, history.time_of(load))
 
-  claim (old history).parcels.is_prefix_of(history.parcels)
+  claim history.continues(old history) and @grams() == old @grams() + load.grams
+  claim every batch: Text {
+    @may_contain(history, batch)
+      == ((old self).may_contain(old history, batch) or history.may_contain(load.parcel, batch))
+  }
 
   // In an empty place, a load is mixed with nothing.
   claim if (old @layers).is_empty() { @layers.size == 1 and @layers[0] == load }
@@ -60,6 +70,7 @@ pub fn Stock.draw(edit self, grams: Grams) -> List<Part> {
 
   // Only what's there is given out, and taking the last gram leaves no trace behind.
   claim every part in result { (old self).holds(part) }
+  claim every layer in @layers.items() { (old self).holds(layer) }
 
   claim if grams == weight(old @layers.items()) { @layers.is_empty() }
 

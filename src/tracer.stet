@@ -93,6 +93,8 @@ pub fn Tracer.shares(edit self, target: ParcelId, depth: Depth) -> List<Share> {
       and (old @history).parcels[share.source].time <= (old @history).parcels[target].time
   }
 
+  claim every share in result { (old @history).passes_on_to(share.source, target) }
+
   sources = @history.sources(target, depth)
   least = @least_from_each(Question { target, supply: :anything(depth) }, sources)
   List.filled_by(sources.size, at => Share { source: sources[at], least: least[at] })
