@@ -1,10 +1,11 @@
 // What's reported, in the names that the books use. The fields' names are the JSON report's too.
 import json { Json }
 import time
-import ./ancestry { Ancestry }
+import ./ancestry { Ancestry, last_shipped, shipped }
 import ./balances { Account }
 import ./books { Entry }
 import ./parcels { Depth, ParcelId }
+import ./routes
 import ./tracer { Range, Tracer }
 
 pub type Certainty = certain | possible
@@ -36,32 +37,89 @@ pub data Bin is Json {
   on_hand_grams: Int,
 }
 
+spec fn Contents.links(self) -> [Link] { @parents + @origins }
+
 // There may be far more links than rows, so only one batch's are held at a time.
 pub fn each_batch<E>(ancestry: Ancestry, visit: fn(Batch) fails E) {
   var tracer = Tracer.new(ancestry.history)
-  for name, batch in ancestry.batches {
-    visit(Batch {
-      name,
-      time: clock_text(ancestry.history.parcels[batch.parcel].time),
-      made_in: batch.made_in,
-      contents: contents_of(ancestry, edit tracer, batch.parcel),
-    })
-  }
+  for name, _ in ancestry.batches { visit(batch_named(ancestry, edit tracer, name)) }
 }
 
 pub fn each_shipment<E>(ancestry: Ancestry, visit: fn(Shipment) fails E) {
   var tracer = Tracer.new(ancestry.history)
-  for name, shipment in ancestry.shipments {
-    visit(Shipment {
-      name,
-      time: clock_text(ancestry.history.parcels[shipment.parcel].time),
-      returned_grams: shipment.returned,
-      contents: contents_of(ancestry, edit tracer, shipment.parcel),
-    })
+  for name, _ in ancestry.shipments { visit(shipment_named(ancestry, edit tracer, name)) }
+}
+
+fn batch_named(ancestry: Ancestry, edit tracer: Tracer, name: Text) -> Batch {
+  proved require tracer.history == ancestry.history and ancestry.batches.has(name)
+
+  claim tracer.history == ancestry.history and result.name == name
+  claim every entry in ancestry.entries {
+    if entry.names(name) {
+      result.time == clock_text(entry.time) and result.contents.grams == entry.grams()
+    }
+  }
+
+  // No batch descends from material that arrived after it was made.
+  claim every link in result.contents.links() {
+    every made in ancestry.entries {
+      every arrived in ancestry.entries {
+        if made.names(name) and arrived.names(link.batch) { arrived.time <= made.time }
+      }
+    }
+  }
+
+  // Nor from material that only reached its place before that was emptied.
+  claim every link in result.contents.links() {
+    every at, made in ancestry.entries {
+      if made.names(name) {
+        routes.may_move(ancestry.places, ancestry.entries[..at], made, link.batch)
+      }
+    }
+  }
+
+  batch = ancestry.batches.get(name) else panic("it's one of the batches")
+  contents = contents_of(ancestry, edit tracer, batch.parcel)
+  prove every link in contents.links() {
+    ancestry.batches.get(link.batch) is some(source) and source.row <= batch.row
+  } by {
+    routes.held_batch_was_named(ancestry.places, ancestry.entries[..batch.row], link.batch)
+  }
+
+  Batch {
+    name,
+    time: clock_text(ancestry.history.parcels[batch.parcel].time),
+    made_in: batch.made_in,
+    contents,
+  }
+}
+
+fn shipment_named(ancestry: Ancestry, edit tracer: Tracer, name: Text) -> Shipment {
+  proved require tracer.history == ancestry.history and ancestry.shipments.has(name)
+
+  claim tracer.history == ancestry.history and result.name == name
+  claim result.contents.grams == shipped(ancestry.entries, name)
+  claim last_shipped(ancestry.entries, name) is some(last) and result.time == clock_text(last)
+  claim every link in result.contents.links() {
+    routes.may_hold(ancestry.places, ancestry.entries, :shipment(name), link.batch)
+  }
+
+  shipment = ancestry.shipments.get(name) else panic("it's one of the shipments")
+  Shipment {
+    name,
+    time: clock_text(ancestry.history.parcels[shipment.parcel].time),
+    returned_grams: shipment.returned,
+    contents: contents_of(ancestry, edit tracer, shipment.parcel),
   }
 }
 
 fn contents_of(ancestry: Ancestry, edit tracer: Tracer, id: ParcelId) -> Contents {
+  proved require tracer.history == ancestry.history
+
+  claim tracer.history == ancestry.history
+  claim result.grams == ancestry.history.parcels[id].grams
+  claim every link in result.links() { ancestry.history.may_contain(id, link.batch) }
+
   parcel = ancestry.history.parcels[id]
   Contents {
     grams: parcel.grams,
@@ -77,6 +135,11 @@ fn contents_of(ancestry: Ancestry, edit tracer: Tracer, id: ParcelId) -> Content
 
 // A gain is no batch, so it has no link.
 fn links(ancestry: Ancestry, edit tracer: Tracer, id: ParcelId, depth: Depth) -> List<Link> {
+  proved require tracer.history == ancestry.history
+
+  claim tracer.history == ancestry.history
+  claim every link in result { ancestry.history.may_contain(id, link.batch) }
+
   tracer.shares(id, depth).filter_map(share => {
     batch = try ancestry.history.parcels[share.source].batch_name()
     certainty: Certainty = if share.least > 0 { :certain } else { :possible }

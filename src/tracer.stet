@@ -52,7 +52,7 @@ type Node {
 // It's made for one history, and keeps its tables from one question to the next, so that a question
 // only costs as much as the part of the history that it touches.
 pub type Tracer {
-  history: read History,
+  pub readonly history: read History,
   nodes: List<Node>,
   edges: List<Edge>,
   used_edges: List<Size> = [],
@@ -60,6 +60,8 @@ pub type Tracer {
 }
 
 pub fn Tracer.new(history: History) -> Tracer {
+  claim result.history == history
+
   var nodes = List<Node>(), edges = List<Edge>()
   for id, parcel in history.parcels {
     nodes.push(Node { first_edge: edges.size })
@@ -75,6 +77,8 @@ pub fn Tracer.new(history: History) -> Tracer {
 pub fn Tracer.certified(edit self, target: ParcelId) -> Range {
   require target < @history.parcels.size and not @history.parcels[target].parts.is_empty()
 
+  claim @history == old @history
+
   grams = @history.parcels[target].grams
   most = @pull(Question { target, supply: :certified }, target, grams)
   @clear_flow()
@@ -86,6 +90,8 @@ pub fn Tracer.certified(edit self, target: ParcelId) -> Range {
 // Every source of the target at that depth, oldest first.
 pub fn Tracer.shares(edit self, target: ParcelId, depth: Depth) -> List<Share> {
   require target < @history.parcels.size
+
+  claim @history == old @history
 
   // No batch descends from material that arrived after it was made.
   claim every share in result {
