@@ -4,7 +4,7 @@ import time
 import ./ancestry { Ancestry, last_shipped, shipped }
 import ./balances { Account }
 import ./books { Entry }
-import ./parcels { Depth, ParcelId }
+import ./parcels { Depth, History, ParcelId }
 import ./routes
 import ./tracer { Range, Tracer }
 
@@ -119,6 +119,8 @@ fn contents_of(ancestry: Ancestry, edit tracer: Tracer, id: ParcelId) -> Content
   claim tracer.history == ancestry.history
   claim result.grams == ancestry.history.parcels[id].grams
   claim every link in result.links() { ancestry.history.may_contain(id, link.batch) }
+  claim are_complete(result.parents, ancestry.history, id, :parents)
+  claim are_complete(result.origins, ancestry.history, id, :origins)
 
   parcel = ancestry.history.parcels[id]
   Contents {
@@ -133,12 +135,24 @@ fn contents_of(ancestry: Ancestry, edit tracer: Tracer, id: ParcelId) -> Content
   }
 }
 
+// Whether every batch at that depth which the history leads back to has a link.
+spec fn are_complete(links: [Link], history: History, id: ParcelId, depth: Depth) -> Bool {
+  every source, parcel in history.parcels {
+    every batch: Text {
+      if history.leads_to(id, source, depth) and parcel.label.names(batch) {
+        any link in links { link.batch == batch }
+      }
+    }
+  }
+}
+
 // A gain is no batch, so it has no link.
 fn links(ancestry: Ancestry, edit tracer: Tracer, id: ParcelId, depth: Depth) -> List<Link> {
   proved require tracer.history == ancestry.history
 
   claim tracer.history == ancestry.history
   claim every link in result { ancestry.history.may_contain(id, link.batch) }
+  claim are_complete(result, ancestry.history, id, depth)
 
   tracer.shares(id, depth).filter_map(share => {
     batch = try ancestry.history.parcels[share.source].batch_name()

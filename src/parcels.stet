@@ -136,6 +136,54 @@ pub spec fn History.passes_on_to(self, source: Int, target: Int) -> Bool {
   }
 }
 
+// Whether some chain of parts leads back from the target to a source at that depth.
+pub spec fn History.leads_to(self, target: Int, source: Int, depth: Depth) -> Bool {
+  decreases target
+
+  parcel = @parcels.get(target) else return false
+  any part in parcel.parts {
+    part.parcel < target
+      and if depth.stops_at(@parcels[part.parcel]) {
+        part.parcel == source
+      } else {
+        @leads_to(part.parcel, source, depth)
+      }
+  }
+}
+
+spec fn History.has_seen_parts(self, seen: Set<ParcelId>, id: Int) -> Bool {
+  @parcels.get(id) is some(parcel) and every part in parcel.parts { seen.has(part.parcel) }
+}
+
+// A search that has looked into all that it has seen has missed no source.
+proof fn none_is_missed(
+  history: History,
+  depth: Depth,
+  seen: Set<ParcelId>,
+  found: [ParcelId],
+  count: Int,
+) {
+  require 0 <= count <= history.parcels.size
+  require every id in seen {
+    id < history.parcels.size
+      and if depth.stops_at(history.parcels[id]) {
+        found.has(id)
+      } else {
+        history.has_seen_parts(seen, id)
+      }
+  }
+
+  claim every id in 0..count {
+    every source: ParcelId {
+      if history.has_seen_parts(seen, id) and history.leads_to(id, source, depth) {
+        found.has(source)
+      }
+    }
+  }
+
+  if count > 0 { none_is_missed(history, depth, seen, found, count - 1) }
+}
+
 // The parcels at that depth which the target may have material from, oldest first.
 pub fn History.sources(self, target: ParcelId, depth: Depth) -> List<ParcelId> {
   require target < @parcels.size
@@ -144,6 +192,8 @@ pub fn History.sources(self, target: ParcelId, depth: Depth) -> List<ParcelId> {
   }
 
   claim every source in result { @passes_on_to(source, target) }
+  claim every source in result { depth.stops_at(@parcels[source]) }
+  claim every source: ParcelId { result.has(source) == @leads_to(target, source, depth) }
 
   var found = List<ParcelId>(), seen = Set<ParcelId>()
   var pending: List<ParcelId> = [target]
@@ -151,10 +201,50 @@ pub fn History.sources(self, target: ParcelId, depth: Depth) -> List<ParcelId> {
   while pending.pop() is some(id) {
     invariant every each in pending { each <= target and @parcels[each].time <= made }
     invariant every each in pending + found { @passes_on_to(each, target) }
+    invariant every each in found {
+      depth.stops_at(@parcels[each]) and @leads_to(target, each, depth)
+    }
 
-    for part in @parcels[id].parts {
+    invariant every each in pending {
+      every source: ParcelId {
+        if @leads_to(each, source, depth) { @leads_to(target, source, depth) }
+      }
+    }
+
+    invariant pending.has(target) or @has_seen_parts(seen, target)
+    invariant every each in seen {
+      each < target
+        and if depth.stops_at(@parcels[each]) {
+          found.has(each)
+        } else {
+          pending.has(each) or @has_seen_parts(seen, each)
+        }
+    }
+
+    for at, part in @parcels[id].parts {
       invariant every each in found { each < target and @parcels[each].time <= made }
       invariant every each in pending + found { @passes_on_to(each, target) }
+      invariant every each in found {
+        depth.stops_at(@parcels[each]) and @leads_to(target, each, depth)
+      }
+
+      invariant every each in pending {
+        every source: ParcelId {
+          if @leads_to(each, source, depth) { @leads_to(target, source, depth) }
+        }
+      }
+
+      invariant pending.has(target) or target == id or @has_seen_parts(seen, target)
+      invariant every each in seen {
+        each < target
+          and if depth.stops_at(@parcels[each]) {
+            found.has(each)
+          } else {
+            pending.has(each) or each == id or @has_seen_parts(seen, each)
+          }
+      }
+
+      invariant every earlier in @parcels[id].parts[..at] { seen.has(earlier.parcel) }
 
       if not seen.add(part.parcel) { continue }
       if depth.stops_at(@parcels[part.parcel]) {
@@ -165,6 +255,7 @@ pub fn History.sources(self, target: ParcelId, depth: Depth) -> List<ParcelId> {
     }
   }
 
+  proof none_is_missed(self, depth, seen, found, target + 1)
   found.sort()
   found
 }

@@ -101,6 +101,14 @@ pub fn Tracer.shares(edit self, target: ParcelId, depth: Depth) -> List<Share> {
 
   claim every share in result { (old @history).passes_on_to(share.source, target) }
 
+  // The shares are of just the sources that the history leads back to.
+  claim every share in result { @history.leads_to(target, share.source, depth) }
+  claim every source: ParcelId {
+    if @history.leads_to(target, source, depth) {
+      any share in result { share.source == source }
+    }
+  }
+
   sources = @history.sources(target, depth)
   least = @least_from_each(Question { target, supply: :anything(depth) }, sources)
   List.filled_by(sources.size, at => Share { source: sources[at], least: least[at] })
