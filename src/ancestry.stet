@@ -1,4 +1,6 @@
 // Follows the material through the books, row by row, and builds its history.
+part proofs/ancestry
+
 import ./balances { Account }
 import ./books { Entry, Movement, To }
 import ./parcels { Grams, History, Label, ParcelId, Part }
@@ -114,46 +116,9 @@ type Factory {
   stocks: List<Stock>,
 }
 
-// Whether all that lies in a place or has been shipped was there by now, and is kept by its age.
-spec fn Factory.is_at(self, now: Moment) -> Bool {
-  (every stock in @stocks { stock.is_by_age(@history, now) })
-    and every _, shipment in @shipments { @history.has_by(shipment.parcel, now) }
-}
-
-// Whether a place or a shipment has a parcel that goes back to the batch.
-spec fn Factory.may_hold(self, site: To, batch: Text) -> Bool {
-  match site {
-    :place(id) => @stocks.get(id) is some(stock) and stock.may_contain(@history, batch)
-    :shipment(name) =>
-      @shipments.get(name) is some(shipment) and @history.may_contain(shipment.parcel, batch)
-    :waste | :supplier => false
-  }
-}
-
-spec fn Factory.has_followed(self, places: [Place], entries: [Entry]) -> Bool {
-  batches_agree(@batches, @history, entries)
-    and shipments_agree(@shipments, @history, entries)
-    and batches_have_routes(@batches, @history, places, entries)
-    and @stocks.size == places.size
-    and (every id, place in places {
-      place.kind is :machine or @stocks[id].grams() == balances.held(entries, id)
-    })
-    and every site: To {
-      every batch: Text {
-        if @may_hold(site, batch) { routes.may_hold(places, entries, site, batch) }
-      }
-    }
-}
-
-// Whether this row puts nothing into a bin.
-spec fn fills_no_bin(places: [Place], entry: Entry) -> Bool {
-  every id, place in places {
-    place.kind is :machine or balances.recorded_in(entry.event, id) == 0
-  }
-}
-
 pub fn follow(places: [Place], entries: [Entry]) -> Ancestry {
   proved require books.are_in_order(entries)
+  proved require every entry in entries { entry.event.is_plausible() }
 
   claim if succeeds { result.places == places and result.entries == entries }
 
@@ -163,7 +128,11 @@ pub fn follow(places: [Place], entries: [Entry]) -> Ancestry {
   var factory = Factory { stocks: places.map(place => Stock.new(place.kind.order)) }
   for position in 0..entries.size {
     invariant every entry in entries[position..] { factory.is_at(entry.time) }
-    invariant factory.has_followed(places, entries[..position])
+    invariant factory.has_recorded(entries[..position])
+    invariant factory.has_stocks_for(places, entries[..position])
+    invariant factory.has_routes(places, entries[..position])
+    invariant batches_have_routes(factory.batches, factory.history, places, entries[..position])
+    invariant every id: ParcelId { factory.loose(id) >= 0 }
 
     factory.follow_row(places, entries, position, gains.get(position))
   }
@@ -181,11 +150,23 @@ pub fn follow(places: [Place], entries: [Entry]) -> Ancestry {
 
 fn Factory.follow_row(edit self, places: [Place], entries: [Entry], at: Size, gain: Grams?) {
   require at < entries.size
-  proved require @is_at(entries[at].time) and @has_followed(places, entries[..at])
+  proved require entries[at].event.is_plausible()
   proved require gain is none or fills_no_bin(places, entries[at])
+  proved require @is_at(entries[at].time) and @has_recorded(entries[..at])
+  proved require @has_stocks_for(places, entries[..at]) and @has_routes(places, entries[..at])
+  proved require batches_have_routes(@batches, @history, places, entries[..at])
+  proved require every id: ParcelId { @loose(id) >= 0 }
+
+  claim if succeeds { @is_at(entries[at].time) }
+  claim if succeeds { @has_recorded(entries[..at + 1]) }
+  claim if succeeds { @has_stocks_for(places, entries[..at + 1]) }
+  claim if succeeds { @has_routes(places, entries[..at + 1]) }
+  claim if succeeds {
+    batches_have_routes(@batches, @history, places, entries[..at + 1])
+  }
 
   claim if succeeds {
-    @is_at(entries[at].time) and @has_followed(places, entries[..at + 1])
+    every id: ParcelId { @loose(id) >= 0 }
   }
 
   entry = entries[at]
@@ -224,7 +205,12 @@ fn gains_by_first_entry(accounts: [Account]) -> Map<Size, Grams> {
 }
 
 fn Factory.pick_up(edit self, entry: Entry, movement: Movement) -> Part {
-  proved require @is_at(entry.time)
+  proved require @is_at(entry.time) and movement.is_plausible()
+  proved require every id: ParcelId { @loose(id) >= 0 }
+
+  claim if succeeds {
+    every id: ParcelId { @loose(id) >= result.grams_of(id) }
+  }
 
   claim if succeeds {
     @is_at(entry.time)
@@ -233,6 +219,7 @@ fn Factory.pick_up(edit self, entry: Entry, movement: Movement) -> Part {
   }
 
   claim @history.continues(old @history) and @stocks.size == old @stocks.size
+  claim every id, stock in @stocks { stock.order == (old @stocks)[id].order }
   claim identical(@batches, old @batches)
   claim if succeeds {
     every id, stock in @stocks {
@@ -280,6 +267,10 @@ fn Factory.pick_up(edit self, entry: Entry, movement: Movement) -> Part {
 }
 
 fn Factory.take_back(edit self, entry: Entry, name: Str, grams: Grams) -> Part {
+  claim if succeeds {
+    every id: ParcelId { @loose(id) == (old self).loose(id) + result.grams_of(id) }
+  }
+
   edit shipment = @shipments.get(name)
     else fail entry.location.mistake("'{name}' is neither a place nor an earlier shipment")
   still_out = shipment.grams - shipment.returned
@@ -302,9 +293,15 @@ fn Factory.record_batch(edit self, entries: [Entry], name: Str, take batch: Batc
 
 fn Factory.put_down(edit self, entry: Entry, movement: Movement, load: Part, gain: Grams?) {
   proved require @is_at(entry.time) and @history.is_parcel_of(load.parcel, entry.time, load.grams)
+  proved require every id: ParcelId { @loose(id) >= load.grams_of(id) }
 
   claim if succeeds { @is_at(entry.time) }
+  claim if succeeds {
+    every id: ParcelId { @loose(id) >= 0 }
+  }
+
   claim @history.continues(old @history) and @stocks.size == old @stocks.size
+  claim every id, stock in @stocks { stock.order == (old @stocks)[id].order }
   claim identical(@batches, old @batches)
   claim if succeeds {
     every name: Text {
@@ -353,6 +350,11 @@ fn Factory.put_down(edit self, entry: Entry, movement: Movement, load: Part, gai
 
 fn Factory.ship(edit self, entry: Entry, name: Str, load: Part) {
   proved require @is_at(entry.time) and @history.has_by(load.parcel, entry.time)
+  proved require every id: ParcelId { @loose(id) >= load.grams_of(id) }
+
+  claim if succeeds {
+    every id: ParcelId { @loose(id) >= 0 }
+  }
 
   var whole = load
   if @shipments.get(name) is some(earlier) {

@@ -21,6 +21,15 @@ pub spec fn Entry.grams(self) -> Int {
   if @event is :moved(row) { row.grams } else { 0 }
 }
 
+// Whether a lot has no more certified cotton than it weighs.
+pub spec fn Movement.is_plausible(self) -> Bool {
+  if @from is :supplier(certified) { 0 <= certified <= @grams } else { true }
+}
+
+pub spec fn Event.is_plausible(self) -> Bool {
+  if self is :moved(row) { row.is_plausible() } else { true }
+}
+
 pub spec fn are_in_order(entries: [Entry]) -> Bool {
   every later in 0..entries.size {
     every earlier in 0..later { entries[earlier].time <= entries[later].time }
@@ -49,10 +58,15 @@ fn Action.has_column(self, column: Str) -> Bool {
 // Rows with the same time stay in the order that they were given in.
 pub fn read(books: [Sheet], places: Places) -> List<Entry> {
   claim if succeeds { are_in_order(result) }
+  claim if succeeds {
+    every entry in result { entry.event.is_plausible() }
+  }
 
   var entries = List<Entry>(), is_day_timed = Map<time.Date, Bool>(), total_grams = 0
   for book in books {
     book.each_row(columns, row => {
+      invariant every entry in entries { entry.event.is_plausible() }
+
       (date, time_of_day) = read_time(row)
       is_timed = time_of_day is not none
       if is_day_timed.get_or_insert(date, is_timed) != is_timed {
@@ -88,6 +102,8 @@ fn parse_time(text: Str) -> (time.Date, time.TimeOfDay?)? {
 }
 
 fn read_event(row: Row, places: Places) -> Event {
+  claim if succeeds { result.is_plausible() }
+
   action = read_action(row)
   from: From = match action {
     :empty => return :emptied(read_place(row, "from", places))

@@ -9,6 +9,17 @@ pub type ParcelId = Size
 
 pub data Part { parcel: ParcelId, grams: Grams }
 
+// How much of one parcel is in this part.
+pub spec fn Part.grams_of(self, id: Int) -> Int {
+  if @parcel == id { @grams } else { 0 }
+}
+
+pub spec fn grams_of(parts: [Part], id: Int) -> Int {
+  claim result >= 0
+
+  parts.sum(part => part.grams_of(id))
+}
+
 pub type Label =
   | lot(name: Text, certified: Int)  // a batch that came from a supplier
   | made(name: Text)                 // a batch that the factory made
@@ -43,8 +54,17 @@ pub type History { pub readonly parcels: List<Parcel> }
   claim every parcel in @parcels {
     parcel.parts.is_empty() or parcel.grams == parcel.parts.sum(part => part.grams)
   }
+  // No gram is used twice: a parcel never gives out more than it weighs.
+  claim every id: ParcelId { @unused(id) >= 0 }
+  // No lot has more certified cotton than it weighs.
+  claim every parcel in @parcels { 0 <= parcel.certified_on_arrival() <= parcel.grams }
 
 pub fn History.new() -> History { History { parcels: [] } }
+
+// How much of a parcel hasn't gone into later ones.
+pub spec fn History.unused(self, id: Int) -> Int {
+  (@parcels.get(id)?.grams else 0) - @parcels.sum(parcel => grams_of(parcel.parts, id))
+}
 
 pub spec fn History.time_of(self, part: Part) -> Moment {
   @parcels.get(part.parcel)?.time else Moment.epoch()
@@ -89,6 +109,9 @@ proof fn past_is_kept(earlier: History, later: History, count: Int) {
 
 // Records material that has no earlier history, and returns all of it.
 pub fn History.introduce(edit self, take label: Label, time: Moment, grams: Grams) -> Part {
+  proved require if label is :lot(_, certified) { 0 <= certified <= grams }
+
+  claim every id: ParcelId { @unused(id) == (old self).unused(id) + result.grams_of(id) }
   claim @continues(old self) and @parcels.size == old @parcels.size + 1
   claim result == Part { parcel: old @parcels.size, grams }
     and @is_parcel_of(result.parcel, time, grams)
@@ -106,8 +129,14 @@ pub fn History.introduce(edit self, take label: Label, time: Moment, grams: Gram
 pub fn History.combine(edit self, take label: Label, time: Moment, take parts: List<Part>) -> Part {
   require not parts.is_empty()
   proved require every part in parts { @has_by(part.parcel, time) }
+  proved require label is not :lot(_, _)
+  proved require every id: ParcelId { grams_of(parts, id) <= @unused(id) }
 
   claim result.grams == (old parts).sum(part => part.grams)
+  claim every id: ParcelId {
+    @unused(id) == (old self).unused(id) - grams_of(old parts, id) + result.grams_of(id)
+  }
+
   claim @continues(old self) and @parcels.size == old @parcels.size + 1
   claim result.parcel == old @parcels.size and @is_parcel_of(result.parcel, time, result.grams)
   claim every batch: Text {

@@ -1,11 +1,11 @@
 // What lies in one place, and which of it goes next.
-import ./parcels { Grams, History, Part }
+import ./parcels { Grams, History, ParcelId, Part, grams_of }
 
 pub type Order = mixed | oldest_first
 
 // Any gram of a layer may be taken before any other, but no layer is touched until those in front
 // of it are gone. Mixed stock is all one layer.
-pub type Stock { order: Order, layers: Deque<Part> }
+pub type Stock { pub readonly order: Order, layers: Deque<Part> }
   claim @order is :oldest_first or @layers.size <= 1
 
 pub fn Stock.new(order: Order) -> Stock { Stock { order, layers: Deque() } }
@@ -17,6 +17,12 @@ spec fn Stock.holds(self, part: Part) -> Bool {
 spec fn weight(parts: [Part]) -> Int { parts.sum(part => part.grams) }
 
 pub spec fn Stock.grams(self) -> Int { weight(@layers.items()) }
+
+pub spec fn Stock.grams_of(self, id: Int) -> Int {
+  claim result >= 0
+
+  grams_of(@layers.items(), id)
+}
 
 pub spec fn Stock.may_contain(self, history: History, batch: Text) -> Bool {
   any layer in @layers.items() { history.may_contain(layer.parcel, batch) }
@@ -35,6 +41,12 @@ pub spec fn Stock.is_by_age(self, history: History, now: Moment) -> Bool {
 // Puts a load in, at the time of its parcel.
 pub fn Stock.add(edit self, edit history: History, load: Part) {
   proved require load.parcel < history.parcels.size and @is_by_age(history, history.time_of(load))
+  proved require every id: ParcelId { @grams_of(id) + load.grams_of(id) <= history.unused(id) }
+
+  claim every id: ParcelId {
+    history.unused(id) - @grams_of(id)
+      == (old history).unused(id) - (old self).grams_of(id) - load.grams_of(id)
+  }
 
   claim history.continues(old history) and @grams() == old @grams() + load.grams
   claim every batch: Text {
@@ -67,6 +79,9 @@ pub fn Stock.add(edit self, edit history: History, load: Part) {
 pub fn Stock.draw(edit self, grams: Grams) -> List<Part> {
   claim weight(result) == grams
   claim weight(@layers.items()) == weight(old @layers.items()) - grams
+  claim every id: ParcelId {
+    grams_of(result, id) + @grams_of(id) == (old self).grams_of(id)
+  }
 
   // Only what's there is given out, and taking the last gram leaves no trace behind.
   claim every part in result { (old self).holds(part) }
@@ -97,6 +112,10 @@ pub fn Stock.draw(edit self, grams: Grams) -> List<Part> {
   while wanted > 0 {
     invariant wanted >= 0 and weight(parts) == grams - wanted
     invariant weight(@layers.items()) + weight(parts) == weight(old @layers.items())
+    invariant every id: ParcelId {
+      grams_of(parts, id) + grams_of(@layers.items(), id) == (old self).grams_of(id)
+    }
+
     invariant every layer in @layers.items() { (old self).holds(layer) }
     invariant if wanted > 0 { parts + @layers.items() == (old @layers).items() }
     invariant parts.size <= old @layers.size

@@ -1,0 +1,58 @@
+// What's true of the factory between one row and the next.
+part of ancestry
+
+spec fn Shipment.still_out_of(self, id: Int) -> Int {
+  claim result >= 0
+
+  if @parcel == id { max(@grams - @returned, 0) } else { 0 }
+}
+
+// Whether all that lies in a place or has been shipped was there by now, and is kept by its age.
+spec fn Factory.is_at(self, now: Moment) -> Bool {
+  (every stock in @stocks { stock.is_by_age(@history, now) })
+    and every _, shipment in @shipments { @history.has_by(shipment.parcel, now) }
+}
+
+// How much of a parcel is neither in a later one, nor in a place, nor out in a shipment.
+spec fn Factory.loose(self, id: Int) -> Int {
+  @history.unused(id)
+    - @stocks.sum(stock => stock.grams_of(id))
+    - @shipments.values().sum(shipment => shipment.still_out_of(id))
+}
+
+// Whether a place or a shipment has a parcel that goes back to the batch.
+spec fn Factory.may_hold(self, site: To, batch: Text) -> Bool {
+  match site {
+    :place(id) => @stocks.get(id) is some(stock) and stock.may_contain(@history, batch)
+    :shipment(name) =>
+      @shipments.get(name) is some(shipment) and @history.may_contain(shipment.parcel, batch)
+    :waste | :supplier => false
+  }
+}
+
+spec fn Factory.has_recorded(self, entries: [Entry]) -> Bool {
+  batches_agree(@batches, @history, entries) and shipments_agree(@shipments, @history, entries)
+}
+
+// Whether each place's stock is of its kind, and each bin's weighs what the rows say.
+spec fn Factory.has_stocks_for(self, places: [Place], entries: [Entry]) -> Bool {
+  @stocks.size == places.size and every id, place in places {
+    (@stocks[id].order is :oldest_first) == (place.kind is :oldest_first)
+      and (place.kind is :machine or @stocks[id].grams() == balances.held(entries, id))
+  }
+}
+
+spec fn Factory.has_routes(self, places: [Place], entries: [Entry]) -> Bool {
+  every site: To {
+    every batch: Text {
+      if @may_hold(site, batch) { routes.may_hold(places, entries, site, batch) }
+    }
+  }
+}
+
+// Whether this row puts nothing into a bin.
+spec fn fills_no_bin(places: [Place], entry: Entry) -> Bool {
+  every id, place in places {
+    place.kind is :machine or balances.recorded_in(entry.event, id) == 0
+  }
+}
