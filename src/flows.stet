@@ -1,0 +1,74 @@
+// The ways that some kind of material, such as certified cotton, could have gone through a history.
+// Nothing here runs: it's what the tracer's figures are proved against.
+part proofs/flows
+
+import ./parcels { Depth, History, Parcel, grams_of }
+
+// One part of a parcel, and the amount of it that's the material in question.
+pub spec data Flow { from: Int, to: Int, grams: Int, amount: Int }
+
+pub spec fn Flow.filled(self) -> Flow { Flow { ..self, amount: @grams } }
+
+// Every part of every parcel, in order.
+pub spec fn all_flows(parcels: [Parcel]) -> [Flow] {
+  parcel = parcels.last() else return []
+  to = parcels.size - 1
+  all_flows(parcels[..to]) + parcel.parts.map(part => Flow {
+    from: part.parcel,
+    to,
+    grams: part.grams,
+    amount: part.grams,
+  })
+}
+
+pub spec fn arriving(flows: [Flow], id: Int) -> Int {
+  flows.sum(flow => if flow.to == id { flow.amount } else { 0 })
+}
+
+pub spec fn leaving(flows: [Flow], id: Int) -> Int {
+  flows.sum(flow => if flow.from == id { flow.amount } else { 0 })
+}
+
+pub spec type Material =
+  | certified
+  | uncertified
+  | anything
+  | not_from(source: Int, target: Int, depth: Depth)  // from the target's other sources
+
+// How much of the material a parcel brings in, or none if it only has what its parts give it.
+pub spec fn Material.brought_by(self, history: History, id: Int) -> Int? {
+  claim (result else 0) >= 0
+
+  parcel = try history.parcels.get(id)
+  if self is :not_from(source, target, depth) {
+    if id == target or not depth.stops_at(parcel) { return none }
+    return if id == source { 0 } else { parcel.grams }
+  }
+
+  if not parcel.parts.is_empty() { return none }
+  certified = if parcel.label is :lot(_, grams) { grams } else { 0 }
+  match self {
+    :certified => certified
+    :uncertified => parcel.grams - certified
+    else => parcel.grams
+  }
+}
+
+// One account of where the material went.
+pub spec data Story { flows: [Flow] }
+
+// Whether no part carries more than it weighs, and no parcel passes on more than it has.
+pub spec fn Story.fits(self, history: History, material: Material) -> Bool {
+  @flows.map(flow => flow.filled()) == all_flows(history.parcels)
+    and (every flow in @flows { 0 <= flow.amount <= flow.grams })
+    and every id in 0..history.parcels.size {
+      leaving(@flows, id) <= (material.brought_by(history, id) else arriving(@flows, id))
+    }
+}
+
+// Whether the target has at most this much of the material, whatever way it went.
+pub spec fn is_at_most(history: History, material: Material, target: Int, limit: Int) -> Bool {
+  every story: Story {
+    if story.fits(history, material) { arriving(story.flows, target) <= limit }
+  }
+}
