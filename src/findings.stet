@@ -51,9 +51,9 @@ pub fn each_shipment<E>(ancestry: Ancestry, visit: fn(Shipment) fails E) {
 }
 
 fn batch_named(ancestry: Ancestry, edit tracer: Tracer, name: Text) -> Batch {
-  proved require tracer.history == ancestry.history and ancestry.batches.has(name)
+  proved require tracer.is_ready_for(ancestry.history) and ancestry.batches.has(name)
 
-  claim tracer.history == ancestry.history and result.name == name
+  claim tracer.is_ready_for(ancestry.history) and result.name == name
   claim every entry in ancestry.entries {
     if entry.names(name) {
       result.time == clock_text(entry.time) and result.contents.grams == entry.grams()
@@ -95,9 +95,9 @@ fn batch_named(ancestry: Ancestry, edit tracer: Tracer, name: Text) -> Batch {
 }
 
 fn shipment_named(ancestry: Ancestry, edit tracer: Tracer, name: Text) -> Shipment {
-  proved require tracer.history == ancestry.history and ancestry.shipments.has(name)
+  proved require tracer.is_ready_for(ancestry.history) and ancestry.shipments.has(name)
 
-  claim tracer.history == ancestry.history and result.name == name
+  claim tracer.is_ready_for(ancestry.history) and result.name == name
   claim result.contents.grams == shipped(ancestry.entries, name)
   claim last_shipped(ancestry.entries, name) is some(last) and result.time == clock_text(last)
   claim every link in result.contents.links() {
@@ -114,9 +114,9 @@ fn shipment_named(ancestry: Ancestry, edit tracer: Tracer, name: Text) -> Shipme
 }
 
 fn contents_of(ancestry: Ancestry, edit tracer: Tracer, id: ParcelId) -> Contents {
-  proved require tracer.history == ancestry.history
+  proved require tracer.is_ready_for(ancestry.history)
 
-  claim tracer.history == ancestry.history
+  claim tracer.is_ready_for(ancestry.history)
   claim result.grams == ancestry.history.parcels[id].grams
   claim every link in result.links() { ancestry.history.may_contain(id, link.batch) }
   claim are_complete(result.parents, ancestry.history, id, :parents)
@@ -148,9 +148,9 @@ spec fn are_complete(links: [Link], history: History, id: ParcelId, depth: Depth
 
 // A gain is no batch, so it has no link.
 fn links(ancestry: Ancestry, edit tracer: Tracer, id: ParcelId, depth: Depth) -> List<Link> {
-  proved require tracer.history == ancestry.history
+  proved require tracer.is_ready_for(ancestry.history)
 
-  claim tracer.history == ancestry.history
+  claim tracer.is_ready_for(ancestry.history)
   claim every link in result { ancestry.history.may_contain(id, link.batch) }
   claim are_complete(result, ancestry.history, id, depth)
 

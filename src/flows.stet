@@ -72,3 +72,10 @@ pub spec fn is_at_most(history: History, material: Material, target: Int, limit:
     if story.fits(history, material) { arriving(story.flows, target) <= limit }
   }
 }
+
+// Whether there's a way for the target to get this much of the material.
+pub spec fn can_reach(history: History, material: Material, target: Int, grams: Int) -> Bool {
+  any story: Story {
+    story.fits(history, material) and arriving(story.flows, target) >= grams
+  }
+}

@@ -7,12 +7,33 @@
 //
 // Passing a range from each parcel to the next would be quicker, but looser. It forgets that two
 // loads from one heap can't both have taken the same grams.
+part proofs/tracer
+
+import ./flows { Cut, Ends, Flow, Material }
 import ./parcels { Depth, History, Parcel, ParcelId }
 
 pub data Range { least: Int, most: Int }
 
+// Whether the target's certified cotton is in this range whatever way it went, and each end can be
+// reached. All that isn't certified is uncertified, so the most of one leaves the least of the
+// other.
+pub spec fn Range.is_right_for(self, history: History, target: Int) -> Bool {
+  parcel = history.parcels.get(target) else return false
+  flows.is_at_most(history, :certified, target, @most)
+    and flows.can_reach(history, :certified, target, @most)
+    and flows.is_at_most(history, :uncertified, target, parcel.grams - @least)
+    and flows.can_reach(history, :uncertified, target, parcel.grams - @least)
+}
+
 // A source that the target may have material from, and the weight that it must have.
 pub data Share { source: ParcelId, least: Int }
+
+// Whether the other sources always leave at least that much of the target for this one.
+pub spec fn Share.is_needed_by(self, history: History, target: Int, depth: Depth) -> Bool {
+  parcel = history.parcels.get(target) else return false
+  0 <= @least <= parcel.grams
+    and flows.is_at_most(history, :not_from(@source, target, depth), target, parcel.grams - @least)
+}
 
 // The material that a flow is made of.
 type Supply = anything(Depth) | certified | uncertified
@@ -38,6 +59,7 @@ type Edge {
   grams: Int,
   flow: Int = 0,
   is_used: Bool = false,
+  turn: ProofOnly<Int> = proof_only(0),  // its position in `used_edges`
   next_outlet: Size? = none,
 }
 
@@ -57,41 +79,117 @@ pub type Tracer {
   edges: List<Edge>,
   used_edges: List<Size> = [],
   searches: Int = 0,
+  steps: ProofOnly<List<Steps>>,  // how far each node was from the sink, when it was last reached
+}
+  claim are_laid_out(@nodes, @edges, @history.parcels)
+  claim match_parts(@edges, @history.parcels)
+  claim every edge in @edges { 0 <= edge.flow <= edge.grams }
+  claim are_listed(@edges, @used_edges)
+  claim are_linked(@nodes, @edges)
+  claim every node in @nodes {
+    node.given >= 0 and (node.given == 0 or node.first_outlet is not none)
+  }
+  claim @searches >= 0 and every node in @nodes { node.last_search <= @searches }
+  claim @steps.size == @nodes.size
+
+// Whether it's for this history, and has nothing left over from an earlier question.
+pub spec fn Tracer.is_ready_for(self, history: History) -> Bool {
+  @history == history and @used_edges.is_empty()
 }
 
 pub fn Tracer.new(history: History) -> Tracer {
-  claim result.history == history
+  claim result.is_ready_for(history)
 
   var nodes = List<Node>(), edges = List<Edge>()
   for id, parcel in history.parcels {
+    invariant are_laid_out(nodes, edges, history.parcels[..id])
+    invariant match_parts(edges, history.parcels[..id])
+    invariant every edge in edges { edge.flow == 0 and not edge.is_used }
+    invariant every node in nodes {
+      node.given == 0 and node.first_outlet is none and node.last_search == 0
+    }
+
     nodes.push(Node { first_edge: edges.size })
-    for part in parcel.parts {
+    spec earlier = edges
+    for done, part in parcel.parts {
+      invariant edges.size == earlier.size + done and earlier.is_prefix_of(edges)
+      invariant every at in earlier.size..edges.size {
+        edges[at].from == parcel.parts[at - earlier.size].parcel
+          and edges[at].to == id
+          and edges[at].grams == parcel.parts[at - earlier.size].grams
+          and edges[at].flow == 0
+          and not edges[at].is_used
+      }
+
       edges.push(Edge { from: part.parcel, to: id, grams: part.grams })
     }
   }
 
-  Tracer { history, nodes, edges }
+  Tracer { history, nodes, edges, steps: proof_only(nodes.map(_ => Steps { count: 0 })) }
 }
 
 // The least and the most certified cotton that the target can hold.
 pub fn Tracer.certified(edit self, target: ParcelId) -> Range {
   require target < @history.parcels.size and not @history.parcels[target].parts.is_empty()
+  proved require @is_ready_for(@history)
 
-  claim @history == old @history
+  claim @is_ready_for(old @history)
+  claim result.is_right_for(@history, target)
+  claim 0 <= result.least <= result.most <= @history.parcels[target].grams
 
   grams = @history.parcels[target].grams
-  most = @pull(Question { target, supply: :certified }, target, grams)
-  @clear_flow()
-  most_uncertified = @pull(Question { target, supply: :uncertified }, target, grams)
-  @clear_flow()
+  most = @most_of(Question { target, supply: :certified })
+  most_uncertified = @most_of(Question { target, supply: :uncertified })
+  proof flows.shown_limit_holds(@history, :certified, target, most)
+  proof flows.shown_limit_holds(@history, :uncertified, target, most_uncertified)
+  proof flows.limits_cover_weight(@history, target, most, most_uncertified)
   Range { least: grams - most_uncertified, most }
+}
+
+fn Tracer.most_of(edit self, question: Question) -> Int {
+  proved require @is_ready_for(@history) and question.suits(@history)
+
+  claim @is_ready_for(old @history) and 0 <= result <= @history.parcels[question.target].grams
+  claim flows.is_shown(@history, question.material(question.target), question.target, result)
+  claim flows.can_reach(@history, question.material(-1), question.target, result)
+
+  most = @fill(question)
+  proof if most < @history.parcels[question.target].grams {
+    search_shows_limit(self, question, Ends {
+      target: question.target,
+      arrived: most,
+      source: question.target,
+      given: 0,
+    })
+  }
+
+  proof flow_is_a_story(self, question, most)
+  @clear_flow()
+  most
+}
+
+// Brings as much as it can to the target, and returns how much.
+fn Tracer.fill(edit self, question: Question) -> Int {
+  proved require @is_ready_for(@history) and question.suits(@history)
+
+  claim @history == old @history and 0 <= result <= @history.parcels[question.target].grams
+  claim @answers(question) and @delivers(question.target, result)
+  claim result == @history.parcels[question.target].grams
+    or (@has_reached(question.target) and @has_searched(question, question.target, []))
+
+  prove every edge in @edges { edge.flow == 0 }
+  prove every node in @nodes { node.given == 0 }
+  prove @delivers(question.target, 0)
+  @pull(question, question.target, @history.parcels[question.target].grams)
 }
 
 // Every source of the target at that depth, oldest first.
 pub fn Tracer.shares(edit self, target: ParcelId, depth: Depth) -> List<Share> {
   require target < @history.parcels.size
+  proved require @is_ready_for(@history)
 
-  claim @history == old @history
+  claim @is_ready_for(old @history)
+  claim every share in result { share.is_needed_by(@history, target, depth) }
 
   // No batch descends from material that arrived after it was made.
   claim every share in result {
@@ -117,25 +215,99 @@ pub fn Tracer.shares(edit self, target: ParcelId, depth: Depth) -> List<Share> {
 // Fills the target in one way. Each source in turn then hands as much of its share as it can to the
 // others, unless some flow has already done without it.
 fn Tracer.least_from_each(edit self, question: Question, sources: [ParcelId]) -> List<Int> {
-  _ = @pull(question, question.target, @history.parcels[question.target].grams)
+  proved require @is_ready_for(@history)
+    and question.suits(@history)
+    and question.supply is :anything(_)
+  proved require every source in sources { question.offer(@history, source) is not none }
+
+  claim @is_ready_for(old @history) and result.size == sources.size
+  claim every at, grams in result { question.leaves(@history, sources[at], grams) }
+
+  _filled = @fill(question)
   var least = sources.map(source => @nodes[source].given)
   for at, source in sources {
-    if least[at] == 0 { continue }
-    given = @nodes[source].given
-    least[at] = given - @pull(question, source, given)
-    @nodes[source].given = least[at]
+    invariant @history == old @history and least.size == sources.size
+    invariant @answers(question) and @delivers(question.target, _filled)
+    invariant every done in 0..at { question.leaves(@history, sources[done], least[done]) }
+
+    proof flows.shown_limit_holds(
+      @history,
+      question.material(source),
+      question.target,
+      @history.parcels[question.target].grams,
+    )
+    if least[at] != 0 {
+      least[at] = @hand_over(question, source, proof_only(_filled))
+    }
   }
 
   @clear_flow()
   least
 }
 
+// Moves as much of a source's share as it can to the others, and returns what's left.
+fn Tracer.hand_over(
+  edit self,
+  question: Question,
+  source: ParcelId,
+  filled: ProofOnly<Int>,
+) -> Int {
+  proved require question.suits(@history) and question.supply is :anything(_)
+  proved require question.offer(@history, source) is not none
+  proved require @answers(question) and @delivers(question.target, filled)
+  proved require filled <= @history.parcels[question.target].grams
+
+  claim @history == old @history and @answers(question) and @delivers(question.target, filled)
+  claim question.leaves(@history, source, result)
+
+  given = @nodes[source].given
+  left = given - @pull(question, source, given)
+  spec grams = @history.parcels[question.target].grams
+  proof if left > 0 {
+    search_shows_limit(self, question, Ends {
+      target: question.target,
+      arrived: filled,
+      source,
+      given: left,
+    })
+  }
+
+  proof flows.shown_limit_holds(@history, question.material(source), question.target, grams - left)
+  proof flows.shown_limit_is_not_negative(
+    @history,
+    question.material(source),
+    question.target,
+    grams - left,
+  )
+  @nodes[source].given = left
+  left
+}
+
 // Brings as much as it can of `wanted` to the sink from the other sources, and returns how much.
 fn Tracer.pull(edit self, question: Question, sink: ParcelId, wanted: Int) -> Int {
+  proved require sink < @nodes.size
+    and wanted >= 0
+    and @answers(question)
+    and question.suits(@history)
+
+  claim @history == old @history and 0 <= result <= wanted and @answers(question)
+  claim @nodes[sink].given == (old @nodes)[sink].given
+  claim every id in 0..@nodes.size {
+    @excess(id) == (old self).excess(id) + if id == sink { result } else { 0 }
+  }
+
+  claim result == wanted or (@has_reached(sink) and @has_searched(question, sink, []))
+
   var pulled = 0
   while pulled < wanted {
+    invariant @history == old @history and 0 <= pulled <= wanted and @answers(question)
+    invariant @nodes[sink].given == (old @nodes)[sink].given
+    invariant every id in 0..@nodes.size {
+      @excess(id) == (old self).excess(id) + if id == sink { pulled } else { 0 }
+    }
+
     (source, spare) = @nearest_source(question, sink) else break
-    pulled += @send(source, sink, min(spare, wanted - pulled))
+    pulled += @send(question, source, sink, min(spare, wanted - pulled))
   }
 
   pulled
@@ -144,18 +316,47 @@ fn Tracer.pull(edit self, question: Question, sink: ParcelId, wanted: Int) -> In
 // Searches outward from the sink for a source with something to spare, and marks the way back. It
 // goes up edges that have room, and down those whose flow could be taken back.
 fn Tracer.nearest_source(edit self, question: Question, sink: ParcelId) -> (ParcelId, Int)? {
+  proved require sink < @nodes.size and @answers(question) and question.suits(@history)
+
+  claim @has_flow_of(old self) and @has_ways_to(question, sink)
+  claim if result is some((source, spare)) {
+    source != sink
+      and @has_reached(source)
+      and spare > 0
+      and question.offer(@history, source) == @nodes[source].given + spare
+  } else {
+    @has_searched(question, sink, [])
+  }
+
   @searches += 1
   @nodes[sink].last_search = @searches
   var queue = Deque<ParcelId>.of([sink])
   while queue.pop_front() is some(id) {
+    invariant @has_flow_of(old self) and @searches == old @searches + 1
+    invariant @steps.size == @nodes.size and every node in @nodes { node.last_search <= @searches }
+    invariant @has_ways_to(question, sink)
+    invariant every each in queue.items() { @has_reached(each) }
+    invariant @has_searched(question, sink, queue.items())
+
     parcel = @history.parcels[id]
     if question.offered_by(id, parcel) is some(offered) {
       if id != sink and offered > @nodes[id].given { return (id, offered - @nodes[id].given) }
     } else {
       first = @nodes[id].first_edge
       for at in first..first + parcel.parts.size {
+        invariant @has_flow_of(old self) and @searches == old @searches + 1
+        invariant @steps.size == @nodes.size
+          and every node in @nodes { node.last_search <= @searches }
+        invariant @has_ways_to(question, sink)
+        invariant every each in queue.items() + [id] { @has_reached(each) }
+        invariant @has_searched(question, sink, queue.items() + [id])
+        invariant every done in first..at {
+          @edges[done].flow >= @edges[done].grams or @has_reached(@edges[done].from)
+        }
+
         edge = @edges[at]
         if edge.flow < edge.grams and @nodes[edge.from].reach(@searches, at) {
+          @steps = proof_only(@steps.with_item_at(edge.from, Steps { count: @steps_of(id) + 1 }))
           queue.push_back(edge.from)
         }
       }
@@ -163,8 +364,31 @@ fn Tracer.nearest_source(edit self, question: Question, sink: ParcelId) -> (Parc
 
     var outlet = @nodes[id].first_outlet
     while outlet is some(at) {
+      invariant @has_flow_of(old self) and @searches == old @searches + 1
+      invariant @steps.size == @nodes.size
+        and every node in @nodes { node.last_search <= @searches }
+      invariant @has_ways_to(question, sink)
+      invariant every each in queue.items() + [id] { @has_reached(each) }
+      invariant @has_searched(question, sink, queue.items() + [id])
+      invariant every each in @edges {
+        if each.to == id and question.offer(@history, id) is none {
+          each.flow >= each.grams or @has_reached(each.from)
+        }
+      }
+
+      invariant is_outlet_of(@edges, outlet, id)
+      invariant every each in @edges {
+        if each.from == id and each.flow > 0 {
+          @has_reached(each.to) or is_ahead(@edges, outlet, each)
+        }
+      }
+
       edge = @edges[at]
-      if edge.flow > 0 and @nodes[edge.to].reach(@searches, at) { queue.push_back(edge.to) }
+      if edge.flow > 0 and @nodes[edge.to].reach(@searches, at) {
+        @steps = proof_only(@steps.with_item_at(edge.to, Steps { count: @steps_of(id) + 1 }))
+        queue.push_back(edge.to)
+      }
+
       outlet = edge.next_outlet
     }
   }
@@ -181,30 +405,86 @@ fn Node.reach(edit self, search: Int, edge: Size) -> Bool {
 }
 
 // Sends up to `limit` along the way that the last search marked, and returns how much fitted.
-fn Tracer.send(edit self, source: ParcelId, sink: ParcelId, limit: Int) -> Int {
+fn Tracer.send(edit self, question: Question, source: ParcelId, sink: ParcelId, limit: Int) -> Int {
+  proved require @answers(question) and @has_ways_to(question, sink)
+  proved require source != sink and @has_reached(source) and limit > 0
+  proved require question.offer(@history, source) is some(offered)
+    and @nodes[source].given + limit <= offered
+
+  claim @history == old @history and 0 < result <= limit and @answers(question)
+  claim @nodes[sink].given == (old @nodes)[sink].given
+  claim every each in 0..@nodes.size {
+    @excess(each) == (old self).excess(each) + if each == sink { result } else { 0 }
+  }
+
   var grams = limit, id = source
   while id != sink {
+    invariant @has_reached(id) and 0 < grams <= limit
+    invariant min(grams, @room_on_way(id, sink, limit)) == @room_on_way(source, sink, limit)
+
     edge = @edges[@nodes[id].reached_by]
     grams = min(grams, if edge.from == id { edge.grams - edge.flow } else { edge.flow })
     id = edge.other_end(id)
   }
 
+  spec before = self
   id = source
   while id != sink {
-    at = @nodes[id].reached_by
-    edit edge = @edges[at]
-    edge.flow += if edge.from == id { grams } else { -grams }
-    if not edge.is_used {
-      edge.is_used = true
-      edge.next_outlet = replace(edit @nodes[edge.from].first_outlet, at)
-      @used_edges.push(at)
+    invariant before.has_reached(id) and grams <= before.room_on_way(id, sink, limit)
+    invariant @has_marks_of(before)
+      and every each, node in @nodes { node.given == before.nodes[each].given }
+    invariant every at, edge in @edges {
+      edge.flow == before.edges[at].flow
+        or max(before.steps_of(edge.from), before.steps_of(edge.to)) > before.steps_of(id)
     }
 
-    id = edge.other_end(id)
+    invariant @answers(question)
+    invariant id == source or @nodes[source].first_outlet is not none
+    invariant every each in 0..@nodes.size {
+      net_into(@edges, each)
+        == net_into(before.edges, each)
+          + (if each == id { grams } else { 0 })
+          - (if each == source { grams } else { 0 })
+    }
+
+    at = @nodes[id].reached_by
+    @add_flow(at, if @edges[at].from == id { grams } else { -grams })
+    id = @edges[at].other_end(id)
   }
 
   @nodes[source].given += grams
   grams
+}
+
+fn Tracer.add_flow(edit self, at: Size, grams: Int) {
+  proved require at < @edges.size and 0 <= @edges[at].flow + grams <= @edges[at].grams
+
+  claim @has_marks_of(old self)
+  claim every each, edge in @edges {
+    edge.flow == (old @edges)[each].flow + if each == at { grams } else { 0 }
+  }
+
+  claim every id, node in @nodes {
+    node.given == (old @nodes)[id].given
+      and (node.first_outlet is not none)
+        == (id == @edges[at].from or (old @nodes)[id].first_outlet is not none)
+  }
+
+  claim every id in 0..@nodes.size {
+    net_into(@edges, id)
+      == net_into(old @edges, id)
+        + (if id == @edges[at].to { grams } else { 0 })
+        - (if id == @edges[at].from { grams } else { 0 })
+  }
+
+  edit edge = @edges[at]
+  edge.flow += grams
+  if not edge.is_used {
+    edge.is_used = true
+    edge.turn = proof_only(@used_edges.size)
+    edge.next_outlet = replace(edit @nodes[edge.from].first_outlet, at)
+    @used_edges.push(at)
+  }
 }
 
 fn Edge.other_end(self, end: ParcelId) -> ParcelId {
@@ -212,7 +492,17 @@ fn Edge.other_end(self, end: ParcelId) -> ParcelId {
 }
 
 fn Tracer.clear_flow(edit self) {
+  claim @is_ready_for(old @history)
+
   while @used_edges.pop() is some(at) {
+    invariant @has_marks_of(old self) and are_listed(@edges, @used_edges)
+    invariant every each in @edges { 0 <= each.flow <= each.grams }
+    invariant every id, node in @nodes {
+      node.given >= 0
+        and (node.given == 0 or node.first_outlet is not none)
+        and is_outlet_of(@edges, node.first_outlet, id)
+    }
+
     edit edge = @edges[at]
     edge.flow = 0
     edge.is_used = false

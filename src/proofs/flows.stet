@@ -167,6 +167,22 @@ pub proof fn shown_limit_holds(history: History, material: Material, target: Int
   }
 }
 
+pub proof fn shown_limit_is_not_negative(
+  history: History,
+  material: Material,
+  target: Int,
+  limit: Int,
+) {
+  require is_shown(history, material, target, limit)
+
+  claim limit >= 0
+
+  flows_are_parts(history, history.parcels.size)
+  prove every cut: Cut {
+    cut.crossing(history, material, all_flows(history.parcels)) >= 0
+  }
+}
+
 spec fn Cut.overlap(self, other: Cut) -> Cut {
   claim every id: Int { result.has(id) == (@has(id) and other.has(id)) }
 
