@@ -33,16 +33,16 @@ pub spec type Material =
   | certified
   | uncertified
   | anything
-  | not_from(source: Int, target: Int, depth: Depth)  // from the target's other sources
+  | from_sources(target: Int, depth: Depth, but: Int?)  // from the target's sources, but for one
 
 // How much of the material a parcel brings in, or none if it only has what its parts give it.
 pub spec fn Material.brought_by(self, history: History, id: Int) -> Int? {
   claim (result else 0) >= 0
 
   parcel = try history.parcels.get(id)
-  if self is :not_from(source, target, depth) {
+  if self is :from_sources(target, depth, but) {
     if id == target or not depth.stops_at(parcel) { return none }
-    return if id == source { 0 } else { parcel.grams }
+    return if but == id { 0 } else { parcel.grams }
   }
 
   if not parcel.parts.is_empty() { return none }
@@ -77,5 +77,21 @@ pub spec fn is_at_most(history: History, material: Material, target: Int, limit:
 pub spec fn can_reach(history: History, material: Material, target: Int, grams: Int) -> Bool {
   any story: Story {
     story.fits(history, material) and arriving(story.flows, target) >= grams
+  }
+}
+
+// Whether there's a way to fill the target in which one source gives out no more than this.
+pub spec fn can_do_with(
+  history: History,
+  target: Int,
+  depth: Depth,
+  source: Int,
+  grams: Int,
+) -> Bool {
+  parcel = history.parcels.get(target) else return false
+  any story: Story {
+    story.fits(history, :from_sources(target, depth, none))
+      and arriving(story.flows, target) >= parcel.grams
+      and leaving(story.flows, source) <= grams
   }
 }

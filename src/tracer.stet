@@ -28,11 +28,14 @@ pub spec fn Range.is_right_for(self, history: History, target: Int) -> Bool {
 // A source that the target may have material from, and the weight that it must have.
 pub data Share { source: ParcelId, least: Int }
 
-// Whether the other sources always leave at least that much of the target for this one.
-pub spec fn Share.is_needed_by(self, history: History, target: Int, depth: Depth) -> Bool {
+// Whether the other sources always leave that much of the target for this one, and it can be
+// enough.
+pub spec fn Share.is_right_for(self, history: History, target: Int, depth: Depth) -> Bool {
   parcel = history.parcels.get(target) else return false
+  others: Material = :from_sources(target, depth, but: @source)
   0 <= @least <= parcel.grams
-    and flows.is_at_most(history, :not_from(@source, target, depth), target, parcel.grams - @least)
+    and flows.is_at_most(history, others, target, parcel.grams - @least)
+    and flows.can_do_with(history, target, depth, @source, @least)
 }
 
 // The material that a flow is made of.
@@ -150,19 +153,10 @@ fn Tracer.most_of(edit self, question: Question) -> Int {
   proved require @is_ready_for(@history) and question.suits(@history)
 
   claim @is_ready_for(old @history) and 0 <= result <= @history.parcels[question.target].grams
-  claim flows.is_shown(@history, question.material(question.target), question.target, result)
-  claim flows.can_reach(@history, question.material(-1), question.target, result)
+  claim flows.is_shown(@history, question.material(none), question.target, result)
+  claim flows.can_reach(@history, question.material(none), question.target, result)
 
   most = @fill(question)
-  proof if most < @history.parcels[question.target].grams {
-    search_shows_limit(self, question, Ends {
-      target: question.target,
-      arrived: most,
-      source: question.target,
-      given: 0,
-    })
-  }
-
   proof flow_is_a_story(self, question, most)
   @clear_flow()
   most
@@ -174,13 +168,18 @@ fn Tracer.fill(edit self, question: Question) -> Int {
 
   claim @history == old @history and 0 <= result <= @history.parcels[question.target].grams
   claim @answers(question) and @delivers(question.target, result)
-  claim result == @history.parcels[question.target].grams
-    or (@has_reached(question.target) and @has_searched(question, question.target, []))
+  claim flows.is_shown(@history, question.material(none), question.target, result)
 
   prove every edge in @edges { edge.flow == 0 }
   prove every node in @nodes { node.given == 0 }
   prove @delivers(question.target, 0)
-  @pull(question, question.target, @history.parcels[question.target].grams)
+  target = question.target
+  arrived = @pull(question, target, @history.parcels[target].grams)
+  proof if arrived < @history.parcels[target].grams {
+    search_shows_limit(self, question, Ends { target, arrived, source: target, given: 0 })
+  }
+
+  arrived
 }
 
 // Every source of the target at that depth, oldest first.
@@ -189,7 +188,7 @@ pub fn Tracer.shares(edit self, target: ParcelId, depth: Depth) -> List<Share> {
   proved require @is_ready_for(@history)
 
   claim @is_ready_for(old @history)
-  claim every share in result { share.is_needed_by(@history, target, depth) }
+  claim every share in result { share.is_right_for(@history, target, depth) }
 
   // No batch descends from material that arrived after it was made.
   claim every share in result {
@@ -219,26 +218,31 @@ fn Tracer.least_from_each(edit self, question: Question, sources: [ParcelId]) ->
     and question.suits(@history)
     and question.supply is :anything(_)
   proved require every source in sources { question.offer(@history, source) is not none }
+  proved require sources.is_empty() or not @history.parcels[question.target].parts.is_empty()
 
   claim @is_ready_for(old @history) and result.size == sources.size
   claim every at, grams in result { question.leaves(@history, sources[at], grams) }
+  claim every at, grams in result { question.can_do_with(@history, sources[at], grams) }
 
+  if sources.is_empty() { return [] }
   _filled = @fill(question)
+  proof if question.supply is :anything(depth) {
+    flows.sources_cover_weight(@history, question.target, depth, _filled)
+  }
+
+  spec grams = @history.parcels[question.target].grams
+  proof flow_is_a_story(self, question, grams)
   var least = sources.map(source => @nodes[source].given)
   for at, source in sources {
     invariant @history == old @history and least.size == sources.size
-    invariant @answers(question) and @delivers(question.target, _filled)
+    invariant @answers(question) and @delivers(question.target, grams)
+    invariant every each, given in least { question.can_do_with(@history, sources[each], given) }
     invariant every done in 0..at { question.leaves(@history, sources[done], least[done]) }
 
-    proof flows.shown_limit_holds(
-      @history,
-      question.material(source),
-      question.target,
-      @history.parcels[question.target].grams,
-    )
-    if least[at] != 0 {
-      least[at] = @hand_over(question, source, proof_only(_filled))
-    }
+    proof flows.shown_limit_holds(@history, question.material(source), question.target, grams)
+    if least[at] == 0 { continue }
+    least[at] = @hand_over(question, source)
+    proof flow_is_a_story(self, question, grams)
   }
 
   @clear_flow()
@@ -246,19 +250,16 @@ fn Tracer.least_from_each(edit self, question: Question, sources: [ParcelId]) ->
 }
 
 // Moves as much of a source's share as it can to the others, and returns what's left.
-fn Tracer.hand_over(
-  edit self,
-  question: Question,
-  source: ParcelId,
-  filled: ProofOnly<Int>,
-) -> Int {
+fn Tracer.hand_over(edit self, question: Question, source: ParcelId) -> Int {
   proved require question.suits(@history) and question.supply is :anything(_)
   proved require question.offer(@history, source) is not none
-  proved require @answers(question) and @delivers(question.target, filled)
-  proved require filled <= @history.parcels[question.target].grams
+  proved require @answers(question)
+    and @delivers(question.target, @history.parcels[question.target].grams)
 
-  claim @history == old @history and @answers(question) and @delivers(question.target, filled)
-  claim question.leaves(@history, source, result)
+  claim @history == old @history
+    and @answers(question)
+    and @delivers(question.target, @history.parcels[question.target].grams)
+  claim question.leaves(@history, source, result) and @nodes[source].given == result
 
   given = @nodes[source].given
   left = given - @pull(question, source, given)
@@ -266,7 +267,7 @@ fn Tracer.hand_over(
   proof if left > 0 {
     search_shows_limit(self, question, Ends {
       target: question.target,
-      arrived: filled,
+      arrived: grams,
       source,
       given: left,
     })

@@ -183,6 +183,20 @@ pub proof fn shown_limit_is_not_negative(
   }
 }
 
+// A target's sources always have enough to fill it.
+pub proof fn sources_cover_weight(history: History, target: Int, depth: Depth, limit: Int) {
+  require 0 <= target < history.parcels.size and not history.parcels[target].parts.is_empty()
+  require is_shown(history, :from_sources(target, depth, none), target, limit)
+
+  claim limit >= history.parcels[target].grams
+
+  flows_are_parts(history, history.parcels.size)
+  whole = Story { flows: all_flows(history.parcels) }
+  prove every id in 0..history.parcels.size { history.unused(id) >= 0 }
+  prove whole.fits(history, :from_sources(target, depth, none))
+  shown_limit_holds(history, :from_sources(target, depth, none), target, limit)
+}
+
 spec fn Cut.overlap(self, other: Cut) -> Cut {
   claim every id: Int { result.has(id) == (@has(id) and other.has(id)) }
 

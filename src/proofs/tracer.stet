@@ -1,17 +1,17 @@
 // What's true of the tracer's flow, and why a search that finds nothing has found a cut.
 part of tracer
 
-// The question's material, with nothing from one source.
-spec fn Question.material(self, without: Int) -> Material {
+// The question's material, with nothing from `but`.
+spec fn Question.material(self, but: Int?) -> Material {
   match @supply {
-    :anything(depth) => :not_from(without, @target, depth)
+    :anything(depth) => :from_sources(@target, depth, but)
     :certified => :certified
     :uncertified => :uncertified
   }
 }
 
 spec fn Question.offer(self, history: History, id: Int) -> Int? {
-  @material(-1).brought_by(history, id)
+  @material(none).brought_by(history, id)
 }
 
 spec fn Question.suits(self, history: History) -> Bool {
@@ -23,6 +23,10 @@ spec fn Question.leaves(self, history: History, source: Int, least: Int) -> Bool
   parcel = history.parcels.get(@target) else return false
   0 <= least <= parcel.grams
     and flows.is_at_most(history, @material(source), @target, parcel.grams - least)
+}
+
+spec fn Question.can_do_with(self, history: History, source: Int, grams: Int) -> Bool {
+  @supply is :anything(depth) and flows.can_do_with(history, @target, depth, source, grams)
 }
 
 spec fn Edge.as_flow(self) -> Flow { Flow { from: @from, to: @to, grams: @grams, amount: @flow } }
@@ -222,6 +226,10 @@ proof fn nothing_arrives(edges: [Edge], id: Int) {
   claim flows.arriving(flows_of(edges), id) == 0
 }
 
+spec fn left_out(ends: Ends) -> Int? {
+  if ends.source == ends.target { none } else { ends.source }
+}
+
 // The nodes that a search reached, when it found no source, are a cut that the flow fills.
 proof fn search_shows_limit(tracer: Tracer, question: Question, ends: Ends) {
   require question.suits(tracer.history) and ends.target == question.target
@@ -236,13 +244,13 @@ proof fn search_shows_limit(tracer: Tracer, question: Question, ends: Ends) {
   claim (ends.source != ends.target and ends.given <= 0)
     or flows.is_shown(
       tracer.history,
-      question.material(ends.source),
+      question.material(left_out(ends)),
       ends.target,
       ends.arrived - ends.given,
     )
 
   cut = Cut { inside: tracer.nodes.map(node => node.last_search == tracer.searches) }
-  material = question.material(ends.source)
+  material = question.material(left_out(ends))
   prove every id: Int { cut.has(id) == tracer.has_reached(id) }
   prove every id in 0..tracer.nodes.size {
     if cut.has(id) {
@@ -261,7 +269,14 @@ proof fn flow_is_a_story(tracer: Tracer, question: Question, grams: Int) {
   require question.suits(tracer.history) and grams >= 0
   require tracer.answers(question) and tracer.delivers(question.target, grams)
 
-  claim flows.can_reach(tracer.history, question.material(-1), question.target, grams)
+  claim flows.can_reach(tracer.history, question.material(none), question.target, grams)
+  claim if question.supply is :anything(_)
+      and grams == tracer.history.parcels[question.target].grams {
+    every id, node in tracer.nodes {
+      question.offer(tracer.history, id) is none
+        or question.can_do_with(tracer.history, id, node.given)
+    }
+  }
 
   story = flows.Story { flows: flows_of(tracer.edges) }
   prove every id in 0..tracer.nodes.size {
@@ -272,8 +287,16 @@ proof fn flow_is_a_story(tracer: Tracer, question: Question, grams: Int) {
     if question.offer(tracer.history, id) is not none { nothing_arrives(tracer.edges, id) }
   }
 
-  prove story.fits(tracer.history, question.material(-1))
+  prove story.fits(tracer.history, question.material(none))
   net_is_arriving_less_leaving(tracer.edges, question.target)
   prove flows.leaving(story.flows, question.target) >= 0
   prove flows.arriving(story.flows, question.target) >= grams
+  prove every id, node in tracer.nodes {
+    if question.offer(tracer.history, id) is not none {
+      flows.leaving(story.flows, id) <= node.given
+    }
+  } by {
+    net_is_arriving_less_leaving(tracer.edges, id)
+    nothing_arrives(tracer.edges, id)
+  }
 }
