@@ -2,8 +2,8 @@
 part proofs/ancestry
 
 import ./balances { Account }
-import ./books { Entry, Movement, To }
-import ./parcels { Grams, History, Label, ParcelId, Part }
+import ./books { Entry, Event, Movement, To }
+import ./parcels { Grams, History, Label, Parcel, ParcelId, Part }
 import ./places { Place }
 import ./routes
 import ./stock { Stock }
@@ -32,11 +32,21 @@ pub type Ancestry {
   claim batches_have_routes(@batches, @history, @places, @entries)
   claim shipments_have_routes(@shipments, @history, @places, @entries)
 
+// Whether a parcel has the name that this row gives it, and for a lot, its certified weight.
+spec fn has_label_of(parcel: Parcel, event: Event) -> Bool {
+  :moved(row) = event else return false
+  name = row.batch else return parcel.label is :unnamed
+  parcel.label
+    == if row.from is :supplier(certified) { Label.lot(name, certified) } else { Label.made(name) }
+}
+
 // The batches are just those that the rows name, each with the time and the weight of its one row.
 pub spec fn batches_agree(batches: Map<Text, Batch>, history: History, entries: [Entry]) -> Bool {
   (every name, batch in batches {
     batch.row < entries.size
       and entries[batch.row].names(name)
+      and history.parcels.get(batch.parcel) is some(parcel)
+      and has_label_of(parcel, entries[batch.row].event)
       and history.is_parcel_of(batch.parcel, entries[batch.row].time, entries[batch.row].grams())
   })
     and every at, entry in entries {
@@ -210,6 +220,10 @@ fn Factory.pick_up(edit self, entry: Entry, movement: Movement) -> Part {
 
   claim if succeeds {
     every id: ParcelId { @loose(id) >= result.grams_of(id) }
+  }
+
+  claim if succeeds {
+    has_label_of(@history.parcels[result.parcel], :moved(movement))
   }
 
   claim if succeeds {

@@ -1,12 +1,12 @@
 // What's reported, in the names that the books use. The fields' names are the JSON report's too.
 import json { Json }
 import time
-import ./ancestry { Ancestry, last_shipped, shipped }
+import ./ancestry { Ancestry, last_shipped, shipped, sources_come_first }
 import ./balances { Account }
 import ./books { Entry }
 import ./parcels { Depth, History, ParcelId }
 import ./routes
-import ./tracer { Range, Tracer }
+import ./tracer { Range, Share, Tracer }
 
 pub type Certainty = certain | possible
 pub data Link { batch: Text, certainty: Certainty, least_grams: Int }
@@ -39,6 +39,44 @@ pub data Bin is Json {
 
 spec fn Contents.links(self) -> [Link] { @parents + @origins }
 
+// Whether every batch at that depth which the history leads back to has a link.
+spec fn are_complete(links: [Link], history: History, id: ParcelId, depth: Depth) -> Bool {
+  every source, parcel in history.parcels {
+    every batch: Text {
+      if history.leads_to(id, source, depth) and parcel.label.names(batch) {
+        any link in links { link.batch == batch }
+      }
+    }
+  }
+}
+
+// Whether the link is to a source, has its least share, and is certain just if that's above 0.
+spec fn Link.is_right_for(self, history: History, id: ParcelId, depth: Depth) -> Bool {
+  (@certainty is :certain) == (@least_grams > 0) and any source, parcel in history.parcels {
+    parcel.label.names(@batch)
+      and history.leads_to(id, source, depth)
+      and Share { source, least: @least_grams }.is_right_for(history, id, depth)
+  }
+}
+
+spec fn Contents.is_right_for(self, history: History, id: ParcelId) -> Bool {
+  parcel = history.parcels.get(id) else return false
+  are_complete(@parents, history, id, :parents)
+    and are_complete(@origins, history, id, :origins)
+    and (every link in @parents { link.is_right_for(history, id, :parents) })
+    and (every link in @origins { link.is_right_for(history, id, :origins) })
+    and if parcel.label is :lot(_, certified) {
+      @certified_grams.least == certified and @certified_grams.most == certified
+    } else {
+      @certified_grams.is_right_for(history, id)
+    }
+}
+
+spec fn Contents.is_within_its_weight(self) -> Bool {
+  0 <= @certified_grams.least <= @certified_grams.most <= @grams
+    and every link in @links() { 0 <= link.least_grams <= @grams }
+}
+
 // There may be far more links than rows, so only one batch's are held at a time.
 pub fn each_batch<E>(ancestry: Ancestry, visit: fn(Batch) fails E) {
   var tracer = Tracer.new(ancestry.history)
@@ -54,6 +92,8 @@ fn batch_named(ancestry: Ancestry, edit tracer: Tracer, name: Text) -> Batch {
   proved require tracer.is_ready_for(ancestry.history) and ancestry.batches.has(name)
 
   claim tracer.is_ready_for(ancestry.history) and result.name == name
+  claim result.contents.is_right_for(ancestry.history, ancestry.batches[name].parcel)
+  claim result.contents.is_within_its_weight()
   claim every entry in ancestry.entries {
     if entry.names(name) {
       result.time == clock_text(entry.time) and result.contents.grams == entry.grams()
@@ -80,12 +120,7 @@ fn batch_named(ancestry: Ancestry, edit tracer: Tracer, name: Text) -> Batch {
 
   batch = ancestry.batches.get(name) else panic("it's one of the batches")
   contents = contents_of(ancestry, edit tracer, batch.parcel)
-  prove every link in contents.links() {
-    ancestry.batches.get(link.batch) is some(source) and source.row <= batch.row
-  } by {
-    routes.held_batch_was_named(ancestry.places, ancestry.entries[..batch.row], link.batch)
-  }
-
+  proof sources_come_first(ancestry, name)
   Batch {
     name,
     time: clock_text(ancestry.history.parcels[batch.parcel].time),
@@ -98,6 +133,8 @@ fn shipment_named(ancestry: Ancestry, edit tracer: Tracer, name: Text) -> Shipme
   proved require tracer.is_ready_for(ancestry.history) and ancestry.shipments.has(name)
 
   claim tracer.is_ready_for(ancestry.history) and result.name == name
+  claim result.contents.is_right_for(ancestry.history, ancestry.shipments[name].parcel)
+  claim result.contents.is_within_its_weight()
   claim result.contents.grams == shipped(ancestry.entries, name)
   claim last_shipped(ancestry.entries, name) is some(last) and result.time == clock_text(last)
   claim every link in result.contents.links() {
@@ -119,8 +156,8 @@ fn contents_of(ancestry: Ancestry, edit tracer: Tracer, id: ParcelId) -> Content
   claim tracer.is_ready_for(ancestry.history)
   claim result.grams == ancestry.history.parcels[id].grams
   claim every link in result.links() { ancestry.history.may_contain(id, link.batch) }
-  claim are_complete(result.parents, ancestry.history, id, :parents)
-  claim are_complete(result.origins, ancestry.history, id, :origins)
+  claim result.is_right_for(ancestry.history, id)
+  claim result.is_within_its_weight()
 
   parcel = ancestry.history.parcels[id]
   Contents {
@@ -135,17 +172,6 @@ fn contents_of(ancestry: Ancestry, edit tracer: Tracer, id: ParcelId) -> Content
   }
 }
 
-// Whether every batch at that depth which the history leads back to has a link.
-spec fn are_complete(links: [Link], history: History, id: ParcelId, depth: Depth) -> Bool {
-  every source, parcel in history.parcels {
-    every batch: Text {
-      if history.leads_to(id, source, depth) and parcel.label.names(batch) {
-        any link in links { link.batch == batch }
-      }
-    }
-  }
-}
-
 // A gain is no batch, so it has no link.
 fn links(ancestry: Ancestry, edit tracer: Tracer, id: ParcelId, depth: Depth) -> List<Link> {
   proved require tracer.is_ready_for(ancestry.history)
@@ -153,6 +179,7 @@ fn links(ancestry: Ancestry, edit tracer: Tracer, id: ParcelId, depth: Depth) ->
   claim tracer.is_ready_for(ancestry.history)
   claim every link in result { ancestry.history.may_contain(id, link.batch) }
   claim are_complete(result, ancestry.history, id, depth)
+  claim every link in result { link.is_right_for(ancestry.history, id, depth) }
 
   tracer.shares(id, depth).filter_map(share => {
     batch = try ancestry.history.parcels[share.source].batch_name()

@@ -41,7 +41,7 @@ pub spec fn Material.brought_by(self, history: History, id: Int) -> Int? {
 
   parcel = try history.parcels.get(id)
   if self is :from_sources(target, depth, but) {
-    if id == target or not depth.stops_at(parcel) { return none }
+    if id == target or not depth.has_as_source(parcel) { return none }
     return if but == id { 0 } else { parcel.grams }
   }
 

@@ -115,6 +115,7 @@ pub fn History.introduce(edit self, take label: Label, time: Moment, grams: Gram
   claim @continues(old self) and @parcels.size == old @parcels.size + 1
   claim result == Part { parcel: old @parcels.size, grams }
     and @is_parcel_of(result.parcel, time, grams)
+  claim @parcels[result.parcel].label == old label
   claim every batch: Text {
     @may_contain(result.parcel, batch) == (old label).names(batch)
   }
@@ -139,6 +140,7 @@ pub fn History.combine(edit self, take label: Label, time: Moment, take parts: L
 
   claim @continues(old self) and @parcels.size == old @parcels.size + 1
   claim result.parcel == old @parcels.size and @is_parcel_of(result.parcel, time, result.grams)
+  claim @parcels[result.parcel].label == old label
   claim every batch: Text {
     @may_contain(result.parcel, batch)
       == ((old label).names(batch) or any part in old parts { @may_contain(part.parcel, batch) })
@@ -154,7 +156,16 @@ pub fn History.combine(edit self, take label: Label, time: Moment, take parts: L
 // How far back to look: to the nearest batches, or to where the material first came in.
 pub type Depth = parents | origins
 
+pub spec fn Depth.has_as_source(self, parcel: Parcel) -> Bool {
+  match self {
+    :parents => parcel.parts.is_empty() or parcel.label is :made(_)
+    :origins => parcel.parts.is_empty()
+  }
+}
+
 pub fn Depth.stops_at(self, parcel: Parcel) -> Bool {
+  claim result == @has_as_source(parcel)
+
   parcel.parts.is_empty() or (self is :parents and parcel.label is :made(_))
 }
 
@@ -172,7 +183,7 @@ pub spec fn History.leads_to(self, target: Int, source: Int, depth: Depth) -> Bo
   parcel = @parcels.get(target) else return false
   any part in parcel.parts {
     part.parcel < target
-      and if depth.stops_at(@parcels[part.parcel]) {
+      and if depth.has_as_source(@parcels[part.parcel]) {
         part.parcel == source
       } else {
         @leads_to(part.parcel, source, depth)
@@ -195,7 +206,7 @@ proof fn none_is_missed(
   require 0 <= count <= history.parcels.size
   require every id in seen {
     id < history.parcels.size
-      and if depth.stops_at(history.parcels[id]) {
+      and if depth.has_as_source(history.parcels[id]) {
         found.has(id)
       } else {
         history.has_seen_parts(seen, id)
@@ -221,7 +232,7 @@ pub fn History.sources(self, target: ParcelId, depth: Depth) -> List<ParcelId> {
   }
 
   claim every source in result { @passes_on_to(source, target) }
-  claim every source in result { depth.stops_at(@parcels[source]) }
+  claim every source in result { depth.has_as_source(@parcels[source]) }
   claim every source: ParcelId { result.has(source) == @leads_to(target, source, depth) }
 
   var found = List<ParcelId>(), seen = Set<ParcelId>()
@@ -231,7 +242,7 @@ pub fn History.sources(self, target: ParcelId, depth: Depth) -> List<ParcelId> {
     invariant every each in pending { each <= target and @parcels[each].time <= made }
     invariant every each in pending + found { @passes_on_to(each, target) }
     invariant every each in found {
-      depth.stops_at(@parcels[each]) and @leads_to(target, each, depth)
+      depth.has_as_source(@parcels[each]) and @leads_to(target, each, depth)
     }
 
     invariant every each in pending {
@@ -243,7 +254,7 @@ pub fn History.sources(self, target: ParcelId, depth: Depth) -> List<ParcelId> {
     invariant pending.has(target) or @has_seen_parts(seen, target)
     invariant every each in seen {
       each < target
-        and if depth.stops_at(@parcels[each]) {
+        and if depth.has_as_source(@parcels[each]) {
           found.has(each)
         } else {
           pending.has(each) or @has_seen_parts(seen, each)
@@ -254,7 +265,7 @@ pub fn History.sources(self, target: ParcelId, depth: Depth) -> List<ParcelId> {
       invariant every each in found { each < target and @parcels[each].time <= made }
       invariant every each in pending + found { @passes_on_to(each, target) }
       invariant every each in found {
-        depth.stops_at(@parcels[each]) and @leads_to(target, each, depth)
+        depth.has_as_source(@parcels[each]) and @leads_to(target, each, depth)
       }
 
       invariant every each in pending {
@@ -266,7 +277,7 @@ pub fn History.sources(self, target: ParcelId, depth: Depth) -> List<ParcelId> {
       invariant pending.has(target) or target == id or @has_seen_parts(seen, target)
       invariant every each in seen {
         each < target
-          and if depth.stops_at(@parcels[each]) {
+          and if depth.has_as_source(@parcels[each]) {
             found.has(each)
           } else {
             pending.has(each) or each == id or @has_seen_parts(seen, each)

@@ -56,3 +56,36 @@ spec fn fills_no_bin(places: [Place], entry: Entry) -> Bool {
     place.kind is :machine or balances.recorded_in(entry.event, id) == 0
   }
 }
+
+// Every batch that's in another was named on an earlier row, and so at no later time.
+pub proof fn sources_come_first(ancestry: Ancestry, name: Text) {
+  require ancestry.batches.has(name)
+
+  claim every source: Text {
+    every made in ancestry.entries {
+      every arrived in ancestry.entries {
+        if made.names(name)
+            and arrived.names(source)
+            and ancestry.history.may_contain(ancestry.batches[name].parcel, source) {
+          arrived.time <= made.time
+        }
+      }
+    }
+  }
+
+  batch = ancestry.batches[name]
+  prove every source: Text {
+    if ancestry.history.may_contain(batch.parcel, source) {
+      ancestry.batches.get(source) is some(earlier) and earlier.row <= batch.row
+    }
+  } by {
+    routes.held_batch_was_named(ancestry.places, ancestry.entries[..batch.row], source)
+    prove routes.may_move(
+      ancestry.places,
+      ancestry.entries[..batch.row],
+      ancestry.entries[batch.row],
+      source,
+    )
+    prove any at in 0..=batch.row { ancestry.entries[at].names(source) }
+  }
+}
