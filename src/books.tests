@@ -33,6 +33,11 @@ test "books are merged by time, and ties keep their order" {
   expect order_of(["", ""]) == ""
 }
 
+test "a day without times comes between the days around it" {
+  first = "2026-03-04 00:00,empty,heap,,,,\n2026-03-03,empty,heap,,,,"
+  expect order_of([first, "2026-03-02 23:59:59,empty,heap,,,,"]) == "b1:2 b0:3 b0:2"
+}
+
 test "a row that can't be placed in time is refused" {
   expect order_of(["2026-03-02,empty,heap,,,,", "2026-03-02 09:00,empty,heap,,,,"])
     == "b1:2: only some rows of 2026-03-02 have a time of day, so their order is unknown"
@@ -74,3 +79,27 @@ expect refusal(["make,knit,heap,5,F,5"])
   == "'certified_grams' has to be blank when the action is make"
 
 expect refusal(["empty,heap,,5,,"]) == "'grams' has to be blank when the action is empty"
+
+expect refusal(["ship,heap,supplier,5,,"]) == "'supplier' is a place, so it can't name a shipment"
+expect refusal(["return,S,supplier,5,,"]) == "'supplier' isn't in the note of places"
+
+test "every cell that an action has no use for is refused" {
+  row = each(
+    "receive,,heap,5,A,3",
+    "move,heap,knit,5,,",
+    "make,knit,heap,5,F,",
+    "waste,heap,,5,,",
+    "return,knit,heap,5,,",
+    "ship,heap,S,5,,",
+    "empty,heap,,,,",
+  )
+  expect refusal([row]) == "accepted"
+
+  cells = row.split(',').list()
+  for at, column in ["from", "to", "grams", "batch", "certified_grams"] {
+    if cells[at + 1] != "" { continue }
+    var filled = copy cells
+    filled[at + 1] = "1"
+    expect refusal([filled.join(",")]) == "'{column}' has to be blank when the action is {cells[0]}"
+  }
+}

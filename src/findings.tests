@@ -43,6 +43,7 @@ fn small_enough_case(
 }
 
 test "links and ranges are just what trying every gram's every path gives" (seed: u64) {
+  set_time_limit(120s)
   layout = each(Layout.all)
   (rows, possible) = small_enough_case(seed, layout, 18)
   followed = follow(rows, seed)

@@ -2,7 +2,8 @@
 import json
 import server/scenarios { CommandResult, run_command, write_file }
 import ./factory
-import ./findings
+import ./findings { Contents }
+import ./model
 
 fn with_book(rows: [Str], scene: fn()) {
   files = [("note", factory.note), ("book", factory.book(rows)[..])]
@@ -24,6 +25,8 @@ test "a wrong command line exits with 2" with scenarios {
   with_book([], () => {
     expect run_command("note x") == refused(2, "\"x\": no such file or folder")
     expect run_command("note book ./book") == refused(2, "the book ./book is given twice")
+    write_file("other", factory.header)
+    expect run_command("note book other book") == refused(2, "the book book is given twice")
     expect run_command("note").exit_code == 2
   })
 }
@@ -63,6 +66,96 @@ test "a book with no rows gives empty lists" with scenarios {
     report = json.parse(run_command("note book --json").stdout)
     expect report.at("batches").decode<List<findings.Batch>>().is_empty()
     expect report.at("bins").decode<List<findings.Bin>>().map(bin => bin.in_grams) == [0, 0]
+  })
+}
+
+// Has `check` look at what's printed for three of the model's books, and at what they should give.
+fn with_model_books(seed: u64, option: Str, check: fn(Str, Ancestry)) {
+  texts = model.deal(model.random_rows(seed, :everything, 28), seed)
+  note = places.read(Sheet { name: "note", text: model.note }) catch e { panic("{e.text()}") }
+  sheets = texts.map(text => Sheet { name: "book", text })
+  followed = ancestry.follow(note.all, books.read(sheets, note)) catch e { panic("{e.text()}") }
+  scenarios.run(main, autostart: false, () => {
+    write_file("note", model.note)
+    for at, text in texts { write_file("book{at}", text) }
+    result = run_command("note book0 book1 book2 {option}")
+    expect result.exit_code == 0 and result.stderr == ""
+    check(result.stdout, followed)
+  })
+}
+
+test "the JSON report of several books reads back as their findings" (seed: u64) with scenarios {
+  with_model_books(seed, "--json", (printed, followed) => {
+    var batches = List<findings.Batch>(), shipments = List<findings.Shipment>()
+    findings.each_batch(followed, batch => batches.push(batch))
+    findings.each_shipment(followed, shipment => shipments.push(shipment))
+
+    report = json.parse(printed)
+    expect report.at("batches").decode<List<findings.Batch>>() == batches
+    expect report.at("shipments").decode<List<findings.Shipment>>() == shipments
+    expect report.at("runs").decode<List<findings.Run>>() == findings.runs(followed)
+    expect report.at("bins").decode<List<findings.Bin>>() == findings.bins(followed)
+  })
+}
+
+// The lines below a batch's or a shipment's title, with no percentages.
+fn expected_lines(contents: Contents) -> List<Text> {
+  range = contents.certified_grams
+  certified = if range.least == range.most {
+    "{range.most}"
+  } else {
+    "{range.least} to {range.most}"
+  }
+
+  var lines: List<Text> = ["{contents.grams} g, of which {certified} g"]
+  for (relation, links) in [("parent", contents.parents), ("origin", contents.origins)] {
+    for link in links {
+      verdict = if link.least_grams == 0 {
+        "possible"
+      } else {
+        "certain, at least {link.least_grams} g"
+      }
+
+      lines.push("{relation} {link.batch} {verdict}")
+    }
+
+    if contents.origins == contents.parents { break }
+  }
+
+  lines
+}
+
+test "the text report of several books has their findings" (seed: u64) with scenarios {
+  with_model_books(seed, "", (printed, followed) => {
+    var expected: List<Text> = ["BATCHES"]
+    findings.each_batch(followed, batch => {
+      how = if batch.made_in is some(place) { "made in {place}" } else { "received" }
+      expected.push("{batch.name}, {how} {batch.time}")
+      expected.append(expected_lines(batch.contents))
+    })
+
+    expected.push("SHIPMENTS")
+    findings.each_shipment(followed, shipment => {
+      expected.push("{shipment.name}, shipped {shipment.time}")
+      expected.append(expected_lines(shipment.contents))
+    })
+
+    expected.append(["MACHINE RUNS, in grams", "machine started in out waste discrepancy"])
+    for run in findings.runs(followed) {
+      weights = "{run.in_grams} {run.out_grams} {run.waste_grams} {run.discrepancy_grams}"
+      remark = if run.is_open { " may still be inside" } else { "" }
+      expected.push("{run.machine} {run.started} {weights}{remark}")
+    }
+
+    expected.append(["BINS, in grams", "bin in out waste discrepancy on hand"])
+    for bin in findings.bins(followed) {
+      weights = "{bin.in_grams} {bin.out_grams} {bin.waste_grams} {bin.discrepancy_grams}"
+      expected.push("{bin.name} {weights} {bin.on_hand_grams}")
+    }
+
+    // What's in parentheses is tested by examples.
+    lines = printed.lines().map(line => line.cut('(').0.words().list().join(" "))
+    expect lines.filter(line => line != "") == expected
   })
 }
 
