@@ -258,16 +258,11 @@ pub fn balance(places: [Place], entries: [Entry]) -> List<Account> {
   var accounts = places.map(place => Account { place })
   for position, entry in entries {
     invariant accounts.size == places.size and agree(accounts, entries[..position])
-    invariant every place, account in accounts { account.place == places[place] }
     invariant every place, account in accounts {
       account.is_loaded() == is_loaded(entries[..position], place)
     }
 
-    invariant every at in 0..position { not overdraws(places, entries[..at], entries[at]) }
     invariant runs_begin_with_loads(accounts, entries)
-    invariant every count in 0..=position {
-      every bin, place in places { place.kind is :machine or held(entries[..count], bin) >= 0 }
-    }
 
     post(edit accounts, position, entry)
   }

@@ -95,18 +95,6 @@ pub spec fn History.continues(self, earlier: History) -> Bool {
   }
 }
 
-proof fn past_is_kept(earlier: History, later: History, count: Int) {
-  require earlier.parcels.is_prefix_of(later.parcels) and 0 <= count <= earlier.parcels.size
-
-  claim every id in 0..count {
-    every batch: Text {
-      later.may_contain(id, batch) == earlier.may_contain(id, batch)
-    }
-  }
-
-  if count > 0 { past_is_kept(earlier, later, count - 1) }
-}
-
 // Records material that has no earlier history, and returns all of it.
 pub fn History.introduce(edit self, take label: Label, time: Moment, grams: Grams) -> Part {
   proved require if label is :lot(_, certified) { 0 <= certified <= grams }
@@ -120,9 +108,7 @@ pub fn History.introduce(edit self, take label: Label, time: Moment, grams: Gram
     @may_contain(result.parcel, batch) == (old label).names(batch)
   }
 
-  spec earlier = self
   @parcels.push(Parcel { label, time, grams, parts: [] })
-  proof past_is_kept(earlier, self, earlier.parcels.size)
   Part { parcel: @parcels.size - 1, grams }
 }
 
@@ -146,10 +132,8 @@ pub fn History.combine(edit self, take label: Label, time: Moment, take parts: L
       == ((old label).names(batch) or any part in old parts { @may_contain(part.parcel, batch) })
   }
 
-  spec earlier = self
   grams = parts.sum(part => part.grams)
   @parcels.push(Parcel { label, time, grams, parts })
-  proof past_is_kept(earlier, self, earlier.parcels.size)
   Part { parcel: @parcels.size - 1, grams }
 }
 

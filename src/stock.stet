@@ -116,15 +116,8 @@ pub fn Stock.draw(edit self, grams: Grams) -> List<Part> {
       grams_of(parts, id) + grams_of(@layers.items(), id) == (old self).grams_of(id)
     }
 
-    invariant every layer in @layers.items() { (old self).holds(layer) }
     invariant if wanted > 0 { parts + @layers.items() == (old @layers).items() }
-    invariant parts.size <= old @layers.size
     invariant parts.size - 1 <= old @layers.size - @layers.size <= parts.size
-    invariant every at, part in parts { part.parcel == (old @layers)[at].parcel }
-    invariant every at in 0..parts.size - 1 { parts[at] == (old @layers)[at] }
-    invariant every at, layer in @layers.items() {
-      layer.parcel == (old @layers)[old @layers.size - @layers.size + at].parcel
-    }
 
     oldest = @layers.pop_front() else panic("no more is drawn than the place holds")
     taken = min(wanted, oldest.grams)

@@ -105,13 +105,6 @@ pub fn Tracer.new(history: History) -> Tracer {
 
   var nodes = List<Node>(), edges = List<Edge>()
   for id, parcel in history.parcels {
-    invariant are_laid_out(nodes, edges, history.parcels[..id])
-    invariant match_parts(edges, history.parcels[..id])
-    invariant every edge in edges { edge.flow == 0 and not edge.is_used }
-    invariant every node in nodes {
-      node.given == 0 and node.first_outlet is none and node.last_search == 0
-    }
-
     nodes.push(Node { first_edge: edges.size })
     spec earlier = edges
     for done, part in parcel.parts {
@@ -143,8 +136,13 @@ pub fn Tracer.certified(edit self, target: ParcelId) -> Range {
   grams = @history.parcels[target].grams
   most = @most_of(Question { target, supply: :certified })
   most_uncertified = @most_of(Question { target, supply: :uncertified })
-  proof flows.shown_limit_holds(@history, :certified, target, most)
-  proof flows.shown_limit_holds(@history, :uncertified, target, most_uncertified)
+
+  // Each figure is shown by a cut, which limits every way that its material could have gone.
+  proof {
+    flows.shown_limit_holds(@history, :certified, target, most)
+    flows.shown_limit_holds(@history, :uncertified, target, most_uncertified)
+  }
+
   proof flows.limits_cover_weight(@history, target, most, most_uncertified)
   Range { least: grams - most_uncertified, most }
 }
@@ -172,7 +170,6 @@ fn Tracer.fill(edit self, question: Question) -> Int {
 
   prove every edge in @edges { edge.flow == 0 }
   prove every node in @nodes { node.given == 0 }
-  prove @delivers(question.target, 0)
   target = question.target
   arrived = @pull(question, target, @history.parcels[target].grams)
   proof if arrived < @history.parcels[target].grams {
@@ -234,10 +231,8 @@ fn Tracer.least_from_each(edit self, question: Question, sources: [ParcelId]) ->
   proof flow_is_a_story(self, question, grams)
   var least = sources.map(source => @nodes[source].given)
   for at, source in sources {
-    invariant @history == old @history and least.size == sources.size
+    // The target stays full while the sources trade their shares.
     invariant @answers(question) and @delivers(question.target, grams)
-    invariant every each, given in least { question.can_do_with(@history, sources[each], given) }
-    invariant every done in 0..at { question.leaves(@history, sources[done], least[done]) }
 
     proof flows.shown_limit_holds(@history, question.material(source), question.target, grams)
     if least[at] == 0 { continue }
@@ -301,12 +296,6 @@ fn Tracer.pull(edit self, question: Question, sink: ParcelId, wanted: Int) -> In
 
   var pulled = 0
   while pulled < wanted {
-    invariant @history == old @history and 0 <= pulled <= wanted and @answers(question)
-    invariant @nodes[sink].given == (old @nodes)[sink].given
-    invariant every id in 0..@nodes.size {
-      @excess(id) == (old self).excess(id) + if id == sink { pulled } else { 0 }
-    }
-
     (source, spare) = @nearest_source(question, sink) else break
     pulled += @send(question, source, sink, min(spare, wanted - pulled))
   }
@@ -439,7 +428,6 @@ fn Tracer.send(edit self, question: Question, source: ParcelId, sink: ParcelId, 
         or max(before.steps_of(edge.from), before.steps_of(edge.to)) > before.steps_of(id)
     }
 
-    invariant @answers(question)
     invariant id == source or @nodes[source].first_outlet is not none
     invariant every each in 0..@nodes.size {
       net_into(@edges, each)

@@ -80,12 +80,5 @@ pub proof fn sources_come_first(ancestry: Ancestry, name: Text) {
     }
   } by {
     routes.held_batch_was_named(ancestry.places, ancestry.entries[..batch.row], source)
-    prove routes.may_move(
-      ancestry.places,
-      ancestry.entries[..batch.row],
-      ancestry.entries[batch.row],
-      source,
-    )
-    prove any at in 0..=batch.row { ancestry.entries[at].names(source) }
   }
 }

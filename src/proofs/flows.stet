@@ -128,7 +128,6 @@ proof fn cut_bounds_story(
   claim arriving(story.flows, target) <= cut.capacity(history, material)
 
   flows_are_parts(history, history.parcels.size)
-  prove every at, flow in story.flows { flow.filled() == all_flows(history.parcels)[at] }
   none_is_made(cut, history, material, story, target)
   brought_grows(cut, history, material, target, history.parcels.size)
   crossing_bounds_flows(cut, history, material, story.flows, target)
@@ -178,9 +177,6 @@ pub proof fn shown_limit_is_not_negative(
   claim limit >= 0
 
   flows_are_parts(history, history.parcels.size)
-  prove every cut: Cut {
-    cut.crossing(history, material, all_flows(history.parcels)) >= 0
-  }
 }
 
 // A target's sources always have enough to fill it.
@@ -192,7 +188,6 @@ pub proof fn sources_cover_weight(history: History, target: Int, depth: Depth, l
 
   flows_are_parts(history, history.parcels.size)
   whole = Story { flows: all_flows(history.parcels) }
-  prove every id in 0..history.parcels.size { history.unused(id) >= 0 }
   prove whole.fits(history, :from_sources(target, depth, none))
   shown_limit_holds(history, :from_sources(target, depth, none), target, limit)
 }
@@ -231,8 +226,6 @@ pub proof fn limits_cover_weight(history: History, target: Int, certified: Int, 
 
   flows_are_parts(history, history.parcels.size)
   whole = Story { flows: all_flows(history.parcels) }
-  prove every id in 0..history.parcels.size { history.unused(id) >= 0 }
-  prove whole.fits(history, :anything)
   prove every first: Cut {
     every second: Cut {
       if first.admits(history, :certified, target)
@@ -327,7 +320,6 @@ pub proof fn full_cut_shows_limit(
   claim if cut.has(ends.target) { cut.capacity(history, material) <= ends.arrived - ends.given }
 
   flows_are_parts(history, history.parcels.size)
-  prove every at, flow in flows { flow.filled() == all_flows(history.parcels)[at] }
   full_cut_gains(cut, history, material, flows)
   gains_add_up(cut, history, material, flows, ends, history.parcels.size)
   prove cut.crossing(history, material, all_flows(history.parcels)) >= 0

@@ -288,15 +288,5 @@ proof fn flow_is_a_story(tracer: Tracer, question: Question, grams: Int) {
   }
 
   prove story.fits(tracer.history, question.material(none))
-  net_is_arriving_less_leaving(tracer.edges, question.target)
-  prove flows.leaving(story.flows, question.target) >= 0
   prove flows.arriving(story.flows, question.target) >= grams
-  prove every id, node in tracer.nodes {
-    if question.offer(tracer.history, id) is not none {
-      flows.leaving(story.flows, id) <= node.given
-    }
-  } by {
-    net_is_arriving_less_leaving(tracer.edges, id)
-    nothing_arrives(tracer.edges, id)
-  }
 }
