@@ -44,15 +44,28 @@ The rest are stock books, with the columns `time`, `action`, `from`, `to`, `gram
 Until a machine is recorded as `empty`, whatever hasn't come out of it may still be inside, and may turn up in any later batch.
 
 ## How sure it is
-**Proved**
-- In every run that's reported, grams in equal grams out plus waste and discrepancy. Each place's runs add up to just the weights in, out and wasted of the rows that were read.
-- The search for parents and origins never finds material that's dated after the batch. This rests on a check, made at run time whenever material is put together, that no part is dated after the whole.
-- A draw gives just the weight asked for, and only from what's in the place. A place that's cleared or used up keeps nothing, and its next load is mixed with nothing. That the right rows clear and draw on the right places is only tested.
-- The report isn't started unless the books were followed to their end.
+The proofs begin at the rows as they were read, and end at the records that are handed to the two reports. They're about runs that finish: that the program never crashes is only tested.
+
+**Proved of the books**
+- Rows are followed in order of time. Each batch has the time and the weight of the one row that names it, and a lot has that row's certified weight. A shipment has the weight of all its rows, and the time of the last.
+- No batch has a parent or an origin whose row is dated after its own.
+- A batch or a shipment is only linked to batches that the rows give a route to it, and no route passes through the emptying of a place. So a bin that was found empty, or had its last gram taken, passes on only what later rows bring into it. The same goes for a machine after an `empty` row. Routes are defined in [src/routes.stet](src/routes.stet).
+- An oldest-first bin never gives out a load while it keeps an older one, and never mixes loads that came at different times. No gram is used twice.
+- In every machine run, grams in equal grams out plus waste and discrepancy. Every run is reported, and a machine's runs add up to just the weights in, out and wasted of its rows.
+- Every bin is reported, with the weights in, out, wasted and on hand that its rows give. It balances, and neither its discrepancy nor its stock is below 0.
+- The balancing refuses books just when a row overdraws a bin, or takes from a machine that isn't loaded, and it gives such a row's file and line. The report isn't started unless the books were followed to their end.
+- A least certified weight is at least 0 and no more than the most, and the most is no more than the whole weight. A link's least weight is within the whole weight too.
+
+**Proved of the history.** The program turns the rows into a graph of which loads and heaps went into which. For every way that material could have gone through that graph, as defined in [src/flows.stet](src/flows.stet):
+- The certified cotton in a batch or a shipment is within the reported range, and some way reaches each end of it.
+- A link's least weight is always there, and some way needs no more. A link is certain just when that's above 0.
+- The links are to just the batches that the graph leads back to.
 
 **Only tested**
-- That the links are complete, that certain and possible are told apart, and that the least and most figures are exact. On small random books, they match a model that tries every path of every gram. The figures also match a library's maximum flow.
-- Reading the files, refusing bad rows, where one run ends and the next begins, and the printed text and JSON.
+- That the graph allows exactly what the books do, which is what makes the last three points true of the factory. It's proved to invent no route, but not to keep every one, nor to put a machine's gain in the right place. On small random books, all links and figures match a model that tries every path of every gram. Those books come in three files, and move material among two bins of each kind, two machines and two shipments. The figures also match a library's maximum flow.
+- Where one run ends and the next begins, its times, and whether it's open. Also where a batch was made, and how much of a shipment came back.
+- Reading the files, the order of rows with the same time, and all other refusals.
+- That each batch and shipment is printed once, and that the text and the JSON say what the records do.
 
 ## Size
 A book of 1.2 million rows, with oldest-first bins and machines that are emptied after each run, took 3 seconds and 400 MB. Time grows with the square of the size in two cases. If mixed bins or machines are never emptied, each batch may descend from all earlier ones, and 46,000 such rows gave 1.7 GB of links in 35 seconds. And one shipment made from 10,000 different lots took up to half a minute.

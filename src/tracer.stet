@@ -141,9 +141,9 @@ pub fn Tracer.certified(edit self, target: ParcelId) -> Range {
   proof {
     flows.shown_limit_holds(@history, :certified, target, most)
     flows.shown_limit_holds(@history, :uncertified, target, most_uncertified)
+    flows.limits_cover_weight(@history, target, most, most_uncertified)
   }
 
-  proof flows.limits_cover_weight(@history, target, most, most_uncertified)
   Range { least: grams - most_uncertified, most }
 }
 
@@ -322,6 +322,7 @@ fn Tracer.nearest_source(edit self, question: Question, sink: ParcelId) -> (Parc
   @nodes[sink].last_search = @searches
   var queue = Deque<ParcelId>.of([sink])
   while queue.pop_front() is some(id) {
+    // All three loops keep these. Folded into one spec function, they take far longer to prove.
     invariant @has_flow_of(old self) and @searches == old @searches + 1
     invariant @steps.size == @nodes.size and every node in @nodes { node.last_search <= @searches }
     invariant @has_ways_to(question, sink)
@@ -394,7 +395,8 @@ fn Node.reach(edit self, search: Int, edge: Size) -> Bool {
   true
 }
 
-// Sends up to `limit` along the way that the last search marked, and returns how much fitted.
+// Sends up to `limit` along the way that the last search marked, and returns how much fitted. Only
+// the claims use `question`.
 fn Tracer.send(edit self, question: Question, source: ParcelId, sink: ParcelId, limit: Int) -> Int {
   proved require @answers(question) and @has_ways_to(question, sink)
   proved require source != sink and @has_reached(source) and limit > 0
