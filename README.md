@@ -44,13 +44,13 @@ The rest are stock books, with the columns `time`, `action`, `from`, `to`, `gram
 Until a machine is recorded as `empty`, whatever hasn't come out of it may still be inside, and may turn up in any later batch.
 
 ## How sure it is
-The proofs begin at the rows as they were read, and end at the records that are handed to the two reports. They're about runs that finish: that the program never crashes is only tested.
+The proofs begin at the rows as they were read, and end at the records that are handed to the two reports. They take it that the program finishes: that it never crashes or hangs is only tested.
 
 **Proved of the books**
 - Rows are followed in order of time. Each batch has the time and the weight of the one row that names it, and a lot has that row's certified weight. A shipment has the weight of all its rows, and the time of the last.
 - No batch has a parent or an origin whose row is dated after its own.
 - A batch or a shipment is only linked to batches that the rows give a route to it, and no route passes through the emptying of a place. So a bin that was found empty, or had its last gram taken, passes on only what later rows bring into it. The same goes for a machine after an `empty` row. Routes are defined in [src/routes.stet](src/routes.stet).
-- An oldest-first bin never gives out a load while it keeps an older one, and never mixes loads that came at different times. No gram is used twice.
+- An oldest-first bin never gives out a load while it keeps an older one, and it stores loads that came at different times apart. No gram is used twice.
 - In every machine run, grams in equal grams out plus waste and discrepancy. Every run is reported, and a machine's runs add up to just the weights in, out and wasted of its rows.
 - Every bin is reported, with the weights in, out, wasted and on hand that its rows give. It balances, and neither its discrepancy nor its stock is below 0.
 - The balancing refuses books just when a row overdraws a bin, or takes from a machine that isn't loaded, and it gives such a row's file and line. The report isn't started unless the books were followed to their end.
