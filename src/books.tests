@@ -103,3 +103,13 @@ test "every cell that an action has no use for is refused" {
     expect refusal([filled.join(",")]) == "'{column}' has to be blank when the action is {cells[0]}"
   }
 }
+
+// Spreadsheets, web pages and Chinese or Japanese keyboards leave such spaces.
+test "a space of any kind around a cell is no part of it" {
+  space = each(" ", "\t", "\u{a0}", "\u{202f}", "\u{3000}")
+  expect event_of("ship,shelf,S{space},5,,") == moved(:place(1), :shipment("S"))
+  expect event_of("make,knit,shelf,5,{space}F,{space}") == moved(:place(2), :place(1), "F")
+  expect refusal(["make,knit,heap,5,{space},"]) == "'batch' is blank"
+  expect refusal(["ship,heap,shelf{space},5,,"])
+    == "'shelf' is a place, so it can't name a shipment"
+}

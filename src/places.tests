@@ -21,3 +21,5 @@ expect refusal("place,kind\na,lifo")
 
 expect refusal("place,kind\nsupplier,mixed") == "note:2: a place can't be called 'supplier'"
 expect refusal("place,kind\n\"a,mixed").starts_with("note:2: ")
+
+expect refusal("place\u{a0},kind\na,mixed\na\u{3000},machine") == "note:3: 'a' is listed twice"
