@@ -26,5 +26,5 @@
 - The rows of one day must all have a time of day, or all lack one. A time with a zone is refused, and a fraction of a second counts to the millisecond.
 - Weights are whole grams above 0, and all the books' weights together must be under 2^63.
 - A filled cell that the row's action doesn't use is refused. So are a row with more or fewer cells than its header, a heading that's repeated, a place that isn't in the note, a place called `supplier`, a shipment with a place's name, and a book that's given twice.
-- Names are compared exactly, apart from spaces around them. Headings, actions and kinds may be in any case. Other columns are ignored, and cells may be separated by commas, semicolons, tabs or bars.
+- Names are compared exactly, apart from spaces around them, including no-break and ideographic ones. Headings, actions and kinds may be in any case. Other columns are ignored, and cells may be separated by commas, semicolons, tabs or bars.
 - The text report leaves out origins that just repeat the parents. It rounds a least or an exact percentage down, and a most up.

@@ -1,5 +1,6 @@
 // Reads the CSV files that people keep, and says where a mistake is.
 import csv
+import unicode
 
 pub data Sheet { name: Text, text: Text }
 pub data Location { file: Text, line: Int }
@@ -14,7 +15,7 @@ pub type Row { pub readonly location: Location, reader: read csv.Reader }
 pub fn Row.mistake(self, message: Str) -> Mistake { @location.mistake(message) }
 
 pub fn Row.cell(self, column: Str) -> Str {
-  (@reader.get(column) else panic("the column is one that each_row checked for")).trim()
+  unicode.trim(@reader.get(column) else panic("the column is one that each_row checked for"))
 }
 
 pub fn Row.required(self, column: Str) -> Str {
@@ -32,7 +33,7 @@ pub fn Sheet.each_row(self, columns: [Str], visit: fn(Row) fails Mistake) fails 
 
 fn Sheet.read_rows(self, columns: [Str], visit: fn(Row) fails Mistake) {
   var reader = csv.named_reader(@text, csv.guess_separator(@text))
-  reader.rename_columns(name => name.trim().lower_ascii())
+  reader.rename_columns(name => unicode.trim(name).lower_ascii())
   for column in columns {
     if not reader.names.any(name => name == column) {
       fail Location { file: @name, line: reader.line }.mistake(
