@@ -187,3 +187,13 @@ test "a damaged book is reported or refused, and never crashes the program" {
     expect printed.contains("BINS")
   }
 }
+
+test "a lot that came a moment after a batch was made isn't its parent" with scenarios {
+  with_book(["receive,,heap,100,A,100"], () => {
+    write_file("store", "{factory.header}2026-03-03 08:00:00.000900,receive,,heap,100,B,\n")
+    write_file("mill", "{factory.header}2026-03-03 08:00:00.000100,make,heap,shelf,100,F,\n")
+    batches = json.parse(run_command("note book store mill --json").stdout).at("batches")
+    made = batches.decode<List<findings.Batch>>().filter(batch => batch.name == "F")
+    expect made[0].contents.parents.map(link => link.batch) == ["A"]
+  })
+}
