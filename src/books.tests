@@ -1,3 +1,4 @@
+import random
 import ./factory
 
 fn event_of(row: Str) -> Event { factory.entries([row])[0].event }
@@ -31,6 +32,30 @@ test "books are merged by time, and ties keep their order" {
   second = "2026-03-02T09:00:00,empty,heap,,,,\n2026-03-02 08:59:59,empty,heap,,,,"
   expect order_of([first, second]) == "b1:3 b0:3 b0:4 b1:2 b0:2"
   expect order_of(["", ""]) == ""
+}
+
+const ticks_per_second = 1_000_000_000_000
+
+// One of the ways to write the time that's this many ticks into March 2026.
+fn write_time(edit rng: random.Rng, ticks: Int) -> Text {
+  seconds = ticks / ticks_per_second
+  var text = "2026-03-{(1 + seconds / 86_400).zero_pad(2)}{[" ", "T"][rng.below(2)]}"
+  text.add("{(seconds / 3600 % 24).zero_pad(2)}:{(seconds / 60 % 60).zero_pad(2)}")
+  text.add(":{(seconds % 60).zero_pad(2)}.{(ticks % ticks_per_second).zero_pad(12)}")
+  while text.ends_with("0") and rng.below(8) > 0 { _ = text.pop() }
+  if not text.ends_with(".") { return text }
+  if rng.below(2) == 0 { text.trim_suffix(".").trim_suffix(":00") } else { text.trim_suffix(".") }
+}
+
+test "rows are in order of their times, however close and however written" (seed: u64) {
+  var rng = random.new(seed)
+  step = 10.pow(each(0..=17))
+  first = rng.below(86_400 * ticks_per_second) / step
+  times = List.filled_by(8, _ => (first + rng.below(12)) * step)
+  rows = times.map(ticks => "{write_time(edit rng, ticks)},empty,heap,,,,")
+
+  expected = List.filled_by(rows.size, at => at).sorted_by(at => (times[at], at))
+  expect order_of([rows.join("\n")]) == expected.map(at => "b0:{at + 2}").join(" ")
 }
 
 test "a day without times comes between the days around it" {
