@@ -23,7 +23,7 @@
 - Each batch is named on one row only. Rolls or deliveries of one lot need a name each.
 - Only a `make` row makes a batch. What leaves a machine by any other row keeps the batches that it went in as.
 - A shipment's figures are for all that was shipped, and its time is that of its last row. A return may be any part of it, can't exceed what's still out, and closes it to further rows.
-- The rows of one day must all have a time of day, or all lack one. A time with a zone is refused, and a fraction of a second counts to the millisecond.
+- The rows of one day must all have a time of day, or all lack one. A time with a zone is refused. Every digit of a fraction of a second counts for the order of rows, but reported times and ages in an oldest-first bin stop at the millisecond.
 - Weights are whole grams above 0, and all the books' weights together must be under 2^63.
 - A filled cell that the row's action doesn't use is refused. So are a row with more or fewer cells than its header, a heading that's repeated, a place that isn't in the note, a place called `supplier`, a shipment with a place's name, and a book that's given twice.
 - Names are compared exactly, apart from spaces around them, including no-break and ideographic ones. Headings, actions and kinds may be in any case. Other columns are ignored, and cells may be separated by commas, semicolons, tabs or bars.

@@ -11,7 +11,14 @@ pub type To = place(PlaceId) | shipment(Text) | waste | supplier
 pub data Movement { from: From, to: To, grams: Grams, batch: Text? }
 
 pub type Event = moved(Movement) | emptied(PlaceId)
-pub data Entry { location: Location, time: Moment, event: Event }
+
+// `time` stops at the millisecond. `fraction` has all the digits after the seconds' point, with no
+// zeros at the end, so that it sorts as its number does.
+pub data Entry { location: Location, time: Moment, fraction: Text, event: Event }
+
+pub spec fn Entry.is_no_later_than(self, other: Entry) -> Bool {
+  @time < other.time or (@time == other.time and @fraction <= other.fraction)
+}
 
 pub spec fn Entry.names(self, batch: Text) -> Bool { @event is :moved(row) and row.batch == batch }
 
@@ -32,7 +39,7 @@ pub spec fn Event.is_plausible(self) -> Bool {
 
 pub spec fn are_in_order(entries: [Entry]) -> Bool {
   every later in 0..entries.size {
-    every earlier in 0..later { entries[earlier].time <= entries[later].time }
+    every earlier in 0..later { entries[earlier].is_no_later_than(entries[later]) }
   }
 }
 
@@ -81,11 +88,16 @@ pub fn read(books: [Sheet], places: Places) -> List<Entry> {
       }
 
       moment = if time_of_day is some(clock) { date.at(clock) } else { date.start_of_day() }
-      entries.push(Entry { location: row.location, time: moment, event })
+      entries.push(Entry {
+        location: row.location,
+        time: moment,
+        fraction: read_fraction(row),
+        event,
+      })
     })
   }
 
-  entries.sort_by(entry => entry.time)
+  entries.sort_by(entry => (entry.time, entry.fraction[..]))
   entries
 }
 
@@ -94,6 +106,8 @@ fn read_time(row: Row) -> (time.Date, time.TimeOfDay?) {
   parse_time(text)
     else fail row.mistake("the time '{text}' isn't like 2026-03-02 or 2026-03-02 14:30")
 }
+
+fn read_fraction(row: Row) -> Str { (row.cell("time").cut('.').1 else "").trim_end_chars("0") }
 
 fn parse_time(text: Str) -> (time.Date, time.TimeOfDay?)? {
   (day, clock) = if text.has('T') { text.cut('T') } else { text.cut(' ') }

@@ -104,7 +104,7 @@ fn batch_named(ancestry: Ancestry, edit tracer: Tracer, name: Text) -> Batch {
   claim every link in result.contents.links() {
     every made in ancestry.entries {
       every arrived in ancestry.entries {
-        if made.names(name) and arrived.names(link.batch) { arrived.time <= made.time }
+        if made.names(name) and arrived.names(link.batch) { arrived.is_no_later_than(made) }
       }
     }
   }

@@ -67,7 +67,7 @@ pub proof fn sources_come_first(ancestry: Ancestry, name: Text) {
         if made.names(name)
             and arrived.names(source)
             and ancestry.history.may_contain(ancestry.batches[name].parcel, source) {
-          arrived.time <= made.time
+          arrived.is_no_later_than(made)
         }
       }
     }
