@@ -1,5 +1,5 @@
 #!/bin/sh
-# Runs the built program on a long book, and on the heaviest one that it can count.
+# Runs the built program on a long book, on the heaviest one that it can count, and on many books.
 set -eu
 
 printf 'place,kind\nyarn,oldest-first\nknit,machine\ngoods,mixed\n' > places.csv
@@ -36,3 +36,16 @@ BOOK
 
 "$PROGRAM" places.csv heavy.csv > report.txt
 grep -qF '387,902 to 4,611,686,018,427,387,903 g (99.9% to 100.0%)' report.txt
+
+# A factory may keep a book for each day and department.
+mkdir daily
+awk -v header="$header" 'BEGIN {
+  for (i = 0; i < 10000; i++) {
+    book = "daily/" i ".csv"
+    print header "\n2026-03-02,receive,,goods,1,A" i "," > book
+    close(book)
+  }
+}'
+
+timeout 30 "$PROGRAM" places.csv daily/*.csv --json > report.json
+grep -q '"on_hand_grams":10000}' report.json
