@@ -28,14 +28,18 @@ fn read_sheet(file: cli.File) -> Sheet {
 
 data RepeatedBook { name: Text }
 
+// A file is known by its device and inode, whatever it's called.
+fn refuse_repeats(files: [cli.File]) {
+  var seen = Set<(Int, Int)>()
+  for file in files {
+    stat = io.stat(file.path()) else continue  // Reading it will say what's wrong.
+    if not seen.add((stat.device, stat.inode)) { fail RepeatedBook { name: file.text() } }
+  }
+}
+
 fn follow_books(options: Options) -> Ancestry {
   note = places.read(read_sheet(options.note))
-  for at, book in options.books {
-    if options.books[..at].any(earlier => io.is_same_file(earlier.path(), book.path())) {
-      fail RepeatedBook { name: book.text() }
-    }
-  }
-
+  refuse_repeats(options.books)
   ancestry.follow(note.all, books.read(options.books.map(read_sheet), note))
 }
 
