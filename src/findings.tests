@@ -65,6 +65,22 @@ test "no batch descends from a later row" (seed: u64) {
   })
 }
 
+test "times, where batches were made and what came back are the book's own" (seed: u64) {
+  rows = model.random_rows(seed, each(Layout.all), 28)
+  followed = follow(rows, seed)
+  var batches = List<(Text, Text, Text)>()
+  each_batch(followed, batch => batches.push((batch.name, batch.time, batch.made_in else "")))
+  naming = rows.filter(row => row.batch != "")
+  expect batches == naming.map(row => (row.batch, row.time(), "{model.site_name(row.from)}"))
+
+  each_shipment(followed, shipment => {
+    last = rows.last_where(row => model.site_name(row.to) == shipment.name)
+    returns = rows.filter(row => model.site_name(row.from) == shipment.name)
+    expect last?.time() == shipment.time
+    expect shipment.returned_grams == returns.sum(row => row.grams)
+  })
+}
+
 // The grams in, out and wasted at one place, by the rows.
 fn recorded(rows: [Row], place: Str) -> (Int, Int, Int) {
   leaving = rows.filter(row => model.site_name(row.from) == place)

@@ -37,6 +37,17 @@ test "percentages are rounded outward" with scenarios {
   })
 }
 
+test "the text report says how much came back, if any did" with scenarios {
+  with_book(
+    ["receive,,heap,4,A,", "ship,heap,S,2,,", "ship,heap,T,2,,", "return,S,heap,1,,"],
+    () => {
+      lines = run_command("note book").stdout.lines().map(line => "{line}")
+      expect lines.has("S, shipped 2026-03-02 08:01:00 (1 g of it came back)")
+      expect lines.has("T, shipped 2026-03-02 08:02:00")
+    },
+  )
+}
+
 test "a name can't forge a line of the report" with scenarios {
   with_book(["receive,,heap,4,\"A\nB\u{1b}[0m\",", "ship,heap,S,3,,"], () => {
     report = run_command("note book").stdout
