@@ -1,14 +1,19 @@
 # Notes
 
 ## Open questions for the owner
+If the program's answer to any of the first four is wrong, it can report more certified cotton than a shipment has, and call the wrong origin certain.
+- **Which grams are missing when an oldest-first bin is found empty?** They're taken to be the ones that the books still had there. Receive 100 g certified and then 100 g plain, ship 100 g, and find the bin empty: the shipment is reported as all certified, though it has none if the first lot is what vanished. The error can exceed the missing weight, since a loss shifts every later load. The alternative is to let any grams be the missing ones, which widens the ranges of all that left the bin since it was last empty.
+- **Do waste and returns leave an oldest-first bin oldest first?** The program says yes, since a row can't name the lot that it takes. Receive 100 g plain and then 100 g certified, send the second lot back to its supplier, and ship the rest: the shipment is reported as all certified, and has none. The alternatives are to let such a row name its lot, or take any grams. Until then, list such a bin, or one that loses stock, as `mixed`.
+- **Which comes first, of two rows with the same time?** The one that's higher in its book, or in the book that's named first, and 14:30 counts as 14:30:00. So if one book receives plain yarn into a mixed bin of certified yarn, and another ships from it on the same date, the shipment is 100% or 0 to 100% certified by the order of the files. The alternative is to refuse books that use one place at the same time, which would refuse many that give only dates.
+- **Can a machine gain and lose weight in one run?** Only the net gain counts, and a machine that has given out all that went in is taken to hold nothing. So a dye bath that takes 100 g of certified fabric and gives 100 g yields a batch that's all certified, even if 5 g is dye and 5 g of fabric stayed behind for the next batch. The alternative is to have the books record dye and water, as a `receive` row into the machine already can.
 - **Is a mixed bin, or a machine, evenly blended?** The spec doesn't say, so the program never assumes it: what leaves may be any of the grams that were there. Ranges are wider than averages would be, but a least figure can be relied on.
 - **What is the weight that a machine gains?** It may be dye or water, or material that nobody wrote down. It counts as uncertified and of no lot, and may be in anything that left in that run. So a batch that weighs no more than its run gained has no certain parent.
 - **May a bin give out more than it holds?** The program says no and refuses the books, since that usually means that a row is missing or has the wrong time.
 - **How old is material in an oldest-first bin?** Its age counts from when it last entered that bin, so a return goes to the back. Loads that enter at the same recorded time are equally old, and either may be used first.
-- **Which grams are missing when an oldest-first bin is found empty?** They're taken to be the ones that the books still had there. If they really vanished earlier, later loads were reached sooner than the program says.
-- **Which comes first, of two rows with the same time?** The one that's higher in its book, or in the book that's named first. Books that share a place and give only dates can therefore give other links when they're named in another order.
+- **How large do books and shipments get?** The spec gives no sizes. README.md lists the shapes whose time grows with the square of their size, such as a shipment of tens of thousands of rows or batches. Those would need another way of tracing, with new proofs.
 
 ## Rules that must always hold
+In 4 and 5, what the books allow depends on the answers above.
 1. For every process, grams in equal grams out plus recorded waste and a reported discrepancy.
 2. No batch descends from material that arrived after it was made.
 3. A bin that was emptied passes none of its earlier origins to later batches.
@@ -25,6 +30,6 @@
 - A shipment's figures are for all that was shipped, and its time is that of its last row. A return may be any part of it, can't exceed what's still out, and closes it to further rows.
 - The rows of one day must all have a time of day, or all lack one. A time with a zone is refused. Every digit of a fraction of a second counts for the order of rows, but reported times and ages in an oldest-first bin stop at the millisecond.
 - Weights are whole grams above 0, and all the books' weights together must be under 2^63.
-- A filled cell that the row's action doesn't use is refused. So are a row with more or fewer cells than its header, a heading that's repeated, a place that isn't in the note, a place called `supplier`, a shipment with a place's name, and a book that's given twice.
+- A filled cell that the row's action doesn't use is refused. So are a row with more or fewer cells than its header, a heading that's repeated, a place that isn't in the note, a place called `supplier`, a shipment with a place's name, and a book that's given twice. A copy of a book counts as another book.
 - Names are compared exactly, apart from spaces around them, including no-break and ideographic ones. Headings, actions and kinds may be in any case. Other columns are ignored, and cells may be separated by commas, semicolons, tabs or bars.
 - The text report leaves out origins that just repeat the parents. It rounds a least or an exact percentage down, and a most up.

@@ -23,7 +23,7 @@ The first prints [example/report.txt](example/report.txt), which includes:
 
 The second prints one object with the lists `batches`, `shipments`, `runs` and `bins`, whose fields are at the top of [src/findings.stet](src/findings.stet).
 
-It exits with 1 for a mistake in the note or the books, naming the file and the line, with 2 for a wrong command line or an unreadable file, and with 3 if output was lost. A discrepancy isn't an error.
+It exits with 1 for a mistake in the note or the books, naming the file and the line, with 2 for a wrong command line or an unreadable file, and with 3 if output was lost, or quietly with 141 if its pipe was closed. A discrepancy isn't an error.
 
 ## The input
 All files are CSV in UTF-8. The first is the note of places, with the columns `place` and `kind`. A kind is `mixed` or `oldest-first` for a bin, or `machine` for any process, such as knitting, dyeing or sewing.
@@ -44,6 +44,8 @@ The rest are stock books, with the columns `time`, `action`, `from`, `to`, `gram
 Until a machine is recorded as `empty`, whatever hasn't come out of it may still be inside, and may turn up in any later batch.
 
 ## How sure it is
+The figures take the books at their word. In particular, everything is taken to leave an oldest-first bin oldest first, even waste and returns, and what's missing from it to be its newest stock. If that isn't so, a least figure can be too high. The open questions in [NOTES.md](NOTES.md) have examples.
+
 The proofs begin at the rows as they were read, and end at the records that are handed to the two reports. They take it that the program finishes: that it never crashes or hangs is only tested.
 
 **Proved of the books**
@@ -63,9 +65,11 @@ The proofs begin at the rows as they were read, and end at the records that are 
 
 **Only tested**
 - That the graph allows exactly what the books do, which is what makes the last three points true of the factory. It's proved to invent no route, but not to keep every one, nor to put a machine's gain in the right place. On small random books, all links and figures match a model that tries every path of every gram. Those books come in three files, and move material among two bins of each kind, two machines and two shipments. The figures also match a library's maximum flow.
-- Where one run ends and the next begins, its times, and whether it's open. Also where a batch was made, and how much of a shipment came back.
+- Where one run ends and the next begins, its times, and whether it's open. Also where a batch was made, how a time is written in a record, and how much of a shipment came back.
 - Reading the files, the order of rows with the same time, and all other refusals.
 - That each batch and shipment is printed once, and that the text and the JSON say what the records do.
 
 ## Size
-A book of 1.2 million rows, with oldest-first bins and machines that are emptied after each run, took 3 seconds and 400 MB. Time grows with the square of the size in two cases. If mixed bins or machines are never emptied, each batch may descend from all earlier ones, and 46,000 such rows gave 1.7 GB of links in 35 seconds. And one shipment made from 10,000 different lots took up to half a minute.
+A book of 1.2 million rows, with oldest-first bins and machines that are emptied after each run, took 3 seconds and 430 MB, and 10,000 short books took under a second. Time grows with the square of the size in these cases:
+- Mixed bins or machines are never emptied, so each batch may descend from all earlier ones. 46,000 such rows gave 1.7 GB of links in 35 seconds. Even with just one lot, 30,000 rows took 20 seconds.
+- One shipment or batch is made of very many lots, batches or rows. 10,000 lots took up to half a minute, 20,000 batches 8 seconds, and 20,000 `ship` rows of one lot 20 seconds.
