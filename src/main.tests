@@ -208,3 +208,81 @@ test "a lot that came a moment after a batch was made isn't its parent" with sce
     expect made[0].contents.parents.map(link => link.batch) == ["A"]
   })
 }
+
+// The shipments' part of the text report, for one book of an oldest-first bin called store.
+fn shipments_from_store(rows: [Str]) -> Text {
+  var report = ""
+  scenarios.run(main, autostart: false, () => {
+    write_file("note", "place,kind\nstore,oldest-first\n")
+    write_file("book", factory.header + rows.join("\n"))
+    report = run_command("note book").stdout
+  })
+
+  shipments_in(report)
+}
+
+fn shipments_in(report: Str) -> Text {
+  (report.cut_text("SHIPMENTS").1 else "").cut_text("MACHINE RUNS").0.trim()
+}
+
+test "what's missing from an oldest-first bin may be its oldest lot" with scenarios {
+  expect shipments_from_store([
+    "2026-03-02,receive,,store,100,A,100",
+    "2026-03-03,receive,,store,100,B,",
+    "2026-03-04,ship,store,S1,100,,",
+    "2026-03-05,empty,store,,,,",
+  ]) == """
+    S1, shipped 2026-03-04 00:00:00
+      100 g, of which 0 to 100 g (0.0% to 100.0%) is certified
+      parent  A  possible
+      parent  B  possible
+    """
+}
+
+test "a small loss stays small, and in its own stretch" with scenarios {
+  expect shipments_from_store([
+    "2026-03-01,receive,,store,50,P,50",
+    "2026-03-02,receive,,store,50,Q,",
+    "2026-03-03,ship,store,S0,50,,",
+    "2026-03-03,ship,store,S1,50,,",
+    "2026-03-04,receive,,store,1000,A,1000",
+    "2026-03-05,receive,,store,1000,B,",
+    "2026-03-06,receive,,store,1000,C,1000",
+    "2026-03-07,ship,store,S2,1000,,",
+    "2026-03-08,ship,store,S3,1000,,",
+    "2026-03-09,ship,store,S4,990,,",
+    "2026-03-10,empty,store,,,,",
+    "2026-03-11,receive,,store,100,D,100",
+    "2026-03-12,receive,,store,100,E,",
+    "2026-03-13,ship,store,S5,100,,",
+  ]) == """
+    S0, shipped 2026-03-03 00:00:00
+      50 g, of which 50 g (100.0%) is certified
+      parent  P  certain, at least 50 g
+
+    S1, shipped 2026-03-03 00:00:00
+      50 g, of which 0 g (0.0%) is certified
+      parent  Q  certain, at least 50 g
+
+    S2, shipped 2026-03-07 00:00:00
+      1,000 g, of which 990 to 1,000 g (99.0% to 100.0%) is certified
+      parent  A  certain, at least 990 g
+      parent  B  possible
+
+    S3, shipped 2026-03-08 00:00:00
+      1,000 g, of which 0 to 20 g (0.0% to 2.0%) is certified
+      parent  A  possible
+      parent  B  certain, at least 980 g
+      parent  C  possible
+
+    S4, shipped 2026-03-09 00:00:00
+      990 g, of which 980 to 990 g (98.9% to 100.0%) is certified
+      parent  A  possible
+      parent  B  possible
+      parent  C  certain, at least 980 g
+
+    S5, shipped 2026-03-13 00:00:00
+      100 g, of which 100 g (100.0%) is certified
+      parent  D  certain, at least 100 g
+    """
+}
