@@ -1,7 +1,9 @@
+import random
 import ./books
 import ./factory
 import ./model { Gram, Layout, Row }
 import ./places
+import ./reality
 import ./sheet { Location, Mistake, Sheet }
 
 fn follow(rows: [Row], seed: u64) -> Ancestry {
@@ -42,17 +44,62 @@ fn small_enough_case(
   (rows, possible)
 }
 
-test "links and ranges are just what trying every gram's every path gives" (seed: u64) {
-  set_time_limit(120s)
-  layout = each(Layout.all)
-  (rows, possible) = small_enough_case(seed, layout, 18)
+// What's reported of each shipment, and of each batch that the factory made.
+fn reported_contents(rows: [Row], seed: u64) -> Map<Text, Contents> {
   followed = follow(rows, seed)
   var found = Map<Text, Contents>()
   each_batch(followed, batch => if batch.made_in is not none { found[batch.name] = batch.contents })
   each_shipment(followed, shipment => found[shipment.name] = shipment.contents)
+  found
+}
 
+test "links and ranges are just what trying every gram's every path gives" (seed: u64) {
+  set_time_limit(120s)
+  layout = each(Layout.all)
+  (rows, possible) = small_enough_case(seed, layout, 18)
   expected = possible.map((name, worlds) => (name, expected_contents(rows, worlds)))
-  expect found == Map.of_pairs(expected)
+  expect reported_contents(rows, seed) == Map.of_pairs(expected)
+}
+
+// A shorter book would lose its stocktake, so one with too many worlds gives way to the next
+// seed's.
+fn small_enough_stocktake(seed: u64) -> (List<Row>, Map<Text, List<List<Gram>>>) {
+  rows = model.stocktake_rows(seed, 10)
+  possible = model.possible_contents(rows, 300) else return small_enough_stocktake(seed +% 1)
+  (rows, possible)
+}
+
+test "a stocktake widens links and ranges by just what trying every path gives" (seed: u64) {
+  set_time_limit(120s)
+  (rows, possible) = small_enough_stocktake(seed)
+  expected = possible.map((name, worlds) => (name, expected_contents(rows, worlds)))
+  expect reported_contents(rows, seed) == Map.of_pairs(expected)
+}
+
+// Whether every source of these grams has a link, and none has less than its link promises.
+fn are_true_of(links: [Link], grams: [Gram], source: fn(Gram) -> Text) -> Bool {
+  grams.all(gram => source(gram) == "" or links.any(link => link.batch == source(gram)))
+    and links.all(link => grams.count(gram => source(gram) == link.batch) >= link.least_grams)
+}
+
+test "whatever really became of the grams, what's reported is true" (seed: u64) {
+  rows = if each(true, false) {
+    model.stocktake_rows(seed, 24)
+  } else {
+    model.random_rows(seed, each(Layout.all), 40)
+  }
+
+  reported = reported_contents(rows, seed)
+  var rng = random.new(seed)
+  for _ in 0..5 {
+    for name, grams in reality.true_contents(rows, edit rng) {
+      contents = reported[name]
+      range = contents.certified_grams
+      expect range.least <= grams.count(gram => gram.is_certified) <= range.most
+      expect are_true_of(contents.parents, grams, gram => gram.batch)
+      expect are_true_of(contents.origins, grams, gram => gram.lot)
+    }
+  }
 }
 
 test "no batch descends from a later row" (seed: u64) {

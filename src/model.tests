@@ -10,9 +10,11 @@ Gram is Ordered
 data World { held: List<List<Gram>>, load: List<Gram> = [] }
 
 pub const sites: [Str] = ["heap", "pile", "shelf", "rack", "knit", "dye", "S", "T"]
+const heap = 0
+const shelf = 2
 const shipments: [Int] = [6, 7]
 pub const nowhere = -1
-fn is_oldest_first(site: Int) -> Bool { site is 2 | 3 }
+pub fn is_oldest_first(site: Int) -> Bool { site is 2 | 3 }
 pub fn is_machine(site: Int) -> Bool { site is 4 | 5 }
 pub fn is_shipment(site: Int) -> Bool { shipments.has(site) }
 
@@ -103,6 +105,32 @@ pub fn random_rows(seed: u64, layout: Layout, count: Int) -> List<Row> {
   rows
 }
 
+// A book of one oldest-first bin, which takes in several lots, ships most of them and is then found
+// empty. Few of the other books have so many ages in one bin, or so small a loss.
+pub fn stocktake_rows(seed: u64, count: Int) -> List<Row> {
+  var rng = random.new(seed), rows = List<Row>(), minute = 0
+  for at in 0..count {
+    held = weight(rows, shelf)
+    grams = 1 + rng.below(3)
+    rows.push(
+      if at >= count * 2 / 3 and 0 < held <= 3 {
+        Row { minute, action: "empty", from: shelf, grams: 0 }
+      } else if grams > held or (at < count / 2 and rng.below(3) > 0) {
+        certified = rng.below(grams + 1)
+        Row { minute, action: "receive", to: shelf, grams, batch: "B{at}", certified }
+      } else if rng.below(2) == 0 {
+        Row { minute, action: "make", from: shelf, to: heap, grams, batch: "B{at}" }
+      } else {
+        Row { minute, action: "ship", from: shelf, to: shipments[rng.below(2)], grams }
+      }
+    )
+
+    minute += rng.below(3)
+  }
+
+  rows
+}
+
 pub fn site_name(site: Int) -> Str {
   if site == nowhere { "" } else { sites[site] }
 }
@@ -149,13 +177,24 @@ pub fn deal(rows: [Row], seed: u64) -> List<Text> {
   books
 }
 
-fn pick_up_one_gram(worlds: Set<World>, site: Int) -> Set<World> {
+// What the bin that this row takes from is next found to lack, unless it runs out before that.
+fn found_missing(rows: [Row], at: Int) -> Int {
+  site = rows[at].from
+  for later in at..rows.size {
+    left = weight(rows[..later], site)
+    if left == 0 or (rows[later].action == "empty" and rows[later].from == site) { return left }
+  }
+
+  0
+}
+
+// W grams are among the oldest W + L just if they leave no more than L older ones behind.
+fn pick_up_one_gram(worlds: Set<World>, site: Int, may_pass_over: Int) -> Set<World> {
   var next = Set<World>()
   for world in worlds {
     for at, gram in world.held[site] {
-      if is_oldest_first(site) and world.held[site].any(other => other.arrived < gram.arrived) {
-        continue
-      }
+      older = world.held[site].count(other => other.arrived < gram.arrived)
+      if is_oldest_first(site) and older > may_pass_over { continue }
 
       var changed = world
       changed.load.push(changed.held[site].remove(at))
@@ -171,9 +210,10 @@ fn pick_up_one_gram(worlds: Set<World>, site: Int) -> Set<World> {
 pub fn possible_contents(rows: [Row], max_worlds: Int) -> Map<Text, List<List<Gram>>>? {
   var worlds = Set.of([World { held: List.filled(sites.size, List<Gram>()) }])
   var contents = Map<Text, List<List<Gram>>>()
-  for row in rows {
+  for at, row in rows {
     if row.from != nowhere {
-      for _ in 0..row.grams { worlds = pick_up_one_gram(worlds, row.from) }
+      may_pass_over = found_missing(rows, at)
+      for _ in 0..row.grams { worlds = pick_up_one_gram(worlds, row.from, may_pass_over) }
     }
 
     if worlds.size > max_worlds { return none }
