@@ -144,7 +144,8 @@ pub fn follow(places: [Place], entries: [Entry]) -> Ancestry {
     invariant batches_have_routes(factory.batches, factory.history, places, entries[..position])
     invariant every id: ParcelId { factory.loose(id) >= 0 }
 
-    factory.follow_row(places, entries, position, gains.get(position))
+    loss = loss_at_source(accounts, entries, position)
+    factory.follow_row(places, entries, position, gains.get(position), loss)
   }
 
   Factory { history, batches, shipments, .. } = take factory
@@ -158,7 +159,14 @@ pub fn follow(places: [Place], entries: [Entry]) -> Ancestry {
   }
 }
 
-fn Factory.follow_row(edit self, places: [Place], entries: [Entry], at: Size, gain: Grams?) {
+fn Factory.follow_row(
+  edit self,
+  places: [Place],
+  entries: [Entry],
+  at: Size,
+  gain: Grams?,
+  loss: Int,
+) {
   require at < entries.size
   proved require entries[at].event.is_plausible()
   proved require gain is none or fills_no_bin(places, entries[at])
@@ -183,7 +191,7 @@ fn Factory.follow_row(edit self, places: [Place], entries: [Entry], at: Size, ga
   match entry.event {
     :emptied(place) => @stocks[place].clear()
     :moved(movement) => {
-      load = @pick_up(entry, movement)
+      load = @pick_up(entry, movement, loss)
       if movement.batch is some(name) {
         made_in: Text? = if movement.from is :place(place) { places[place].name } else { none }
         @record_batch(entries, name, Batch { parcel: load.parcel, made_in, row: at })
@@ -214,7 +222,14 @@ fn gains_by_first_entry(accounts: [Account]) -> Map<Size, Grams> {
   gains
 }
 
-fn Factory.pick_up(edit self, entry: Entry, movement: Movement) -> Part {
+// A loss only shows when a place is found empty, but may have happened at any time since it last
+// was. So it counts for every row that took from the place in between.
+fn loss_at_source(accounts: [Account], entries: [Entry], at: Size) -> Int {
+  :moved(movement) = entries[at].event else return 0
+  if movement.from is :place(place) { accounts[place].loss_after(at) } else { 0 }
+}
+
+fn Factory.pick_up(edit self, entry: Entry, movement: Movement, loss: Int) -> Part {
   proved require @is_at(entry.time) and movement.is_plausible()
   proved require every id: ParcelId { @loose(id) >= 0 }
 
@@ -272,7 +287,7 @@ fn Factory.pick_up(edit self, entry: Entry, movement: Movement) -> Part {
       name = movement.batch else panic("a lot that's received has a name")
       return @history.introduce(:lot(name, certified), entry.time, movement.grams)
     }
-    :place(place) => @stocks[place].draw(movement.grams)
+    :place(place) => @stocks[place].draw_past(edit @history, movement.grams, loss)
     :shipment(name) => [@take_back(entry, name, movement.grams)]
   }
 

@@ -29,6 +29,15 @@ pub fn Account.on_hand(self) -> Int {
   if @runs.last() is some(run) and run.is_open() { run.discrepancy } else { 0 }
 }
 
+// What's found to be missing at the end of the run that this row takes from.
+pub fn Account.loss_after(self, position: Size) -> Int {
+  claim result >= 0
+
+  begun = @runs.partition_point(run => run.first_entry < position)
+  run = @runs.get(begun - 1) else panic("a row only takes from a place that's been loaded")
+  if run.is_emptied and run.discrepancy > 0 { run.discrepancy } else { 0 }
+}
+
 pub spec fn Account.first_entries(self) -> [Size] { @runs.map(run => run.first_entry) }
 
 spec fn Account.is_loaded(self) -> Bool { @runs.last() is some(run) and not run.is_emptied }

@@ -132,6 +132,41 @@ pub fn Stock.draw(edit self, grams: Grams) -> List<Part> {
   parts
 }
 
+// Takes out this much, and may pass over `loss` grams that are older, since those may not really be
+// there. So the load is any part of the oldest `grams + loss`.
+pub fn Stock.draw_past(edit self, edit history: History, grams: Grams, loss: Int) -> List<Part> {
+  reach = @weigh_up_to(grams + loss)
+  if reach <= grams or reach <= @layers[0].grams { return @draw(grams) }
+
+  parts = @draw(reach)
+  newest = history.parcels[parts[parts.size - 1].parcel].time
+  heap = history.combine(:unnamed, newest, parts)
+  @put_back(edit history, Part { ..heap, grams: reach - grams })
+  [Part { ..heap, grams }]
+}
+
+// The stock's weight, or the limit if that's less.
+fn Stock.weigh_up_to(self, limit: Int) -> Int {
+  var total = 0
+  for layer in @layers {
+    if total >= limit { break }
+    total += layer.grams
+  }
+
+  min(total, limit)
+}
+
+// Leaves what was passed over at the front. It can share a layer with newer material, because it's
+// no more than the loss, which the next load may pass over again.
+fn Stock.put_back(edit self, edit history: History, passed_over: Part) {
+  time = history.parcels[passed_over.parcel].time
+  if @layers.first() is some(next) and history.parcels[next.parcel].time == time {
+    @layers.set(0, history.combine(:unnamed, time, [passed_over, next]))
+  } else {
+    @layers.push_front(passed_over)
+  }
+}
+
 pub fn Stock.clear(edit self) {
   claim @layers.is_empty()
 
