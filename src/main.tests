@@ -286,3 +286,88 @@ test "a small loss stays small, and in its own stretch" with scenarios {
       parent  D  certain, at least 100 g
     """
 }
+
+test "what goes back to the supplier from an oldest-first bin may be its newest lot"
+    with scenarios {
+  expect shipments_from_store([
+    "2026-03-02,receive,,store,100,A,",
+    "2026-03-03,receive,,store,100,B,100",
+    "2026-03-04,return,store,supplier,100,,",
+    "2026-03-05,ship,store,S1,100,,",
+  ]) == """
+    S1, shipped 2026-03-05 00:00:00
+      100 g, of which 0 to 100 g (0.0% to 100.0%) is certified
+      parent  A  possible
+      parent  B  possible
+    """
+}
+
+test "what stays behind after waste is equally old, and goes before later loads" with scenarios {
+  expect shipments_from_store([
+    "2026-03-02,receive,,store,100,A,100",
+    "2026-03-03,receive,,store,100,B,",
+    "2026-03-04,waste,store,,10,,",
+    "2026-03-05,receive,,store,100,C,100",
+    "2026-03-06,ship,store,S1,100,,",
+    "2026-03-07,ship,store,S2,90,,",
+    "2026-03-08,ship,store,S3,100,,",
+  ]) == """
+    S1, shipped 2026-03-06 00:00:00
+      100 g, of which 0 to 100 g (0.0% to 100.0%) is certified
+      parent  A  possible
+      parent  B  possible
+
+    S2, shipped 2026-03-07 00:00:00
+      90 g, of which 0 to 90 g (0.0% to 100.0%) is certified
+      parent  A  possible
+      parent  B  possible
+
+    S3, shipped 2026-03-08 00:00:00
+      100 g, of which 100 g (100.0%) is certified
+      parent  C  certain, at least 100 g
+    """
+}
+
+// The certified range, the parents and the origins, each with its least weight.
+fn summary(contents: Contents) -> Text {
+  range = contents.certified_grams
+  lists = [contents.parents, contents.origins].map(links => {
+    links.map(link => "{link.batch}={link.least_grams}").join(" ")
+  })
+
+  "{range.least}..{range.most}, {lists.join(", ")}"
+}
+
+test "a loss and a return between bins both reach the shipments" with scenarios {
+  scenarios.run(main, autostart: false, () => {
+    write_file("note", "place,kind\nstore,oldest-first\nrack,oldest-first\nknit,machine\n")
+    write_file(
+      "book",
+      factory.header + """
+        2026-03-02,receive,,store,100,A,100
+        2026-03-03,receive,,store,100,B,
+        2026-03-04,move,store,knit,100,,
+        2026-03-05,make,knit,rack,100,F,
+        2026-03-06,receive,,rack,100,G,
+        2026-03-07,return,rack,store,30,,
+        2026-03-08,ship,rack,S1,170,,
+        2026-03-09,ship,store,S2,100,,
+        2026-03-10,ship,store,S3,25,,
+        2026-03-11,empty,store,,,,
+        """,
+    )
+    report = json.parse(run_command("note book --json").stdout)
+    batches = report.at("batches").decode<List<findings.Batch>>()
+    expect summary(batches[2].contents) == "95..100, A=95 B=0, A=95 B=0"
+
+    shipments = report.at("shipments").decode<List<findings.Shipment>>()
+    expect shipments.map(shipment => summary(shipment.contents)) == [
+      "65..100, F=70 G=70, A=65 B=0 G=70",
+      "0..10, A=0 B=90 F=0 G=0, A=0 B=90 G=0",
+      "0..25, A=0 B=0 F=0 G=0, A=0 B=0 G=0",
+    ]
+
+    expect report.at("bins").decode<List<findings.Bin>>().map(bin => bin.discrepancy_grams)
+      == [5, 0]
+  })
+}
