@@ -64,12 +64,13 @@ fn propose_row(
 
   if from == to or (grams > weights[from] and not is_machine(from)) { return none }
   if is_shipment(from) { return Row { minute, action: "return", from, to, grams } }
-  match rng.below(12) {
+  match rng.below(13) {
     0 => Row { minute, action: "empty", from, grams: 0 }
     1 => Row { minute, action: "waste", from, grams }
     2 => Row { minute, action: "return", from, grams }
     3..=5 => Row { minute, action: "move", from, to, grams }
     6..=9 => Row { minute, action: "make", from, to, grams, batch }
+    10 => Row { minute, action: "return", from, to, grams }
     else => Row { minute, action: "ship", from, to: try rng.choice(shipments), grams }
   }
 }
@@ -118,6 +119,8 @@ pub fn stocktake_rows(seed: u64, count: Int) -> List<Row> {
       } else if grams > held or (at < count / 2 and rng.below(3) > 0) {
         certified = rng.below(grams + 1)
         Row { minute, action: "receive", to: shelf, grams, batch: "B{at}", certified }
+      } else if rng.below(6) == 0 {
+        Row { minute, action: ["waste", "return"][rng.below(2)], from: shelf, grams }
       } else if rng.below(2) == 0 {
         Row { minute, action: "make", from: shelf, to: heap, grams, batch: "B{at}" }
       } else {
@@ -134,6 +137,8 @@ pub fn stocktake_rows(seed: u64, count: Int) -> List<Row> {
 pub fn site_name(site: Int) -> Str {
   if site == nowhere { "" } else { sites[site] }
 }
+
+pub fn Row.is_waste_or_return(self) -> Bool { @action is "waste" | "return" }
 
 pub fn Row.time(self) -> Text { "2026-03-02 08:{@minute.zero_pad(2)}:00" }
 
@@ -212,7 +217,7 @@ pub fn possible_contents(rows: [Row], max_worlds: Int) -> Map<Text, List<List<Gr
   var contents = Map<Text, List<List<Gram>>>()
   for at, row in rows {
     if row.from != nowhere {
-      may_pass_over = found_missing(rows, at)
+      may_pass_over = if row.is_waste_or_return() { Int.max_value() } else { found_missing(rows, at) }
       for _ in 0..row.grams { worlds = pick_up_one_gram(worlds, row.from, may_pass_over) }
     }
 
@@ -230,6 +235,10 @@ pub fn possible_contents(rows: [Row], max_worlds: Int) -> Map<Text, List<List<Gr
 fn put_down(world: World, row: Row) -> World {
   var held = world.held, load = world.load
   if row.action == "empty" { held[row.from].clear() }
+  if row.is_waste_or_return() and is_oldest_first(row.from) {
+    held[row.from] = held[row.from].map(gram => Gram { ..gram, arrived: row.minute }).sorted()
+  }
+
   if row.to == nowhere { return World { held } }
   if row.action == "receive" {
     load = List.filled_by(row.grams, at => Gram {

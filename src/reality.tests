@@ -1,6 +1,6 @@
 // Acts out one way that a book's rows could really have happened, gram by gram. It knows none of
-// the rules for losses: workers use the oldest grams that are there, and any gram may vanish
-// unseen.
+// the program's rules for oldest-first bins. Workers use the oldest grams that are really there,
+// but any gram may be wasted or returned, or vanish unseen.
 import random
 import ./model { Gram, Row, is_oldest_first, is_shipment, nowhere, sites }
 
@@ -28,7 +28,7 @@ fn pick_up(row: Row, edit held: List<List<Gram>>, edit rng: random.Rng) -> List<
     load.push(
       if row.from == nowhere {
         Gram { lot: row.batch, batch: row.batch, is_certified: at < row.certified }
-      } else if is_oldest_first(row.from) {
+      } else if is_oldest_first(row.from) and not row.is_waste_or_return() {
         held[row.from].remove(0)
       } else {
         take_any(edit held[row.from], edit rng)
