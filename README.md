@@ -45,9 +45,10 @@ Until a machine is recorded as `empty`, whatever hasn't come out of it may still
 
 ## Where the books don't say which grams
 - **Stock that's missing from an oldest-first bin.** If the bin is found `empty` with L grams missing, that much may have been passed over since it was last empty. In that stretch, a `move`, `make` or `ship` row of W grams may take any of the oldest W + L grams that the books have in the bin, or any grams if it holds fewer. What's passed over keeps its age, and other stretches are unaffected.
+- **Waste and returns from an oldest-first bin.** A `waste` row, or a `return` row to anywhere, may take any grams that are in the bin. All that stays behind then counts as having entered at that row's time, so it's equally old, and still goes before later loads. Both rules can apply in one stretch.
 
 ## How sure it is
-The figures take the books at their word. In particular, everything is taken to leave an oldest-first bin oldest first, even waste and returns. If that isn't so, a least figure can be too high. The open questions in [NOTES.md](NOTES.md) have examples.
+The figures take the books at their word.
 
 The proofs begin at the rows as they were read, and end at the records that are handed to the two reports. They take it that the program finishes: that it never crashes or hangs is only tested.
 

@@ -287,7 +287,10 @@ fn Factory.pick_up(edit self, entry: Entry, movement: Movement, loss: Int) -> Pa
       name = movement.batch else panic("a lot that's received has a name")
       return @history.introduce(:lot(name, certified), entry.time, movement.grams)
     }
-    :place(place) => @stocks[place].draw_past(edit @history, movement.grams, loss)
+    :place(place) => {
+      if movement.may_take_any() { @stocks[place].blend(edit @history, entry.time) }
+      @stocks[place].draw_past(edit @history, movement.grams, loss)
+    }
     :shipment(name) => [@take_back(entry, name, movement.grams)]
   }
 

@@ -35,7 +35,15 @@ test "a return goes to the back of an oldest-first bin" {
 }
 
 test "what's returned to a supplier is gone" {
-  expect shipped(["return,shelf,supplier,100,,", "ship,shelf,S,50,,"]) == "0..0 B=50"
+  expect shipped(["return,shelf,supplier,30,,", "ship,shelf,S,170,,"]) == "70..100 A=70 B=70"
+  expect shipped(["move,shelf,heap,100,,", "return,heap,supplier,100,,", "ship,shelf,S,50,,"])
+    == "0..0 B=50"
+}
+
+test "waste or a return to anywhere may be any of an oldest-first bin, but a move is its oldest" {
+  row = each("waste,shelf,,100,,", "return,shelf,supplier,100,,", "return,shelf,knit,100,,")
+  expect shipped([row, "ship,shelf,S,50,,"]) == "0..50 A=0 B=0"
+  expect shipped(["move,shelf,knit,100,,", "ship,shelf,S,50,,"]) == "0..0 B=50"
 }
 
 test "a customer's return may be any part of the shipment" {

@@ -8,7 +8,10 @@ pub type From = supplier(certified: Int) | place(PlaceId) | shipment(Text)
 pub type To = place(PlaceId) | shipment(Text) | waste | supplier
 
 // `batch` names what's moved, if it becomes a batch by this row.
-pub data Movement { from: From, to: To, grams: Grams, batch: Text? }
+pub data Movement { from: From, to: To, grams: Grams, batch: Text?, is_return: Bool = false }
+
+// Nobody picks what's wasted or returned by its age, even in an oldest-first bin.
+pub fn Movement.may_take_any(self) -> Bool { @is_return or @to is :waste }
 
 pub type Event = moved(Movement) | emptied(PlaceId)
 
@@ -135,7 +138,7 @@ fn read_event(row: Row, places: Places) -> Event {
 
   if from is :place(id) and to == :place(id) { fail row.mistake("'from' and 'to' are the same") }
   batch: Text? = if action.has_column("batch") { row.required("batch") } else { none }
-  :moved(Movement { from, to, grams: read_grams(row), batch })
+  :moved(Movement { from, to, grams: read_grams(row), batch, is_return: action is :return_ })
 }
 
 // A cell that the action has no use for is refused, since its writer would expect it to count.

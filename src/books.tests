@@ -7,14 +7,18 @@ fn moved(take from: From, take to: To, take batch: Text? = none) -> Event {
   :moved(Movement { from, to, grams: 5, batch })
 }
 
+fn returned(take from: From, take to: To) -> Event {
+  :moved(Movement { from, to, grams: 5, batch: none, is_return: true })
+}
+
 expect event_of("receive,,heap,5,A,3") == moved(:supplier(3), :place(0), "A")
 expect event_of("Receive,, heap ,5,A,") == moved(:supplier(0), :place(0), "A")
 expect event_of("move,heap,knit,5,,") == moved(:place(0), :place(2))
 expect event_of("make,knit,shelf,5,F,") == moved(:place(2), :place(1), "F")
 expect event_of("waste,knit,,5,,") == moved(:place(2), :waste)
-expect event_of("return,knit,heap,5,,") == moved(:place(2), :place(0))
-expect event_of("return,heap,supplier,5,,") == moved(:place(0), :supplier)
-expect event_of("return,S,heap,5,,") == moved(:shipment("S"), :place(0))
+expect event_of("return,knit,heap,5,,") == returned(:place(2), :place(0))
+expect event_of("return,heap,supplier,5,,") == returned(:place(0), :supplier)
+expect event_of("return,S,heap,5,,") == returned(:shipment("S"), :place(0))
 expect event_of("ship,shelf,S,5,,") == moved(:place(1), :shipment("S"))
 expect event_of("empty,dye,,,,") == :emptied(3)
 

@@ -217,7 +217,12 @@ pub fn possible_contents(rows: [Row], max_worlds: Int) -> Map<Text, List<List<Gr
   var contents = Map<Text, List<List<Gram>>>()
   for at, row in rows {
     if row.from != nowhere {
-      may_pass_over = if row.is_waste_or_return() { Int.max_value() } else { found_missing(rows, at) }
+      may_pass_over = if row.is_waste_or_return() {
+        Int.max_value()
+      } else {
+        found_missing(rows, at)
+      }
+
       for _ in 0..row.grams { worlds = pick_up_one_gram(worlds, row.from, may_pass_over) }
     }
 

@@ -167,6 +167,13 @@ fn Stock.put_back(edit self, edit history: History, passed_over: Part) {
   }
 }
 
+// Makes all of the stock equally old, as if it had just come in, so that any of it may go next.
+pub fn Stock.blend(edit self, edit history: History, now: Moment) {
+  if @order is :mixed or @layers.is_empty() { return }
+  parts = replace(edit @layers, Deque()).into_list()
+  @layers.push_back(history.combine(:unnamed, now, parts))
+}
+
 pub fn Stock.clear(edit self) {
   claim @layers.is_empty()
 
