@@ -371,3 +371,56 @@ test "a loss and a return between bins both reach the shipments" with scenarios 
       == [5, 0]
   })
 }
+
+const sales: [Str] = ["2026-03-03,ship,store,S1,100,,"]
+const mill: [Str] = ["2026-03-02,receive,,store,100,A,100", "2026-03-03,receive,,store,100,B,"]
+
+fn with_two_books(kind: Str, sales_rows: [Str], mill_rows: [Str], scene: fn()) {
+  scenarios.run(main, autostart: false, () => {
+    write_file("note", "place,kind\nstore,{kind}\n")
+    write_file("sales", factory.header + sales_rows.join("\n"))
+    write_file("mill", factory.header + mill_rows.join("\n"))
+    scene()
+  })
+}
+
+fn clash(first: Str, name: Str, second: Str) -> CommandResult {
+  advice = "To say which came first, give times of day or use --in-order"
+  refused(1, "{first}: '{name}' is used at the same time at {second}. {advice}")
+}
+
+test "two books that fill and take from a bin at the same time are refused" with scenarios {
+  with_two_books("mixed", sales, mill, () => {
+    expect run_command("note sales mill") == clash("sales:2", "store", "mill:3")
+    expect run_command("note mill sales") == clash("sales:2", "store", "mill:3")
+  })
+}
+
+test "with --in-order, the book that's named first comes first" with scenarios {
+  with_two_books("mixed", sales, mill, () => {
+    expect shipments_in(run_command("note sales mill --in-order").stdout) == """
+      S1, shipped 2026-03-03 00:00:00
+        100 g, of which 100 g (100.0%) is certified
+        parent  A  certain, at least 100 g
+      """
+    expect run_command("note mill sales --in-order").stdout.contains("0 to 100 g (0.0% to 100.0%)")
+  })
+}
+
+test "two books may both fill a bin at the same time" with scenarios {
+  one: List<Str> = ["2026-03-02,receive,,store,100,A,100", "2026-03-04,ship,store,S2,50,,"]
+  two: List<Str> = ["2026-03-02,receive,,store,100,B,", "2026-03-03,ship,store,S1,150,,"]
+  with_two_books("oldest-first", one, two, () => {
+    expect shipments_in(run_command("note sales mill").stdout) == """
+      S1, shipped 2026-03-03 00:00:00
+        150 g, of which 50 to 100 g (33.3% to 66.7%) is certified
+        parent  A  certain, at least 50 g
+        parent  B  certain, at least 50 g
+
+      S2, shipped 2026-03-04 00:00:00
+        50 g, of which 0 to 50 g (0.0% to 100.0%) is certified
+        parent  A  possible
+        parent  B  possible
+      """
+  })
+}
