@@ -424,3 +424,57 @@ test "two books may both fill a bin at the same time" with scenarios {
       """
   })
 }
+
+fn in_order_of_name(contents: Contents) -> Contents {
+  Contents {
+    ..contents,
+    parents: contents.parents.sorted_by(link => link.batch),
+    origins: contents.origins.sorted_by(link => link.batch),
+  }
+}
+
+// Every record of a JSON report, whatever order it's listed in.
+fn records_in(printed: Str) -> Set<Text> {
+  report = json.parse(printed)
+  var records = Set<Text>()
+  for batch in report.at("batches").decode<List<findings.Batch>>() {
+    records.add("{findings.Batch { ..batch, contents: in_order_of_name(batch.contents) }}")
+  }
+
+  for shipment in report.at("shipments").decode<List<findings.Shipment>>() {
+    contents = in_order_of_name(shipment.contents)
+    records.add("{findings.Shipment { ..shipment, contents }}")
+  }
+
+  records.add("{report.at("runs").decode<List<findings.Run>>()}")
+  records.add("{report.at("bins").decode<List<findings.Bin>>()}")
+  records
+}
+
+test "books are refused for a clash, or else their order changes nothing" (seed: u64)
+    with scenarios {
+  set_time_limit(120s)
+  dealt = model.crowd(model.random_rows(seed, each(model.Layout.all), 20), seed)
+  refusals = dealt.flat_map(taker => dealt.filter(other => taker.clashes_with(other)).map(other => {
+    site = model.site_name(taker.row.from)
+    clash("b{taker.book}:{taker.line}", site, "b{other.book}:{other.line}")
+  }))
+
+  scenarios.run(main, autostart: false, () => {
+    write_file("note", model.note)
+    for book in 0..3 {
+      lines = dealt.filter(each => each.book == book).map(each => each.row.line())
+      write_file("b{book}", factory.header + lines.join(""))
+    }
+
+    results = ["b0 b1 b2", "b2 b1 b0", "b1 b0 b2"].map(books => run_command("note {books} --json"))
+    for result in results {
+      if refusals.is_empty() {
+        expect result.exit_code == 0
+        expect records_in(result.stdout) == records_in(results[0].stdout)
+      } else {
+        expect refusals.has(result)
+      }
+    }
+  })
+}

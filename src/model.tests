@@ -182,6 +182,36 @@ pub fn deal(rows: [Row], seed: u64) -> List<Text> {
   books
 }
 
+// A row at a line of one of three books.
+pub data Written { row: Row, book: Int, line: Int }
+
+// Whether this row takes from or empties a site that the other, in another book, uses at that time.
+pub fn Written.clashes_with(self, other: Written) -> Bool {
+  @book != other.book
+    and @row.minute == other.row.minute
+    and @row.from != nowhere
+    and [other.row.from, other.row.to].has(@row.from)
+}
+
+// Deals the rows out to three books, with new times that are the same wherever that causes no clash.
+// One row is let off, so some deals have a clash.
+pub fn crowd(rows: [Row], seed: u64) -> List<Written> {
+  var rng = random.new(seed), dealt = List<Written>(), minute = 0
+  let_off = rng.below(rows.size)
+  for at, row in rows {
+    book = rng.below(3)
+    line = 2 + dealt.count(each => each.book == book)
+    tied = Written { row: Row { ..row, minute }, book, line }
+    if at != let_off and dealt.any(each => each.clashes_with(tied) or tied.clashes_with(each)) {
+      minute += 1
+    }
+
+    dealt.push(Written { ..tied, row: Row { ..row, minute } })
+  }
+
+  dealt
+}
+
 // What the bin that this row takes from is next found to lack, unless it runs out before that.
 fn found_missing(rows: [Row], at: Int) -> Int {
   site = rows[at].from
