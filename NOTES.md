@@ -1,8 +1,7 @@
 # Notes
 
 ## Open questions for the owner
-If the program's answer to either of the first two is wrong, it can report more certified cotton than a shipment has, and call the wrong origin certain.
-- **Which comes first, of two rows with the same time?** The one that's higher in its book, or in the book that's named first, and 14:30 counts as 14:30:00. So if one book receives plain yarn into a mixed bin of certified yarn, and another ships from it on the same date, the shipment is 100% or 0 to 100% certified by the order of the files. The alternative is to refuse books that use one place at the same time, which would refuse many that give only dates.
+If the program's answer to the first is wrong, it can report more certified cotton than a shipment has, and call the wrong origin certain.
 - **Can a machine gain and lose weight in one run?** Only the net gain counts, and a machine that has given out all that went in is taken to hold nothing. So a dye bath that takes 100 g of certified fabric and gives 100 g yields a batch that's all certified, even if 5 g is dye and 5 g of fabric stayed behind for the next batch. The alternative is to have the books record dye and water, as a `receive` row into the machine already can.
 - **Is a mixed bin, or a machine, evenly blended?** The spec doesn't say, so the program never assumes it: what leaves may be any of the grams that were there. Ranges are wider than averages would be, but a least figure can be relied on.
 - **What is the weight that a machine gains?** It may be dye or water, or material that nobody wrote down. It counts as uncertified and of no lot, and may be in anything that left in that run. So a batch that weighs no more than its run gained has no certain parent.

@@ -43,9 +43,10 @@ The rest are stock books, with the columns `time`, `action`, `from`, `to`, `gram
 
 Until a machine is recorded as `empty`, whatever hasn't come out of it may still be inside, and may turn up in any later batch.
 
-## Where the books don't say which grams
+## Where the books leave room for doubt
 - **Stock that's missing from an oldest-first bin.** If the bin is found `empty` with L grams missing, that much may have been passed over since it was last empty. In that stretch, a `move`, `make` or `ship` row of W grams may take any of the oldest W + L grams that the books have in the bin, or any grams if it holds fewer. What's passed over keeps its age, and other stretches are unaffected.
 - **Waste and returns from an oldest-first bin.** A `waste` row, or a `return` row to anywhere, may take any grams that are in the bin. All that stays behind then counts as having entered at that row's time, so it's equally old, and still goes before later loads. Both rules can apply in one stretch.
+- **Two books at the same time.** Books are refused if two rows in different books have exactly the same time and use the same place or shipment, and at least one of them takes from it or empties it. Rows that both only put in are fine, and `supplier` is no place. Give such rows times of day, or use `--in-order` to vouch that the book that's named first comes first. Without that option, the order of the books changes only the order of listing. Within one book, the higher row comes first.
 
 ## How sure it is
 The figures take the books at their word.

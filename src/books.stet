@@ -16,8 +16,13 @@ pub fn Movement.may_take_any(self) -> Bool { @is_return or @to is :waste }
 pub type Event = moved(Movement) | emptied(PlaceId)
 
 // `time` stops at the millisecond. `fraction` has all the digits after the seconds' point, with no
-// zeros at the end, so that it sorts as its number does.
-pub data Entry { location: Location, time: Moment, fraction: Text, event: Event }
+// zeros at the end, so that it sorts as its number does. `book` is its book's position among those
+// that were given.
+pub data Entry { book: Size, location: Location, time: Moment, fraction: Text, event: Event }
+
+pub fn Entry.has_time_of(self, other: Entry) -> Bool {
+  @time == other.time and @fraction == other.fraction
+}
 
 pub spec fn Entry.is_no_later_than(self, other: Entry) -> Bool {
   @time < other.time or (@time == other.time and @fraction <= other.fraction)
@@ -73,8 +78,8 @@ pub fn read(books: [Sheet], places: Places) -> List<Entry> {
   }
 
   var entries = List<Entry>(), is_day_timed = Map<time.Date, Bool>(), total_grams = 0
-  for book in books {
-    book.each_row(columns, row => {
+  for book, sheet in books {
+    sheet.each_row(columns, row => {
       invariant every entry in entries { entry.event.is_plausible() }
 
       (date, time_of_day) = read_time(row)
@@ -92,6 +97,7 @@ pub fn read(books: [Sheet], places: Places) -> List<Entry> {
 
       moment = if time_of_day is some(clock) { date.at(clock) } else { date.start_of_day() }
       entries.push(Entry {
+        book,
         location: row.location,
         time: moment,
         fraction: read_fraction(row),

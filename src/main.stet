@@ -4,6 +4,7 @@ import io
 import system
 import ./ancestry { Ancestry }
 import ./books
+import ./clashes
 import ./json_report
 import ./places
 import ./sheet { Mistake, Sheet }
@@ -15,7 +16,8 @@ data Options {
   note: cli.File,  // CSV with the columns place and kind (mixed, oldest-first or machine)
   // CSV with the columns time, action, from, to, grams, batch and certified_grams
   books: BookFiles,
-  json: Bool,  // write JSON, for a traceability service
+  json: Bool,      // write JSON, for a traceability service
+  in_order: Bool,  // of rows with the same time, those of the book that's named first come first
 }
 
 type BookFiles = List<cli.File> where it.size > 0
@@ -40,7 +42,11 @@ fn refuse_repeats(files: [cli.File]) {
 fn follow_books(options: Options) -> Ancestry {
   note = places.read(read_sheet(options.note))
   refuse_repeats(options.books)
-  ancestry.follow(note.all, books.read(options.books.map(read_sheet), note))
+  entries = books.read(options.books.map(read_sheet), note)
+
+  // This comes first, since the wrong order could make a bin look overdrawn.
+  if not options.in_order { clashes.refuse(note.all, entries) }
+  ancestry.follow(note.all, entries)
 }
 
 fn report_error(exit_code: u8, message: Str) -> u8 {

@@ -89,7 +89,7 @@ fn with_model_books(seed: u64, option: Str, check: fn(Str, Ancestry)) {
   scenarios.run(main, autostart: false, () => {
     write_file("note", model.note)
     for at, text in texts { write_file("book{at}", text) }
-    result = run_command("note book0 book1 book2 {option}")
+    result = run_command("note book0 book1 book2 --in-order {option}")
     expect result.exit_code == 0 and result.stderr == ""
     check(result.stdout, followed)
   })
@@ -393,6 +393,14 @@ test "two books that fill and take from a bin at the same time are refused" with
   with_two_books("mixed", sales, mill, () => {
     expect run_command("note sales mill") == clash("sales:2", "store", "mill:3")
     expect run_command("note mill sales") == clash("sales:2", "store", "mill:3")
+  })
+}
+
+test "a clash is named even if one order would overdraw the bin" with scenarios {
+  with_two_books("mixed", sales, mill[1..], () => {
+    expect run_command("note sales mill") == clash("sales:2", "store", "mill:2")
+    expect run_command("note sales mill --in-order")
+      == refused(1, "sales:2: 100 g leaves 'store', which holds 0 g")
   })
 }
 

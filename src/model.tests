@@ -193,8 +193,8 @@ pub fn Written.clashes_with(self, other: Written) -> Bool {
     and [other.row.from, other.row.to].has(@row.from)
 }
 
-// Deals the rows out to three books, with new times that are the same wherever that causes no clash.
-// One row is let off, so some deals have a clash.
+// Deals the rows out to three books, with new times that are the same wherever that causes no
+// clash. One row is let off, so some deals have a clash.
 pub fn crowd(rows: [Row], seed: u64) -> List<Written> {
   var rng = random.new(seed), dealt = List<Written>(), minute = 0
   let_off = rng.below(rows.size)

@@ -1,0 +1,38 @@
+import ./factory
+import ./sheet { Sheet }
+
+// The name that two one-row books clash over, or none. Both books have the same name.
+fn clash_of(first: Str, second: Str) -> Text? {
+  sheets = [first, second].map(row => Sheet { name: "book", text: factory.header + row })
+  note = factory.all_places()
+  entries = books.read(sheets, note) catch e { panic("{e.text()}") }
+  refuse(note.all, entries) catch e { return e.message.split('\'').get(1) else "" }
+  none
+}
+
+fn clash_on_one_day(first: Str, second: Str) -> Text? {
+  clash_of("2026-03-02,{first}", "2026-03-02,{second}")
+}
+
+test "taking from a place or emptying it clashes with any other use of it" {
+  taking = each("waste,heap,,5,,", "ship,heap,S,5,,", "return,heap,supplier,5,,", "empty,heap,,,,")
+  other = each("receive,,heap,5,A,", "make,knit,heap,5,F,", "move,heap,dye,5,,", "empty,heap,,,,")
+  expect clash_on_one_day(taking, other) == "heap"
+  expect clash_on_one_day(other, taking) == "heap"
+}
+
+expect clash_on_one_day("ship,shelf,S,5,,", "return,S,heap,5,,") == "S"
+expect clash_on_one_day("return,S,shelf,5,,", "return,S,heap,5,,") == "S"
+
+test "rows that only put in don't clash, and neither suppliers nor waste are places" {
+  expect clash_on_one_day("receive,,heap,5,A,", "move,knit,heap,5,,") is none
+  expect clash_on_one_day("ship,shelf,S,5,,", "ship,heap,S,5,,") is none
+  expect clash_on_one_day("receive,,heap,5,A,", "return,shelf,supplier,5,,") is none
+  expect clash_on_one_day("waste,heap,,5,,", "waste,shelf,,5,,") is none
+}
+
+test "times clash if they're exactly the same, however they're written" {
+  taking = "2026-03-02 14:30,waste,heap,,5,,"
+  expect clash_of(taking, "2026-03-02T14:30:00.000,receive,,heap,5,A,") == "heap"
+  expect clash_of(taking, "2026-03-02 14:30:00.0000001,receive,,heap,5,A,") is none
+}
