@@ -30,7 +30,8 @@ pub fn refuse(places: [Place], entries: [Entry]) {
   var start = 0
   for at, entry in entries {
     if entries.get(at + 1) is some(next) and next.has_time_of(entry) { continue }
-    if at > start { refuse_among(places, entries[start..at + 1]) }
+    rows = entries[start..at + 1]
+    if rows.any(row => row.book != entry.book) { refuse_among(places, rows) }
     start = at + 1
   }
 }

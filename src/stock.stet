@@ -4,8 +4,12 @@ import ./parcels { Grams, History, ParcelId, Part, grams_of }
 pub type Order = mixed | oldest_first
 
 // Any gram of a layer may be taken before any other, but no layer is touched until those in front
-// of it are gone. Mixed stock is all one layer.
-pub type Stock { pub readonly order: Order, layers: Deque<Part> }
+// of it are gone, unless some of them may be missing. Mixed stock is all one layer.
+pub type Stock {
+  pub readonly order: Order,
+  layers: Deque<Part>,
+  blended_at: Moment? = none,  // when it was last all made equally old
+}
   claim @order is :oldest_first or @layers.size <= 1
 
 pub fn Stock.new(order: Order) -> Stock { Stock { order, layers: Deque() } }
@@ -61,14 +65,16 @@ pub fn Stock.add(edit self, edit history: History, load: Part) {
   claim @is_by_age(history, history.time_of(load))
   claim @layers.last() is some(back) and history.time_of(back) == history.time_of(load)
   claim every at, layer in (old @layers).items() {
-    if @order is :oldest_first and history.time_of(layer) != history.time_of(load) {
+    if @order is :oldest_first
+        and history.time_of(layer) != history.time_of(load)
+        and @blended_at != history.time_of(load) {
       @layers.get(at) == layer
     }
   }
 
   now = history.parcels[load.parcel].time
   if @layers.last() is some(newest)
-      and (@order is :mixed or history.parcels[newest.parcel].time == now) {
+      and (@order is :mixed or @blended_at == now or history.parcels[newest.parcel].time == now) {
     @layers.set(@layers.size - 1, history.combine(:unnamed, now, [newest, load]))
   } else {
     @layers.push_back(load)
@@ -169,7 +175,10 @@ fn Stock.put_back(edit self, edit history: History, passed_over: Part) {
 
 // Makes all of the stock equally old, as if it had just come in, so that any of it may go next.
 pub fn Stock.blend(edit self, edit history: History, now: Moment) {
-  if @order is :mixed or @layers.is_empty() { return }
+  @blended_at = now
+
+  // A new parcel for every such row would make a long chain to trace back through.
+  if @layers.size <= 1 { return }
   parts = replace(edit @layers, Deque()).into_list()
   @layers.push_back(history.combine(:unnamed, now, parts))
 }

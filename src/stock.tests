@@ -44,3 +44,16 @@ test "stock that was used up or cleared forgets its lots" {
   stock.add(edit history, lot)
   expect lots_drawn(edit stock, edit history, 5) == "new"
 }
+
+test "blended stock is as old as a load that comes at that time, and older than a later one" {
+  var history = History.new()
+  var stock = stock_of(edit history, :oldest_first, [1, 2][..each(1, 2)])
+  stock.blend(edit history, Moment.epoch() + 3h)
+  for (name, hour) in [("same", 3), ("later", 4)] {
+    lot = history.introduce(:lot(name, 0), Moment.epoch() + 1h * hour, 5)
+    stock.add(edit history, lot)
+  }
+
+  drawn = lots_drawn(edit stock, edit history, 1)
+  expect drawn.starts_with("0 ") and drawn.ends_with(" same")
+}

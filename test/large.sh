@@ -1,5 +1,5 @@
 #!/bin/sh
-# Runs the built program on a long book, on the heaviest one that it can count, and on many books.
+# Runs the built program on long books, on the heaviest one that it can count, and on many books.
 set -eu
 
 printf 'place,kind\nyarn,oldest-first\nknit,machine\ngoods,mixed\n' > places.csv
@@ -26,6 +26,23 @@ header=time,action,from,to,grams,batch,certified_grams
 test "$(grep -c '^{"name":"S.*{"least":500,"most":600}' report.json)" = 20000
 test "$(grep -c '"waste_grams":70,"discrepancy_grams":30,' report.json)" = 20000
 test "$(grep -c possible report.json)" = 0
+
+# One lot lasts through 30,000 waste rows and shipments, and then its bin is found empty.
+{
+  echo "$header"
+  echo "1999-01-01,receive,,yarn,1000000,A,1000000"
+  awk 'BEGIN {
+    for (i = 0; i < 30000; i++) {
+      day = sprintf("%d-01-%02d", 2000 + int(i / 20), 1 + i % 20)
+      print day ",waste,yarn,,1,,"
+      print day ",ship,yarn,S" i ",10,,"
+    }
+  }'
+  echo "4000-01-01,empty,yarn,,,,"
+} > lossy.csv
+
+timeout 30 "$PROGRAM" places.csv lossy.csv --json > report.json
+test "$(grep -c '^{"name":"S.*{"least":10,"most":10}' report.json)" = 30000
 
 # These weights add up to 2^63 - 1.
 cat > heavy.csv <<BOOK
