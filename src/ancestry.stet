@@ -168,7 +168,7 @@ fn Factory.follow_row(
   loss: Int,
 ) {
   require at < entries.size
-  proved require entries[at].event.is_plausible()
+  proved require entries[at].event.is_plausible() and loss >= 0
   proved require gain is none or fills_no_bin(places, entries[at])
   proved require @is_at(entries[at].time) and @has_recorded(entries[..at])
   proved require @has_stocks_for(places, entries[..at]) and @has_routes(places, entries[..at])
@@ -230,7 +230,7 @@ fn loss_at_source(accounts: [Account], entries: [Entry], at: Size) -> Int {
 }
 
 fn Factory.pick_up(edit self, entry: Entry, movement: Movement, loss: Int) -> Part {
-  proved require @is_at(entry.time) and movement.is_plausible()
+  proved require @is_at(entry.time) and movement.is_plausible() and loss >= 0
   proved require every id: ParcelId { @loose(id) >= 0 }
 
   claim if succeeds {

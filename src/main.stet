@@ -40,6 +40,9 @@ fn refuse_repeats(files: [cli.File]) {
 }
 
 fn follow_books(options: Options) -> Ancestry {
+  // Rows that clash are only followed if the user vouches for the order of the books.
+  claim if succeeds and not options.in_order { clashes.are_absent(result.entries) }
+
   note = places.read(read_sheet(options.note))
   refuse_repeats(options.books)
   entries = books.read(options.books.map(read_sheet), note)

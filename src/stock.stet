@@ -20,6 +20,14 @@ spec fn Stock.holds(self, part: Part) -> Bool {
 
 spec fn weight(parts: [Part]) -> Int { parts.sum(part => part.grams) }
 
+// Every part weighs something, so more of them weigh more.
+proof fn prefixes_grow(parts: [Part], count: Int) {
+  require 0 <= count <= parts.size
+
+  claim every at in 0..count { weight(parts[..at]) < weight(parts[..count]) }
+  claim every at in count..=parts.size { weight(parts[..at]) >= weight(parts[..count]) }
+}
+
 pub spec fn Stock.grams(self) -> Int { weight(@layers.items()) }
 
 pub spec fn Stock.grams_of(self, id: Int) -> Int {
@@ -30,6 +38,13 @@ pub spec fn Stock.grams_of(self, id: Int) -> Int {
 
 pub spec fn Stock.may_contain(self, history: History, batch: Text) -> Bool {
   any layer in @layers.items() { history.may_contain(layer.parcel, batch) }
+}
+
+// Whether the batch may be in a layer that begins within the oldest `grams`.
+spec fn Stock.has_within(self, history: History, grams: Int, batch: Text) -> Bool {
+  any at, layer in @layers.items() {
+    weight(@layers.items()[..at]) < grams and history.may_contain(layer.parcel, batch)
+  }
 }
 
 // Each layer came in later than those in front of it, and none after `now`.
@@ -99,6 +114,10 @@ pub fn Stock.draw(edit self, grams: Grams) -> List<Part> {
   claim 1 <= result.size <= old @layers.size
   claim every at, part in result { part.parcel == (old @layers)[at].parcel }
   claim every at in 0..result.size - 1 { result[at] == (old @layers)[at] }
+  claim every at in 0..old @layers.size {
+    (at < result.size) == (weight((old @layers).items()[..at]) < grams)
+  }
+
   claim every at, layer in @layers.items() {
     layer.parcel == (old @layers)[old @layers.size - @layers.size + at].parcel
   }
@@ -124,6 +143,12 @@ pub fn Stock.draw(edit self, grams: Grams) -> List<Part> {
 
     invariant if wanted > 0 { parts + @layers.items() == (old @layers).items() }
     invariant parts.size - 1 <= old @layers.size - @layers.size <= parts.size
+    invariant if wanted == 0 {
+      1 <= parts.size <= old @layers.size
+        and weight((old @layers).items()[..parts.size - 1])
+          < grams
+          <= weight((old @layers).items()[..parts.size])
+    }
 
     oldest = @layers.pop_front() else panic("no more is drawn than the place holds")
     taken = min(wanted, oldest.grams)
@@ -135,16 +160,54 @@ pub fn Stock.draw(edit self, grams: Grams) -> List<Part> {
     wanted -= taken
   }
 
+  proof prefixes_grow((old @layers).items(), parts.size - 1)
+  proof prefixes_grow((old @layers).items(), parts.size)
   parts
 }
 
 // Takes out this much, and may pass over `loss` grams that are older, since those may not really be
 // there. So the load is any part of the oldest `grams + loss`.
 pub fn Stock.draw_past(edit self, edit history: History, grams: Grams, loss: Int) -> List<Part> {
+  proved require loss >= 0 and any now: Moment { @is_by_age(history, now) }
+  proved require every id: ParcelId { @grams_of(id) <= history.unused(id) }
+
+  claim history.continues(old history) and @order == old @order
+  claim weight(result) == grams and @grams() == old @grams() - grams
+  claim every id: ParcelId {
+    history.unused(id) - @grams_of(id) - grams_of(result, id)
+      == (old history).unused(id) - (old self).grams_of(id)
+  }
+
+  claim every now: Moment {
+    if (old self).is_by_age(old history, now) {
+      @is_by_age(history, now) and every part in result { history.has_by(part.parcel, now) }
+    }
+  }
+
+  claim every batch: Text {
+    if @may_contain(history, batch) { (old self).may_contain(old history, batch) }
+  }
+
+  // The load may have any batch that's within reach, and no other.
+  claim every batch: Text {
+    (any part in result { history.may_contain(part.parcel, batch) })
+      == (old self).has_within(old history, grams + loss, batch)
+  }
+
   reach = @weigh_up_to(grams + loss)
+  proof prefixes_grow(@layers.items(), @layers.size)
+  prove every batch: Text {
+    @has_within(history, grams + loss, batch) == @has_within(history, reach, batch)
+  }
+
   if reach <= grams or reach <= @layers[0].grams { return @draw(grams) }
 
   parts = @draw(reach)
+  prove every batch: Text {
+    (any part in parts { history.may_contain(part.parcel, batch) })
+      == (old self).has_within(history, reach, batch)
+  }
+
   newest = history.parcels[parts[parts.size - 1].parcel].time
   heap = history.combine(:unnamed, newest, parts)
   @put_back(edit history, Part { ..heap, grams: reach - grams })
@@ -153,8 +216,12 @@ pub fn Stock.draw_past(edit self, edit history: History, grams: Grams, loss: Int
 
 // The stock's weight, or the limit if that's less.
 fn Stock.weigh_up_to(self, limit: Int) -> Int {
+  claim result == min(@grams(), limit)
+
   var total = 0
-  for layer in @layers {
+  for at, layer in @layers {
+    invariant total == weight(@layers.items()[..at])
+
     if total >= limit { break }
     total += layer.grams
   }
@@ -165,16 +232,69 @@ fn Stock.weigh_up_to(self, limit: Int) -> Int {
 // Leaves what was passed over at the front. It can share a layer with newer material, because it's
 // no more than the loss, which the next load may pass over again.
 fn Stock.put_back(edit self, edit history: History, passed_over: Part) {
+  proved require @order is :oldest_first and passed_over.parcel < history.parcels.size
+  proved require any now: Moment { @is_by_age(history, now) }
+  proved require every layer in @layers.items() {
+    history.time_of(passed_over) <= history.time_of(layer)
+  }
+
+  proved require every id: ParcelId {
+    @grams_of(id) + passed_over.grams_of(id) <= history.unused(id)
+  }
+
+  claim history.continues(old history) and @order == old @order
+  claim @grams() == old @grams() + passed_over.grams
+  claim every id: ParcelId {
+    history.unused(id) - @grams_of(id)
+      == (old history).unused(id) - (old self).grams_of(id) - passed_over.grams_of(id)
+  }
+
+  claim every now: Moment {
+    if (old self).is_by_age(old history, now) and (old history).has_by(passed_over.parcel, now) {
+      @is_by_age(history, now)
+    }
+  }
+
+  claim every batch: Text {
+    @may_contain(history, batch)
+      == ((old self).may_contain(old history, batch)
+        or history.may_contain(passed_over.parcel, batch))
+  }
+
   time = history.parcels[passed_over.parcel].time
   if @layers.first() is some(next) and history.parcels[next.parcel].time == time {
     @layers.set(0, history.combine(:unnamed, time, [passed_over, next]))
   } else {
+    prove every layer in @layers.items() { time < history.time_of(layer) }
     @layers.push_front(passed_over)
+    prove every at in 1..@layers.size { @layers[at] == (old @layers)[at - 1] }
+    prove every back in 0..@layers.size {
+      every front in 0..back {
+        history.time_of(@layers[front]) < history.time_of(@layers[back])
+      }
+    } by {
+      cases front == 0
+    }
   }
 }
 
 // Makes all of the stock equally old, as if it had just come in, so that any of it may go next.
 pub fn Stock.blend(edit self, edit history: History, now: Moment) {
+  proved require @is_by_age(history, now)
+  proved require every id: ParcelId { @grams_of(id) <= history.unused(id) }
+
+  claim history.continues(old history) and @order == old @order
+  claim @grams() == old @grams() and @is_by_age(history, now)
+  claim every id: ParcelId {
+    history.unused(id) - @grams_of(id) == (old history).unused(id) - (old self).grams_of(id)
+  }
+
+  // All that was there is now in the one layer, which any load is taken from.
+  claim @layers.size <= 1
+  claim every batch: Text {
+    @may_contain(history, batch) == (old self).may_contain(old history, batch)
+  }
+
   @blended_at = now
 
   // A new parcel for every such row would make a long chain to trace back through.
