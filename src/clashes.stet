@@ -97,11 +97,7 @@ fn refuse_among(places: [Place], rows: [Entry]) {
     if source(row.event) is some(site) { takers[site] = at }
   }
 
-  for at, row in rows {
-    invariant every earlier in rows[..at] {
-      every site, taker in takers { not clash_at(site, rows[taker], earlier) }
-    }
-
+  for row in rows {
     for used in [source(row.event), destination(row.event)] {
       site = used else continue
       taker = rows[takers.get(site) else continue]

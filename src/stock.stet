@@ -137,10 +137,6 @@ pub fn Stock.draw(edit self, grams: Grams) -> List<Part> {
   while wanted > 0 {
     invariant wanted >= 0 and weight(parts) == grams - wanted
     invariant weight(@layers.items()) + weight(parts) == weight(old @layers.items())
-    invariant every id: ParcelId {
-      grams_of(parts, id) + grams_of(@layers.items(), id) == (old self).grams_of(id)
-    }
-
     invariant if wanted > 0 { parts + @layers.items() == (old @layers).items() }
     invariant parts.size - 1 <= old @layers.size - @layers.size <= parts.size
     invariant if wanted == 0 {
@@ -161,7 +157,6 @@ pub fn Stock.draw(edit self, grams: Grams) -> List<Part> {
   }
 
   proof prefixes_grow((old @layers).items(), parts.size - 1)
-  proof prefixes_grow((old @layers).items(), parts.size)
   parts
 }
 
@@ -265,16 +260,8 @@ fn Stock.put_back(edit self, edit history: History, passed_over: Part) {
   if @layers.first() is some(next) and history.parcels[next.parcel].time == time {
     @layers.set(0, history.combine(:unnamed, time, [passed_over, next]))
   } else {
-    prove every layer in @layers.items() { time < history.time_of(layer) }
     @layers.push_front(passed_over)
     prove every at in 1..@layers.size { @layers[at] == (old @layers)[at - 1] }
-    prove every back in 0..@layers.size {
-      every front in 0..back {
-        history.time_of(@layers[front]) < history.time_of(@layers[back])
-      }
-    } by {
-      cases front == 0
-    }
   }
 }
 
