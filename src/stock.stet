@@ -189,6 +189,13 @@ pub fn Stock.draw_past(edit self, edit history: History, grams: Grams, loss: Int
       == (old self).has_within(old history, grams + loss, batch)
   }
 
+  // With no loss, nothing is mixed, and nothing leaves while something older stays.
+  claim if loss == 0 {
+    history == old history and every part in result {
+      every layer in @layers.items() { history.time_of(part) <= history.time_of(layer) }
+    }
+  }
+
   reach = @weigh_up_to(grams + loss)
   proof prefixes_grow(@layers.items(), @layers.size)
   prove every batch: Text {
