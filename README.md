@@ -49,7 +49,10 @@ Until a machine is recorded as `empty`, whatever hasn't come out of it may still
 - **Two books at the same time.** Books are refused if two rows in different books have exactly the same time and use the same place or shipment, and at least one of them takes from it or empties it. Rows that both only put in are fine, and `supplier` is no place. Give such rows times of day, or use `--in-order` to vouch that the book that's named first comes first. Without that option, the order of the books changes only the order of listing. Within one book, the higher row comes first.
 
 ## How sure it is
-The figures take the books at their word.
+The figures take the books at their word, so these limits remain:
+- A loss counts only once an `empty` row shows it. Until then a least figure can be too high, and that row can widen figures that were reported before it.
+- A loss can lengthen the lists of possible links, since a few grams of any earlier lot in its stretch may have been passed over. So can waste and returns.
+- Dye or water should be a `receive` row into the machine, since only a machine's net gain is seen. If 5 g of unrecorded dye replaces 5 g of certified fabric, the batch is still called all certified.
 
 The proofs begin at the rows as they were read, and end at the records that are handed to the two reports. They take it that the program finishes: that it never crashes or hangs is only tested.
 
@@ -57,7 +60,8 @@ The proofs begin at the rows as they were read, and end at the records that are 
 - Rows are followed in order of time. Each batch has the time and the weight of the one row that names it, and a lot has that row's certified weight. A shipment has the weight of all its rows, and the time of the last.
 - No batch has a parent or an origin whose row is dated after its own.
 - A batch or a shipment is only linked to batches that the rows give a route to it, and no route passes through the emptying of a place. So a bin that was found empty, or had its last gram taken, passes on only what later rows bring into it. The same goes for a machine after an `empty` row. Routes are defined in [src/routes.stet](src/routes.stet).
-- An oldest-first bin never gives out a load while it keeps an older one, and it stores loads that came at different times apart. No gram is used twice.
+- Without `--in-order`, no books are followed in which two rows clash by the rule above, and the check for that refuses no others.
+- An oldest-first bin stores each load behind those that came earlier, and apart from them, unless waste or a return has made them equally old. Given no loss, it never gives out a load while it keeps an older one. Given a loss of L grams, a load of W grams may hold just the batches that may be in the oldest W + L. No gram is used twice.
 - In every machine run, grams in equal grams out plus waste and discrepancy. Every run is reported, and a machine's runs add up to just the weights in, out and wasted of its rows.
 - Every bin is reported, with the weights in, out, wasted and on hand that its rows give. It balances, and neither its discrepancy nor its stock is below 0.
 - The balancing refuses books just when a row overdraws a bin, or takes from a machine that isn't loaded, and it gives such a row's file and line. The report isn't started unless the books were followed to their end.
@@ -70,6 +74,8 @@ The proofs begin at the rows as they were read, and end at the records that are 
 
 **Only tested**
 - That the graph allows exactly what the books do, which is what makes the last three points true of the factory. It's proved to invent no route, but not to keep every one, nor to put a machine's gain in the right place. On small random books, all links and figures match a model that tries every path of every gram. Those books come in three files, and move material among two bins of each kind, two machines and two shipments. The figures also match a library's maximum flow.
+- Which loss a row is given, which rows may take any grams, and the weights and the age of what's passed over or left behind. The model has those rules. Random books are also acted out with any grams vanishing, wasted or returned, and every range and link must be true of the outcome.
+- That the order of books with no clash changes no link or figure, and that a refusal names rows that clash.
 - Where one run ends and the next begins, its times, and whether it's open. Also where a batch was made, how a time is written in a record, and how much of a shipment came back.
 - Reading the files, the order of rows with the same time, and all other refusals.
 - That each batch and shipment is printed once, and that the text and the JSON say what the records do.
@@ -77,4 +83,5 @@ The proofs begin at the rows as they were read, and end at the records that are 
 ## Size
 A book of 1.2 million rows, with oldest-first bins and machines that are emptied after each run, took 3 seconds and 430 MB, and 10,000 short books took under a second. Time grows with the square of the size in these cases:
 - Mixed bins or machines are never emptied, so each batch may descend from all earlier ones. 46,000 such rows gave 1.7 GB of links in 35 seconds. Even with just one lot, 30,000 rows took 20 seconds.
+- An oldest-first bin goes a long time without being empty, and has a loss, or frequent waste or returns. 6,000 lots and 3,000 shipments in one such stretch gave 1 GB of links in 3 seconds.
 - One shipment or batch is made of very many lots, batches or rows. 10,000 lots took up to half a minute, 20,000 batches 8 seconds, and 20,000 `ship` rows of one lot 20 seconds.
