@@ -1,7 +1,8 @@
 # Notes
 
 ## Open questions for the owner
-None.
+- **Should a slip on a `move` or a `return` be able to widen an earlier row's range?** Two rules for picks disagree here. A mixed store has 10 g of A and 10 g of B, and ships 10 g on a blank row. Then 10 g more is moved in, and 10 g of A is picked. If the move is blank, the first A is held, so the shipment is all B. If the move says A, the pick takes that newer load, so the shipment may be A or B. Yet filling in `from_batch` should never widen a range. For now the rules for labels decide, since the wider answer overstates nothing, and rule 11 says what still holds.
+- **Does a loss reach back past a time when an oldest-first bin had only held grams?** For now it does, since the bin wasn't empty. That's the wider reading.
 
 ## Rules that must always hold
 In 4 and 5, what the books allow is set by the rules in README.md and below.
@@ -13,13 +14,16 @@ In 4 and 5, what the books allow is set by the rules in README.md and below.
 6. Books that can't be followed are refused, with the file and the line, and nothing is reported from them.
 7. Whichever grams went missing from an oldest-first bin, or were wasted or returned from it, a shipment's certified cotton is within its range, and each origin that's called certain is in it. A loss counts once an `empty` row shows it.
 8. Without `--in-order`, the order in which books are named changes no link and no figure, only the order of listing.
+9. A row that picks holds only that batch, and no other row takes those grams from the place. Every range and link allows just what agrees with all the picks, earlier or later.
+10. Picks change no machine run and no bin's balance.
+11. Where no bin is oldest-first, books with picks have no wider range than the same books with none, and no further link. Nor does filling in one more `from_batch` widen or add any, unless it labels a load that's picked from later.
 
 ## Other rules
-- A mixed bin or a machine is never taken to be evenly blended: what leaves may be any of the grams that were there.
-- Age in an oldest-first bin counts from when material last entered it, so a return into it goes to the back. Loads that enter at the same recorded time are equally old, and either may be used first. So is a load that enters at the time of a `waste` or `return` row from the bin, and what that row left behind.
+- A mixed bin or a machine is never taken to be evenly blended: what leaves on a row that doesn't pick may be any of the grams there that aren't held.
+- Age in an oldest-first bin counts from when material last entered it, so a return into it goes to the back. Loads that enter at the same recorded time are equally old, and either may be used first. So is a load that enters at the time of a `waste` or `return` row that takes from the bin without picking, and what that row left behind.
 - A bin can't give out more than it holds, and books in which one does are refused.
 - Only a machine's net gain in a run counts, and one that has given out all that went in is taken to hold nothing.
-- A machine's gain is uncertified and of no lot, and may be in anything that left in that run. So a batch that weighs no more than its run gained has no certain parent.
+- A machine's gain is uncertified and of no lot, and may be in anything that left in that run without being picked. So such a batch has no certain parent if it weighs no more than its run gained.
 - A machine's run ends at an `empty` row, or when it's loaded again after giving out all that went in. Nothing, not even waste, may leave it between an `empty` row and its next load.
 - A run that still holds material when the books end shows it as its discrepancy, and is marked as open.
 - A bin is emptied by an `empty` row, or by having its last gram taken.
@@ -28,6 +32,7 @@ In 4 and 5, what the books allow is set by the rules in README.md and below.
 - A shipment's figures are for all that was shipped, and its time is that of its last row. A return may be any part of it, can't exceed what's still out, and closes it to further rows.
 - The rows of one day must all have a time of day, or all lack one. A time with a zone is refused, and 14:30 is the same time as 14:30:00. Every digit of a fraction of a second counts for the order of rows and for whether two books clash, but reported times and ages in an oldest-first bin stop at the millisecond.
 - Of several clashes between books, one of the earliest is named. It's named before any row that takes what isn't there.
+- A row that picks and also overdraws its place is refused by the rules for picks: as picking too much, or else together with the earlier row that took its grams. A row that overdraws a bin without picking is refused as overdrawing, whatever is picked later.
 - No limit is set on the size of books or shipments. The speeds in README.md are enough.
 - Weights are whole grams above 0, and all the books' weights together must be under 2^63.
 - A filled cell that the row's action doesn't use is refused. So are a row with more or fewer cells than its header, a heading that's repeated, a place that isn't in the note, a place called `supplier`, a shipment with a place's name, and a book that's given twice. A copy of a book counts as another book.
