@@ -2,15 +2,23 @@
 import time
 import ./parcels { Grams }
 import ./places { PlaceId, Places, supplier }
-import ./sheet { Location, Row, Sheet }
+import ./sheet { Location, Mistake, Row, Sheet }
 
 pub type From = supplier(certified: Int) | place(PlaceId) | shipment(Text)
 pub type To = place(PlaceId) | shipment(Text) | waste | supplier
 
-// `batch` names what's moved, if it becomes a batch by this row.
-pub data Movement { from: From, to: To, grams: Grams, batch: Text?, is_return: Bool = false }
+// `batch` names what's moved, if it becomes a batch by this row. `from_batch` is the batch that all
+// its grams were of, if the row picks.
+pub data Movement {
+  from: From,
+  to: To,
+  grams: Grams,
+  batch: Text?,
+  from_batch: Text? = none,
+  is_return: Bool = false,
+}
 
-// Nobody picks what's wasted or returned by its age, even in an oldest-first bin.
+// Nobody chooses what's wasted or returned by its age, even in an oldest-first bin.
 pub fn Movement.may_take_any(self) -> Bool { @is_return or @to is :waste }
 
 pub type Event = moved(Movement) | emptied(PlaceId)
@@ -144,7 +152,14 @@ fn read_event(row: Row, places: Places) -> Event {
 
   if from is :place(id) and to == :place(id) { fail row.mistake("'from' and 'to' are the same") }
   batch: Text? = if action.has_column("batch") { row.required("batch") } else { none }
-  :moved(Movement { from, to, grams: read_grams(row), batch, is_return: action is :return_ })
+  :moved(Movement {
+    from,
+    to,
+    grams: read_grams(row),
+    batch,
+    from_batch: read_pick(row, from),
+    is_return: action is :return_,
+  })
 }
 
 // A cell that the action has no use for is refused, since its writer would expect it to count.
@@ -157,11 +172,28 @@ fn read_action(row: Row) -> Action {
 
   for column in action_columns {
     if not action.has_column(column) and not row.cell(column).is_empty() {
-      fail row.mistake("'{column}' has to be blank when the action is {action.word()}")
+      fail unused_cell(row, column, action)
     }
   }
 
+  if action is :receive | :empty and row.optional("from_batch") is not none {
+    fail unused_cell(row, "from_batch", action)
+  }
+
   action
+}
+
+fn unused_cell(row: Row, column: Str, action: Action) -> Mistake {
+  row.mistake("'{column}' has to be blank when the action is {action.word()}")
+}
+
+fn read_pick(row: Row, from: From) -> Text? {
+  batch = try row.optional("from_batch")
+  if from is :shipment(name) {
+    fail row.mistake("'from_batch' has to be blank, since '{name}' isn't a bin or a machine")
+  }
+
+  batch
 }
 
 fn read_place(row: Row, column: Str, places: Places) -> PlaceId {

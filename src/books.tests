@@ -142,3 +142,32 @@ test "a space of any kind around a cell is no part of it" {
   expect refusal(["ship,heap,shelf{space},5,,"])
     == "'shelf' is a place, so it can't name a shipment"
 }
+
+// The batch that a row picks, or why it's refused.
+fn pick_of(row: Str) -> Text {
+  entries = factory.picking_entries([row]) catch e { return e.text() }
+  if entries[0].event is :moved(movement) { movement.from_batch else "nothing" } else { "nothing" }
+}
+
+test "any row that takes from a place may pick" {
+  row = each(
+    "move,heap,knit,5,,",
+    "make,knit,heap,5,F,",
+    "waste,heap,,5,,",
+    "return,knit,heap,5,,",
+    "return,shelf,supplier,5,,",
+    "ship,heap,S,5,,",
+  )
+  expect pick_of("{row}, A\u{a0}") == "A"
+  expect pick_of("{row},\u{3000}") == "nothing"
+}
+
+test "no other row may pick" {
+  expect pick_of("receive,,heap,5,A,,A")
+    == "book:2: 'from_batch' has to be blank when the action is receive"
+  expect pick_of("empty,heap,,,,,A")
+    == "book:2: 'from_batch' has to be blank when the action is empty"
+  expect pick_of("return,S,heap,5,,,A")
+    == "book:2: 'from_batch' has to be blank, since 'S' isn't a bin or a machine"
+  expect pick_of(each("receive,,heap,5,A,,", "empty,heap,,,,, ", "return,S,heap,5,,,")) == "nothing"
+}

@@ -18,6 +18,12 @@ pub fn Row.cell(self, column: Str) -> Str {
   unicode.trim(@reader.get(column) else panic("the column is one that each_row checked for"))
 }
 
+// The cell in a column that the sheet needn't have, unless it's blank.
+pub fn Row.optional(self, column: Str) -> Str? {
+  cell = unicode.trim(try @reader.get(column))
+  if cell.is_empty() { none } else { cell }
+}
+
 pub fn Row.required(self, column: Str) -> Str {
   cell = @cell(column)
   if cell.is_empty() { fail @mistake("'{column}' is blank") }
