@@ -4,6 +4,7 @@ part proofs/ancestry
 import ./balances { Account }
 import ./books { Entry, Event, Movement, To }
 import ./parcels { Grams, History, Label, Parcel, ParcelId, Part }
+import ./picks
 import ./places { Place }
 import ./routes
 import ./stock { Stock }
@@ -132,6 +133,8 @@ pub fn follow(places: [Place], entries: [Entry]) -> Ancestry {
 
   claim if succeeds { result.places == places and result.entries == entries }
 
+  // This comes first, since it can say more about a pick that overdraws its place.
+  _ = picks.find_holds(places, entries)
   accounts = balances.balance(places, entries)
   gains = gains_by_first_entry(accounts)
   prove every at, _ in gains { fills_no_bin(places, entries[at]) }

@@ -18,6 +18,11 @@ pub data Movement {
   is_return: Bool = false,
 }
 
+pub fn Movement.picks(self) -> Bool { @from_batch is not none }
+
+// The name by which what this row puts into a place can be picked there.
+pub fn Movement.label(self) -> Str? { @batch else @from_batch }
+
 // Nobody chooses what's wasted or returned by its age, even in an oldest-first bin.
 pub fn Movement.may_take_any(self) -> Bool { @is_return or @to is :waste }
 

@@ -1,0 +1,130 @@
+// Works out which grams are held for the rows that pick, and refuses picks that can't be met.
+import ./books { Entry, Movement }
+import ./parcels { Grams }
+import ./places { Place, PlaceId }
+import ./sheet { Mistake }
+
+// What later rows pick of one load, and the position of the last of them.
+pub data Hold { grams: Grams, last_pick: Size }
+
+// The hold on each load that's picked from, by the position of the row that put it in.
+pub type Holds = Map<Size, Hold>
+
+pub fn held_of(holds: Holds, load: Size) -> Int { holds.get(load)?.grams else 0 }
+
+// `row` is the position of the entry that put it in.
+data Load { row: Size, unpicked: Grams }
+
+// The rows of a bin since it was last empty, or of a machine's run. No label outlasts it.
+type Stretch {
+  rows: List<Size> = [],
+  balance: Int = 0,                        // below 0 if more came out than went in
+  labeled: Map<Text, List<Load>> = Map(),  // oldest first
+}
+
+type Plan {
+  places: [Place],
+  entries: [Entry],
+  stretches: List<Stretch>,  // each place's latest
+  holds: Holds = Map(),
+}
+
+// The answer is only complete for books that balance.
+pub fn find_holds(places: [Place], entries: [Entry]) -> Holds {
+  if not entries.any(entry => entry.event is :moved(row) and row.picks()) { return Map() }
+
+  var plan = Plan { places, entries, stretches: places.map(_ => Stretch {}) }
+  for at, entry in entries {
+    match entry.event {
+      :emptied(place) => plan.end_stretch(place)
+      :moved(row) => {
+        // The balancing refuses this row. Later picks may only look wrong because of it.
+        if not row.picks() and plan.overdraws_bin(row) { return Map() }
+        if row.from is :place(place) { plan.take_out(place, at, row) }
+        if row.to is :place(place) { plan.put_in(place, at, row) }
+      }
+    }
+  }
+
+  for place in 0..places.size { plan.end_stretch(place) }
+  plan.holds
+}
+
+fn Plan.is_bin(self, place: PlaceId) -> Bool { @places[place].kind is not :machine }
+
+fn Plan.overdraws_bin(self, row: Movement) -> Bool {
+  row.from is :place(place) and @is_bin(place) and row.grams > @stretches[place].balance
+}
+
+fn Plan.put_in(edit self, place: PlaceId, at: Size, row: Movement) {
+  // A machine's run goes on after it has given out all that went in, until it's loaded again.
+  if @stretches[place].balance <= 0 { @end_stretch(place) }
+
+  edit stretch = @stretches[place]
+  stretch.rows.push(at)
+  stretch.balance += row.grams
+  if row.label() is some(label) {
+    stretch.labeled.get_or_insert(label, []).push(Load { row: at, unpicked: row.grams })
+  }
+}
+
+fn Plan.take_out(edit self, place: PlaceId, at: Size, row: Movement) {
+  if row.from_batch is some(batch) { @pick(place, at, batch, row.grams) }
+
+  edit stretch = @stretches[place]
+  stretch.rows.push(at)
+  stretch.balance -= row.grams
+  if stretch.balance <= 0 and @is_bin(place) { @end_stretch(place) }
+}
+
+// Holds these grams in the newest loads that have the label.
+fn Plan.pick(edit self, place: PlaceId, at: Size, batch: Str, grams: Grams) {
+  edit loads = @stretches[place].labeled.get_or_insert(batch, [])
+  var wanted: Int = grams
+  while wanted > 0 {
+    newest = loads.pop() else {
+      pick = "{grams} g of '{batch}' is picked from '{@places[place].name}'"
+      fail @entries[at].location.mistake("{pick}, where {grams - wanted} g of it could be picked")
+    }
+
+    taken = min(wanted, newest.unpicked)
+    if taken < newest.unpicked {
+      loads.push(Load { ..newest, unpicked: newest.unpicked - taken })
+    }
+
+    @holds[newest.row] = Hold { grams: held_of(@holds, newest.row) + taken, last_pick: at }
+    wanted -= taken
+  }
+}
+
+// Only now are all its holds known, and with them what was left for the rows that don't pick.
+fn Plan.end_stretch(edit self, place: PlaceId) {
+  stretch = replace(edit @stretches[place], Stretch {})
+  gain = if @is_bin(place) { 0 } else { max(-stretch.balance, 0) }
+  var not_held = gain
+  for at in stretch.rows {
+    :moved(row) = @entries[at].event else panic("a stretch only has rows that move something")
+    if row.to == :place(place) {
+      not_held += row.grams - held_of(@holds, at)
+    } else if not row.picks() {
+      if row.grams > not_held { fail @shortage(place, stretch, at, row.grams, not_held) }
+      not_held -= row.grams
+    }
+  }
+}
+
+fn Plan.shortage(
+  self,
+  place: PlaceId,
+  stretch: Stretch,
+  at: Size,
+  grams: Grams,
+  not_held: Int,
+) -> Mistake {
+  picks = stretch.rows.filter(row => row < at).filter_map(load => @holds.get(load)?.last_pick)
+  later = picks.filter(pick => pick > at).min() else panic("what the row lacks is there, but held")
+  taking = "{grams} g leaves '{@places[place].name}', where {not_held} g isn't held"
+  @entries[at].location.mistake(
+    "{taking}. The rest is held for later picks, such as {@entries[later].location.text()}"
+  )
+}
