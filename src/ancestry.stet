@@ -5,7 +5,8 @@ import ./balances { Account }
 import ./books { Entry, Event, Movement, To }
 import ./parcels { Grams, History, Label, Parcel, ParcelId, Part }
 import ./picks
-import ./places { Place }
+import ./places { Place, PlaceId }
+import ./reserve { Reserve }
 import ./routes
 import ./stock { Stock }
 
@@ -124,7 +125,8 @@ type Factory {
   history: History = History.new(),
   batches: Map<Text, Batch> = Map(),
   shipments: Map<Text, Shipment> = Map(),
-  stocks: List<Stock>,
+  stocks: List<Stock>,  // what isn't held
+  reserves: List<Reserve>,
 }
 
 pub fn follow(places: [Place], entries: [Entry]) -> Ancestry {
@@ -134,11 +136,15 @@ pub fn follow(places: [Place], entries: [Entry]) -> Ancestry {
   claim if succeeds { result.places == places and result.entries == entries }
 
   // This comes first, since it can say more about a pick that overdraws its place.
-  _ = picks.find_holds(places, entries)
+  holds = picks.find_holds(places, entries)
   accounts = balances.balance(places, entries)
   gains = gains_by_first_entry(accounts)
   prove every at, _ in gains { fills_no_bin(places, entries[at]) }
-  var factory = Factory { stocks: places.map(place => Stock.new(place.kind.order)) }
+  var factory = Factory {
+    stocks: places.map(place => Stock.new(place.kind.order)),
+    reserves: places.map(_ => Reserve.new()),
+  }
+
   for position in 0..entries.size {
     invariant every entry in entries[position..] { factory.is_at(entry.time) }
     invariant factory.has_recorded(entries[..position])
@@ -148,7 +154,8 @@ pub fn follow(places: [Place], entries: [Entry]) -> Ancestry {
     invariant every id: ParcelId { factory.loose(id) >= 0 }
 
     loss = loss_at_source(accounts, entries, position)
-    factory.follow_row(places, entries, position, gains.get(position), loss)
+    held = picks.held_of(holds, position)
+    factory.follow_row(places, entries, position, gains.get(position), loss, held)
   }
 
   Factory { history, batches, shipments, .. } = take factory
@@ -169,6 +176,7 @@ fn Factory.follow_row(
   at: Size,
   gain: Grams?,
   loss: Int,
+  held: Int,
 ) {
   require at < entries.size
   proved require entries[at].event.is_plausible() and loss >= 0
@@ -192,7 +200,10 @@ fn Factory.follow_row(
 
   entry = entries[at]
   match entry.event {
-    :emptied(place) => @stocks[place].clear()
+    :emptied(place) => {
+      @stocks[place].clear()
+      @reserves[place] = Reserve.new()
+    }
     :moved(movement) => {
       load = @pick_up(entry, movement, loss)
       if movement.batch is some(name) {
@@ -200,7 +211,7 @@ fn Factory.follow_row(
         @record_batch(entries, name, Batch { parcel: load.parcel, made_in, row: at })
       }
 
-      @put_down(entry, movement, load, gain)
+      @put_down(entry, movement, load, gain, held)
     }
   }
 }
@@ -290,6 +301,15 @@ fn Factory.pick_up(edit self, entry: Entry, movement: Movement, loss: Int) -> Pa
       name = movement.batch else panic("a lot that's received has a name")
       return @history.introduce(:lot(name, certified), entry.time, movement.grams)
     }
+    :place(place) if movement.from_batch is some(name) => {
+      batch = @batches.get(name) else panic("a label is the name of an earlier batch")
+      picked = Part { parcel: batch.parcel, grams: movement.grams }
+      @reserves[place].release(picked)
+
+      // These keep their label, so they may be held again.
+      if movement.batch is none and movement.to is :place(_) { return picked }
+      [picked]
+    }
     :place(place) => {
       if movement.may_take_any() { @stocks[place].blend(edit @history, entry.time) }
       @stocks[place].draw_past(edit @history, movement.grams, loss)
@@ -326,7 +346,15 @@ fn Factory.record_batch(edit self, entries: [Entry], name: Str, take batch: Batc
   @batches[name] = batch
 }
 
-fn Factory.put_down(edit self, entry: Entry, movement: Movement, load: Part, gain: Grams?) {
+// `held` is how much of the load later rows pick.
+fn Factory.put_down(
+  edit self,
+  entry: Entry,
+  movement: Movement,
+  load: Part,
+  gain: Grams?,
+  held: Int,
+) {
   proved require @is_at(entry.time) and @history.is_parcel_of(load.parcel, entry.time, load.grams)
   proved require every id: ParcelId { @loose(id) >= load.grams_of(id) }
 
@@ -372,7 +400,11 @@ fn Factory.put_down(edit self, entry: Entry, movement: Movement, load: Part, gai
 
   match movement.to {
     :place(place) => {
-      @stocks[place].add(edit @history, load)
+      if held > 0 { @reserves[place].hold(Part { ..load, grams: held }) }
+      if held < load.grams {
+        @store(place, entry.time, Part { ..load, grams: load.grams - held })
+      }
+
       if gain is some(grams) {
         gained = @history.introduce(:gain, entry.time, grams)
         @stocks[place].add(edit @history, gained)
@@ -381,6 +413,13 @@ fn Factory.put_down(edit self, entry: Entry, movement: Movement, load: Part, gai
     :shipment(name) => @ship(entry, name, load)
     :waste | :supplier => {}
   }
+}
+
+// Stock is as old as its parcel, so grams that were picked from an older one need their own.
+fn Factory.store(edit self, place: PlaceId, now: Moment, part: Part) {
+  is_new = @history.parcels[part.parcel].time == now
+  load = if is_new { part } else { @history.combine(:unnamed, now, [part]) }
+  @stocks[place].add(edit @history, load)
 }
 
 fn Factory.ship(edit self, entry: Entry, name: Str, load: Part) {
