@@ -1,10 +1,10 @@
 import random
 import ./books
-import ./factory
 import ./model { Gram, Layout, Row }
 import ./places
 import ./reality
 import ./sheet { Location, Mistake, Sheet }
+import ./slips { Book }
 
 fn follow(rows: [Row], seed: u64) -> Ancestry {
   note = places.read(Sheet { name: "note", text: model.note })
@@ -72,6 +72,19 @@ fn small_enough_stocktake(seed: u64) -> (List<Row>, Map<Text, List<List<Gram>>>)
 test "a stocktake widens links and ranges by just what trying every path gives" (seed: u64) {
   set_time_limit(120s)
   (rows, possible) = small_enough_stocktake(seed)
+  expected = possible.map((name, worlds) => (name, expected_contents(rows, worlds)))
+  expect reported_contents(rows, seed) == Map.of_pairs(expected)
+}
+
+fn small_enough_with_picks(seed: u64, book: Book) -> (List<Row>, Map<Text, List<List<Gram>>>) {
+  rows = book.draw(seed, 16)
+  possible = model.possible_contents(rows, 300) else return small_enough_with_picks(seed +% 1, book)
+  (rows, possible)
+}
+
+test "picks narrow links and ranges to just what trying every path gives" (seed: u64) {
+  set_time_limit(120s)
+  (rows, possible) = small_enough_with_picks(seed, slips.each_book())
   expected = possible.map((name, worlds) => (name, expected_contents(rows, worlds)))
   expect reported_contents(rows, seed) == Map.of_pairs(expected)
 }
@@ -218,7 +231,7 @@ test "a row that takes what isn't there is refused, with its own file and line" 
   rows = model.random_rows(seed, :everything, Int(seed % 28))
   wrong = impossible_row(rows, each(0..model.sites.size)) else return
   var sheets = model.deal(rows, seed).map(text => Sheet { name: "earlier", text })
-  sheets.push(Sheet { name: "last", text: "{factory.header}\n{wrong.line()}" })
+  sheets.push(Sheet { name: "last", text: "{model.header}\n{wrong.line()}" })
   note = places.read(Sheet { name: "note", text: model.note })
   expect ancestry.follow(note.all, books.read(sheets, note)) fails Mistake {
     location: Location { file: "last", line: 3 },

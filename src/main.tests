@@ -4,6 +4,7 @@ import server/scenarios { CommandResult, run_command, write_file }
 import ./factory
 import ./findings { Contents }
 import ./model
+import ./slips
 
 fn with_book(rows: [Str], scene: fn()) {
   files = [("note", factory.note), ("book", factory.book(rows)[..])]
@@ -462,7 +463,13 @@ fn records_in(printed: Str) -> Set<Text> {
 test "books are refused for a clash, or else their order changes nothing" (seed: u64)
     with scenarios {
   set_time_limit(120s)
-  dealt = model.crowd(model.random_rows(seed, each(model.Layout.all), 20), seed)
+  rows = if each(true, false) {
+    model.random_rows(seed, each(model.Layout.all), 20)
+  } else {
+    slips.each_book().draw(seed, 20)
+  }
+
+  dealt = model.crowd(rows, seed)
   refusals = dealt.flat_map(taker => dealt.filter(other => taker.clashes_with(other)).map(other => {
     site = model.site_name(taker.row.from)
     clash("b{taker.book}:{taker.line}", site, "b{other.book}:{other.line}")
@@ -472,7 +479,7 @@ test "books are refused for a clash, or else their order changes nothing" (seed:
     write_file("note", model.note)
     for book in 0..3 {
       lines = dealt.filter(each => each.book == book).map(each => each.row.line())
-      write_file("b{book}", factory.header + lines.join(""))
+      write_file("b{book}", model.header + lines.join(""))
     }
 
     results = ["b0 b1 b2", "b2 b1 b0", "b1 b0 b2"].map(books => run_command("note {books} --json"))

@@ -1,9 +1,18 @@
 // A slow model of the spec, which shares no code with the program. It makes up a small stock book,
 // and keeps every world that the book allows: every way that each single gram could have gone.
 import random
+import ./slips
 
-// A gram that a machine gained has "" for its lot and its batch.
-pub data Gram { lot: Text, batch: Text, is_certified: Bool, arrived: Int = 0 }
+// A gram that a machine gained has "" for its lot and its batch. `held_for` is the position of
+// the row that picks it from where it lies.
+pub data Gram {
+  lot: Text,
+  batch: Text,
+  is_certified: Bool,
+  arrived: Int = 0,
+  held_for: Int = nobody,
+}
+
 Gram is Ordered
 
 // The grams in each of `sites`, and those that the current row has picked up.
@@ -14,6 +23,7 @@ const heap = 0
 const shelf = 2
 const shipments: [Int] = [6, 7]
 pub const nowhere = -1
+pub const nobody = -1
 pub fn is_oldest_first(site: Int) -> Bool { site is 2 | 3 }
 pub fn is_machine(site: Int) -> Bool { site is 4 | 5 }
 pub fn is_shipment(site: Int) -> Bool { shipments.has(site) }
@@ -44,6 +54,7 @@ pub data Row {
   grams: Int,
   batch: Text = "",
   certified: Int = 0,
+  from_batch: Text = "",
   hidden_gain: Int = 0,  // what slips into a machine with this load, unrecorded
   starts_run: Bool = false,
 }
@@ -142,11 +153,13 @@ pub fn Row.is_waste_or_return(self) -> Bool { @action is "waste" | "return" }
 
 pub fn Row.time(self) -> Text { "2026-03-02 08:{@minute.zero_pad(2)}:00" }
 
+pub const header = "time,action,from,to,grams,batch,certified_grams,from_batch\n"
+
 pub fn Row.line(self) -> Text {
   to = if @action == "return" and @to == nowhere { "supplier" } else { site_name(@to) }
   grams = if @action == "empty" { "" } else { "{@grams}" }
   certified = if @action == "receive" { "{@certified}" } else { "" }
-  "{@time()},{@action},{site_name(@from)},{to},{grams},{@batch},{certified}\n"
+  "{@time()},{@action},{site_name(@from)},{to},{grams},{@batch},{certified},{@from_batch}\n"
 }
 
 // The grams that are really in a site after these rows.
@@ -170,7 +183,7 @@ pub fn deal(rows: [Row], seed: u64) -> List<Text> {
   for same_minute in rows.chunks_by(row => row.minute) { minutes.push(copy same_minute) }
   rng.shuffle(edit minutes)
 
-  var books = List<Text>.filled(3, "time,action,from,to,grams,batch,certified_grams\n")
+  var books = List<Text>.filled(3, header)
   for same_minute in minutes {
     var book = 0
     for row in same_minute {
@@ -228,7 +241,9 @@ fn pick_up_one_gram(worlds: Set<World>, site: Int, may_pass_over: Int) -> Set<Wo
   var next = Set<World>()
   for world in worlds {
     for at, gram in world.held[site] {
-      older = world.held[site].count(other => other.arrived < gram.arrived)
+      if gram.held_for != nobody { continue }
+      older =
+        world.held[site].count(other => other.held_for == nobody and other.arrived < gram.arrived)
       if is_oldest_first(site) and older > may_pass_over { continue }
 
       var changed = world
@@ -241,12 +256,44 @@ fn pick_up_one_gram(worlds: Set<World>, site: Int, may_pass_over: Int) -> Set<Wo
   next
 }
 
+fn pick_up_held_grams(world: World, site: Int, pick: Int) -> World {
+  var held = world.held
+  load = held[site].filter(gram => gram.held_for == pick)
+  held[site].retain(gram => gram.held_for != pick)
+  World { held, load: load.map(gram => Gram { ..gram, held_for: nobody }).sorted() }
+}
+
+// Any gram of the load may be the one that's held.
+fn hold_one_gram(worlds: Set<World>, pick: Int) -> Set<World> {
+  var next = Set<World>()
+  for world in worlds {
+    for at, gram in world.load {
+      if gram.held_for != nobody { continue }
+      var changed = world
+      changed.load[at].held_for = pick
+      changed.load.sort()
+      next.add(changed)
+    }
+  }
+
+  next
+}
+
+pub fn Row.lot(self) -> List<Gram> {
+  List.filled_by(@grams, at => Gram { lot: @batch, batch: @batch, is_certified: at < @certified })
+}
+
 // For each batch and shipment, what it's made of in each world. It's none if there are too many.
 pub fn possible_contents(rows: [Row], max_worlds: Int) -> Map<Text, List<List<Gram>>>? {
   var worlds = Set.of([World { held: List.filled(sites.size, List<Gram>()) }])
   var contents = Map<Text, List<List<Gram>>>()
+  held_for = slips.held_for(rows)
   for at, row in rows {
-    if row.from != nowhere {
+    if row.action == "receive" {
+      worlds = Set.of(worlds.map(world => World { ..world, load: row.lot() }))
+    } else if row.from_batch != "" {
+      worlds = Set.of(worlds.map(world => pick_up_held_grams(world, row.from, at)))
+    } else {
       may_pass_over = if row.is_waste_or_return() {
         Int.max_value()
       } else {
@@ -258,6 +305,7 @@ pub fn possible_contents(rows: [Row], max_worlds: Int) -> Map<Text, List<List<Gr
 
     if worlds.size > max_worlds { return none }
     if row.action == "make" { contents[row.batch] = worlds.map(world => world.load) }
+    for pick in held_for[at] { worlds = hold_one_gram(worlds, pick) }
     worlds = Set.of(worlds.map(world => put_down(world, row)))
     if row.action == "ship" {
       contents[sites[row.to]] = worlds.map(world => world.held[row.to])
@@ -268,22 +316,14 @@ pub fn possible_contents(rows: [Row], max_worlds: Int) -> Map<Text, List<List<Gr
 }
 
 fn put_down(world: World, row: Row) -> World {
-  var held = world.held, load = world.load
+  var held = world.held
   if row.action == "empty" { held[row.from].clear() }
-  if row.is_waste_or_return() and is_oldest_first(row.from) {
+  if row.is_waste_or_return() and row.from_batch == "" and is_oldest_first(row.from) {
     held[row.from] = held[row.from].map(gram => Gram { ..gram, arrived: row.minute }).sorted()
   }
 
   if row.to == nowhere { return World { held } }
-  if row.action == "receive" {
-    load = List.filled_by(row.grams, at => Gram {
-      lot: row.batch,
-      batch: row.batch,
-      is_certified: at < row.certified,
-    })
-  }
-
-  for gram in load {
+  for gram in world.load {
     batch = if row.action == "make" { row.batch } else { gram.batch }
     held[row.to].push(Gram {
       ..gram,

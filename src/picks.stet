@@ -121,7 +121,8 @@ fn Plan.shortage(
   grams: Grams,
   not_held: Int,
 ) -> Mistake {
-  picks = stretch.rows.filter(row => row < at).filter_map(load => @holds.get(load)?.last_pick)
+  loads = stretch.rows.filter(row => row < at and @entries[row].goes_to(:place(place)))
+  picks = loads.filter_map(load => @holds.get(load)?.last_pick)
   later = picks.filter(pick => pick > at).min() else panic("what the row lacks is there, but held")
   taking = "{grams} g leaves '{@places[place].name}', where {not_held} g isn't held"
   @entries[at].location.mistake(

@@ -1,4 +1,8 @@
+import random
 import ./factory
+import ./model { Row }
+import ./sheet { Sheet }
+import ./slips
 
 // The line of each load that's picked from and the grams that are held, or why that's refused.
 // These rows begin at line 2.
@@ -68,6 +72,13 @@ test "a row that doesn't pick can't have what's held, nor what comes in later" {
   expect held(before + ["waste,{place},,50,,,A"]) == too_little(4, 41, place, 40, 7)
 }
 
+test "the pick that's named is one from the same place" {
+  expect held([
+    "receive,,heap,10,A,,", "move,heap,shelf,5,,,A", "waste,heap,,1,,,", "ship,shelf,S,5,,,A",
+    "receive,,heap,10,B,,", "ship,heap,S,5,,,A",
+  ]) == too_little(4, 1, "heap", 0, 7)
+}
+
 test "a machine's gain can't be picked, and is there for other rows from the start of its run" {
   rows: List<Str> = ["receive,,dye,100,A,,", "make,dye,heap,100,F,,"]
   expect held(rows + ["return,dye,heap,100,,,A"]) == "2=100"
@@ -89,4 +100,44 @@ test "a pick that overdraws its place is refused by the rules for picks" {
 
 test "any other row that overdraws a bin is left to the balancing" {
   expect held(["receive,,heap,100,A,,", "ship,heap,S,101,,,", "ship,heap,T,50,,,A"]) == ""
+}
+
+// The line of the first row is 2.
+fn refusal_of(rows: [Row]) -> Text? {
+  note = places.read(Sheet { name: "note", text: model.note }) catch e { panic("{e.text()}") }
+  book = Sheet { name: "book", text: model.header + rows.map(row => row.line()).join("") }
+  _ = find_holds(note.all, books.read([book], note)) catch e { return e.text() }
+  none
+}
+
+test "one more pick is refused just when the model says, and for its reason" (seed: u64) {
+  set_time_limit(120s)
+  valid = slips.each_book().draw(seed, 24)
+  var rng = random.new(seed)
+  for added, row in valid {
+    if not slips.can_pick(row) or row.from_batch != "" { continue }
+    batch = rng.choice(valid.filter(other => other.batch != ""))?.batch else continue
+    rows = slips.with_pick(valid, added, batch)
+    refusal = refusal_of(rows)
+    place = model.site_name(row.from)
+    match slips.fault_in(rows) {
+      none => expect refusal is none
+      some(:picks_too_much(at, could)) =>
+        expect refusal == too_much(at + 2, rows[at].grams, batch, place, could)
+      some(:needs_held_grams(at, not_held, picks)) => expect picks.any(
+        pick => refusal == too_little(at + 2, rows[at].grams, place, not_held, pick + 2)
+      )
+    }
+  }
+}
+
+test "the model's books pick by every action, from every place, and from several loads" {
+  drawn = slips.all_books().flat_map(book => List.filled_by(10, seed => book.draw(u64(seed), 16)))
+  picking = drawn.join([]).filter(row => row.from_batch != "")
+  expect Set.of(picking.map(row => row.action)).size == 5
+  expect Set.of(picking.map(row => row.from)).size == 6
+  expect drawn.any(rows => {
+    picks_by_load = slips.held_for(rows)
+    picks_by_load.join([]).any(pick => picks_by_load.count(picks => picks.has(pick)) > 1)
+  })
 }

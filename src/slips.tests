@@ -1,0 +1,140 @@
+// The slow model's rules for picks, a gram at a time. They're for rows that balance.
+import random
+import ./model { Layout, Row, is_shipment, nowhere, weight }
+
+fn label_of(row: Row) -> Text {
+  if row.action is "receive" | "make" { row.batch } else { row.from_batch }
+}
+
+// The positions of the loads into the place that this row takes from, since it last held nothing.
+fn loads_before(rows: [Row], at: Int) -> List<Int> {
+  var loads = List<Int>()
+  for earlier, row in rows[..at] {
+    if row.to != rows[at].from { continue }
+    if weight(rows[..earlier], row.to) == 0 { loads.clear() }
+    loads.push(earlier)
+  }
+
+  loads
+}
+
+// For each row, the position of the pick that each held gram of its load is for. A gram that can't
+// be found is left out.
+pub fn held_for(rows: [Row]) -> List<List<Int>> {
+  var held = List.filled(rows.size, List<Int>())
+  for at, row in rows {
+    if row.from_batch == "" { continue }
+    labeled = loads_before(rows, at).filter(load => label_of(rows[load]) == row.from_batch)
+    for _ in 0..row.grams {
+      newest = labeled.last_where(load => held[load].size < rows[load].grams) else break
+      held[newest].push(at)
+    }
+  }
+
+  held
+}
+
+pub type Fault =
+  | picks_too_much(at: Int, could: Int)
+  | needs_held_grams(at: Int, not_held: Int, picks: List<Int>)
+
+pub fn fault_in(rows: [Row]) -> Fault? {
+  held = held_for(rows)
+  for at, row in rows {
+    found = held.sum(picks => picks.count(pick => pick == at))
+    if row.from_batch != "" and found < row.grams { return :picks_too_much(at, found) }
+  }
+
+  for at, row in rows {
+    if row.from == nowhere or row.from_batch != "" { continue }
+    picks = held[..at].join([]).filter(pick => pick > at and rows[pick].from == row.from)
+    not_held = weight(rows[..at], row.from) - picks.size
+    if row.grams > not_held { return :needs_held_grams(at, not_held, picks) }
+  }
+
+  none
+}
+
+pub fn can_pick(row: Row) -> Bool {
+  row.from != nowhere and not is_shipment(row.from) and row.action != "empty"
+}
+
+pub fn with_pick(rows: [Row], at: Int, batch: Str) -> List<Row> {
+  var changed = copy rows
+  changed[at].from_batch = batch
+  changed
+}
+
+// Has most of the rows pick that can, so that labels often get through several moves.
+fn fill_in(rows: [Row], seed: u64) -> List<Row> {
+  var rng = random.new(~seed), filled = copy rows
+  for at, row in rows {
+    if not can_pick(row) or rng.below(4) == 0 { continue }
+    batch = label_of(filled[rng.choice(loads_before(rows, at)) else continue])
+    changed = with_pick(filled, at, batch)
+    if fault_in(changed) is none { filled = changed }
+  }
+
+  filled
+}
+
+// Two lots go back and forth between two bins, which are then found empty. Few of the other books
+// have several loads with one label in a place.
+fn shuttle_rows(seed: u64, count: Int) -> List<Row> {
+  var rng = random.new(seed), rows = List<Row>(), minute = 0
+  bins = [[0, 1], [0, 2], [2, 3]][rng.below(3)]
+  while rows.size < count {
+    side = rng.below(2)
+    row = Row {
+      minute,
+      action: "move",
+      from: bins[side],
+      to: bins[1 - side],
+      grams: 1 + rng.below(3),
+    }
+
+    batch = "B{rows.size}"
+    if rows.size >= 2 and row.grams > weight(rows, row.from) { continue }
+    rows.push(match rng.below(12) {
+      _ if rows.size < 2 => Row {
+        ..row,
+        action: "receive",
+        from: nowhere,
+        grams: 5,
+        batch,
+        certified: rng.below(6),
+      }
+      0 => Row { ..row, action: "make", batch }
+      1 => Row { ..row, action: "return" }
+      2..=4 if rows.size > count / 2 and row.grams < weight(rows, row.from) => Row {
+        ..row,
+        action: "ship",
+        to: 6 + rng.below(2),
+      }
+      else => row
+    })
+
+    minute += rng.below(3)
+  }
+
+  rows + bins.map(from => Row { minute, action: "empty", from, grams: 0 })[..rng.below(3)]
+}
+
+pub type Book = any_rows(Layout) | stocktake | shuttle
+
+pub fn all_books() -> List<Book> {
+  Layout.all.map(layout => Book.any_rows(layout)) + [:stocktake, :shuttle]
+}
+
+// About `count` rows, many of which pick.
+pub fn Book.draw(self, seed: u64, count: Int) -> List<Row> {
+  rows = match self {
+    :any_rows(layout) => model.random_rows(seed, layout, count)
+    :stocktake => model.stocktake_rows(seed, count * 3 / 4)
+    :shuttle => shuttle_rows(seed, count * 3 / 4)
+  }
+
+  fill_in(rows, seed)
+}
+
+pub fn each_book() -> Book { all_books()[each(0..all_books().size)] }
