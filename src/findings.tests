@@ -6,8 +6,8 @@ import ./reality
 import ./sheet { Location, Mistake, Sheet }
 import ./slips { Book }
 
-fn follow(rows: [Row], seed: u64) -> Ancestry {
-  note = places.read(Sheet { name: "note", text: model.note })
+fn follow(rows: [Row], seed: u64, note_text: Str = model.note) -> Ancestry {
+  note = places.read(Sheet { name: "note", text: note_text })
   sheets = model.deal(rows, seed).map(text => Sheet { name: "book", text })
   ancestry.follow(note.all, books.read(sheets, note))
 }
@@ -45,8 +45,8 @@ fn small_enough_case(
 }
 
 // What's reported of each shipment, and of each batch that the factory made.
-fn reported_contents(rows: [Row], seed: u64) -> Map<Text, Contents> {
-  followed = follow(rows, seed)
+fn reported_contents(rows: [Row], seed: u64, note: Str = model.note) -> Map<Text, Contents> {
+  followed = follow(rows, seed, note)
   var found = Map<Text, Contents>()
   each_batch(followed, batch => if batch.made_in is not none { found[batch.name] = batch.contents })
   each_shipment(followed, shipment => found[shipment.name] = shipment.contents)
@@ -95,23 +95,76 @@ fn are_true_of(links: [Link], grams: [Gram], source: fn(Gram) -> Text) -> Bool {
     and links.all(link => grams.count(gram => source(gram) == link.batch) >= link.least_grams)
 }
 
+fn expect_true_of(reported: Map<Text, Contents>, outcome: reality.Outcome) {
+  for name, grams in outcome.contents {
+    contents = reported[name]
+    range = contents.certified_grams
+    expect range.least <= grams.count(gram => gram.is_certified) <= range.most
+    expect are_true_of(contents.parents, grams, gram => gram.batch)
+    expect are_true_of(contents.origins, grams, gram => gram.lot)
+  }
+}
+
 test "whatever really became of the grams, what's reported is true" (seed: u64) {
-  rows = if each(true, false) {
-    model.stocktake_rows(seed, 24)
-  } else {
-    model.random_rows(seed, each(Layout.all), 40)
+  set_time_limit(120s)
+  rows = match each(0..3) {
+    0 => model.stocktake_rows(seed, 24)
+    1 => model.random_rows(seed, each(Layout.all), 40)
+    else => slips.each_book().draw(seed, 32)
   }
 
   reported = reported_contents(rows, seed)
   var rng = random.new(seed)
   for _ in 0..5 {
-    for name, grams in reality.true_contents(rows, edit rng) {
-      contents = reported[name]
-      range = contents.certified_grams
-      expect range.least <= grams.count(gram => gram.is_certified) <= range.most
-      expect are_true_of(contents.parents, grams, gram => gram.batch)
-      expect are_true_of(contents.origins, grams, gram => gram.lot)
-    }
+    expect_true_of(reported, reality.act_out(rows, false, edit rng))
+  }
+}
+
+test "honest slips are never refused, and what's reported from them is true" (seed: u64) {
+  var rng = random.new(seed)
+  outcome = reality.act_out(without_picks(slips.each_book().draw(seed, 32)), true, edit rng)
+  expect_true_of(reported_contents(outcome.rows, seed), outcome)
+}
+
+fn without_picks(rows: [Row]) -> List<Row> { rows.map(row => Row { ..row, from_batch: "" }) }
+
+test "picks change no machine run and no bin's balance" (seed: u64) {
+  rows = slips.each_book().draw(seed, 28)
+  (picked, blank) = (follow(rows, seed), follow(without_picks(rows), seed))
+  expect runs(picked) == runs(blank)
+  expect bins(picked) == bins(blank)
+}
+
+fn are_no_wider(links: [Link], others: [Link]) -> Bool {
+  links.all(link => others.any(other => other.batch == link.batch))
+    and others.all(
+      other => other.least_grams
+        <= (links.first_where(link => link.batch == other.batch)?.least_grams else 0)
+    )
+}
+
+fn expect_no_wider(reported: Map<Text, Contents>, blanker: Map<Text, Contents>) {
+  for name, contents in reported {
+    other = blanker[name]
+    expect other.certified_grams.least <= contents.certified_grams.least
+    expect contents.certified_grams.most <= other.certified_grams.most
+    expect are_no_wider(contents.parents, other.parents)
+    expect are_no_wider(contents.origins, other.origins)
+  }
+}
+
+test "with no oldest-first bin, picks widen no range and add no link" (seed: u64) {
+  set_time_limit(120s)
+  rows = slips.each_book().draw(seed, 24)
+  note = model.note.replace("oldest-first", "mixed")
+  reported = reported_contents(rows, seed, note)
+  expect_no_wider(reported, reported_contents(without_picks(rows), seed, note))
+
+  // Nor does any one of them, unless it labels a load that's picked from.
+  held_for = slips.held_for(rows)
+  for at, row in rows {
+    if row.from_batch == "" or (row.action != "make" and not held_for[at].is_empty()) { continue }
+    expect_no_wider(reported, reported_contents(slips.with_pick(rows, at, ""), seed, note))
   }
 }
 

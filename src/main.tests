@@ -711,3 +711,32 @@ test "goods that come back from a shipment can't pick" with scenarios {
   expect run_with_picks("store,mixed", rows)
     == refused(1, "book:4: 'from_batch' has to be blank, since 'S' isn't a bin or a machine")
 }
+
+// This is an open question in NOTES.md.
+test "a slip that labels a newer load frees the older one for earlier rows" with scenarios {
+  (label, expected) = each(("", "S1: 0..0, B=10, B=10"), ("A", "S1: 0..10, A=0 B=0, A=0 B=0"))
+  rows = """
+    2026-03-01,receive,,rack,20,A,20,
+    2026-03-02,move,rack,store,10,,,A
+    2026-03-03,receive,,store,10,B,,
+    2026-03-04,ship,store,S1,10,,,
+    2026-03-05,move,rack,store,10,,,{label}
+    2026-03-06,ship,store,S2,10,,,A
+    """
+  expect summaries_with_picks("store,mixed\nrack,mixed", rows)
+    == [expected, "S2: 10..10, A=10, A=10"]
+}
+
+// So is this.
+test "a loss reaches back past a time when the bin had only held grams" with scenarios {
+  rows = """
+    2026-03-01,receive,,store,100,A,100,
+    2026-03-02,receive,,store,110,B,,
+    2026-03-03,ship,store,S1,100,,,
+    2026-03-04,waste,store,,100,,,
+    2026-03-05,receive,,store,5,C,,
+    2026-03-06,waste,store,,10,,,B
+    2026-03-07,empty,store,,,,,
+    """
+  expect summaries_with_picks("store,oldest-first", rows) == ["S1: 95..100, A=95 B=0, A=95 B=0"]
+}

@@ -1,66 +1,106 @@
 // Acts out one way that a book's rows could really have happened, gram by gram. It knows none of
 // the program's rules for oldest-first bins. Workers use the oldest grams that are really there,
-// but any gram may be wasted or returned, or vanish unseen.
+// but any gram may be wasted or returned, or vanish unseen. They leave held grams alone.
 import random
-import ./model { Gram, Row, is_oldest_first, is_shipment, nowhere, sites }
+import ./model { Gram, Row, is_oldest_first, is_shipment, nobody, nowhere, sites }
+import ./slips
+
+// A gram, with the name that it could be picked by.
+data Labeled { gram: Gram, label: Text }
+
+fn Labeled.is_held(self) -> Bool { @gram.held_for != nobody }
 
 // How many of a site's grams can vanish before these rows, and leave enough for them. None can
 // unless one of the rows finds it empty.
-fn can_vanish(rows: [Row], site: Int, held: Int) -> Int {
-  var left = held, least = held
-  for row in rows {
+fn can_vanish(rows: [Row], held_for: [List<Int>], site: Int, not_held: Int) -> Int {
+  var left = not_held, least = not_held
+  for at, row in rows {
     if row.from == site and row.action == "empty" { return least }
-    if row.from == site { left -= row.grams }
-    if row.to == site { left += row.grams }
+    if row.from == site and row.from_batch == "" { left -= row.grams }
+    if row.to == site { left += row.grams - held_for[at].size }
     least = min(least, left)
   }
 
   0
 }
 
-fn take_any(edit grams: List<Gram>, edit rng: random.Rng) -> Gram {
-  grams.remove(rng.below(grams.size))
+// Takes a gram that's held for that row, or for nobody.
+fn take_one(
+  edit grams: List<Labeled>,
+  held_for: Int,
+  is_by_age: Bool,
+  edit rng: random.Rng,
+) -> Labeled {
+  allowed = List.filled_by(grams.size, at => at).filter(at => grams[at].gram.held_for == held_for)
+  grams.remove(allowed[if is_by_age { 0 } else { rng.below(allowed.size) }])
 }
 
-fn pick_up(row: Row, edit held: List<List<Gram>>, edit rng: random.Rng) -> List<Gram> {
-  var load = List<Gram>()
-  for at in 0..row.grams {
-    load.push(
-      if row.from == nowhere {
-        Gram { lot: row.batch, batch: row.batch, is_certified: at < row.certified }
-      } else if is_oldest_first(row.from) and not row.is_waste_or_return() {
-        held[row.from].remove(0)
-      } else {
-        take_any(edit held[row.from], edit rng)
-      }
-    )
+fn pick_up(
+  row: Row,
+  at: Int,
+  edit stock: List<List<Labeled>>,
+  edit rng: random.Rng,
+) -> List<Labeled> {
+  var load = List<Labeled>()
+  if row.from == nowhere {
+    load = row.lot().map(gram => Labeled { gram, label: "" })
+  } else {
+    held_for = if row.from_batch == "" { nobody } else { at }
+    is_by_age = is_oldest_first(row.from) and not row.is_waste_or_return()
+    for _ in 0..row.grams {
+      load.push(take_one(edit stock[row.from], held_for, is_by_age, edit rng))
+    }
   }
 
   rng.shuffle(edit load)
   load
 }
 
-// What each shipment, and each batch that the factory made, turned out to be made of.
-pub fn true_contents(rows: [Row], edit rng: random.Rng) -> Map<Text, List<Gram>> {
-  var held = List.filled(sites.size, List<Gram>()), contents = Map<Text, List<Gram>>()
+// `contents` is what each shipment, and each batch that the factory made, turned out to be made of.
+pub data Outcome { rows: List<Row>, contents: Map<Text, List<Gram>> }
+
+// With `writes_slips`, a load that happens to have one label is often booked as a pick, unless it's
+// from an oldest-first bin. Nothing is held for such a pick, so it owes nothing to those rules.
+pub fn act_out(rows: [Row], writes_slips: Bool, edit rng: random.Rng) -> Outcome {
+  var stock = List.filled(sites.size, List<Labeled>())
+  var outcome = Outcome { rows: copy rows, contents: Map() }
+  held_for = slips.held_for(rows)
   for at, row in rows {
     for site in 0..sites.size {
-      while can_vanish(rows[at..], site, held[site].size) > 0 and rng.below(3) == 0 {
-        _ = take_any(edit held[site], edit rng)
+      while can_vanish(
+        rows[at..],
+        held_for[at..],
+        site,
+        stock[site].count(each => not each.is_held()),
+      ) > 0 and rng.below(3) == 0 {
+        _ = take_one(edit stock[site], nobody, false, edit rng)
       }
     }
 
-    load = pick_up(row, edit held, edit rng)
-    if row.action == "empty" { held[row.from].clear() }
-    if row.action == "make" { contents[row.batch] = load }
-    if row.to == nowhere { continue }
-    for gram in load {
-      held[row.to].push(if row.action == "make" { Gram { ..gram, batch: row.batch } } else { gram })
+    load = pick_up(row, at, edit stock, edit rng)
+    if writes_slips
+        and slips.can_pick(row)
+        and not is_oldest_first(row.from)
+        and rng.below(4) > 0
+        and load.all(each => each.label == load[0].label) {
+      outcome.rows[at].from_batch = load[0].label
     }
 
-    held[row.to].grow_by(row.hidden_gain, Gram { lot: "", batch: "", is_certified: false })
-    if is_shipment(row.to) { contents[sites[row.to]] = held[row.to] }
+    if row.action == "empty" { stock[row.from].clear() }
+    if row.action == "make" { outcome.contents[row.batch] = load.map(each => each.gram) }
+    if row.to == nowhere { continue }
+    for number, each in load {
+      batch = if row.action == "make" { row.batch } else { each.gram.batch }
+      gram = Gram { ..each.gram, batch, held_for: held_for[at].get(number) else nobody }
+      stock[row.to].push(Labeled { gram, label: slips.label_of(outcome.rows[at]) })
+    }
+
+    gain = Labeled { gram: Gram { lot: "", batch: "", is_certified: false }, label: "" }
+    stock[row.to].grow_by(row.hidden_gain, gain)
+    if is_shipment(row.to) {
+      outcome.contents[sites[row.to]] = stock[row.to].map(each => each.gram)
+    }
   }
 
-  contents
+  outcome
 }

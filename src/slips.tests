@@ -2,7 +2,7 @@
 import random
 import ./model { Layout, Row, is_shipment, nowhere, weight }
 
-fn label_of(row: Row) -> Text {
+pub fn label_of(row: Row) -> Text {
   if row.action is "receive" | "make" { row.batch } else { row.from_batch }
 }
 
