@@ -44,6 +44,30 @@ test "$(grep -c possible report.json)" = 0
 timeout 30 "$PROGRAM" places.csv lossy.csv --json > report.json
 test "$(grep -c '^{"name":"S.*{"least":10,"most":10}' report.json)" = 30000
 
+# Two lots last through 50,000 rounds in a mixed bin. Each round picks one of them, beginning with
+# what the knitter last gave back of it.
+{
+  echo "$header,from_batch"
+  echo "1999-01-01,receive,,goods,50000000,A,50000000,"
+  echo "1999-01-01,receive,,goods,50000000,B,,"
+  awk 'BEGIN {
+    for (i = 0; i < 50000; i++) {
+      day = sprintf("%d-01-%02d", 2000 + int(i / 20), 1 + i % 20)
+      lot = i % 2 ? "A" : "B"
+      print day ",move,goods,knit,600,,," lot
+      print day ",make,knit,goods,560,F" i ",,"
+      print day ",return,knit,goods,30,,," lot
+      print day ",empty,knit,,,,,"
+      print day ",ship,goods,S" i ",500,,,F" i
+    }
+  }'
+} > picked.csv
+
+timeout 30 "$PROGRAM" places.csv picked.csv --json > report.json
+test "$(grep -c '^{"name":"S.*{"least":500,"most":500}' report.json)" = 25000
+test "$(grep -c '^{"name":"S.*{"least":0,"most":0}' report.json)" = 25000
+test "$(grep -c possible report.json)" = 0
+
 # These weights add up to 2^63 - 1.
 cat > heavy.csv <<BOOK
 $header
