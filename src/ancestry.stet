@@ -251,13 +251,14 @@ fn Factory.pick_up(edit self, entry: Entry, movement: Movement, loss: Int) -> Pa
     every id: ParcelId { @loose(id) >= result.grams_of(id) }
   }
 
-  claim if succeeds {
-    has_label_of(@history.parcels[result.parcel], :moved(movement))
+  claim if succeeds and not movement.keeps_label() {
+    @history.is_parcel_of(result.parcel, entry.time, movement.grams)
+      and has_label_of(@history.parcels[result.parcel], :moved(movement))
   }
 
   claim if succeeds {
     @is_at(entry.time)
-      and @history.is_parcel_of(result.parcel, entry.time, movement.grams)
+      and @history.has_by(result.parcel, entry.time)
       and result.grams == movement.grams
   }
 
@@ -265,9 +266,9 @@ fn Factory.pick_up(edit self, entry: Entry, movement: Movement, loss: Int) -> Pa
   claim every id, stock in @stocks { stock.order == (old @stocks)[id].order }
   claim identical(@batches, old @batches)
   claim if succeeds {
-    every id, stock in @stocks {
-      stock.grams()
-        == (old @stocks)[id].grams()
+    every id in 0..@stocks.size {
+      @grams_in(id)
+        == (old self).grams_in(id)
           - if movement.from is :place(from) and from == id { movement.grams } else { 0 }
     }
   }
@@ -285,9 +286,9 @@ fn Factory.pick_up(edit self, entry: Entry, movement: Movement, loss: Int) -> Pa
     }
   }
 
-  claim every id, stock in @stocks {
+  claim every id: PlaceId {
     every batch: Text {
-      if stock.may_contain(@history, batch) { (old self).may_hold(:place(id), batch) }
+      if @may_hold(:place(id), batch) { (old self).may_hold(:place(id), batch) }
     }
   }
 
@@ -302,12 +303,10 @@ fn Factory.pick_up(edit self, entry: Entry, movement: Movement, loss: Int) -> Pa
       return @history.introduce(:lot(name, certified), entry.time, movement.grams)
     }
     :place(place) if movement.from_batch is some(name) => {
-      batch = @batches.get(name) else panic("a label is the name of an earlier batch")
-      picked = Part { parcel: batch.parcel, grams: movement.grams }
-      @reserves[place].release(picked)
+      picked = @pick(place, name, movement.grams)
 
-      // These keep their label, so they may be held again.
-      if movement.batch is none and movement.to is :place(_) { return picked }
+      // Some of these may be held again.
+      if movement.keeps_label() { return picked }
       [picked]
     }
     :place(place) => {
@@ -319,6 +318,28 @@ fn Factory.pick_up(edit self, entry: Entry, movement: Movement, loss: Int) -> Pa
 
   label: Label = if movement.batch is some(name) { :made(name) } else { :unnamed }
   @history.combine(label, entry.time, parts)
+}
+
+fn Factory.pick(edit self, place: PlaceId, name: Str, grams: Grams) -> Part {
+  claim every id: ParcelId { @loose(id) == (old self).loose(id) + result.grams_of(id) }
+  claim every now: Moment {
+    if (old self).is_at(now) { @is_at(now) and @history.has_by(result.parcel, now) }
+  }
+
+  claim every batch: Text {
+    if @history.may_contain(result.parcel, batch) { (old self).may_hold(:place(place), batch) }
+  }
+
+  claim every id, reserve in @reserves {
+    every batch: Text {
+      if reserve.may_contain(@history, batch) { (old @reserves)[id].may_contain(@history, batch) }
+    }
+  }
+
+  batch = @batches.get(name) else panic("a label is the name of an earlier batch")
+  picked = Part { parcel: batch.parcel, grams }
+  @reserves[place].release(picked)
+  picked
 }
 
 fn Factory.take_back(edit self, entry: Entry, name: Str, grams: Grams) -> Part {
@@ -355,7 +376,10 @@ fn Factory.put_down(
   gain: Grams?,
   held: Int,
 ) {
-  proved require @is_at(entry.time) and @history.is_parcel_of(load.parcel, entry.time, load.grams)
+  proved require @is_at(entry.time) and @history.has_by(load.parcel, entry.time)
+  proved require movement.keeps_label()
+    or @history.is_parcel_of(load.parcel, entry.time, load.grams)
+  require 0 <= held <= load.grams
   proved require every id: ParcelId { @loose(id) >= load.grams_of(id) }
 
   claim if succeeds { @is_at(entry.time) }
@@ -379,9 +403,9 @@ fn Factory.put_down(
   }
 
   claim if succeeds {
-    every id, stock in @stocks {
-      stock.grams()
-        == (old @stocks)[id].grams()
+    every id in 0..@stocks.size {
+      @grams_in(id)
+        == (old self).grams_in(id)
           + if movement.to is :place(to) and to == id { load.grams + (gain else 0) } else { 0 }
     }
   }
@@ -400,14 +424,14 @@ fn Factory.put_down(
 
   match movement.to {
     :place(place) => {
-      if held > 0 { @reserves[place].hold(Part { ..load, grams: held }) }
+      if held > 0 { @hold(place, Part { ..load, grams: held }) }
       if held < load.grams {
         @store(place, entry.time, Part { ..load, grams: load.grams - held })
       }
 
       if gain is some(grams) {
         gained = @history.introduce(:gain, entry.time, grams)
-        @stocks[place].add(edit @history, gained)
+        @store(place, entry.time, gained)
       }
     }
     :shipment(name) => @ship(entry, name, load)
@@ -415,8 +439,22 @@ fn Factory.put_down(
   }
 }
 
+fn Factory.hold(edit self, place: PlaceId, part: Part) {
+  claim @has_put(old self, place, part)
+  claim every now: Moment {
+    if (old self).is_at(now) and @history.has_by(part.parcel, now) { @is_at(now) }
+  }
+
+  @reserves[place].hold(part)
+}
+
 // Stock is as old as its parcel, so grams that were picked from an older one need their own.
 fn Factory.store(edit self, place: PlaceId, now: Moment, part: Part) {
+  proved require @is_at(now) and @history.has_by(part.parcel, now)
+  proved require every id: ParcelId { @loose(id) >= part.grams_of(id) }
+
+  claim @has_put(old self, place, part) and @is_at(now)
+
   is_new = @history.parcels[part.parcel].time == now
   load = if is_new { part } else { @history.combine(:unnamed, now, [part]) }
   @stocks[place].add(edit @history, load)

@@ -20,6 +20,9 @@ pub data Movement {
 
 pub fn Movement.picks(self) -> Bool { @from_batch is not none }
 
+// Whether it takes picked grams to another place as the batch that they were.
+pub fn Movement.keeps_label(self) -> Bool { @picks() and @batch is none and @to is :place(_) }
+
 // The name by which what this row puts into a place can be picked there.
 pub fn Movement.label(self) -> Str? { @batch else @from_batch }
 

@@ -10,20 +10,23 @@ spec fn Shipment.still_out_of(self, id: Int) -> Int {
 // Whether all that lies in a place or has been shipped was there by now, and is kept by its age.
 spec fn Factory.is_at(self, now: Moment) -> Bool {
   (every stock in @stocks { stock.is_by_age(@history, now) })
+    and (every reserve in @reserves { reserve.is_there_by(@history, now) })
     and every _, shipment in @shipments { @history.has_by(shipment.parcel, now) }
 }
 
 // How much of a parcel is neither in a later one, nor in a place, nor out in a shipment.
-spec fn Factory.loose(self, id: Int) -> Int {
+spec fn Factory.loose(self, id: ParcelId) -> Int {
   @history.unused(id)
     - @stocks.sum(stock => stock.grams_of(id))
+    - @reserves.sum(reserve => reserve.grams_of(id))
     - @shipments.values().sum(shipment => shipment.still_out_of(id))
 }
 
 // Whether a place or a shipment has a parcel that goes back to the batch.
 spec fn Factory.may_hold(self, site: To, batch: Text) -> Bool {
   match site {
-    :place(id) => @stocks.get(id) is some(stock) and stock.may_contain(@history, batch)
+    :place(id) => (@stocks.get(id) is some(stock) and stock.may_contain(@history, batch))
+      or (@reserves.get(id) is some(reserve) and reserve.may_contain(@history, batch))
     :shipment(name) =>
       @shipments.get(name) is some(shipment) and @history.may_contain(shipment.parcel, batch)
     :waste | :supplier => false
@@ -34,11 +37,35 @@ spec fn Factory.has_recorded(self, entries: [Entry]) -> Bool {
   batches_agree(@batches, @history, entries) and shipments_agree(@shipments, @history, entries)
 }
 
+// All that lies in a place, whether it's held or not.
+spec fn Factory.grams_in(self, place: Int) -> Int {
+  (@stocks.get(place)?.grams() else 0) + (@reserves.get(place)?.grams() else 0)
+}
+
+// Whether this is the earlier factory, with just that part put into that place.
+spec fn Factory.has_put(self, earlier: Factory, place: PlaceId, part: Part) -> Bool {
+  @history.continues(earlier.history)
+    and @stocks.size == earlier.stocks.size
+    and (every id, stock in @stocks { stock.order == earlier.stocks[id].order })
+    and (every id: ParcelId { @loose(id) == earlier.loose(id) - part.grams_of(id) })
+    and (every id in 0..@stocks.size {
+      @grams_in(id) == earlier.grams_in(id) + if id == place { part.grams } else { 0 }
+    })
+    and every id: PlaceId {
+      every batch: Text {
+        if @may_hold(:place(id), batch) {
+          earlier.may_hold(:place(id), batch)
+            or (id == place and earlier.history.may_contain(part.parcel, batch))
+        }
+      }
+    }
+}
+
 // Whether each place's stock is of its kind, and each bin's weighs what the rows say.
 spec fn Factory.has_stocks_for(self, places: [Place], entries: [Entry]) -> Bool {
   @stocks.size == places.size and every id, place in places {
     (@stocks[id].order is :oldest_first) == (place.kind is :oldest_first)
-      and (place.kind is :machine or @stocks[id].grams() == balances.held(entries, id))
+      and (place.kind is :machine or @grams_in(id) == balances.held(entries, id))
   }
 }
 
