@@ -206,6 +206,12 @@ fn Factory.follow_row(
     }
     :moved(movement) => {
       load = @pick_up(entry, movement, loss)
+      prove every source: Text {
+        if @history.may_contain(load.parcel, source) {
+          routes.may_move(places, entries[..at], entry, source)
+        }
+      }
+
       if movement.batch is some(name) {
         made_in: Text? = if movement.from is :place(place) { places[place].name } else { none }
         @record_batch(entries, name, Batch { parcel: load.parcel, made_in, row: at })
@@ -271,6 +277,17 @@ fn Factory.pick_up(edit self, entry: Entry, movement: Movement, loss: Int) -> Pa
         == (old self).grams_in(id)
           - if movement.from is :place(from) and from == id { movement.grams } else { 0 }
     }
+  }
+
+  // A row that picks holds only that batch.
+  claim if succeeds and movement.from is :place(_) and movement.from_batch is some(name) {
+    @batches.get(name) is some(batch)
+      and if movement.keeps_label() {
+        result.parcel == batch.parcel
+      } else {
+        @history.parcels[result.parcel].parts
+          == [Part { parcel: batch.parcel, grams: movement.grams }]
+      }
   }
 
   // The load is made only of what was where it came from.

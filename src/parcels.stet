@@ -126,7 +126,7 @@ pub fn History.combine(edit self, take label: Label, time: Moment, take parts: L
 
   claim @continues(old self) and @parcels.size == old @parcels.size + 1
   claim result.parcel == old @parcels.size and @is_parcel_of(result.parcel, time, result.grams)
-  claim @parcels[result.parcel].label == old label
+  claim @parcels[result.parcel].label == old label and @parcels[result.parcel].parts == old parts
   claim every batch: Text {
     @may_contain(result.parcel, batch)
       == ((old label).names(batch) or any part in old parts { @may_contain(part.parcel, batch) })

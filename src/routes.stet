@@ -33,7 +33,21 @@ pub spec fn may_move(places: [Place], earlier: [Entry], entry: Entry, batch: Tex
   entry.names(batch) or match row.from {
     :supplier(_) => false
     :place(id) => may_hold(places, earlier, :place(id), batch)
+      and if row.from_batch is some(picked) {
+        may_be_in(places, earlier, picked, batch)
+      } else {
+        true
+      }
     :shipment(name) => may_hold(places, earlier, :shipment(name), batch)
+  }
+}
+
+// Whether these rows name a batch that is the source, or may have some of it.
+pub spec fn may_be_in(places: [Place], entries: [Entry], name: Text, source: Text) -> Bool {
+  decreases (entries.size, 0)
+
+  any at in 0..entries.size {
+    entries[at].names(name) and may_move(places, entries[..at], entries[at], source)
   }
 }
 
