@@ -156,7 +156,6 @@ pub fn Stock.draw(edit self, grams: Grams) -> List<Part> {
     wanted -= taken
   }
 
-  proof prefixes_grow((old @layers).items(), parts.size - 1)
   parts
 }
 
