@@ -12,7 +12,7 @@ In 4 and 5, what the books allow is set by the rules in README.md and below.
 4. An origin is called certain only if the books can't be explained without it, and no origin that they allow is left out.
 5. A shipment's certified cotton is never below the least or above the most that's reported, and the books allow both figures.
 6. Books that can't be followed are refused, with the file and the line, and nothing is reported from them.
-7. Whichever grams went missing from an oldest-first bin, or were wasted or returned from it, a shipment's certified cotton is within its range, and each origin that's called certain is in it. A loss counts once an `empty` row shows it.
+7. Whichever grams that aren't held went missing from an oldest-first bin, or were wasted or returned from it, a shipment's certified cotton is within its range, and each origin that's called certain is in it. A loss counts once an `empty` row shows it.
 8. Without `--in-order`, the order in which books are named changes no link and no figure, only the order of listing.
 9. A row that picks holds only that batch, and no other row takes those grams from the place. Every range and link allows just what agrees with all the picks, earlier or later.
 10. Picks change no machine run and no bin's balance.

@@ -28,30 +28,50 @@ It exits with 1 for a mistake in the note or the books, naming the file and the 
 ## The input
 All files are CSV in UTF-8. The first is the note of places, with the columns `place` and `kind`. A kind is `mixed` or `oldest-first` for a bin, or `machine` for any process, such as knitting, dyeing or sewing.
 
-The rest are stock books, with the columns `time`, `action`, `from`, `to`, `grams`, `batch` and `certified_grams`. A time is `2026-03-02` or `2026-03-02 14:30`, with seconds if you like, and all books share one clock. Record each movement once, in any book, and leave the cells that it doesn't use blank.
+The rest are stock books, with the columns `time`, `action`, `from`, `to`, `grams`, `batch` and `certified_grams`, and if you like `from_batch`. A time is `2026-03-02` or `2026-03-02 14:30`, with seconds if you like, and all books share one clock. Record each movement once, in any book, and leave the cells that it doesn't use blank.
 
-| action | from | to | grams | batch | certified_grams |
-|-|-|-|-|-|-|
-| `receive` a lot, or opening stock | | place | yes | new name | blank means 0 |
-| `move` | place | place | yes | | |
-| `make` a batch | place | place | yes | new name | |
-| `waste` | place | | yes | | |
-| `return` unused material | place | place, or `supplier` | yes | | |
-| `return` shipped goods | shipment | place | yes | | |
-| `ship`, on one row or several | place | shipment | yes | | |
-| `empty`: cleaned out, or found empty | place | | | | |
+| action | from | to | grams | batch | certified_grams | from_batch |
+|-|-|-|-|-|-|-|
+| `receive` a lot, or opening stock | | place | yes | new name | blank means 0 | |
+| `move` | place | place | yes | | | if known |
+| `make` a batch | place | place | yes | new name | | if known |
+| `waste` | place | | yes | | | if known |
+| `return` unused material | place | place, or `supplier` | yes | | | if known |
+| `return` shipped goods | shipment | place | yes | | | |
+| `ship`, on one row or several | place | shipment | yes | | | if known |
+| `empty`: cleaned out, or found empty | place | | | | | |
 
 Until a machine is recorded as `empty`, whatever hasn't come out of it may still be inside, and may turn up in any later batch.
 
+## Saying which batch was picked
+A row with a `from_batch` *picks*: all its grams were of that batch, though they may be any grams of it. This is [example/slips.csv](example/slips.csv), in which `greige-bin` is mixed:
+
+    time,action,from,to,grams,batch,certified_grams,from_batch
+    2026-03-01,receive,,greige-bin,1000,F-organic,1000,
+    2026-03-02,receive,,greige-bin,1000,F-plain,,
+    2026-03-03,ship,greige-bin,Order-1,900,,,
+    2026-03-04,move,greige-bin,finished-goods,600,,,F-organic
+    2026-03-05,ship,finished-goods,Order-2,600,,,F-organic
+
+With no picks, each order could be 0 to 100% certified. With them, Order-2 is all certified. Its 600 g were in the bin all along, so Order-1 has at most 400 g of certified cotton.
+
+- **Labels.** Only grams that came into the place with that label can be picked. What a `receive` or `make` row puts in has its `batch` as its only label, and what a `move` or `return` row puts in has its `from_batch`. Labels don't outlast the emptying of a bin, or the end of a machine's run.
+- **Held grams.** Picked grams are *held* for their row from when they came into the place, so a pick can change the figures of earlier rows. Picks are met in row order, each from the newest earlier loads with its label, of what isn't yet picked. A pick may be of any age, and leaves every age as it was.
+- **Other rows** follow the rules below on the stock that isn't held. Grams found missing are never held ones. A machine's gain is never in a pick, and counts as stock that isn't held from the start of its run.
+- **Refusals.** Books are refused if a row picks more than came in with that label, less earlier picks, or if a row that doesn't pick needs more than the stock that isn't held. The first message says how much could be picked, and the second also names a later row that grams are held for.
+
 ## Where the books leave room for doubt
 - **Stock that's missing from an oldest-first bin.** If the bin is found `empty` with L grams missing, that much may have been passed over since it was last empty. In that stretch, a `move`, `make` or `ship` row of W grams may take any of the oldest W + L grams that the books have in the bin, or any grams if it holds fewer. What's passed over keeps its age, and other stretches are unaffected.
-- **Waste and returns from an oldest-first bin.** A `waste` row, or a `return` row to anywhere, may take any grams that are in the bin. All that stays behind then counts as having entered at that row's time, so it's equally old, and still goes before later loads. Both rules can apply in one stretch.
+- **Waste and returns from an oldest-first bin.** Unless it picks, a `waste` row, or a `return` row to anywhere, may take any grams in the bin that aren't held. All that stays behind then counts as having entered at that row's time, so it's equally old, and still goes before later loads. Both rules can apply in one stretch.
 - **Two books at the same time.** Books are refused if two rows in different books have exactly the same time and use the same place or shipment, and at least one of them takes from it or empties it. Rows that both only put in are fine, and `supplier` is no place. Give such rows times of day, or use `--in-order` to vouch that the book that's named first comes first. Without that option, the order of the books changes only the order of listing. Within one book, the higher row comes first.
 
 ## How sure it is
 The figures take the books at their word, so these limits remain:
 - A loss counts only once an `empty` row shows it. Until then a least figure can be too high, and that row can widen figures that were reported before it.
 - A loss can lengthen the lists of possible links, since a few grams of any earlier lot in its stretch may have been passed over. So can waste and returns.
+- Picks are taken at their word. A wrong slip that the stock could have met gives wrong figures, for other rows too.
+- Newest first is a convention. If an older load of the batch was really picked, an oldest-first bin's other rows may have had other grams than those reported. It also means that a slip on a `move` or a `return` can widen an earlier row's range, by labeling a newer load for a later pick to take.
+- Labeled stock that's moved on a blank row can't be picked again, even if it can only be one batch.
 - Dye or water should be a `receive` row into the machine, since only a machine's net gain is seen. If 5 g of unrecorded dye replaces 5 g of certified fabric, the batch is still called all certified.
 
 The proofs begin at the rows as they were read, and end at the records that are handed to the two reports. They take it that the program finishes: that it never crashes or hangs is only tested.
@@ -60,8 +80,9 @@ The proofs begin at the rows as they were read, and end at the records that are 
 - Rows are followed in order of time. Each batch has the time and the weight of the one row that names it, and a lot has that row's certified weight. A shipment has the weight of all its rows, and the time of the last.
 - No batch has a parent or an origin whose row is dated after its own.
 - A batch or a shipment is only linked to batches that the rows give a route to it, and no route passes through the emptying of a place. So a bin that was found empty, or had its last gram taken, passes on only what later rows bring into it. The same goes for a machine after an `empty` row. Routes are defined in [src/routes.stet](src/routes.stet).
+- A row that picks is given grams of that batch and nothing else, and a route through it is only open to that batch and what it may have been made of. No gram is used twice, whether it's held or not.
 - Without `--in-order`, no books are followed in which two rows clash by the rule above, and the check for that refuses no others.
-- An oldest-first bin stores each load behind those that came earlier, and apart from them, unless waste or a return has made them equally old. Given no loss, it never gives out a load while it keeps an older one. Given a loss of L grams, a load of W grams may hold just the batches that may be in the oldest W + L. No gram is used twice.
+- Of the stock that isn't held, an oldest-first bin stores each load behind those that came earlier, and apart from them, unless waste or a return has made them equally old. Given no loss, it never gives out a load while it keeps an older one. Given a loss of L grams, a load of W grams may hold just the batches that may be in the oldest W + L.
 - In every machine run, grams in equal grams out plus waste and discrepancy. Every run is reported, and a machine's runs add up to just the weights in, out and wasted of its rows.
 - Every bin is reported, with the weights in, out, wasted and on hand that its rows give. It balances, and neither its discrepancy nor its stock is below 0.
 - The balancing refuses books just when a row overdraws a bin, or takes from a machine that isn't loaded, and it gives such a row's file and line. The report isn't started unless the books were followed to their end.
@@ -75,13 +96,14 @@ The proofs begin at the rows as they were read, and end at the records that are 
 **Only tested**
 - That the graph allows exactly what the books do, which is what makes the last three points true of the factory. It's proved to invent no route, but not to keep every one, nor to put a machine's gain in the right place. On small random books, all links and figures match a model that tries every path of every gram. Those books come in three files, and move material among two bins of each kind, two machines and two shipments. The figures also match a library's maximum flow.
 - Which loss a row is given, which rows may take any grams, and the weights and the age of what's passed over or left behind. The model has those rules. Random books are also acted out with any grams vanishing, wasted or returned, and every range and link must be true of the outcome.
+- Which grams are held for a pick, and the refusals of picks. The model has those rules too. On random books, slips that are written from what really happened in mixed bins and machines are accepted and give true figures, picks change no run or balance, and with no oldest-first bin, books with picks have no wider range or further link than with none.
 - That the order of books with no clash changes no link or figure, and that a refusal names rows that clash.
 - Where one run ends and the next begins, its times, and whether it's open. Also where a batch was made, how a time is written in a record, and how much of a shipment came back.
 - Reading the files, the order of rows with the same time, and all other refusals.
 - That each batch and shipment is printed once, and that the text and the JSON say what the records do.
 
 ## Size
-A book of 1.2 million rows, with oldest-first bins and machines that are emptied after each run, took 3 seconds and 430 MB, and 10,000 short books took under a second. Time grows with the square of the size in these cases:
+A book of 1.2 million rows, with oldest-first bins and machines that are emptied after each run, took 1 to 3 seconds and 500 MB, or about a fifth longer and 560 MB when its moves, waste and shipments all picked. 10,000 short books took under a second. Time grows with the square of the size in these cases:
 - Mixed bins or machines are never emptied, so each batch may descend from all earlier ones. 46,000 such rows gave 1.7 GB of links in 35 seconds. Even with just one lot, 30,000 rows took 20 seconds.
 - An oldest-first bin goes a long time without being empty, and has a loss, or frequent waste or returns. 6,000 lots and 3,000 shipments in one such stretch gave 1 GB of links in 3 seconds.
 - One shipment or batch is made of very many lots, batches or rows. 10,000 lots took up to half a minute, 20,000 batches 8 seconds, and 20,000 `ship` rows of one lot 20 seconds.

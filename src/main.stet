@@ -14,7 +14,8 @@ import ./text_report
 // certified cotton that each shipment could contain.
 data Options {
   note: cli.File,  // CSV with the columns place and kind (mixed, oldest-first or machine)
-  // CSV with the columns time, action, from, to, grams, batch and certified_grams
+  // CSV with the columns time, action, from, to, grams, batch and certified_grams.
+  // It may also have from_batch, to say that all of a row's grams were of that batch
   books: BookFiles,
   json: Bool,      // write JSON, for a traceability service
   in_order: Bool,  // of rows with the same time, those of the book that's named first come first

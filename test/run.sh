@@ -11,6 +11,12 @@ diff "$example/report.txt" report.txt
 "$PROGRAM" "$example/places.csv" "$example/sewing.csv" "$example/mill.csv" > report.txt
 diff "$example/report.txt" report.txt
 
+# The example of picks.
+"$PROGRAM" "$example/places.csv" "$example/slips.csv" > report.txt
+grep -A1 '^Order-1' report.txt | grep -qF '900 g, of which 0 to 400 g'
+grep -A1 '^Order-2' report.txt | grep -qF '600 g, of which 600 g (100.0%)'
+"$PROGRAM" --help | grep -q from_batch
+
 # A report that can't be written mustn't look like a success.
 status=0
 "$PROGRAM" "$example/places.csv" "$example/mill.csv" > /dev/full 2> errors.txt || status=$?
