@@ -46,7 +46,7 @@ pub spec fn Entry.is_no_later_than(self, other: Entry) -> Bool {
 
 pub spec fn Entry.names(self, batch: Text) -> Bool { @event is :moved(row) and row.batch == batch }
 
-pub fn Entry.goes_to(self, site: To) -> Bool { @event is :moved(row) and row.to == site }
+pub spec fn Entry.goes_to(self, site: To) -> Bool { @event is :moved(row) and row.to == site }
 
 pub spec fn Entry.grams(self) -> Int {
   if @event is :moved(row) { row.grams } else { 0 }

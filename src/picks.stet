@@ -97,13 +97,18 @@ fn Plan.pick(edit self, place: PlaceId, at: Size, batch: Str, grams: Grams) {
   }
 }
 
+fn Plan.row_at(self, at: Size) -> read Movement {
+  :moved(row) = @entries[at].event else panic("a stretch only has rows that move something")
+  row
+}
+
 // Only now are all its holds known, and with them what was left for the rows that don't pick.
 fn Plan.end_stretch(edit self, place: PlaceId) {
   stretch = replace(edit @stretches[place], Stretch {})
   gain = if @is_bin(place) { 0 } else { max(-stretch.balance, 0) }
   var not_held = gain
   for at in stretch.rows {
-    :moved(row) = @entries[at].event else panic("a stretch only has rows that move something")
+    row = @row_at(at)
     if row.to == :place(place) {
       not_held += row.grams - held_of(@holds, at)
     } else if not row.picks() {
@@ -121,7 +126,7 @@ fn Plan.shortage(
   grams: Grams,
   not_held: Int,
 ) -> Mistake {
-  loads = stretch.rows.filter(row => row < at and @entries[row].goes_to(:place(place)))
+  loads = stretch.rows.filter(load => load < at and @row_at(load).to == :place(place))
   picks = loads.filter_map(load => @holds.get(load)?.last_pick)
   later = picks.filter(pick => pick > at).min() else panic("what the row lacks is there, but held")
   taking = "{grams} g leaves '{@places[place].name}', where {not_held} g isn't held"
