@@ -217,6 +217,8 @@ fn Factory.follow_row(
         @record_batch(entries, name, Batch { parcel: load.parcel, made_in, row: at })
       }
 
+      // The proof is much quicker if this is known before the load is put down.
+      prove batches_have_routes(@batches, @history, places, entries[..at + 1])
       @put_down(entry, movement, load, gain, held)
     }
   }
@@ -334,7 +336,18 @@ fn Factory.pick_up(edit self, entry: Entry, movement: Movement, loss: Int) -> Pa
   }
 
   label: Label = if movement.batch is some(name) { :made(name) } else { :unnamed }
-  @history.combine(label, entry.time, parts)
+  load = @history.combine(label, entry.time, parts)
+
+  // New parcels change nothing that's held. Saying so keeps the proof quick.
+  prove every id, reserve in @reserves {
+    every batch: Text {
+      if reserve.may_contain(@history, batch) {
+        (old @reserves)[id].may_contain(old @history, batch)
+      }
+    }
+  }
+
+  load
 }
 
 fn Factory.pick(edit self, place: PlaceId, name: Str, grams: Grams) -> Part {
