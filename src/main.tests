@@ -712,7 +712,6 @@ test "goods that come back from a shipment can't pick" with scenarios {
     == refused(1, "book:4: 'from_batch' has to be blank, since 'S' isn't a bin or a machine")
 }
 
-// This is an open question in NOTES.md.
 test "a slip that labels a newer load frees the older one for earlier rows" with scenarios {
   (label, expected) = each(("", "S1: 0..0, B=10, B=10"), ("A", "S1: 0..10, A=0 B=0, A=0 B=0"))
   rows = """
@@ -727,7 +726,6 @@ test "a slip that labels a newer load frees the older one for earlier rows" with
     == [expected, "S2: 10..10, A=10, A=10"]
 }
 
-// So is this.
 test "a loss reaches back past a time when the bin had only held grams" with scenarios {
   rows = """
     2026-03-01,receive,,store,100,A,100,
