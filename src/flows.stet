@@ -45,8 +45,9 @@ pub spec fn Material.brought_by(self, history: History, id: Int) -> Int? {
     return if but == id { 0 } else { parcel.grams }
   }
 
-  if not parcel.parts.is_empty() { return none }
-  certified = if parcel.label is :lot(_, grams) { grams } else { 0 }
+  // A delivery has its own certified cotton, and none of the rest of its lot's.
+  if not parcel.parts.is_empty() and parcel.label is not :delivery(_) { return none }
+  certified = if parcel.label is :lot(_, grams) | :delivery(grams) { grams } else { 0 }
   match self {
     :certified => certified
     :uncertified => parcel.grams - certified

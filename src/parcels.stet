@@ -22,6 +22,7 @@ pub spec fn grams_of(parts: [Part], id: Int) -> Int {
 
 pub type Label =
   | lot(name: Text, certified: Int)  // a batch that came from a supplier
+  | delivery(certified: Int)         // a part of a lot that came in several
   | made(name: Text)                 // a batch that the factory made
   | gain                             // weight that left a machine and was never put in
   | unnamed                          // a load or a heap, which is no batch of its own
@@ -35,12 +36,16 @@ pub data Parcel { label: Label, time: Moment, grams: Grams, parts: List<Part> }
 pub fn Parcel.batch_name(self) -> Str? {
   match @label {
     :lot(name, _) | :made(name) => name
-    :gain | :unnamed => none
+    :delivery(_) | :gain | :unnamed => none
   }
 }
 
+// Whether its material came into the factory as this parcel, so that its certified weight is known.
+// A delivery is a part of its lot only so that links lead there.
+pub fn Parcel.is_arrival(self) -> Bool { @parts.is_empty() or @label is :delivery(_) }
+
 pub fn Parcel.certified_on_arrival(self) -> Int {
-  if @label is :lot(_, certified) { certified } else { 0 }
+  if @label is :lot(_, certified) | :delivery(certified) { certified } else { 0 }
 }
 
 pub type History { pub readonly parcels: List<Parcel> }
@@ -56,7 +61,7 @@ pub type History { pub readonly parcels: List<Parcel> }
   }
   // No gram is used twice: a parcel never gives out more than it weighs.
   claim every id: ParcelId { @unused(id) >= 0 }
-  // No lot has more certified cotton than it weighs.
+  // No lot or delivery has more certified cotton than it weighs.
   claim every parcel in @parcels { 0 <= parcel.certified_on_arrival() <= parcel.grams }
 
 pub fn History.new() -> History { History { parcels: [] } }
@@ -98,6 +103,7 @@ pub spec fn History.continues(self, earlier: History) -> Bool {
 // Records material that has no earlier history, and returns all of it.
 pub fn History.introduce(edit self, take label: Label, time: Moment, grams: Grams) -> Part {
   proved require if label is :lot(_, certified) { 0 <= certified <= grams }
+  proved require label is not :delivery(_)
 
   claim every id: ParcelId { @unused(id) == (old self).unused(id) + result.grams_of(id) }
   claim @continues(old self) and @parcels.size == old @parcels.size + 1
@@ -117,6 +123,10 @@ pub fn History.combine(edit self, take label: Label, time: Moment, take parts: L
   require not parts.is_empty()
   proved require every part in parts { @has_by(part.parcel, time) }
   proved require label is not :lot(_, _)
+  proved require if label is :delivery(certified) {
+    0 <= certified <= parts.sum(part => part.grams)
+  }
+
   proved require every id: ParcelId { grams_of(parts, id) <= @unused(id) }
 
   claim result.grams == (old parts).sum(part => part.grams)

@@ -45,8 +45,8 @@ type Question { target: ParcelId, supply: Supply }
 
 // What this parcel can give, or none if it only passes on what comes from its parts.
 fn Question.offered_by(self, id: ParcelId, parcel: Parcel) -> Int? {
-  depth: Depth = if @supply is :anything(chosen) { chosen } else { :origins }
-  if id == @target or not depth.stops_at(parcel) { return none }
+  is_source = if @supply is :anything(depth) { depth.stops_at(parcel) } else { parcel.is_arrival() }
+  if id == @target or not is_source { return none }
   match @supply {
     :anything(_) => parcel.grams
     :certified => parcel.certified_on_arrival()
@@ -126,7 +126,7 @@ pub fn Tracer.new(history: History) -> Tracer {
 
 // The least and the most certified cotton that the target can hold.
 pub fn Tracer.certified(edit self, target: ParcelId) -> Range {
-  require target < @history.parcels.size and not @history.parcels[target].parts.is_empty()
+  require target < @history.parcels.size and not @history.parcels[target].is_arrival()
   proved require @is_ready_for(@history)
 
   claim @is_ready_for(old @history)

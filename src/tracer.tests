@@ -19,6 +19,26 @@ test "two loads from one heap can't both have its certified cotton" {
   expect tracer.shares(both.parcel, :parents).map(share => share.least) == [40, 20]
 }
 
+test "deliveries have their own certified cotton, and one share between them" {
+  var history = History.new()
+  now = Moment.epoch()
+  lot = history.introduce(:lot("Y", 60), now, 100)
+  organic = history.combine(:delivery(60), now, [Part { ..lot, grams: 60 }])
+  plain = history.combine(:delivery(0), now, [Part { ..lot, grams: 40 }])
+  early = history.combine(:unnamed, now, [Part { ..organic, grams: 20 }])
+  other = history.introduce(:lot("P", 0), now, 10)
+  heap = history.combine(:unnamed, now, [Part { ..organic, grams: 40 }, plain, other])
+  late = history.combine(:unnamed, now, [Part { ..heap, grams: 45 }])
+
+  var tracer = Tracer.new(history)
+  expect tracer.certified(early.parcel) == Range { least: 20, most: 20 }
+  expect tracer.certified(late.parcel) == Range { least: 0, most: 40 }
+
+  // It could do without either delivery, but not without both.
+  expect tracer.shares(late.parcel, each(Depth.all))
+    == [Share { source: lot.parcel, least: 35 }, Share { source: other.parcel, least: 0 }]
+}
+
 // A tangled history, in which no parcel gives out more than it weighs.
 fn random_history(seed: u64) -> History {
   var rng = random.new(seed), history = History.new(), unused = List<Part>()
