@@ -322,7 +322,7 @@ fn Factory.pick_up(edit self, entry: Entry, movement: Movement, loss: Int) -> Pa
       return @history.introduce(:lot(name, certified), entry.time, movement.grams)
     }
     :place(place) if movement.from_batch is some(name) => {
-      picked = @pick(place, name, movement.grams)
+      picked = @pick(place, name, entry.time, movement.grams)
 
       // Some of these may be held again.
       if movement.keeps_label() { return picked }
@@ -350,12 +350,15 @@ fn Factory.pick_up(edit self, entry: Entry, movement: Movement, loss: Int) -> Pa
   load
 }
 
-fn Factory.pick(edit self, place: PlaceId, name: Str, grams: Grams) -> Part {
-  claim every id: ParcelId { @loose(id) == (old self).loose(id) + result.grams_of(id) }
-  claim every now: Moment {
-    if (old self).is_at(now) { @is_at(now) and @history.has_by(result.parcel, now) }
-  }
+fn Factory.parcel_of(self, label: Str) -> ParcelId {
+  @batches.get(label)?.parcel else panic("a label is the name of an earlier batch")
+}
 
+fn Factory.pick(edit self, place: PlaceId, name: Str, now: Moment, grams: Grams) -> Part {
+  proved require @is_at(now)
+
+  claim every id: ParcelId { @loose(id) == (old self).loose(id) + result.grams_of(id) }
+  claim @is_at(now) and @history.has_by(result.parcel, now)
   claim every batch: Text {
     if @history.may_contain(result.parcel, batch) { (old self).may_hold(:place(place), batch) }
   }
@@ -366,10 +369,8 @@ fn Factory.pick(edit self, place: PlaceId, name: Str, grams: Grams) -> Part {
     }
   }
 
-  batch = @batches.get(name) else panic("a label is the name of an earlier batch")
-  picked = Part { parcel: batch.parcel, grams }
-  @reserves[place].release(picked)
-  picked
+  parts = @reserves[place].release(@parcel_of(name), grams)
+  if parts.size == 1 { parts[0] } else { @history.combine(:unnamed, now, parts) }
 }
 
 fn Factory.take_back(edit self, entry: Entry, name: Str, grams: Grams) -> Part {
@@ -454,7 +455,11 @@ fn Factory.put_down(
 
   match movement.to {
     :place(place) => {
-      if held > 0 { @hold(place, Part { ..load, grams: held }) }
+      if held > 0 {
+        label = movement.label() else panic("only a load with a label is picked from")
+        @hold(place, label, Part { ..load, grams: held })
+      }
+
       if held < load.grams {
         @store(place, entry.time, Part { ..load, grams: load.grams - held })
       }
@@ -469,13 +474,13 @@ fn Factory.put_down(
   }
 }
 
-fn Factory.hold(edit self, place: PlaceId, part: Part) {
+fn Factory.hold(edit self, place: PlaceId, name: Str, part: Part) {
   claim @has_put(old self, place, part)
   claim every now: Moment {
     if (old self).is_at(now) and @history.has_by(part.parcel, now) { @is_at(now) }
   }
 
-  @reserves[place].hold(part)
+  @reserves[place].hold(@parcel_of(name), part)
 }
 
 // Stock is as old as its parcel, so grams that were picked from an older one need their own.
