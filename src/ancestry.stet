@@ -3,6 +3,7 @@ part proofs/ancestry
 
 import ./balances { Account }
 import ./books { Entry, Event, Movement, To }
+import ./lots { Lot, Lots }
 import ./parcels { Grams, History, Label, Parcel, ParcelId, Part }
 import ./picks
 import ./places { Place, PlaceId }
@@ -10,8 +11,8 @@ import ./reserve { Reserve }
 import ./routes
 import ./stock { Stock }
 
-// `made_in` is none for a lot that came from a supplier. `row` is the position of the entry that
-// names it.
+// `made_in` is none for a lot that came from a supplier. `row` is the position of the first entry
+// that names it.
 pub data Batch { parcel: ParcelId, made_in: Text?, row: Size }
 
 // Its parcel is all that was shipped, including what came back later.
@@ -20,6 +21,7 @@ pub data Shipment { parcel: ParcelId, grams: Grams, returned: Int = 0 }
 pub type Ancestry {
   pub readonly history: History,
   pub readonly batches: Map<Text, Batch>,
+  pub readonly lots: Lots,  // just those with several deliveries
   pub readonly shipments: Map<Text, Shipment>,
   pub readonly accounts: List<Account>,
   pub readonly places: ProofOnly<List<Place>>,
@@ -120,12 +122,16 @@ pub spec fn shipments_have_routes(
   }
 }
 
+type Undelivered = Int where it >= 0
+
 // The factory, partway through the books.
 type Factory {
   history: History = History.new(),
   batches: Map<Text, Batch> = Map(),
   shipments: Map<Text, Shipment> = Map(),
-  stocks: List<Stock>,  // what isn't held
+  lots: Lots,
+  undelivered: Map<ParcelId, Undelivered> = Map(),  // by the lot's parcel
+  stocks: List<Stock>,                              // what isn't held
   reserves: List<Reserve>,
 }
 
@@ -141,6 +147,7 @@ pub fn follow(places: [Place], entries: [Entry]) -> Ancestry {
   gains = gains_by_first_entry(accounts)
   prove every at, _ in gains { fills_no_bin(places, entries[at]) }
   var factory = Factory {
+    lots: lots.with_several_deliveries(entries),
     stocks: places.map(place => Stock.new(place.kind.order)),
     reserves: places.map(_ => Reserve.new()),
   }
@@ -158,10 +165,11 @@ pub fn follow(places: [Place], entries: [Entry]) -> Ancestry {
     factory.follow_row(places, entries, position, gains.get(position), loss, held)
   }
 
-  Factory { history, batches, shipments, .. } = take factory
+  Factory { history, batches, lots: several, shipments, .. } = take factory
   Ancestry {
     history,
     batches,
+    lots: several,
     shipments,
     accounts,
     places: proof_only(places),
@@ -203,6 +211,10 @@ fn Factory.follow_row(
     :emptied(place) => {
       @stocks[place].clear()
       @reserves[place] = Reserve.new()
+    }
+    :moved(movement) if @lot_of(movement) is some(lot) => {
+      load = @deliver(entries, at, movement, lot)
+      @put_down(entry, movement, load, gain, held)
     }
     :moved(movement) => {
       load = @pick_up(entry, movement, loss)
@@ -249,6 +261,29 @@ fn gains_by_first_entry(accounts: [Account]) -> Map<Size, Grams> {
 fn loss_at_source(accounts: [Account], entries: [Entry], at: Size) -> Int {
   :moved(movement) = entries[at].event else return 0
   if movement.from is :place(place) { accounts[place].loss_after(at) } else { 0 }
+}
+
+// The lot that this row is a delivery of, if it has others.
+fn Factory.lot_of(self, movement: Movement) -> Lot? {
+  if movement.from is :supplier(_) { @lots.get(try movement.batch) } else { none }
+}
+
+// The whole lot is one parcel, which links lead to, but each part of it only comes in by its row.
+fn Factory.deliver(edit self, entries: [Entry], at: Size, movement: Movement, lot: Lot) -> Part {
+  name = movement.batch else panic("a lot that's received has a name")
+  :supplier(certified) = movement.from else panic("a delivery comes from a supplier")
+  now = entries[at].time
+  if at == lot.first_row {
+    whole = @history.introduce(:lot(name, lot.certified), now, lot.grams)
+    @record_batch(entries, name, Batch { parcel: whole.parcel, made_in: none, row: at })
+    @undelivered[whole.parcel] = whole.grams
+  }
+
+  part = Part { parcel: @parcel_of(name), grams: movement.grams }
+  @undelivered[part.parcel] -= part.grams
+
+  // Loads of one parcel are much quicker to trace, above all through picks.
+  if lot.is_uniform() { part } else { @history.combine(:delivery(certified), now, [part]) }
 }
 
 fn Factory.pick_up(edit self, entry: Entry, movement: Movement, loss: Int) -> Part {
@@ -483,7 +518,7 @@ fn Factory.hold(edit self, place: PlaceId, name: Str, part: Part) {
   @reserves[place].hold(@parcel_of(name), part)
 }
 
-// Stock is as old as its parcel, so grams that were picked from an older one need their own.
+// Stock is as old as its parcel, so grams that are part of an older one need their own.
 fn Factory.store(edit self, place: PlaceId, now: Moment, part: Part) {
   proved require @is_at(now) and @history.has_by(part.parcel, now)
   proved require every id: ParcelId { @loose(id) >= part.grams_of(id) }

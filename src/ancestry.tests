@@ -71,7 +71,30 @@ test "a gain isn't certified, and may be in the first batch of its run" {
   ]) == "48..52 A=48 gain=0"
 }
 
-expect shipped(["receive,,heap,5,A,"]) == "book:4: the batch 'A' was already named at book:2"
+test "a lot's least weight is of the whole lot, though no one delivery need be there" {
+  expect shipped(["move,shelf,heap,150,,", "receive,,heap,100,A,70", "ship,heap,S,90,,"])
+    == "10..90 A=40 B=0"
+}
+
+test "a delivery has its own certified cotton, and none of an earlier or a later one's" {
+  expect shipped(["ship,shelf,S,50,,", "receive,,shelf,100,A,"]) == "50..50 A=50"
+  expect shipped(["receive,,heap,100,A,", "ship,heap,S,50,,"]) == "0..0 A=50"
+}
+
+test "a lot is linked in its first delivery's position, even if that one isn't there" {
+  expect shipped(["receive,,shelf,100,A,", "move,shelf,heap,100,,", "ship,shelf,S,130,,"])
+    == "0..0 A=30 B=100"
+}
+
+test "only a receive row may repeat a name, and only a lot's" {
+  expect shipped(["make,shelf,heap,5,A,"]) == "book:4: the batch 'A' was already named at book:2"
+  expect shipped(["receive,,heap,5,A,", "make,shelf,heap,5,A,"])
+    == "book:5: the batch 'A' was already named at book:2"
+
+  next = each("make,shelf,heap,5,F,", "receive,,heap,5,F,")
+  expect shipped(["make,shelf,heap,5,F,", next, each("receive,,heap,5,F,", "ship,heap,S,1,,")])
+    == "book:5: the batch 'F' was already named at book:4"
+}
 
 expect shipped(["return,S,heap,5,,", "ship,shelf,S,5,,"])
   == "book:4: 'S' is neither a place nor an earlier shipment"

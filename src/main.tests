@@ -738,3 +738,212 @@ test "a loss reaches back past a time when the bin had only held grams" with sce
     """
   expect summaries_with_picks("store,oldest-first", rows) == ["S1: 95..100, A=95 B=0, A=95 B=0"]
 }
+
+test "a lot of two deliveries is listed once, with their totals" with scenarios {
+  rows = """
+    2026-03-01,receive,,store,600,Y,600,
+    2026-03-02,receive,,store,400,Y,300,
+    2026-03-03,ship,store,Order-1,500,,,
+    """
+  expect run_with_picks("store,mixed", rows) == CommandResult {
+    stdout: """
+      BATCHES
+
+      Y, received 2026-03-01 00:00:00 (first of 2 deliveries)
+        1,000 g, of which 900 g (90.0%) is certified
+
+      SHIPMENTS
+
+      Order-1, shipped 2026-03-03 00:00:00
+        500 g, of which 400 to 500 g (80.0% to 100.0%) is certified
+        parent  Y  certain, at least 500 g
+
+      MACHINE RUNS, in grams
+
+      machine  started  in  out  waste  discrepancy
+
+      BINS, in grams
+
+      bin       in  out  waste  discrepancy  on hand
+      store  1,000  500      0            0      500
+
+      """,
+  }
+}
+
+test "the JSON report has a lot of two deliveries once, with no new field" with scenarios {
+  rows = """
+    2026-03-01,receive,,store,100,Y,100,
+    2026-03-02,receive,,store,50,P,,
+    2026-03-03,receive,,store,100,Y,100,
+    2026-03-04,ship,store,Order-1,120,,,
+    """
+  links = [
+    `[{"batch":"Y","certainty":"certain","least_grams":70},`,
+    `{"batch":"P","certainty":"possible","least_grams":0}]`,
+  ].join("")
+  expect run_with_picks("store,mixed", rows, "--json").stdout.replace("\n", "")
+    == [
+      `{"batches":[{"name":"Y","time":"2026-03-01 00:00:00","contents":{"grams":200,`,
+      `"certified_grams":{"least":200,"most":200},"parents":[],"origins":[]}},`,
+      `{"name":"P","time":"2026-03-02 00:00:00","contents":{"grams":50,`,
+      `"certified_grams":{"least":0,"most":0},"parents":[],"origins":[]}}],`,
+      `"shipments":[{"name":"Order-1","time":"2026-03-04 00:00:00","returned_grams":0,`,
+      `"contents":{"grams":120,"certified_grams":{"least":70,"most":120},`,
+      `"parents":`,
+      links,
+      `,"origins":`,
+      links,
+      `}}],"runs":[],`,
+      `"bins":[{"name":"store","in_grams":250,"out_grams":120,"waste_grams":0,`,
+      `"discrepancy_grams":0,"on_hand_grams":130}]}`,
+    ].join("")
+}
+
+test "each delivery takes its own turn in an oldest-first bin" with scenarios {
+  rows = """
+    2026-03-01,receive,,rack,100,Y,100,
+    2026-03-02,receive,,rack,100,P,,
+    2026-03-03,receive,,rack,100,Y,100,
+    2026-03-04,ship,rack,Order-1,130,,,
+    2026-03-05,ship,rack,Order-2,110,,,
+    """
+  expect shipments_in(run_with_picks("rack,oldest-first", rows).stdout) == """
+    Order-1, shipped 2026-03-04 00:00:00
+      130 g, of which 100 g (76.9%) is certified
+      parent  Y  certain, at least 100 g
+      parent  P  certain, at least 30 g
+
+    Order-2, shipped 2026-03-05 00:00:00
+      110 g, of which 40 g (36.3%) is certified
+      parent  Y  certain, at least 40 g
+      parent  P  certain, at least 70 g
+    """
+}
+
+test "deliveries may be in any book, and go into any place" with scenarios {
+  scenarios.run(main, autostart: false, () => {
+    write_file("note", "place,kind\nstore,mixed\nknitter,machine\ngoods,mixed\n")
+    write_file("yard", factory.header + "2026-03-01,receive,,store,500,Y,500")
+    write_file(
+      "mill",
+      factory.header + """
+        2026-03-02,receive,,knitter,300,Y,300
+        2026-03-03,receive,,knitter,200,P,
+        2026-03-03,receive,,store,100,Y,100
+        2026-03-04,move,store,knitter,600,,
+        2026-03-05,make,knitter,goods,1000,F,
+        2026-03-05,waste,knitter,,100,,
+        2026-03-06,ship,goods,Order-1,900,,
+        """,
+    )
+    expect run_command("note mill yard").stdout == """
+      BATCHES
+
+      Y, received 2026-03-01 00:00:00 (first of 3 deliveries)
+        900 g, of which 900 g (100.0%) is certified
+
+      P, received 2026-03-03 00:00:00
+        200 g, of which 0 g (0.0%) is certified
+
+      F, made in knitter 2026-03-05 00:00:00
+        1,000 g, of which 800 to 900 g (80.0% to 90.0%) is certified
+        parent  Y  certain, at least 800 g
+        parent  P  certain, at least 100 g
+
+      SHIPMENTS
+
+      Order-1, shipped 2026-03-06 00:00:00
+        900 g, of which 700 to 900 g (77.7% to 100.0%) is certified
+        parent  F  certain, at least 900 g
+        origin  Y  certain, at least 700 g
+        origin  P  possible
+
+      MACHINE RUNS, in grams
+
+      machine  started                 in    out  waste  discrepancy
+      knitter  2026-03-02 00:00:00  1,100  1,000    100            0
+
+      BINS, in grams
+
+      bin       in  out  waste  discrepancy  on hand
+      store    600  600      0            0        0
+      goods  1,000  900      0            0      100
+
+      """
+  })
+}
+
+test "one pick may draw on several deliveries" with scenarios {
+  rows = """
+    2026-03-01,receive,,store,100,Y,100,
+    2026-03-02,receive,,store,100,P,,
+    2026-03-03,receive,,store,100,Y,100,
+    2026-03-04,ship,store,Order-1,120,,,
+    2026-03-05,ship,store,Order-2,150,,,Y
+    """
+  expect shipments_in(run_with_picks("store,mixed", rows).stdout) == """
+    Order-1, shipped 2026-03-04 00:00:00
+      120 g, of which 20 to 50 g (16.6% to 41.7%) is certified
+      parent  Y  certain, at least 20 g
+      parent  P  certain, at least 70 g
+
+    Order-2, shipped 2026-03-05 00:00:00
+      150 g, of which 150 g (100.0%) is certified
+      parent  Y  certain, at least 150 g
+    """
+}
+
+test "a pick of more than all the deliveries is refused" with scenarios {
+  rows = """
+    2026-03-01,receive,,store,100,Y,100,
+    2026-03-02,receive,,store,100,P,,
+    2026-03-03,receive,,store,100,Y,100,
+    2026-03-04,ship,store,Order-1,201,,,Y
+    """
+  expect run_with_picks("store,mixed", rows)
+    == refused(1, "book:5: 201 g of 'Y' is picked from 'store', where 200 g of it could be picked")
+}
+
+test "a batch that's made can't share a name with deliveries" with scenarios {
+  made_last = """
+    2026-03-01,receive,,knitter,100,Y,100,
+    2026-03-02,receive,,knitter,100,Y,100,
+    2026-03-03,make,knitter,store,200,Y,,
+    """
+  expect run_with_picks("knitter,machine\nstore,mixed", made_last)
+    == refused(1, "book:4: the batch 'Y' was already named at book:2")
+
+  made_first = """
+    2026-03-01,receive,,knitter,100,Y,100,
+    2026-03-02,make,knitter,store,100,F,,
+    2026-03-03,receive,,store,100,F,100,
+    """
+  expect run_with_picks("knitter,machine\nstore,mixed", made_first)
+    == refused(1, "book:4: the batch 'F' was already named at book:3")
+}
+
+test "a pick from a load of two deliveries may be any of its grams" with scenarios {
+  rows = """
+    2026-03-01,receive,,store,100,Y,100,
+    2026-03-02,receive,,store,30,Y,,
+    2026-03-03,move,store,rack,80,,,Y
+    2026-03-04,ship,rack,S1,40,,,Y
+    2026-03-05,ship,store,S2,50,,,
+    """
+  expect summaries_with_picks("store,mixed\nrack,mixed", rows)
+    == ["S1: 10..40, Y=40, Y=40", "S2: 50..50, Y=50, Y=50"]
+}
+
+// This is an open question in NOTES.md.
+test "a slip takes the newest delivery, and leaves an older one for later picks" with scenarios {
+  (label, first, second) = each(("", 100, 0), ("Y", 0, 100))
+  rows = """
+    2026-03-01,receive,,store,100,Y,100,
+    2026-03-02,receive,,store,100,Y,,
+    2026-03-03,ship,store,S1,100,,,{label}
+    2026-03-04,ship,store,S2,100,,,Y
+    """
+  expect summaries_with_picks("store,mixed", rows)
+    == ["S1: {first}..{first}, Y=100, Y=100", "S2: {second}..{second}, Y=100, Y=100"]
+}

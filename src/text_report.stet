@@ -8,7 +8,12 @@ pub fn write<E>(ancestry: Ancestry, add: fn([u8]) fails E) {
   add("BATCHES\n")
   findings.each_batch(ancestry, batch => {
     how = if batch.made_in is some(place) { "made in {place}" } else { "received" }
-    add(describe("{batch.name}, {how} {batch.time}", batch.contents))
+    var title = "{batch.name}, {how} {batch.time}"
+    if ancestry.lots.get(batch.name) is some(lot) {
+      title.add(" (first of {lot.deliveries.with_commas()} deliveries)")
+    }
+
+    add(describe(title, batch.contents))
   })
 
   add("\nSHIPMENTS\n")
