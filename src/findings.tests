@@ -14,9 +14,9 @@ fn follow(rows: [Row], seed: u64, note_text: Str = model.note) -> Ancestry {
 
 // A source is possible if it's there in some world, and certain if it's there in all of them.
 fn expected_links(rows: [Row], worlds: [List<Gram>], source: fn(Gram) -> Text) -> List<Link> {
-  rows.filter_map(row => {
+  model.naming_rows(rows).filter_map(row => {
     counts = worlds.map(grams => grams.count(gram => source(gram) == row.batch))
-    if row.batch == "" or counts.all(count => count == 0) { return none }
+    if counts.all(count => count == 0) { return none }
     certainty: Certainty = if counts.has(0) { :possible } else { :certain }
     Link { batch: row.batch, certainty, least_grams: try counts.min() }
   })
@@ -89,6 +89,45 @@ test "picks narrow links and ranges to just what trying every path gives" (seed:
   expect reported_contents(rows, seed) == Map.of_pairs(expected)
 }
 
+fn small_enough_deliveries(seed: u64, book: Book) -> (List<Row>, Map<Text, List<List<Gram>>>) {
+  rows = book.draw_deliveries(seed, 16)
+  possible = model.possible_contents(rows, 300) else return small_enough_deliveries(seed +% 1, book)
+  (rows, possible)
+}
+
+test "deliveries give just the links and ranges that trying every path does" (seed: u64) {
+  set_time_limit(120s)
+  (rows, possible) = small_enough_deliveries(seed, slips.each_book())
+  expected = possible.map((name, worlds) => (name, expected_contents(rows, worlds)))
+  expect reported_contents(rows, seed) == Map.of_pairs(expected)
+}
+
+test "a lot is listed once, as of its first delivery, with the totals of them all" (seed: u64) {
+  rows = model.share_names(slips.each_book().plain_rows(seed, 28), seed)
+  followed = follow(rows, seed)
+  var listed = List<(Text, Text)>()
+  each_batch(followed, batch => {
+    listed.push((batch.name, batch.time))
+    own = rows.filter(row => row.batch == batch.name)
+    expect batch.contents.grams == own.sum(row => row.grams)
+    expect (followed.lots.get(batch.name)?.deliveries else 1) == own.size
+    if batch.made_in is none {
+      certified = own.sum(row => row.certified)
+      expect batch.contents.certified_grams == Range { least: certified, most: certified }
+      expect batch.contents.parents.is_empty() and batch.contents.origins.is_empty()
+    }
+  })
+
+  expect listed == model.naming_rows(rows).map(row => (row.batch, row.time()))
+}
+
+test "sharing a name changes no machine run and no bin's balance" (seed: u64) {
+  rows = slips.each_book().plain_rows(seed, 28)
+  (shared, apart) = (follow(model.share_names(rows, seed), seed), follow(rows, seed))
+  expect runs(shared) == runs(apart)
+  expect bins(shared) == bins(apart)
+}
+
 // Whether every source of these grams has a link, and none has less than its link promises.
 fn are_true_of(links: [Link], grams: [Gram], source: fn(Gram) -> Text) -> Bool {
   grams.all(gram => source(gram) == "" or links.any(link => link.batch == source(gram)))
@@ -107,10 +146,11 @@ fn expect_true_of(reported: Map<Text, Contents>, outcome: reality.Outcome) {
 
 test "whatever really became of the grams, what's reported is true" (seed: u64) {
   set_time_limit(120s)
-  rows = match each(0..3) {
+  rows = match each(0..4) {
     0 => model.stocktake_rows(seed, 24)
     1 => model.random_rows(seed, each(Layout.all), 40)
-    else => slips.each_book().draw(seed, 32)
+    2 => slips.each_book().draw(seed, 32)
+    else => slips.each_book().draw_deliveries(seed, 32)
   }
 
   reported = reported_contents(rows, seed)
@@ -123,6 +163,17 @@ test "whatever really became of the grams, what's reported is true" (seed: u64) 
 test "honest slips are never refused, and what's reported from them is true" (seed: u64) {
   var rng = random.new(seed)
   outcome = reality.act_out(without_picks(slips.each_book().draw(seed, 32)), true, edit rng)
+  expect_true_of(reported_contents(outcome.rows, seed), outcome)
+}
+
+// A slip can't say which delivery was picked, so they have to be certified alike.
+test "honest slips for deliveries are never refused, and give true figures" (seed: u64) {
+  var rng = random.new(seed)
+  rows = model.share_names(slips.each_book().plain_rows(seed, 32), seed).map(row => {
+    Row { ..row, certified: if row.batch == "Y" { row.grams } else { 0 } }
+  })
+
+  outcome = reality.act_out(rows, true, edit rng)
   expect_true_of(reported_contents(outcome.rows, seed), outcome)
 }
 
@@ -144,18 +195,33 @@ fn are_no_wider(links: [Link], others: [Link]) -> Bool {
 }
 
 fn expect_no_wider(reported: Map<Text, Contents>, blanker: Map<Text, Contents>) {
+  expect_no_wider_links(reported, blanker)
   for name, contents in reported {
     other = blanker[name]
     expect other.certified_grams.least <= contents.certified_grams.least
     expect contents.certified_grams.most <= other.certified_grams.most
+  }
+}
+
+fn expect_no_wider_links(reported: Map<Text, Contents>, blanker: Map<Text, Contents>) {
+  for name, contents in reported {
+    other = blanker[name]
     expect are_no_wider(contents.parents, other.parents)
     expect are_no_wider(contents.origins, other.origins)
   }
 }
 
+// Whether this pick may leave a later one with another delivery of their lot.
+fn may_move_later_pick(rows: [Row], at: Int) -> Bool {
+  pick = rows[at]
+  rows.count(row => row.batch == pick.from_batch) > 1
+    and rows[at + 1..].any(row => row.from == pick.from and row.from_batch == pick.from_batch)
+}
+
 test "with no oldest-first bin, picks widen no range and add no link" (seed: u64) {
   set_time_limit(120s)
-  rows = slips.each_book().draw(seed, 24)
+  book = slips.each_book()
+  rows = if each(true, false) { book.draw(seed, 24) } else { book.draw_deliveries(seed, 24) }
   note = model.note.replace("oldest-first", "mixed")
   reported = reported_contents(rows, seed, note)
   expect_no_wider(reported, reported_contents(without_picks(rows), seed, note))
@@ -164,7 +230,12 @@ test "with no oldest-first bin, picks widen no range and add no link" (seed: u64
   held_for = slips.held_for(rows)
   for at, row in rows {
     if row.from_batch == "" or (row.action != "make" and not held_for[at].is_empty()) { continue }
-    expect_no_wider(reported, reported_contents(slips.with_pick(rows, at, ""), seed, note))
+    blanker = reported_contents(slips.with_pick(rows, at, ""), seed, note)
+    if may_move_later_pick(rows, at) {
+      expect_no_wider_links(reported, blanker)
+    } else {
+      expect_no_wider(reported, blanker)
+    }
   }
 }
 

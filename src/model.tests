@@ -145,6 +145,28 @@ pub fn stocktake_rows(seed: u64, count: Int) -> List<Row> {
   rows
 }
 
+// Makes most of the receive rows deliveries of two lots. In some books, all of one is certified and
+// none of the other.
+pub fn share_names(rows: [Row], seed: u64) -> List<Row> {
+  var rng = random.new(seed +% 1), shared = copy rows
+  is_uniform = rng.below(4) == 0
+  for edit row in shared {
+    if row.action != "receive" or rng.below(6) == 0 { continue }
+    row.batch = if rng.below(3) > 0 { "Y" } else { "P" }
+    if is_uniform {
+      row.certified = if row.batch == "Y" { row.grams } else { 0 }
+    }
+  }
+
+  shared
+}
+
+// The first row of each batch.
+pub fn naming_rows(rows: [Row]) -> List<Row> {
+  var seen = Set<Text>()
+  rows.filter(row => row.batch != "" and seen.add(row.batch))
+}
+
 pub fn site_name(site: Int) -> Str {
   if site == nowhere { "" } else { sites[site] }
 }

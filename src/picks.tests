@@ -112,7 +112,8 @@ fn refusal_of(rows: [Row]) -> Text? {
 
 test "one more pick is refused just when the model says, and for its reason" (seed: u64) {
   set_time_limit(120s)
-  valid = slips.each_book().draw(seed, 24)
+  book = slips.each_book()
+  valid = if each(true, false) { book.draw(seed, 24) } else { book.draw_deliveries(seed, 24) }
   var rng = random.new(seed)
   for added, row in valid {
     if not slips.can_pick(row) or row.from_batch != "" { continue }
@@ -139,5 +140,13 @@ test "the model's books pick by every action, from every place, and from several
   expect drawn.any(rows => {
     picks_by_load = slips.held_for(rows)
     picks_by_load.join([]).any(pick => picks_by_load.count(picks => picks.has(pick)) > 1)
+  })
+}
+
+test "the model's books have picks that draw on several deliveries" {
+  expect List.filled_by(10, seed => slips.Book.trucks.draw_deliveries(u64(seed), 16)).any(rows => {
+    picks_by_load = slips.held_for(rows)
+    deliveries = List.filled_by(rows.size, at => at).filter(at => rows[at].action == "receive")
+    picks_by_load.join([]).any(pick => deliveries.count(at => picks_by_load[at].has(pick)) > 1)
   })
 }

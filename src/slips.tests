@@ -120,21 +120,58 @@ fn shuttle_rows(seed: u64, count: Int) -> List<Row> {
   rows + bins.map(from => Row { minute, action: "empty", from, grams: 0 })[..rng.below(3)]
 }
 
-pub type Book = any_rows(Layout) | stocktake | shuttle
+// Small loads keep coming into two bins, often at the same time, and are moved on or shipped. Few
+// of the other books have enough of them for a pick to draw on several deliveries.
+fn truck_rows(seed: u64, count: Int) -> List<Row> {
+  var rng = random.new(seed), rows = List<Row>(), minute = 0
+  bins = [[0, 1], [0, 2], [2, 3]][rng.below(3)]
+  for at in 0..count {
+    side = rng.below(2)
+    (from, to, grams) = (bins[side], bins[1 - side], 1 + rng.below(3))
+    rows.push(
+      if grams >= weight(rows, from) or rng.below(5) == 0 {
+        certified = rng.below(grams + 1)
+        Row { minute, action: "receive", to: from, grams, batch: "B{at}", certified }
+      } else {
+        match rng.below(6) {
+          0 => Row { minute, action: "make", from, to, grams, batch: "B{at}" }
+          1..=2 => Row { minute, action: "ship", from, to: 6 + rng.below(2), grams }
+          else => Row { minute, action: "move", from, to, grams }
+        }
+      }
+    )
 
-pub fn all_books() -> List<Book> {
-  Layout.all.map(layout => Book.any_rows(layout)) + [:stocktake, :shuttle]
+    minute += rng.below(2)
+  }
+
+  rows
 }
 
-// About `count` rows, many of which pick.
-pub fn Book.draw(self, seed: u64, count: Int) -> List<Row> {
-  rows = match self {
+pub type Book = any_rows(Layout) | stocktake | shuttle | trucks
+
+pub fn all_books() -> List<Book> {
+  Layout.all.map(layout => Book.any_rows(layout)) + [:stocktake, :shuttle, :trucks]
+}
+
+// About `count` rows, which don't pick or share a name.
+pub fn Book.plain_rows(self, seed: u64, count: Int) -> List<Row> {
+  match self {
     :any_rows(layout) => model.random_rows(seed, layout, count)
     :stocktake => model.stocktake_rows(seed, count * 3 / 4)
     :shuttle => shuttle_rows(seed, count * 3 / 4)
+    :trucks => truck_rows(seed, count * 3 / 4)
   }
+}
 
-  fill_in(rows, seed)
+// The same, but many of them pick.
+pub fn Book.draw(self, seed: u64, count: Int) -> List<Row> {
+  fill_in(@plain_rows(seed, count), seed)
+}
+
+// The same, with lots that come in several deliveries. A quarter of these books have no picks.
+pub fn Book.draw_deliveries(self, seed: u64, count: Int) -> List<Row> {
+  rows = model.share_names(@plain_rows(seed, count), seed)
+  if seed % 4 == 3 { rows } else { fill_in(rows, seed) }
 }
 
 pub fn each_book() -> Book { all_books()[each(0..all_books().size)] }
