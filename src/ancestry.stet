@@ -5,7 +5,7 @@ import ./balances { Account }
 import ./books { Entry, Event, Movement, To }
 import ./lots { Lot, Lots }
 import ./parcels { Grams, History, Label, Parcel, ParcelId, Part }
-import ./picks
+import ./picks { Hold }
 import ./places { Place, PlaceId }
 import ./reserve { Reserve }
 import ./routes
@@ -135,14 +135,15 @@ type Factory {
   reserves: List<Reserve>,
 }
 
-pub fn follow(places: [Place], entries: [Entry]) -> Ancestry {
+// `in_order` is whether the user vouches for the order of the books.
+pub fn follow(places: [Place], entries: [Entry], in_order: Bool = false) -> Ancestry {
   proved require books.are_in_order(entries)
   proved require every entry in entries { entry.event.is_plausible() }
 
   claim if succeeds { result.places == places and result.entries == entries }
 
   // This comes first, since it can say more about a pick that overdraws its place.
-  holds = picks.find_holds(places, entries)
+  holds = picks.find_holds(places, entries, in_order)
   accounts = balances.balance(places, entries)
   gains = gains_by_first_entry(accounts)
   prove every at, _ in gains { fills_no_bin(places, entries[at]) }
@@ -161,8 +162,7 @@ pub fn follow(places: [Place], entries: [Entry]) -> Ancestry {
     invariant every id: ParcelId { factory.loose(id) >= 0 }
 
     loss = loss_at_source(accounts, entries, position)
-    held = picks.held_of(holds, position)
-    factory.follow_row(places, entries, position, gains.get(position), loss, held)
+    factory.follow_row(places, entries, position, gains.get(position), loss, holds.get(position))
   }
 
   Factory { history, batches, lots: several, shipments, .. } = take factory
@@ -184,7 +184,7 @@ fn Factory.follow_row(
   at: Size,
   gain: Grams?,
   loss: Int,
-  held: Int,
+  hold: Hold?,
 ) {
   require at < entries.size
   proved require entries[at].event.is_plausible() and loss >= 0
@@ -214,7 +214,7 @@ fn Factory.follow_row(
     }
     :moved(movement) if @lot_of(movement) is some(lot) => {
       load = @deliver(entries, at, movement, lot)
-      @put_down(entry, movement, load, gain, held)
+      @put_down(entry, movement, load, gain, hold)
     }
     :moved(movement) => {
       load = @pick_up(entry, movement, loss)
@@ -231,7 +231,7 @@ fn Factory.follow_row(
 
       // The proof is much quicker if this is known before the load is put down.
       prove batches_have_routes(@batches, @history, places, entries[..at + 1])
-      @put_down(entry, movement, load, gain, held)
+      @put_down(entry, movement, load, gain, hold)
     }
   }
 }
@@ -433,19 +433,18 @@ fn Factory.record_batch(edit self, entries: [Entry], name: Str, take batch: Batc
   @batches[name] = batch
 }
 
-// `held` is how much of the load later rows pick.
+// `hold` is what later rows pick of the load.
 fn Factory.put_down(
   edit self,
   entry: Entry,
   movement: Movement,
   load: Part,
   gain: Grams?,
-  held: Int,
+  hold: Hold?,
 ) {
   proved require @is_at(entry.time) and @history.has_by(load.parcel, entry.time)
   proved require movement.keeps_label()
     or @history.is_parcel_of(load.parcel, entry.time, load.grams)
-  require 0 <= held <= load.grams
   proved require every id: ParcelId { @loose(id) >= load.grams_of(id) }
 
   claim if succeeds { @is_at(entry.time) }
@@ -490,13 +489,11 @@ fn Factory.put_down(
 
   match movement.to {
     :place(place) => {
-      if held > 0 {
+      if hold is some(picked) {
         label = movement.label() else panic("only a load with a label is picked from")
-        @hold(place, label, Part { ..load, grams: held })
-      }
-
-      if held < load.grams {
-        @store(place, entry.time, Part { ..load, grams: load.grams - held })
+        @set_aside(place, label, entry.time, load, picked)
+      } else {
+        @store(place, entry.time, load)
       }
 
       if gain is some(grams) {
@@ -506,6 +503,22 @@ fn Factory.put_down(
     }
     :shipment(name) => @ship(entry, name, load)
     :waste | :supplier => {}
+  }
+}
+
+// Holds what later rows pick of the load, and stores the rest.
+fn Factory.set_aside(edit self, place: PlaceId, name: Str, now: Moment, load: Part, hold: Hold) {
+  require hold.waiting >= 0 and hold.grams <= load.grams + hold.waiting
+
+  var whole = load
+  if hold.waiting > 0 {
+    @hold(place, name, load)
+    whole = @pick(place, name, now, load.grams + hold.waiting)
+  }
+
+  @hold(place, name, Part { ..whole, grams: hold.grams })
+  if hold.grams < whole.grams {
+    @store(place, now, Part { ..whole, grams: whole.grams - hold.grams })
   }
 }
 

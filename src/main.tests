@@ -463,10 +463,10 @@ fn records_in(printed: Str) -> Set<Text> {
 test "books are refused for a clash, or else their order changes nothing" (seed: u64)
     with scenarios {
   set_time_limit(120s)
-  rows = if each(true, false) {
-    model.random_rows(seed, each(model.Layout.all), 20)
-  } else {
-    slips.each_book().draw(seed, 20)
+  rows = match each(0..3) {
+    0 => model.random_rows(seed, each(model.Layout.all), 20)
+    1 => slips.each_book().draw(seed, 20)
+    else => slips.each_book().draw_deliveries(seed, 20)
   }
 
   dealt = model.crowd(rows, seed)
@@ -946,4 +946,37 @@ test "a slip takes the newest delivery, and leaves an older one for later picks"
     """
   expect summaries_with_picks("store,mixed", rows)
     == ["S1: {first}..{first}, Y=100, Y=100", "S2: {second}..{second}, Y=100, Y=100"]
+}
+
+// The certified range of each shipment, when the books are named in this way.
+fn certified_ranges(books: Str) -> List<(Int, Int)> {
+  report = json.parse(run_command("note {books} --json").stdout)
+  report.at("shipments").decode<List<findings.Shipment>>().map(shipment => {
+    (shipment.contents.certified_grams.least, shipment.contents.certified_grams.most)
+  })
+}
+
+// This is an open question in NOTES.md.
+test "loads of a lot that two books put in at the same time are equally new" with scenarios {
+  kind = each("mixed", "oldest-first")
+  plain = each(
+    "2026-03-02,receive,,store,100,Y,,\n",
+    "2026-03-01,receive,,rack,100,Y,,\n2026-03-02,move,rack,store,100,,,Y\n",
+  )
+  organic = "2026-03-02,receive,,store,100,Y,100,\n"
+  orders = "2026-03-03,ship,store,S1,70,,,Y\n2026-03-04,ship,store,S2,130,,,\n"
+  scenarios.run(main, autostart: false, () => {
+    write_file("note", "place,kind\nstore,{kind}\nrack,mixed\n")
+    write_file("plain", factory.picking_header + plain)
+    write_file("organic", factory.picking_header + organic + orders)
+    expect certified_ranges("plain organic") == [(0, 70), (30, 100)]
+    expect certified_ranges("organic plain") == [(0, 70), (30, 100)]
+
+    // If their order is known, the later row is the newer.
+    expect certified_ranges("plain organic --in-order") == [(70, 70), (30, 30)]
+    expect certified_ranges("organic plain --in-order") == [(0, 0), (100, 100)]
+    write_file("both", factory.picking_header + plain + organic + orders)
+    write_file("other", factory.picking_header + "2026-03-02,receive,,store,1,P,,")
+    expect certified_ranges("both other")[0] == (70, 70)
+  })
 }
