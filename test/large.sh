@@ -68,6 +68,43 @@ test "$(grep -c '^{"name":"S.*{"least":500,"most":500}' report.json)" = 25000
 test "$(grep -c '^{"name":"S.*{"least":0,"most":0}' report.json)" = 25000
 test "$(grep -c possible report.json)" = 0
 
+# Two lots come in 30,000 deliveries each. Every delivery of A has its own certified weight.
+{
+  echo "$header"
+  awk 'BEGIN {
+    for (i = 0; i < 30000; i++) {
+      day = sprintf("%d-01-%02d", 2000 + int(i / 20), 1 + i % 20)
+      print day " 08:00,receive,,yarn,600,A," (i % 2 ? 600 : 100)
+      print day " 09:00,receive,,yarn,400,B,"
+      print day " 10:00,ship,yarn,S" i ",1000,,"
+    }
+  }'
+} > delivered.csv
+
+timeout 30 "$PROGRAM" places.csv delivered.csv > report.txt
+grep -qxF 'A, received 2000-01-01 08:00:00 (first of 30,000 deliveries)' report.txt
+grep -qF '18,000,000 g, of which 10,500,000 g' report.txt
+test "$(grep -c '1,000 g, of which 100 g' report.txt)" = 15000
+test "$(grep -c 'parent  A  certain, at least 600 g' report.txt)" = 30000
+
+# Each of 50,000 rounds picks a new delivery of one lot, and what the last round gave back.
+{
+  echo "$header,from_batch"
+  echo "1999-01-01,receive,,goods,30,A,30,"
+  awk 'BEGIN {
+    for (i = 0; i < 50000; i++) {
+      day = sprintf("%d-01-%02d", 2000 + int(i / 20), 1 + i % 20)
+      print day ",receive,,goods,570,A,570,"
+      print day ",move,goods,knit,600,,,A"
+      print day ",ship,knit,S" i ",570,,,"
+      print day ",return,knit,goods,30,,,A"
+    }
+  }'
+} > topped-up.csv
+
+timeout 30 "$PROGRAM" places.csv topped-up.csv --json > report.json
+test "$(grep -c '^{"name":"S.*{"least":570,"most":570}' report.json)" = 50000
+
 # These weights add up to 2^63 - 1.
 cat > heavy.csv <<BOOK
 $header
