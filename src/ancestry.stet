@@ -4,7 +4,7 @@ part proofs/ancestry
 import ./balances { Account }
 import ./books { Entry, Event, Movement, To }
 import ./lots { Lot, Lots }
-import ./parcels { Grams, History, Label, Parcel, ParcelId, Part }
+import ./parcels { Grams, History, Label, Parcel, ParcelId, Part, grams_of }
 import ./picks { Hold }
 import ./places { Place, PlaceId }
 import ./reserve { Reserve }
@@ -30,7 +30,8 @@ pub type Ancestry {
   claim @accounts.map(account => account.place) == @places
   claim balances.agree(@accounts, @entries)
   claim books.are_in_order(@entries)
-  claim batches_agree(@batches, @history, @entries)
+  claim lots.agree(@lots, @entries)
+  claim batches_agree(@batches, @lots, @history, @entries)
   claim shipments_agree(@shipments, @history, @entries)
   // Nothing is in a batch or a shipment unless the rows give it a route there.
   claim batches_have_routes(@batches, @history, @places, @entries)
@@ -44,20 +45,37 @@ spec fn has_label_of(parcel: Parcel, event: Event) -> Bool {
     == if row.from is :supplier(certified) { Label.lot(name, certified) } else { Label.made(name) }
 }
 
-// The batches are just those that the rows name, each with the time and the weight of its one row.
-pub spec fn batches_agree(batches: Map<Text, Batch>, history: History, entries: [Entry]) -> Bool {
+// The batches are just those that the rows name, each with the time of its first row. Only a lot
+// may have more rows. It then has their totals, and any other batch has the weight of its one row.
+pub spec fn batches_agree(
+  batches: Map<Text, Batch>,
+  several: Lots,
+  history: History,
+  entries: [Entry],
+) -> Bool {
   (every name, batch in batches {
     batch.row < entries.size
       and entries[batch.row].names(name)
       and history.parcels.get(batch.parcel) is some(parcel)
-      and has_label_of(parcel, entries[batch.row].event)
-      and history.is_parcel_of(batch.parcel, entries[batch.row].time, entries[batch.row].grams())
+      and parcel.time == entries[batch.row].time
+      and if entries[batch.row].delivers(name) and several.get(name) is some(lot) {
+        parcel.label == Label.lot(name, lot.certified) and parcel.grams == lot.grams
+      } else {
+        has_label_of(parcel, entries[batch.row].event)
+          and parcel.grams == entries[batch.row].grams()
+      }
   })
     and every at, entry in entries {
       if entry.event is :moved(row) and row.batch is some(name) {
-        batches.get(name) is some(batch) and batch.row == at
+        batches.get(name) is some(batch)
+          and (batch.row == at
+            or (batch.row < at and entry.delivers(name) and entries[batch.row].delivers(name)))
       }
     }
+}
+
+pub spec fn named_grams(entries: [Entry], name: Text) -> Int {
+  entries.sum(entry => if entry.names(name) { entry.grams() } else { 0 })
 }
 
 pub spec fn shipped(entries: [Entry], name: Text) -> Int {
@@ -155,6 +173,7 @@ pub fn follow(places: [Place], entries: [Entry], in_order: Bool = false) -> Ance
 
   for position in 0..entries.size {
     invariant every entry in entries[position..] { factory.is_at(entry.time) }
+    invariant lots.agree(factory.lots, entries)
     invariant factory.has_recorded(entries[..position])
     invariant factory.has_stocks_for(places, entries[..position])
     invariant factory.has_routes(places, entries[..position])
@@ -188,12 +207,14 @@ fn Factory.follow_row(
 ) {
   require at < entries.size
   proved require entries[at].event.is_plausible() and loss >= 0
+  proved require books.are_in_order(entries) and lots.agree(@lots, entries)
   proved require gain is none or fills_no_bin(places, entries[at])
   proved require @is_at(entries[at].time) and @has_recorded(entries[..at])
   proved require @has_stocks_for(places, entries[..at]) and @has_routes(places, entries[..at])
   proved require batches_have_routes(@batches, @history, places, entries[..at])
   proved require every id: ParcelId { @loose(id) >= 0 }
 
+  claim identical(@lots, old @lots)
   claim if succeeds { @is_at(entries[at].time) }
   claim if succeeds { @has_recorded(entries[..at + 1]) }
   claim if succeeds { @has_stocks_for(places, entries[..at + 1]) }
@@ -212,28 +233,90 @@ fn Factory.follow_row(
       @stocks[place].clear()
       @reserves[place] = Reserve.new()
     }
-    :moved(movement) if @lot_of(movement) is some(lot) => {
-      load = @deliver(entries, at, movement, lot)
-      @put_down(entry, movement, load, gain, hold)
-    }
     :moved(movement) => {
-      load = @pick_up(entry, movement, loss)
-      prove every source: Text {
-        if @history.may_contain(load.parcel, source) {
-          routes.may_move(places, entries[..at], entry, source)
-        }
-      }
-
-      if movement.batch is some(name) {
-        made_in: Text? = if movement.from is :place(place) { places[place].name } else { none }
-        @record_batch(entries, name, Batch { parcel: load.parcel, made_in, row: at })
-      }
-
-      // The proof is much quicker if this is known before the load is put down.
-      prove batches_have_routes(@batches, @history, places, entries[..at + 1])
+      load = @take_load(places, entries, at, movement, loss)
       @put_down(entry, movement, load, gain, hold)
     }
   }
+}
+
+// Returns what this row moves, and records the batch that it names.
+fn Factory.take_load(
+  edit self,
+  places: [Place],
+  entries: [Entry],
+  at: Size,
+  movement: Movement,
+  loss: Int,
+) -> Part {
+  proved require at < entries.size and entries[at].event == :moved(movement)
+  proved require movement.is_plausible() and loss >= 0
+  proved require books.are_in_order(entries) and lots.agree(@lots, entries)
+  proved require @is_at(entries[at].time) and @has_recorded(entries[..at])
+  proved require @has_routes(places, entries[..at])
+  proved require batches_have_routes(@batches, @history, places, entries[..at])
+  proved require every id: ParcelId { @loose(id) >= 0 }
+
+  claim identical(@lots, old @lots) and @stocks.size == old @stocks.size
+  claim every id, stock in @stocks { stock.order == (old @stocks)[id].order }
+  claim if succeeds { batches_agree(@batches, @lots, @history, entries[..at + 1]) }
+  claim if succeeds { shipments_agree(@shipments, @history, entries[..at]) }
+  claim if succeeds { @has_routes(places, entries[..at]) }
+  claim if succeeds {
+    batches_have_routes(@batches, @history, places, entries[..at + 1])
+  }
+
+  claim if succeeds {
+    @is_at(entries[at].time)
+      and @history.has_by(result.parcel, entries[at].time)
+      and result.grams == movement.grams
+      and @has_true_label(movement, result.parcel)
+      and (movement.to is :place(_)
+        or @history.is_parcel_of(result.parcel, entries[at].time, result.grams))
+  }
+
+  claim if succeeds {
+    every id: ParcelId { @loose(id) >= result.grams_of(id) }
+  }
+
+  claim if succeeds {
+    every id in 0..@stocks.size {
+      @grams_in(id)
+        == (old self).grams_in(id)
+          - if movement.from is :place(from) and from == id { movement.grams } else { 0 }
+    }
+  }
+
+  claim if succeeds {
+    every source: Text {
+      if @history.may_contain(result.parcel, source) {
+        routes.may_move(places, entries[..at], entries[at], source)
+      }
+    }
+  }
+
+  entry = entries[at]
+  if movement.from is :supplier(_)
+      and movement.batch is some(name)
+      and @lots.get(name) is some(lot) {
+    @record_lot(entries, at, name, lot)
+    prove batches_have_routes(@batches, @history, places, entries[..at + 1])
+    return @deliver(entry.time, name, movement, lot)
+  }
+
+  load = @pick_up(entry, movement, loss)
+  prove every source: Text {
+    if @history.may_contain(load.parcel, source) {
+      routes.may_move(places, entries[..at], entry, source)
+    }
+  }
+
+  if movement.batch is some(name) {
+    made_in: Text? = if movement.from is :place(place) { places[place].name } else { none }
+    @record_batch(entries, name, Batch { parcel: load.parcel, made_in, row: at })
+  }
+
+  load
 }
 
 // A gain only shows at the end of a run, but may be in anything that the run gave out. So it goes
@@ -263,27 +346,63 @@ fn loss_at_source(accounts: [Account], entries: [Entry], at: Size) -> Int {
   if movement.from is :place(place) { accounts[place].loss_after(at) } else { 0 }
 }
 
-// The lot that this row is a delivery of, if it has others.
-fn Factory.lot_of(self, movement: Movement) -> Lot? {
-  if movement.from is :supplier(_) { @lots.get(try movement.batch) } else { none }
-}
-
 // The whole lot is one parcel, which links lead to, but each part of it only comes in by its row.
-fn Factory.deliver(edit self, entries: [Entry], at: Size, movement: Movement, lot: Lot) -> Part {
-  name = movement.batch else panic("a lot that's received has a name")
-  :supplier(certified) = movement.from else panic("a delivery comes from a supplier")
-  now = entries[at].time
-  if at == lot.first_row {
-    whole = @history.introduce(:lot(name, lot.certified), now, lot.grams)
-    @record_batch(entries, name, Batch { parcel: whole.parcel, made_in: none, row: at })
-    @undelivered[whole.parcel] = whole.grams
+fn Factory.record_lot(edit self, entries: [Entry], at: Size, name: Str, lot: Lot) {
+  proved require at < entries.size and entries[at].delivers(name)
+  proved require @lots.get(name) == lot and lot.is_total_of(entries, name)
+  proved require @is_at(entries[at].time)
+    and batches_agree(@batches, @lots, @history, entries[..at])
+  proved require every id: ParcelId { @loose(id) >= 0 }
+
+  claim @history.continues(old @history)
+  claim if succeeds { batches_agree(@batches, @lots, @history, entries[..at + 1]) }
+  claim if succeeds {
+    @is_at(entries[at].time) and every id: ParcelId { @loose(id) >= 0 }
   }
 
+  // The only batch that may be new is the lot, which is made of no other.
+  claim if succeeds {
+    every other, batch in @batches {
+      (old @batches).get(other) == batch
+        or (batch.row == at and every source: Text {
+          if @history.may_contain(batch.parcel, source) { source == name }
+        })
+    }
+  }
+
+  if at != lot.first_row {
+    prove entries[..at][lot.first_row].delivers(name)
+    return
+  }
+
+  whole = @history.introduce(:lot(name, lot.certified), entries[at].time, lot.grams)
+  @record_batch(entries, name, Batch { parcel: whole.parcel, made_in: none, row: at })
+  @undelivered[whole.parcel] = whole.grams
+}
+
+fn Factory.deliver(edit self, now: Moment, name: Str, movement: Movement, lot: Lot) -> Part {
+  proved require movement.is_plausible() and @is_at(now)
+  proved require @batches.get(name) is some(batch) and @history.has_by(batch.parcel, now)
+  proved require every id: ParcelId { @loose(id) >= 0 }
+
+  claim @history.continues(old @history) and @is_at(now) and @history.has_by(result.parcel, now)
+  claim result.grams == movement.grams and @is_all_of(result.parcel, name)
+  claim every id: ParcelId { @loose(id) >= result.grams_of(id) }
+
+  // Unless all the lot's grams are alike, a delivery has its own row's time and certified weight.
+  claim if not lot.is_uniform() and movement.from is :supplier(certified) {
+    @history.is_parcel_of(result.parcel, now, movement.grams)
+      and @history.parcels[result.parcel].label == :delivery(certified)
+  }
+
+  :supplier(certified) = movement.from else panic("a delivery comes from a supplier")
   part = Part { parcel: @parcel_of(name), grams: movement.grams }
   @undelivered[part.parcel] -= part.grams
 
   // Loads of one parcel are much quicker to trace, above all through picks.
-  if lot.is_uniform() { part } else { @history.combine(:delivery(certified), now, [part]) }
+  if lot.is_uniform() { return part }
+  prove every id: ParcelId { @loose(id) >= part.grams_of(id) }
+  @history.combine(:delivery(certified), now, [part])
 }
 
 fn Factory.pick_up(edit self, entry: Entry, movement: Movement, loss: Int) -> Part {
@@ -318,13 +437,12 @@ fn Factory.pick_up(edit self, entry: Entry, movement: Movement, loss: Int) -> Pa
 
   // A row that picks holds only that batch.
   claim if succeeds and movement.from is :place(_) and movement.from_batch is some(name) {
-    @batches.get(name) is some(batch)
-      and if movement.keeps_label() {
-        result.parcel == batch.parcel
-      } else {
-        @history.parcels[result.parcel].parts
-          == [Part { parcel: batch.parcel, grams: movement.grams }]
-      }
+    if movement.keeps_label() {
+      @is_all_of(result.parcel, name)
+    } else {
+      @history.parcels[result.parcel].parts.size == 1
+        and @is_all_of(@history.parcels[result.parcel].parts[0].parcel, name)
+    }
   }
 
   // The load is made only of what was where it came from.
@@ -371,6 +489,7 @@ fn Factory.pick_up(edit self, entry: Entry, movement: Movement, loss: Int) -> Pa
   }
 
   label: Label = if movement.batch is some(name) { :made(name) } else { :unnamed }
+  prove every id: ParcelId { @loose(id) >= grams_of(parts, id) }
   load = @history.combine(label, entry.time, parts)
 
   // New parcels change nothing that's held. Saying so keeps the proof quick.
@@ -391,20 +510,41 @@ fn Factory.parcel_of(self, label: Str) -> ParcelId {
 
 fn Factory.pick(edit self, place: PlaceId, name: Str, now: Moment, grams: Grams) -> Part {
   proved require @is_at(now)
+  proved require every id: ParcelId { @loose(id) >= 0 }
 
   claim every id: ParcelId { @loose(id) == (old self).loose(id) + result.grams_of(id) }
   claim @is_at(now) and @history.has_by(result.parcel, now)
+  claim @history.continues(old @history) and @is_all_of(result.parcel, name)
+  claim result.grams == grams and @reserves.size == old @reserves.size
+  claim every id in 0..@stocks.size {
+    @grams_in(id) == (old self).grams_in(id) - if id == place { grams } else { 0 }
+  }
+
   claim every batch: Text {
     if @history.may_contain(result.parcel, batch) { (old self).may_hold(:place(place), batch) }
   }
 
   claim every id, reserve in @reserves {
     every batch: Text {
-      if reserve.may_contain(@history, batch) { (old @reserves)[id].may_contain(@history, batch) }
+      if reserve.may_contain(@history, batch) {
+        (old @reserves)[id].may_contain(old @history, batch)
+      }
     }
   }
 
   parts = @reserves[place].release(@parcel_of(name), grams)
+  prove every id: ParcelId { @loose(id) == (old self).loose(id) + grams_of(parts, id) }
+  prove every part in parts {
+    @history.has_by(part.parcel, now) and @is_all_of(part.parcel, name)
+  }
+
+  prove @is_at(now)
+  prove every id, reserve in @reserves {
+    every batch: Text {
+      if reserve.may_contain(@history, batch) { (old @reserves)[id].may_contain(@history, batch) }
+    }
+  }
+
   if parts.size == 1 { parts[0] } else { @history.combine(:unnamed, now, parts) }
 }
 
@@ -443,8 +583,9 @@ fn Factory.put_down(
   hold: Hold?,
 ) {
   proved require @is_at(entry.time) and @history.has_by(load.parcel, entry.time)
-  proved require movement.keeps_label()
+  proved require movement.to is :place(_)
     or @history.is_parcel_of(load.parcel, entry.time, load.grams)
+  proved require @has_true_label(movement, load.parcel)
   proved require every id: ParcelId { @loose(id) >= load.grams_of(id) }
 
   claim if succeeds { @is_at(entry.time) }
@@ -509,6 +650,10 @@ fn Factory.put_down(
 // Holds what later rows pick of the load, and stores the rest.
 fn Factory.set_aside(edit self, place: PlaceId, name: Str, now: Moment, load: Part, hold: Hold) {
   require hold.waiting >= 0 and hold.grams <= load.grams + hold.waiting
+  proved require @is_at(now) and @history.has_by(load.parcel, now) and @is_all_of(load.parcel, name)
+  proved require every id: ParcelId { @loose(id) >= load.grams_of(id) }
+
+  claim @has_put(old self, place, load) and @is_at(now)
 
   var whole = load
   if hold.waiting > 0 {
@@ -523,6 +668,8 @@ fn Factory.set_aside(edit self, place: PlaceId, name: Str, now: Moment, load: Pa
 }
 
 fn Factory.hold(edit self, place: PlaceId, name: Str, part: Part) {
+  proved require @is_all_of(part.parcel, name)
+
   claim @has_put(old self, place, part)
   claim every now: Moment {
     if (old self).is_at(now) and @history.has_by(part.parcel, now) { @is_at(now) }

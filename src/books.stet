@@ -46,15 +46,28 @@ pub spec fn Entry.is_no_later_than(self, other: Entry) -> Bool {
 
 pub spec fn Entry.names(self, batch: Text) -> Bool { @event is :moved(row) and row.batch == batch }
 
+pub spec fn Entry.delivers(self, lot: Text) -> Bool {
+  @event is :moved(row) and row.batch == lot and row.from is :supplier(_)
+}
+
 pub spec fn Entry.goes_to(self, site: To) -> Bool { @event is :moved(row) and row.to == site }
 
 pub spec fn Entry.grams(self) -> Int {
   if @event is :moved(row) { row.grams } else { 0 }
 }
 
-// Whether a lot has no more certified cotton than it weighs.
+pub spec fn Entry.certified(self) -> Int {
+  if @event is :moved(row) and row.from is :supplier(certified) { certified } else { 0 }
+}
+
+// Whether what's received goes into a place, with no more certified cotton than it weighs, and
+// nothing is picked from a shipment.
 pub spec fn Movement.is_plausible(self) -> Bool {
-  if @from is :supplier(certified) { 0 <= certified <= @grams } else { true }
+  match @from {
+    :supplier(certified) => 0 <= certified <= @grams and @to is :place(_)
+    :place(_) => true
+    :shipment(_) => @from_batch is none
+  }
 }
 
 pub spec fn Event.is_plausible(self) -> Bool {

@@ -1,7 +1,9 @@
 // What's reported, in the names that the books use. The fields' names are the JSON report's too.
 import json { Json }
 import time
-import ./ancestry { Ancestry, last_shipped, shipped, sources_come_first }
+import ./ancestry {
+  Ancestry, batch_weighs_its_rows, last_shipped, named_grams, shipped, sources_come_first,
+}
 import ./balances { Account }
 import ./books { Entry }
 import ./parcels { Depth, History, ParcelId }
@@ -77,6 +79,12 @@ spec fn Contents.is_within_its_weight(self) -> Bool {
     and every link in @links() { 0 <= link.least_grams <= @grams }
 }
 
+spec fn is_first_to_name(entries: [Entry], at: Int, name: Text) -> Bool {
+  0 <= at < entries.size
+    and entries[at].names(name)
+    and every earlier in 0..at { not entries[earlier].names(name) }
+}
+
 // There may be far more links than rows, so only one batch's are held at a time.
 pub fn each_batch<E>(ancestry: Ancestry, visit: fn(Batch) fails E) {
   var tracer = Tracer.new(ancestry.history)
@@ -94,17 +102,18 @@ fn batch_named(ancestry: Ancestry, edit tracer: Tracer, name: Text) -> Batch {
   claim tracer.is_ready_for(ancestry.history) and result.name == name
   claim result.contents.is_right_for(ancestry.history, ancestry.batches[name].parcel)
   claim result.contents.is_within_its_weight()
-  claim every entry in ancestry.entries {
-    if entry.names(name) {
-      result.time == clock_text(entry.time) and result.contents.grams == entry.grams()
-    }
+  claim result.contents.grams == named_grams(ancestry.entries, name)
+  claim every at, entry in ancestry.entries {
+    if is_first_to_name(ancestry.entries, at, name) { result.time == clock_text(entry.time) }
   }
 
   // No batch descends from material that arrived after it was made.
   claim every link in result.contents.links() {
     every made in ancestry.entries {
-      every arrived in ancestry.entries {
-        if made.names(name) and arrived.names(link.batch) { arrived.is_no_later_than(made) }
+      every at, arrived in ancestry.entries {
+        if made.names(name) and is_first_to_name(ancestry.entries, at, link.batch) {
+          arrived.is_no_later_than(made)
+        }
       }
     }
   }
@@ -121,6 +130,7 @@ fn batch_named(ancestry: Ancestry, edit tracer: Tracer, name: Text) -> Batch {
   batch = ancestry.batches.get(name) else panic("it's one of the batches")
   contents = contents_of(ancestry, edit tracer, batch.parcel)
   proof sources_come_first(ancestry, name)
+  proof batch_weighs_its_rows(ancestry, name)
   Batch {
     name,
     time: clock_text(ancestry.history.parcels[batch.parcel].time),

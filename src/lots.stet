@@ -10,9 +10,61 @@ pub fn Lot.is_uniform(self) -> Bool { @certified == 0 or @certified == @grams }
 
 pub type Lots = Map<Text, Lot>
 
+pub spec fn delivered_grams(entries: [Entry], name: Text) -> Int {
+  entries.sum(entry => if entry.delivers(name) { entry.grams() } else { 0 })
+}
+
+pub spec fn delivered_certified(entries: [Entry], name: Text) -> Int {
+  entries.sum(entry => if entry.delivers(name) { entry.certified() } else { 0 })
+}
+
+// Whether this is what the rows that deliver that name add up to.
+pub spec fn Lot.is_total_of(self, entries: [Entry], name: Text) -> Bool {
+  @first_row < entries.size
+    and entries[@first_row].delivers(name)
+    and (every at in 0..@first_row { not entries[at].delivers(name) })
+    and @deliveries == entries.count(entry => entry.delivers(name))
+    and @grams == delivered_grams(entries, name)
+    and @certified == delivered_certified(entries, name)
+    and 0 <= @certified <= @grams
+}
+
+// Whether these are just the lots that several rows deliver.
+pub spec fn agree(lots: Lots, entries: [Entry]) -> Bool {
+  every name: Text {
+    if lots.get(name) is some(lot) {
+      lot.deliveries > 1 and lot.is_total_of(entries, name)
+    } else {
+      entries.count(entry => entry.delivers(name)) <= 1
+    }
+  }
+}
+
+// Whether that name's first delivery is at this row, and is all that there is unless it's in
+// `lots`.
+spec fn starts_at(lots: Lots, entries: [Entry], name: Text, first_row: Size?) -> Bool {
+  at = first_row
+    else return not lots.has(name) and every entry in entries { not entry.delivers(name) }
+
+  at < entries.size
+    and entries[at].delivers(name)
+    and (every earlier in 0..at { not entries[earlier].delivers(name) })
+    and (lots.has(name)
+      or (entries.count(entry => entry.delivers(name)) == 1
+        and delivered_grams(entries, name) == entries[at].grams()
+        and delivered_certified(entries, name) == entries[at].certified()))
+}
+
 pub fn with_several_deliveries(entries: [Entry]) -> Lots {
+  proved require every entry in entries { entry.event.is_plausible() }
+
+  claim agree(result, entries)
+
   var first_rows = Map<Str, Size>(), lots = Lots()
   for at, entry in entries {
+    invariant agree(lots, entries[..at])
+    invariant every each: Text { starts_at(lots, entries[..at], each, first_rows.get(each)) }
+
     (name, delivery) = delivery_at(entry, at) else continue
     first_row = first_rows.get_or_insert(name, at)
     if first_row == at { continue }

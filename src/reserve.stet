@@ -39,9 +39,12 @@ pub spec fn Reserve.may_contain(self, history: History, batch: Text) -> Bool {
   }
 }
 
-pub spec fn Reserve.is_there_by(self, history: History, now: Moment) -> Bool {
-  every _, loads in @by_batch {
-    every load in loads { history.has_by(load.parcel, now) }
+// Whether each load is there by now, and is all of the batch that it's held as.
+pub spec fn Reserve.is_by_batch(self, history: History, now: Moment) -> Bool {
+  every batch, loads in @by_batch {
+    every load in loads {
+      history.has_by(load.parcel, now) and history.is_all_of(load.parcel, batch)
+    }
   }
 }
 
@@ -82,8 +85,20 @@ pub fn Reserve.release(edit self, batch: ParcelId, grams: Grams) -> List<Part> {
 }
 
 fn take_newest(edit loads: List<Part>, grams: Grams) -> List<Part> {
+  claim weight(result) == grams and weight(loads) == weight(old loads) - grams
+  claim every id: ParcelId {
+    grams_of(result, id) + grams_of(loads, id) == grams_of(old loads, id)
+  }
+
+  claim every part in result + loads {
+    any load in old loads { load.parcel == part.parcel }
+  }
+
   var parts = List<Part>(), wanted: Int = grams
   while wanted > 0 {
+    invariant wanted >= 0 and weight(parts) == grams - wanted
+    invariant weight(loads) + weight(parts) == weight(old loads)
+
     newest = loads.pop() else panic("all that a row picks was held for it")
     taken = min(wanted, newest.grams)
     parts.push(Part { ..newest, grams: taken })

@@ -10,13 +10,17 @@ spec fn Shipment.still_out_of(self, id: Int) -> Int {
 // Whether all that lies in a place or has been shipped was there by now, and is kept by its age.
 spec fn Factory.is_at(self, now: Moment) -> Bool {
   (every stock in @stocks { stock.is_by_age(@history, now) })
-    and (every reserve in @reserves { reserve.is_there_by(@history, now) })
+    and (every reserve in @reserves { reserve.is_by_batch(@history, now) })
     and every _, shipment in @shipments { @history.has_by(shipment.parcel, now) }
 }
 
-// How much of a parcel is neither in a later one, nor in a place, nor out in a shipment.
+// How much of a parcel is neither still to come, nor in a later one, nor in a place, nor out in a
+// shipment.
 spec fn Factory.loose(self, id: ParcelId) -> Int {
+  claim result <= @history.unused(id)
+
   @history.unused(id)
+    - (@undelivered.get(id) else 0)
     - @stocks.sum(stock => stock.grams_of(id))
     - @reserves.sum(reserve => reserve.grams_of(id))
     - @shipments.values().sum(shipment => shipment.still_out_of(id))
@@ -34,7 +38,19 @@ spec fn Factory.may_hold(self, site: To, batch: Text) -> Bool {
 }
 
 spec fn Factory.has_recorded(self, entries: [Entry]) -> Bool {
-  batches_agree(@batches, @history, entries) and shipments_agree(@shipments, @history, entries)
+  batches_agree(@batches, @lots, @history, entries)
+    and shipments_agree(@shipments, @history, entries)
+}
+
+// Whether the parcel is all of the batch with this name.
+spec fn Factory.is_all_of(self, id: ParcelId, name: Text) -> Bool {
+  @batches.get(name) is some(batch) and @history.is_all_of(id, batch.parcel)
+}
+
+// Whether a load that this row puts into a place is all of the batch that it's labeled as.
+spec fn Factory.has_true_label(self, movement: Movement, load: ParcelId) -> Bool {
+  name = (movement.batch else movement.from_batch) else return true
+  movement.to is not :place(_) or @is_all_of(load, name)
 }
 
 // All that lies in a place, whether it's held or not.
@@ -84,18 +100,15 @@ spec fn fills_no_bin(places: [Place], entry: Entry) -> Bool {
   }
 }
 
-// Every batch that's in another was named on an earlier row, and so at no later time.
+// Every batch that's in another was first named on an earlier row, and so at no later time.
 pub proof fn sources_come_first(ancestry: Ancestry, name: Text) {
   require ancestry.batches.has(name)
 
   claim every source: Text {
     every made in ancestry.entries {
-      every arrived in ancestry.entries {
-        if made.names(name)
-            and arrived.names(source)
-            and ancestry.history.may_contain(ancestry.batches[name].parcel, source) {
-          arrived.is_no_later_than(made)
-        }
+      if made.names(name) and ancestry.history.may_contain(ancestry.batches[name].parcel, source) {
+        ancestry.batches.get(source) is some(arrived)
+          and ancestry.entries[arrived.row].is_no_later_than(made)
       }
     }
   }
@@ -108,4 +121,45 @@ pub proof fn sources_come_first(ancestry: Ancestry, name: Text) {
   } by {
     routes.held_batch_was_named(ancestry.places, ancestry.entries[..batch.row], source)
   }
+}
+
+// A batch weighs what all the rows that name it do.
+pub proof fn batch_weighs_its_rows(ancestry: Ancestry, name: Text) {
+  require ancestry.batches.has(name)
+
+  claim ancestry.history.parcels[ancestry.batches[name].parcel].grams
+    == named_grams(ancestry.entries, name)
+
+  batch = ancestry.batches[name]
+  if ancestry.entries[batch.row].delivers(name) and ancestry.lots.has(name) {
+    deliveries_weigh_all(ancestry.entries, name)
+  } else {
+    prove every at, entry in ancestry.entries { at == batch.row or not entry.names(name) } by {
+      if batch.row < at and entry.delivers(name) and ancestry.entries[batch.row].delivers(name) {
+        two_deliveries_count(ancestry.entries, name, batch.row, at)
+      }
+    }
+
+    one_row_weighs_all(ancestry.entries, name, batch.row)
+  }
+}
+
+proof fn deliveries_weigh_all(entries: [Entry], name: Text) {
+  require every entry in entries { entry.delivers(name) or not entry.names(name) }
+
+  claim named_grams(entries, name) == lots.delivered_grams(entries, name)
+}
+
+proof fn two_deliveries_count(entries: [Entry], name: Text, first: Int, second: Int) {
+  require 0 <= first < second < entries.size
+  require entries[first].delivers(name) and entries[second].delivers(name)
+
+  claim entries.count(entry => entry.delivers(name)) > 1
+}
+
+proof fn one_row_weighs_all(entries: [Entry], name: Text, row: Int) {
+  require 0 <= row < entries.size
+  require every at, entry in entries { entry.names(name) == (at == row) }
+
+  claim named_grams(entries, name) == entries[row].grams()
 }
