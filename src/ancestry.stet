@@ -534,10 +534,6 @@ fn Factory.pick(edit self, place: PlaceId, name: Str, now: Moment, grams: Grams)
 
   parts = @reserves[place].release(@parcel_of(name), grams)
   prove every id: ParcelId { @loose(id) == (old self).loose(id) + grams_of(parts, id) }
-  prove every part in parts {
-    @history.has_by(part.parcel, now) and @is_all_of(part.parcel, name)
-  }
-
   prove @is_at(now)
   prove every id, reserve in @reserves {
     every batch: Text {

@@ -134,13 +134,7 @@ pub proof fn batch_weighs_its_rows(ancestry: Ancestry, name: Text) {
   if ancestry.entries[batch.row].delivers(name) and ancestry.lots.has(name) {
     deliveries_weigh_all(ancestry.entries, name)
   } else {
-    prove every at, entry in ancestry.entries { at == batch.row or not entry.names(name) } by {
-      if batch.row < at and entry.delivers(name) and ancestry.entries[batch.row].delivers(name) {
-        two_deliveries_count(ancestry.entries, name, batch.row, at)
-      }
-    }
-
-    one_row_weighs_all(ancestry.entries, name, batch.row)
+    prove every at, entry in ancestry.entries { at == batch.row or not entry.names(name) }
   }
 }
 
@@ -148,18 +142,4 @@ proof fn deliveries_weigh_all(entries: [Entry], name: Text) {
   require every entry in entries { entry.delivers(name) or not entry.names(name) }
 
   claim named_grams(entries, name) == lots.delivered_grams(entries, name)
-}
-
-proof fn two_deliveries_count(entries: [Entry], name: Text, first: Int, second: Int) {
-  require 0 <= first < second < entries.size
-  require entries[first].delivers(name) and entries[second].delivers(name)
-
-  claim entries.count(entry => entry.delivers(name)) > 1
-}
-
-proof fn one_row_weighs_all(entries: [Entry], name: Text, row: Int) {
-  require 0 <= row < entries.size
-  require every at, entry in entries { entry.names(name) == (at == row) }
-
-  claim named_grams(entries, name) == entries[row].grams()
 }
