@@ -32,7 +32,7 @@ The rest are stock books, with the columns `time`, `action`, `from`, `to`, `gram
 
 | action | from | to | grams | batch | certified_grams | from_batch |
 |-|-|-|-|-|-|-|
-| `receive` a lot, or opening stock | | place | yes | new name | blank means 0 | |
+| `receive` a lot, or opening stock | | place | yes | new name, or an earlier lot's | blank means 0 | |
 | `move` | place | place | yes | | | if known |
 | `make` a batch | place | place | yes | new name | | if known |
 | `waste` | place | | yes | | | if known |
@@ -42,6 +42,29 @@ The rest are stock books, with the columns `time`, `action`, `from`, `to`, `gram
 | `empty`: cleaned out, or found empty | place | | | | | |
 
 Until a machine is recorded as `empty`, whatever hasn't come out of it may still be inside, and may turn up in any later batch.
+
+## A lot in several deliveries
+A `receive` row may repeat the name on an earlier `receive` row, in any book and into any place. Those rows are *deliveries* of one lot. This is [example/deliveries.csv](example/deliveries.csv), in which `greige-bin` is mixed:
+
+    time,action,from,to,grams,batch,certified_grams
+    2026-03-01,receive,,greige-bin,600,Y,600
+    2026-03-02,receive,,greige-bin,400,Y,300
+    2026-03-03,ship,greige-bin,Order-1,500,,
+
+Its report includes:
+
+    Y, received 2026-03-01 00:00:00 (first of 2 deliveries)
+      1,000 g, of which 900 g (90.0%) is certified
+
+    Order-1, shipped 2026-03-03 00:00:00
+      500 g, of which 400 to 500 g (80.0% to 100.0%) is certified
+      parent  Y  certain, at least 500 g
+
+- Both reports list the lot once, in the position and with the time of its first delivery, and with the totals of its rows. Only the text says how many deliveries it had.
+- A link is to the lot as a whole, so it can be certain even if no one delivery has to be there. Links are in the order in which batches are listed.
+- Each delivery keeps its own certified weight, and takes its own turn in an oldest-first bin.
+- Every delivery has the lot's name as its label, so one pick may draw on several, newest first.
+- A `make` row needs a new name, and a `receive` row can't use the name of a batch that was made.
 
 ## Saying which batch was picked
 A row with a `from_batch` *picks*: all its grams were of that batch, though they may be any grams of it. This is [example/slips.csv](example/slips.csv), in which `greige-bin` is mixed:
@@ -64,6 +87,7 @@ With no picks, each order could be 0 to 100% certified. With them, Order-2 is al
 - **Stock that's missing from an oldest-first bin.** If the bin is found `empty` with L grams missing, that much may have been passed over since it was last empty. In that stretch, a `move`, `make` or `ship` row of W grams may take any of the oldest W + L grams that the books have in the bin, or any grams if it holds fewer. What's passed over keeps its age, and other stretches are unaffected.
 - **Waste and returns from an oldest-first bin.** Unless it picks, a `waste` row, or a `return` row to anywhere, may take any grams in the bin that aren't held. All that stays behind then counts as having entered at that row's time, so it's equally old, and still goes before later loads. Both rules can apply in one stretch.
 - **Two books at the same time.** Books are refused if two rows in different books have exactly the same time and use the same place or shipment, and at least one of them takes from it or empties it. Rows that both only put in are fine, and `supplier` is no place. Give such rows times of day, or use `--in-order` to vouch that the book that's named first comes first. Without that option, the order of the books changes only the order of listing. Within one book, the higher row comes first.
+- **Two loads of a lot at the same time.** If different books put loads with one label into a place at exactly the same time, they're equally new, so a pick may be any of their grams. With `--in-order`, the later row is the newer.
 
 ## How sure it is
 The figures take the books at their word, so these limits remain:
@@ -71,14 +95,15 @@ The figures take the books at their word, so these limits remain:
 - A loss can lengthen the lists of possible links, since a few grams of any earlier lot in its stretch may have been passed over. So can waste and returns.
 - Picks are taken at their word. A wrong slip that the stock could have met gives wrong figures, for other rows too.
 - Newest first is a convention. If an older load of the batch was really picked, an oldest-first bin's other rows may have had other grams than those reported. It also means that a slip on a `move` or a `return` can widen an earlier row's range, by labeling a newer load for a later pick to take.
+- A slip can't say which delivery was picked, so deliveries that slips must tell apart still need a name each. That matters when they aren't certified alike: the figures are those of the newest, even if an older one was really picked, and one more slip can move a later pick to an older delivery.
 - Labeled stock that's moved on a blank row can't be picked again, even if it can only be one batch.
 - Dye or water should be a `receive` row into the machine, since only a machine's net gain is seen. If 5 g of unrecorded dye replaces 5 g of certified fabric, the batch is still called all certified.
 
 The proofs begin at the rows as they were read, and end at the records that are handed to the two reports. They take it that the program finishes: that it never crashes or hangs is only tested.
 
 **Proved of the books**
-- Rows are followed in order of time. Each batch has the time and the weight of the one row that names it, and a lot has that row's certified weight. A shipment has the weight of all its rows, and the time of the last.
-- No batch has a parent or an origin whose row is dated after its own.
+- Rows are followed in order of time. Only `receive` rows share a name. Each batch has the time of the first row that names it and the weight of them all, and a lot has their certified weight. A shipment has the weight of all its rows, and the time of the last.
+- No batch has a parent or an origin whose first row is dated after its own.
 - A batch or a shipment is only linked to batches that the rows give a route to it, and no route passes through the emptying of a place. So a bin that was found empty, or had its last gram taken, passes on only what later rows bring into it. The same goes for a machine after an `empty` row. Routes are defined in [src/routes.stet](src/routes.stet).
 - A row that picks is given grams of that batch and nothing else, and a route through it is only open to that batch and what it may have been made of. No gram is used twice, whether it's held or not.
 - Without `--in-order`, no books are followed in which two rows clash by the rule above, and the check for that refuses no others.
@@ -96,14 +121,16 @@ The proofs begin at the rows as they were read, and end at the records that are 
 **Only tested**
 - That the graph allows exactly what the books do, which is what makes the last three points true of the factory. It's proved to invent no route, but not to keep every one, nor to put a machine's gain in the right place. On small random books, all links and figures match a model that tries every path of every gram. Those books come in three files, and move material among two bins of each kind, two machines and two shipments. The figures also match a library's maximum flow.
 - Which loss a row is given, which rows may take any grams, and the weights and the age of what's passed over or left behind. The model has those rules. Random books are also acted out with any grams vanishing, wasted or returned, and every range and link must be true of the outcome.
-- Which grams are held for a pick, and the refusals of picks. The model has those rules too. On random books, slips that are written from what really happened in mixed bins and machines are accepted and give true figures, picks change no run or balance, and with no oldest-first bin, books with picks have no wider range or further link than with none.
+- Which grams are held for a pick, and the refusals of picks. The model has those rules too. On random books, slips that are written from what really happened in mixed bins and machines are accepted and give true figures (if each lot's deliveries are all certified or all not), picks change no run or balance, and with no oldest-first bin, books with picks have no wider range or further link than with none.
+- That a lot is linked at most once and in its place, that each delivery's certified cotton only goes where that delivery could, and that sharing a name changes no run or balance. The model has deliveries too. Loads that are equally new are checked by examples, and on random books against the figures for the books' own order.
 - That the order of books with no clash changes no link or figure, and that a refusal names rows that clash.
 - Where one run ends and the next begins, its times, and whether it's open. Also where a batch was made, how a time is written in a record, and how much of a shipment came back.
 - Reading the files, the order of rows with the same time, and all other refusals.
 - That each batch and shipment is printed once, and that the text and the JSON say what the records do.
 
 ## Size
-A book of 1.2 million rows, with oldest-first bins and machines that are emptied after each run, took 1 to 3 seconds and 500 MB, or about a fifth longer and 560 MB when its moves, waste and shipments all picked. 10,000 short books took under a second. Time grows with the square of the size in these cases:
+A book of 1.2 million rows, with oldest-first bins and machines that are emptied after each run, took 1 to 3 seconds and 500 MB, or about a fifth longer and 560 MB when its moves, waste and shipments all picked. It takes about as long if its lots come in many deliveries. 10,000 short books took under a second. Time grows with the square of the size in these cases:
 - Mixed bins or machines are never emptied, so each batch may descend from all earlier ones. 46,000 such rows gave 1.7 GB of links in 35 seconds. Even with just one lot, 30,000 rows took 20 seconds.
 - An oldest-first bin goes a long time without being empty, and has a loss, or frequent waste or returns. 6,000 lots and 3,000 shipments in one such stretch gave 1 GB of links in 3 seconds.
-- One shipment or batch is made of very many lots, batches or rows. 10,000 lots took up to half a minute, 20,000 batches 8 seconds, and 20,000 `ship` rows of one lot 20 seconds.
+- A partly certified lot comes in several deliveries, and pick after pick draws on both a delivery and what the last pick gave back. 5,000 such rounds of one lot took 6 seconds.
+- One shipment or batch is made of very many lots, deliveries, batches or rows. 10,000 lots took up to half a minute, 20,000 batches 8 seconds, and 20,000 `ship` rows of one lot 20 seconds.

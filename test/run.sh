@@ -17,6 +17,11 @@ grep -A1 '^Order-1' report.txt | grep -qF '900 g, of which 0 to 400 g'
 grep -A1 '^Order-2' report.txt | grep -qF '600 g, of which 600 g (100.0%)'
 "$PROGRAM" --help | grep -q from_batch
 
+# The example of deliveries.
+"$PROGRAM" "$example/places.csv" "$example/deliveries.csv" > report.txt
+grep -qxF 'Y, received 2026-03-01 00:00:00 (first of 2 deliveries)' report.txt
+grep -A2 '^Order-1' report.txt | grep -qF 'parent  Y  certain, at least 500 g'
+
 # A report that can't be written mustn't look like a success.
 status=0
 "$PROGRAM" "$example/places.csv" "$example/mill.csv" > /dev/full 2> errors.txt || status=$?
