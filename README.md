@@ -95,31 +95,35 @@ The figures take the books at their word, so these limits remain:
 - A loss can lengthen the lists of possible links, since a few grams of any earlier lot in its stretch may have been passed over. So can waste and returns.
 - Picks are taken at their word. A wrong slip that the stock could have met gives wrong figures, for other rows too.
 - Newest first is a convention. If an older load of the batch was really picked, an oldest-first bin's other rows may have had other grams than those reported. It also means that a slip on a `move` or a `return` can widen an earlier row's range, by labeling a newer load for a later pick to take.
-- A slip can't say which delivery was picked, so deliveries that slips must tell apart still need a name each. That matters when they aren't certified alike: the figures are those of the newest, even if an older one was really picked, and one more slip can move a later pick to an older delivery.
+- A slip can't say which delivery was picked, so deliveries that slips must tell apart still need a name each. The figures are those of the newest, even if an older one was really picked, and one more slip can move a later pick to an older delivery. So a true slip can overstate certified cotton if only part of the lot is certified. In an oldest-first bin it can do so for any lot, and give other rows the wrong parents.
 - Labeled stock that's moved on a blank row can't be picked again, even if it can only be one batch.
 - Dye or water should be a `receive` row into the machine, since only a machine's net gain is seen. If 5 g of unrecorded dye replaces 5 g of certified fabric, the batch is still called all certified.
 
-The proofs begin at the rows as they were read, and end at the records that are handed to the two reports. They take it that the program finishes: that it never crashes or hangs is only tested.
+The program turns the rows into a *history*: a graph of which loads and heaps went into which. Certified ranges and links' least weights are proved right for that history. That it allows exactly what the books do is only tested.
+
+The proofs don't cover reading the files or printing the reports. That the program never crashes or hangs is only tested too.
 
 **Proved of the books**
 - Rows are followed in order of time. Only `receive` rows share a name. Each batch has the time of the first row that names it and the weight of them all, and a lot has their certified weight. A shipment has the weight of all its rows, and the time of the last.
-- No batch has a parent or an origin whose first row is dated after its own.
-- A batch or a shipment is only linked to batches that the rows give a route to it, and no route passes through the emptying of a place. So a bin that was found empty, or had its last gram taken, passes on only what later rows bring into it. The same goes for a machine after an `empty` row. Routes are defined in [src/routes.stet](src/routes.stet).
-- A row that picks is given grams of that batch and nothing else, and a route through it is only open to that batch and what it may have been made of. No gram is used twice, whether it's held or not.
-- Without `--in-order`, no books are followed in which two rows clash by the rule above, and the check for that refuses no others.
-- Of the stock that isn't held, an oldest-first bin stores each load behind those that came earlier, and apart from them, unless waste or a return has made them equally old. Given no loss, it never gives out a load while it keeps an older one. Given a loss of L grams, a load of W grams may hold just the batches that may be in the oldest W + L.
+- No batch has a parent or an origin that first arrived, or was made, after it.
+- A link is only made where the rows give the material a route, as defined in [src/routes.stet](src/routes.stet). Once a place is found `empty`, or a bin's last gram is taken, it passes on only the batches that later rows bring into it.
+- A row that picks takes only that batch, so it can only pass on that batch and what it may have been made of. No gram is used twice, whether it's held or not.
+- Without `--in-order`, books that break the rule for "Two books at the same time" are refused, and that check refuses no others.
+- An oldest-first bin keeps the stock that isn't held in order of age, and gives out the oldest first. If L grams may be passed over, a load of W grams may hold just the batches that may be in the oldest W + L. Working out L, and when stock becomes equally old, is only tested.
 - In every machine run, grams in equal grams out plus waste and discrepancy. Every run is reported, and a machine's runs add up to just the weights in, out and wasted of its rows.
 - Every bin is reported, with the weights in, out, wasted and on hand that its rows give. It balances, and neither its discrepancy nor its stock is below 0.
-- The balancing refuses books just when a row overdraws a bin, or takes from a machine that isn't loaded, and it gives such a row's file and line. The report isn't started unless the books were followed to their end.
+- Books are refused if a row overdraws a bin, or takes from a machine that isn't loaded. That check names such a row's file and line, and refuses no other books. Nothing is reported from books that are refused.
 - A least certified weight is at least 0 and no more than the most, and the most is no more than the whole weight. A link's least weight is within the whole weight too.
 
-**Proved of the history.** The program turns the rows into a graph of which loads and heaps went into which. For every way that material could have gone through that graph, as defined in [src/flows.stet](src/flows.stet):
+The rules on arrival, routes and picks treat a lot as a whole. That a batch has none of a delivery that came later, or was cleared out earlier, is only tested.
+
+**Proved of the history,** for every way that material could have gone through it, as defined in [src/flows.stet](src/flows.stet):
 - The certified cotton in a batch or a shipment is within the reported range, and some way reaches each end of it.
 - A link's least weight is always there, and some way needs no more. A link is certain just when that's above 0.
-- The links are to just the batches that the graph leads back to.
+- The links are to just the batches that the history leads back to.
 
 **Only tested**
-- That the graph allows exactly what the books do, which is what makes the last three points true of the factory. It's proved to invent no route, but not to keep every one, nor to put a machine's gain in the right place. On small random books, all links and figures match a model that tries every path of every gram. Those books come in three files, and move material among two bins of each kind, two machines and two shipments. The figures also match a library's maximum flow.
+- That the history allows exactly what the books do. It's proved to invent no route, but not to keep every one, nor to put a machine's gain in the right place. On small random books, all links and figures match a model that tries every path of every gram. Those books come in three files, and move material among two bins of each kind, two machines and two shipments. The figures also match a library's maximum flow.
 - Which loss a row is given, which rows may take any grams, and the weights and the age of what's passed over or left behind. The model has those rules. Random books are also acted out with any grams vanishing, wasted or returned, and every range and link must be true of the outcome.
 - Which grams are held for a pick, and the refusals of picks. The model has those rules too. On random books, slips that are written from what really happened in mixed bins and machines are accepted and give true figures (if each lot's deliveries are all certified or all not), picks change no run or balance, and with no oldest-first bin, books with picks have no wider range or further link than with none.
 - That a lot is linked at most once and in its place, that each delivery's certified cotton only goes where that delivery could, and that sharing a name changes no run or balance. The model has deliveries too. Loads that are equally new are checked by examples, and on random books against the figures for the books' own order.
