@@ -980,3 +980,63 @@ test "loads of a lot that two books put in at the same time are equally new" wit
     expect certified_ranges("both other")[0] == (70, 70)
   })
 }
+
+fn uneven_pick(line: Int, lot: Str) -> CommandResult {
+  reason = "'{lot}' is picked, but its deliveries aren't all wholly certified or all uncertified"
+  refused(1, "book:{line}: {reason}. The deliveries need a name each")
+}
+
+test "a pick of a lot whose deliveries aren't certified alike is refused" with scenarios {
+  rows = """
+    2026-03-01,receive,,store,100,Y,,
+    2026-03-02,receive,,store,100,Y,100,
+    2026-03-03,ship,store,Order-1,100,,,Y
+    """
+  expect run_with_picks("store,mixed", rows, each("", "--in-order")) == uneven_pick(4, "Y")
+}
+
+test "the earliest such pick is named, whenever and wherever the deliveries came" with scenarios {
+  rows = """
+    2026-03-01,receive,,store,100,Y,50,
+    2026-03-02,ship,store,Order-1,30,,,
+    2026-03-03,ship,store,Order-2,30,,,Y
+    2026-03-04,ship,store,Order-3,30,,,Y
+    2026-03-05,receive,,yard,100,Y,50,
+    """
+  expect run_with_picks("store,mixed\nyard,mixed", rows, "--in-order") == uneven_pick(4, "Y")
+}
+
+test "a pick from an oldest-first bin may have been of the older delivery" with scenarios {
+  rows = """
+    2026-03-01,receive,,rack,100,Y,100,
+    2026-03-02,receive,,rack,100,P,,
+    2026-03-03,receive,,rack,100,Y,100,
+    2026-03-04,ship,rack,Order-1,100,,,Y
+    2026-03-05,ship,rack,Order-2,100,,,
+    """
+  expect summaries_with_picks("rack,oldest-first", rows)
+    == ["Order-1: 100..100, Y=100, Y=100", "Order-2: 0..100, Y=0 P=0, Y=0 P=0"]
+}
+
+test "stock from before or after a pick's loads keeps its turn" with scenarios {
+  rows = """
+    2026-03-01,receive,,rack,50,Old,,
+    2026-03-02,receive,,rack,100,Y,100,
+    2026-03-03,receive,,rack,60,P,,
+    2026-03-04,receive,,rack,100,Y,100,
+    2026-03-05,receive,,rack,80,New,40,
+    2026-03-06,ship,rack,Order-1,120,,,Y
+    2026-03-07,receive,,rack,100,Y,100,
+    2026-03-08,ship,rack,Order-2,140,,,
+    2026-03-09,ship,rack,Order-3,100,,,
+    2026-03-10,ship,rack,Order-4,20,,,New
+    2026-03-11,ship,rack,Order-5,60,,,
+    """
+  expect summaries_with_picks("rack,oldest-first", rows) == [
+    "Order-1: 120..120, Y=120, Y=120",
+    "Order-2: 30..80, Old=50 Y=30 P=10, Old=50 Y=30 P=10",
+    "Order-3: 10..90, Y=0 P=0 New=50, Y=0 P=0 New=50",
+    "Order-4: 0..20, New=20, New=20",
+    "Order-5: 50..60, Y=50 New=10, Y=50 New=10",
+  ]
+}
