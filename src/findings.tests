@@ -180,6 +180,18 @@ test "honest slips for deliveries are never refused, and give true figures" (see
   expect_true_of(reported_contents(outcome.rows, seed), outcome)
 }
 
+test "honest slips for deliveries of any kind give true figures, or no report" (seed: u64) {
+  var rng = random.new(seed)
+  rows = model.share_names(slips.each_book().plain_rows(seed, 32), seed)
+  outcome = reality.act_out(rows, true, edit rng)
+  reported = reported_contents(outcome.rows, seed) catch e {
+    expect e.message.ends_with("The deliveries need a name each")
+    return
+  }
+
+  expect_true_of(reported, outcome)
+}
+
 fn without_picks(rows: [Row]) -> List<Row> { rows.map(row => Row { ..row, from_batch: "" }) }
 
 test "picks change no machine run and no bin's balance" (seed: u64) {

@@ -1,6 +1,7 @@
 // Acts out one way that a book's rows could really have happened, gram by gram. It knows none of
 // the program's rules for oldest-first bins. Workers use the oldest grams that are really there,
-// but any gram may be wasted or returned, or vanish unseen. They leave held grams alone.
+// but any gram may be wasted or returned, or vanish unseen. They leave alone the grams that will be
+// picked, which may be of any load with the right label.
 import random
 import ./model { Gram, Row, is_oldest_first, is_shipment, nobody, nowhere, sites }
 import ./slips
@@ -59,12 +60,12 @@ fn pick_up(
 // `contents` is what each shipment, and each batch that the factory made, turned out to be made of.
 pub data Outcome { rows: List<Row>, contents: Map<Text, List<Gram>> }
 
-// With `writes_slips`, a load that happens to have one label is often booked as a pick, unless it's
-// from an oldest-first bin. Nothing is held for such a pick, so it owes nothing to those rules.
+// With `writes_slips`, a load that happens to have one label is often booked as a pick. Nothing is
+// held for such a pick, so it owes nothing to those rules.
 pub fn act_out(rows: [Row], writes_slips: Bool, edit rng: random.Rng) -> Outcome {
   var stock = List.filled(sites.size, List<Labeled>())
   var outcome = Outcome { rows: copy rows, contents: Map() }
-  held_for = slips.held_for(rows)
+  held_for = slips.really_held_for(rows, edit rng)
   for at, row in rows {
     for site in 0..sites.size {
       while can_vanish(
@@ -80,7 +81,6 @@ pub fn act_out(rows: [Row], writes_slips: Bool, edit rng: random.Rng) -> Outcome
     load = pick_up(row, at, edit stock, edit rng)
     if writes_slips
         and slips.can_pick(row)
-        and not is_oldest_first(row.from)
         and rng.below(4) > 0
         and load.all(each => each.label == load[0].label) {
       outcome.rows[at].from_batch = load[0].label

@@ -20,14 +20,26 @@ fn loads_before(rows: [Row], at: Int) -> List<Int> {
 
 // For each row, the position of the pick that each held gram of its load is for. A gram that can't
 // be found is left out.
-pub fn held_for(rows: [Row]) -> List<List<Int>> {
+pub fn held_for(rows: [Row]) -> List<List<Int>> { hold(rows, loads => loads.last()) }
+
+// Some way that the picks could really have been met, from any loads with their labels.
+pub fn really_held_for(rows: [Row], edit rng: random.Rng) -> List<List<Int>> {
+  for _ in 0..3 {
+    held = hold(rows, loads => rng.choice(loads))
+    if fault_with(rows, held) is none { return held }
+  }
+
+  held_for(rows)
+}
+
+fn hold(rows: [Row], choose: fn([Int]) -> Int?) -> List<List<Int>> {
   var held = List.filled(rows.size, List<Int>())
   for at, row in rows {
     if row.from_batch == "" { continue }
     labeled = loads_before(rows, at).filter(load => label_of(rows[load]) == row.from_batch)
     for _ in 0..row.grams {
-      newest = labeled.last_where(load => held[load].size < rows[load].grams) else break
-      held[newest].push(at)
+      chosen = choose(labeled.filter(load => held[load].size < rows[load].grams)) else break
+      held[chosen].push(at)
     }
   }
 
@@ -38,8 +50,9 @@ pub type Fault =
   | picks_too_much(at: Int, could: Int)
   | needs_held_grams(at: Int, not_held: Int, picks: List<Int>)
 
-pub fn fault_in(rows: [Row]) -> Fault? {
-  held = held_for(rows)
+pub fn fault_in(rows: [Row]) -> Fault? { fault_with(rows, held_for(rows)) }
+
+fn fault_with(rows: [Row], held: [List<Int>]) -> Fault? {
   for at, row in rows {
     found = held.sum(picks => picks.count(pick => pick == at))
     if row.from_batch != "" and found < row.grams { return :picks_too_much(at, found) }
