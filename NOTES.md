@@ -1,9 +1,5 @@
 # Notes
 
-## Open questions for the owner
-- **Should a pick still take the newest delivery when a lot's deliveries aren't certified alike?** A mixed store gets 100 g of Y that's all certified, and then 100 g of Y that isn't. Two orders of 100 g follow, and the second picks Y. If the first is blank, the second has the newest delivery, and is 0% certified. If the first picks Y too, it takes that delivery, and the second is 100% certified. So one more slip can move or widen another pick's range, which rule 11 didn't allow, and a true slip can overstate a least figure. The only cure is to let every pick be of any delivery. For now picks go newest first, as was asked for deliveries, and rule 11 has the exception.
-- **Which is the newest of two loads of a lot that different books put into a place at exactly the same time?** Going by the order of the books would break rule 8. For now they're equally new, so a pick may be any of their grams. With `--in-order`, or within one book, the later row is the newer.
-
 ## Rules that must always hold
 In 4 and 5, what the books allow is set by the rules in README.md and below.
 1. For every process, grams in equal grams out plus recorded waste and a reported discrepancy.
@@ -16,7 +12,7 @@ In 4 and 5, what the books allow is set by the rules in README.md and below.
 8. Without `--in-order`, the order in which books are named changes no link and no figure, only the order of listing.
 9. A row that picks holds only that batch, and no other row takes those grams from the place. Every range and link allows just what agrees with all the picks, earlier or later.
 10. Picks change no machine run and no bin's balance.
-11. Where no bin is oldest-first, books with picks have no wider range than the same books with none, and no further link. Nor does filling in one more `from_batch` widen or add any, unless it labels a load that's picked from later. It may also change a certified range if a later row picks the same lot from the same place, and that lot came in several deliveries.
+11. Where no bin is oldest-first, books with picks have no wider range than the same books with none, and no further link. Nor does filling in one more `from_batch` widen or add any, unless it labels a load that's picked from later.
 12. A lot appears at most once in any list of batches, parents or origins.
 13. Sharing a name changes no machine run and no bin's balance.
 
@@ -31,6 +27,7 @@ In 4 and 5, what the books allow is set by the rules in README.md and below.
 - A bin is emptied by an `empty` row, or by having its last gram taken.
 - The `receive` rows that share a name are the deliveries of one lot. It's listed once, in the position and with the time of the first, and with the totals of them all. A link is to the lot as a whole. A batch that the factory makes is named on one row only.
 - Each delivery keeps its own certified weight, place and age, and has the lot's name as its label.
+- A pick of a lot whose deliveries aren't certified alike is named before any row that takes what isn't there.
 - A slip on a `move` or a `return` labels a newer load, which a later pick takes first. So it may widen an earlier row's range.
 - A loss in an oldest-first bin reaches back past a time when the bin had only held grams, since it wasn't empty.
 - Only a `make` row makes a batch. What leaves a machine by any other row keeps the batches that it went in as.

@@ -31,6 +31,7 @@ pub type Ancestry {
   claim balances.agree(@accounts, @entries)
   claim books.are_in_order(@entries)
   claim lots.agree(@lots, @entries)
+  claim every entry in @entries { not lots.is_uneven_pick(@entries, entry) }
   claim batches_agree(@batches, @lots, @history, @entries)
   claim shipments_agree(@shipments, @history, @entries)
   // Nothing is in a batch or a shipment unless the rows give it a route there.
@@ -160,13 +161,16 @@ pub fn follow(places: [Place], entries: [Entry], in_order: Bool = false) -> Ance
 
   claim if succeeds { result.places == places and result.entries == entries }
 
-  // This comes first, since it can say more about a pick that overdraws its place.
+  several = lots.with_several_deliveries(entries)
+  lots.refuse_uneven_picks(several, entries)
+
+  // This comes before the balancing, since it can say more about a pick that overdraws its place.
   holds = picks.find_holds(places, entries, in_order)
   accounts = balances.balance(places, entries)
   gains = gains_by_first_entry(accounts)
   prove every at, _ in gains { fills_no_bin(places, entries[at]) }
   var factory = Factory {
-    lots: lots.with_several_deliveries(entries),
+    lots: several,
     stocks: places.map(place => Stock.new(place.kind.order)),
     reserves: places.map(_ => Reserve.new()),
   }
@@ -184,11 +188,11 @@ pub fn follow(places: [Place], entries: [Entry], in_order: Bool = false) -> Ance
     factory.follow_row(places, entries, position, gains.get(position), loss, holds.get(position))
   }
 
-  Factory { history, batches, lots: several, shipments, .. } = take factory
+  Factory { history, batches, lots: totals, shipments, .. } = take factory
   Ancestry {
     history,
     batches,
-    lots: several,
+    lots: totals,
     shipments,
     accounts,
     places: proof_only(places),

@@ -180,15 +180,17 @@ test "honest slips for deliveries are never refused, and give true figures" (see
   expect_true_of(reported_contents(outcome.rows, seed), outcome)
 }
 
-test "honest slips for deliveries of any kind give true figures, or no report" (seed: u64) {
+test "honest slips are refused just if they pick an uneven lot, or give true figures" (seed: u64) {
   var rng = random.new(seed)
   rows = model.share_names(slips.each_book().plain_rows(seed, 32), seed)
   outcome = reality.act_out(rows, true, edit rng)
+  uneven = outcome.rows.first_where(row => slips.is_uneven(rows, row.from_batch))?.from_batch
   reported = reported_contents(outcome.rows, seed) catch e {
-    expect e.message.ends_with("The deliveries need a name each")
+    expect uneven is some(lot) and e.message.starts_with("'{lot}' is picked, but its deliveries")
     return
   }
 
+  expect uneven is none
   expect_true_of(reported, outcome)
 }
 
@@ -210,27 +212,13 @@ fn are_no_wider(links: [Link], others: [Link]) -> Bool {
 }
 
 fn expect_no_wider(reported: Map<Text, Contents>, blanker: Map<Text, Contents>) {
-  expect_no_wider_links(reported, blanker)
   for name, contents in reported {
     other = blanker[name]
     expect other.certified_grams.least <= contents.certified_grams.least
     expect contents.certified_grams.most <= other.certified_grams.most
-  }
-}
-
-fn expect_no_wider_links(reported: Map<Text, Contents>, blanker: Map<Text, Contents>) {
-  for name, contents in reported {
-    other = blanker[name]
     expect are_no_wider(contents.parents, other.parents)
     expect are_no_wider(contents.origins, other.origins)
   }
-}
-
-// Whether this pick may leave a later one with another delivery of their lot.
-fn may_move_later_pick(rows: [Row], at: Int) -> Bool {
-  pick = rows[at]
-  rows.count(row => row.batch == pick.from_batch) > 1
-    and rows[at + 1..].any(row => row.from == pick.from and row.from_batch == pick.from_batch)
 }
 
 test "with no oldest-first bin, picks widen no range and add no link" (seed: u64) {
@@ -245,12 +233,7 @@ test "with no oldest-first bin, picks widen no range and add no link" (seed: u64
   held_for = slips.held_for(rows)
   for at, row in rows {
     if row.from_batch == "" or (row.action != "make" and not held_for[at].is_empty()) { continue }
-    blanker = reported_contents(slips.with_pick(rows, at, ""), seed, note)
-    if may_move_later_pick(rows, at) {
-      expect_no_wider_links(reported, blanker)
-    } else {
-      expect_no_wider(reported, blanker)
-    }
+    expect_no_wider(reported, reported_contents(slips.with_pick(rows, at, ""), seed, note))
   }
 }
 

@@ -1,6 +1,7 @@
-// Adds up the lots that come in several deliveries.
+// Adds up the lots that come in several deliveries, and refuses picks that can't tell them apart.
 import ./books { Entry }
 import ./parcels { Grams }
+import ./sheet { Mistake }
 
 // `first_row` is the position of its first delivery. The weights are the totals of them all.
 pub data Lot { first_row: Size, deliveries: Int, grams: Grams, certified: Int }
@@ -83,4 +84,36 @@ fn delivery_at(entry: Entry, at: Size) -> (Str, Lot)? {
   :moved(row) = entry.event else return none
   :supplier(certified) = row.from else return none
   (try row.batch, Lot { first_row: at, deliveries: 1, grams: row.grams, certified })
+}
+
+// Whether this row picks a lot of several deliveries, which is only partly certified.
+pub spec fn is_uneven_pick(entries: [Entry], entry: Entry) -> Bool {
+  entry.event is :moved(row)
+    and row.from_batch is some(name)
+    and entries.count(each => each.delivers(name)) > 1
+    and 0 < delivered_certified(entries, name) < delivered_grams(entries, name)
+}
+
+// A slip can't say which delivery was picked, so it mustn't matter.
+pub fn refuse_uneven_picks(lots: Lots, entries: [Entry]) {
+  proved require agree(lots, entries)
+
+  claim succeeds == every entry in entries { not is_uneven_pick(entries, entry) }
+  claim if fails Mistake(mistake) {
+    any at, entry in entries {
+      mistake.location == entry.location
+        and is_uneven_pick(entries, entry)
+        and every earlier in entries[..at] { not is_uneven_pick(entries, earlier) }
+    }
+  }
+
+  for entry in entries {
+    :moved(row) = entry.event else continue
+    name = row.from_batch else continue
+    if lots.get(name) is some(lot) and not lot.is_uniform() {
+      reason =
+        "'{name}' is picked, but its deliveries aren't all wholly certified or all uncertified"
+      fail entry.location.mistake("{reason}. The deliveries need a name each")
+    }
+  }
 }

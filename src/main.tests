@@ -923,64 +923,6 @@ test "a batch that's made can't share a name with deliveries" with scenarios {
     == refused(1, "book:4: the batch 'F' was already named at book:3")
 }
 
-test "a pick from a load of two deliveries may be any of its grams" with scenarios {
-  rows = """
-    2026-03-01,receive,,store,100,Y,100,
-    2026-03-02,receive,,store,30,Y,,
-    2026-03-03,move,store,rack,80,,,Y
-    2026-03-04,ship,rack,S1,40,,,Y
-    2026-03-05,ship,store,S2,50,,,
-    """
-  expect summaries_with_picks("store,mixed\nrack,mixed", rows)
-    == ["S1: 10..40, Y=40, Y=40", "S2: 50..50, Y=50, Y=50"]
-}
-
-// This is an open question in NOTES.md.
-test "a slip takes the newest delivery, and leaves an older one for later picks" with scenarios {
-  (label, first, second) = each(("", 100, 0), ("Y", 0, 100))
-  rows = """
-    2026-03-01,receive,,store,100,Y,100,
-    2026-03-02,receive,,store,100,Y,,
-    2026-03-03,ship,store,S1,100,,,{label}
-    2026-03-04,ship,store,S2,100,,,Y
-    """
-  expect summaries_with_picks("store,mixed", rows)
-    == ["S1: {first}..{first}, Y=100, Y=100", "S2: {second}..{second}, Y=100, Y=100"]
-}
-
-// The certified range of each shipment, when the books are named in this way.
-fn certified_ranges(books: Str) -> List<(Int, Int)> {
-  report = json.parse(run_command("note {books} --json").stdout)
-  report.at("shipments").decode<List<findings.Shipment>>().map(shipment => {
-    (shipment.contents.certified_grams.least, shipment.contents.certified_grams.most)
-  })
-}
-
-// This is an open question in NOTES.md.
-test "loads of a lot that two books put in at the same time are equally new" with scenarios {
-  kind = each("mixed", "oldest-first")
-  plain = each(
-    "2026-03-02,receive,,store,100,Y,,\n",
-    "2026-03-01,receive,,rack,100,Y,,\n2026-03-02,move,rack,store,100,,,Y\n",
-  )
-  organic = "2026-03-02,receive,,store,100,Y,100,\n"
-  orders = "2026-03-03,ship,store,S1,70,,,Y\n2026-03-04,ship,store,S2,130,,,\n"
-  scenarios.run(main, autostart: false, () => {
-    write_file("note", "place,kind\nstore,{kind}\nrack,mixed\n")
-    write_file("plain", factory.picking_header + plain)
-    write_file("organic", factory.picking_header + organic + orders)
-    expect certified_ranges("plain organic") == [(0, 70), (30, 100)]
-    expect certified_ranges("organic plain") == [(0, 70), (30, 100)]
-
-    // If their order is known, the later row is the newer.
-    expect certified_ranges("plain organic --in-order") == [(70, 70), (30, 30)]
-    expect certified_ranges("organic plain --in-order") == [(0, 0), (100, 100)]
-    write_file("both", factory.picking_header + plain + organic + orders)
-    write_file("other", factory.picking_header + "2026-03-02,receive,,store,1,P,,")
-    expect certified_ranges("both other")[0] == (70, 70)
-  })
-}
-
 fn uneven_pick(line: Int, lot: Str) -> CommandResult {
   reason = "'{lot}' is picked, but its deliveries aren't all wholly certified or all uncertified"
   refused(1, "book:{line}: {reason}. The deliveries need a name each")
@@ -1004,6 +946,20 @@ test "the earliest such pick is named, whenever and wherever the deliveries came
     2026-03-05,receive,,yard,100,Y,50,
     """
   expect run_with_picks("store,mixed\nyard,mixed", rows, "--in-order") == uneven_pick(4, "Y")
+}
+
+test "a lot is uneven if any delivery differs, but one delivery may be partly certified"
+    with scenarios {
+  (first, second) = each((100, 0), (0, 30), (100, 29), (1, 0))
+  rows = """
+    2026-03-01,receive,,store,100,Y,{first},
+    2026-03-02,receive,,store,30,Y,{second},
+    2026-03-02,receive,,store,30,P,10,
+    2026-03-03,ship,store,S1,10,,,P
+    2026-03-03,move,store,rack,80,,,Y
+    2026-03-04,ship,rack,S2,40,,,Y
+    """
+  expect run_with_picks("store,mixed\nrack,mixed", rows) == uneven_pick(6, "Y")
 }
 
 test "a pick from an oldest-first bin may have been of the older delivery" with scenarios {

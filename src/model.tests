@@ -149,7 +149,7 @@ pub fn stocktake_rows(seed: u64, count: Int) -> List<Row> {
 // none of the other.
 pub fn share_names(rows: [Row], seed: u64) -> List<Row> {
   var rng = random.new(seed +% 1), shared = copy rows
-  is_uniform = rng.below(4) == 0
+  is_uniform = rng.below(2) == 0
   for edit row in shared {
     if row.action != "receive" or rng.below(6) == 0 { continue }
     row.batch = if rng.below(3) > 0 { "Y" } else { "P" }

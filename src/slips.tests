@@ -68,6 +68,14 @@ fn fault_with(rows: [Row], held: [List<Int>]) -> Fault? {
   none
 }
 
+// Whether the lot has several deliveries, and they're neither all wholly certified nor all plain.
+pub fn is_uneven(rows: [Row], lot: Str) -> Bool {
+  deliveries = rows.filter(row => row.action == "receive" and row.batch == lot)
+  deliveries.size > 1
+    and not deliveries.all(row => row.certified == row.grams)
+    and not deliveries.all(row => row.certified == 0)
+}
+
 pub fn can_pick(row: Row) -> Bool {
   row.from != nowhere and not is_shipment(row.from) and row.action != "empty"
 }
@@ -85,7 +93,7 @@ fn fill_in(rows: [Row], seed: u64) -> List<Row> {
     if not can_pick(row) or rng.below(4) == 0 { continue }
     batch = label_of(filled[rng.choice(loads_before(rows, at)) else continue])
     changed = with_pick(filled, at, batch)
-    if fault_in(changed) is none { filled = changed }
+    if not is_uneven(rows, batch) and fault_in(changed) is none { filled = changed }
   }
 
   filled
