@@ -15,6 +15,7 @@ In 4 and 5, what the books allow is set by the rules in README.md and below.
 11. Where no bin is oldest-first, books with picks have no wider range than the same books with none, and no further link. Nor does filling in one more `from_batch` widen or add any, unless it labels a load that's picked from later.
 12. A lot appears at most once in any list of batches, parents or origins.
 13. Sharing a name changes no machine run and no bin's balance.
+14. If the slips are true, every range and certain link is true, whichever labeled load was really picked.
 
 ## Other rules
 - A mixed bin or a machine is never taken to be evenly blended: what leaves on a row that doesn't pick may be any of the grams there that aren't held.

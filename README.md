@@ -63,7 +63,7 @@ Its report includes:
 - Both reports list the lot once, in the position and with the time of its first delivery, and with the totals of its rows. Only the text says how many deliveries it had.
 - A link is to the lot as a whole, so it can be certain even if no one delivery has to be there. Links are in the order in which batches are listed.
 - Each delivery keeps its own certified weight, and takes its own turn in an oldest-first bin.
-- Every delivery has the lot's name as its label, so one pick may draw on several, newest first.
+- Every delivery has the lot's name as its label, so one pick may draw on several. But a slip can't say which, so such a lot can only be picked if all its deliveries are wholly certified, or none has any certified cotton. Otherwise the books are refused at the earliest row that picks it, whenever and wherever the deliveries came, and they need a name each.
 - A `make` row needs a new name, and a `receive` row can't use the name of a batch that was made.
 
 ## Saying which batch was picked
@@ -79,7 +79,8 @@ A row with a `from_batch` *picks*: all its grams were of that batch, though they
 With no picks, each order could be 0 to 100% certified. With them, Order-2 is all certified. Its 600 g were in the bin all along, so Order-1 has at most 400 g of certified cotton.
 
 - **Labels.** Only grams that came into the place with that label can be picked. What a `receive` or `make` row puts in has its `batch` as its only label, and what a `move` or `return` row puts in has its `from_batch`. Labels don't outlast the emptying of a bin, or the end of a machine's run.
-- **Held grams.** Picked grams are *held* for their row from when they came into the place, so a pick can change the figures of earlier rows. Picks are met in row order, each from the newest earlier loads with its label, of what isn't yet picked. A pick may be of any age, and leaves every age as it was.
+- **Held grams.** Picked grams are *held* for their row from when they came into the place, so a pick can change the figures of earlier rows. Picks are met in row order, each from the newest earlier loads with its label, of what isn't yet picked. A pick may be of any age.
+- **Ages.** A pick from an oldest-first bin may really have been of any load with its label that came in before it, since the bin was last empty. So everything that entered from the time of the first such load to the time of the last is equally old, including what waste or a return left behind meanwhile. Such *spans* join if they share a time. Other stock keeps its turn.
 - **Other rows** follow the rules below on the stock that isn't held. Grams found missing are never held ones. A machine's gain is never in a pick, and counts as stock that isn't held from the start of its run.
 - **Refusals.** Books are refused if a row picks more than came in with that label, less earlier picks, or if a row that doesn't pick needs more than the stock that isn't held. The first message says how much could be picked, and the second also names a later row that grams are held for.
 
@@ -87,15 +88,13 @@ With no picks, each order could be 0 to 100% certified. With them, Order-2 is al
 - **Stock that's missing from an oldest-first bin.** If the bin is found `empty` with L grams missing, that much may have been passed over since it was last empty. In that stretch, a `move`, `make` or `ship` row of W grams may take any of the oldest W + L grams that the books have in the bin, or any grams if it holds fewer. What's passed over keeps its age, and other stretches are unaffected.
 - **Waste and returns from an oldest-first bin.** Unless it picks, a `waste` row, or a `return` row to anywhere, may take any grams in the bin that aren't held. All that stays behind then counts as having entered at that row's time, so it's equally old, and still goes before later loads. Both rules can apply in one stretch.
 - **Two books at the same time.** Books are refused if two rows in different books have exactly the same time and use the same place or shipment, and at least one of them takes from it or empties it. Rows that both only put in are fine, and `supplier` is no place. Give such rows times of day, or use `--in-order` to vouch that the book that's named first comes first. Without that option, the order of the books changes only the order of listing. Within one book, the higher row comes first.
-- **Two loads of a lot at the same time.** If different books put loads with one label into a place at exactly the same time, they're equally new, so a pick may be any of their grams. With `--in-order`, the later row is the newer.
 
 ## How sure it is
 The figures take the books at their word, so these limits remain:
 - A loss counts only once an `empty` row shows it. Until then a least figure can be too high, and that row can widen figures that were reported before it.
 - A loss can lengthen the lists of possible links, since a few grams of any earlier lot in its stretch may have been passed over. So can waste and returns.
 - Picks are taken at their word. A wrong slip that the stock could have met gives wrong figures, for other rows too.
-- Newest first is a convention. If an older load of the batch was really picked, an oldest-first bin's other rows may have had other grams than those reported. It also means that a slip on a `move` or a `return` can widen an earlier row's range, by labeling a newer load for a later pick to take.
-- A slip can't say which delivery was picked, so deliveries that slips must tell apart still need a name each. The figures are those of the newest, even if an older one was really picked, and one more slip can move a later pick to an older delivery. So a true slip can overstate certified cotton if only part of the lot is certified. In an oldest-first bin it can do so for any lot, and give other rows the wrong parents.
+- A slip can widen other rows' ranges. In an oldest-first bin it makes a span equally old, and on a `move` or a `return` it labels a newer load for a later pick to take.
 - Labeled stock that's moved on a blank row can't be picked again, even if it can only be one batch.
 - Dye or water should be a `receive` row into the machine, since only a machine's net gain is seen. If 5 g of unrecorded dye replaces 5 g of certified fabric, the batch is still called all certified.
 
@@ -136,5 +135,4 @@ The rules on arrival, routes and picks treat a lot as a whole. That a batch has 
 A book of 1.2 million rows, with oldest-first bins and machines that are emptied after each run, took 1 to 3 seconds and 500 MB, or about a fifth longer and 560 MB when its moves, waste and shipments all picked. It takes about as long if its lots come in many deliveries. 10,000 short books took under a second. Time grows with the square of the size in these cases:
 - Mixed bins or machines are never emptied, so each batch may descend from all earlier ones. 46,000 such rows gave 1.7 GB of links in 35 seconds. Even with just one lot, 30,000 rows took 20 seconds.
 - An oldest-first bin goes a long time without being empty, and has a loss, or frequent waste or returns. 6,000 lots and 3,000 shipments in one such stretch gave 1 GB of links in 3 seconds.
-- A partly certified lot comes in several deliveries, and pick after pick draws on both a delivery and what the last pick gave back. 5,000 such rounds of one lot took 6 seconds.
 - One shipment or batch is made of very many lots, deliveries, batches or rows. 10,000 lots took up to half a minute, 20,000 batches 8 seconds, and 20,000 `ship` rows of one lot 20 seconds.

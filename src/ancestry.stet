@@ -165,7 +165,7 @@ pub fn follow(places: [Place], entries: [Entry], in_order: Bool = false) -> Ance
   lots.refuse_uneven_picks(several, entries)
 
   // This comes before the balancing, since it can say more about a pick that overdraws its place.
-  holds = picks.find_holds(places, entries, in_order)
+  picked = picks.effects(places, entries, in_order)
   accounts = balances.balance(places, entries)
   gains = gains_by_first_entry(accounts)
   prove every at, _ in gains { fills_no_bin(places, entries[at]) }
@@ -185,7 +185,9 @@ pub fn follow(places: [Place], entries: [Entry], in_order: Bool = false) -> Ance
     invariant every id: ParcelId { factory.loose(id) >= 0 }
 
     loss = loss_at_source(accounts, entries, position)
-    factory.follow_row(places, entries, position, gains.get(position), loss, holds.get(position))
+    hold = picked.holds.get(position)
+    since = picked.span_starts.get(position) else entries[position].time
+    factory.follow_row(places, entries, position, gains.get(position), loss, hold, since)
   }
 
   Factory { history, batches, lots: totals, shipments, .. } = take factory
@@ -208,6 +210,7 @@ fn Factory.follow_row(
   gain: Grams?,
   loss: Int,
   hold: Hold?,
+  since: Moment,
 ) {
   require at < entries.size
   proved require entries[at].event.is_plausible() and loss >= 0
@@ -239,7 +242,7 @@ fn Factory.follow_row(
     }
     :moved(movement) => {
       load = @take_load(places, entries, at, movement, loss)
-      @put_down(entry, movement, load, gain, hold)
+      @put_down(entry, movement, load, gain, hold, since)
     }
   }
 }
@@ -573,7 +576,7 @@ fn Factory.record_batch(edit self, entries: [Entry], name: Str, take batch: Batc
   @batches[name] = batch
 }
 
-// `hold` is what later rows pick of the load.
+// `hold` is what later rows pick of the load. The rest is as old as what came in from `since` on.
 fn Factory.put_down(
   edit self,
   entry: Entry,
@@ -581,6 +584,7 @@ fn Factory.put_down(
   load: Part,
   gain: Grams?,
   hold: Hold?,
+  since: Moment,
 ) {
   proved require @is_at(entry.time) and @history.has_by(load.parcel, entry.time)
   proved require movement.to is :place(_)
@@ -632,14 +636,14 @@ fn Factory.put_down(
     :place(place) => {
       if hold is some(picked) {
         label = movement.label() else panic("only a load with a label is picked from")
-        @set_aside(place, label, entry.time, load, picked)
+        @set_aside(place, label, entry.time, since, load, picked)
       } else {
-        @store(place, entry.time, load)
+        @store(place, entry.time, since, load)
       }
 
       if gain is some(grams) {
         gained = @history.introduce(:gain, entry.time, grams)
-        @store(place, entry.time, gained)
+        @store(place, entry.time, since, gained)
       }
     }
     :shipment(name) => @ship(entry, name, load)
@@ -648,7 +652,15 @@ fn Factory.put_down(
 }
 
 // Holds what later rows pick of the load, and stores the rest.
-fn Factory.set_aside(edit self, place: PlaceId, name: Str, now: Moment, load: Part, hold: Hold) {
+fn Factory.set_aside(
+  edit self,
+  place: PlaceId,
+  name: Str,
+  now: Moment,
+  since: Moment,
+  load: Part,
+  hold: Hold,
+) {
   require hold.waiting >= 0 and hold.grams <= load.grams + hold.waiting
   proved require @is_at(now) and @history.has_by(load.parcel, now) and @is_all_of(load.parcel, name)
   proved require every id: ParcelId { @loose(id) >= load.grams_of(id) }
@@ -663,7 +675,7 @@ fn Factory.set_aside(edit self, place: PlaceId, name: Str, now: Moment, load: Pa
 
   @hold(place, name, Part { ..whole, grams: hold.grams })
   if hold.grams < whole.grams {
-    @store(place, now, Part { ..whole, grams: whole.grams - hold.grams })
+    @store(place, now, since, Part { ..whole, grams: whole.grams - hold.grams })
   }
 }
 
@@ -679,7 +691,7 @@ fn Factory.hold(edit self, place: PlaceId, name: Str, part: Part) {
 }
 
 // Stock is as old as its parcel, so grams that are part of an older one need their own.
-fn Factory.store(edit self, place: PlaceId, now: Moment, part: Part) {
+fn Factory.store(edit self, place: PlaceId, now: Moment, since: Moment, part: Part) {
   proved require @is_at(now) and @history.has_by(part.parcel, now)
   proved require every id: ParcelId { @loose(id) >= part.grams_of(id) }
 
@@ -687,7 +699,7 @@ fn Factory.store(edit self, place: PlaceId, now: Moment, part: Part) {
 
   is_new = @history.parcels[part.parcel].time == now
   load = if is_new { part } else { @history.combine(:unnamed, now, [part]) }
-  @stocks[place].add(edit @history, load)
+  @stocks[place].add(edit @history, load, since)
 }
 
 fn Factory.ship(edit self, entry: Entry, name: Str, load: Part) {

@@ -626,7 +626,7 @@ test "an oldest-first bin gives the oldest of what isn't held" with scenarios {
     """
 }
 
-test "a pick takes the newest load, and what's missing isn't held" with scenarios {
+test "a pick may be of a returned load or the first, and what's missing isn't held" with scenarios {
   rows = """
     2026-03-01,receive,,store,100,A,100,
     2026-03-02,receive,,store,100,B,,
@@ -640,8 +640,8 @@ test "a pick takes the newest load, and what's missing isn't held" with scenario
   report = run_with_picks("store,oldest-first\nrack,mixed", rows).stdout
   expect shipments_in(report) == """
     S1, shipped 2026-03-05 00:00:00
-      50 g, of which 40 to 50 g (80.0% to 100.0%) is certified
-      parent  A  certain, at least 40 g
+      50 g, of which 0 to 50 g (0.0% to 100.0%) is certified
+      parent  A  possible
       parent  B  possible
 
     S2, shipped 2026-03-06 00:00:00
@@ -649,9 +649,9 @@ test "a pick takes the newest load, and what's missing isn't held" with scenario
       parent  A  certain, at least 50 g
 
     S3, shipped 2026-03-07 00:00:00
-      90 g, of which 0 to 10 g (0.0% to 11.2%) is certified
+      90 g, of which 0 to 50 g (0.0% to 55.6%) is certified
       parent  A  possible
-      parent  B  certain, at least 80 g
+      parent  B  certain, at least 40 g
     """
   expect report.contains("store  240  230      0           10        0")
 }
@@ -995,4 +995,31 @@ test "stock from before or after a pick's loads keeps its turn" with scenarios {
     "Order-4: 0..20, New=20, New=20",
     "Order-5: 50..60, Y=50 New=10, Y=50 New=10",
   ]
+}
+
+test "spans join if they share a time, and otherwise keep their turns" with scenarios {
+  (day, expected) = each(("02", "S3: 0..10, A=0 B=0, A=0 B=0"), ("03", "S3: 10..10, A=10, A=10"))
+  rows = """
+    2026-03-01,receive,,rack,10,A,10,
+    2026-03-02,receive,,rack,10,A,10,
+    2026-03-{day},receive,,rack,10,B,,
+    2026-03-04,receive,,rack,10,B,,
+    2026-03-05,ship,rack,S1,5,,,A
+    2026-03-06,ship,rack,S2,5,,,B
+    2026-03-07,ship,rack,S3,10,,,
+    """
+  expect summaries_with_picks("rack,oldest-first", rows)[2] == expected
+}
+
+test "what waste leaves behind during a span is as old as the rest of it" with scenarios {
+  rows = """
+    2026-03-01,receive,,rack,21,Old,,
+    2026-03-02,receive,,rack,10,Y,10,
+    2026-03-03,waste,rack,,1,,,
+    2026-03-04,receive,,rack,10,Y,10,
+    2026-03-04,receive,,rack,10,P,,
+    2026-03-05,ship,rack,S1,20,,,Y
+    2026-03-06,ship,rack,S2,10,,,
+    """
+  expect summaries_with_picks("rack,oldest-first", rows)[1] == "S2: 0..0, Old=0 P=0, Old=0 P=0"
 }

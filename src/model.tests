@@ -328,7 +328,8 @@ pub fn possible_contents(rows: [Row], max_worlds: Int) -> Map<Text, List<List<Gr
     if worlds.size > max_worlds { return none }
     if row.action == "make" { contents[row.batch] = worlds.map(world => world.load) }
     for pick in held_for[at] { worlds = hold_one_gram(worlds, pick) }
-    worlds = Set.of(worlds.map(world => put_down(world, row)))
+    ages = (slips.age_of(rows, row.from, row.minute), slips.age_of(rows, row.to, row.minute))
+    worlds = Set.of(worlds.map(world => put_down(world, row, ages.0, ages.1)))
     if row.action == "ship" {
       contents[sites[row.to]] = worlds.map(world => world.held[row.to])
     }
@@ -337,11 +338,11 @@ pub fn possible_contents(rows: [Row], max_worlds: Int) -> Map<Text, List<List<Gr
   contents
 }
 
-fn put_down(world: World, row: Row) -> World {
+fn put_down(world: World, row: Row, age_left_behind: Int, age_of_load: Int) -> World {
   var held = world.held
   if row.action == "empty" { held[row.from].clear() }
   if row.is_waste_or_return() and row.from_batch == "" and is_oldest_first(row.from) {
-    held[row.from] = held[row.from].map(gram => Gram { ..gram, arrived: row.minute }).sorted()
+    held[row.from] = held[row.from].map(gram => Gram { ..gram, arrived: age_left_behind }).sorted()
   }
 
   if row.to == nowhere { return World { held } }
@@ -350,7 +351,7 @@ fn put_down(world: World, row: Row) -> World {
     held[row.to].push(Gram {
       ..gram,
       batch,
-      arrived: if is_oldest_first(row.to) { row.minute } else { 0 },
+      arrived: if is_oldest_first(row.to) { age_of_load } else { 0 },
     })
   }
 

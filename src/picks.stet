@@ -1,4 +1,5 @@
-// Works out which grams are held for the rows that pick, and refuses picks that can't be met.
+// Works out which grams are held for the rows that pick, and which ages the picks leave in doubt.
+// It refuses picks that can't be met.
 import ./books { Entry, Movement }
 import ./parcels { Grams }
 import ./places { Place, PlaceId }
@@ -12,16 +13,26 @@ pub data Hold { grams: Grams, last_pick: Size, waiting: Int = 0 }
 // The hold on each load that's picked from, by the position of the row that put it in.
 pub type Holds = Map<Size, Hold>
 
+// A pick from an oldest-first bin may have been of any load with its label, so all that came in
+// from the first of them to the last is equally old. `span_starts` has the time at which such a
+// span began, by the position of each row that puts in later in it.
+pub data Effects { holds: Holds = Map(), span_starts: Map<Size, Moment> = Map() }
+
 fn held_of(holds: Holds, load: Size) -> Int { holds.get(load)?.grams else 0 }
 
 // `row` is the position of the entry that put it in.
 data Load { row: Size, unpicked: Grams }
 
+// The times of the first and the last load with one label, and those that can still be picked,
+// oldest first.
+data Labeled { first: Moment, last: Moment, loads: List<Load> = [] }
+
 // The rows of a bin since it was last empty, or of a machine's run. No label outlasts it.
 type Stretch {
   rows: List<Size> = [],
-  balance: Int = 0,                        // below 0 if more came out than went in
-  labeled: Map<Text, List<Load>> = Map(),  // oldest first
+  balance: Int = 0,  // below 0 if more came out than went in
+  labeled: Map<Text, Labeled> = Map(),
+  span_ends: Map<Moment, Moment> = Map(),  // by their starts
 }
 
 type Plan {
@@ -30,12 +41,13 @@ type Plan {
   in_order: Bool,
   stretches: List<Stretch>,  // each place's latest
   holds: Holds = Map(),
+  span_starts: Map<Size, Moment> = Map(),
 }
 
 // The answer is only complete for books that balance. `in_order` is whether rows of different books
 // with the same time are known to be in the right order.
-pub fn find_holds(places: [Place], entries: [Entry], in_order: Bool = false) -> Holds {
-  if not entries.any(entry => entry.event is :moved(row) and row.picks()) { return Map() }
+pub fn effects(places: [Place], entries: [Entry], in_order: Bool = false) -> Effects {
+  if not entries.any(entry => entry.event is :moved(row) and row.picks()) { return Effects {} }
 
   var plan = Plan { places, entries, in_order, stretches: places.map(_ => Stretch {}) }
   for at, entry in entries {
@@ -43,7 +55,7 @@ pub fn find_holds(places: [Place], entries: [Entry], in_order: Bool = false) -> 
       :emptied(place) => plan.end_stretch(place)
       :moved(row) => {
         // The balancing refuses this row. Later picks may only look wrong because of it.
-        if not row.picks() and plan.overdraws_bin(row) { return Map() }
+        if not row.picks() and plan.overdraws_bin(row) { return Effects {} }
         if row.from is :place(place) { plan.take_out(place, at, row) }
         if row.to is :place(place) { plan.put_in(place, at, row) }
       }
@@ -51,7 +63,7 @@ pub fn find_holds(places: [Place], entries: [Entry], in_order: Bool = false) -> 
   }
 
   for place in 0..places.size { plan.end_stretch(place) }
-  plan.holds
+  Effects { holds: plan.holds, span_starts: plan.span_starts }
 }
 
 fn Plan.is_bin(self, place: PlaceId) -> Bool { @places[place].kind is not :machine }
@@ -68,12 +80,18 @@ fn Plan.put_in(edit self, place: PlaceId, at: Size, row: Movement) {
   stretch.rows.push(at)
   stretch.balance += row.grams
   if row.label() is some(label) {
-    stretch.labeled.get_or_insert(label, []).push(Load { row: at, unpicked: row.grams })
+    now = @entries[at].time
+    edit labeled = stretch.labeled.get_or_insert(label, Labeled { first: now, last: now })
+    labeled.last = now
+    labeled.loads.push(Load { row: at, unpicked: row.grams })
   }
 }
 
 fn Plan.take_out(edit self, place: PlaceId, at: Size, row: Movement) {
-  if row.from_batch is some(batch) { @pick(place, at, batch, row.grams) }
+  if row.from_batch is some(batch) {
+    @pick(place, at, batch, row.grams)
+    if @places[place].kind is :oldest_first { @stretches[place].add_span(batch) }
+  }
 
   edit stretch = @stretches[place]
   stretch.rows.push(at)
@@ -83,22 +101,25 @@ fn Plan.take_out(edit self, place: PlaceId, at: Size, row: Movement) {
 
 // Holds these grams in the newest loads that have the label.
 fn Plan.pick(edit self, place: PlaceId, at: Size, batch: Str, grams: Grams) {
-  edit loads = @stretches[place].labeled.get_or_insert(batch, [])
+  edit labeled = @stretches[place].labeled.get(batch) else fail @too_much(place, at, batch, 0)
   var wanted: Int = grams
   while wanted > 0 {
-    newest = loads.pop() else {
-      pick = "{grams} g of '{batch}' is picked from '{@places[place].name}'"
-      fail @entries[at].location.mistake("{pick}, where {grams - wanted} g of it could be picked")
-    }
-
+    newest = labeled.loads.pop() else fail @too_much(place, at, batch, grams - wanted)
     taken = min(wanted, newest.unpicked)
     if taken < newest.unpicked {
-      loads.push(Load { ..newest, unpicked: newest.unpicked - taken })
+      labeled.loads.push(Load { ..newest, unpicked: newest.unpicked - taken })
     }
 
     @holds[newest.row] = Hold { grams: held_of(@holds, newest.row) + taken, last_pick: at }
     wanted -= taken
   }
+}
+
+fn Stretch.add_span(edit self, batch: Str) {
+  labeled = @labeled.get(batch) else panic("it has just been picked")
+  if labeled.first == labeled.last { return }
+  edit end = @span_ends.get_or_insert(labeled.first, labeled.last)
+  end = max(end, labeled.last)
 }
 
 fn Plan.row_at(self, at: Size) -> read Movement {
@@ -121,7 +142,20 @@ fn Plan.end_stretch(edit self, place: PlaceId) {
     }
   }
 
+  @join_spans(place, stretch)
   if not @in_order { @pool_ties(place, stretch) }
+}
+
+// Spans that share a time are one.
+fn Plan.join_spans(edit self, place: PlaceId, stretch: Stretch) {
+  if stretch.span_ends.is_empty() { return }
+  var start = @entries[stretch.rows[0]].time, end = start
+  for at in stretch.rows {
+    now = @entries[at].time
+    if now > end { start = now }
+    end = max(end, stretch.span_ends.get(now) else now)
+    if start < now and @row_at(at).to == :place(place) { @span_starts[at] = start }
+  }
 }
 
 // Deliveries of a lot may differ, so the order in which books are named mustn't choose the newest.
@@ -164,6 +198,11 @@ fn Plan.pool(edit self, loads: [Size]) {
   for load in others {
     @holds[load] = Hold { grams: @row_at(load).grams, last_pick }
   }
+}
+
+fn Plan.too_much(self, place: PlaceId, at: Size, batch: Str, could: Int) -> Mistake {
+  pick = "{@row_at(at).grams} g of '{batch}' is picked from '{@places[place].name}'"
+  @entries[at].location.mistake("{pick}, where {could} g of it could be picked")
 }
 
 fn Plan.shortage(

@@ -7,7 +7,7 @@ import ./slips
 // The line of each load that's picked from and the grams that are held, or why that's refused.
 // These rows begin at line 2.
 fn held(rows: [Str]) -> Text {
-  found = find_holds(factory.all_places().all, factory.picking_entries(rows)) catch e {
+  found = effects(factory.all_places().all, factory.picking_entries(rows)).holds catch e {
     return e.text()
   }
 
@@ -106,7 +106,7 @@ test "any other row that overdraws a bin is left to the balancing" {
 fn refusal_of(rows: [Row]) -> Text? {
   note = places.read(Sheet { name: "note", text: model.note }) catch e { panic("{e.text()}") }
   book = Sheet { name: "book", text: model.header + rows.map(row => row.line()).join("") }
-  _ = find_holds(note.all, books.read([book], note)) catch e { return e.text() }
+  _ = effects(note.all, books.read([book], note)) catch e { return e.text() }
   none
 }
 

@@ -46,6 +46,19 @@ fn hold(rows: [Row], choose: fn([Int]) -> Int?) -> List<List<Int>> {
   held
 }
 
+// The earliest minute that this one is as old as, in an oldest-first bin. Each pick from the bin
+// has a span, from the first to the last of the loads that it could have been of.
+pub fn age_of(rows: [Row], bin: Int, minute: Int) -> Int {
+  for at, row in rows {
+    if row.from != bin or row.from_batch == "" { continue }
+    labeled = loads_before(rows, at).filter(load => label_of(rows[load]) == row.from_batch)
+    (first, last) = (rows[labeled[0]].minute, rows[labeled[labeled.size - 1]].minute)
+    if first < minute <= last { return age_of(rows, bin, first) }
+  }
+
+  minute
+}
+
 pub type Fault =
   | picks_too_much(at: Int, could: Int)
   | needs_held_grams(at: Int, not_held: Int, picks: List<Int>)

@@ -57,9 +57,11 @@ pub spec fn Stock.is_by_age(self, history: History, now: Moment) -> Bool {
     }
 }
 
-// Puts a load in, at the time of its parcel.
-pub fn Stock.add(edit self, edit history: History, load: Part) {
+// Puts a load in, at the time of its parcel. It's as old as all that has come in, or been blended,
+// from `since` on.
+pub fn Stock.add(edit self, edit history: History, load: Part, since: Moment) {
   proved require load.parcel < history.parcels.size and @is_by_age(history, history.time_of(load))
+  require since <= history.parcels[load.parcel].time
   proved require every id: ParcelId { @grams_of(id) + load.grams_of(id) <= history.unused(id) }
 
   claim every id: ParcelId {
@@ -81,15 +83,16 @@ pub fn Stock.add(edit self, edit history: History, load: Part) {
   claim @layers.last() is some(back) and history.time_of(back) == history.time_of(load)
   claim every at, layer in (old @layers).items() {
     if @order is :oldest_first
-        and history.time_of(layer) != history.time_of(load)
-        and @blended_at != history.time_of(load) {
+        and history.time_of(layer) < since
+        and not (@blended_at is some(blended) and blended >= since) {
       @layers.get(at) == layer
     }
   }
 
   now = history.parcels[load.parcel].time
+  was_blended = @blended_at is some(blended) and blended >= since
   if @layers.last() is some(newest)
-      and (@order is :mixed or @blended_at == now or history.parcels[newest.parcel].time == now) {
+      and (@order is :mixed or was_blended or history.parcels[newest.parcel].time >= since) {
     @layers.set(@layers.size - 1, history.combine(:unnamed, now, [newest, load]))
   } else {
     @layers.push_back(load)

@@ -3,7 +3,7 @@ fn stock_of(edit history: History, order: Order, hours: [Int]) -> Stock {
   var stock = Stock.new(order)
   for at, hour in hours {
     lot = history.introduce(:lot("{at}", 0), Moment.epoch() + 1h * hour, 10)
-    stock.add(edit history, lot)
+    stock.add(edit history, lot, history.parcels[lot.parcel].time)
   }
 
   stock
@@ -41,7 +41,7 @@ test "stock that was used up or cleared forgets its lots" {
   var stock = stock_of(edit history, each(Order.all), [1, 2])
   if each(true, false) { stock.clear() } else { _ = stock.draw(20) }
   lot = history.introduce(:lot("new", 0), Moment.epoch() + 2h, 5)
-  stock.add(edit history, lot)
+  stock.add(edit history, lot, history.parcels[lot.parcel].time)
   expect lots_drawn(edit stock, edit history, 5) == "new"
 }
 
@@ -51,7 +51,7 @@ test "blended stock is as old as a load that comes at that time, and older than 
   stock.blend(edit history, Moment.epoch() + 3h)
   for (name, hour) in [("same", 3), ("later", 4)] {
     lot = history.introduce(:lot(name, 0), Moment.epoch() + 1h * hour, 5)
-    stock.add(edit history, lot)
+    stock.add(edit history, lot, history.parcels[lot.parcel].time)
   }
 
   drawn = lots_drawn(edit stock, edit history, 1)
