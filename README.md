@@ -125,7 +125,7 @@ The rules on arrival, routes and picks treat a lot as a whole. That a batch has 
 - That the history allows exactly what the books do. It's proved to invent no route, but not to keep every one, nor to put a machine's gain in the right place. On small random books, all links and figures match a model that tries every path of every gram. Those books come in three files, and move material among two bins of each kind, two machines and two shipments. The figures also match a library's maximum flow.
 - Which loss a row is given, which rows may take any grams, and the weights and the age of what's passed over or left behind. The model has those rules. Random books are also acted out with any grams vanishing, wasted or returned, and every range and link must be true of the outcome.
 - Which grams are held for a pick, and the refusals of picks. The model has those rules too. On random books, slips that are written from what really happened in mixed bins and machines are accepted and give true figures (if each lot's deliveries are all certified or all not), picks change no run or balance, and with no oldest-first bin, books with picks have no wider range or further link than with none.
-- That a lot is linked at most once and in its place, that each delivery's certified cotton only goes where that delivery could, and that sharing a name changes no run or balance. The model has deliveries too. Loads that are equally new are checked by examples, and on random books against the figures for the books' own order.
+- That a lot is linked at most once and in its place, that each delivery's certified cotton only goes where that delivery could, and that sharing a name changes no run or balance. The model has deliveries too.
 - That the order of books with no clash changes no link or figure, and that a refusal names rows that clash.
 - Where one run ends and the next begins, its times, and whether it's open. Also where a batch was made, how a time is written in a record, and how much of a shipment came back.
 - Reading the files, the order of rows with the same time, and all other refusals.

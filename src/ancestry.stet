@@ -5,7 +5,7 @@ import ./balances { Account }
 import ./books { Entry, Event, Movement, To }
 import ./lots { Lot, Lots }
 import ./parcels { Grams, History, Label, Parcel, ParcelId, Part, grams_of }
-import ./picks { Hold }
+import ./picks
 import ./places { Place, PlaceId }
 import ./reserve { Reserve }
 import ./routes
@@ -154,8 +154,7 @@ type Factory {
   reserves: List<Reserve>,
 }
 
-// `in_order` is whether the user vouches for the order of the books.
-pub fn follow(places: [Place], entries: [Entry], in_order: Bool = false) -> Ancestry {
+pub fn follow(places: [Place], entries: [Entry]) -> Ancestry {
   proved require books.are_in_order(entries)
   proved require every entry in entries { entry.event.is_plausible() }
 
@@ -165,7 +164,7 @@ pub fn follow(places: [Place], entries: [Entry], in_order: Bool = false) -> Ance
   lots.refuse_uneven_picks(several, entries)
 
   // This comes before the balancing, since it can say more about a pick that overdraws its place.
-  picked = picks.effects(places, entries, in_order)
+  picked = picks.effects(places, entries)
   accounts = balances.balance(places, entries)
   gains = gains_by_first_entry(accounts)
   prove every at, _ in gains { fills_no_bin(places, entries[at]) }
@@ -185,9 +184,9 @@ pub fn follow(places: [Place], entries: [Entry], in_order: Bool = false) -> Ance
     invariant every id: ParcelId { factory.loose(id) >= 0 }
 
     loss = loss_at_source(accounts, entries, position)
-    hold = picked.holds.get(position)
+    held = picked.holds.get(position)?.grams else 0
     since = picked.span_starts.get(position) else entries[position].time
-    factory.follow_row(places, entries, position, gains.get(position), loss, hold, since)
+    factory.follow_row(places, entries, position, gains.get(position), loss, held, since)
   }
 
   Factory { history, batches, lots: totals, shipments, .. } = take factory
@@ -209,7 +208,7 @@ fn Factory.follow_row(
   at: Size,
   gain: Grams?,
   loss: Int,
-  hold: Hold?,
+  held: Int,
   since: Moment,
 ) {
   require at < entries.size
@@ -242,7 +241,7 @@ fn Factory.follow_row(
     }
     :moved(movement) => {
       load = @take_load(places, entries, at, movement, loss)
-      @put_down(entry, movement, load, gain, hold, since)
+      @put_down(entry, movement, load, gain, held, since)
     }
   }
 }
@@ -277,7 +276,6 @@ fn Factory.take_load(
     @is_at(entries[at].time)
       and @history.has_by(result.parcel, entries[at].time)
       and result.grams == movement.grams
-      and @has_true_label(movement, result.parcel)
       and (movement.to is :place(_)
         or @history.is_parcel_of(result.parcel, entries[at].time, result.grams))
   }
@@ -393,7 +391,8 @@ fn Factory.deliver(edit self, now: Moment, name: Str, movement: Movement, lot: L
   proved require every id: ParcelId { @loose(id) >= 0 }
 
   claim @history.continues(old @history) and @is_at(now) and @history.has_by(result.parcel, now)
-  claim result.grams == movement.grams and @is_all_of(result.parcel, name)
+  claim result.grams == movement.grams
+  claim @batches.get(name) is some(batch) and @history.passes_on_to(result.parcel, batch.parcel)
   claim every id: ParcelId { @loose(id) >= result.grams_of(id) }
 
   // Unless all the lot's grams are alike, a delivery has its own row's time and certified weight.
@@ -406,7 +405,7 @@ fn Factory.deliver(edit self, now: Moment, name: Str, movement: Movement, lot: L
   part = Part { parcel: @parcel_of(name), grams: movement.grams }
   @undelivered[part.parcel] -= part.grams
 
-  // Loads of one parcel are much quicker to trace, above all through picks.
+  // Only such a lot can be picked, and what's held has to be of its batch's own parcel.
   if lot.is_uniform() { return part }
   prove every id: ParcelId { @loose(id) >= part.grams_of(id) }
   @history.combine(:delivery(certified), now, [part])
@@ -444,12 +443,13 @@ fn Factory.pick_up(edit self, entry: Entry, movement: Movement, loss: Int) -> Pa
 
   // A row that picks holds only that batch.
   claim if succeeds and movement.from is :place(_) and movement.from_batch is some(name) {
-    if movement.keeps_label() {
-      @is_all_of(result.parcel, name)
-    } else {
-      @history.parcels[result.parcel].parts.size == 1
-        and @is_all_of(@history.parcels[result.parcel].parts[0].parcel, name)
-    }
+    @batches.get(name) is some(batch)
+      and if movement.keeps_label() {
+        result.parcel == batch.parcel
+      } else {
+        @history.parcels[result.parcel].parts
+          == [Part { parcel: batch.parcel, grams: movement.grams }]
+      }
   }
 
   // The load is made only of what was where it came from.
@@ -482,7 +482,7 @@ fn Factory.pick_up(edit self, entry: Entry, movement: Movement, loss: Int) -> Pa
       return @history.introduce(:lot(name, certified), entry.time, movement.grams)
     }
     :place(place) if movement.from_batch is some(name) => {
-      picked = @pick(place, name, entry.time, movement.grams)
+      picked = @pick(place, name, movement.grams)
 
       // Some of these may be held again.
       if movement.keeps_label() { return picked }
@@ -515,16 +515,10 @@ fn Factory.parcel_of(self, label: Str) -> ParcelId {
   @batches.get(label)?.parcel else panic("a label is the name of an earlier batch")
 }
 
-fn Factory.pick(edit self, place: PlaceId, name: Str, now: Moment, grams: Grams) -> Part {
-  proved require @is_at(now)
-  proved require every id: ParcelId { @loose(id) >= 0 }
-
+fn Factory.pick(edit self, place: PlaceId, name: Str, grams: Grams) -> Part {
   claim every id: ParcelId { @loose(id) == (old self).loose(id) + result.grams_of(id) }
-  claim @is_at(now) and @history.has_by(result.parcel, now)
-  claim @history.continues(old @history) and @is_all_of(result.parcel, name)
-  claim result.grams == grams and @reserves.size == old @reserves.size
-  claim every id in 0..@stocks.size {
-    @grams_in(id) == (old self).grams_in(id) - if id == place { grams } else { 0 }
+  claim every now: Moment {
+    if (old self).is_at(now) { @is_at(now) and @history.has_by(result.parcel, now) }
   }
 
   claim every batch: Text {
@@ -533,22 +527,13 @@ fn Factory.pick(edit self, place: PlaceId, name: Str, now: Moment, grams: Grams)
 
   claim every id, reserve in @reserves {
     every batch: Text {
-      if reserve.may_contain(@history, batch) {
-        (old @reserves)[id].may_contain(old @history, batch)
-      }
-    }
-  }
-
-  parts = @reserves[place].release(@parcel_of(name), grams)
-  prove every id: ParcelId { @loose(id) == (old self).loose(id) + grams_of(parts, id) }
-  prove @is_at(now)
-  prove every id, reserve in @reserves {
-    every batch: Text {
       if reserve.may_contain(@history, batch) { (old @reserves)[id].may_contain(@history, batch) }
     }
   }
 
-  if parts.size == 1 { parts[0] } else { @history.combine(:unnamed, now, parts) }
+  picked = Part { parcel: @parcel_of(name), grams }
+  @reserves[place].release(picked)
+  picked
 }
 
 fn Factory.take_back(edit self, entry: Entry, name: Str, grams: Grams) -> Part {
@@ -576,20 +561,21 @@ fn Factory.record_batch(edit self, entries: [Entry], name: Str, take batch: Batc
   @batches[name] = batch
 }
 
-// `hold` is what later rows pick of the load. The rest is as old as what came in from `since` on.
+// `held` is how much of the load later rows pick. The rest is as old as what came in from `since`
+// on.
 fn Factory.put_down(
   edit self,
   entry: Entry,
   movement: Movement,
   load: Part,
   gain: Grams?,
-  hold: Hold?,
+  held: Int,
   since: Moment,
 ) {
   proved require @is_at(entry.time) and @history.has_by(load.parcel, entry.time)
   proved require movement.to is :place(_)
     or @history.is_parcel_of(load.parcel, entry.time, load.grams)
-  proved require @has_true_label(movement, load.parcel)
+  require 0 <= held <= load.grams
   proved require every id: ParcelId { @loose(id) >= load.grams_of(id) }
 
   claim if succeeds { @is_at(entry.time) }
@@ -634,11 +620,9 @@ fn Factory.put_down(
 
   match movement.to {
     :place(place) => {
-      if hold is some(picked) {
-        label = movement.label() else panic("only a load with a label is picked from")
-        @set_aside(place, label, entry.time, since, load, picked)
-      } else {
-        @store(place, entry.time, since, load)
+      if held > 0 { @hold(place, Part { ..load, grams: held }) }
+      if held < load.grams {
+        @store(place, entry.time, since, Part { ..load, grams: load.grams - held })
       }
 
       if gain is some(grams) {
@@ -651,43 +635,13 @@ fn Factory.put_down(
   }
 }
 
-// Holds what later rows pick of the load, and stores the rest.
-fn Factory.set_aside(
-  edit self,
-  place: PlaceId,
-  name: Str,
-  now: Moment,
-  since: Moment,
-  load: Part,
-  hold: Hold,
-) {
-  require hold.waiting >= 0 and hold.grams <= load.grams + hold.waiting
-  proved require @is_at(now) and @history.has_by(load.parcel, now) and @is_all_of(load.parcel, name)
-  proved require every id: ParcelId { @loose(id) >= load.grams_of(id) }
-
-  claim @has_put(old self, place, load) and @is_at(now)
-
-  var whole = load
-  if hold.waiting > 0 {
-    @hold(place, name, load)
-    whole = @pick(place, name, now, load.grams + hold.waiting)
-  }
-
-  @hold(place, name, Part { ..whole, grams: hold.grams })
-  if hold.grams < whole.grams {
-    @store(place, now, since, Part { ..whole, grams: whole.grams - hold.grams })
-  }
-}
-
-fn Factory.hold(edit self, place: PlaceId, name: Str, part: Part) {
-  proved require @is_all_of(part.parcel, name)
-
+fn Factory.hold(edit self, place: PlaceId, part: Part) {
   claim @has_put(old self, place, part)
   claim every now: Moment {
     if (old self).is_at(now) and @history.has_by(part.parcel, now) { @is_at(now) }
   }
 
-  @reserves[place].hold(@parcel_of(name), part)
+  @reserves[place].hold(part)
 }
 
 // Stock is as old as its parcel, so grams that are part of an older one need their own.

@@ -6,10 +6,10 @@ import ./reality
 import ./sheet { Location, Mistake, Sheet }
 import ./slips { Book }
 
-fn follow(rows: [Row], seed: u64, note_text: Str = model.note, in_order: Bool = true) -> Ancestry {
+fn follow(rows: [Row], seed: u64, note_text: Str = model.note) -> Ancestry {
   note = places.read(Sheet { name: "note", text: note_text })
   sheets = model.deal(rows, seed).map(text => Sheet { name: "book", text })
-  ancestry.follow(note.all, books.read(sheets, note), in_order)
+  ancestry.follow(note.all, books.read(sheets, note))
 }
 
 // A source is possible if it's there in some world, and certain if it's there in all of them.
@@ -46,10 +46,7 @@ fn small_enough_case(
 
 // What's reported of each shipment, and of each batch that the factory made.
 fn reported_contents(rows: [Row], seed: u64, note: Str = model.note) -> Map<Text, Contents> {
-  contents_in(follow(rows, seed, note))
-}
-
-fn contents_in(followed: Ancestry) -> Map<Text, Contents> {
+  followed = follow(rows, seed, note)
   var found = Map<Text, Contents>()
   each_batch(followed, batch => if batch.made_in is not none { found[batch.name] = batch.contents })
   each_shipment(followed, shipment => found[shipment.name] = shipment.contents)
@@ -235,16 +232,6 @@ test "with no oldest-first bin, picks widen no range and add no link" (seed: u64
     if row.from_batch == "" or (row.action != "make" and not held_for[at].is_empty()) { continue }
     expect_no_wider(reported, reported_contents(slips.with_pick(rows, at, ""), seed, note))
   }
-}
-
-test "if the books' order isn't vouched for, what's reported is still true of it" (seed: u64) {
-  rows = slips.each_book().draw_deliveries(seed, 24)
-  expect_no_wider(reported_contents(rows, seed), contents_in(follow(rows, seed, in_order: false)))
-}
-
-test "with no deliveries, vouching for the books' order changes no figure" (seed: u64) {
-  rows = slips.each_book().draw(seed, 24)
-  expect contents_in(follow(rows, seed, in_order: false)) == reported_contents(rows, seed)
 }
 
 test "no batch descends from a later row" (seed: u64) {

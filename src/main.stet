@@ -50,7 +50,7 @@ fn follow_books(options: Options) -> Ancestry {
 
   // This comes first, since the wrong order could make a bin look overdrawn.
   if not options.in_order { clashes.refuse(note.all, entries) }
-  ancestry.follow(note.all, entries, options.in_order)
+  ancestry.follow(note.all, entries)
 }
 
 fn report_error(exit_code: u8, message: Str) -> u8 {

@@ -93,23 +93,10 @@ pub spec fn History.may_contain(self, id: Int, batch: Text) -> Bool {
     or any part in parcel.parts { part.parcel < id and @may_contain(part.parcel, batch) }
 }
 
-// Whether the parcel is that batch's own, or is a delivery or a load of nothing else.
-pub spec fn History.is_all_of(self, id: Int, batch: Int) -> Bool {
-  decreases id
-  claim if result { @passes_on_to(id, batch) }
-
-  parcel = @parcels.get(id) else return false
-  id == batch
-    or (parcel.label is :delivery(_) | :unnamed
-      and not parcel.parts.is_empty()
-      and every part in parcel.parts { part.parcel < id and @is_all_of(part.parcel, batch) })
-}
-
 // Whether this history goes on from that one, and changes nothing in it.
 pub spec fn History.continues(self, earlier: History) -> Bool {
   earlier.parcels.is_prefix_of(@parcels) and every id in 0..earlier.parcels.size {
-    (every batch: Text { @may_contain(id, batch) == earlier.may_contain(id, batch) })
-      and every batch: ParcelId { @is_all_of(id, batch) == earlier.is_all_of(id, batch) }
+    every batch: Text { @may_contain(id, batch) == earlier.may_contain(id, batch) }
   }
 }
 

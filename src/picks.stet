@@ -5,10 +5,8 @@ import ./parcels { Grams }
 import ./places { Place, PlaceId }
 import ./sheet { Mistake }
 
-// What later rows pick of one load, and the position of the last of them. Loads that are equally
-// new are held whole until the last of them comes, and then count as one. For that last load,
-// `waiting` is the weight of the others, and `grams` is what's picked of them all.
-pub data Hold { grams: Grams, last_pick: Size, waiting: Int = 0 }
+// What later rows pick of one load, and the position of the last of them.
+pub data Hold { grams: Grams, last_pick: Size }
 
 // The hold on each load that's picked from, by the position of the row that put it in.
 pub type Holds = Map<Size, Hold>
@@ -38,18 +36,16 @@ type Stretch {
 type Plan {
   places: [Place],
   entries: [Entry],
-  in_order: Bool,
   stretches: List<Stretch>,  // each place's latest
   holds: Holds = Map(),
   span_starts: Map<Size, Moment> = Map(),
 }
 
-// The answer is only complete for books that balance. `in_order` is whether rows of different books
-// with the same time are known to be in the right order.
-pub fn effects(places: [Place], entries: [Entry], in_order: Bool = false) -> Effects {
+// The answer is only complete for books that balance.
+pub fn effects(places: [Place], entries: [Entry]) -> Effects {
   if not entries.any(entry => entry.event is :moved(row) and row.picks()) { return Effects {} }
 
-  var plan = Plan { places, entries, in_order, stretches: places.map(_ => Stretch {}) }
+  var plan = Plan { places, entries, stretches: places.map(_ => Stretch {}) }
   for at, entry in entries {
     match entry.event {
       :emptied(place) => plan.end_stretch(place)
@@ -143,7 +139,6 @@ fn Plan.end_stretch(edit self, place: PlaceId) {
   }
 
   @join_spans(place, stretch)
-  if not @in_order { @pool_ties(place, stretch) }
 }
 
 // Spans that share a time are one.
@@ -155,48 +150,6 @@ fn Plan.join_spans(edit self, place: PlaceId, stretch: Stretch) {
     if now > end { start = now }
     end = max(end, stretch.span_ends.get(now) else now)
     if start < now and @row_at(at).to == :place(place) { @span_starts[at] = start }
-  }
-}
-
-// Deliveries of a lot may differ, so the order in which books are named mustn't choose the newest.
-fn Plan.pool_ties(edit self, place: PlaceId, stretch: Stretch) {
-  var start = 0
-  for at, row in stretch.rows {
-    if stretch.rows.get(at + 1) is some(next) and @come_together(place, row, next) { continue }
-    loads = stretch.rows[start..at + 1]
-    start = at + 1
-    if not @span_books(loads) { continue }
-    for _, tied in loads.group_by(load => "{@row_at(load).label() else ""}") {
-      if @span_books(tied) { @pool(tied) }
-    }
-  }
-}
-
-// Whether both rows put into the place, at exactly the same time.
-fn Plan.come_together(self, place: PlaceId, first: Size, second: Size) -> Bool {
-  @entries[first].has_time_of(@entries[second])
-    and @row_at(first).to == :place(place)
-    and @row_at(second).to == :place(place)
-}
-
-fn Plan.span_books(self, rows: [Size]) -> Bool {
-  rows.any(row => @entries[row].book != @entries[rows[0]].book)
-}
-
-// Lets the picks from these loads, which have one label, be any of their grams.
-fn Plan.pool(edit self, loads: [Size]) {
-  (last, others) = (loads[loads.size - 1], loads[..loads.size - 1])
-
-  // Picks take the newest first, so if it has no hold, none of them does.
-  last_pick = @holds.get(last)?.last_pick else return
-  @holds[last] = Hold {
-    grams: loads.sum(load => held_of(@holds, load)),
-    last_pick,
-    waiting: others.sum(load => @row_at(load).grams),
-  }
-
-  for load in others {
-    @holds[load] = Hold { grams: @row_at(load).grams, last_pick }
   }
 }
 

@@ -10,7 +10,7 @@ spec fn Shipment.still_out_of(self, id: Int) -> Int {
 // Whether all that lies in a place or has been shipped was there by now, and is kept by its age.
 spec fn Factory.is_at(self, now: Moment) -> Bool {
   (every stock in @stocks { stock.is_by_age(@history, now) })
-    and (every reserve in @reserves { reserve.is_by_batch(@history, now) })
+    and (every reserve in @reserves { reserve.is_there_by(@history, now) })
     and every _, shipment in @shipments { @history.has_by(shipment.parcel, now) }
 }
 
@@ -40,17 +40,6 @@ spec fn Factory.may_hold(self, site: To, batch: Text) -> Bool {
 spec fn Factory.has_recorded(self, entries: [Entry]) -> Bool {
   batches_agree(@batches, @lots, @history, entries)
     and shipments_agree(@shipments, @history, entries)
-}
-
-// Whether the parcel is all of the batch with this name.
-spec fn Factory.is_all_of(self, id: ParcelId, name: Text) -> Bool {
-  @batches.get(name) is some(batch) and @history.is_all_of(id, batch.parcel)
-}
-
-// Whether a load that this row puts into a place is all of the batch that it's labeled as.
-spec fn Factory.has_true_label(self, movement: Movement, load: ParcelId) -> Bool {
-  name = (movement.batch else movement.from_batch) else return true
-  movement.to is not :place(_) or @is_all_of(load, name)
 }
 
 // All that lies in a place, whether it's held or not.
