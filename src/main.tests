@@ -1023,3 +1023,28 @@ test "what waste leaves behind during a span is as old as the rest of it" with s
     """
   expect summaries_with_picks("rack,oldest-first", rows)[1] == "S2: 0..0, Old=0 P=0, Old=0 P=0"
 }
+
+fn newest_first(first: Str, name: Str, second: Str) -> CommandResult {
+  reason = "the book seems to run newest first. List its rows oldest first"
+  refused(1, "{first}: '{name}' is used at the same time at {second}, and {reason}")
+}
+
+test "a newest-first book is refused if the order of two rows of one time matters" with scenarios {
+  rows = """
+    2026-03-02,ship,store,Order-1,100,,,
+    2026-03-02,receive,,store,100,P,,
+    2026-03-01,receive,,store,100,Y,100,
+    """
+  expect run_with_picks("store,mixed", rows, each("", "--in-order"))
+    == newest_first("book:2", "store", "book:3")
+}
+
+test "a newest-first book is followed if its rows of one time only put in" with scenarios {
+  rows = """
+    2026-03-03,ship,store,Order-1,250,,,
+    2026-03-02,receive,,store,100,Y,100,
+    2026-03-02,receive,,store,100,Y,100,
+    2026-03-01,receive,,store,100,P,,
+    """
+  expect summaries_with_picks("store,mixed", rows) == ["Order-1: 150..200, P=50 Y=150, P=50 Y=150"]
+}
