@@ -1048,3 +1048,26 @@ test "a newest-first book is followed if its rows of one time only put in" with 
     """
   expect summaries_with_picks("store,mixed", rows) == ["Order-1: 150..200, P=50 Y=150, P=50 Y=150"]
 }
+
+test "listed newest first, a book gives the same report or is refused" (seed: u64) with scenarios {
+  set_time_limit(120s)
+  dealt = model.crowd(slips.each_book().draw_deliveries(seed, 20), seed, has_book_per_row: true)
+  if dealt.all(each => each.row.minute == 0) { return }
+  refusals = dealt.flat_map(taker => dealt.filter(other => taker.clashes_with(other)).map(other => {
+    (first, second) = (dealt.size + 1 - taker.book, dealt.size + 1 - other.book)
+    newest_first("turned:{first}", model.site_name(taker.row.from), "turned:{second}")
+  }))
+
+  scenarios.run(main, autostart: false, () => {
+    lines = dealt.map(each => each.row.line())
+    write_file("note", model.note)
+    write_file("book", model.header + lines.join(""))
+    write_file("turned", model.header + lines.reversed().join(""))
+    result = run_command("note turned --json")
+    if refusals.is_empty() {
+      expect records_in(result.stdout) == records_in(run_command("note book --json").stdout)
+    } else {
+      expect refusals.has(result)
+    }
+  })
+}

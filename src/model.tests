@@ -228,13 +228,13 @@ pub fn Written.clashes_with(self, other: Written) -> Bool {
     and [other.row.from, other.row.to].has(@row.from)
 }
 
-// Deals the rows out to three books, with new times that are the same wherever that causes no
-// clash. One row is let off, so some deals have a clash.
-pub fn crowd(rows: [Row], seed: u64) -> List<Written> {
+// Deals the rows out to three books, or one each, with new times that are the same wherever that
+// causes no clash. One row is let off, so some deals have a clash.
+pub fn crowd(rows: [Row], seed: u64, has_book_per_row: Bool = false) -> List<Written> {
   var rng = random.new(seed), dealt = List<Written>(), minute = 0
   let_off = rng.below(rows.size)
   for at, row in rows {
-    book = rng.below(3)
+    book = if has_book_per_row { at } else { rng.below(3) }
     line = 2 + dealt.count(each => each.book == book)
     tied = Written { row: Row { ..row, minute }, book, line }
     if at != let_off and dealt.any(each => each.clashes_with(tied) or tied.clashes_with(each)) {
