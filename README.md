@@ -88,6 +88,7 @@ With no picks, each order could be 0 to 100% certified. With them, Order-2 is al
 - **Stock that's missing from an oldest-first bin.** If the bin is found `empty` with L grams missing, that much may have been passed over since it was last empty. In that stretch, a `move`, `make` or `ship` row of W grams may take any of the oldest W + L grams that the books have in the bin, or any grams if it holds fewer. What's passed over keeps its age, and other stretches are unaffected.
 - **Waste and returns from an oldest-first bin.** Unless it picks, a `waste` row, or a `return` row to anywhere, may take any grams in the bin that aren't held. All that stays behind then counts as having entered at that row's time, so it's equally old, and still goes before later loads. Both rules can apply in one stretch.
 - **Two books at the same time.** Books are refused if two rows in different books have exactly the same time and use the same place or shipment, and at least one of them takes from it or empties it. Rows that both only put in are fine, and `supplier` is no place. Give such rows times of day, or use `--in-order` to vouch that the book that's named first comes first. Without that option, the order of the books changes only the order of listing. Within one book, the higher row comes first.
+- **A book that runs newest first.** If a book's times fall at least once and never rise, its rows of one time may be backwards too. It's refused if two of them use the same place or shipment, and at least one takes from it or empties it, even with `--in-order`. List such a book oldest first.
 
 ## How sure it is
 The figures take the books at their word, so these limits remain:
@@ -95,6 +96,7 @@ The figures take the books at their word, so these limits remain:
 - A loss can lengthen the lists of possible links, since a few grams of any earlier lot in its stretch may have been passed over. So can waste and returns.
 - Picks are taken at their word. A wrong slip that the stock could have met gives wrong figures, for other rows too.
 - A slip can widen other rows' ranges. In an oldest-first bin it makes a span equally old, and on a `move` or a `return` it labels a newer load for a later pick to take.
+- A newest-first book isn't noticed if all its rows have one time, as a single day's export may, or if its times rise anywhere, as when two exports are joined. Its rows of one time are then followed backwards.
 - Labeled stock that's moved on a blank row can't be picked again, even if it can only be one batch.
 - Dye or water should be a `receive` row into the machine, since only a machine's net gain is seen. If 5 g of unrecorded dye replaces 5 g of certified fabric, the batch is still called all certified.
 

@@ -6,7 +6,7 @@ fn clash_of(first: Str, second: Str) -> Text? {
   sheets = [first, second].map(row => Sheet { name: "book", text: factory.header + row })
   note = factory.all_places()
   entries = books.read(sheets, note) catch e { panic("{e.text()}") }
-  refuse(note.all, entries) catch e { return e.message.split('\'').get(1) else "" }
+  refuse(note.all, entries, :between_books) catch e { return e.message.split('\'').get(1) else "" }
   none
 }
 
@@ -35,4 +35,43 @@ test "times clash if they're exactly the same, however they're written" {
   taking = "2026-03-02 14:30,waste,heap,,5,,"
   expect clash_of(taking, "2026-03-02T14:30:00.000,receive,,heap,5,A,") == "heap"
   expect clash_of(taking, "2026-03-02 14:30:00.0000001,receive,,heap,5,A,") is none
+}
+
+type Tick = Int where 1 <= it <= 3
+
+test "a book runs newest first if its times fall and never rise" (
+  first: List<Tick>,
+  second: List<Tick>,
+) {
+  sheets = [first, second].map(ticks => {
+    rows = ticks.map(tick => "2026-03-02 08:00:00.0000{tick},empty,heap,,,,\n")
+    Sheet { name: "book", text: factory.header + rows.join("") }
+  })
+
+  found = newest_first_books(books.read(sheets, factory.all_places()))
+  for book, ticks in [first, second] {
+    expect found.has(book) == (ticks.reversed().is_sorted() and not ticks.is_sorted())
+  }
+}
+
+// Why these books are refused if the first two run newest first. Their rows all have one time.
+fn refusal_within(texts: [Str]) -> Text? {
+  sheets = List.filled_by(texts.size, at => {
+    rows = texts[at].split(' ').map(row => "2026-03-02,{row}\n")
+    Sheet { name: "b{at}", text: factory.header + rows.join("") }
+  })
+
+  note = factory.all_places()
+  entries = books.read(sheets, note) catch e { panic("{e.text()}") }
+  refuse(note.all, entries, :within_books(Set.of([0, 1]))) catch e { return e.text().cut(',').0 }
+  none
+}
+
+test "a newest-first book's rows only clash with each other" {
+  (taking, filling) = ("waste,heap,,5,,", "receive,,heap,5,A,")
+  both = "{filling} {taking}"
+  expect refusal_within([taking, taking, both]) is none
+  expect refusal_within([both, taking]) == "b0:3: 'heap' is used at the same time at b0:2"
+  expect refusal_within([filling, "{taking} {taking}"])
+    == "b1:3: 'heap' is used at the same time at b1:2"
 }

@@ -42,14 +42,22 @@ fn refuse_repeats(files: [cli.File]) {
 
 fn follow_books(options: Options) -> Ancestry {
   // Rows that clash are only followed if the user vouches for the order of the books.
-  claim if succeeds and not options.in_order { clashes.are_absent(result.entries) }
+  claim if succeeds and not options.in_order { clashes.are_absent(result.entries, :between_books) }
+  claim if succeeds {
+    clashes.are_absent(result.entries, :within_books(clashes.newest_first_books(result.entries)))
+  }
 
   note = places.read(read_sheet(options.note))
   refuse_repeats(options.books)
   entries = books.read(options.books.map(read_sheet), note)
 
-  // This comes first, since the wrong order could make a bin look overdrawn.
-  if not options.in_order { clashes.refuse(note.all, entries) }
+  // These come first, since the wrong order could make a bin look overdrawn.
+  newest_first = clashes.newest_first_books(entries)
+  if not newest_first.is_empty() {
+    clashes.refuse(note.all, entries, :within_books(newest_first))
+  }
+
+  if not options.in_order { clashes.refuse(note.all, entries, :between_books) }
   ancestry.follow(note.all, entries)
 }
 

@@ -199,22 +199,27 @@ pub fn weight(rows: [Row], site: Int) -> Int {
 }
 
 // Deals the rows out to three books, and jumbles each. Only rows of one minute keep their order,
-// which the books have to give by their own order and that of their lines.
+// which the books have to give by their own order and that of their lines. None is left newest
+// first, since it could be refused.
 pub fn deal(rows: [Row], seed: u64) -> List<Text> {
   var rng = random.new(seed), minutes = List<List<Row>>()
   for same_minute in rows.chunks_by(row => row.minute) { minutes.push(copy same_minute) }
   rng.shuffle(edit minutes)
 
-  var books = List<Text>.filled(3, header)
+  var books = List.filled(3, List<Row>())
   for same_minute in minutes {
     var book = 0
     for row in same_minute {
       book += rng.below(books.size - book)
-      books[book].add(row.line())
+      books[book].push(row)
     }
   }
 
-  books
+  books.map(book => {
+    is_newest_first = book.map(row => -row.minute).is_sorted()
+    listed = if is_newest_first { book.sorted_by(row => row.minute) } else { book }
+    header + listed.map(row => row.line()).join("")
+  })
 }
 
 // A row at a line of one of three books.
