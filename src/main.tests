@@ -1071,3 +1071,23 @@ test "listed newest first, a book gives the same report or is refused" (seed: u6
     }
   })
 }
+
+fn copied(first: Str, lot: Str, second: Str) -> CommandResult {
+  advice = "Record each delivery in one book only"
+  refused(1, "{second}: the same delivery of '{lot}' is also received at {first}. {advice}")
+}
+
+test "a copy of a goods-in book is refused, however its row is written" with scenarios {
+  scenarios.run(main, autostart: false, () => {
+    write_file("note", "place,kind\nrack,oldest-first\n")
+    write_file("goods-in", factory.header + "2026-03-01 14:30,receive,,rack,100,Y,100")
+    again = each("14:30:00,receive,,rack,100,Y,100", "14:30:00.00,Receive,, rack,0100,\"Y\",+100")
+    write_file("again", "{factory.header}2026-03-01 {again}")
+    write_file(
+      "book",
+      factory.header + "2026-03-02,receive,,rack,200,P,\n2026-03-03,ship,rack,Order-1,200,,",
+    )
+    expect run_command("note goods-in again book {each("", "--in-order")}")
+      == copied("goods-in:2", "Y", "again:2")
+  })
+}
