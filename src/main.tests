@@ -1,5 +1,6 @@
 // These tests run the real main on a simulated machine.
 import json
+import random
 import server/scenarios { CommandResult, run_command, write_file }
 import ./factory
 import ./findings { Contents }
@@ -1089,5 +1090,26 @@ test "a copy of a goods-in book is refused, however its row is written" with sce
     )
     expect run_command("note goods-in again book {each("", "--in-order")}")
       == copied("goods-in:2", "Y", "again:2")
+  })
+}
+
+test "a second export that overlaps the first in any delivery is refused" (seed: u64)
+    with scenarios {
+  var rng = random.new(seed)
+  rows = slips.each_book().draw_deliveries(seed, 20)
+  start = rng.below(rows.size)
+  repeated = rows[start..start + 1 + rng.below(rows.size - start)]
+  if not repeated.any(row => row.action == "receive") { return }
+  scenarios.run(main, autostart: false, () => {
+    write_file("note", model.note)
+    write_file("book", model.header + rows.map(row => row.line()).join(""))
+    lines =
+      repeated.filter(row => row.action == "receive" or rng.below(4) == 0).map(row => row.line())
+    write_file("again", model.header + lines.join(""))
+    expect run_command("note book").exit_code == 0
+
+    result = run_command("note {each("book again", "again book --in-order")}")
+    expect result.exit_code == 1 and result.stdout == ""
+    expect result.stderr.contains("the same delivery")
   })
 }
