@@ -28,16 +28,15 @@ In 4 and 5, what the books allow is set by the rules in README.md and below.
 - A bin is emptied by an `empty` row, or by having its last gram taken.
 - The `receive` rows that share a name are the deliveries of one lot. It's listed once, in the position and with the time of the first, and with the totals of them all. A link is to the lot as a whole. A batch that the factory makes is named on one row only.
 - Each delivery keeps its own certified weight, place and age, and has the lot's name as its label.
-- A pick of a lot whose deliveries aren't certified alike is named before any row that takes what isn't there.
 - A slip on a `move` or a `return` labels a newer load, which a later pick takes first. So it may widen an earlier row's range.
 - A loss in an oldest-first bin reaches back past a time when the bin had only held grams, since it wasn't empty.
 - Only a `make` row makes a batch. What leaves a machine by any other row keeps the batches that it went in as.
 - A shipment's figures are for all that was shipped, and its time is that of its last row. A return may be any part of it, can't exceed what's still out, and closes it to further rows.
 - The rows of one day must all have a time of day, or all lack one. A time with a zone is refused, and 14:30 is the same time as 14:30:00. Every digit of a fraction of a second counts for the order of rows and for whether two books clash, but reported times and ages in an oldest-first bin stop at the millisecond.
-- Of several clashes between books, one of the earliest is named. It's named before any row that takes what isn't there.
+- Of several clashes, one of the earliest is named. If books have several faults, a delivery that's in two books is named first, then a book that runs newest first, a clash between books, a pick of a lot whose deliveries aren't certified alike, and only then a row that takes what isn't there.
 - A row that picks and also overdraws its place is refused by the rules for picks: as picking too much, or else together with the earlier row that took its grams. A row that overdraws a bin without picking is refused as overdrawing, whatever is picked later.
 - No limit is set on the size of books or shipments. The speeds in README.md are enough.
 - Weights are whole grams above 0, and all the books' weights together must be under 2^63.
-- A filled cell that the row's action doesn't use is refused. So are a row with more or fewer cells than its header, a heading that's repeated, a place that isn't in the note, a place called `supplier`, a shipment with a place's name, and a book that's given twice. A copy of a book counts as another book.
+- A filled cell that the row's action doesn't use is refused. So are a row with more or fewer cells than its header, a heading that's repeated, a place that isn't in the note, a place called `supplier`, a shipment with a place's name, and a book that's given twice. A copy of a book counts as another book, so it's refused for its deliveries or its clashes.
 - Names are compared exactly, apart from spaces around them, including no-break and ideographic ones. Headings, actions and kinds may be in any case. Other columns are ignored, and cells may be separated by commas, semicolons, tabs or bars.
 - The text report leaves out origins that just repeat the parents. It rounds a least or an exact percentage down, and a most up.

@@ -64,6 +64,7 @@ Its report includes:
 - A link is to the lot as a whole, so it can be certain even if no one delivery has to be there. Links are in the order in which batches are listed.
 - Each delivery keeps its own certified weight, and takes its own turn in an oldest-first bin.
 - Every delivery has the lot's name as its label, so one pick may draw on several. But a slip can't say which, so such a lot can only be picked if all its deliveries are wholly certified, or none has any certified cotton. Otherwise the books are refused at the earliest row that picks it, whenever and wherever the deliveries came, and they need a name each.
+- `receive` rows in different books that have the same time, place, lot, weight and certified weight are taken to be copies, and are refused, even with `--in-order`. Within one book, they're two deliveries.
 - A `make` row needs a new name, and a `receive` row can't use the name of a batch that was made.
 
 ## Saying which batch was picked
@@ -97,6 +98,7 @@ The figures take the books at their word, so these limits remain:
 - Picks are taken at their word. A wrong slip that the stock could have met gives wrong figures, for other rows too.
 - A slip can widen other rows' ranges. In an oldest-first bin it makes a span equally old, and on a `move` or a `return` it labels a newer load for a later pick to take.
 - A newest-first book isn't noticed if all its rows have one time, as a single day's export may, or if its times rise anywhere, as when two exports are joined. Its rows of one time are then followed backwards.
+- A copy is only noticed by a `receive` row that's the same in another book. A row that's repeated within one book, or copied with another time, place, name or weight, is counted twice. So is any other kind of row, unless it's refused as a clash or for its batch's name. Two suppliers' lots with one name count as one lot.
 - Labeled stock that's moved on a blank row can't be picked again, even if it can only be one batch.
 - Dye or water should be a `receive` row into the machine, since only a machine's net gain is seen. If 5 g of unrecorded dye replaces 5 g of certified fabric, the batch is still called all certified.
 

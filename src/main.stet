@@ -5,6 +5,7 @@ import system
 import ./ancestry { Ancestry }
 import ./books
 import ./clashes
+import ./copies
 import ./json_report
 import ./places
 import ./sheet { Mistake, Sheet }
@@ -47,11 +48,15 @@ fn follow_books(options: Options) -> Ancestry {
     clashes.are_absent(result.entries, :within_books(clashes.newest_first_books(result.entries)))
   }
 
+  claim if succeeds { copies.are_absent(result.entries) }
+
   note = places.read(read_sheet(options.note))
   refuse_repeats(options.books)
   entries = books.read(options.books.map(read_sheet), note)
 
-  // These come first, since the wrong order could make a bin look overdrawn.
+  // These come first, since the wrong order could make a bin look overdrawn. The one that
+  // --in-order lifts is last, so that its advice never just leads to another of them.
+  copies.refuse(entries)
   newest_first = clashes.newest_first_books(entries)
   if not newest_first.is_empty() {
     clashes.refuse(note.all, entries, :within_books(newest_first))

@@ -461,7 +461,7 @@ fn records_in(printed: Str) -> Set<Text> {
   records
 }
 
-test "books are refused for a clash, or else their order changes nothing" (seed: u64)
+test "books are refused for a clash or a copy, or else their order changes nothing" (seed: u64)
     with scenarios {
   set_time_limit(120s)
   rows = match each(0..3) {
@@ -471,10 +471,16 @@ test "books are refused for a clash, or else their order changes nothing" (seed:
   }
 
   dealt = model.crowd(rows, seed)
-  refusals = dealt.flat_map(taker => dealt.filter(other => taker.clashes_with(other)).map(other => {
+  clashing = dealt.flat_map(taker => dealt.filter(other => taker.clashes_with(other)).map(other => {
     site = model.site_name(taker.row.from)
     clash("b{taker.book}:{taker.line}", site, "b{other.book}:{other.line}")
   }))
+
+  repeated = dealt.flat_map(first => dealt.filter(other => first.copies(other)).map(other => {
+    copied("b{first.book}:{first.line}", first.row.batch, "b{other.book}:{other.line}")
+  }))
+
+  refusals = if repeated.is_empty() { clashing } else { repeated }
 
   scenarios.run(main, autostart: false, () => {
     write_file("note", model.note)

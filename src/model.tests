@@ -233,6 +233,10 @@ pub fn Written.clashes_with(self, other: Written) -> Bool {
     and [other.row.from, other.row.to].has(@row.from)
 }
 
+pub fn Written.copies(self, other: Written) -> Bool {
+  @book != other.book and @row.action == "receive" and @row.line() == other.row.line()
+}
+
 // Deals the rows out to three books, or one each, with new times that are the same wherever that
 // causes no clash. One row is let off, so some deals have a clash.
 pub fn crowd(rows: [Row], seed: u64, has_book_per_row: Bool = false) -> List<Written> {
