@@ -1119,3 +1119,20 @@ test "a second export that overlaps the first in any delivery is refused" (seed:
     expect result.stderr.contains("the same delivery")
   })
 }
+
+test "a remark of several lines may hold another separator" with scenarios {
+  with_book([], () => {
+    write_file(
+      "book",
+      """
+        time;action;from;to;grams;batch;certified_grams;remarks
+        2026-03-01;receive;;heap;100;Y;100;"Spinning mill, Unit 2
+        14 Mill Road, Avinashi
+        Tiruppur, India"
+        """,
+    )
+    result = run_command("note book")
+    expect result.stderr == ""
+    expect result.stdout.contains("100 g, of which 100 g (100.0%) is certified")
+  })
+}
