@@ -16,6 +16,7 @@ In 4 and 5, what the books allow is set by the rules in README.md and below.
 12. A lot appears at most once in any list of batches, parents or origins.
 13. Sharing a name changes no machine run and no bin's balance.
 14. If the slips are true, every range and certain link is true, whichever labeled load was really picked.
+15. What a well-quoted remark says never changes a report.
 
 ## Other rules
 - A mixed bin or a machine is never taken to be evenly blended: what leaves on a row that doesn't pick may be any of the grams there that aren't held.
@@ -38,5 +39,5 @@ In 4 and 5, what the books allow is set by the rules in README.md and below.
 - No limit is set on the size of books or shipments. The speeds in README.md are enough.
 - Weights are whole grams above 0, and all the books' weights together must be under 2^63.
 - A filled cell that the row's action doesn't use is refused. So are a row with more or fewer cells than its header, a heading that's repeated, a place that isn't in the note, a place called `supplier`, a shipment with a place's name, and a book that's given twice. A copy of a book counts as another book, so it's refused for its deliveries or its clashes.
-- Names are compared exactly, apart from spaces around them, including no-break and ideographic ones. Headings, actions and kinds may be in any case. Other columns are ignored, and cells may be separated by commas, semicolons, tabs or bars.
+- Names are compared exactly, apart from spaces around them, including no-break and ideographic ones. Headings, actions and kinds may be in any case. Other columns are ignored, so a row with nothing but a remark counts as blank. Cells may be separated by commas, semicolons, tabs or bars, and the header alone shows which.
 - The text report leaves out origins that just repeat the parents. It rounds a least or an exact percentage down, and a most up.

@@ -108,7 +108,7 @@ pub fn read(books: [Sheet], places: Places) -> List<Entry> {
 
   var entries = List<Entry>(), is_day_timed = Map<time.Date, Bool>(), total_grams = 0
   for book, sheet in books {
-    sheet.each_row(columns, row => {
+    sheet.each_row(columns, ["from_batch"], row => {
       invariant every entry in entries { entry.event.is_plausible() }
 
       (date, time_of_day) = read_time(row)

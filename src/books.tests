@@ -171,3 +171,8 @@ test "no other row may pick" {
     == "book:2: 'from_batch' has to be blank, since 'S' isn't a bin or a machine"
   expect pick_of(each("receive,,heap,5,A,,", "empty,heap,,,,, ", "return,S,heap,5,,,")) == "nothing"
 }
+
+test "a row with nothing but a pick isn't blank" {
+  sheet = Sheet { name: "book", text: "{factory.picking_header},,,,,,,A" }
+  expect read([sheet], factory.all_places()) fails Mistake { message: "'time' is blank", .. }
+}

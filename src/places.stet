@@ -22,7 +22,7 @@ pub fn Places.find(self, name: Str) -> PlaceId? { @ids.get(name) }
 
 pub fn read(note: Sheet) -> Places {
   var places = Places { all: [], ids: Map() }
-  note.each_row(["place", "kind"], row => {
+  note.each_row(["place", "kind"], [], row => {
     name = row.required("place")
     if name == supplier { fail row.mistake("a place can't be called '{supplier}'") }
     if places.ids.has(name) { fail row.mistake("'{name}' is listed twice") }

@@ -30,17 +30,19 @@ pub fn Row.required(self, column: Str) -> Str {
   cell
 }
 
-// Visits the rows that aren't blank. The header must have these columns, and may have others.
-pub fn Sheet.each_row(self, columns: [Str], visit: fn(Row) fails Mistake) fails Mistake {
-  @read_rows(columns, visit) catch csv.ParseError(e) {
+// Visits the rows that aren't blank in these columns. The header must have the required ones.
+// What's in any other column is ignored.
+pub fn Sheet.each_row(self, required: [Str], optional: [Str], visit: fn(Row) fails Mistake)
+    fails Mistake {
+  @read_rows(required, optional, visit) catch csv.ParseError(e) {
     fail Location { file: @name, line: e.line }.mistake("{e.kind.message()}")
   }
 }
 
-fn Sheet.read_rows(self, columns: [Str], visit: fn(Row) fails Mistake) {
-  var reader = csv.named_reader(@text, csv.guess_separator(@text))
-  reader.rename_columns(name => unicode.trim(name).lower_ascii())
-  for column in columns {
+fn Sheet.read_rows(self, required: [Str], optional: [Str], visit: fn(Row) fails Mistake) {
+  var reader = csv.named_reader(@text, @separator(required))
+  reader.rename_columns(column_name)
+  for column in required {
     if not reader.names.any(name => name == column) {
       fail Location { file: @name, line: reader.line }.mistake(
         "the header has no '{column}' column"
@@ -48,8 +50,28 @@ fn Sheet.read_rows(self, columns: [Str], visit: fn(Row) fails Mistake) {
     }
   }
 
+  columns = required + optional
   while reader.next() {
-    if reader.row.all(cell => cell.is_blank()) { continue }
+    if columns.all(column => (reader.get(column) else "").is_blank()) { continue }
     visit(Row { location: Location { file: @name, line: reader.line }, reader })
   }
+}
+
+fn column_name(heading: Str) -> Text { unicode.trim(heading).lower_ascii() }
+
+const separators: [csv.Separator] = [',', ';', '\t', '|']
+
+// The one that gives the header the most of these columns. Other rows have no say, since their
+// remarks may hold anything.
+fn Sheet.separator(self, columns: [Str]) -> csv.Separator {
+  best = separators.max_by(separator => @count_columns(columns, separator))
+  best else panic("there are some to choose from")
+}
+
+// It's -1 if the header can't be read with that separator.
+fn Sheet.count_columns(self, columns: [Str], separator: csv.Separator) -> Int {
+  var reader = csv.reader(@text, separator)
+  _ = reader.next() catch _ { return -1 }
+  names = reader.row.map(heading => column_name(heading))
+  columns.count(column => names.any(name => name == column))
 }

@@ -17,7 +17,7 @@ fn quoted(remark: [Piece]) -> Text { "\"{remark.map(piece => text_of(piece)).joi
 // The cells of each row that's visited, or why the sheet is refused.
 fn cells_of(text: Str) -> Text {
   var cells = List<Text>()
-  Sheet { name: "note", text }.each_row(["place", "kind"], row => {
+  Sheet { name: "note", text }.each_row(["place", "kind"], [], row => {
     cells.push("{row.cell("place")}={row.cell("kind")}")
   }) catch e {
     return e.text()
@@ -37,4 +37,11 @@ test "what a well-quoted remark says never changes what's read" (remarks: [List<
   }
 
   expect cells_of(text) == if text.contains("machine") { "a=mixed b=machine" } else { "a=mixed" }
+}
+
+test "a header's own fault is named, whatever separates its cells" {
+  separator = each(",", ";", "\t", "|")
+  expect cells_of("\"place\"{separator}\"type\"") == "note:1: the header has no 'kind' column"
+  expect cells_of("\"site\"{separator}\"type\"") == "note:1: the header has no 'place' column"
+  expect cells_of("place{separator}kind{separator}Kind") == cells_of("place,kind,kind")
 }
