@@ -125,6 +125,8 @@ The rules on arrival, routes and picks treat a lot as a whole. That a batch has 
 - A link's least weight is always there, and some way needs no more. A link is certain just when that's above 0.
 - The links are to just the batches that the history leads back to.
 
+Where there are many small sources, a quicker method that isn't proved proposes how they flow. Each proposal is checked as it's used, so a wrong one would crash the program, and couldn't give a wrong figure.
+
 **Only tested**
 - That the history allows exactly what the books do. It's proved to invent no route, but not to keep every one, nor to put a machine's gain in the right place. On small random books, all links and figures match a model that tries every path of every gram. Those books come in three files, and move material among two bins of each kind, two machines and two shipments. The figures also match a library's maximum flow.
 - Which loss a row is given, which rows may take any grams, and the weights and the age of what's passed over or left behind. The model has those rules. Random books are also acted out with any grams vanishing, wasted or returned, and every range and link must be true of the outcome.
@@ -137,6 +139,9 @@ The rules on arrival, routes and picks treat a lot as a whole. That a batch has 
 
 ## Size
 A book of 1.2 million rows, with oldest-first bins and machines that are emptied after each run, took 1 to 3 seconds and 500 MB, or about a fifth longer and 560 MB when its moves, waste and shipments all picked. It takes about as long if its lots come in many deliveries. 10,000 short books took under a second. Time grows with the square of the size in these cases:
-- Mixed bins or machines are never emptied, so each batch may descend from all earlier ones. 46,000 such rows gave 1.7 GB of links in 35 seconds. Even with just one lot, 30,000 rows took 20 seconds.
+- Mixed bins or machines are never emptied, so each batch may descend from all earlier ones. 46,000 such rows gave 1.7 GB of links in 35 seconds. Even with just one lot, 30,000 rows took 20 seconds. It takes about five times as long if each order may draw on thousands of small lots or gains: 6,000 such rows took 5 seconds.
 - An oldest-first bin goes a long time without being empty, and has a loss, or frequent waste or returns. 6,000 lots and 3,000 shipments in one such stretch gave 1 GB of links in 3 seconds.
-- One shipment or batch is made of very many lots, deliveries, batches or rows. 10,000 lots took up to half a minute, 20,000 batches 8 seconds, and 20,000 `ship` rows of one lot 20 seconds.
+- An oldest-first bin has a long span, which makes it like a mixed one. 15,000 rows of one lot, which kept being delivered and picked, took 3 seconds.
+- One shipment or batch is made of very many lots, deliveries, batches or rows. 10,000 lots took up to 2 seconds, and 20,000 batches 4 seconds.
+
+It can grow faster, up to the cube, if the same material keeps going round between places that are never emptied. 1,800 rows that reworked nearly all of a store 600 times took 3 seconds, and 2,500 rows that passed half of one back and forth took 27.

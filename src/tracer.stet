@@ -7,9 +7,10 @@
 //
 // Passing a range from each parcel to the next would be quicker, but looser. It forgets that two
 // loads from one heap can't both have taken the same grams.
-part proofs/tracer
+part sweeps, proofs/tracer
 
 import ./flows { Cut, Ends, Flow, Material }
+import ./network { Network }
 import ./parcels { Depth, History, Parcel, ParcelId }
 
 pub data Range { least: Int, most: Int }
@@ -73,6 +74,10 @@ type Node {
   last_search: Int = 0,
   reached_by: Size = 0,  // the edge by which that search reached it
 }
+
+// Up to these numbers, paths and sources are quicker to deal with one at a time than by a sweep.
+const many_paths = 64
+const many_sources = 64
 
 // It's made for one history, and keeps its tables from one question to the next, so that a question
 // only costs as much as the part of the history that it touches.
@@ -154,14 +159,14 @@ fn Tracer.most_of(edit self, question: Question) -> Int {
   claim flows.is_shown(@history, question.material(none), question.target, result)
   claim flows.can_reach(@history, question.material(none), question.target, result)
 
-  most = @fill(question)
+  most = @fill(question, Set())
   proof flow_is_a_story(self, question, most)
   @clear_flow()
   most
 }
 
 // Brings as much as it can to the target, and returns how much.
-fn Tracer.fill(edit self, question: Question) -> Int {
+fn Tracer.fill(edit self, question: Question, avoid: Set<ParcelId>) -> Int {
   proved require @is_ready_for(@history) and question.suits(@history)
 
   claim @history == old @history and 0 <= result <= @history.parcels[question.target].grams
@@ -171,7 +176,9 @@ fn Tracer.fill(edit self, question: Question) -> Int {
   prove every edge in @edges { edge.flow == 0 }
   prove every node in @nodes { node.given == 0 }
   target = question.target
-  arrived = @pull(question, target, @history.parcels[target].grams)
+  grams = @history.parcels[target].grams
+  preferred = if avoid.is_empty() { 0 } else { @sweep(question, target, grams, avoid) }
+  arrived = preferred + @pull(question, target, grams - preferred)
   proof if arrived < @history.parcels[target].grams {
     search_shows_limit(self, question, Ends { target, arrived, source: target, given: 0 })
   }
@@ -208,8 +215,8 @@ pub fn Tracer.shares(edit self, target: ParcelId, depth: Depth) -> List<Share> {
   List.filled_by(sources.size, at => Share { source: sources[at], least: least[at] })
 }
 
-// Fills the target in one way. Each source in turn then hands as much of its share as it can to the
-// others, unless some flow has already done without it.
+// Once the target is full, each source in turn hands as much of its share as it can to the others,
+// unless some flow has already done without it.
 fn Tracer.least_from_each(edit self, question: Question, sources: [ParcelId]) -> List<Int> {
   proved require @is_ready_for(@history)
     and question.suits(@history)
@@ -222,14 +229,8 @@ fn Tracer.least_from_each(edit self, question: Question, sources: [ParcelId]) ->
   claim every at, grams in result { question.can_do_with(@history, sources[at], grams) }
 
   if sources.is_empty() { return [] }
-  _filled = @fill(question)
-  proof if question.supply is :anything(depth) {
-    flows.sources_cover_weight(@history, question.target, depth, _filled)
-  }
-
+  var least = @upper_bounds(question, sources)
   spec grams = @history.parcels[question.target].grams
-  proof flow_is_a_story(self, question, grams)
-  var least = sources.map(source => @nodes[source].given)
   for at, source in sources {
     // The target stays full while the sources trade their shares.
     invariant @answers(question) and @delivers(question.target, grams)
@@ -242,6 +243,58 @@ fn Tracer.least_from_each(edit self, question: Question, sources: [ParcelId]) ->
 
   @clear_flow()
   least
+}
+
+// Fills the target, and returns a weight for each source that some flow makes do with.
+fn Tracer.upper_bounds(edit self, question: Question, sources: [ParcelId]) -> List<Int> {
+  proved require @is_ready_for(@history)
+    and question.suits(@history)
+    and question.supply is :anything(_)
+  proved require every source in sources { question.offer(@history, source) is not none }
+  proved require not @history.parcels[question.target].parts.is_empty()
+
+  claim @history == old @history and @is_full(question) and result.size == sources.size
+  claim every at, grams in result { question.can_do_with(@history, sources[at], grams) }
+
+  @fill_up(question, Set())
+  var bounds = sources.map(source => @nodes[source].given)
+
+  // Many small sources may all have to hand over to a large one that's far away. So while it pays,
+  // the target is filled again without the lighter of those that every flow so far has used.
+  var in_doubt = sources.filter(source => @nodes[source].given > 0)
+  while in_doubt.size > many_sources {
+    invariant @history == old @history and @is_full(question) and bounds.size == sources.size
+    invariant every at, grams in bounds { question.can_do_with(@history, sources[at], grams) }
+
+    before = in_doubt.size
+    @clear_flow()
+    @fill_up(question, lighter_of(@history, in_doubt))
+    bounds = List.filled_by(sources.size, at => min(bounds[at], @nodes[sources[at]].given))
+    in_doubt.retain(source => @nodes[source].given > 0)
+    if in_doubt.size > before * 3 / 4 { break }
+  }
+
+  bounds
+}
+
+// Fills the target, with as little as it can from the sources to avoid.
+fn Tracer.fill_up(edit self, question: Question, avoid: Set<ParcelId>) {
+  proved require @is_ready_for(@history)
+    and question.suits(@history)
+    and question.supply is :anything(_)
+  proved require not @history.parcels[question.target].parts.is_empty()
+
+  claim @history == old @history and @is_full(question)
+  claim every id, node in @nodes {
+    question.offer(@history, id) is none or question.can_do_with(@history, id, node.given)
+  }
+
+  _filled = @fill(question, avoid)
+  proof if question.supply is :anything(depth) {
+    flows.sources_cover_weight(@history, question.target, depth, _filled)
+  }
+
+  proof flow_is_a_story(self, question, _filled)
 }
 
 // Moves as much of a source's share as it can to the others, and returns what's left.
@@ -294,13 +347,78 @@ fn Tracer.pull(edit self, question: Question, sink: ParcelId, wanted: Int) -> In
 
   claim result == wanted or (@has_reached(sink) and @has_searched(question, sink, []))
 
-  var pulled = 0
+  var pulled = 0, paths = 0
   while pulled < wanted {
     (source, spare) = @nearest_source(question, sink) else break
     pulled += @send(question, source, sink, min(spare, wanted - pulled))
+
+    // A path for each of many small sources would walk the same long chain again and again.
+    paths += 1
+    if paths == many_paths and pulled < wanted {
+      pulled += @sweep(question, sink, wanted - pulled, Set())
+    }
   }
 
   pulled
+}
+
+// Brings up to `wanted` to the sink in one go, and returns how much. The proposal isn't proved, so
+// the claims rest on the checks here.
+fn Tracer.sweep(
+  edit self,
+  question: Question,
+  sink: ParcelId,
+  wanted: Int,
+  avoid: Set<ParcelId>,
+) -> Int {
+  proved require sink < @nodes.size and wanted >= 0
+  proved require @answers(question) and question.suits(@history)
+
+  claim @history == old @history and 0 <= result <= wanted and @answers(question)
+  claim @nodes[sink].given == (old @nodes)[sink].given
+  claim every id in 0..@nodes.size {
+    @excess(id) == (old self).excess(id) + if id == sink { result } else { 0 }
+  }
+
+  var gained = Map<ParcelId, Int>()
+  for change in @propose(question, sink, wanted, avoid) {
+    invariant @has_marks_of(old self) and @answers(question)
+    invariant every id, node in @nodes { node.given == (old @nodes)[id].given }
+    invariant every id in 0..@nodes.size {
+      net_into(@edges, id) == net_into(old @edges, id) + (gained.get(id) else 0)
+    }
+
+    edge = @edges[change.edge]
+    if not (0 <= edge.flow + change.grams <= edge.grams)
+        or question.offered_by(edge.to, @history.parcels[edge.to]) is not none {
+      panic("a proposal only uses the room that there is")
+    }
+
+    @add_flow(change.edge, change.grams)
+    gained.get_or_insert(edge.to, 0) += change.grams
+    gained.get_or_insert(edge.from, 0) -= change.grams
+  }
+
+  for id, grams in gained {
+    invariant every each in 0..@nodes.size {
+      @excess(each)
+        == (old self).excess(each)
+          + if each == sink or _rest.has(each) { gained.get(each) else 0 } else { 0 }
+    }
+
+    if id == sink or grams == 0 { continue }
+    given = @nodes[id].given - grams
+    offered = question.offered_by(id, @history.parcels[id]) else 0
+    if not (0 <= given <= offered) or @nodes[id].first_outlet is none {
+      panic("a proposal only takes what the sources can spare")
+    }
+
+    @nodes[id].given = given
+  }
+
+  arrived = gained.get(sink) else 0
+  if not (0 <= arrived <= wanted) { panic("a proposal brings no more than is wanted") }
+  arrived
 }
 
 // Searches outward from the sink for a source with something to spare, and marks the way back. It

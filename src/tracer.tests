@@ -92,16 +92,55 @@ fn most_from(
   network.max_flow(start, target, capacities).total
 }
 
+// Two heaps that are never emptied take in small lots and a few large ones, and pass loads to each
+// other. The last two parcels are large loads, which need enough paths and sources for sweeps.
+fn long_history(seed: u64) -> History {
+  var rng = random.new(seed), history = History.new()
+  now = Moment.epoch()
+  var heaps = List.filled_by(2, _ => history.introduce(:lot("lot", 0), now, 10))
+  for _ in 0..400 {
+    side = rng.below(2)
+    other = heaps[1 - side]
+    var load = Part { ..other, grams: 1 + rng.below(other.grams) / 4 }
+    if rng.below(3) == 0 and load.grams < other.grams {
+      heaps[1 - side].grams -= load.grams
+      if rng.below(8) == 0 { load = history.combine(:made("batch"), now, [load]) }
+    } else {
+      grams = 1 + rng.below(if rng.below(100) == 0 { 900 } else { 9 })
+      load = history.introduce(:lot("lot", [0, grams, grams / 2][rng.below(3)]), now, grams)
+    }
+
+    heaps[side] = history.combine(:unnamed, now, [heaps[side], load])
+  }
+
+  for heap in heaps {
+    _ = history.combine(:unnamed, now, [Part { ..heap, grams: 1 + rng.below(heap.grams) }])
+  }
+
+  history
+}
+
 test "agrees with the library's maximum flow" (seed: u64, depth: Depth) {
-  history = random_history(seed)
+  expect_agreement(random_history(seed), depth, first_target: 0, stride: 1)
+}
+
+test "agrees with it too where there are many small sources" (seed: u64, depth: Depth) {
+  set_time_limit(120s)
+  history = long_history(seed)
+  expect_agreement(history, depth, first_target: history.parcels.size - 2, stride: 23)
+}
+
+// The library is slow, so only one share in each `stride` is checked.
+fn expect_agreement(history: History, depth: Depth, first_target: Int, stride: Int) {
   var tracer = Tracer.new(history)
   for target, parcel in history.parcels {
-    if parcel.parts.is_empty() { continue }
+    if target < first_target or parcel.parts.is_empty() { continue }
     most = most_from(history, target, :origins, (_, lot) => lot.certified_on_arrival())
     other = most_from(history, target, :origins, (_, lot) => lot.grams - lot.certified_on_arrival())
     expect tracer.certified(target) == Range { least: parcel.grams - other, most }
 
-    for share in tracer.shares(target, depth) {
+    for at, share in tracer.shares(target, depth) {
+      if at % stride != 0 { continue }
       rest = most_from(history, target, depth, (id, source) => {
         if id == share.source { 0 } else { source.grams }
       })

@@ -118,6 +118,12 @@ spec fn Tracer.delivers(self, target: Int, grams: Int) -> Bool {
   }
 }
 
+spec fn Tracer.is_full(self, question: Question) -> Bool {
+  @answers(question)
+    and @history.parcels.get(question.target) is some(target)
+    and @delivers(question.target, target.grams)
+}
+
 spec fn Tracer.has_reached(self, id: Int) -> Bool {
   @nodes.get(id) is some(node) and node.last_search == @searches
 }
