@@ -99,6 +99,10 @@ The figures take the books at their word, so these limits remain:
 - A slip can widen other rows' ranges. In an oldest-first bin it makes a span equally old, and on a `move` or a `return` it labels a newer load for a later pick to take.
 - A newest-first book isn't noticed if all its rows have one time, as a single day's export may, or if its times rise anywhere, as when two exports are joined. Its rows of one time are then followed backwards.
 - A copy is only noticed by a `receive` row that's the same in another book. A row that's repeated within one book, or copied with another time, place, name or weight, is counted twice. So is any other kind of row, unless it's refused as a clash or for its batch's name. Two suppliers' lots with one name count as one lot.
+- Other columns are ignored, even one whose heading is nearly `from_batch`, such as `from batch`. Its slips then don't count.
+- A quoted cell may span lines. So if two rows each end in a lone ditto mark (`"`), they're read as one, and the second is lost.
+- A shipment's name is one shipment, however far apart its rows are. An order number that's used again a year later is merged with the old one.
+- A shipment's figures are for all that was shipped. There are none for what the customer kept after a return, and certified grams that came back can be counted again in a later order.
 - Labeled stock that's moved on a blank row can't be picked again, even if it can only be one batch.
 - Dye or water should be a `receive` row into the machine, since only a machine's net gain is seen. If 5 g of unrecorded dye replaces 5 g of certified fabric, the batch is still called all certified.
 
@@ -112,7 +116,9 @@ The proofs don't cover reading the files or printing the reports. That the progr
 - A link is only made where the rows give the material a route, as defined in [src/routes.stet](src/routes.stet). Once a place is found `empty`, or a bin's last gram is taken, it passes on only the batches that later rows bring into it.
 - A row that picks takes only that batch, so it can only pass on that batch and what it may have been made of. No gram is used twice, whether it's held or not.
 - Without `--in-order`, books that break the rule for "Two books at the same time" are refused, and that check refuses no others.
-- An oldest-first bin keeps the stock that isn't held in order of age, and gives out the oldest first. If L grams may be passed over, a load of W grams may hold just the batches that may be in the oldest W + L. Working out L, and when stock becomes equally old, is only tested.
+- The same goes for a delivery that two books both record, and for rows that clash within a book that was found to run newest first, with `--in-order` or without. Finding which books run that way is only tested.
+- Books that pick a lot of several deliveries, which is only partly certified, are refused. That check names the earliest such row, and refuses no other books.
+- An oldest-first bin keeps the stock that isn't held in order of age, and gives out the oldest first. If L grams may be passed over, a load of W grams may hold just the batches that may be in the oldest W + L. Working out L, and when waste, returns or picks make stock equally old, is only tested.
 - In every machine run, grams in equal grams out plus waste and discrepancy. Every run is reported, and a machine's runs add up to just the weights in, out and wasted of its rows.
 - Every bin is reported, with the weights in, out, wasted and on hand that its rows give. It balances, and neither its discrepancy nor its stock is below 0.
 - Books are refused if a row overdraws a bin, or takes from a machine that isn't loaded. That check names such a row's file and line, and refuses no other books. Nothing is reported from books that are refused.
@@ -128,13 +134,13 @@ The rules on arrival, routes and picks treat a lot as a whole. That a batch has 
 Where there are many small sources, a quicker method that isn't proved proposes how they flow. Each proposal is checked as it's used, so a wrong one would crash the program, and couldn't give a wrong figure.
 
 **Only tested**
-- That the history allows exactly what the books do. It's proved to invent no route, but not to keep every one, nor to put a machine's gain in the right place. On small random books, all links and figures match a model that tries every path of every gram. Those books come in three files, and move material among two bins of each kind, two machines and two shipments. The figures also match a library's maximum flow.
+- That the history allows exactly what the books do. It's proved to invent no route, but not to keep every one, nor to put a machine's gain in the right place. On small random books, all links and figures match a model that tries every path of every gram. Those books come in three files, and move material among two bins of each kind, two machines and two shipments. The figures also match a library's maximum flow, on longer histories too.
 - Which loss a row is given, which rows may take any grams, and the weights and the age of what's passed over or left behind. The model has those rules. Random books are also acted out with any grams vanishing, wasted or returned, and every range and link must be true of the outcome.
-- Which grams are held for a pick, and the refusals of picks. The model has those rules too. On random books, slips that are written from what really happened in mixed bins and machines are accepted and give true figures (if each lot's deliveries are all certified or all not), picks change no run or balance, and with no oldest-first bin, books with picks have no wider range or further link than with none.
+- Which grams are held for a pick, its span, and the other refusals of picks. The model has those rules too. Random books are acted out with picks from any labeled load, and every range and link must be true of the outcome. Slips that are written from what really happened are accepted and give true figures, unless they pick a lot whose deliveries aren't certified alike. On random books, picks change no run or balance, and with no oldest-first bin, books with picks have no wider range or further link than with none.
 - That a lot is linked at most once and in its place, that each delivery's certified cotton only goes where that delivery could, and that sharing a name changes no run or balance. The model has deliveries too.
-- That the order of books with no clash changes no link or figure, and that a refusal names rows that clash.
+- That the order of books with no clash changes no link or figure, that a book which is listed newest first gives the same figures or is refused, and that a refusal names rows that clash or are copies.
 - Where one run ends and the next begins, its times, and whether it's open. Also where a batch was made, how a time is written in a record, and how much of a shipment came back.
-- Reading the files, the order of rows with the same time, and all other refusals.
+- Reading the files, whatever their remarks say, the order of rows with the same time, and all other refusals.
 - That each batch and shipment is printed once, and that the text and the JSON say what the records do.
 
 ## Size
