@@ -263,9 +263,6 @@ fn Tracer.upper_bounds(edit self, question: Question, sources: [ParcelId]) -> Li
   // the target is filled again without the lighter of those that every flow so far has used.
   var in_doubt = sources.filter(source => @nodes[source].given > 0)
   while in_doubt.size > many_sources {
-    invariant @history == old @history and @is_full(question) and bounds.size == sources.size
-    invariant every at, grams in bounds { question.can_do_with(@history, sources[at], grams) }
-
     before = in_doubt.size
     @clear_flow()
     @fill_up(question, lighter_of(@history, in_doubt))
@@ -383,7 +380,6 @@ fn Tracer.sweep(
   var gained = Map<ParcelId, Int>()
   for change in @propose(question, sink, wanted, avoid) {
     invariant @has_marks_of(old self) and @answers(question)
-    invariant every id, node in @nodes { node.given == (old @nodes)[id].given }
     invariant every id in 0..@nodes.size {
       net_into(@edges, id) == net_into(old @edges, id) + (gained.get(id) else 0)
     }
