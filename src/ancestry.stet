@@ -516,6 +516,11 @@ fn Factory.parcel_of(self, label: Str) -> ParcelId {
 }
 
 fn Factory.pick(edit self, place: PlaceId, name: Str, grams: Grams) -> Part {
+  claim result.grams == grams and @reserves.size == old @reserves.size
+  claim every id in 0..@stocks.size {
+    @grams_in(id) == (old self).grams_in(id) - if id == place { grams } else { 0 }
+  }
+
   claim every id: ParcelId { @loose(id) == (old self).loose(id) + result.grams_of(id) }
   claim every now: Moment {
     if (old self).is_at(now) { @is_at(now) and @history.has_by(result.parcel, now) }

@@ -31,7 +31,8 @@ for seed in $(seq 1 12); do
         if (large) receive(entry, 500000, large == 1 ? "Y" : "Y-" i, large_share)
         grams = small == 1 ? 50 + below(300) : small == 2 ? 10 + int(i / 3) : 200
         receive(entry, grams, small ? "P-" i : "P", small_share)
-        if (entry == "sewing") row("make,sewing," store "," (large ? 500000 : 0) + grams + 50 ",S-" i ",")
+        made = (large ? 500000 : 0) + grams + 50
+        if (entry == "sewing") row("make,sewing," store "," made ",S-" i ",")
         row("ship," store ",O-" i "," shipped ",,")
       }
       if (store == "rack") print "4000-01-01,empty,rack,,,,"
