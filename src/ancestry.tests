@@ -6,7 +6,7 @@ import ./tracer { Tracer }
 fn shipped(rows: [Str]) -> Text {
   var all_rows: List<Str> = ["receive,,shelf,100,A,100", "receive,,shelf,100,B,"]
   all_rows.extend(rows)
-  ancestry = follow(factory.all_places().all, factory.entries(all_rows)) catch e { return e.text() }
+  ancestry = factory.follow_books([factory.book(all_rows)]) catch e { return e.text() }
   shipment = ancestry.shipments.get("S") else panic("the rows ship S")
   var tracer = Tracer.new(ancestry.history)
   certified = tracer.certified(shipment.parcel)

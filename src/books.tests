@@ -24,9 +24,7 @@ expect event_of("empty,dye,,,,") == :emptied(3)
 
 // The rows' locations in the order that they're followed, or why the books are refused.
 fn order_of(texts: [Str]) -> Text {
-  sheets =
-    List.filled_by(texts.size, at => Sheet { name: "b{at}", text: factory.header + texts[at] })
-  entries = read(sheets, factory.all_places()) catch e { return e.text() }
+  entries = factory.read_books(texts.map(text => factory.header + text)) catch e { return e.text() }
   entries.map(entry => entry.location.text()).join(" ")
 }
 
@@ -59,7 +57,7 @@ test "rows are in order of their times, however close and however written" (seed
   rows = times.map(ticks => "{write_time(edit rng, ticks)},empty,heap,,,,")
 
   expected = List.filled_by(rows.size, at => at).sorted_by(at => (times[at], at))
-  expect order_of([rows.join("\n")]) == expected.map(at => "b0:{at + 2}").join(" ")
+  expect order_of([rows.join("\n")]) == expected.map(at => "book:{at + 2}").join(" ")
 }
 
 test "a day without times comes between the days around it" {
@@ -72,7 +70,7 @@ test "a row that can't be placed in time is refused" {
     == "b1:2: only some rows of 2026-03-02 have a time of day, so their order is unknown"
   text = each("2026-02-30", "2/3/2026", "2026-03-02 24:00", "2026-03-02T09:00:00+06:00")
   expect order_of(["{text},empty,heap,,,,"])
-    == "b0:2: the time '{text}' isn't like 2026-03-02 or 2026-03-02 14:30"
+    == "book:2: the time '{text}' isn't like 2026-03-02 or 2026-03-02 14:30"
 }
 
 fn refusal(rows: [Str]) -> Text {
@@ -145,7 +143,7 @@ test "a space of any kind around a cell is no part of it" {
 
 // The batch that a row picks, or why it's refused.
 fn pick_of(row: Str) -> Text {
-  entries = factory.picking_entries([row]) catch e { return e.text() }
+  entries = factory.entries([row], factory.picking_header) catch e { return e.text() }
   if entries[0].event is :moved(movement) { movement.from_batch else "nothing" } else { "nothing" }
 }
 
@@ -173,6 +171,6 @@ test "no other row may pick" {
 }
 
 test "a row with nothing but a pick isn't blank" {
-  sheet = Sheet { name: "book", text: "{factory.picking_header},,,,,,,A" }
-  expect read([sheet], factory.all_places()) fails Mistake { message: "'time' is blank", .. }
+  text = "{factory.picking_header},,,,,,,A"
+  expect factory.read_books([text]) fails Mistake { message: "'time' is blank", .. }
 }

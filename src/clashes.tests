@@ -1,12 +1,12 @@
 import ./factory
-import ./sheet { Sheet }
 
-// The name that two one-row books clash over, or none. Both books have the same name.
+// The name that two one-row books clash over, or none.
 fn clash_of(first: Str, second: Str) -> Text? {
-  sheets = [first, second].map(row => Sheet { name: "book", text: factory.header + row })
-  note = factory.all_places()
-  entries = books.read(sheets, note) catch e { panic("{e.text()}") }
-  refuse(note.all, entries, :between_books) catch e { return e.message.split('\'').get(1) else "" }
+  entries = factory.read_namesakes([first, second])
+  refuse(factory.all_places().all, entries, :between_books) catch e {
+    return e.message.split('\'').get(1) else ""
+  }
+
   none
 }
 
@@ -43,12 +43,11 @@ test "a book runs newest first if its times fall and never rise" (
   first: List<Tick>,
   second: List<Tick>,
 ) {
-  sheets = [first, second].map(ticks => {
-    rows = ticks.map(tick => "2026-03-02 08:00:00.0000{tick},empty,heap,,,,\n")
-    Sheet { name: "book", text: factory.header + rows.join("") }
+  texts = [first, second].map(ticks => {
+    factory.header + ticks.map(tick => "2026-03-02 08:00:00.0000{tick},empty,heap,,,,\n").join("")
   })
 
-  found = newest_first_books(books.read(sheets, factory.all_places()))
+  found = newest_first_books(factory.read_books(texts))
   for book, ticks in [first, second] {
     expect found.has(book) == (ticks.reversed().is_sorted() and not ticks.is_sorted())
   }
@@ -56,14 +55,13 @@ test "a book runs newest first if its times fall and never rise" (
 
 // Why these books are refused if the first two run newest first. Their rows all have one time.
 fn refusal_within(texts: [Str]) -> Text? {
-  sheets = List.filled_by(texts.size, at => {
-    rows = texts[at].split(' ').map(row => "2026-03-02,{row}\n")
-    Sheet { name: "b{at}", text: factory.header + rows.join("") }
-  })
+  dated = texts.map(text => text.split(' ').map(row => "2026-03-02,{row}\n").join(""))
+  entries = factory.read_books(dated.map(rows => factory.header + rows)) catch e {
+    panic("{e.text()}")
+  }
 
-  note = factory.all_places()
-  entries = books.read(sheets, note) catch e { panic("{e.text()}") }
-  refuse(note.all, entries, :within_books(Set.of([0, 1]))) catch e { return e.text().cut(',').0 }
+  doubt: Doubt = :within_books(Set.of([0, 1]))
+  refuse(factory.all_places().all, entries, doubt) catch e { return e.text().cut(',').0 }
   none
 }
 

@@ -1,6 +1,5 @@
 // Refuses a delivery that two books both record, which would otherwise be counted twice.
 import ./books { Entry, To }
-import ./sheet { Mistake }
 
 // Whether different books receive the same weights of one lot, at one place and time.
 spec fn are_copies(first: Entry, second: Entry) -> Bool {

@@ -1,10 +1,7 @@
 import ./factory
-import ./sheet { Sheet }
 
 fn is_refused(texts: [Str]) -> Bool {
-  sheets = texts.map(text => Sheet { name: "book", text: factory.header + text })
-  entries = books.read(sheets, factory.all_places()) catch e { panic("{e.text()}") }
-  refuse(entries) catch _ { return true }
+  refuse(factory.read_namesakes(texts)) catch _ { return true }
   false
 }
 

@@ -1,15 +1,12 @@
 import random
-import ./books
+import ./factory
 import ./model { Gram, Layout, Row }
-import ./places
 import ./reality
-import ./sheet { Location, Mistake, Sheet }
+import ./sheet { Location, Mistake }
 import ./slips { Book }
 
-fn follow(rows: [Row], seed: u64, note_text: Str = model.note) -> Ancestry {
-  note = places.read(Sheet { name: "note", text: note_text })
-  sheets = model.deal(rows, seed).map(text => Sheet { name: "book", text })
-  ancestry.follow(note.all, books.read(sheets, note))
+fn follow(rows: [Row], seed: u64, note: Str = model.note) -> Ancestry {
+  factory.follow_books(model.deal(rows, seed), note)
 }
 
 // A source is possible if it's there in some world, and certain if it's there in all of them.
@@ -349,11 +346,9 @@ fn impossible_row(rows: [Row], from: Int) -> Row? {
 test "a row that takes what isn't there is refused, with its own file and line" (seed: u64) {
   rows = model.random_rows(seed, :everything, Int(seed % 28))
   wrong = impossible_row(rows, each(0..model.sites.size)) else return
-  var sheets = model.deal(rows, seed).map(text => Sheet { name: "earlier", text })
-  sheets.push(Sheet { name: "last", text: "{model.header}\n{wrong.line()}" })
-  note = places.read(Sheet { name: "note", text: model.note })
-  expect ancestry.follow(note.all, books.read(sheets, note)) fails Mistake {
-    location: Location { file: "last", line: 3 },
+  texts = model.deal(rows, seed) + ["{factory.picking_header}\n{wrong.line()}"]
+  expect factory.follow_books(texts, model.note) fails Mistake {
+    location: Location { file: "b3", line: 3 },
     ..,
   }
 }

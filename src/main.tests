@@ -85,9 +85,7 @@ test "a book with no rows gives empty lists" with scenarios {
 // Has `check` look at what's printed for three of the model's books, and at what they should give.
 fn with_model_books(seed: u64, option: Str, check: fn(Str, Ancestry)) {
   texts = model.deal(model.random_rows(seed, :everything, 28), seed)
-  note = places.read(Sheet { name: "note", text: model.note }) catch e { panic("{e.text()}") }
-  sheets = texts.map(text => Sheet { name: "book", text })
-  followed = ancestry.follow(note.all, books.read(sheets, note)) catch e { panic("{e.text()}") }
+  followed = factory.follow_books(texts, model.note) catch e { panic("{e.text()}") }
   scenarios.run(main, autostart: false, () => {
     write_file("note", model.note)
     for at, text in texts { write_file("book{at}", text) }
@@ -188,9 +186,8 @@ test "a damaged book is reported or refused, and never crashes the program" {
   valid = factory.book(valid_rows)
   replacement = each("", "0", "9", "-", ",", "\"", "\n", "A")
   for at in 0..valid.size {
-    book = Sheet { name: "book", text: "{valid[..at]}{replacement}{valid[at + 1..]}" }
-    note = factory.all_places()
-    followed = ancestry.follow(note.all, books.read([book], note)) catch e {
+    book = "{valid[..at]}{replacement}{valid[at + 1..]}"
+    followed = factory.follow_books([book]) catch e {
       expect 1 <= e.location.line <= valid_rows.size + 2
       continue
     }
@@ -485,8 +482,10 @@ test "books are refused for a clash or a copy, or else their order changes nothi
   scenarios.run(main, autostart: false, () => {
     write_file("note", model.note)
     for book in 0..3 {
-      lines = dealt.filter(each => each.book == book).map(each => each.row.line())
-      write_file("b{book}", model.header + lines.join(""))
+      write_file(
+        "b{book}",
+        model.book_of(dealt.filter(each => each.book == book).map(each => each.row)),
+      )
     }
 
     results = ["b0 b1 b2", "b2 b1 b0", "b1 b0 b2"].map(books => run_command("note {books} --json"))
@@ -1066,10 +1065,10 @@ test "listed newest first, a book gives the same report or is refused" (seed: u6
   }))
 
   scenarios.run(main, autostart: false, () => {
-    lines = dealt.map(each => each.row.line())
+    rows = dealt.map(each => each.row)
     write_file("note", model.note)
-    write_file("book", model.header + lines.join(""))
-    write_file("turned", model.header + lines.reversed().join(""))
+    write_file("book", model.book_of(rows))
+    write_file("turned", model.book_of(rows.reversed()))
     result = run_command("note turned --json")
     if refusals.is_empty() {
       expect records_in(result.stdout) == records_in(run_command("note book --json").stdout)
@@ -1108,10 +1107,9 @@ test "a second export that overlaps the first in any delivery is refused" (seed:
   if not repeated.any(row => row.action == "receive") { return }
   scenarios.run(main, autostart: false, () => {
     write_file("note", model.note)
-    write_file("book", model.header + rows.map(row => row.line()).join(""))
-    lines =
-      repeated.filter(row => row.action == "receive" or rng.below(4) == 0).map(row => row.line())
-    write_file("again", model.header + lines.join(""))
+    write_file("book", model.book_of(rows))
+    again = repeated.filter(row => row.action == "receive" or rng.below(4) == 0)
+    write_file("again", model.book_of(again))
     expect run_command("note book").exit_code == 0
 
     result = run_command("note {each("book again", "again book --in-order")}")

@@ -1,6 +1,7 @@
 // A slow model of the spec, which shares no code with the program. It makes up a small stock book,
 // and keeps every world that the book allows: every way that each single gram could have gone.
 import random
+import ./factory
 import ./slips
 
 // A gram that a machine gained has "" for its lot and its batch. `held_for` is the position of
@@ -175,13 +176,15 @@ pub fn Row.is_waste_or_return(self) -> Bool { @action is "waste" | "return" }
 
 pub fn Row.time(self) -> Text { "2026-03-02 08:{@minute.zero_pad(2)}:00" }
 
-pub const header = "time,action,from,to,grams,batch,certified_grams,from_batch\n"
-
 pub fn Row.line(self) -> Text {
   to = if @action == "return" and @to == nowhere { "supplier" } else { site_name(@to) }
   grams = if @action == "empty" { "" } else { "{@grams}" }
   certified = if @action == "receive" { "{@certified}" } else { "" }
   "{@time()},{@action},{site_name(@from)},{to},{grams},{@batch},{certified},{@from_batch}\n"
+}
+
+pub fn book_of(rows: [Row]) -> Text {
+  factory.picking_header + rows.map(row => row.line()).join("")
 }
 
 // The grams that are really in a site after these rows.
@@ -217,8 +220,7 @@ pub fn deal(rows: [Row], seed: u64) -> List<Text> {
 
   books.map(book => {
     is_newest_first = book.map(row => -row.minute).is_sorted()
-    listed = if is_newest_first { book.sorted_by(row => row.minute) } else { book }
-    header + listed.map(row => row.line()).join("")
+    book_of(if is_newest_first { book.sorted_by(row => row.minute) } else { book })
   })
 }
 

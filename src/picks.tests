@@ -1,16 +1,13 @@
 import random
 import ./factory
 import ./model { Row }
-import ./sheet { Sheet }
 import ./slips
 
 // The line of each load that's picked from and the grams that are held, or why that's refused.
 // These rows begin at line 2.
 fn held(rows: [Str]) -> Text {
-  found = effects(factory.all_places().all, factory.picking_entries(rows)).holds catch e {
-    return e.text()
-  }
-
+  entries = factory.entries(rows, factory.picking_header) catch e { return e.text() }
+  found = effects(factory.all_places().all, entries).holds catch e { return e.text() }
   found.keys().sorted().map(row => "{row + 2}={found[row].grams}").join(" ")
 }
 
@@ -104,9 +101,8 @@ test "any other row that overdraws a bin is left to the balancing" {
 
 // The line of the first row is 2.
 fn refusal_of(rows: [Row]) -> Text? {
-  note = places.read(Sheet { name: "note", text: model.note }) catch e { panic("{e.text()}") }
-  book = Sheet { name: "book", text: model.header + rows.map(row => row.line()).join("") }
-  _ = effects(note.all, books.read([book], note)) catch e { return e.text() }
+  entries = factory.read_books([model.book_of(rows)], model.note) catch e { return e.text() }
+  _ = effects(factory.all_places(model.note).all, entries) catch e { return e.text() }
   none
 }
 
