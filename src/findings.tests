@@ -29,18 +29,6 @@ fn expected_contents(rows: [Row], worlds: [List<Gram>]) -> Contents {
   }
 }
 
-// A few books allow a great many worlds, so those are shortened until the model can list them all.
-fn small_enough_case(
-  seed: u64,
-  layout: Layout,
-  row_count: Int,
-) -> (List<Row>, Map<Text, List<List<Gram>>>) {
-  rows = model.random_rows(seed, layout, row_count)
-  possible =
-    model.possible_contents(rows, 300) else return small_enough_case(seed, layout, row_count - 3)
-  (rows, possible)
-}
-
 // What's reported of each shipment, and of each batch that the factory made.
 fn reported_contents(rows: [Row], seed: u64, note: Str = model.note) -> Map<Text, Contents> {
   followed = follow(rows, seed, note)
@@ -50,53 +38,52 @@ fn reported_contents(rows: [Row], seed: u64, note: Str = model.note) -> Map<Text
   found
 }
 
+// A book, with what each batch and shipment is made of in each world that it allows.
+data Case { rows: List<Row>, possible: Map<Text, List<List<Gram>>> }
+
+// A few books allow a great many worlds, so this draws until the model can list them all. `draw` is
+// told how many books have been too large.
+fn first_small_enough(draw: fn(Int) -> List<Row>) -> Case {
+  var retries = 0
+  loop {
+    rows = draw(retries)
+    if model.possible_contents(rows, 300) is some(possible) { return Case { rows, possible } }
+    retries += 1
+  }
+}
+
+fn expect_as_modeled(seed: u64, draw: fn(Int) -> List<Row>) {
+  case = first_small_enough(draw)
+  expected = case.possible.map((name, worlds) => (name, expected_contents(case.rows, worlds)))
+  expect reported_contents(case.rows, seed) == Map.of_pairs(expected)
+}
+
+fn shortened_rows(seed: u64, layout: Layout, retries: Int) -> List<Row> {
+  model.random_rows(seed, layout, 18 - 3 * retries)
+}
+
 test "links and ranges are just what trying every gram's every path gives" (seed: u64) {
   set_time_limit(120s)
   layout = each(Layout.all)
-  (rows, possible) = small_enough_case(seed, layout, 18)
-  expected = possible.map((name, worlds) => (name, expected_contents(rows, worlds)))
-  expect reported_contents(rows, seed) == Map.of_pairs(expected)
+  expect_as_modeled(seed, retries => shortened_rows(seed, layout, retries))
 }
 
-// A shorter book would lose its stocktake, so one with too many worlds gives way to the next
-// seed's.
-fn small_enough_stocktake(seed: u64) -> (List<Row>, Map<Text, List<List<Gram>>>) {
-  rows = model.stocktake_rows(seed, 10)
-  possible = model.possible_contents(rows, 300) else return small_enough_stocktake(seed +% 1)
-  (rows, possible)
-}
-
+// A shorter book would lose its stocktake, so one that's too large gives way to the next seed's.
 test "a stocktake widens links and ranges by just what trying every path gives" (seed: u64) {
   set_time_limit(120s)
-  (rows, possible) = small_enough_stocktake(seed)
-  expected = possible.map((name, worlds) => (name, expected_contents(rows, worlds)))
-  expect reported_contents(rows, seed) == Map.of_pairs(expected)
-}
-
-fn small_enough_with_picks(seed: u64, book: Book) -> (List<Row>, Map<Text, List<List<Gram>>>) {
-  rows = book.draw(seed, 16)
-  possible = model.possible_contents(rows, 300) else return small_enough_with_picks(seed +% 1, book)
-  (rows, possible)
+  expect_as_modeled(seed, retries => model.stocktake_rows(seed +% u64(retries), 10))
 }
 
 test "picks narrow links and ranges to just what trying every path gives" (seed: u64) {
   set_time_limit(120s)
-  (rows, possible) = small_enough_with_picks(seed, slips.each_book())
-  expected = possible.map((name, worlds) => (name, expected_contents(rows, worlds)))
-  expect reported_contents(rows, seed) == Map.of_pairs(expected)
-}
-
-fn small_enough_deliveries(seed: u64, book: Book) -> (List<Row>, Map<Text, List<List<Gram>>>) {
-  rows = book.draw_deliveries(seed, 16)
-  possible = model.possible_contents(rows, 300) else return small_enough_deliveries(seed +% 1, book)
-  (rows, possible)
+  book = slips.each_book()
+  expect_as_modeled(seed, retries => book.draw(seed +% u64(retries), 16))
 }
 
 test "deliveries give just the links and ranges that trying every path does" (seed: u64) {
   set_time_limit(120s)
-  (rows, possible) = small_enough_deliveries(seed, slips.each_book())
-  expected = possible.map((name, worlds) => (name, expected_contents(rows, worlds)))
-  expect reported_contents(rows, seed) == Map.of_pairs(expected)
+  book = slips.each_book()
+  expect_as_modeled(seed, retries => book.draw_deliveries(seed +% u64(retries), 16))
 }
 
 test "a lot is listed once, as of its first delivery, with the totals of them all" (seed: u64) {
@@ -357,8 +344,8 @@ test "the model's books move material between bins of every kind" {
   var routes = Set<(Str, Str)>()
   for seed in 0..10 {
     for layout in Layout.all {
-      (rows, _) = small_enough_case(u64(seed), layout, 18)
-      for row in rows {
+      case = first_small_enough(retries => shortened_rows(u64(seed), layout, retries))
+      for row in case.rows {
         routes.add((model.site_name(row.from), model.site_name(row.to)))
       }
     }
