@@ -1,112 +1,113 @@
 // These tests run the real main on a simulated machine.
 import json
 import random
-import server/scenarios { CommandResult, run_command, write_file }
-import ./factory
+import server/scenarios { CommandResult, run_command }
+import ./factory { header, picking_header }
 import ./findings { Contents }
 import ./model
 import ./slips
 
-fn with_book(rows: [Str], scene: fn()) {
-  files = [("note", factory.note), ("book", factory.book(rows)[..])]
-  scenarios.run(main, autostart: false, files: files.map(x => (x.0, x.1.bytes)), scene)
+// Runs the command on a machine that has the file `note` and these books, each a name and a text.
+fn run_books(note: Str, named_books: [(Text, Text)], arguments: Str) -> CommandResult {
+  files = [("note", note.bytes)] + named_books.map(book => (book.0[..], book.1.bytes))
+  var result = CommandResult {}
+  scenarios.run(main, autostart: false, files: files, () => result = run_command(arguments))
+  result
 }
+
+// The same for one book, which is called `book`.
+fn run_book(note: Str, book: Str, options: Str = "") -> CommandResult {
+  run_books(note, [("book", book)], "note book {options}")
+}
+
+fn note_of(places: Str) -> Text { "place,kind\n{places}\n" }
 
 fn refused(exit_code: u8, message: Str) -> CommandResult {
   CommandResult { exit_code, stderr: "lot-ancestry: {message}\n" }
 }
 
 test "a mistake in the books gives its line, and no report" with scenarios {
-  with_book(["receive,,heap,5,A,", "ship,heap,S,6,,"], () => {
-    expect run_command("note book") == refused(1, "book:3: 6 g leaves 'heap', which holds 5 g")
-    expect run_command("book note") == refused(1, "book:1: the header has no 'place' column")
-  })
+  book = factory.book(["receive,,heap,5,A,", "ship,heap,S,6,,"])
+  expect run_book(factory.note, book) == refused(1, "book:3: 6 g leaves 'heap', which holds 5 g")
+  expect run_books(factory.note, [("book", book)], "book note")
+    == refused(1, "book:1: the header has no 'place' column")
+}
+
+fn run_on_empty_books(arguments: Str) -> CommandResult {
+  run_books(factory.note, [("book", header), ("other", header)], arguments)
 }
 
 test "a wrong command line exits with 2" with scenarios {
-  with_book([], () => {
-    expect run_command("note x") == refused(2, "\"x\": no such file or folder")
-    expect run_command("note book ./book") == refused(2, "the book ./book is given twice")
-    write_file("other", factory.header)
-    expect run_command("note book other book") == refused(2, "the book book is given twice")
-    expect run_command("note").exit_code == 2
-  })
+  expect run_on_empty_books("note x") == refused(2, "\"x\": no such file or folder")
+  expect run_on_empty_books("note book ./book") == refused(2, "the book ./book is given twice")
+  expect run_on_empty_books("note book other book") == refused(2, "the book book is given twice")
+  expect run_on_empty_books("note").exit_code == 2
 }
 
 test "percentages are rounded outward" with scenarios {
-  with_book(["receive,,heap,4,A,2", "ship,heap,S,3,,"], () => {
-    expect run_command("note book").stdout.contains("3 g, of which 1 to 2 g (33.3% to 66.7%) is")
-  })
+  book = factory.book(["receive,,heap,4,A,2", "ship,heap,S,3,,"])
+  expect run_book(factory.note, book).stdout.contains("3 g, of which 1 to 2 g (33.3% to 66.7%) is")
 }
 
 test "the text report says how much came back, if any did" with scenarios {
-  with_book(
-    ["receive,,heap,4,A,", "ship,heap,S,2,,", "ship,heap,T,2,,", "return,S,heap,1,,"],
-    () => {
-      lines = run_command("note book").stdout.lines().map(line => "{line}")
-      expect lines.has("S, shipped 2026-03-02 08:01:00 (1 g of it came back)")
-      expect lines.has("T, shipped 2026-03-02 08:02:00")
-    },
-  )
+  book =
+    factory.book(["receive,,heap,4,A,", "ship,heap,S,2,,", "ship,heap,T,2,,", "return,S,heap,1,,"])
+  lines = run_book(factory.note, book).stdout.lines().map(line => "{line}")
+  expect lines.has("S, shipped 2026-03-02 08:01:00 (1 g of it came back)")
+  expect lines.has("T, shipped 2026-03-02 08:02:00")
 }
 
 test "a name can't forge a line of the report" with scenarios {
-  with_book(["receive,,heap,4,\"A\nB\u{1b}[0m\",", "ship,heap,S,3,,"], () => {
-    report = run_command("note book").stdout
-    expect report.count("A\u{fffd}B\u{fffd}[0m") == 2
-  })
+  book = factory.book(["receive,,heap,4,\"A\nB\u{1b}[0m\",", "ship,heap,S,3,,"])
+  expect run_book(factory.note, book).stdout.count("A\u{fffd}B\u{fffd}[0m") == 2
 }
 
 test "the JSON report has one record on each line" with scenarios {
-  rows: List<Str> = [
+  book = factory.book([
     "receive,,heap,4,\"A\"\"\",3", "move,heap,knit,4,,", "make,knit,shelf,3,F,", "ship,shelf,S,2,,",
-  ]
-  with_book(rows, () => {
-    report = run_command("note book --json").stdout
-    expect json.parse(report).at("batches").item(0).at("name").text() == "A\""
-    expect report.lines()[5]
-      == [
-        `{"name":"S","time":"2026-03-02 08:03:00","returned_grams":0,"contents":{"grams":2,`,
-        `"certified_grams":{"least":1,"most":2},`,
-        `"parents":[{"batch":"F","certainty":"certain","least_grams":2}],`,
-        `"origins":[{"batch":"A\"","certainty":"certain","least_grams":2}]}}`,
-      ].join("")
-  })
+  ])
+  report = run_book(factory.note, book, "--json").stdout
+  expect json.parse(report).at("batches").item(0).at("name").text() == "A\""
+  expect report.lines()[5]
+    == [
+      `{"name":"S","time":"2026-03-02 08:03:00","returned_grams":0,"contents":{"grams":2,`,
+      `"certified_grams":{"least":1,"most":2},`,
+      `"parents":[{"batch":"F","certainty":"certain","least_grams":2}],`,
+      `"origins":[{"batch":"A\"","certainty":"certain","least_grams":2}]}}`,
+    ].join("")
 }
 
 test "a book with no rows gives empty lists" with scenarios {
-  with_book([], () => {
-    report = json.parse(run_command("note book --json").stdout)
-    expect report.at("batches").decode<List<findings.Batch>>().is_empty()
-    expect report.at("bins").decode<List<findings.Bin>>().map(bin => bin.in_grams) == [0, 0]
-  })
+  report = json.parse(run_book(factory.note, header, "--json").stdout)
+  expect report.at("batches").decode<List<findings.Batch>>().is_empty()
+  expect report.at("bins").decode<List<findings.Bin>>().map(bin => bin.in_grams) == [0, 0]
 }
 
-// Has `check` look at what's printed for three of the model's books, and at what they should give.
-fn with_model_books(seed: u64, option: Str, check: fn(Str, Ancestry)) {
+// Names these books b0, b1 and so on.
+fn numbered(texts: [Text]) -> List<(Text, Text)> {
+  List.filled_by(texts.size, at => ("b{at}", texts[at]))
+}
+
+// What's printed for three of the model's books, and the findings that it should show.
+fn report_of_drawn_books(seed: u64, option: Str) -> (Text, Ancestry) {
   texts = model.deal(model.random_rows(seed, :everything, 28), seed)
   followed = factory.follow_books(texts, model.note) catch e { panic("{e.text()}") }
-  scenarios.run(main, autostart: false, () => {
-    write_file("note", model.note)
-    for at, text in texts { write_file("book{at}", text) }
-    result = run_command("note book0 book1 book2 --in-order {option}")
-    expect result.exit_code == 0 and result.stderr == ""
-    check(result.stdout, followed)
-  })
+  result = run_books(model.note, numbered(texts), "note b0 b1 b2 --in-order {option}")
+  expect result.exit_code == 0 and result.stderr == ""
+  (result.stdout, followed)
 }
 
 test "the JSON report of several books reads back as their findings" (seed: u64) with scenarios {
-  with_model_books(seed, "--json", (printed, followed) => {
-    var batches = List<findings.Batch>(), shipments = List<findings.Shipment>()
-    findings.each_batch(followed, batch => batches.push(batch))
-    findings.each_shipment(followed, shipment => shipments.push(shipment))
+  (printed, followed) = report_of_drawn_books(seed, "--json")
+  var batches = List<findings.Batch>(), shipments = List<findings.Shipment>()
+  findings.each_batch(followed, batch => batches.push(batch))
+  findings.each_shipment(followed, shipment => shipments.push(shipment))
 
-    report = json.parse(printed)
-    expect report.at("batches").decode<List<findings.Batch>>() == batches
-    expect report.at("shipments").decode<List<findings.Shipment>>() == shipments
-    expect report.at("runs").decode<List<findings.Run>>() == findings.runs(followed)
-    expect report.at("bins").decode<List<findings.Bin>>() == findings.bins(followed)
-  })
+  report = json.parse(printed)
+  expect report.at("batches").decode<List<findings.Batch>>() == batches
+  expect report.at("shipments").decode<List<findings.Shipment>>() == shipments
+  expect report.at("runs").decode<List<findings.Run>>() == findings.runs(followed)
+  expect report.at("bins").decode<List<findings.Bin>>() == findings.bins(followed)
 }
 
 // The lines below a batch's or a shipment's title, with no percentages.
@@ -137,37 +138,36 @@ fn expected_lines(contents: Contents) -> List<Text> {
 }
 
 test "the text report of several books has their findings" (seed: u64) with scenarios {
-  with_model_books(seed, "", (printed, followed) => {
-    var expected: List<Text> = ["BATCHES"]
-    findings.each_batch(followed, batch => {
-      how = if batch.made_in is some(place) { "made in {place}" } else { "received" }
-      expected.push("{batch.name}, {how} {batch.time}")
-      expected.append(expected_lines(batch.contents))
-    })
-
-    expected.push("SHIPMENTS")
-    findings.each_shipment(followed, shipment => {
-      expected.push("{shipment.name}, shipped {shipment.time}")
-      expected.append(expected_lines(shipment.contents))
-    })
-
-    expected.append(["MACHINE RUNS, in grams", "machine started in out waste discrepancy"])
-    for run in findings.runs(followed) {
-      weights = "{run.in_grams} {run.out_grams} {run.waste_grams} {run.discrepancy_grams}"
-      remark = if run.is_open { " may still be inside" } else { "" }
-      expected.push("{run.machine} {run.started} {weights}{remark}")
-    }
-
-    expected.append(["BINS, in grams", "bin in out waste discrepancy on hand"])
-    for bin in findings.bins(followed) {
-      weights = "{bin.in_grams} {bin.out_grams} {bin.waste_grams} {bin.discrepancy_grams}"
-      expected.push("{bin.name} {weights} {bin.on_hand_grams}")
-    }
-
-    // What's in parentheses is tested by examples.
-    lines = printed.lines().map(line => line.cut('(').0.words().list().join(" "))
-    expect lines.filter(line => line != "") == expected
+  (printed, followed) = report_of_drawn_books(seed, "")
+  var expected: List<Text> = ["BATCHES"]
+  findings.each_batch(followed, batch => {
+    how = if batch.made_in is some(place) { "made in {place}" } else { "received" }
+    expected.push("{batch.name}, {how} {batch.time}")
+    expected.append(expected_lines(batch.contents))
   })
+
+  expected.push("SHIPMENTS")
+  findings.each_shipment(followed, shipment => {
+    expected.push("{shipment.name}, shipped {shipment.time}")
+    expected.append(expected_lines(shipment.contents))
+  })
+
+  expected.append(["MACHINE RUNS, in grams", "machine started in out waste discrepancy"])
+  for run in findings.runs(followed) {
+    weights = "{run.in_grams} {run.out_grams} {run.waste_grams} {run.discrepancy_grams}"
+    remark = if run.is_open { " may still be inside" } else { "" }
+    expected.push("{run.machine} {run.started} {weights}{remark}")
+  }
+
+  expected.append(["BINS, in grams", "bin in out waste discrepancy on hand"])
+  for bin in findings.bins(followed) {
+    weights = "{bin.in_grams} {bin.out_grams} {bin.waste_grams} {bin.discrepancy_grams}"
+    expected.push("{bin.name} {weights} {bin.on_hand_grams}")
+  }
+
+  // What's in parentheses is tested by examples.
+  lines = printed.lines().map(line => line.cut('(').0.words().list().join(" "))
+  expect lines.filter(line => line != "") == expected
 }
 
 const valid_rows: [Str] = [
@@ -199,38 +199,29 @@ test "a damaged book is reported or refused, and never crashes the program" {
 }
 
 test "a lot that came a moment after a batch was made isn't its parent" with scenarios {
-  with_book(["receive,,heap,100,A,100"], () => {
-    write_file("store", "{factory.header}2026-03-03 08:00:00.000900,receive,,heap,100,B,\n")
-    write_file("mill", "{factory.header}2026-03-03 08:00:00.000100,make,heap,shelf,100,F,\n")
-    batches = json.parse(run_command("note book store mill --json").stdout).at("batches")
-    made = batches.decode<List<findings.Batch>>().filter(batch => batch.name == "F")
-    expect made[0].contents.parents.map(link => link.batch) == ["A"]
-  })
+  named_books: List<(Text, Text)> = [
+    ("book", factory.book(["receive,,heap,100,A,100"])),
+    ("store", "{header}2026-03-03 08:00:00.000900,receive,,heap,100,B,\n"),
+    ("mill", "{header}2026-03-03 08:00:00.000100,make,heap,shelf,100,F,\n"),
+  ]
+  report = json.parse(run_books(factory.note, named_books, "note book store mill --json").stdout)
+  made = report.at("batches").decode<List<findings.Batch>>().filter(batch => batch.name == "F")
+  expect made[0].contents.parents.map(link => link.batch) == ["A"]
 }
 
-// The shipments' part of the text report, for one book of an oldest-first bin called store.
-fn shipments_from_store(rows: [Str]) -> Text {
-  var report = ""
-  scenarios.run(main, autostart: false, () => {
-    write_file("note", "place,kind\nstore,oldest-first\n")
-    write_file("book", factory.header + rows.join("\n"))
-    report = run_command("note book").stdout
-  })
-
-  shipments_in(report)
-}
-
+// The shipments' part of a text report.
 fn shipments_in(report: Str) -> Text {
   (report.cut_text("SHIPMENTS").1 else "").cut_text("MACHINE RUNS").0.trim()
 }
 
 test "what's missing from an oldest-first bin may be its oldest lot" with scenarios {
-  expect shipments_from_store([
-    "2026-03-02,receive,,store,100,A,100",
-    "2026-03-03,receive,,store,100,B,",
-    "2026-03-04,ship,store,S1,100,,",
-    "2026-03-05,empty,store,,,,",
-  ]) == """
+  book = header + """
+    2026-03-02,receive,,store,100,A,100
+    2026-03-03,receive,,store,100,B,
+    2026-03-04,ship,store,S1,100,,
+    2026-03-05,empty,store,,,,
+    """
+  expect shipments_in(run_book(note_of("store,oldest-first"), book).stdout) == """
     S1, shipped 2026-03-04 00:00:00
       100 g, of which 0 to 100 g (0.0% to 100.0%) is certified
       parent  A  possible
@@ -239,22 +230,23 @@ test "what's missing from an oldest-first bin may be its oldest lot" with scenar
 }
 
 test "a small loss stays small, and in its own stretch" with scenarios {
-  expect shipments_from_store([
-    "2026-03-01,receive,,store,50,P,50",
-    "2026-03-02,receive,,store,50,Q,",
-    "2026-03-03,ship,store,S0,50,,",
-    "2026-03-03,ship,store,S1,50,,",
-    "2026-03-04,receive,,store,1000,A,1000",
-    "2026-03-05,receive,,store,1000,B,",
-    "2026-03-06,receive,,store,1000,C,1000",
-    "2026-03-07,ship,store,S2,1000,,",
-    "2026-03-08,ship,store,S3,1000,,",
-    "2026-03-09,ship,store,S4,990,,",
-    "2026-03-10,empty,store,,,,",
-    "2026-03-11,receive,,store,100,D,100",
-    "2026-03-12,receive,,store,100,E,",
-    "2026-03-13,ship,store,S5,100,,",
-  ]) == """
+  book = header + """
+    2026-03-01,receive,,store,50,P,50
+    2026-03-02,receive,,store,50,Q,
+    2026-03-03,ship,store,S0,50,,
+    2026-03-03,ship,store,S1,50,,
+    2026-03-04,receive,,store,1000,A,1000
+    2026-03-05,receive,,store,1000,B,
+    2026-03-06,receive,,store,1000,C,1000
+    2026-03-07,ship,store,S2,1000,,
+    2026-03-08,ship,store,S3,1000,,
+    2026-03-09,ship,store,S4,990,,
+    2026-03-10,empty,store,,,,
+    2026-03-11,receive,,store,100,D,100
+    2026-03-12,receive,,store,100,E,
+    2026-03-13,ship,store,S5,100,,
+    """
+  expect shipments_in(run_book(note_of("store,oldest-first"), book).stdout) == """
     S0, shipped 2026-03-03 00:00:00
       50 g, of which 50 g (100.0%) is certified
       parent  P  certain, at least 50 g
@@ -288,12 +280,13 @@ test "a small loss stays small, and in its own stretch" with scenarios {
 
 test "what goes back to the supplier from an oldest-first bin may be its newest lot"
     with scenarios {
-  expect shipments_from_store([
-    "2026-03-02,receive,,store,100,A,",
-    "2026-03-03,receive,,store,100,B,100",
-    "2026-03-04,return,store,supplier,100,,",
-    "2026-03-05,ship,store,S1,100,,",
-  ]) == """
+  book = header + """
+    2026-03-02,receive,,store,100,A,
+    2026-03-03,receive,,store,100,B,100
+    2026-03-04,return,store,supplier,100,,
+    2026-03-05,ship,store,S1,100,,
+    """
+  expect shipments_in(run_book(note_of("store,oldest-first"), book).stdout) == """
     S1, shipped 2026-03-05 00:00:00
       100 g, of which 0 to 100 g (0.0% to 100.0%) is certified
       parent  A  possible
@@ -302,15 +295,16 @@ test "what goes back to the supplier from an oldest-first bin may be its newest 
 }
 
 test "what stays behind after waste is equally old, and goes before later loads" with scenarios {
-  expect shipments_from_store([
-    "2026-03-02,receive,,store,100,A,100",
-    "2026-03-03,receive,,store,100,B,",
-    "2026-03-04,waste,store,,10,,",
-    "2026-03-05,receive,,store,100,C,100",
-    "2026-03-06,ship,store,S1,100,,",
-    "2026-03-07,ship,store,S2,90,,",
-    "2026-03-08,ship,store,S3,100,,",
-  ]) == """
+  book = header + """
+    2026-03-02,receive,,store,100,A,100
+    2026-03-03,receive,,store,100,B,
+    2026-03-04,waste,store,,10,,
+    2026-03-05,receive,,store,100,C,100
+    2026-03-06,ship,store,S1,100,,
+    2026-03-07,ship,store,S2,90,,
+    2026-03-08,ship,store,S3,100,,
+    """
+  expect shipments_in(run_book(note_of("store,oldest-first"), book).stdout) == """
     S1, shipped 2026-03-06 00:00:00
       100 g, of which 0 to 100 g (0.0% to 100.0%) is certified
       parent  A  possible
@@ -338,50 +332,37 @@ fn summary(contents: Contents) -> Text {
 }
 
 test "a loss and a return between bins both reach the shipments" with scenarios {
-  scenarios.run(main, autostart: false, () => {
-    write_file("note", "place,kind\nstore,oldest-first\nrack,oldest-first\nknit,machine\n")
-    write_file(
-      "book",
-      factory.header + """
-        2026-03-02,receive,,store,100,A,100
-        2026-03-03,receive,,store,100,B,
-        2026-03-04,move,store,knit,100,,
-        2026-03-05,make,knit,rack,100,F,
-        2026-03-06,receive,,rack,100,G,
-        2026-03-07,return,rack,store,30,,
-        2026-03-08,ship,rack,S1,170,,
-        2026-03-09,ship,store,S2,100,,
-        2026-03-10,ship,store,S3,25,,
-        2026-03-11,empty,store,,,,
-        """,
-    )
-    report = json.parse(run_command("note book --json").stdout)
-    batches = report.at("batches").decode<List<findings.Batch>>()
-    expect summary(batches[2].contents) == "95..100, A=95 B=0, A=95 B=0"
+  note = note_of("store,oldest-first\nrack,oldest-first\nknit,machine")
+  book = header + """
+    2026-03-02,receive,,store,100,A,100
+    2026-03-03,receive,,store,100,B,
+    2026-03-04,move,store,knit,100,,
+    2026-03-05,make,knit,rack,100,F,
+    2026-03-06,receive,,rack,100,G,
+    2026-03-07,return,rack,store,30,,
+    2026-03-08,ship,rack,S1,170,,
+    2026-03-09,ship,store,S2,100,,
+    2026-03-10,ship,store,S3,25,,
+    2026-03-11,empty,store,,,,
+    """
+  report = json.parse(run_book(note, book, "--json").stdout)
+  batches = report.at("batches").decode<List<findings.Batch>>()
+  expect summary(batches[2].contents) == "95..100, A=95 B=0, A=95 B=0"
 
-    shipments = report.at("shipments").decode<List<findings.Shipment>>()
-    expect shipments.map(shipment => summary(shipment.contents)) == [
-      "65..100, F=70 G=70, A=65 B=0 G=70",
-      "0..10, A=0 B=90 F=0 G=0, A=0 B=90 G=0",
-      "0..25, A=0 B=0 F=0 G=0, A=0 B=0 G=0",
-    ]
+  shipments = report.at("shipments").decode<List<findings.Shipment>>()
+  expect shipments.map(shipment => summary(shipment.contents)) == [
+    "65..100, F=70 G=70, A=65 B=0 G=70",
+    "0..10, A=0 B=90 F=0 G=0, A=0 B=90 G=0",
+    "0..25, A=0 B=0 F=0 G=0, A=0 B=0 G=0",
+  ]
 
-    expect report.at("bins").decode<List<findings.Bin>>().map(bin => bin.discrepancy_grams)
-      == [5, 0]
-  })
+  expect report.at("bins").decode<List<findings.Bin>>().map(bin => bin.discrepancy_grams) == [5, 0]
 }
 
-const sales: [Str] = ["2026-03-03,ship,store,S1,100,,"]
-const mill: [Str] = ["2026-03-02,receive,,store,100,A,100", "2026-03-03,receive,,store,100,B,"]
-
-fn with_two_books(kind: Str, sales_rows: [Str], mill_rows: [Str], scene: fn()) {
-  scenarios.run(main, autostart: false, () => {
-    write_file("note", "place,kind\nstore,{kind}\n")
-    write_file("sales", factory.header + sales_rows.join("\n"))
-    write_file("mill", factory.header + mill_rows.join("\n"))
-    scene()
-  })
-}
+// A sales book that takes from a store on the day that the mill's book fills it.
+const sales = "2026-03-03,ship,store,S1,100,,"
+const mill = "2026-03-02,receive,,store,100,A,100\n2026-03-03,receive,,store,100,B,"
+const sales_and_mill: List<(Text, Text)> = [("sales", header + sales), ("mill", header + mill)]
 
 fn clash(first: Str, name: Str, second: Str) -> CommandResult {
   advice = "To say which came first, give times of day or use --in-order"
@@ -389,47 +370,49 @@ fn clash(first: Str, name: Str, second: Str) -> CommandResult {
 }
 
 test "two books that fill and take from a bin at the same time are refused" with scenarios {
-  with_two_books("mixed", sales, mill, () => {
-    expect run_command("note sales mill") == clash("sales:2", "store", "mill:3")
-    expect run_command("note mill sales") == clash("sales:2", "store", "mill:3")
-  })
+  arguments = each("note sales mill", "note mill sales")
+  expect run_books(note_of("store,mixed"), sales_and_mill, arguments)
+    == clash("sales:2", "store", "mill:3")
 }
 
 test "a clash is named even if one order would overdraw the bin" with scenarios {
-  with_two_books("mixed", sales, mill[1..], () => {
-    expect run_command("note sales mill") == clash("sales:2", "store", "mill:2")
-    expect run_command("note sales mill --in-order")
-      == refused(1, "sales:2: 100 g leaves 'store', which holds 0 g")
-  })
+  note = note_of("store,mixed")
+  both: List<(Text, Text)> = [
+    ("sales", header + sales),
+    ("mill", header + "2026-03-03,receive,,store,100,B,"),
+  ]
+  expect run_books(note, both, "note sales mill") == clash("sales:2", "store", "mill:2")
+  expect run_books(note, both, "note sales mill --in-order")
+    == refused(1, "sales:2: 100 g leaves 'store', which holds 0 g")
 }
 
 test "with --in-order, the book that's named first comes first" with scenarios {
-  with_two_books("mixed", sales, mill, () => {
-    expect shipments_in(run_command("note sales mill --in-order").stdout) == """
-      S1, shipped 2026-03-03 00:00:00
-        100 g, of which 100 g (100.0%) is certified
-        parent  A  certain, at least 100 g
-      """
-    expect run_command("note mill sales --in-order").stdout.contains("0 to 100 g (0.0% to 100.0%)")
-  })
+  note = note_of("store,mixed")
+  expect shipments_in(run_books(note, sales_and_mill, "note sales mill --in-order").stdout) == """
+    S1, shipped 2026-03-03 00:00:00
+      100 g, of which 100 g (100.0%) is certified
+      parent  A  certain, at least 100 g
+    """
+  mill_first = run_books(note, sales_and_mill, "note mill sales --in-order")
+  expect mill_first.stdout.contains("0 to 100 g (0.0% to 100.0%)")
 }
 
 test "two books may both fill a bin at the same time" with scenarios {
-  one: List<Str> = ["2026-03-02,receive,,store,100,A,100", "2026-03-04,ship,store,S2,50,,"]
-  two: List<Str> = ["2026-03-02,receive,,store,100,B,", "2026-03-03,ship,store,S1,150,,"]
-  with_two_books("oldest-first", one, two, () => {
-    expect shipments_in(run_command("note sales mill").stdout) == """
-      S1, shipped 2026-03-03 00:00:00
-        150 g, of which 50 to 100 g (33.3% to 66.7%) is certified
-        parent  A  certain, at least 50 g
-        parent  B  certain, at least 50 g
+  both = numbered([
+    header + "2026-03-02,receive,,store,100,A,100\n2026-03-04,ship,store,S2,50,,",
+    header + "2026-03-02,receive,,store,100,B,\n2026-03-03,ship,store,S1,150,,",
+  ])
+  expect shipments_in(run_books(note_of("store,oldest-first"), both, "note b0 b1").stdout) == """
+    S1, shipped 2026-03-03 00:00:00
+      150 g, of which 50 to 100 g (33.3% to 66.7%) is certified
+      parent  A  certain, at least 50 g
+      parent  B  certain, at least 50 g
 
-      S2, shipped 2026-03-04 00:00:00
-        50 g, of which 0 to 50 g (0.0% to 100.0%) is certified
-        parent  A  possible
-        parent  B  possible
-      """
-  })
+    S2, shipped 2026-03-04 00:00:00
+      50 g, of which 0 to 50 g (0.0% to 100.0%) is certified
+      parent  A  possible
+      parent  B  possible
+    """
 }
 
 fn in_order_of_name(contents: Contents) -> Contents {
@@ -478,42 +461,25 @@ test "books are refused for a clash or a copy, or else their order changes nothi
   }))
 
   refusals = if repeated.is_empty() { clashing } else { repeated }
+  files = numbered(List.filled_by(3, book => {
+    model.book_of(dealt.filter(each => each.book == book).map(each => each.row))
+  }))
 
-  scenarios.run(main, autostart: false, () => {
-    write_file("note", model.note)
-    for book in 0..3 {
-      write_file(
-        "b{book}",
-        model.book_of(dealt.filter(each => each.book == book).map(each => each.row)),
-      )
+  orders = ["b0 b1 b2", "b2 b1 b0", "b1 b0 b2"]
+  results = orders.map(order => run_books(model.note, files, "note {order} --json"))
+  for result in results {
+    if refusals.is_empty() {
+      expect result.exit_code == 0
+      expect records_in(result.stdout) == records_in(results[0].stdout)
+    } else {
+      expect refusals.has(result)
     }
-
-    results = ["b0 b1 b2", "b2 b1 b0", "b1 b0 b2"].map(books => run_command("note {books} --json"))
-    for result in results {
-      if refusals.is_empty() {
-        expect result.exit_code == 0
-        expect records_in(result.stdout) == records_in(results[0].stdout)
-      } else {
-        expect refusals.has(result)
-      }
-    }
-  })
-}
-
-fn run_with_picks(places: Str, rows: Str, option: Str = "") -> CommandResult {
-  var result = CommandResult {}
-  scenarios.run(main, autostart: false, () => {
-    write_file("note", "place,kind\n{places}\n")
-    write_file("book", factory.picking_header + rows)
-    result = run_command("note book {option}")
-  })
-
-  result
+  }
 }
 
 // Each batch that the factory made and each shipment, with its summary.
-fn summaries_with_picks(places: Str, rows: Str) -> List<Text> {
-  report = json.parse(run_with_picks(places, rows, "--json").stdout)
+fn summaries(note: Str, book: Str) -> List<Text> {
+  report = json.parse(run_book(note, book, "--json").stdout)
   made =
     report.at("batches").decode<List<findings.Batch>>().filter(each => each.made_in is not none)
   shipments = report.at("shipments").decode<List<findings.Shipment>>()
@@ -522,7 +488,7 @@ fn summaries_with_picks(places: Str, rows: Str) -> List<Text> {
 }
 
 test "slips keep an organic order from a mixed store all certified" with scenarios {
-  rows = """
+  book = picking_header + """
     2026-03-01,receive,,store,1000,Y-organic,1000,
     2026-03-02,receive,,store,1000,Y-plain,,
     2026-03-03,move,store,knitter,600,,,Y-organic
@@ -535,7 +501,7 @@ test "slips keep an organic order from a mixed store all certified" with scenari
     2026-03-10,ship,store,Order-2,430,,,Y-organic
     2026-03-11,ship,goods,Order-3,500,,,
     """
-  expect run_with_picks("store,mixed\nknitter,machine\ngoods,mixed", rows) == CommandResult {
+  expect run_book(note_of("store,mixed\nknitter,machine\ngoods,mixed"), book) == CommandResult {
     stdout: """
       BATCHES
 
@@ -588,7 +554,7 @@ test "slips keep an organic order from a mixed store all certified" with scenari
 }
 
 test "a pick narrows earlier rows, and may be any grams of its batch" with scenarios {
-  rows = """
+  book = picking_header + """
     2026-03-01,receive,,store,100,A,100,
     2026-03-02,receive,,store,100,B,,
     2026-03-03,make,store,goods,100,F,,
@@ -596,7 +562,7 @@ test "a pick narrows earlier rows, and may be any grams of its batch" with scena
     2026-03-05,ship,goods,S1,70,,,F
     2026-03-06,ship,goods,S2,80,,,
     """
-  expect summaries_with_picks("store,mixed\ngoods,mixed", rows) == [
+  expect summaries(note_of("store,mixed\ngoods,mixed"), book) == [
     "F: 0..40, A=0 B=60, A=0 B=60",
     "G: 60..60, A=60, A=60",
     "S1: 0..40, F=70, A=0 B=30",
@@ -605,7 +571,7 @@ test "a pick narrows earlier rows, and may be any grams of its batch" with scena
 }
 
 test "an oldest-first bin gives the oldest of what isn't held" with scenarios {
-  rows = """
+  book = picking_header + """
     2026-03-01,receive,,store,100,A,100,
     2026-03-02,receive,,store,100,B,,
     2026-03-03,receive,,store,100,C,100,
@@ -614,7 +580,7 @@ test "an oldest-first bin gives the oldest of what isn't held" with scenarios {
     2026-03-06,ship,store,S2,50,,,A
     2026-03-07,ship,store,S3,40,,,
     """
-  report = run_with_picks("store,oldest-first", rows).stdout
+  report = run_book(note_of("store,oldest-first"), book).stdout
   expect shipments_in(report) == """
     S1, shipped 2026-03-05 00:00:00
       120 g, of which 50 g (41.6%) is certified
@@ -633,7 +599,7 @@ test "an oldest-first bin gives the oldest of what isn't held" with scenarios {
 }
 
 test "a pick may be of a returned load or the first, and what's missing isn't held" with scenarios {
-  rows = """
+  book = picking_header + """
     2026-03-01,receive,,store,100,A,100,
     2026-03-02,receive,,store,100,B,,
     2026-03-03,move,store,rack,40,,,A
@@ -643,7 +609,7 @@ test "a pick may be of a returned load or the first, and what's missing isn't he
     2026-03-07,ship,store,S3,90,,,
     2026-03-08,empty,store,,,,,
     """
-  report = run_with_picks("store,oldest-first\nrack,mixed", rows).stdout
+  report = run_book(note_of("store,oldest-first\nrack,mixed"), book).stdout
   expect shipments_in(report) == """
     S1, shipped 2026-03-05 00:00:00
       50 g, of which 0 to 50 g (0.0% to 100.0%) is certified
@@ -663,7 +629,7 @@ test "a pick may be of a returned load or the first, and what's missing isn't he
 }
 
 test "a machine's gain is never in a pick" with scenarios {
-  rows = """
+  book = picking_header + """
     2026-03-01,receive,,knitter,120,Y,120,
     2026-03-02,make,knitter,store,117,F,,
     2026-03-03,return,knitter,store,5,,,Y
@@ -671,7 +637,7 @@ test "a machine's gain is never in a pick" with scenarios {
     2026-03-05,ship,store,S1,100,,,
     2026-03-06,ship,store,S2,5,,,Y
     """
-  report = run_with_picks("store,mixed\nknitter,machine", rows).stdout
+  report = run_book(note_of("store,mixed\nknitter,machine"), book).stdout
   expect shipments_in(report) == """
     S1, shipped 2026-03-05 00:00:00
       100 g, of which 98 to 100 g (98.0% to 100.0%) is certified
@@ -687,40 +653,40 @@ test "a machine's gain is never in a pick" with scenarios {
 }
 
 test "grams that were moved on a blank row can't be picked" with scenarios {
-  rows = """
+  book = picking_header + """
     2026-03-01,receive,,store,100,A,100,
     2026-03-02,move,store,rack,60,,,
     2026-03-03,ship,rack,S,10,,,A
     """
-  expect run_with_picks("store,mixed\nrack,mixed", rows)
+  expect run_book(note_of("store,mixed\nrack,mixed"), book)
     == refused(1, "book:4: 10 g of 'A' is picked from 'rack', where 0 g of it could be picked")
 }
 
 test "a row that needs held grams is refused, with the line of their pick" with scenarios {
-  rows = """
+  book = picking_header + """
     2026-03-01,receive,,store,100,A,100,
     2026-03-02,ship,store,S1,60,,,
     2026-03-03,receive,,store,100,B,,
     2026-03-04,ship,store,S2,50,,,A
     """
   taking = "60 g leaves 'store', where 50 g isn't held"
-  expect run_with_picks("store,mixed", rows)
+  expect run_book(note_of("store,mixed"), book)
     == refused(1, "book:3: {taking}. The rest is held for later picks, such as book:5")
 }
 
 test "goods that come back from a shipment can't pick" with scenarios {
-  rows = """
+  book = picking_header + """
     2026-03-01,receive,,store,100,A,100,
     2026-03-02,ship,store,S,60,,,A
     2026-03-03,return,S,store,10,,,A
     """
-  expect run_with_picks("store,mixed", rows)
+  expect run_book(note_of("store,mixed"), book)
     == refused(1, "book:4: 'from_batch' has to be blank, since 'S' isn't a bin or a machine")
 }
 
 test "a slip that labels a newer load frees the older one for earlier rows" with scenarios {
   (label, expected) = each(("", "S1: 0..0, B=10, B=10"), ("A", "S1: 0..10, A=0 B=0, A=0 B=0"))
-  rows = """
+  book = picking_header + """
     2026-03-01,receive,,rack,20,A,20,
     2026-03-02,move,rack,store,10,,,A
     2026-03-03,receive,,store,10,B,,
@@ -728,12 +694,11 @@ test "a slip that labels a newer load frees the older one for earlier rows" with
     2026-03-05,move,rack,store,10,,,{label}
     2026-03-06,ship,store,S2,10,,,A
     """
-  expect summaries_with_picks("store,mixed\nrack,mixed", rows)
-    == [expected, "S2: 10..10, A=10, A=10"]
+  expect summaries(note_of("store,mixed\nrack,mixed"), book) == [expected, "S2: 10..10, A=10, A=10"]
 }
 
 test "a loss reaches back past a time when the bin had only held grams" with scenarios {
-  rows = """
+  book = picking_header + """
     2026-03-01,receive,,store,100,A,100,
     2026-03-02,receive,,store,110,B,,
     2026-03-03,ship,store,S1,100,,,
@@ -742,16 +707,16 @@ test "a loss reaches back past a time when the bin had only held grams" with sce
     2026-03-06,waste,store,,10,,,B
     2026-03-07,empty,store,,,,,
     """
-  expect summaries_with_picks("store,oldest-first", rows) == ["S1: 95..100, A=95 B=0, A=95 B=0"]
+  expect summaries(note_of("store,oldest-first"), book) == ["S1: 95..100, A=95 B=0, A=95 B=0"]
 }
 
 test "a lot of two deliveries is listed once, with their totals" with scenarios {
-  rows = """
-    2026-03-01,receive,,store,600,Y,600,
-    2026-03-02,receive,,store,400,Y,300,
-    2026-03-03,ship,store,Order-1,500,,,
+  book = header + """
+    2026-03-01,receive,,store,600,Y,600
+    2026-03-02,receive,,store,400,Y,300
+    2026-03-03,ship,store,Order-1,500,,
     """
-  expect run_with_picks("store,mixed", rows) == CommandResult {
+  expect run_book(note_of("store,mixed"), book) == CommandResult {
     stdout: """
       BATCHES
 
@@ -778,17 +743,17 @@ test "a lot of two deliveries is listed once, with their totals" with scenarios 
 }
 
 test "the JSON report has a lot of two deliveries once, with no new field" with scenarios {
-  rows = """
-    2026-03-01,receive,,store,100,Y,100,
-    2026-03-02,receive,,store,50,P,,
-    2026-03-03,receive,,store,100,Y,100,
-    2026-03-04,ship,store,Order-1,120,,,
+  book = header + """
+    2026-03-01,receive,,store,100,Y,100
+    2026-03-02,receive,,store,50,P,
+    2026-03-03,receive,,store,100,Y,100
+    2026-03-04,ship,store,Order-1,120,,
     """
   links = [
     `[{"batch":"Y","certainty":"certain","least_grams":70},`,
     `{"batch":"P","certainty":"possible","least_grams":0}]`,
   ].join("")
-  expect run_with_picks("store,mixed", rows, "--json").stdout.replace("\n", "")
+  expect run_book(note_of("store,mixed"), book, "--json").stdout.replace("\n", "")
     == [
       `{"batches":[{"name":"Y","time":"2026-03-01 00:00:00","contents":{"grams":200,`,
       `"certified_grams":{"least":200,"most":200},"parents":[],"origins":[]}},`,
@@ -807,14 +772,14 @@ test "the JSON report has a lot of two deliveries once, with no new field" with 
 }
 
 test "each delivery takes its own turn in an oldest-first bin" with scenarios {
-  rows = """
-    2026-03-01,receive,,rack,100,Y,100,
-    2026-03-02,receive,,rack,100,P,,
-    2026-03-03,receive,,rack,100,Y,100,
-    2026-03-04,ship,rack,Order-1,130,,,
-    2026-03-05,ship,rack,Order-2,110,,,
+  book = header + """
+    2026-03-01,receive,,rack,100,Y,100
+    2026-03-02,receive,,rack,100,P,
+    2026-03-03,receive,,rack,100,Y,100
+    2026-03-04,ship,rack,Order-1,130,,
+    2026-03-05,ship,rack,Order-2,110,,
     """
-  expect shipments_in(run_with_picks("rack,oldest-first", rows).stdout) == """
+  expect shipments_in(run_book(note_of("rack,oldest-first"), book).stdout) == """
     Order-1, shipped 2026-03-04 00:00:00
       130 g, of which 100 g (76.9%) is certified
       parent  Y  certain, at least 100 g
@@ -828,67 +793,62 @@ test "each delivery takes its own turn in an oldest-first bin" with scenarios {
 }
 
 test "deliveries may be in any book, and go into any place" with scenarios {
-  scenarios.run(main, autostart: false, () => {
-    write_file("note", "place,kind\nstore,mixed\nknitter,machine\ngoods,mixed\n")
-    write_file("yard", factory.header + "2026-03-01,receive,,store,500,Y,500")
-    write_file(
-      "mill",
-      factory.header + """
-        2026-03-02,receive,,knitter,300,Y,300
-        2026-03-03,receive,,knitter,200,P,
-        2026-03-03,receive,,store,100,Y,100
-        2026-03-04,move,store,knitter,600,,
-        2026-03-05,make,knitter,goods,1000,F,
-        2026-03-05,waste,knitter,,100,,
-        2026-03-06,ship,goods,Order-1,900,,
-        """,
-    )
-    expect run_command("note mill yard").stdout == """
-      BATCHES
+  note = note_of("store,mixed\nknitter,machine\ngoods,mixed")
+  yard = header + "2026-03-01,receive,,store,500,Y,500"
+  mill_book = header + """
+    2026-03-02,receive,,knitter,300,Y,300
+    2026-03-03,receive,,knitter,200,P,
+    2026-03-03,receive,,store,100,Y,100
+    2026-03-04,move,store,knitter,600,,
+    2026-03-05,make,knitter,goods,1000,F,
+    2026-03-05,waste,knitter,,100,,
+    2026-03-06,ship,goods,Order-1,900,,
+    """
+  expect run_books(note, [("yard", yard), ("mill", mill_book)], "note mill yard").stdout == """
+    BATCHES
 
-      Y, received 2026-03-01 00:00:00 (first of 3 deliveries)
-        900 g, of which 900 g (100.0%) is certified
+    Y, received 2026-03-01 00:00:00 (first of 3 deliveries)
+      900 g, of which 900 g (100.0%) is certified
 
-      P, received 2026-03-03 00:00:00
-        200 g, of which 0 g (0.0%) is certified
+    P, received 2026-03-03 00:00:00
+      200 g, of which 0 g (0.0%) is certified
 
-      F, made in knitter 2026-03-05 00:00:00
-        1,000 g, of which 800 to 900 g (80.0% to 90.0%) is certified
-        parent  Y  certain, at least 800 g
-        parent  P  certain, at least 100 g
+    F, made in knitter 2026-03-05 00:00:00
+      1,000 g, of which 800 to 900 g (80.0% to 90.0%) is certified
+      parent  Y  certain, at least 800 g
+      parent  P  certain, at least 100 g
 
-      SHIPMENTS
+    SHIPMENTS
 
-      Order-1, shipped 2026-03-06 00:00:00
-        900 g, of which 700 to 900 g (77.7% to 100.0%) is certified
-        parent  F  certain, at least 900 g
-        origin  Y  certain, at least 700 g
-        origin  P  possible
+    Order-1, shipped 2026-03-06 00:00:00
+      900 g, of which 700 to 900 g (77.7% to 100.0%) is certified
+      parent  F  certain, at least 900 g
+      origin  Y  certain, at least 700 g
+      origin  P  possible
 
-      MACHINE RUNS, in grams
+    MACHINE RUNS, in grams
 
-      machine  started                 in    out  waste  discrepancy
-      knitter  2026-03-02 00:00:00  1,100  1,000    100            0
+    machine  started                 in    out  waste  discrepancy
+    knitter  2026-03-02 00:00:00  1,100  1,000    100            0
 
-      BINS, in grams
+    BINS, in grams
 
-      bin       in  out  waste  discrepancy  on hand
-      store    600  600      0            0        0
-      goods  1,000  900      0            0      100
+    bin       in  out  waste  discrepancy  on hand
+    store    600  600      0            0        0
+    goods  1,000  900      0            0      100
 
-      """
-  })
+    """
 }
 
 test "one pick may draw on several deliveries" with scenarios {
-  rows = """
+  book = picking_header + """
     2026-03-01,receive,,store,100,Y,100,
     2026-03-02,receive,,store,100,P,,
     2026-03-03,receive,,store,100,Y,100,
     2026-03-04,ship,store,Order-1,120,,,
     2026-03-05,ship,store,Order-2,150,,,Y
     """
-  expect shipments_in(run_with_picks("store,mixed", rows).stdout) == """
+  expect shipments_in(run_book(note_of("store,mixed"), book).stdout) == """
     Order-1, shipped 2026-03-04 00:00:00
       120 g, of which 20 to 50 g (16.6% to 41.7%) is certified
       parent  Y  certain, at least 20 g
@@ -901,31 +861,31 @@ test "one pick may draw on several deliveries" with scenarios {
 }
 
 test "a pick of more than all the deliveries is refused" with scenarios {
-  rows = """
+  book = picking_header + """
     2026-03-01,receive,,store,100,Y,100,
     2026-03-02,receive,,store,100,P,,
     2026-03-03,receive,,store,100,Y,100,
     2026-03-04,ship,store,Order-1,201,,,Y
     """
-  expect run_with_picks("store,mixed", rows)
+  expect run_book(note_of("store,mixed"), book)
     == refused(1, "book:5: 201 g of 'Y' is picked from 'store', where 200 g of it could be picked")
 }
 
 test "a batch that's made can't share a name with deliveries" with scenarios {
-  made_last = """
-    2026-03-01,receive,,knitter,100,Y,100,
-    2026-03-02,receive,,knitter,100,Y,100,
-    2026-03-03,make,knitter,store,200,Y,,
+  made_last = header + """
+    2026-03-01,receive,,knitter,100,Y,100
+    2026-03-02,receive,,knitter,100,Y,100
+    2026-03-03,make,knitter,store,200,Y,
     """
-  expect run_with_picks("knitter,machine\nstore,mixed", made_last)
+  expect run_book(note_of("knitter,machine\nstore,mixed"), made_last)
     == refused(1, "book:4: the batch 'Y' was already named at book:2")
 
-  made_first = """
-    2026-03-01,receive,,knitter,100,Y,100,
-    2026-03-02,make,knitter,store,100,F,,
-    2026-03-03,receive,,store,100,F,100,
+  made_first = header + """
+    2026-03-01,receive,,knitter,100,Y,100
+    2026-03-02,make,knitter,store,100,F,
+    2026-03-03,receive,,store,100,F,100
     """
-  expect run_with_picks("knitter,machine\nstore,mixed", made_first)
+  expect run_book(note_of("knitter,machine\nstore,mixed"), made_first)
     == refused(1, "book:4: the batch 'F' was already named at book:3")
 }
 
@@ -935,29 +895,29 @@ fn uneven_pick(line: Int, lot: Str) -> CommandResult {
 }
 
 test "a pick of a lot whose deliveries aren't certified alike is refused" with scenarios {
-  rows = """
+  book = picking_header + """
     2026-03-01,receive,,store,100,Y,,
     2026-03-02,receive,,store,100,Y,100,
     2026-03-03,ship,store,Order-1,100,,,Y
     """
-  expect run_with_picks("store,mixed", rows, each("", "--in-order")) == uneven_pick(4, "Y")
+  expect run_book(note_of("store,mixed"), book, each("", "--in-order")) == uneven_pick(4, "Y")
 }
 
 test "the earliest such pick is named, whenever and wherever the deliveries came" with scenarios {
-  rows = """
+  book = picking_header + """
     2026-03-01,receive,,store,100,Y,50,
     2026-03-02,ship,store,Order-1,30,,,
     2026-03-03,ship,store,Order-2,30,,,Y
     2026-03-04,ship,store,Order-3,30,,,Y
     2026-03-05,receive,,yard,100,Y,50,
     """
-  expect run_with_picks("store,mixed\nyard,mixed", rows, "--in-order") == uneven_pick(4, "Y")
+  expect run_book(note_of("store,mixed\nyard,mixed"), book, "--in-order") == uneven_pick(4, "Y")
 }
 
 test "a lot is uneven if any delivery differs, but one delivery may be partly certified"
     with scenarios {
   (first, second) = each((100, 0), (0, 30), (100, 29), (1, 0))
-  rows = """
+  book = picking_header + """
     2026-03-01,receive,,store,100,Y,{first},
     2026-03-02,receive,,store,30,Y,{second},
     2026-03-02,receive,,store,30,P,10,
@@ -965,23 +925,23 @@ test "a lot is uneven if any delivery differs, but one delivery may be partly ce
     2026-03-03,move,store,rack,80,,,Y
     2026-03-04,ship,rack,S2,40,,,Y
     """
-  expect run_with_picks("store,mixed\nrack,mixed", rows) == uneven_pick(6, "Y")
+  expect run_book(note_of("store,mixed\nrack,mixed"), book) == uneven_pick(6, "Y")
 }
 
 test "a pick from an oldest-first bin may have been of the older delivery" with scenarios {
-  rows = """
+  book = picking_header + """
     2026-03-01,receive,,rack,100,Y,100,
     2026-03-02,receive,,rack,100,P,,
     2026-03-03,receive,,rack,100,Y,100,
     2026-03-04,ship,rack,Order-1,100,,,Y
     2026-03-05,ship,rack,Order-2,100,,,
     """
-  expect summaries_with_picks("rack,oldest-first", rows)
+  expect summaries(note_of("rack,oldest-first"), book)
     == ["Order-1: 100..100, Y=100, Y=100", "Order-2: 0..100, Y=0 P=0, Y=0 P=0"]
 }
 
 test "stock from before or after a pick's loads keeps its turn" with scenarios {
-  rows = """
+  book = picking_header + """
     2026-03-01,receive,,rack,50,Old,,
     2026-03-02,receive,,rack,100,Y,100,
     2026-03-03,receive,,rack,60,P,,
@@ -994,7 +954,7 @@ test "stock from before or after a pick's loads keeps its turn" with scenarios {
     2026-03-10,ship,rack,Order-4,20,,,New
     2026-03-11,ship,rack,Order-5,60,,,
     """
-  expect summaries_with_picks("rack,oldest-first", rows) == [
+  expect summaries(note_of("rack,oldest-first"), book) == [
     "Order-1: 120..120, Y=120, Y=120",
     "Order-2: 30..80, Old=50 Y=30 P=10, Old=50 Y=30 P=10",
     "Order-3: 10..90, Y=0 P=0 New=50, Y=0 P=0 New=50",
@@ -1005,7 +965,7 @@ test "stock from before or after a pick's loads keeps its turn" with scenarios {
 
 test "spans join if they share a time, and otherwise keep their turns" with scenarios {
   (day, expected) = each(("02", "S3: 0..10, A=0 B=0, A=0 B=0"), ("03", "S3: 10..10, A=10, A=10"))
-  rows = """
+  book = picking_header + """
     2026-03-01,receive,,rack,10,A,10,
     2026-03-02,receive,,rack,10,A,10,
     2026-03-{day},receive,,rack,10,B,,
@@ -1014,11 +974,11 @@ test "spans join if they share a time, and otherwise keep their turns" with scen
     2026-03-06,ship,rack,S2,5,,,B
     2026-03-07,ship,rack,S3,10,,,
     """
-  expect summaries_with_picks("rack,oldest-first", rows)[2] == expected
+  expect summaries(note_of("rack,oldest-first"), book)[2] == expected
 }
 
 test "what waste leaves behind during a span is as old as the rest of it" with scenarios {
-  rows = """
+  book = picking_header + """
     2026-03-01,receive,,rack,21,Old,,
     2026-03-02,receive,,rack,10,Y,10,
     2026-03-03,waste,rack,,1,,,
@@ -1027,7 +987,7 @@ test "what waste leaves behind during a span is as old as the rest of it" with s
     2026-03-05,ship,rack,S1,20,,,Y
     2026-03-06,ship,rack,S2,10,,,
     """
-  expect summaries_with_picks("rack,oldest-first", rows)[1] == "S2: 0..0, Old=0 P=0, Old=0 P=0"
+  expect summaries(note_of("rack,oldest-first"), book)[1] == "S2: 0..0, Old=0 P=0, Old=0 P=0"
 }
 
 fn newest_first(first: Str, name: Str, second: Str) -> CommandResult {
@@ -1036,23 +996,23 @@ fn newest_first(first: Str, name: Str, second: Str) -> CommandResult {
 }
 
 test "a newest-first book is refused if the order of two rows of one time matters" with scenarios {
-  rows = """
-    2026-03-02,ship,store,Order-1,100,,,
-    2026-03-02,receive,,store,100,P,,
-    2026-03-01,receive,,store,100,Y,100,
+  book = header + """
+    2026-03-02,ship,store,Order-1,100,,
+    2026-03-02,receive,,store,100,P,
+    2026-03-01,receive,,store,100,Y,100
     """
-  expect run_with_picks("store,mixed", rows, each("", "--in-order"))
+  expect run_book(note_of("store,mixed"), book, each("", "--in-order"))
     == newest_first("book:2", "store", "book:3")
 }
 
 test "a newest-first book is followed if its rows of one time only put in" with scenarios {
-  rows = """
-    2026-03-03,ship,store,Order-1,250,,,
-    2026-03-02,receive,,store,100,Y,100,
-    2026-03-02,receive,,store,100,Y,100,
-    2026-03-01,receive,,store,100,P,,
+  book = header + """
+    2026-03-03,ship,store,Order-1,250,,
+    2026-03-02,receive,,store,100,Y,100
+    2026-03-02,receive,,store,100,Y,100
+    2026-03-01,receive,,store,100,P,
     """
-  expect summaries_with_picks("store,mixed", rows) == ["Order-1: 150..200, P=50 Y=150, P=50 Y=150"]
+  expect summaries(note_of("store,mixed"), book) == ["Order-1: 150..200, P=50 Y=150, P=50 Y=150"]
 }
 
 test "listed newest first, a book gives the same report or is refused" (seed: u64) with scenarios {
@@ -1061,21 +1021,17 @@ test "listed newest first, a book gives the same report or is refused" (seed: u6
   if dealt.all(each => each.row.minute == 0) { return }
   refusals = dealt.flat_map(taker => dealt.filter(other => taker.clashes_with(other)).map(other => {
     (first, second) = (dealt.size + 1 - taker.book, dealt.size + 1 - other.book)
-    newest_first("turned:{first}", model.site_name(taker.row.from), "turned:{second}")
+    newest_first("book:{first}", model.site_name(taker.row.from), "book:{second}")
   }))
 
-  scenarios.run(main, autostart: false, () => {
-    rows = dealt.map(each => each.row)
-    write_file("note", model.note)
-    write_file("book", model.book_of(rows))
-    write_file("turned", model.book_of(rows.reversed()))
-    result = run_command("note turned --json")
-    if refusals.is_empty() {
-      expect records_in(result.stdout) == records_in(run_command("note book --json").stdout)
-    } else {
-      expect refusals.has(result)
-    }
-  })
+  rows = dealt.map(each => each.row)
+  result = run_book(model.note, model.book_of(rows.reversed()), "--json")
+  if refusals.is_empty() {
+    oldest_first = run_book(model.note, model.book_of(rows), "--json")
+    expect records_in(result.stdout) == records_in(oldest_first.stdout)
+  } else {
+    expect refusals.has(result)
+  }
 }
 
 fn copied(first: Str, lot: Str, second: Str) -> CommandResult {
@@ -1084,18 +1040,15 @@ fn copied(first: Str, lot: Str, second: Str) -> CommandResult {
 }
 
 test "a copy of a goods-in book is refused, however its row is written" with scenarios {
-  scenarios.run(main, autostart: false, () => {
-    write_file("note", "place,kind\nrack,oldest-first\n")
-    write_file("goods-in", factory.header + "2026-03-01 14:30,receive,,rack,100,Y,100")
-    again = each("14:30:00,receive,,rack,100,Y,100", "14:30:00.00,Receive,, rack,0100,\"Y\",+100")
-    write_file("again", "{factory.header}2026-03-01 {again}")
-    write_file(
-      "book",
-      factory.header + "2026-03-02,receive,,rack,200,P,\n2026-03-03,ship,rack,Order-1,200,,",
-    )
-    expect run_command("note goods-in again book {each("", "--in-order")}")
-      == copied("goods-in:2", "Y", "again:2")
-  })
+  again = each("14:30:00,receive,,rack,100,Y,100", "14:30:00.00,Receive,, rack,0100,\"Y\",+100")
+  files: List<(Text, Text)> = [
+    ("goods-in", "{header}2026-03-01 14:30,receive,,rack,100,Y,100"),
+    ("again", "{header}2026-03-01 {again}"),
+    ("book", "{header}2026-03-02,receive,,rack,200,P,\n2026-03-03,ship,rack,Order-1,200,,"),
+  ]
+  arguments = "note goods-in again book {each("", "--in-order")}"
+  expect run_books(note_of("rack,oldest-first"), files, arguments)
+    == copied("goods-in:2", "Y", "again:2")
 }
 
 test "a second export that overlaps the first in any delivery is refused" (seed: u64)
@@ -1105,32 +1058,23 @@ test "a second export that overlaps the first in any delivery is refused" (seed:
   start = rng.below(rows.size)
   repeated = rows[start..start + 1 + rng.below(rows.size - start)]
   if not repeated.any(row => row.action == "receive") { return }
-  scenarios.run(main, autostart: false, () => {
-    write_file("note", model.note)
-    write_file("book", model.book_of(rows))
-    again = repeated.filter(row => row.action == "receive" or rng.below(4) == 0)
-    write_file("again", model.book_of(again))
-    expect run_command("note book").exit_code == 0
+  again = repeated.filter(row => row.action == "receive" or rng.below(4) == 0)
+  exports = numbered([model.book_of(rows), model.book_of(again)])
+  expect run_books(model.note, exports, "note b0").exit_code == 0
 
-    result = run_command("note {each("book again", "again book --in-order")}")
-    expect result.exit_code == 1 and result.stdout == ""
-    expect result.stderr.contains("the same delivery")
-  })
+  result = run_books(model.note, exports, "note {each("b0 b1", "b1 b0 --in-order")}")
+  expect result.exit_code == 1 and result.stdout == ""
+  expect result.stderr.contains("the same delivery")
 }
 
 test "a remark of several lines may hold another separator" with scenarios {
-  with_book([], () => {
-    write_file(
-      "book",
-      """
-        time;action;from;to;grams;batch;certified_grams;remarks
-        2026-03-01;receive;;heap;100;Y;100;"Spinning mill, Unit 2
-        14 Mill Road, Avinashi
-        Tiruppur, India"
-        """,
-    )
-    result = run_command("note book")
-    expect result.stderr == ""
-    expect result.stdout.contains("100 g, of which 100 g (100.0%) is certified")
-  })
+  book = """
+    time;action;from;to;grams;batch;certified_grams;remarks
+    2026-03-01;receive;;heap;100;Y;100;"Spinning mill, Unit 2
+    14 Mill Road, Avinashi
+    Tiruppur, India"
+    """
+  result = run_book(factory.note, book)
+  expect result.stderr == ""
+  expect result.stdout.contains("100 g, of which 100 g (100.0%) is certified")
 }
