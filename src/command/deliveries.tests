@@ -1,7 +1,7 @@
 // Lots that come in several deliveries.
 import server/scenarios { CommandResult }
 import ../factory { header, picking_header }
-import ../main { note_of, refused, run_book, run_books, shipments_in }
+import ../main { note_of, refused, run_book, run_books, shipments_in, summaries }
 
 test "a lot of two deliveries is listed once, with their totals" with scenarios {
   book = header + """
@@ -131,6 +131,27 @@ test "deliveries may be in any book, and go into any place" with scenarios {
     goods  1,000  900      0            0      100
 
     """
+}
+
+test "a batch has none of a delivery that was cleared out, or that came later" with scenarios {
+  book = header + """
+    2026-03-01,receive,,store,100,Y,100
+    2026-03-02,empty,store,,,,
+    2026-03-03,receive,,store,60,Y,10
+    2026-03-03,receive,,store,40,P,
+    2026-03-04,make,store,goods,100,F,
+    2026-03-05,receive,,store,100,Y,100
+    2026-03-06,ship,goods,Order-1,40,,
+    """
+  note = note_of("store,mixed\ngoods,mixed")
+  expect summaries(note, book)
+    == ["F: 10..10, Y=60 P=40, Y=60 P=40", "Order-1: 0..10, F=40, Y=0 P=0"]
+
+  report = run_book(note, book, "--json").stdout
+  expect report.contains(`"grams":260,"certified_grams":{"least":210,"most":210}`)
+  expect report.contains(
+    `"out_grams":100,"waste_grams":0,"discrepancy_grams":100,"on_hand_grams":100`
+  )
 }
 
 test "one pick may draw on several deliveries" with scenarios {

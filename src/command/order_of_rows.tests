@@ -81,6 +81,20 @@ test "a copy of a goods-in book is refused, however its row is written" with sce
     == copied("goods-in:2", "Y", "again:2")
 }
 
+test "a copy is named before a newest-first book or a clash" with scenarios {
+  book = header + """
+    2026-03-03,receive,,store,100,Y,100
+    2026-03-02,ship,store,Order-1,50,,
+    2026-03-02,receive,,store,100,P,
+    """
+  yard = header + """
+    2026-03-02,waste,store,,5,,
+    2026-03-03,receive,,store,100,Y,100
+    """
+  expect run_books(note_of("store,mixed"), [("book", book), ("yard", yard)], "note book yard")
+    == copied("book:2", "Y", "yard:3")
+}
+
 test "a second export that overlaps the first in any delivery is refused" (seed: u64)
     with scenarios {
   var rng = random.new(seed)

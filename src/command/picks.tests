@@ -186,6 +186,30 @@ test "a row that needs held grams is refused, with the line of their pick" with 
     == refused(1, "book:3: {taking}. The rest is held for later picks, such as book:5")
 }
 
+test "a row that overdraws a bin is refused for that, whatever is picked later" with scenarios {
+  book = picking_header + """
+    2026-03-01,receive,,store,100,A,100,
+    2026-03-02,ship,store,Order-1,101,,,
+    2026-03-03,ship,store,Order-2,50,,,A
+    """
+  expect run_book(note_of("store,mixed"), book)
+    == refused(1, "book:3: 101 g leaves 'store', which holds 100 g")
+}
+
+test "a row that takes from an unloaded machine is named before an overdrawn bin, but not a pick"
+    with scenarios {
+  unloaded = "book:3: 5 g leaves 'knitter', which hasn't been loaded"
+  too_much = "book:4: 101 g of 'A' is picked from 'store', where 100 g of it could be picked"
+  (grams, slip, expected) = each((10, "", unloaded), (101, "", unloaded), (101, "A", too_much))
+  book = picking_header + """
+    2026-03-01,receive,,store,100,A,100,
+    2026-03-02,waste,knitter,,5,,,
+    2026-03-03,ship,store,Order-1,{grams},,,{slip}
+    2026-03-04,ship,store,Order-2,50,,,A
+    """
+  expect run_book(note_of("store,mixed\nknitter,machine"), book) == refused(1, expected)
+}
+
 test "goods that come back from a shipment can't pick" with scenarios {
   book = picking_header + """
     2026-03-01,receive,,store,100,A,100,

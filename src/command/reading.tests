@@ -6,6 +6,37 @@ import ../findings
 import ../main { run_book, run_books }
 import ../text_report
 
+test "headings, words and separators may be as a spreadsheet saves them" with scenarios {
+  book = [
+    "Remarks\tTime\tAction\tFrom\tTo\tGrams\tBatch\tCertified_Grams\r\n",
+    "\t2026-03-01 14:30\tShip\tstore\tOrder-1\t150\t\t\r\n",
+    "Checked, all in order\t\t\t\t\t\t\t\r\n",
+    "\t2026-03-01T08:00:00\tReceive\t\t store \t300\tY\t200\r\n",
+  ].join("")
+  expect run_book("Kind|Place\r\nMixed|store\r\n", book).stdout == """
+    BATCHES
+
+    Y, received 2026-03-01 08:00:00
+      300 g, of which 200 g (66.6%) is certified
+
+    SHIPMENTS
+
+    Order-1, shipped 2026-03-01 14:30:00
+      150 g, of which 50 to 150 g (33.3% to 100.0%) is certified
+      parent  Y  certain, at least 150 g
+
+    MACHINE RUNS, in grams
+
+    machine  started  in  out  waste  discrepancy
+
+    BINS, in grams
+
+    bin     in  out  waste  discrepancy  on hand
+    store  300  150      0            0      150
+
+    """
+}
+
 test "a remark of several lines may hold another separator" with scenarios {
   book = """
     time;action;from;to;grams;batch;certified_grams;remarks
