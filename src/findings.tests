@@ -1,17 +1,20 @@
 import random
 import ./factory
-import ./model { Gram, Layout, Row }
-import ./reality
+import ./model/dealing
+import ./model/drawing { Layout }
+import ./model/ledger { Row }
+import ./model/reality
+import ./model/slips
+import ./model/worlds { Gram, naming_rows, possible_contents }
 import ./sheet { Location, Mistake }
-import ./slips { Book }
 
-fn follow(rows: [Row], seed: u64, note: Str = model.note) -> Ancestry {
-  factory.follow_books(model.deal(rows, seed), note)
+fn follow(rows: [Row], seed: u64, note: Str = ledger.note) -> Ancestry {
+  factory.follow_books(dealing.deal(rows, seed), note)
 }
 
 // A source is possible if it's there in some world, and certain if it's there in all of them.
 fn expected_links(rows: [Row], worlds: [List<Gram>], source: fn(Gram) -> Text) -> List<Link> {
-  model.naming_rows(rows).filter_map(row => {
+  naming_rows(rows).filter_map(row => {
     counts = worlds.map(grams => grams.count(gram => source(gram) == row.batch))
     if counts.all(count => count == 0) { return none }
     certainty: Certainty = if counts.has(0) { :possible } else { :certain }
@@ -30,7 +33,7 @@ fn expected_contents(rows: [Row], worlds: [List<Gram>]) -> Contents {
 }
 
 // What's reported of each shipment, and of each batch that the factory made.
-fn reported_contents(rows: [Row], seed: u64, note: Str = model.note) -> Map<Text, Contents> {
+fn reported_contents(rows: [Row], seed: u64, note: Str = ledger.note) -> Map<Text, Contents> {
   followed = follow(rows, seed, note)
   var found = Map<Text, Contents>()
   each_batch(followed, batch => if batch.made_in is not none { found[batch.name] = batch.contents })
@@ -47,7 +50,7 @@ fn first_small_enough(draw: fn(Int) -> List<Row>) -> Case {
   var retries = 0
   loop {
     rows = draw(retries)
-    if model.possible_contents(rows, 300) is some(possible) { return Case { rows, possible } }
+    if possible_contents(rows, 300) is some(possible) { return Case { rows, possible } }
     retries += 1
   }
 }
@@ -59,7 +62,7 @@ fn expect_as_modeled(seed: u64, draw: fn(Int) -> List<Row>) {
 }
 
 fn shortened_rows(seed: u64, layout: Layout, retries: Int) -> List<Row> {
-  model.random_rows(seed, layout, 18 - 3 * retries)
+  drawing.random_rows(seed, layout, 18 - 3 * retries)
 }
 
 test "links and ranges are just what trying every gram's every path gives" (seed: u64) {
@@ -71,23 +74,23 @@ test "links and ranges are just what trying every gram's every path gives" (seed
 // A shorter book would lose its stocktake, so one that's too large gives way to the next seed's.
 test "a stocktake widens links and ranges by just what trying every path gives" (seed: u64) {
   set_time_limit(120s)
-  expect_as_modeled(seed, retries => model.stocktake_rows(seed +% u64(retries), 10))
+  expect_as_modeled(seed, retries => drawing.stocktake_rows(seed +% u64(retries), 10))
 }
 
 test "picks narrow links and ranges to just what trying every path gives" (seed: u64) {
   set_time_limit(120s)
-  book = slips.each_book()
+  book = drawing.each_book()
   expect_as_modeled(seed, retries => book.draw(seed +% u64(retries), 16))
 }
 
 test "deliveries give just the links and ranges that trying every path does" (seed: u64) {
   set_time_limit(120s)
-  book = slips.each_book()
+  book = drawing.each_book()
   expect_as_modeled(seed, retries => book.draw_deliveries(seed +% u64(retries), 16))
 }
 
 test "a lot is listed once, as of its first delivery, with the totals of them all" (seed: u64) {
-  rows = model.share_names(slips.each_book().plain_rows(seed, 28), seed)
+  rows = drawing.share_names(drawing.each_book().plain_rows(seed, 28), seed)
   followed = follow(rows, seed)
   var listed = List<(Text, Text)>()
   each_batch(followed, batch => {
@@ -102,12 +105,12 @@ test "a lot is listed once, as of its first delivery, with the totals of them al
     }
   })
 
-  expect listed == model.naming_rows(rows).map(row => (row.batch, row.time()))
+  expect listed == naming_rows(rows).map(row => (row.batch, row.time()))
 }
 
 test "sharing a name changes no machine run and no bin's balance" (seed: u64) {
-  rows = slips.each_book().plain_rows(seed, 28)
-  (shared, apart) = (follow(model.share_names(rows, seed), seed), follow(rows, seed))
+  rows = drawing.each_book().plain_rows(seed, 28)
+  (shared, apart) = (follow(drawing.share_names(rows, seed), seed), follow(rows, seed))
   expect runs(shared) == runs(apart)
   expect bins(shared) == bins(apart)
 }
@@ -131,10 +134,10 @@ fn expect_true_of(reported: Map<Text, Contents>, outcome: reality.Outcome) {
 test "whatever really became of the grams, what's reported is true" (seed: u64) {
   set_time_limit(120s)
   rows = match each(0..4) {
-    0 => model.stocktake_rows(seed, 24)
-    1 => model.random_rows(seed, each(Layout.all), 40)
-    2 => slips.each_book().draw(seed, 32)
-    else => slips.each_book().draw_deliveries(seed, 32)
+    0 => drawing.stocktake_rows(seed, 24)
+    1 => drawing.random_rows(seed, each(Layout.all), 40)
+    2 => drawing.each_book().draw(seed, 32)
+    else => drawing.each_book().draw_deliveries(seed, 32)
   }
 
   reported = reported_contents(rows, seed)
@@ -146,14 +149,14 @@ test "whatever really became of the grams, what's reported is true" (seed: u64) 
 
 test "honest slips are never refused, and what's reported from them is true" (seed: u64) {
   var rng = random.new(seed)
-  outcome = reality.act_out(without_picks(slips.each_book().draw(seed, 32)), true, edit rng)
+  outcome = reality.act_out(without_picks(drawing.each_book().draw(seed, 32)), true, edit rng)
   expect_true_of(reported_contents(outcome.rows, seed), outcome)
 }
 
 // A slip can't say which delivery was picked, so they have to be certified alike.
 test "honest slips for deliveries are never refused, and give true figures" (seed: u64) {
   var rng = random.new(seed)
-  rows = model.share_names(slips.each_book().plain_rows(seed, 32), seed).map(row => {
+  rows = drawing.share_names(drawing.each_book().plain_rows(seed, 32), seed).map(row => {
     Row { ..row, certified: if row.batch == "Y" { row.grams } else { 0 } }
   })
 
@@ -163,7 +166,7 @@ test "honest slips for deliveries are never refused, and give true figures" (see
 
 test "honest slips are refused just if they pick an uneven lot, or give true figures" (seed: u64) {
   var rng = random.new(seed)
-  rows = model.share_names(slips.each_book().plain_rows(seed, 32), seed)
+  rows = drawing.share_names(drawing.each_book().plain_rows(seed, 32), seed)
   outcome = reality.act_out(rows, true, edit rng)
   uneven = outcome.rows.first_where(row => slips.is_uneven(rows, row.from_batch))?.from_batch
   reported = reported_contents(outcome.rows, seed) catch e {
@@ -178,7 +181,7 @@ test "honest slips are refused just if they pick an uneven lot, or give true fig
 fn without_picks(rows: [Row]) -> List<Row> { rows.map(row => Row { ..row, from_batch: "" }) }
 
 test "picks change no machine run and no bin's balance" (seed: u64) {
-  rows = slips.each_book().draw(seed, 28)
+  rows = drawing.each_book().draw(seed, 28)
   (picked, blank) = (follow(rows, seed), follow(without_picks(rows), seed))
   expect runs(picked) == runs(blank)
   expect bins(picked) == bins(blank)
@@ -204,9 +207,9 @@ fn expect_no_wider(reported: Map<Text, Contents>, blanker: Map<Text, Contents>) 
 
 test "with no oldest-first bin, picks widen no range and add no link" (seed: u64) {
   set_time_limit(120s)
-  book = slips.each_book()
+  book = drawing.each_book()
   rows = if each(true, false) { book.draw(seed, 24) } else { book.draw_deliveries(seed, 24) }
-  note = model.note.replace("oldest-first", "mixed")
+  note = ledger.note.replace("oldest-first", "mixed")
   reported = reported_contents(rows, seed, note)
   expect_no_wider(reported, reported_contents(without_picks(rows), seed, note))
 
@@ -214,13 +217,13 @@ test "with no oldest-first bin, picks widen no range and add no link" (seed: u64
   held_for = slips.held_for(rows)
   for at, row in rows {
     if row.from_batch == "" or (row.action != "make" and not held_for[at].is_empty()) { continue }
-    expect_no_wider(reported, reported_contents(slips.with_pick(rows, at, ""), seed, note))
+    expect_no_wider(reported, reported_contents(drawing.with_pick(rows, at, ""), seed, note))
   }
 }
 
 test "no batch descends from a later row" (seed: u64) {
   layout = each(Layout.all)
-  rows = model.random_rows(seed, layout, 28)
+  rows = drawing.random_rows(seed, layout, 28)
   order = rows.map(row => row.batch)
   each_batch(follow(rows, seed), batch => {
     earlier = order[..order.find(batch.name) else panic("a row names it")]
@@ -229,16 +232,16 @@ test "no batch descends from a later row" (seed: u64) {
 }
 
 test "times, where batches were made and what came back are the book's own" (seed: u64) {
-  rows = model.random_rows(seed, each(Layout.all), 28)
+  rows = drawing.random_rows(seed, each(Layout.all), 28)
   followed = follow(rows, seed)
   var batches = List<(Text, Text, Text)>()
   each_batch(followed, batch => batches.push((batch.name, batch.time, batch.made_in else "")))
   naming = rows.filter(row => row.batch != "")
-  expect batches == naming.map(row => (row.batch, row.time(), "{model.site_name(row.from)}"))
+  expect batches == naming.map(row => (row.batch, row.time(), "{ledger.site_name(row.from)}"))
 
   each_shipment(followed, shipment => {
-    last = rows.last_where(row => model.site_name(row.to) == shipment.name)
-    returns = rows.filter(row => model.site_name(row.from) == shipment.name)
+    last = rows.last_where(row => ledger.site_name(row.to) == shipment.name)
+    returns = rows.filter(row => ledger.site_name(row.from) == shipment.name)
     expect last?.time() == shipment.time
     expect shipment.returned_grams == returns.sum(row => row.grams)
   })
@@ -246,9 +249,9 @@ test "times, where batches were made and what came back are the book's own" (see
 
 // The grams in, out and wasted at one place, by the rows.
 fn recorded(rows: [Row], place: Str) -> (Int, Int, Int) {
-  leaving = rows.filter(row => model.site_name(row.from) == place)
+  leaving = rows.filter(row => ledger.site_name(row.from) == place)
   (
-    rows.filter(row => model.site_name(row.to) == place).sum(row => row.grams),
+    rows.filter(row => ledger.site_name(row.to) == place).sum(row => row.grams),
     leaving.filter(row => row.action != "waste").sum(row => row.grams),
     leaving.filter(row => row.action == "waste").sum(row => row.grams),
   )
@@ -256,7 +259,7 @@ fn recorded(rows: [Row], place: Str) -> (Int, Int, Int) {
 
 test "the reported balances are the book's own weights" (seed: u64) {
   layout = each(Layout.all)
-  rows = model.random_rows(seed, layout, 28)
+  rows = drawing.random_rows(seed, layout, 28)
   followed = follow(rows, seed)
   for machine in ["knit", "dye"] {
     own = runs(followed).filter(run => run.machine == machine)
@@ -273,16 +276,16 @@ test "the reported balances are the book's own weights" (seed: u64) {
     expect bin.in_grams
       == bin.out_grams + bin.waste_grams + bin.discrepancy_grams + bin.on_hand_grams
     expect bin.discrepancy_grams >= 0 and bin.on_hand_grams >= 0
-    site = model.sites.find(bin.name) else panic("it's in the note")
-    expect bin.on_hand_grams == model.weight(rows, site)
+    site = ledger.sites.find(bin.name) else panic("it's in the note")
+    expect bin.on_hand_grams == ledger.weight(rows, site)
   }
 }
 
 // The run that these rows begin with. They're all of one machine's rows, up to its next run.
 fn expected_run(rows: [Row], machine: Int) -> Run {
-  (in_grams, out_grams, waste_grams) = recorded(rows, model.site_name(machine))
+  (in_grams, out_grams, waste_grams) = recorded(rows, ledger.site_name(machine))
   emptied = rows.find_where(row => row.action == "empty")
-  left_over = model.weight(rows[..emptied else rows.size], machine)
+  left_over = ledger.weight(rows[..emptied else rows.size], machine)
 
   // An `empty` row only ends a run that still had something in it.
   last = if emptied is some(at) {
@@ -292,7 +295,7 @@ fn expected_run(rows: [Row], machine: Int) -> Run {
   }
 
   Run {
-    machine: model.site_name(machine),
+    machine: ledger.site_name(machine),
     started: rows[0].time(),
     ended: rows[last].time(),
     in_grams,
@@ -304,9 +307,9 @@ fn expected_run(rows: [Row], machine: Int) -> Run {
 }
 
 test "runs begin and end where the model's do, and show its losses and gains" (seed: u64) {
-  rows = model.random_rows(seed, each(Layout.one_bin_of_each, :everything), 28)
+  rows = drawing.random_rows(seed, each(Layout.one_bin_of_each, :everything), 28)
   var expected = List<Run>()
-  for machine in 0..model.sites.size {
+  for machine in 0..ledger.sites.size {
     own = rows.filter(row => row.from == machine or row.to == machine)
     starts =
       List.filled_by(own.size, at => at).filter(at => own[at].starts_run and own[at].to == machine)
@@ -321,20 +324,20 @@ test "runs begin and end where the model's do, and show its losses and gains" (s
 // One gram too many for a bin or a shipment, or one from a machine that isn't loaded.
 fn impossible_row(rows: [Row], from: Int) -> Row? {
   minute = rows.last()?.minute else 0
-  if model.is_machine(from) {
+  if ledger.is_machine(from) {
     latest = rows.last_where(row => row.from == from or row.to == from)
     if latest is some(row) and row.action != "empty" { return none }
   }
 
-  grams = model.weight(rows, from) + 1
+  grams = ledger.weight(rows, from) + 1
   Row { minute, action: "return", from, to: if from == 0 { 1 } else { 0 }, grams }
 }
 
 test "a row that takes what isn't there is refused, with its own file and line" (seed: u64) {
-  rows = model.random_rows(seed, :everything, Int(seed % 28))
-  wrong = impossible_row(rows, each(0..model.sites.size)) else return
-  texts = model.deal(rows, seed) + ["{factory.picking_header}\n{wrong.line()}"]
-  expect factory.follow_books(texts, model.note) fails Mistake {
+  rows = drawing.random_rows(seed, :everything, Int(seed % 28))
+  wrong = impossible_row(rows, each(0..ledger.sites.size)) else return
+  texts = dealing.deal(rows, seed) + ["{factory.picking_header}\n{wrong.line()}"]
+  expect factory.follow_books(texts, ledger.note) fails Mistake {
     location: Location { file: "b3", line: 3 },
     ..,
   }
@@ -346,7 +349,7 @@ test "the model's books move material between bins of every kind" {
     for layout in Layout.all {
       case = first_small_enough(retries => shortened_rows(u64(seed), layout, retries))
       for row in case.rows {
-        routes.add((model.site_name(row.from), model.site_name(row.to)))
+        routes.add((ledger.site_name(row.from), ledger.site_name(row.to)))
       }
     }
   }

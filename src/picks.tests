@@ -1,7 +1,8 @@
 import random
 import ./factory
-import ./model { Row }
-import ./slips
+import ./model/drawing
+import ./model/ledger { Row }
+import ./model/slips
 
 // The line of each load that's picked from and the grams that are held, or why that's refused.
 // These rows begin at line 2.
@@ -101,22 +102,22 @@ test "any other row that overdraws a bin is left to the balancing" {
 
 // The line of the first row is 2.
 fn refusal_of(rows: [Row]) -> Text? {
-  entries = factory.read_books([model.book_of(rows)], model.note) catch e { return e.text() }
-  _ = effects(factory.all_places(model.note).all, entries) catch e { return e.text() }
+  entries = factory.read_books([ledger.book_of(rows)], ledger.note) catch e { return e.text() }
+  _ = effects(factory.all_places(ledger.note).all, entries) catch e { return e.text() }
   none
 }
 
 test "one more pick is refused just when the model says, and for its reason" (seed: u64) {
   set_time_limit(120s)
-  book = slips.each_book()
+  book = drawing.each_book()
   valid = if each(true, false) { book.draw(seed, 24) } else { book.draw_deliveries(seed, 24) }
   var rng = random.new(seed)
   for added, row in valid {
     if not slips.can_pick(row) or row.from_batch != "" { continue }
     batch = rng.choice(valid.filter(other => other.batch != ""))?.batch else continue
-    rows = slips.with_pick(valid, added, batch)
+    rows = drawing.with_pick(valid, added, batch)
     refusal = refusal_of(rows)
-    place = model.site_name(row.from)
+    place = ledger.site_name(row.from)
     match slips.fault_in(rows) {
       none => expect refusal is none
       some(:picks_too_much(at, could)) =>
@@ -129,7 +130,7 @@ test "one more pick is refused just when the model says, and for its reason" (se
 }
 
 test "the model's books pick by every action, from every place, and from several loads" {
-  drawn = slips.all_books().flat_map(book => List.filled_by(10, seed => book.draw(u64(seed), 16)))
+  drawn = drawing.all_books().flat_map(book => List.filled_by(10, seed => book.draw(u64(seed), 16)))
   picking = drawn.join([]).filter(row => row.from_batch != "")
   expect Set.of(picking.map(row => row.action)).size == 5
   expect Set.of(picking.map(row => row.from)).size == 6
@@ -140,9 +141,11 @@ test "the model's books pick by every action, from every place, and from several
 }
 
 test "the model's books have picks that draw on several deliveries" {
-  expect List.filled_by(10, seed => slips.Book.trucks.draw_deliveries(u64(seed), 16)).any(rows => {
-    picks_by_load = slips.held_for(rows)
-    deliveries = List.filled_by(rows.size, at => at).filter(at => rows[at].action == "receive")
-    picks_by_load.join([]).any(pick => deliveries.count(at => picks_by_load[at].has(pick)) > 1)
-  })
+  expect List
+    .filled_by(10, seed => drawing.Book.trucks.draw_deliveries(u64(seed), 16))
+    .any(rows => {
+      picks_by_load = slips.held_for(rows)
+      deliveries = List.filled_by(rows.size, at => at).filter(at => rows[at].action == "receive")
+      picks_by_load.join([]).any(pick => deliveries.count(at => picks_by_load[at].has(pick)) > 1)
+    })
 }

@@ -5,8 +5,9 @@ import server/scenarios { CommandResult }
 import ../factory { header }
 import ../findings { Contents }
 import ../main { note_of, numbered, refused, run_book, run_books, shipments_in, summaries }
-import ../model
-import ../slips
+import ../model/dealing
+import ../model/drawing
+import ../model/ledger
 
 // A sales book that takes from a store on the day that the mill's book fills it.
 const sales = "2026-03-03,ship,store,S1,100,,"
@@ -98,15 +99,15 @@ test "a copy is named before a newest-first book or a clash" with scenarios {
 test "a second export that overlaps the first in any delivery is refused" (seed: u64)
     with scenarios {
   var rng = random.new(seed)
-  rows = slips.each_book().draw_deliveries(seed, 20)
+  rows = drawing.each_book().draw_deliveries(seed, 20)
   start = rng.below(rows.size)
   repeated = rows[start..start + 1 + rng.below(rows.size - start)]
   if not repeated.any(row => row.action == "receive") { return }
   again = repeated.filter(row => row.action == "receive" or rng.below(4) == 0)
-  exports = numbered([model.book_of(rows), model.book_of(again)])
-  expect run_books(model.note, exports, "note b0").exit_code == 0
+  exports = numbered([ledger.book_of(rows), ledger.book_of(again)])
+  expect run_books(ledger.note, exports, "note b0").exit_code == 0
 
-  result = run_books(model.note, exports, "note {each("b0 b1", "b1 b0 --in-order")}")
+  result = run_books(ledger.note, exports, "note {each("b0 b1", "b1 b0 --in-order")}")
   expect result.exit_code == 1 and result.stdout == ""
   expect result.stderr.contains("the same delivery")
 }
@@ -141,14 +142,14 @@ test "books are refused for a clash or a copy, or else their order changes nothi
     with scenarios {
   set_time_limit(120s)
   rows = match each(0..3) {
-    0 => model.random_rows(seed, each(model.Layout.all), 20)
-    1 => slips.each_book().draw(seed, 20)
-    else => slips.each_book().draw_deliveries(seed, 20)
+    0 => drawing.random_rows(seed, each(drawing.Layout.all), 20)
+    1 => drawing.each_book().draw(seed, 20)
+    else => drawing.each_book().draw_deliveries(seed, 20)
   }
 
-  dealt = model.crowd(rows, seed)
+  dealt = dealing.crowd(rows, seed)
   clashing = dealt.flat_map(taker => dealt.filter(other => taker.clashes_with(other)).map(other => {
-    site = model.site_name(taker.row.from)
+    site = ledger.site_name(taker.row.from)
     clash("b{taker.book}:{taker.line}", site, "b{other.book}:{other.line}")
   }))
 
@@ -158,11 +159,11 @@ test "books are refused for a clash or a copy, or else their order changes nothi
 
   refusals = if repeated.is_empty() { clashing } else { repeated }
   files = numbered(List.filled_by(3, book => {
-    model.book_of(dealt.filter(each => each.book == book).map(each => each.row))
+    ledger.book_of(dealt.filter(each => each.book == book).map(each => each.row))
   }))
 
   orders = ["b0 b1 b2", "b2 b1 b0", "b1 b0 b2"]
-  results = orders.map(order => run_books(model.note, files, "note {order} --json"))
+  results = orders.map(order => run_books(ledger.note, files, "note {order} --json"))
   for result in results {
     if refusals.is_empty() {
       expect result.exit_code == 0
@@ -200,17 +201,17 @@ test "a newest-first book is followed if its rows of one time only put in" with 
 
 test "listed newest first, a book gives the same report or is refused" (seed: u64) with scenarios {
   set_time_limit(120s)
-  dealt = model.crowd(slips.each_book().draw_deliveries(seed, 20), seed, has_book_per_row: true)
+  dealt = dealing.crowd(drawing.each_book().draw_deliveries(seed, 20), seed, has_book_per_row: true)
   if dealt.all(each => each.row.minute == 0) { return }
   refusals = dealt.flat_map(taker => dealt.filter(other => taker.clashes_with(other)).map(other => {
     (first, second) = (dealt.size + 1 - taker.book, dealt.size + 1 - other.book)
-    newest_first("book:{first}", model.site_name(taker.row.from), "book:{second}")
+    newest_first("book:{first}", ledger.site_name(taker.row.from), "book:{second}")
   }))
 
   rows = dealt.map(each => each.row)
-  result = run_book(model.note, model.book_of(rows.reversed()), "--json")
+  result = run_book(ledger.note, ledger.book_of(rows.reversed()), "--json")
   if refusals.is_empty() {
-    oldest_first = run_book(model.note, model.book_of(rows), "--json")
+    oldest_first = run_book(ledger.note, ledger.book_of(rows), "--json")
     expect records_in(result.stdout) == records_in(oldest_first.stdout)
   } else {
     expect refusals.has(result)

@@ -5,7 +5,9 @@ import ../ancestry { Ancestry }
 import ../factory { header }
 import ../findings { Contents }
 import ../main { numbered, run_book, run_books }
-import ../model
+import ../model/dealing
+import ../model/drawing
+import ../model/ledger
 
 test "percentages are rounded outward" with scenarios {
   book = factory.book(["receive,,heap,4,A,2", "ship,heap,S,3,,"])
@@ -48,9 +50,9 @@ test "a book with no rows gives empty lists" with scenarios {
 
 // What's printed for three of the model's books, and the findings that it should show.
 fn report_of_drawn_books(seed: u64, option: Str) -> (Text, Ancestry) {
-  texts = model.deal(model.random_rows(seed, :everything, 28), seed)
-  followed = factory.follow_books(texts, model.note) catch e { panic("{e.text()}") }
-  result = run_books(model.note, numbered(texts), "note b0 b1 b2 --in-order {option}")
+  texts = dealing.deal(drawing.random_rows(seed, :everything, 28), seed)
+  followed = factory.follow_books(texts, ledger.note) catch e { panic("{e.text()}") }
+  result = run_books(ledger.note, numbered(texts), "note b0 b1 b2 --in-order {option}")
   expect result.exit_code == 0 and result.stderr == ""
   (result.stdout, followed)
 }

@@ -3,8 +3,9 @@
 // but any gram may be wasted or returned, or vanish unseen. They leave alone the grams that will be
 // picked, which may be of any load with the right label.
 import random
-import ./model { Gram, Row, is_oldest_first, is_shipment, nobody, nowhere, sites }
+import ./ledger { Row, is_oldest_first, is_shipment, nowhere, sites }
 import ./slips
+import ./worlds { Gram, grams_received, nobody }
 
 // A gram, with the name that it could be picked by.
 data Labeled { gram: Gram, label: Text }
@@ -44,7 +45,7 @@ fn pick_up(
 ) -> List<Labeled> {
   var load = List<Labeled>()
   if row.from == nowhere {
-    load = row.lot().map(gram => Labeled { gram, label: "" })
+    load = grams_received(row).map(gram => Labeled { gram, label: "" })
   } else {
     held_for = if row.from_batch == "" { nobody } else { at }
     is_by_age = is_oldest_first(row.from) and not row.is_waste_or_return()

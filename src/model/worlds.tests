@@ -1,0 +1,144 @@
+// A slow model of the spec, which shares no code with the program. It keeps every world that a
+// small book allows: every way that each single gram could have gone.
+import ./ledger { Row, is_oldest_first, nowhere, sites, weight }
+import ./slips
+
+pub const nobody = -1
+
+// A gram that a machine gained has "" for its lot and its batch. `held_for` is the position of
+// the row that picks it from where it lies.
+pub data Gram {
+  lot: Text,
+  batch: Text,
+  is_certified: Bool,
+  arrived: Int = 0,
+  held_for: Int = nobody,
+}
+
+Gram is Ordered
+
+// The grams in each of `sites`, and those that the current row has picked up.
+data World { held: List<List<Gram>>, load: List<Gram> = [] }
+
+// The first row of each batch.
+pub fn naming_rows(rows: [Row]) -> List<Row> {
+  var seen = Set<Text>()
+  rows.filter(row => row.batch != "" and seen.add(row.batch))
+}
+
+// What the bin that this row takes from is next found to lack, unless it runs out before that.
+fn found_missing(rows: [Row], at: Int) -> Int {
+  site = rows[at].from
+  for later in at..rows.size {
+    left = weight(rows[..later], site)
+    if left == 0 or (rows[later].action == "empty" and rows[later].from == site) { return left }
+  }
+
+  0
+}
+
+// W grams are among the oldest W + L just if they leave no more than L older ones behind.
+fn pick_up_one_gram(worlds: Set<World>, site: Int, may_pass_over: Int) -> Set<World> {
+  var next = Set<World>()
+  for world in worlds {
+    for at, gram in world.held[site] {
+      if gram.held_for != nobody { continue }
+      older =
+        world.held[site].count(other => other.held_for == nobody and other.arrived < gram.arrived)
+      if is_oldest_first(site) and older > may_pass_over { continue }
+
+      var changed = world
+      changed.load.push(changed.held[site].remove(at))
+      changed.load.sort()
+      next.add(changed)
+    }
+  }
+
+  next
+}
+
+fn pick_up_held_grams(world: World, site: Int, pick: Int) -> World {
+  var held = world.held
+  load = held[site].filter(gram => gram.held_for == pick)
+  held[site].retain(gram => gram.held_for != pick)
+  World { held, load: load.map(gram => Gram { ..gram, held_for: nobody }).sorted() }
+}
+
+// Any gram of the load may be the one that's held.
+fn hold_one_gram(worlds: Set<World>, pick: Int) -> Set<World> {
+  var next = Set<World>()
+  for world in worlds {
+    for at, gram in world.load {
+      if gram.held_for != nobody { continue }
+      var changed = world
+      changed.load[at].held_for = pick
+      changed.load.sort()
+      next.add(changed)
+    }
+  }
+
+  next
+}
+
+pub fn grams_received(row: Row) -> List<Gram> {
+  List.filled_by(row.grams, at => Gram {
+    lot: row.batch,
+    batch: row.batch,
+    is_certified: at < row.certified,
+  })
+}
+
+// For each batch and shipment, what it's made of in each world. It's none if there are too many.
+pub fn possible_contents(rows: [Row], max_worlds: Int) -> Map<Text, List<List<Gram>>>? {
+  var worlds = Set.of([World { held: List.filled(sites.size, List<Gram>()) }])
+  var contents = Map<Text, List<List<Gram>>>()
+  held_for = slips.held_for(rows)
+  for at, row in rows {
+    if row.action == "receive" {
+      worlds = Set.of(worlds.map(world => World { ..world, load: grams_received(row) }))
+    } else if row.from_batch != "" {
+      worlds = Set.of(worlds.map(world => pick_up_held_grams(world, row.from, at)))
+    } else {
+      may_pass_over = if row.is_waste_or_return() {
+        Int.max_value()
+      } else {
+        found_missing(rows, at)
+      }
+
+      for _ in 0..row.grams { worlds = pick_up_one_gram(worlds, row.from, may_pass_over) }
+    }
+
+    if worlds.size > max_worlds { return none }
+    if row.action == "make" { contents[row.batch] = worlds.map(world => world.load) }
+    for pick in held_for[at] { worlds = hold_one_gram(worlds, pick) }
+    ages = (slips.age_of(rows, row.from, row.minute), slips.age_of(rows, row.to, row.minute))
+    worlds = Set.of(worlds.map(world => put_down(world, row, ages.0, ages.1)))
+    if row.action == "ship" {
+      contents[sites[row.to]] = worlds.map(world => world.held[row.to])
+    }
+  }
+
+  contents
+}
+
+fn put_down(world: World, row: Row, age_left_behind: Int, age_of_load: Int) -> World {
+  var held = world.held
+  if row.action == "empty" { held[row.from].clear() }
+  if row.is_waste_or_return() and row.from_batch == "" and is_oldest_first(row.from) {
+    held[row.from] = held[row.from].map(gram => Gram { ..gram, arrived: age_left_behind }).sorted()
+  }
+
+  if row.to == nowhere { return World { held } }
+  for gram in world.load {
+    batch = if row.action == "make" { row.batch } else { gram.batch }
+    held[row.to].push(Gram {
+      ..gram,
+      batch,
+      arrived: if is_oldest_first(row.to) { age_of_load } else { 0 },
+    })
+  }
+
+  held[row.to].grow_by(row.hidden_gain, Gram { lot: "", batch: "", is_certified: false })
+  held[row.to].sort()
+  World { held }
+}
