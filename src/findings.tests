@@ -2,7 +2,7 @@ import random
 import ./factory
 import ./model/dealing
 import ./model/drawing { Layout }
-import ./model/ledger { Row }
+import ./model/ledger { Row, Site }
 import ./model/reality
 import ./model/slips
 import ./model/worlds { Gram, naming_rows, possible_contents }
@@ -276,13 +276,13 @@ test "the reported balances are the book's own weights" (seed: u64) {
     expect bin.in_grams
       == bin.out_grams + bin.waste_grams + bin.discrepancy_grams + bin.on_hand_grams
     expect bin.discrepancy_grams >= 0 and bin.on_hand_grams >= 0
-    site = ledger.sites.find(bin.name) else panic("it's in the note")
+    site = Site.from_name(bin.name) else panic("it's in the note")
     expect bin.on_hand_grams == ledger.weight(rows, site)
   }
 }
 
 // The run that these rows begin with. They're all of one machine's rows, up to its next run.
-fn expected_run(rows: [Row], machine: Int) -> Run {
+fn expected_run(rows: [Row], machine: Site) -> Run {
   (in_grams, out_grams, waste_grams) = recorded(rows, ledger.site_name(machine))
   emptied = rows.find_where(row => row.action == "empty")
   left_over = ledger.weight(rows[..emptied else rows.size], machine)
@@ -309,7 +309,7 @@ fn expected_run(rows: [Row], machine: Int) -> Run {
 test "runs begin and end where the model's do, and show its losses and gains" (seed: u64) {
   rows = drawing.random_rows(seed, each(Layout.one_bin_of_each, :everything), 28)
   var expected = List<Run>()
-  for machine in 0..ledger.sites.size {
+  for machine in Site.all {
     own = rows.filter(row => row.from == machine or row.to == machine)
     starts =
       List.filled_by(own.size, at => at).filter(at => own[at].starts_run and own[at].to == machine)
@@ -322,7 +322,7 @@ test "runs begin and end where the model's do, and show its losses and gains" (s
 }
 
 // One gram too many for a bin or a shipment, or one from a machine that isn't loaded.
-fn impossible_row(rows: [Row], from: Int) -> Row? {
+fn impossible_row(rows: [Row], from: Site) -> Row? {
   minute = rows.last()?.minute else 0
   if ledger.is_machine(from) {
     latest = rows.last_where(row => row.from == from or row.to == from)
@@ -330,12 +330,12 @@ fn impossible_row(rows: [Row], from: Int) -> Row? {
   }
 
   grams = ledger.weight(rows, from) + 1
-  Row { minute, action: "return", from, to: if from == 0 { 1 } else { 0 }, grams }
+  Row { minute, action: "return", from, to: if from is :heap { :pile } else { :heap }, grams }
 }
 
 test "a row that takes what isn't there is refused, with its own file and line" (seed: u64) {
   rows = drawing.random_rows(seed, :everything, Int(seed % 28))
-  wrong = impossible_row(rows, each(0..ledger.sites.size)) else return
+  wrong = impossible_row(rows, each(Site.all)) else return
   texts = dealing.deal(rows, seed) + ["{factory.picking_header}\n{wrong.line()}"]
   expect factory.follow_books(texts, ledger.note) fails Mistake {
     location: Location { file: "b3", line: 3 },

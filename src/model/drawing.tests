@@ -1,14 +1,14 @@
 // Draws small random books that can be followed.
 import random
-import ./ledger { Row, heap, is_machine, is_shipment, nowhere, shelf, shipments, sites, weight }
+import ./ledger { Row, Site, is_machine, is_shipment, shipments, weight }
 import ./slips
 
 // The places that a book uses. The fewer they are, the more often material meets itself again.
-pub table Layout    | places: [Int] {
-  one_bin_of_each   | [0, 2, 4, 5]
-  mixed_bins        | [0, 1]
-  oldest_first_bins | [2, 3]
-  everything        | [0, 1, 2, 3, 4, 5]
+pub table Layout    | places: [Site] {
+  one_bin_of_each   | [:heap, :shelf, :knit, :dye]
+  mixed_bins        | [:heap, :pile]
+  oldest_first_bins | [:shelf, :rack]
+  everything        | [:heap, :pile, :shelf, :rack, :knit, :dye]
 }
 
 fn propose_row(
@@ -16,7 +16,7 @@ fn propose_row(
   layout: Layout,
   minute: Int,
   batch: Str,
-  weights: [Int],
+  weights: Map<Site, Int>,
 ) -> Row? {
   from = try rng.choice(layout.places + shipments)
   to = try rng.choice(layout.places)
@@ -40,26 +40,32 @@ fn propose_row(
 
 pub fn random_rows(seed: u64, layout: Layout, count: Int) -> List<Row> {
   var rng = random.new(seed), rows = List<Row>(), minute = 0
-  var weights = List.filled(sites.size, 0), run_starts = Map<Int, Int>(), came_back = Set<Int>()
+  var weights = Map.of(Site.all, site => (site, 0))
+  var run_starts = Map<Site, Int>(), came_back = Set<Site>()
   while rows.size < count {
     var row = propose_row(edit rng, layout, minute, "B{rows.size}", weights) else continue
-    if came_back.has(row.to) { continue }
-    if is_machine(row.from) {
-      start = run_starts.get(row.from) else continue
-      gain = max(row.grams - weights[row.from], 0)
-      if gain > 1 { continue }
-      rows[start].hidden_gain += gain
-      weights[row.from] += gain
+    if row.to is some(to) and came_back.has(to) { continue }
+    if row.from is some(from) {
+      if is_machine(from) {
+        start = run_starts.get(from) else continue
+        gain = max(row.grams - weights[from], 0)
+        if gain > 1 { continue }
+        rows[start].hidden_gain += gain
+        weights[from] += gain
+      }
+
+      if is_shipment(from) { came_back.add(from) }
+      weights[from] -= row.grams
+      if row.action == "empty" {
+        weights[from] = 0
+        _ = run_starts.swap_remove(from)
+      }
     }
 
-    if is_shipment(row.from) { came_back.add(row.from) }
-    row.starts_run = is_machine(row.to) and weights[row.to] == 0
-    if row.starts_run { run_starts[row.to] = rows.size }
-    if row.from != nowhere { weights[row.from] -= row.grams }
-    if row.to != nowhere { weights[row.to] += row.grams }
-    if row.action == "empty" {
-      weights[row.from] = 0
-      _ = run_starts.swap_remove(row.from)
+    if row.to is some(to) {
+      row.starts_run = is_machine(to) and weights[to] == 0
+      if row.starts_run { run_starts[to] = rows.size }
+      weights[to] += row.grams
     }
 
     rows.push(row)
@@ -74,20 +80,20 @@ pub fn random_rows(seed: u64, layout: Layout, count: Int) -> List<Row> {
 pub fn stocktake_rows(seed: u64, count: Int) -> List<Row> {
   var rng = random.new(seed), rows = List<Row>(), minute = 0
   for at in 0..count {
-    held = weight(rows, shelf)
+    in_stock = weight(rows, :shelf)
     grams = 1 + rng.below(3)
     rows.push(
-      if at >= count * 2 / 3 and 0 < held <= 3 {
-        Row { minute, action: "empty", from: shelf, grams: 0 }
-      } else if grams > held or (at < count / 2 and rng.below(3) > 0) {
+      if at >= count * 2 / 3 and 0 < in_stock <= 3 {
+        Row { minute, action: "empty", from: :shelf, grams: 0 }
+      } else if grams > in_stock or (at < count / 2 and rng.below(3) > 0) {
         certified = rng.below(grams + 1)
-        Row { minute, action: "receive", to: shelf, grams, batch: "B{at}", certified }
+        Row { minute, action: "receive", to: :shelf, grams, batch: "B{at}", certified }
       } else if rng.below(6) == 0 {
-        Row { minute, action: ["waste", "return"][rng.below(2)], from: shelf, grams }
+        Row { minute, action: ["waste", "return"][rng.below(2)], from: :shelf, grams }
       } else if rng.below(2) == 0 {
-        Row { minute, action: "make", from: shelf, to: heap, grams, batch: "B{at}" }
+        Row { minute, action: "make", from: :shelf, to: :heap, grams, batch: "B{at}" }
       } else {
-        Row { minute, action: "ship", from: shelf, to: shipments[rng.below(2)], grams }
+        Row { minute, action: "ship", from: :shelf, to: draw_shipment(edit rng), grams }
       }
     )
 
@@ -97,11 +103,15 @@ pub fn stocktake_rows(seed: u64, count: Int) -> List<Row> {
   rows
 }
 
+const pairs_of_bins: [[Site; 2]] = [[:heap, :pile], [:heap, :shelf], [:shelf, :rack]]
+
+fn draw_shipment(edit rng: random.Rng) -> Site { shipments[rng.below(shipments.size)] }
+
 // Two lots go back and forth between two bins, which are then found empty. Few of the other books
 // have several loads with one label in a place.
 fn shuttle_rows(seed: u64, count: Int) -> List<Row> {
   var rng = random.new(seed), rows = List<Row>(), minute = 0
-  bins = [[0, 1], [0, 2], [2, 3]][rng.below(3)]
+  bins = pairs_of_bins[rng.below(pairs_of_bins.size)]
   while rows.size < count {
     side = rng.below(2)
     row = Row {
@@ -113,22 +123,22 @@ fn shuttle_rows(seed: u64, count: Int) -> List<Row> {
     }
 
     batch = "B{rows.size}"
-    if rows.size >= 2 and row.grams > weight(rows, row.from) { continue }
+    if rows.size >= 2 and row.grams > weight(rows, bins[side]) { continue }
     rows.push(match rng.below(12) {
       _ if rows.size < 2 => Row {
         ..row,
         action: "receive",
-        from: nowhere,
+        from: none,
         grams: 5,
         batch,
         certified: rng.below(6),
       }
       0 => Row { ..row, action: "make", batch }
       1 => Row { ..row, action: "return" }
-      2..=4 if rows.size > count / 2 and row.grams < weight(rows, row.from) => Row {
+      2..=4 if rows.size > count / 2 and row.grams < weight(rows, bins[side]) => Row {
         ..row,
         action: "ship",
-        to: 6 + rng.below(2),
+        to: draw_shipment(edit rng),
       }
       else => row
     })
@@ -143,7 +153,7 @@ fn shuttle_rows(seed: u64, count: Int) -> List<Row> {
 // of the other books have enough of them for a pick to draw on several deliveries.
 fn truck_rows(seed: u64, count: Int) -> List<Row> {
   var rng = random.new(seed), rows = List<Row>(), minute = 0
-  bins = [[0, 1], [0, 2], [2, 3]][rng.below(3)]
+  bins = pairs_of_bins[rng.below(pairs_of_bins.size)]
   for at in 0..count {
     side = rng.below(2)
     (from, to, grams) = (bins[side], bins[1 - side], 1 + rng.below(3))
@@ -154,7 +164,7 @@ fn truck_rows(seed: u64, count: Int) -> List<Row> {
       } else {
         match rng.below(6) {
           0 => Row { minute, action: "make", from, to, grams, batch: "B{at}" }
-          1..=2 => Row { minute, action: "ship", from, to: 6 + rng.below(2), grams }
+          1..=2 => Row { minute, action: "ship", from, to: draw_shipment(edit rng), grams }
           else => Row { minute, action: "move", from, to, grams }
         }
       }

@@ -1,14 +1,23 @@
 // The rows that the slow model works on, and how they're written in a book.
 import ../factory
 
-pub const sites: [Str] = ["heap", "pile", "shelf", "rack", "knit", "dye", "S", "T"]
-pub const heap = 0
-pub const shelf = 2
-pub const shipments: [Int] = [6, 7]
-pub const nowhere = -1
-pub fn is_oldest_first(site: Int) -> Bool { site is 2 | 3 }
-pub fn is_machine(site: Int) -> Bool { site is 4 | 5 }
-pub fn is_shipment(site: Int) -> Bool { shipments.has(site) }
+// A place in the note, or a shipment.
+pub table Site | word: Str {
+  heap         | "heap"
+  pile         | "pile"
+  shelf        | "shelf"
+  rack         | "rack"
+  knit         | "knit"
+  dye          | "dye"
+  order_s      | "S"
+  order_t      | "T"
+}
+
+pub const shipments: [Site] = [:order_s, :order_t]
+
+pub fn is_oldest_first(site: Site?) -> Bool { site is some(:shelf | :rack) }
+pub fn is_machine(site: Site?) -> Bool { site is some(:knit | :dye) }
+pub fn is_shipment(site: Site?) -> Bool { site is some(each) and shipments.has(each) }
 
 pub const note = """
   place,kind
@@ -20,11 +29,13 @@ pub const note = """
   dye,machine
   """
 
+// `from` is none for what a supplier brings. `to` is none for what goes back to one, for waste and
+// for an `empty` row.
 pub data Row {
   minute: Int,
   action: Text,
-  from: Int = nowhere,
-  to: Int = nowhere,
+  from: Site? = none,
+  to: Site? = none,
   grams: Int,
   batch: Text = "",
   certified: Int = 0,
@@ -33,16 +44,14 @@ pub data Row {
   starts_run: Bool = false,
 }
 
-pub fn site_name(site: Int) -> Str {
-  if site == nowhere { "" } else { sites[site] }
-}
+pub fn site_name(site: Site?) -> Str { site?.word else "" }
 
 pub fn Row.is_waste_or_return(self) -> Bool { @action is "waste" | "return" }
 
 pub fn Row.time(self) -> Text { "2026-03-02 08:{@minute.zero_pad(2)}:00" }
 
 pub fn Row.line(self) -> Text {
-  to = if @action == "return" and @to == nowhere { "supplier" } else { site_name(@to) }
+  to = if @action == "return" and @to is none { "supplier" } else { site_name(@to) }
   grams = if @action == "empty" { "" } else { "{@grams}" }
   certified = if @action == "receive" { "{@certified}" } else { "" }
   "{@time()},{@action},{site_name(@from)},{to},{grams},{@batch},{certified},{@from_batch}\n"
@@ -53,7 +62,7 @@ pub fn book_of(rows: [Row]) -> Text {
 }
 
 // The grams that are really in a site after these rows.
-pub fn weight(rows: [Row], site: Int) -> Int {
+pub fn weight(rows: [Row], site: Site) -> Int {
   since = rows.find_last_where(row => row.action == "empty" and row.from == site) else 0
   rows[since..].sum(row => {
     if row.to == site {

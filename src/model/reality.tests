@@ -3,7 +3,7 @@
 // but any gram may be wasted or returned, or vanish unseen. They leave alone the grams that will be
 // picked, which may be of any load with the right label.
 import random
-import ./ledger { Row, is_oldest_first, is_shipment, nowhere, sites }
+import ./ledger { Row, Site, is_oldest_first, is_shipment }
 import ./slips
 import ./worlds { Gram, grams_received, nobody }
 
@@ -14,7 +14,7 @@ fn Labeled.is_held(self) -> Bool { @gram.held_for != nobody }
 
 // How many of a site's grams can vanish before these rows, and leave enough for them. None can
 // unless one of the rows finds it empty.
-fn can_vanish(rows: [Row], held_for: [List<Int>], site: Int, not_held: Int) -> Int {
+fn can_vanish(rows: [Row], held_for: [List<Int>], site: Site, not_held: Int) -> Int {
   var left = not_held, least = not_held
   for at, row in rows {
     if row.from == site and row.action == "empty" { return least }
@@ -40,18 +40,18 @@ fn take_one(
 fn pick_up(
   row: Row,
   at: Int,
-  edit stock: List<List<Labeled>>,
+  edit stock: Map<Site, List<Labeled>>,
   edit rng: random.Rng,
 ) -> List<Labeled> {
   var load = List<Labeled>()
-  if row.from == nowhere {
-    load = grams_received(row).map(gram => Labeled { gram, label: "" })
-  } else {
+  if row.from is some(from) {
     held_for = if row.from_batch == "" { nobody } else { at }
-    is_by_age = is_oldest_first(row.from) and not row.is_waste_or_return()
+    is_by_age = is_oldest_first(from) and not row.is_waste_or_return()
     for _ in 0..row.grams {
-      load.push(take_one(edit stock[row.from], held_for, is_by_age, edit rng))
+      load.push(take_one(edit stock[from], held_for, is_by_age, edit rng))
     }
+  } else {
+    load = grams_received(row).map(gram => Labeled { gram, label: "" })
   }
 
   rng.shuffle(edit load)
@@ -64,11 +64,11 @@ pub data Outcome { rows: List<Row>, contents: Map<Text, List<Gram>> }
 // With `writes_slips`, a load that happens to have one label is often booked as a pick. Nothing is
 // held for such a pick, so it owes nothing to those rules.
 pub fn act_out(rows: [Row], writes_slips: Bool, edit rng: random.Rng) -> Outcome {
-  var stock = List.filled(sites.size, List<Labeled>())
+  var stock = Map.of(Site.all, site => (site, List<Labeled>()))
   var outcome = Outcome { rows: copy rows, contents: Map() }
   held_for = slips.really_held_for(rows, edit rng)
   for at, row in rows {
-    for site in 0..sites.size {
+    for site in Site.all {
       while can_vanish(
         rows[at..],
         held_for[at..],
@@ -87,20 +87,18 @@ pub fn act_out(rows: [Row], writes_slips: Bool, edit rng: random.Rng) -> Outcome
       outcome.rows[at].from_batch = load[0].label
     }
 
-    if row.action == "empty" { stock[row.from].clear() }
+    if row.action == "empty" and row.from is some(from) { stock[from].clear() }
     if row.action == "make" { outcome.contents[row.batch] = load.map(each => each.gram) }
-    if row.to == nowhere { continue }
+    to = row.to else continue
     for number, each in load {
       batch = if row.action == "make" { row.batch } else { each.gram.batch }
       gram = Gram { ..each.gram, batch, held_for: held_for[at].get(number) else nobody }
-      stock[row.to].push(Labeled { gram, label: slips.label_of(outcome.rows[at]) })
+      stock[to].push(Labeled { gram, label: slips.label_of(outcome.rows[at]) })
     }
 
     gain = Labeled { gram: Gram { lot: "", batch: "", is_certified: false }, label: "" }
-    stock[row.to].grow_by(row.hidden_gain, gain)
-    if is_shipment(row.to) {
-      outcome.contents[sites[row.to]] = stock[row.to].map(each => each.gram)
-    }
+    stock[to].grow_by(row.hidden_gain, gain)
+    if is_shipment(to) { outcome.contents[to.word] = stock[to].map(each => each.gram) }
   }
 
   outcome

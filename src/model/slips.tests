@@ -1,6 +1,6 @@
 // The slow model's rules for picks, a gram at a time. They're for rows that balance.
 import random
-import ./ledger { Row, is_shipment, nowhere, weight }
+import ./ledger { Row, Site, is_shipment, weight }
 
 pub fn label_of(row: Row) -> Text {
   if row.action is "receive" | "make" { row.batch } else { row.from_batch }
@@ -9,9 +9,10 @@ pub fn label_of(row: Row) -> Text {
 // The positions of the loads into the place that this row takes from, since it last held nothing.
 pub fn loads_before(rows: [Row], at: Int) -> List<Int> {
   var loads = List<Int>()
+  place = rows[at].from else return loads
   for earlier, row in rows[..at] {
-    if row.to != rows[at].from { continue }
-    if weight(rows[..earlier], row.to) == 0 { loads.clear() }
+    if row.to != place { continue }
+    if weight(rows[..earlier], place) == 0 { loads.clear() }
     loads.push(earlier)
   }
 
@@ -48,7 +49,7 @@ fn hold(rows: [Row], choose: fn([Int]) -> Int?) -> List<List<Int>> {
 
 // The earliest minute that this one is as old as, in an oldest-first bin. Each pick from the bin
 // has a span, from the first to the last of the loads that it could have been of.
-pub fn age_of(rows: [Row], bin: Int, minute: Int) -> Int {
+pub fn age_of(rows: [Row], bin: Site, minute: Int) -> Int {
   for at, row in rows {
     if row.from != bin or row.from_batch == "" { continue }
     labeled = loads_before(rows, at).filter(load => label_of(rows[load]) == row.from_batch)
@@ -72,9 +73,10 @@ fn fault_with(rows: [Row], held: [List<Int>]) -> Fault? {
   }
 
   for at, row in rows {
-    if row.from == nowhere or row.from_batch != "" { continue }
-    picks = held[..at].join([]).filter(pick => pick > at and rows[pick].from == row.from)
-    not_held = weight(rows[..at], row.from) - picks.size
+    from = row.from else continue
+    if row.from_batch != "" { continue }
+    picks = held[..at].join([]).filter(pick => pick > at and rows[pick].from == from)
+    not_held = weight(rows[..at], from) - picks.size
     if row.grams > not_held { return :needs_held_grams(at, not_held, picks) }
   }
 
@@ -90,5 +92,5 @@ pub fn is_uneven(rows: [Row], lot: Str) -> Bool {
 }
 
 pub fn can_pick(row: Row) -> Bool {
-  row.from != nowhere and not is_shipment(row.from) and row.action != "empty"
+  row.from is not none and not is_shipment(row.from) and row.action != "empty"
 }

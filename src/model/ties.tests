@@ -1,5 +1,5 @@
 // The slow model's rules for rows that have the same time.
-import ./ledger { Row, nowhere }
+import ./ledger { Row }
 
 // A row at a line of one of three books.
 pub data Written { row: Row, book: Int, line: Int }
@@ -8,7 +8,7 @@ pub data Written { row: Row, book: Int, line: Int }
 pub fn Written.clashes_with(self, other: Written) -> Bool {
   @book != other.book
     and @row.minute == other.row.minute
-    and @row.from != nowhere
+    and @row.from is not none
     and [other.row.from, other.row.to].has(@row.from)
 }
 

@@ -1,6 +1,6 @@
 // A slow model of the spec, which shares no code with the program. It keeps every world that a
 // small book allows: every way that each single gram could have gone.
-import ./ledger { Row, is_oldest_first, nowhere, sites, weight }
+import ./ledger { Row, Site, is_oldest_first, weight }
 import ./slips
 
 pub const nobody = -1
@@ -17,8 +17,10 @@ pub data Gram {
 
 Gram is Ordered
 
-// The grams in each of `sites`, and those that the current row has picked up.
-data World { held: List<List<Gram>>, load: List<Gram> = [] }
+// The grams in each site, in the order of `Site.all`, and those that the current row has picked up.
+data World { stocks: List<List<Gram>>, load: List<Gram> = [] }
+
+fn World.stock(self, site: Site) -> edit List<Gram> { @stocks[Int(site)] }
 
 // The first row of each batch.
 pub fn naming_rows(rows: [Row]) -> List<Row> {
@@ -27,8 +29,7 @@ pub fn naming_rows(rows: [Row]) -> List<Row> {
 }
 
 // What the bin that this row takes from is next found to lack, unless it runs out before that.
-fn found_missing(rows: [Row], at: Int) -> Int {
-  site = rows[at].from
+fn found_missing(rows: [Row], at: Int, site: Site) -> Int {
   for later in at..rows.size {
     left = weight(rows[..later], site)
     if left == 0 or (rows[later].action == "empty" and rows[later].from == site) { return left }
@@ -38,17 +39,17 @@ fn found_missing(rows: [Row], at: Int) -> Int {
 }
 
 // W grams are among the oldest W + L just if they leave no more than L older ones behind.
-fn pick_up_one_gram(worlds: Set<World>, site: Int, may_pass_over: Int) -> Set<World> {
+fn pick_up_one_gram(worlds: Set<World>, site: Site, may_pass_over: Int) -> Set<World> {
   var next = Set<World>()
   for world in worlds {
-    for at, gram in world.held[site] {
+    for at, gram in world.stock(site) {
       if gram.held_for != nobody { continue }
       older =
-        world.held[site].count(other => other.held_for == nobody and other.arrived < gram.arrived)
+        world.stock(site).count(other => other.held_for == nobody and other.arrived < gram.arrived)
       if is_oldest_first(site) and older > may_pass_over { continue }
 
       var changed = world
-      changed.load.push(changed.held[site].remove(at))
+      changed.load.push(changed.stock(site).remove(at))
       changed.load.sort()
       next.add(changed)
     }
@@ -57,11 +58,31 @@ fn pick_up_one_gram(worlds: Set<World>, site: Int, may_pass_over: Int) -> Set<Wo
   next
 }
 
-fn pick_up_held_grams(world: World, site: Int, pick: Int) -> World {
-  var held = world.held
-  load = held[site].filter(gram => gram.held_for == pick)
-  held[site].retain(gram => gram.held_for != pick)
-  World { held, load: load.map(gram => Gram { ..gram, held_for: nobody }).sorted() }
+fn pick_up_held_grams(world: World, site: Site, pick: Int) -> World {
+  var changed = world
+  load = world.stock(site).filter(gram => gram.held_for == pick)
+  changed.stock(site).retain(gram => gram.held_for != pick)
+  changed.load = load.map(gram => Gram { ..gram, held_for: nobody }).sorted()
+  changed
+}
+
+fn pick_up(take worlds: Set<World>, rows: [Row], at: Int) -> Set<World> {
+  row = rows[at]
+  from =
+    row.from else return Set.of(worlds.map(world => World { ..world, load: grams_received(row) }))
+  if row.from_batch != "" {
+    return Set.of(worlds.map(world => pick_up_held_grams(world, from, at)))
+  }
+
+  may_pass_over = if row.is_waste_or_return() {
+    Int.max_value()
+  } else {
+    found_missing(rows, at, from)
+  }
+
+  var next = worlds
+  for _ in 0..row.grams { next = pick_up_one_gram(next, from, may_pass_over) }
+  next
 }
 
 // Any gram of the load may be the one that's held.
@@ -90,31 +111,19 @@ pub fn grams_received(row: Row) -> List<Gram> {
 
 // For each batch and shipment, what it's made of in each world. It's none if there are too many.
 pub fn possible_contents(rows: [Row], max_worlds: Int) -> Map<Text, List<List<Gram>>>? {
-  var worlds = Set.of([World { held: List.filled(sites.size, List<Gram>()) }])
+  var worlds = Set.of([World { stocks: List.filled(Site.all.size, List<Gram>()) }])
   var contents = Map<Text, List<List<Gram>>>()
   held_for = slips.held_for(rows)
   for at, row in rows {
-    if row.action == "receive" {
-      worlds = Set.of(worlds.map(world => World { ..world, load: grams_received(row) }))
-    } else if row.from_batch != "" {
-      worlds = Set.of(worlds.map(world => pick_up_held_grams(world, row.from, at)))
-    } else {
-      may_pass_over = if row.is_waste_or_return() {
-        Int.max_value()
-      } else {
-        found_missing(rows, at)
-      }
-
-      for _ in 0..row.grams { worlds = pick_up_one_gram(worlds, row.from, may_pass_over) }
-    }
-
+    worlds = pick_up(worlds, rows, at)
     if worlds.size > max_worlds { return none }
     if row.action == "make" { contents[row.batch] = worlds.map(world => world.load) }
     for pick in held_for[at] { worlds = hold_one_gram(worlds, pick) }
-    ages = (slips.age_of(rows, row.from, row.minute), slips.age_of(rows, row.to, row.minute))
-    worlds = Set.of(worlds.map(world => put_down(world, row, ages.0, ages.1)))
-    if row.action == "ship" {
-      contents[sites[row.to]] = worlds.map(world => world.held[row.to])
+    age_left_behind = row.from.map(site => slips.age_of(rows, site, row.minute)) else row.minute
+    age_of_load = row.to.map(site => slips.age_of(rows, site, row.minute)) else row.minute
+    worlds = Set.of(worlds.map(world => put_down(world, row, age_left_behind, age_of_load)))
+    if row.action == "ship" and row.to is some(shipment) {
+      contents[shipment.word] = worlds.map(world => world.stock(shipment))
     }
   }
 
@@ -122,23 +131,23 @@ pub fn possible_contents(rows: [Row], max_worlds: Int) -> Map<Text, List<List<Gr
 }
 
 fn put_down(world: World, row: Row, age_left_behind: Int, age_of_load: Int) -> World {
-  var held = world.held
-  if row.action == "empty" { held[row.from].clear() }
-  if row.is_waste_or_return() and row.from_batch == "" and is_oldest_first(row.from) {
-    held[row.from] = held[row.from].map(gram => Gram { ..gram, arrived: age_left_behind }).sorted()
+  var changed = World { stocks: world.stocks }
+  if row.from is some(from) {
+    edit left = changed.stock(from)
+    if row.action == "empty" { left.clear() }
+    if row.is_waste_or_return() and row.from_batch == "" and is_oldest_first(from) {
+      left = left.map(gram => Gram { ..gram, arrived: age_left_behind }).sorted()
+    }
   }
 
-  if row.to == nowhere { return World { held } }
+  to = row.to else return changed
+  edit stock = changed.stock(to)
   for gram in world.load {
     batch = if row.action == "make" { row.batch } else { gram.batch }
-    held[row.to].push(Gram {
-      ..gram,
-      batch,
-      arrived: if is_oldest_first(row.to) { age_of_load } else { 0 },
-    })
+    stock.push(Gram { ..gram, batch, arrived: if is_oldest_first(to) { age_of_load } else { 0 } })
   }
 
-  held[row.to].grow_by(row.hidden_gain, Gram { lot: "", batch: "", is_certified: false })
-  held[row.to].sort()
-  World { held }
+  stock.grow_by(row.hidden_gain, Gram { lot: "", batch: "", is_certified: false })
+  stock.sort()
+  changed
 }
