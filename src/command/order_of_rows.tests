@@ -147,7 +147,7 @@ test "books are refused for a clash or a copy, or else their order changes nothi
     else => drawing.each_book().draw_deliveries(seed, 20)
   }
 
-  dealt = dealing.crowd(rows, seed)
+  dealt = dealing.crowd_three_books(rows, seed)
   clashing = dealt.flat_map(taker => dealt.filter(other => taker.clashes_with(other)).map(other => {
     site = ledger.site_name(taker.row.from)
     clash("b{taker.book}:{taker.line}", site, "b{other.book}:{other.line}")
@@ -201,14 +201,15 @@ test "a newest-first book is followed if its rows of one time only put in" with 
 
 test "listed newest first, a book gives the same report or is refused" (seed: u64) with scenarios {
   set_time_limit(120s)
-  dealt = dealing.crowd(drawing.each_book().draw_deliveries(seed, 20), seed, has_book_per_row: true)
-  if dealt.all(each => each.row.minute == 0) { return }
-  refusals = dealt.flat_map(taker => dealt.filter(other => taker.clashes_with(other)).map(other => {
-    (first, second) = (dealt.size + 1 - taker.book, dealt.size + 1 - other.book)
-    newest_first("book:{first}", ledger.site_name(taker.row.from), "book:{second}")
-  }))
+  listed = dealing.crowd_newest_first(drawing.each_book().draw_deliveries(seed, 20), seed)
+  if listed.all(each => each.row.minute == 0) { return }
+  refusals = listed.flat_map(taker => {
+    site = ledger.site_name(taker.row.from)
+    others = listed.filter(other => taker.clashes_within_book(other))
+    others.map(other => newest_first("book:{taker.line}", site, "book:{other.line}"))
+  })
 
-  rows = dealt.map(each => each.row)
+  rows = listed.map(each => each.row)
   result = run_book(ledger.note, ledger.book_of(rows.reversed()), "--json")
   if refusals.is_empty() {
     oldest_first = run_book(ledger.note, ledger.book_of(rows), "--json")

@@ -26,21 +26,35 @@ pub fn deal(rows: [Row], seed: u64) -> List<Text> {
   })
 }
 
-// Deals the rows out to three books, or one each, with new times that are the same wherever that
-// causes no clash. One row is let off, so some deals have a clash.
-pub fn crowd(rows: [Row], seed: u64, has_book_per_row: Bool = false) -> List<Written> {
-  var rng = random.new(seed), dealt = List<Written>(), minute = 0
+// Deals the rows out to three books, with as many as it can at each time.
+pub fn crowd_three_books(rows: [Row], seed: u64) -> List<Written> {
+  var rng = random.new(seed), dealt = List<Written>()
   let_off = rng.below(rows.size)
-  for at, row in rows {
-    book = if has_book_per_row { at } else { rng.below(3) }
-    line = 2 + dealt.count(each => each.book == book)
-    tied = Written { row: Row { ..row, minute }, book, line }
-    if at != let_off and dealt.any(each => each.clashes_with(tied) or tied.clashes_with(each)) {
-      minute += 1
-    }
-
-    dealt.push(Written { ..tied, row: Row { ..row, minute } })
+  for row in rows {
+    book = rng.below(3)
+    dealt.push(Written { row, book, line: 2 + dealt.count(each => each.book == book) })
   }
 
-  dealt
+  crowd(dealt, let_off, (taker, other) => taker.clashes_with(other))
+}
+
+// The same for one book, which has the last row at the top. They're returned oldest first.
+pub fn crowd_newest_first(rows: [Row], seed: u64) -> List<Written> {
+  var rng = random.new(seed)
+  listed =
+    List.filled_by(rows.size, at => Written { row: rows[at], book: 0, line: rows.size + 1 - at })
+  crowd(listed, rng.below(rows.size), (taker, other) => taker.clashes_within_book(other))
+}
+
+// Gives the rows new times, which are the same wherever that causes no clash. The one at `let_off`
+// may clash, so that some books are refused.
+fn crowd(rows: [Written], let_off: Int, clash: fn(Written, Written) -> Bool) -> List<Written> {
+  var crowded = List<Written>(), minute = 0
+  for at, written in rows {
+    tied = Written { ..written, row: Row { ..written.row, minute } }
+    if at != let_off and crowded.any(each => clash(each, tied) or clash(tied, each)) { minute += 1 }
+    crowded.push(Written { ..written, row: Row { ..written.row, minute } })
+  }
+
+  crowded
 }
