@@ -80,23 +80,18 @@ pub spec fn are_in_order(entries: [Entry]) -> Bool {
   }
 }
 
-const action_columns: [Str] = ["from", "to", "grams", "batch", "certified_grams"]
-const columns: [Str] = ["time", "action", "from", "to", "grams", "batch", "certified_grams"]
+// Each action uses some of these, and has to leave the others blank.
+const action_columns: [Str] = ["from", "to", "grams", "batch", "certified_grams", "from_batch"]
+const optional_columns: [Str] = ["from_batch"]
 
-type Action = receive | move | make | waste | return_ | ship | empty
-
-fn Action.word(self) -> Str {
-  if self is :return_ { "return" } else { @name }
-}
-
-fn Action.has_column(self, column: Str) -> Bool {
-  match self {
-    :receive => column is "to" | "grams" | "batch" | "certified_grams"
-    :move | :return_ | :ship => column is "from" | "to" | "grams"
-    :make => column is "from" | "to" | "grams" | "batch"
-    :waste => column is "from" | "grams"
-    :empty => column == "from"
-  }
+table Action | word: Str | columns: [Str] {
+  receive    | "receive" | ["to", "grams", "batch", "certified_grams"]
+  move       | "move"    | ["from", "to", "grams", "from_batch"]
+  make       | "make"    | ["from", "to", "grams", "batch", "from_batch"]
+  waste      | "waste"   | ["from", "grams", "from_batch"]
+  return_    | "return"  | ["from", "to", "grams", "from_batch"]
+  ship       | "ship"    | ["from", "to", "grams", "from_batch"]
+  empty      | "empty"   | ["from"]
 }
 
 // Rows with the same time stay in the order that they were given in.
@@ -106,12 +101,14 @@ pub fn read(books: [Sheet], places: Places) -> List<Entry> {
     every entry in result { entry.event.is_plausible() }
   }
 
+  columns = ["time", "action"] + action_columns
+  required_columns = columns.filter(column => not optional_columns.has(column))
   var entries = List<Entry>(), is_day_timed = Map<time.Date, Bool>(), total_grams = 0
   for book, sheet in books {
-    sheet.each_row(columns, ["from_batch"], row => {
+    sheet.each_row(required_columns, optional_columns, row => {
       invariant every entry in entries { entry.event.is_plausible() }
 
-      (date, time_of_day) = read_time(row)
+      Stamp { date, time_of_day, fraction } = read_time(row)
       is_timed = time_of_day is not none
       if is_day_timed.get_or_insert(date, is_timed) != is_timed {
         fail row.mistake("only some rows of {date} have a time of day, so their order is unknown")
@@ -125,13 +122,7 @@ pub fn read(books: [Sheet], places: Places) -> List<Entry> {
       }
 
       moment = if time_of_day is some(clock) { date.at(clock) } else { date.start_of_day() }
-      entries.push(Entry {
-        book,
-        location: row.location,
-        time: moment,
-        fraction: read_fraction(row),
-        event,
-      })
+      entries.push(Entry { book, location: row.location, time: moment, fraction, event })
     })
   }
 
@@ -139,18 +130,21 @@ pub fn read(books: [Sheet], places: Places) -> List<Entry> {
   entries
 }
 
-fn read_time(row: Row) -> (time.Date, time.TimeOfDay?) {
+// What a row's `time` cell says. `fraction` is as in `Entry`.
+data Stamp { date: time.Date, time_of_day: time.TimeOfDay? = none, fraction: Str = "" }
+
+fn read_time(row: Row) -> Stamp {
   text = row.required("time")
   parse_time(text)
     else fail row.mistake("the time '{text}' isn't like 2026-03-02 or 2026-03-02 14:30")
 }
 
-fn read_fraction(row: Row) -> Str { (row.cell("time").cut('.').1 else "").trim_end_chars("0") }
-
-fn parse_time(text: Str) -> (time.Date, time.TimeOfDay?)? {
-  (day, clock) = if text.has('T') { text.cut('T') } else { text.cut(' ') }
+fn parse_time(text: Str) -> Stamp? {
+  (day, rest) = if text.has('T') { text.cut('T') } else { text.cut(' ') }
   date = try time.Date.parse(day)
-  if clock is some(digits) { (date, try time.TimeOfDay.parse(digits)) } else { (date, none) }
+  clock = rest else return Stamp { date }
+  fraction = (clock.cut('.').1 else "").trim_end_chars("0")
+  Stamp { date, time_of_day: try time.TimeOfDay.parse(clock), fraction }
 }
 
 fn read_event(row: Row, places: Places) -> Event {
@@ -172,7 +166,7 @@ fn read_event(row: Row, places: Places) -> Event {
   }
 
   if from is :place(id) and to == :place(id) { fail row.mistake("'from' and 'to' are the same") }
-  batch: Text? = if action.has_column("batch") { row.required("batch") } else { none }
+  batch: Text? = if action.columns.has("batch") { row.required("batch") } else { none }
   :moved(Movement {
     from,
     to,
@@ -186,26 +180,18 @@ fn read_event(row: Row, places: Places) -> Event {
 // A cell that the action has no use for is refused, since its writer would expect it to count.
 fn read_action(row: Row) -> Action {
   word = row.required("action")
-  action = Action.all.first_where(each => word.equals_no_case_ascii(each.word())) else {
-    known = Action.all.map(each => each.word()).join(", ")
+  action = Action.all.first_where(each => word.equals_no_case_ascii(each.word)) else {
+    known = Action.all.map(each => each.word).join(", ")
     fail row.mistake("the action '{word}' isn't one of {known}")
   }
 
   for column in action_columns {
-    if not action.has_column(column) and not row.cell(column).is_empty() {
-      fail unused_cell(row, column, action)
+    if not action.columns.has(column) and row.optional(column) is not none {
+      fail row.mistake("'{column}' has to be blank when the action is {action.word}")
     }
   }
 
-  if action is :receive | :empty and row.optional("from_batch") is not none {
-    fail unused_cell(row, "from_batch", action)
-  }
-
   action
-}
-
-fn unused_cell(row: Row, column: Str, action: Action) -> Mistake {
-  row.mistake("'{column}' has to be blank when the action is {action.word()}")
 }
 
 fn read_pick(row: Row, from: From) -> Text? {
