@@ -40,6 +40,15 @@ pub fn Entry.has_time_of(self, other: Entry) -> Bool {
   @time == other.time and @fraction == other.fraction
 }
 
+// What one `receive` row brings of a lot.
+pub data Delivery { lot: Str, to: To, grams: Grams, certified: Int }
+
+pub fn Entry.delivery(self) -> Delivery? {
+  :moved(row) = @event else return none
+  :supplier(certified) = row.from else return none
+  Delivery { lot: try row.batch, to: row.to, grams: row.grams, certified }
+}
+
 pub spec fn Entry.is_no_later_than(self, other: Entry) -> Bool {
   @time < other.time or (@time == other.time and @fraction <= other.fraction)
 }

@@ -1,5 +1,5 @@
 // Refuses a delivery that two books both record, which would otherwise be counted twice.
-import ./books { Entry, To }
+import ./books { Delivery, Entry }
 
 // Whether different books receive the same weights of one lot, at one place and time.
 spec fn are_copies(first: Entry, second: Entry) -> Bool {
@@ -22,41 +22,34 @@ pub spec fn are_absent(entries: [Entry]) -> Bool {
   }
 }
 
-data Delivery { time: Moment, fraction: Text, to: To, lot: Text, grams: Int, certified: Int }
+// All that a row has in common with its copy.
+data Receipt { time: Moment, fraction: Str, delivery: Delivery }
 
-fn delivery_of(entry: Entry) -> Delivery? {
-  :moved(row) = entry.event else return none
-  :supplier(certified) = row.from else return none
-  Delivery {
-    time: entry.time,
-    fraction: entry.fraction,
-    to: row.to,
-    lot: try row.batch,
-    grams: row.grams,
-    certified,
-  }
+fn receipt_of(entry: Entry) -> Receipt? {
+  Receipt { time: entry.time, fraction: entry.fraction, delivery: try entry.delivery() }
 }
 
 pub fn refuse(entries: [Entry]) {
   claim succeeds == are_absent(entries)
 
+  // A lone book can have no copies, so it's spared the time and memory of a table of its receipts.
   if entries.all(entry => entry.book == entries[0].book) { return }
-  var first_rows = Map<Delivery, Size>()
+
+  var first_rows = Map<Receipt, Size>()
   for at, entry in entries {
-    invariant every delivery, row in first_rows {
-      row < at and delivery_of(entries[row]) == delivery
-    }
+    invariant every receipt, row in first_rows { row < at and receipt_of(entries[row]) == receipt }
 
     invariant every earlier in entries[..at] {
-      if delivery_of(earlier) is some(delivery) {
-        first_rows.get(delivery) is some(row) and entries[row].book == earlier.book
+      if receipt_of(earlier) is some(receipt) {
+        first_rows.get(receipt) is some(row) and entries[row].book == earlier.book
       }
     }
 
-    delivery = delivery_of(entry) else continue
-    first = entries[first_rows.get_or_insert(delivery, at)]
+    receipt = receipt_of(entry) else continue
+    first = entries[first_rows.get_or_insert(receipt, at)]
     if first.book != entry.book {
-      reason = "the same delivery of '{delivery.lot}' is also received at {first.location.text()}"
+      lot = receipt.delivery.lot
+      reason = "the same delivery of '{lot}' is also received at {first.location.text()}"
       fail entry.location.mistake("{reason}. Record each delivery in one book only")
     }
   }

@@ -1,10 +1,15 @@
 // Adds up the lots that come in several deliveries, and refuses picks that can't tell them apart.
-import ./books { Entry }
+import ./books { Delivery, Entry }
 import ./parcels { Grams }
 import ./sheet { Mistake }
 
 // `first_row` is the position of its first delivery. The weights are the totals of them all.
 pub data Lot { first_row: Size, deliveries: Int, grams: Grams, certified: Int }
+
+// A lot that has only had this one delivery.
+pub fn Lot.new(row: Size, delivery: Delivery) -> Lot {
+  Lot { first_row: row, deliveries: 1, grams: delivery.grams, certified: delivery.certified }
+}
 
 // Whether all of it is certified or none is, so that it's no matter which delivery a gram came in.
 pub fn Lot.is_uniform(self) -> Bool { @certified == 0 or @certified == @grams }
@@ -66,24 +71,17 @@ pub fn with_several_deliveries(entries: [Entry]) -> Lots {
     invariant agree(lots, entries[..at])
     invariant every each: Text { starts_at(lots, entries[..at], each, first_rows.get(each)) }
 
-    (name, delivery) = delivery_at(entry, at) else continue
-    first_row = first_rows.get_or_insert(name, at)
+    delivery = entry.delivery() else continue
+    first_row = first_rows.get_or_insert(delivery.lot, at)
     if first_row == at { continue }
-    (_, first) = delivery_at(entries[first_row], first_row) else panic("that row is a delivery")
-    edit lot = lots.get_or_insert(name, first)
+    first = entries[first_row].delivery() else panic("that row is a delivery")
+    edit lot = lots.get_or_insert(delivery.lot, Lot.new(first_row, first))
     lot.deliveries += 1
     lot.grams += delivery.grams
     lot.certified += delivery.certified
   }
 
   lots
-}
-
-// The name of the lot that this row receives, and that lot as it would be with no other row.
-fn delivery_at(entry: Entry, at: Size) -> (Str, Lot)? {
-  :moved(row) = entry.event else return none
-  :supplier(certified) = row.from else return none
-  (try row.batch, Lot { first_row: at, deliveries: 1, grams: row.grams, certified })
 }
 
 // Whether this row picks a lot of several deliveries, which is only partly certified.
