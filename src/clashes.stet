@@ -19,15 +19,21 @@ spec fn Doubt.covers(self, first: Entry, second: Entry) -> Bool {
 }
 
 // Two rows are in doubt just if they're in the same group, and on different sides.
-fn Doubt.group(self, entry: Entry) -> Size? {
+type Group = all_books | book(Size)
+type Side = book(Size) | line(Int)
+
+fn Doubt.group(self, entry: Entry) -> Group? {
   match self {
-    :between_books => 0
-    :within_books(doubted) => if doubted.has(entry.book) { entry.book } else { none }
+    :between_books => :all_books
+    :within_books(doubted) => if doubted.has(entry.book) { :book(entry.book) } else { none }
   }
 }
 
-fn Doubt.side(self, entry: Entry) -> Int {
-  if self is :between_books { entry.book } else { entry.location.line }
+fn Doubt.side(self, entry: Entry) -> Side {
+  match self {
+    :between_books => :book(entry.book)
+    :within_books(_) => :line(entry.location.line)
+  }
 }
 
 // The books whose times fall at least once, and never rise. The entries are in order of time.
@@ -35,12 +41,16 @@ pub fn newest_first_books(entries: [Entry]) -> Set<Size> {
   var by_line = List.filled_by(entries.size, at => at)
   by_line.sort_by_int(at => entries[at].location.line)
 
-  var row_above = Map<Size, Int>(), falling = Set<Size>(), rising = Set<Size>()
+  // Each row is compared with the one above it in its book.
+  var last_seen = Map<Size, Size>(), falling = Set<Size>(), rising = Set<Size>()
   for at in by_line {
     book = entries[at].book
-    above = replace(edit row_above.get_or_insert(book, at), at)
-    if entries[at].has_time_of(entries[above]) { continue }
-    if at < above { falling.add(book) } else { rising.add(book) }
+    if last_seen.get(book) is some(above) and not entries[at].has_time_of(entries[above]) {
+      is_earlier = at < above
+      if is_earlier { falling.add(book) } else { rising.add(book) }
+    }
+
+    last_seen[book] = at
   }
 
   falling.difference(rising)
@@ -115,6 +125,9 @@ pub fn refuse(places: [Place], entries: [Entry], doubt: Doubt) {
 
     if entries.get(at + 1) is some(next) and next.has_time_of(entry) { continue }
     rows = entries[start..at + 1]
+
+    // Rows that are all on one side can't clash. Most times have only such rows, and are spared a
+    // table.
     if rows.any(row => doubt.side(row) != doubt.side(entry)) { refuse_among(places, rows, doubt) }
     start = at + 1
   }
@@ -127,7 +140,7 @@ fn refuse_among(places: [Place], rows: [Entry], doubt: Doubt) {
 
   claim succeeds == are_absent(rows, doubt)
 
-  var takers = Map<(Size, Site), Size>()
+  var takers = Map<(Group, Site), Size>()
   for at, row in rows {
     invariant every key, taker in takers {
       taker < at and doubt.group(rows[taker]) == key.0 and takes_from(rows[taker], key.1)

@@ -58,6 +58,8 @@ fn follow_books(options: Options) -> Ancestry {
   // --in-order lifts is last, so that its advice never just leads to another of them.
   copies.refuse(entries)
   newest_first = clashes.newest_first_books(entries)
+
+  // With no such book, the check would go through all the rows and could find nothing.
   if not newest_first.is_empty() {
     clashes.refuse(note.all, entries, :within_books(newest_first))
   }
