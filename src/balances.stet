@@ -134,10 +134,10 @@ pub spec fn recorded_waste(event: Event, place: Int) -> Int {
 }
 
 // What a bin holds after these rows: all that came in since it was found empty, less all that left.
-pub spec fn held(entries: [Entry], bin: Int) -> Int {
+pub spec fn in_stock(entries: [Entry], bin: Int) -> Int {
   entry = entries.last() else return 0
   if entry.event is :emptied(place) and place == bin { return 0 }
-  held(entries[..entries.size - 1], bin) + recorded_change(entry.event, bin)
+  in_stock(entries[..entries.size - 1], bin) + recorded_change(entry.event, bin)
 }
 
 pub spec fn recorded_change(event: Event, place: Int) -> Int {
@@ -158,7 +158,7 @@ spec fn overdraws(places: [Place], earlier: [Entry], entry: Entry) -> Bool {
   if places.get(from)?.kind == :machine {
     not is_loaded(earlier, from)
   } else {
-    row.grams > held(earlier, from)
+    row.grams > in_stock(earlier, from)
   }
 }
 
@@ -167,7 +167,7 @@ pub spec fn agree(accounts: [Account], entries: [Entry]) -> Bool {
     account.total_in() == entries.sum(entry => recorded_in(entry.event, place))
       and account.total_out() == entries.sum(entry => recorded_out(entry.event, place))
       and account.total_waste() == entries.sum(entry => recorded_waste(entry.event, place))
-      and (account.place.kind is :machine or account.on_hand() == held(entries, place))
+      and (account.place.kind is :machine or account.on_hand() == in_stock(entries, place))
   }
 }
 
@@ -260,7 +260,9 @@ pub fn balance(places: [Place], entries: [Entry]) -> List<Account> {
   // So no bin ever holds less than nothing.
   claim if succeeds {
     every count in 0..=entries.size {
-      every bin, place in places { place.kind is :machine or held(entries[..count], bin) >= 0 }
+      every bin, place in places {
+        place.kind is :machine or in_stock(entries[..count], bin) >= 0
+      }
     }
   }
 

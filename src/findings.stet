@@ -247,7 +247,7 @@ spec fn Bin.is_as_recorded(self, entries: [Entry], place: Int) -> Bool {
   @in_grams == entries.sum(entry => balances.recorded_in(entry.event, place))
     and @out_grams == entries.sum(entry => balances.recorded_out(entry.event, place))
     and @waste_grams == entries.sum(entry => balances.recorded_waste(entry.event, place))
-    and @on_hand_grams == balances.held(entries, place)
+    and @on_hand_grams == balances.in_stock(entries, place)
 }
 
 pub fn bins(ancestry: Ancestry) -> List<Bin> {

@@ -11,7 +11,7 @@ pub spec fn leave_empty(places: [Place], entries: [Entry], site: To) -> Bool {
   (entries.last() is some(entry) and entry.event == :emptied(id))
     or (places.get(id) is some(place)
       and place.kind is not :machine
-      and balances.held(entries, id) == 0)
+      and balances.in_stock(entries, id) == 0)
 }
 
 // Whether a place or a shipment may hold some of a batch after these rows.
@@ -73,7 +73,7 @@ pub proof fn emptied_place_starts_afresh(
 }
 
 // No material is anywhere before the row that names it.
-pub proof fn held_batch_was_named(places: [Place], entries: [Entry], batch: Text) {
+pub proof fn batch_is_named_first(places: [Place], entries: [Entry], batch: Text) {
   claim every site: To {
     if may_hold(places, entries, site, batch) {
       any entry in entries { entry.names(batch) }
@@ -81,6 +81,6 @@ pub proof fn held_batch_was_named(places: [Place], entries: [Entry], batch: Text
   }
 
   if entries.size > 0 {
-    held_batch_was_named(places, entries[..entries.size - 1], batch)
+    batch_is_named_first(places, entries[..entries.size - 1], batch)
   }
 }

@@ -70,7 +70,7 @@ spec fn Factory.has_put(self, earlier: Factory, place: PlaceId, part: Part) -> B
 spec fn Factory.has_stocks_for(self, places: [Place], entries: [Entry]) -> Bool {
   @stocks.size == places.size and every id, place in places {
     (@stocks[id].order is :oldest_first) == (place.kind is :oldest_first)
-      and (place.kind is :machine or @grams_in(id) == balances.held(entries, id))
+      and (place.kind is :machine or @grams_in(id) == balances.in_stock(entries, id))
   }
 }
 
@@ -108,7 +108,7 @@ pub proof fn sources_come_first(ancestry: Ancestry, name: Text) {
       ancestry.batches.get(source) is some(earlier) and earlier.row <= batch.row
     }
   } by {
-    routes.held_batch_was_named(ancestry.places, ancestry.entries[..batch.row], source)
+    routes.batch_is_named_first(ancestry.places, ancestry.entries[..batch.row], source)
   }
 }
 
