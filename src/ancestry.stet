@@ -184,7 +184,7 @@ pub fn follow(places: [Place], entries: [Entry]) -> Ancestry {
     invariant every id: ParcelId { factory.loose(id) >= 0 }
 
     loss = loss_at_source(accounts, entries, position)
-    held = picked.holds.get(position)?.grams else 0
+    held = picked.held_of(position)
     since = picked.span_starts.get(position) else entries[position].time
     factory.follow_row(places, entries, position, gains.get(position), loss, held, since)
   }
@@ -337,7 +337,7 @@ fn gains_by_first_entry(accounts: [Account]) -> Map<Size, Grams> {
   var gains = Map<Size, Grams>()
   for account in accounts {
     for run in account.runs {
-      if run.discrepancy < 0 { gains[run.first_entry] = -run.discrepancy }
+      if run.gain() > 0 { gains[run.first_entry] = run.gain() }
     }
   }
 

@@ -18,16 +18,40 @@ pub type Run {
 }
   claim @grams_in == @grams_out + @waste + @discrepancy
 
-// Whether its discrepancy is material that's still there, as far as the books know.
+pub fn Run.new(first_entry: Size, time: Moment) -> Run {
+  Run { first_entry, started: time, ended: time }
+}
+
+// Whether its discrepancy is material that's still there, as far as the books know. If so, the
+// place's next load joins this run, and otherwise it begins another.
 pub fn Run.is_open(self) -> Bool { not @is_emptied and @discrepancy > 0 }
+
+pub fn Run.on_hand(self) -> Int {
+  if @is_open() { @discrepancy } else { 0 }
+}
+
+// How much more came out than went in.
+pub fn Run.gain(self) -> Int { max(-@discrepancy, 0) }
+
+pub fn Run.load(edit self, time: Moment, grams: Grams) {
+  self = Run { ..self, ended: time, grams_in: @grams_in + grams, discrepancy: @discrepancy + grams }
+}
+
+pub fn Run.unload(edit self, time: Moment, grams: Grams, is_waste: Bool) {
+  self = Run {
+    ..self,
+    ended: time,
+    grams_out: if is_waste { @grams_out } else { @grams_out + grams },
+    waste: if is_waste { @waste + grams } else { @waste },
+    discrepancy: @discrepancy - grams,
+  }
+}
 
 pub type Account { pub readonly place: Place, pub readonly runs: List<Run> = [] }
   // Only a machine can gain weight.
   claim @place.kind is :machine or every run in @runs { run.discrepancy >= 0 }
 
-pub fn Account.on_hand(self) -> Int {
-  if @runs.last() is some(run) and run.is_open() { run.discrepancy } else { 0 }
-}
+pub fn Account.on_hand(self) -> Int { @runs.last()?.on_hand() else 0 }
 
 // What's found to be missing at the end of the run that this row takes from.
 pub fn Account.loss_after(self, position: Size) -> Int {
@@ -56,17 +80,8 @@ fn Account.load(edit self, position: Size, time: Moment, grams: Grams) {
   claim @total_in() == old @total_in() + grams
   claim @total_out() == old @total_out() and @total_waste() == old @total_waste()
 
-  if @on_hand() == 0 {
-    @runs.push(Run { first_entry: position, started: time, ended: time })
-  }
-
-  edit run = @runs[@runs.size - 1]
-  run = Run {
-    ..run,
-    ended: time,
-    grams_in: run.grams_in + grams,
-    discrepancy: run.discrepancy + grams,
-  }
+  if @on_hand() == 0 { @runs.push(Run.new(position, time)) }
+  @runs[@runs.size - 1].load(time, grams)
 }
 
 // A machine may give out more than it was given, as a dye bath does, but a bin may not.
@@ -92,14 +107,7 @@ fn Account.unload(edit self, entry: Entry, grams: Grams, is_waste: Bool) {
     fail entry.location.mistake("{grams} g leaves '{@place.name}', which hasn't been loaded")
   }
 
-  edit run = @runs[@runs.size - 1]
-  run = Run {
-    ..run,
-    ended: entry.time,
-    grams_out: if is_waste { run.grams_out } else { run.grams_out + grams },
-    waste: if is_waste { run.waste + grams } else { run.waste },
-    discrepancy: run.discrepancy - grams,
-  }
+  @runs[@runs.size - 1].unload(entry.time, grams, is_waste)
 }
 
 fn Account.empty(edit self, time: Moment) {

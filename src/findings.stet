@@ -85,7 +85,7 @@ spec fn is_first_to_name(entries: [Entry], at: Int, name: Text) -> Bool {
     and every earlier in 0..at { not entries[earlier].names(name) }
 }
 
-// There may be far more links than rows, so only one batch's are held at a time.
+// There may be far more links than rows, so only one batch's are kept at a time.
 pub fn each_batch<E>(ancestry: Ancestry, visit: fn(Batch) fails E) {
   var tracer = Tracer.new(ancestry.history)
   for name, _ in ancestry.batches { visit(batch_named(ancestry, edit tracer, name)) }

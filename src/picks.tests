@@ -96,8 +96,9 @@ test "a pick that overdraws its place is refused by the rules for picks" {
   expect held(lot + ["ship,heap,S,60,,,", "ship,heap,T,50,,,A"]) == too_little(3, 60, "heap", 50, 4)
 }
 
-test "any other row that overdraws a bin is left to the balancing" {
-  expect held(["receive,,heap,100,A,,", "ship,heap,S,101,,,", "ship,heap,T,50,,,A"]) == ""
+test "any other row that overdraws a bin is refused as the balancing would" {
+  expect held(["receive,,heap,100,A,,", "ship,heap,S,101,,,", "ship,heap,T,50,,,A"])
+    == "book:3: 101 g leaves 'heap', which holds 100 g"
 }
 
 // The line of the first row is 2.
