@@ -3,7 +3,7 @@ part proofs/ancestry
 
 import ./balances { Account }
 import ./books { Entry, Event, Movement, To }
-import ./lots { Lot, Lots }
+import ./lots { Lot, SplitLots }
 import ./parcels { Grams, History, Label, Parcel, ParcelId, Part, grams_of }
 import ./picks
 import ./places { Place, PlaceId }
@@ -21,7 +21,7 @@ pub data Shipment { parcel: ParcelId, grams: Grams, returned: Int = 0 }
 pub type Ancestry {
   pub readonly history: History,
   pub readonly batches: Map<Text, Batch>,
-  pub readonly lots: Lots,  // just those with several deliveries
+  pub readonly split_lots: SplitLots,
   pub readonly shipments: Map<Text, Shipment>,
   pub readonly accounts: List<Account>,
   pub readonly places: ProofOnly<List<Place>>,
@@ -30,9 +30,9 @@ pub type Ancestry {
   claim @accounts.map(account => account.place) == @places
   claim balances.agree(@accounts, @entries)
   claim books.are_in_order(@entries)
-  claim lots.agree(@lots, @entries)
+  claim lots.agree(@split_lots, @entries)
   claim every entry in @entries { not lots.is_uneven_pick(@entries, entry) }
-  claim batches_agree(@batches, @lots, @history, @entries)
+  claim batches_agree(@batches, @split_lots, @history, @entries)
   claim shipments_agree(@shipments, @history, @entries)
   // Nothing is in a batch or a shipment unless the rows give it a route there.
   claim batches_have_routes(@batches, @history, @places, @entries)
@@ -50,7 +50,7 @@ spec fn has_label_of(parcel: Parcel, event: Event) -> Bool {
 // may have more rows. It then has their totals, and any other batch has the weight of its one row.
 pub spec fn batches_agree(
   batches: Map<Text, Batch>,
-  several: Lots,
+  split_lots: SplitLots,
   history: History,
   entries: [Entry],
 ) -> Bool {
@@ -59,7 +59,7 @@ pub spec fn batches_agree(
       and entries[batch.row].names(name)
       and history.parcels.get(batch.parcel) is some(parcel)
       and parcel.time == entries[batch.row].time
-      and if entries[batch.row].delivers(name) and several.get(name) is some(lot) {
+      and if entries[batch.row].delivers(name) and split_lots.get(name) is some(lot) {
         parcel.label == Label.lot(name, lot.certified) and parcel.grams == lot.grams
       } else {
         has_label_of(parcel, entries[batch.row].event)
@@ -148,7 +148,7 @@ type Factory {
   history: History = History.new(),
   batches: Map<Text, Batch> = Map(),
   shipments: Map<Text, Shipment> = Map(),
-  lots: Lots,
+  split_lots: SplitLots,
   undelivered: Map<ParcelId, Undelivered> = Map(),  // by the lot's parcel
   stocks: List<Stock>,                              // what isn't held
   reserves: List<Reserve>,
@@ -160,8 +160,8 @@ pub fn follow(places: [Place], entries: [Entry]) -> Ancestry {
 
   claim if succeeds { result.places == places and result.entries == entries }
 
-  several = lots.with_several_deliveries(entries)
-  lots.refuse_uneven_picks(several, entries)
+  split_lots = lots.find_split(entries)
+  lots.refuse_uneven_picks(split_lots, entries)
 
   // This comes before the balancing, since it can say more about a pick that overdraws its place.
   picked = picks.effects(places, entries)
@@ -169,14 +169,14 @@ pub fn follow(places: [Place], entries: [Entry]) -> Ancestry {
   gains = gains_by_first_entry(accounts)
   prove every at, _ in gains { fills_no_bin(places, entries[at]) }
   var factory = Factory {
-    lots: several,
+    split_lots,
     stocks: places.map(place => Stock.new(place.kind.order)),
     reserves: places.map(_ => Reserve.new()),
   }
 
   for position in 0..entries.size {
     invariant every entry in entries[position..] { factory.is_at(entry.time) }
-    invariant lots.agree(factory.lots, entries)
+    invariant lots.agree(factory.split_lots, entries)
     invariant factory.has_recorded(entries[..position])
     invariant factory.has_stocks_for(places, entries[..position])
     invariant factory.has_routes(places, entries[..position])
@@ -189,12 +189,11 @@ pub fn follow(places: [Place], entries: [Entry]) -> Ancestry {
     factory.follow_row(places, entries, position, gains.get(position), loss, held, since)
   }
 
-  Factory { history, batches, lots: totals, shipments, .. } = take factory
   Ancestry {
-    history,
-    batches,
-    lots: totals,
-    shipments,
+    history: take factory.history,
+    batches: take factory.batches,
+    split_lots: take factory.split_lots,
+    shipments: take factory.shipments,
     accounts,
     places: proof_only(places),
     entries: proof_only(entries),
@@ -213,14 +212,14 @@ fn Factory.follow_row(
 ) {
   require at < entries.size
   proved require entries[at].event.is_plausible() and loss >= 0
-  proved require books.are_in_order(entries) and lots.agree(@lots, entries)
+  proved require books.are_in_order(entries) and lots.agree(@split_lots, entries)
   proved require gain is none or fills_no_bin(places, entries[at])
   proved require @is_at(entries[at].time) and @has_recorded(entries[..at])
   proved require @has_stocks_for(places, entries[..at]) and @has_routes(places, entries[..at])
   proved require batches_have_routes(@batches, @history, places, entries[..at])
   proved require every id: ParcelId { @loose(id) >= 0 }
 
-  claim identical(@lots, old @lots)
+  claim identical(@split_lots, old @split_lots)
   claim if succeeds { @is_at(entries[at].time) }
   claim if succeeds { @has_recorded(entries[..at + 1]) }
   claim if succeeds { @has_stocks_for(places, entries[..at + 1]) }
@@ -257,15 +256,18 @@ fn Factory.take_load(
 ) -> Part {
   proved require at < entries.size and entries[at].event == :moved(movement)
   proved require movement.is_plausible() and loss >= 0
-  proved require books.are_in_order(entries) and lots.agree(@lots, entries)
+  proved require books.are_in_order(entries) and lots.agree(@split_lots, entries)
   proved require @is_at(entries[at].time) and @has_recorded(entries[..at])
   proved require @has_routes(places, entries[..at])
   proved require batches_have_routes(@batches, @history, places, entries[..at])
   proved require every id: ParcelId { @loose(id) >= 0 }
 
-  claim identical(@lots, old @lots) and @stocks.size == old @stocks.size
+  claim identical(@split_lots, old @split_lots) and @stocks.size == old @stocks.size
   claim every id, stock in @stocks { stock.order == (old @stocks)[id].order }
-  claim if succeeds { batches_agree(@batches, @lots, @history, entries[..at + 1]) }
+  claim if succeeds {
+    batches_agree(@batches, @split_lots, @history, entries[..at + 1])
+  }
+
   claim if succeeds { shipments_agree(@shipments, @history, entries[..at]) }
   claim if succeeds { @has_routes(places, entries[..at]) }
   claim if succeeds {
@@ -303,7 +305,7 @@ fn Factory.take_load(
   entry = entries[at]
   if movement.from is :supplier(_)
       and movement.batch is some(name)
-      and @lots.get(name) is some(lot) {
+      and @split_lots.get(name) is some(lot) {
     @record_lot(entries, at, name, lot)
     prove batches_have_routes(@batches, @history, places, entries[..at + 1])
     return @deliver(entry.time, name, movement, lot)
@@ -354,13 +356,16 @@ fn loss_at_source(accounts: [Account], entries: [Entry], at: Size) -> Int {
 // The whole lot is one parcel, which links lead to, but each part of it only comes in by its row.
 fn Factory.record_lot(edit self, entries: [Entry], at: Size, name: Str, lot: Lot) {
   proved require at < entries.size and entries[at].delivers(name)
-  proved require @lots.get(name) == lot and lot.is_total_of(entries, name)
+  proved require @split_lots.get(name) == lot and lot.is_total_of(entries, name)
   proved require @is_at(entries[at].time)
-    and batches_agree(@batches, @lots, @history, entries[..at])
+    and batches_agree(@batches, @split_lots, @history, entries[..at])
   proved require every id: ParcelId { @loose(id) >= 0 }
 
   claim @history.continues(old @history)
-  claim if succeeds { batches_agree(@batches, @lots, @history, entries[..at + 1]) }
+  claim if succeeds {
+    batches_agree(@batches, @split_lots, @history, entries[..at + 1])
+  }
+
   claim if succeeds {
     @is_at(entries[at].time) and every id: ParcelId { @loose(id) >= 0 }
   }

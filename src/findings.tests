@@ -97,7 +97,7 @@ test "a lot is listed once, as of its first delivery, with the totals of them al
     listed.push((batch.name, batch.time))
     own = rows.filter(row => row.batch == batch.name)
     expect batch.contents.grams == own.sum(row => row.grams)
-    expect (followed.lots.get(batch.name)?.deliveries else 1) == own.size
+    expect (followed.split_lots.get(batch.name)?.deliveries else 1) == own.size
     if batch.made_in is none {
       certified = own.sum(row => row.certified)
       expect batch.contents.certified_grams == Range { least: certified, most: certified }

@@ -14,7 +14,8 @@ pub fn Lot.new(row: Size, delivery: Delivery) -> Lot {
 // Whether all of it is certified or none is, so that it's no matter which delivery a gram came in.
 pub fn Lot.is_uniform(self) -> Bool { @certified == 0 or @certified == @grams }
 
-pub type Lots = Map<Text, Lot>
+// A lot is split if it comes in several deliveries. Most aren't, and their one row says all.
+pub type SplitLots = Map<Text, Lot>
 
 pub spec fn delivered_grams(entries: [Entry], name: Text) -> Int {
   entries.sum(entry => if entry.delivers(name) { entry.grams() } else { 0 })
@@ -36,9 +37,9 @@ pub spec fn Lot.is_total_of(self, entries: [Entry], name: Text) -> Bool {
 }
 
 // Whether these are just the lots that several rows deliver.
-pub spec fn agree(lots: Lots, entries: [Entry]) -> Bool {
+pub spec fn agree(split_lots: SplitLots, entries: [Entry]) -> Bool {
   every name: Text {
-    if lots.get(name) is some(lot) {
+    if split_lots.get(name) is some(lot) {
       lot.deliveries > 1 and lot.is_total_of(entries, name)
     } else {
       entries.count(entry => entry.delivers(name)) <= 1
@@ -47,41 +48,43 @@ pub spec fn agree(lots: Lots, entries: [Entry]) -> Bool {
 }
 
 // Whether that name's first delivery is at this row, and is all that there is unless it's in
-// `lots`.
-spec fn starts_at(lots: Lots, entries: [Entry], name: Text, first_row: Size?) -> Bool {
+// `split_lots`.
+spec fn starts_at(split_lots: SplitLots, entries: [Entry], name: Text, first_row: Size?) -> Bool {
   at = first_row
-    else return not lots.has(name) and every entry in entries { not entry.delivers(name) }
+    else return not split_lots.has(name) and every entry in entries { not entry.delivers(name) }
 
   at < entries.size
     and entries[at].delivers(name)
     and (every earlier in 0..at { not entries[earlier].delivers(name) })
-    and (lots.has(name)
+    and (split_lots.has(name)
       or (entries.count(entry => entry.delivers(name)) == 1
         and delivered_grams(entries, name) == entries[at].grams()
         and delivered_certified(entries, name) == entries[at].certified()))
 }
 
-pub fn with_several_deliveries(entries: [Entry]) -> Lots {
+pub fn find_split(entries: [Entry]) -> SplitLots {
   proved require every entry in entries { entry.event.is_plausible() }
 
   claim agree(result, entries)
 
-  var first_rows = Map<Str, Size>(), lots = Lots()
+  var first_rows = Map<Str, Size>(), split_lots = SplitLots()
   for at, entry in entries {
-    invariant agree(lots, entries[..at])
-    invariant every each: Text { starts_at(lots, entries[..at], each, first_rows.get(each)) }
+    invariant agree(split_lots, entries[..at])
+    invariant every each: Text {
+      starts_at(split_lots, entries[..at], each, first_rows.get(each))
+    }
 
     delivery = entry.delivery() else continue
     first_row = first_rows.get_or_insert(delivery.lot, at)
     if first_row == at { continue }
     first = entries[first_row].delivery() else panic("that row is a delivery")
-    edit lot = lots.get_or_insert(delivery.lot, Lot.new(first_row, first))
+    edit lot = split_lots.get_or_insert(delivery.lot, Lot.new(first_row, first))
     lot.deliveries += 1
     lot.grams += delivery.grams
     lot.certified += delivery.certified
   }
 
-  lots
+  split_lots
 }
 
 // Whether this row picks a lot of several deliveries, which is only partly certified.
@@ -93,8 +96,8 @@ pub spec fn is_uneven_pick(entries: [Entry], entry: Entry) -> Bool {
 }
 
 // A slip can't say which delivery was picked, so it mustn't matter.
-pub fn refuse_uneven_picks(lots: Lots, entries: [Entry]) {
-  proved require agree(lots, entries)
+pub fn refuse_uneven_picks(split_lots: SplitLots, entries: [Entry]) {
+  proved require agree(split_lots, entries)
 
   claim succeeds == every entry in entries { not is_uneven_pick(entries, entry) }
   claim if fails Mistake(mistake) {
@@ -108,7 +111,7 @@ pub fn refuse_uneven_picks(lots: Lots, entries: [Entry]) {
   for entry in entries {
     :moved(row) = entry.event else continue
     name = row.from_batch else continue
-    if lots.get(name) is some(lot) and not lot.is_uniform() {
+    if split_lots.get(name) is some(lot) and not lot.is_uniform() {
       reason =
         "'{name}' is picked, but its deliveries aren't all wholly certified or all uncertified"
       fail entry.location.mistake("{reason}. The deliveries need a name each")

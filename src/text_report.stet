@@ -9,7 +9,7 @@ pub fn write<E>(ancestry: Ancestry, add: fn([u8]) fails E) {
   findings.each_batch(ancestry, batch => {
     how = if batch.made_in is some(place) { "made in {place}" } else { "received" }
     var title = "{batch.name}, {how} {batch.time}"
-    if ancestry.lots.get(batch.name) is some(lot) {
+    if ancestry.split_lots.get(batch.name) is some(lot) {
       title.add(" (first of {lot.deliveries.with_commas()} deliveries)")
     }
 

@@ -38,7 +38,7 @@ spec fn Factory.may_hold(self, site: To, batch: Text) -> Bool {
 }
 
 spec fn Factory.has_recorded(self, entries: [Entry]) -> Bool {
-  batches_agree(@batches, @lots, @history, entries)
+  batches_agree(@batches, @split_lots, @history, entries)
     and shipments_agree(@shipments, @history, entries)
 }
 
@@ -120,7 +120,7 @@ pub proof fn batch_weighs_its_rows(ancestry: Ancestry, name: Text) {
     == named_grams(ancestry.entries, name)
 
   batch = ancestry.batches[name]
-  if ancestry.entries[batch.row].delivers(name) and ancestry.lots.has(name) {
+  if ancestry.entries[batch.row].delivers(name) and ancestry.split_lots.has(name) {
     deliveries_weigh_all(ancestry.entries, name)
   } else {
     prove every at, entry in ancestry.entries { at == batch.row or not entry.names(name) }
