@@ -154,6 +154,16 @@ type Factory {
   reserves: List<Reserve>,
 }
 
+type Loss = Int where it >= 0
+
+// What later rows show about one row's load.
+data Hindsight {
+  loss: Loss,     // what its source is next found to lack, which it may have passed over
+  held: Int,      // how much of it later rows pick
+  since: Moment,  // the rest is as old as all that came into its place from this time on
+  gain: Grams?,   // what the run that it begins turns out to gain
+}
+
 pub fn follow(places: [Place], entries: [Entry]) -> Ancestry {
   proved require books.are_in_order(entries)
   proved require every entry in entries { entry.event.is_plausible() }
@@ -183,10 +193,12 @@ pub fn follow(places: [Place], entries: [Entry]) -> Ancestry {
     invariant batches_have_routes(factory.batches, factory.history, places, entries[..position])
     invariant every id: ParcelId { factory.loose(id) >= 0 }
 
-    loss = loss_at_source(accounts, entries, position)
-    held = picked.held_of(position)
-    since = picked.span_starts.get(position) else entries[position].time
-    factory.follow_row(places, entries, position, gains.get(position), loss, held, since)
+    factory.follow_row(places, entries, position, Hindsight {
+      loss: loss_at_source(accounts, entries, position),
+      held: picked.held_of(position),
+      since: picked.span_starts.get(position) else entries[position].time,
+      gain: gains.get(position),
+    })
   }
 
   Ancestry {
@@ -205,15 +217,12 @@ fn Factory.follow_row(
   places: [Place],
   entries: [Entry],
   at: Size,
-  gain: Grams?,
-  loss: Int,
-  held: Int,
-  since: Moment,
+  hindsight: Hindsight,
 ) {
   require at < entries.size
-  proved require entries[at].event.is_plausible() and loss >= 0
+  proved require entries[at].event.is_plausible()
   proved require books.are_in_order(entries) and lots.agree(@split_lots, entries)
-  proved require gain is none or fills_no_bin(places, entries[at])
+  proved require hindsight.gain is none or fills_no_bin(places, entries[at])
   proved require @is_at(entries[at].time) and @has_recorded(entries[..at])
   proved require @has_stocks_for(places, entries[..at]) and @has_routes(places, entries[..at])
   proved require batches_have_routes(@batches, @history, places, entries[..at])
@@ -239,8 +248,8 @@ fn Factory.follow_row(
       @reserves[place] = Reserve.new()
     }
     :moved(movement) => {
-      load = @take_load(places, entries, at, movement, loss)
-      @put_down(entry, movement, load, gain, held, since)
+      load = @take_load(places, entries, at, movement, hindsight.loss)
+      @put_down(entry, movement, load, hindsight)
     }
   }
 }
@@ -252,10 +261,10 @@ fn Factory.take_load(
   entries: [Entry],
   at: Size,
   movement: Movement,
-  loss: Int,
+  loss: Loss,
 ) -> Part {
   proved require at < entries.size and entries[at].event == :moved(movement)
-  proved require movement.is_plausible() and loss >= 0
+  proved require movement.is_plausible()
   proved require books.are_in_order(entries) and lots.agree(@split_lots, entries)
   proved require @is_at(entries[at].time) and @has_recorded(entries[..at])
   proved require @has_routes(places, entries[..at])
@@ -348,7 +357,7 @@ fn gains_by_first_entry(accounts: [Account]) -> Map<Size, Grams> {
 
 // A loss only shows when a place is found empty, but may have happened at any time since it last
 // was. So it counts for every row that took from the place in between.
-fn loss_at_source(accounts: [Account], entries: [Entry], at: Size) -> Int {
+fn loss_at_source(accounts: [Account], entries: [Entry], at: Size) -> Loss {
   :moved(movement) = entries[at].event else return 0
   if movement.from is :place(place) { accounts[place].loss_after(at) } else { 0 }
 }
@@ -416,8 +425,8 @@ fn Factory.deliver(edit self, now: Moment, name: Str, movement: Movement, lot: L
   @history.combine(:delivery(certified), now, [part])
 }
 
-fn Factory.pick_up(edit self, entry: Entry, movement: Movement, loss: Int) -> Part {
-  proved require @is_at(entry.time) and movement.is_plausible() and loss >= 0
+fn Factory.pick_up(edit self, entry: Entry, movement: Movement, loss: Loss) -> Part {
+  proved require @is_at(entry.time) and movement.is_plausible()
   proved require every id: ParcelId { @loose(id) >= 0 }
 
   claim if succeeds {
@@ -571,21 +580,11 @@ fn Factory.record_batch(edit self, entries: [Entry], name: Str, take batch: Batc
   @batches[name] = batch
 }
 
-// `held` is how much of the load later rows pick. The rest is as old as what came in from `since`
-// on.
-fn Factory.put_down(
-  edit self,
-  entry: Entry,
-  movement: Movement,
-  load: Part,
-  gain: Grams?,
-  held: Int,
-  since: Moment,
-) {
+fn Factory.put_down(edit self, entry: Entry, movement: Movement, load: Part, hindsight: Hindsight) {
   proved require @is_at(entry.time) and @history.has_by(load.parcel, entry.time)
   proved require movement.to is :place(_)
     or @history.is_parcel_of(load.parcel, entry.time, load.grams)
-  require 0 <= held <= load.grams
+  require 0 <= hindsight.held <= load.grams
   proved require every id: ParcelId { @loose(id) >= load.grams_of(id) }
 
   claim if succeeds { @is_at(entry.time) }
@@ -612,7 +611,11 @@ fn Factory.put_down(
     every id in 0..@stocks.size {
       @grams_in(id)
         == (old self).grams_in(id)
-          + if movement.to is :place(to) and to == id { load.grams + (gain else 0) } else { 0 }
+          + if movement.to is :place(to) and to == id {
+            load.grams + (hindsight.gain else 0)
+          } else {
+            0
+          }
     }
   }
 
@@ -630,6 +633,7 @@ fn Factory.put_down(
 
   match movement.to {
     :place(place) => {
+      Hindsight { held, since, gain, .. } = hindsight
       if held > 0 { @hold(place, Part { ..load, grams: held }) }
       if held < load.grams {
         @store(place, entry.time, since, Part { ..load, grams: load.grams - held })
