@@ -2,7 +2,7 @@
 part proofs/ancestry
 
 import ./balances { Account }
-import ./books { Entry, Event, Movement, To }
+import ./books { Delivery, Entry, Event, Movement, To }
 import ./lots { Lot, SplitLots }
 import ./parcels { Grams, History, Label, Parcel, ParcelId, Part, grams_of }
 import ./picks
@@ -149,8 +149,11 @@ type Factory {
   batches: Map<Text, Batch> = Map(),
   shipments: Map<Text, Shipment> = Map(),
   split_lots: SplitLots,
-  undelivered: Map<ParcelId, Undelivered> = Map(),  // by the lot's parcel
-  stocks: List<Stock>,                              // what isn't held
+  // What's still to come of each split lot, by its parcel. No answer depends on it. It's kept for
+  // the proof that no gram is used twice, which rests on the guard that keeps it from going
+  // below 0.
+  undelivered: Map<ParcelId, Undelivered> = Map(),
+  stocks: List<Stock>,  // what isn't held
   reserves: List<Reserve>,
 }
 
@@ -212,6 +215,33 @@ pub fn follow(places: [Place], entries: [Entry]) -> Ancestry {
   }
 }
 
+// A gain only shows at the end of a run, but may be in anything that the run gave out. So it goes
+// in with the run's first load. Adding it to the last batch would overstate what the others must
+// hold.
+fn gains_by_first_entry(accounts: [Account]) -> Map<Size, Grams> {
+  claim every at, _ in result {
+    any account in accounts {
+      account.place.kind is :machine and account.first_entries().has(at)
+    }
+  }
+
+  var gains = Map<Size, Grams>()
+  for account in accounts {
+    for run in account.runs {
+      if run.gain() > 0 { gains[run.first_entry] = run.gain() }
+    }
+  }
+
+  gains
+}
+
+// A loss only shows when a place is found empty, but may have happened at any time since it last
+// was. So it counts for every row that took from the place in between.
+fn loss_at_source(accounts: [Account], entries: [Entry], at: Size) -> Loss {
+  :moved(movement) = entries[at].event else return 0
+  if movement.from is :place(place) { accounts[place].loss_after(at) } else { 0 }
+}
+
 fn Factory.follow_row(
   edit self,
   places: [Place],
@@ -248,14 +278,14 @@ fn Factory.follow_row(
       @reserves[place] = Reserve.new()
     }
     :moved(movement) => {
-      load = @take_load(places, entries, at, movement, hindsight.loss)
+      load = @collect(places, entries, at, movement, hindsight.loss)
       @put_down(entry, movement, load, hindsight)
     }
   }
 }
 
-// Returns what this row moves, and records the batch that it names.
-fn Factory.take_load(
+// Gets what this row moves from wherever it comes from, and records the batch that it names.
+fn Factory.collect(
   edit self,
   places: [Place],
   entries: [Entry],
@@ -312,15 +342,13 @@ fn Factory.take_load(
   }
 
   entry = entries[at]
-  if movement.from is :supplier(_)
-      and movement.batch is some(name)
-      and @split_lots.get(name) is some(lot) {
-    @record_lot(entries, at, name, lot)
+  if movement.from is :supplier(_) {
+    received = @receive(entries, at)
     prove batches_have_routes(@batches, @history, places, entries[..at + 1])
-    return @deliver(entry.time, name, movement, lot)
+    return received
   }
 
-  load = @pick_up(entry, movement, loss)
+  load = @withdraw(entry, movement, loss)
   prove every source: Text {
     if @history.may_contain(load.parcel, source) {
       routes.may_move(places, entries[..at], entry, source)
@@ -335,99 +363,113 @@ fn Factory.take_load(
   load
 }
 
-// A gain only shows at the end of a run, but may be in anything that the run gave out. So it goes
-// in with the run's first load. Adding it to the last batch would overstate what the others must
-// hold.
-fn gains_by_first_entry(accounts: [Account]) -> Map<Size, Grams> {
-  claim every at, _ in result {
-    any account in accounts {
-      account.place.kind is :machine and account.first_entries().has(at)
-    }
-  }
-
-  var gains = Map<Size, Grams>()
-  for account in accounts {
-    for run in account.runs {
-      if run.gain() > 0 { gains[run.first_entry] = run.gain() }
-    }
-  }
-
-  gains
-}
-
-// A loss only shows when a place is found empty, but may have happened at any time since it last
-// was. So it counts for every row that took from the place in between.
-fn loss_at_source(accounts: [Account], entries: [Entry], at: Size) -> Loss {
-  :moved(movement) = entries[at].event else return 0
-  if movement.from is :place(place) { accounts[place].loss_after(at) } else { 0 }
-}
-
-// The whole lot is one parcel, which links lead to, but each part of it only comes in by its row.
-fn Factory.record_lot(edit self, entries: [Entry], at: Size, name: Str, lot: Lot) {
-  proved require at < entries.size and entries[at].delivers(name)
-  proved require @split_lots.get(name) == lot and lot.is_total_of(entries, name)
+// Every lot comes in here. The whole of it is one parcel, which links lead to, but a split lot's
+// grams only come in by their own rows.
+fn Factory.receive(edit self, entries: [Entry], at: Size) -> Part {
+  proved require at < entries.size and entries[at].event.is_plausible()
+  proved require books.are_in_order(entries) and lots.agree(@split_lots, entries)
   proved require @is_at(entries[at].time)
     and batches_agree(@batches, @split_lots, @history, entries[..at])
   proved require every id: ParcelId { @loose(id) >= 0 }
 
-  claim @history.continues(old @history)
+  claim @holds_nothing_new(old self)
   claim if succeeds {
     batches_agree(@batches, @split_lots, @history, entries[..at + 1])
   }
 
   claim if succeeds {
-    @is_at(entries[at].time) and every id: ParcelId { @loose(id) >= 0 }
+    @is_at(entries[at].time)
+      and @history.has_by(result.parcel, entries[at].time)
+      and result.grams == entries[at].grams()
   }
 
-  // The only batch that may be new is the lot, which is made of no other.
+  claim if succeeds {
+    every id: ParcelId { @loose(id) >= result.grams_of(id) }
+  }
+
+  // The load is only of its lot, and that's the only batch that may be new. It's made of no other.
+  claim if succeeds {
+    entries[at].event is :moved(row)
+      and row.batch is some(name)
+      and @batches.get(name) is some(batch)
+      and @history.passes_on_to(result.parcel, batch.parcel)
+  }
+
   claim if succeeds {
     every other, batch in @batches {
       (old @batches).get(other) == batch
         or (batch.row == at and every source: Text {
-          if @history.may_contain(batch.parcel, source) { source == name }
+          if @history.may_contain(batch.parcel, source) { entries[at].names(source) }
         })
     }
   }
 
-  if at != lot.first_row {
-    prove entries[..at][lot.first_row].delivers(name)
-    return
+  // A lot that isn't split is the load itself.
+  claim if succeeds
+      and entries[at].delivery() is some(delivery)
+      and not @split_lots.has(delivery.lot) {
+    @history.is_parcel_of(result.parcel, entries[at].time, delivery.grams)
+      and has_label_of(@history.parcels[result.parcel], entries[at].event)
   }
 
-  whole = @history.introduce(:lot(name, lot.certified), entries[at].time, lot.grams)
-  @record_batch(entries, name, Batch { parcel: whole.parcel, made_in: none, row: at })
-  @undelivered[whole.parcel] = whole.grams
+  now = entries[at].time
+  delivery = entries[at].delivery() else panic("a lot that's received has a name")
+  lot = @split_lots.get(delivery.lot) else Lot.new(at, delivery)
+  if at == lot.first_row {
+    whole = @history.introduce(:lot(delivery.lot, lot.certified), now, lot.grams)
+    @record_batch(entries, delivery.lot, Batch { parcel: whole.parcel, made_in: none, row: at })
+    if lot.deliveries == 1 { return whole }
+    @undelivered[whole.parcel] = whole.grams
+  } else {
+    prove entries[..at][lot.first_row].delivers(delivery.lot)
+  }
+
+  @split_off(now, delivery, lot)
 }
 
-fn Factory.deliver(edit self, now: Moment, name: Str, movement: Movement, lot: Lot) -> Part {
-  proved require movement.is_plausible() and @is_at(now)
-  proved require @batches.get(name) is some(batch) and @history.has_by(batch.parcel, now)
+// Takes one delivery's grams out of what's still to come of its lot.
+fn Factory.split_off(edit self, now: Moment, delivery: Delivery, lot: Lot) -> Part {
+  proved require 0 <= delivery.certified <= delivery.grams and @is_at(now)
+  proved require @batches.get(delivery.lot) is some(batch) and @history.has_by(batch.parcel, now)
   proved require every id: ParcelId { @loose(id) >= 0 }
 
   claim @history.continues(old @history) and @is_at(now) and @history.has_by(result.parcel, now)
-  claim result.grams == movement.grams
-  claim @batches.get(name) is some(batch) and @history.passes_on_to(result.parcel, batch.parcel)
+  claim result.grams == delivery.grams
+  claim @batches.get(delivery.lot) is some(batch)
+    and @history.passes_on_to(result.parcel, batch.parcel)
   claim every id: ParcelId { @loose(id) >= result.grams_of(id) }
 
   // Unless all the lot's grams are alike, a delivery has its own row's time and certified weight.
-  claim if not lot.is_uniform() and movement.from is :supplier(certified) {
-    @history.is_parcel_of(result.parcel, now, movement.grams)
-      and @history.parcels[result.parcel].label == :delivery(certified)
+  claim if not lot.is_uniform() {
+    @history.is_parcel_of(result.parcel, now, delivery.grams)
+      and @history.parcels[result.parcel].label == :delivery(delivery.certified)
   }
 
-  :supplier(certified) = movement.from else panic("a delivery comes from a supplier")
-  part = Part { parcel: @parcel_of(name), grams: movement.grams }
+  part = Part { parcel: @parcel_of(delivery.lot), grams: delivery.grams }
   @undelivered[part.parcel] -= part.grams
 
   // Only such a lot can be picked, and what's held has to be of its batch's own parcel.
   if lot.is_uniform() { return part }
   prove every id: ParcelId { @loose(id) >= part.grams_of(id) }
-  @history.combine(:delivery(certified), now, [part])
+  @history.combine(:delivery(delivery.certified), now, [part])
 }
 
-fn Factory.pick_up(edit self, entry: Entry, movement: Movement, loss: Loss) -> Part {
-  proved require @is_at(entry.time) and movement.is_plausible()
-  proved require every id: ParcelId { @loose(id) >= 0 }
+// Takes a load out of the place or the shipment that it's in.
+fn Factory.withdraw(edit self, entry: Entry, movement: Movement, loss: Loss) -> Part {
+  proved require movement.from is not :supplier(_) and movement.is_plausible()
+  proved require @is_at(entry.time) and every id: ParcelId { @loose(id) >= 0 }
+
+  claim @holds_nothing_new(old self) and identical(@batches, old @batches)
+  claim every name: Text {
+    @shipments.get(name)?.parcel == (old @shipments).get(name)?.parcel
+      and @shipments.get(name)?.grams == (old @shipments).get(name)?.grams
+  }
+
+  claim if succeeds {
+    @is_at(entry.time)
+      and @history.has_by(result.parcel, entry.time)
+      and result.grams == movement.grams
+  }
 
   claim if succeeds {
     every id: ParcelId { @loose(id) >= result.grams_of(id) }
@@ -439,15 +481,6 @@ fn Factory.pick_up(edit self, entry: Entry, movement: Movement, loss: Loss) -> P
   }
 
   claim if succeeds {
-    @is_at(entry.time)
-      and @history.has_by(result.parcel, entry.time)
-      and result.grams == movement.grams
-  }
-
-  claim @history.continues(old @history) and @stocks.size == old @stocks.size
-  claim every id, stock in @stocks { stock.order == (old @stocks)[id].order }
-  claim identical(@batches, old @batches)
-  claim if succeeds {
     every id in 0..@stocks.size {
       @grams_in(id)
         == (old self).grams_in(id)
@@ -455,7 +488,7 @@ fn Factory.pick_up(edit self, entry: Entry, movement: Movement, loss: Loss) -> P
     }
   }
 
-  // A row that picks holds only that batch.
+  // A row that picks moves only that batch.
   claim if succeeds and movement.from is :place(_) and movement.from_batch is some(name) {
     @batches.get(name) is some(batch)
       and if movement.keeps_label() {
@@ -479,22 +512,7 @@ fn Factory.pick_up(edit self, entry: Entry, movement: Movement, loss: Loss) -> P
     }
   }
 
-  claim every id: PlaceId {
-    every batch: Text {
-      if @may_hold(:place(id), batch) { (old self).may_hold(:place(id), batch) }
-    }
-  }
-
-  claim every name: Text {
-    @shipments.get(name)?.parcel == (old @shipments).get(name)?.parcel
-      and @shipments.get(name)?.grams == (old @shipments).get(name)?.grams
-  }
-
   parts: List<Part> = match movement.from {
-    :supplier(certified) => {
-      name = movement.batch else panic("a lot that's received has a name")
-      return @history.introduce(:lot(name, certified), entry.time, movement.grams)
-    }
     :place(place) if movement.from_batch is some(name) => {
       picked = @pick(place, name, movement.grams)
 
@@ -502,33 +520,19 @@ fn Factory.pick_up(edit self, entry: Entry, movement: Movement, loss: Loss) -> P
       if movement.keeps_label() { return picked }
       [picked]
     }
-    :place(place) => {
-      if movement.may_take_any() { @stocks[place].blend(edit @history, entry.time) }
-      @stocks[place].draw_past(edit @history, movement.grams, loss)
-    }
-    :shipment(name) => [@take_back(entry, name, movement.grams)]
+    :place(place) => @draw_stock(entry.time, place, movement, loss)
+    :shipment(name) => [@accept_return(entry, name, movement.grams)]
+    :supplier(_) => panic("what a supplier brings is received")
   }
 
-  label: Label = if movement.batch is some(name) { :made(name) } else { :unnamed }
-  prove every id: ParcelId { @loose(id) >= grams_of(parts, id) }
-  load = @history.combine(label, entry.time, parts)
-
-  // New parcels change nothing that's held. Saying so keeps the proof quick.
-  prove every id, reserve in @reserves {
-    every batch: Text {
-      if reserve.may_contain(@history, batch) {
-        (old @reserves)[id].may_contain(old @history, batch)
-      }
-    }
-  }
-
-  load
+  @bundle(entry.time, movement, parts)
 }
 
 fn Factory.parcel_of(self, label: Str) -> ParcelId {
   @batches.get(label)?.parcel else panic("a label is the name of an earlier batch")
 }
 
+// Takes grams that were held for this row.
 fn Factory.pick(edit self, place: PlaceId, name: Str, grams: Grams) -> Part {
   claim result.grams == grams and @reserves.size == old @reserves.size
   claim every id in 0..@stocks.size {
@@ -550,14 +554,59 @@ fn Factory.pick(edit self, place: PlaceId, name: Str, grams: Grams) -> Part {
     }
   }
 
+  claim @holds_nothing_new(old self)
+
   picked = Part { parcel: @parcel_of(name), grams }
   @reserves[place].release(picked)
   picked
 }
 
-fn Factory.take_back(edit self, entry: Entry, name: Str, grams: Grams) -> Part {
+// Takes grams that aren't held, for a row that doesn't pick.
+fn Factory.draw_stock(
+  edit self,
+  now: Moment,
+  place: PlaceId,
+  movement: Movement,
+  loss: Loss,
+) -> List<Part> {
+  proved require @is_at(now) and every id: ParcelId { @loose(id) >= 0 }
+
+  claim @holds_nothing_new(old self) and @is_at(now)
+  claim result.sum(part => part.grams) == movement.grams
+  claim every part in result { @history.has_by(part.parcel, now) }
+  claim every id: ParcelId { @loose(id) >= grams_of(result, id) }
+  claim every id in 0..@stocks.size {
+    @grams_in(id) == (old self).grams_in(id) - if id == place { movement.grams } else { 0 }
+  }
+
+  claim every batch: Text {
+    every part in result {
+      if @history.may_contain(part.parcel, batch) { (old self).may_hold(:place(place), batch) }
+    }
+  }
+
+  if movement.may_take_any() { @stocks[place].blend(edit @history, now) }
+  @stocks[place].draw_past(edit @history, movement.grams, loss)
+}
+
+// Takes goods that a customer sends back.
+fn Factory.accept_return(edit self, entry: Entry, name: Str, grams: Grams) -> Part {
   claim if succeeds {
     every id: ParcelId { @loose(id) == (old self).loose(id) + result.grams_of(id) }
+  }
+
+  claim @holds_nothing_new(old self)
+  claim if succeeds {
+    result.grams == grams and (old @shipments).get(name)?.parcel == result.parcel
+  }
+
+  claim every now: Moment {
+    if (old self).is_at(now) { @is_at(now) }
+  }
+
+  claim every other: Text {
+    @shipments.get(other)?.parcel == (old @shipments).get(other)?.parcel
+      and @shipments.get(other)?.grams == (old @shipments).get(other)?.grams
   }
 
   edit shipment = @shipments.get(name)
@@ -569,6 +618,29 @@ fn Factory.take_back(edit self, entry: Entry, name: Str, grams: Grams) -> Part {
 
   shipment.returned += grams
   Part { parcel: shipment.parcel, grams }
+}
+
+// Makes one parcel of the parts that a row has taken.
+fn Factory.bundle(edit self, now: Moment, movement: Movement, take parts: List<Part>) -> Part {
+  proved require movement.from is not :supplier(_)
+  proved require @is_at(now) and every part in parts { @history.has_by(part.parcel, now) }
+  proved require every id: ParcelId { @loose(id) >= grams_of(parts, id) }
+
+  claim @holds_nothing_new(old self) and @is_at(now)
+  claim every id: ParcelId { @loose(id) >= result.grams_of(id) }
+  claim result.grams == (old parts).sum(part => part.grams)
+  claim @history.is_parcel_of(result.parcel, now, result.grams)
+    and has_label_of(@history.parcels[result.parcel], :moved(movement))
+    and @history.parcels[result.parcel].parts == old parts
+  claim every batch: Text {
+    if @history.may_contain(result.parcel, batch) {
+      movement.batch == batch
+        or any part in old parts { (old @history).may_contain(part.parcel, batch) }
+    }
+  }
+
+  label: Label = if movement.batch is some(name) { :made(name) } else { :unnamed }
+  @history.combine(label, now, parts)
 }
 
 fn Factory.record_batch(edit self, entries: [Entry], name: Str, take batch: Batch) {

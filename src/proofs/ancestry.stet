@@ -47,6 +47,18 @@ spec fn Factory.grams_in(self, place: Int) -> Int {
   (@stocks.get(place)?.grams() else 0) + (@reserves.get(place)?.grams() else 0)
 }
 
+// Whether this goes on from the earlier factory, and no batch has come to any place or shipment.
+spec fn Factory.holds_nothing_new(self, earlier: Factory) -> Bool {
+  @history.continues(earlier.history)
+    and @stocks.size == earlier.stocks.size
+    and (every id, stock in @stocks { stock.order == earlier.stocks[id].order })
+    and every site: To {
+      every batch: Text {
+        if @may_hold(site, batch) { earlier.may_hold(site, batch) }
+      }
+    }
+}
+
 // Whether this is the earlier factory, with just that part put into that place.
 spec fn Factory.has_put(self, earlier: Factory, place: PlaceId, part: Part) -> Bool {
   @history.continues(earlier.history)
