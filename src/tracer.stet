@@ -7,6 +7,11 @@
 //
 // Passing a range from each parcel to the next would be quicker, but looser. It forgets that two
 // loads from one heap can't both have taken the same grams.
+//
+// There are two ways to add to a flow. The first, here, searches for one path at a time, and is
+// proved. With many small sources that's slow, so a sweep, in sweeps.stet, does the work of many
+// paths at once. A sweep is checked as it's applied, and only a search can show that a flow is the
+// maximum.
 part sweeps, proofs/tracer
 
 import ./flows { Cut, Ends, Flow, Material }
@@ -78,6 +83,9 @@ type Node {
 // Up to these numbers, paths and sources are quicker to deal with one at a time than by a sweep.
 const many_paths = 64
 const many_sources = 64
+
+// If filling the target afresh leaves more of the sources in doubt than this, it no longer pays.
+const max_percent_left_in_doubt = 75
 
 // It's made for one history, and keeps its tables from one question to the next, so that a question
 // only costs as much as the part of the history that it touches.
@@ -159,26 +167,25 @@ fn Tracer.most_of(edit self, question: Question) -> Int {
   claim flows.is_shown(@history, question.material(none), question.target, result)
   claim flows.can_reach(@history, question.material(none), question.target, result)
 
-  most = @fill(question, Set())
+  proof cleared_flow_is_empty(self, question)
+  most = @maximize_flow(question)
   proof flow_is_a_story(self, question, most)
   @clear_flow()
   most
 }
 
-// Brings as much as it can to the target, and returns how much.
-fn Tracer.fill(edit self, question: Question, avoid: Set<ParcelId>) -> Int {
-  proved require @is_ready_for(@history) and question.suits(@history)
+// Adds to the flow until no more can reach the target, and returns all that does. `head_start` is
+// how much reaches it already.
+fn Tracer.maximize_flow(edit self, question: Question, head_start: Int = 0) -> Int {
+  proved require question.suits(@history) and @has_head_start(question, head_start)
 
   claim @history == old @history and 0 <= result <= @history.parcels[question.target].grams
   claim @answers(question) and @delivers(question.target, result)
   claim flows.is_shown(@history, question.material(none), question.target, result)
 
-  prove every edge in @edges { edge.flow == 0 }
-  prove every node in @nodes { node.given == 0 }
   target = question.target
   grams = @history.parcels[target].grams
-  preferred = if avoid.is_empty() { 0 } else { @sweep(question, target, grams, avoid) }
-  arrived = preferred + @pull(question, target, grams - preferred)
+  arrived = head_start + @augment(question, target, grams - head_start)
   proof if arrived < @history.parcels[target].grams {
     search_shows_limit(self, question, Ends { target, arrived, source: target, given: 0 })
   }
@@ -256,29 +263,33 @@ fn Tracer.upper_bounds(edit self, question: Question, sources: [ParcelId]) -> Li
   claim @history == old @history and @is_full(question) and result.size == sources.size
   claim every at, grams in result { question.can_do_with(@history, sources[at], grams) }
 
-  @fill_up(question, Set())
+  proof cleared_flow_is_empty(self, question)
+  @fill_target(question)
   var bounds = sources.map(source => @nodes[source].given)
 
   // Many small sources may all have to hand over to a large one that's far away. So while it pays,
   // the target is filled again without the lighter of those that every flow so far has used.
+  grams = @history.parcels[question.target].grams
   var in_doubt = sources.filter(source => @nodes[source].given > 0)
   while in_doubt.size > many_sources {
     before = in_doubt.size
     @clear_flow()
-    @fill_up(question, lighter_of(@history, in_doubt))
+    proof cleared_flow_is_empty(self, question)
+    lighter = lighter_of(@history, in_doubt)
+    from_others = @augment_by_sweep(question, question.target, grams, avoid: lighter)
+    @fill_target(question, head_start: from_others)
     bounds = List.filled_by(sources.size, at => min(bounds[at], @nodes[sources[at]].given))
     in_doubt.retain(source => @nodes[source].given > 0)
-    if in_doubt.size > before * 3 / 4 { break }
+    if in_doubt.size > before * max_percent_left_in_doubt / 100 { break }
   }
 
   bounds
 }
 
-// Fills the target, with as little as it can from the sources to avoid.
-fn Tracer.fill_up(edit self, question: Question, avoid: Set<ParcelId>) {
-  proved require @is_ready_for(@history)
-    and question.suits(@history)
-    and question.supply is :anything(_)
+// Maximizes a flow of any material, which always brings the target its whole weight.
+fn Tracer.fill_target(edit self, question: Question, head_start: Int = 0) {
+  proved require question.suits(@history) and question.supply is :anything(_)
+  proved require @has_head_start(question, head_start)
   proved require not @history.parcels[question.target].parts.is_empty()
 
   claim @history == old @history and @is_full(question)
@@ -286,7 +297,7 @@ fn Tracer.fill_up(edit self, question: Question, avoid: Set<ParcelId>) {
     question.offer(@history, id) is none or question.can_do_with(@history, id, node.given)
   }
 
-  _filled = @fill(question, avoid)
+  _filled = @maximize_flow(question, head_start)
   proof if question.supply is :anything(depth) {
     flows.sources_cover_weight(@history, question.target, depth, _filled)
   }
@@ -307,7 +318,7 @@ fn Tracer.hand_over(edit self, question: Question, source: ParcelId) -> Int {
   claim question.leaves(@history, source, result) and @nodes[source].given == result
 
   given = @nodes[source].given
-  left = given - @pull(question, source, given)
+  left = given - @augment(question, source, given)
   spec grams = @history.parcels[question.target].grams
   proof if left > 0 {
     search_shows_limit(self, question, Ends {
@@ -329,8 +340,9 @@ fn Tracer.hand_over(edit self, question: Question, source: ParcelId) -> Int {
   left
 }
 
-// Brings as much as it can of `wanted` to the sink from the other sources, and returns how much.
-fn Tracer.pull(edit self, question: Question, sink: ParcelId, wanted: Int) -> Int {
+// Brings as much as it can of `wanted` to the sink from the other sources, and returns how much. It
+// goes a path at a time, with one sweep if that takes many.
+fn Tracer.augment(edit self, question: Question, sink: ParcelId, wanted: Int) -> Int {
   proved require sink < @nodes.size
     and wanted >= 0
     and @answers(question)
@@ -344,76 +356,18 @@ fn Tracer.pull(edit self, question: Question, sink: ParcelId, wanted: Int) -> In
 
   claim result == wanted or (@has_reached(sink) and @has_searched(question, sink, []))
 
-  var pulled = 0, paths = 0
-  while pulled < wanted {
+  var arrived = 0, paths = 0
+  while arrived < wanted {
     (source, spare) = @nearest_source(question, sink) else break
-    pulled += @send(question, source, sink, min(spare, wanted - pulled))
+    arrived += @send(question, source, sink, min(spare, wanted - arrived))
 
     // A path for each of many small sources would walk the same long chain again and again.
     paths += 1
-    if paths == many_paths and pulled < wanted {
-      pulled += @sweep(question, sink, wanted - pulled, Set())
+    if paths == many_paths and arrived < wanted {
+      arrived += @augment_by_sweep(question, sink, wanted - arrived)
     }
   }
 
-  pulled
-}
-
-// Brings up to `wanted` to the sink in one go, and returns how much. The proposal isn't proved, so
-// the claims rest on the checks here.
-fn Tracer.sweep(
-  edit self,
-  question: Question,
-  sink: ParcelId,
-  wanted: Int,
-  avoid: Set<ParcelId>,
-) -> Int {
-  proved require sink < @nodes.size and wanted >= 0
-  proved require @answers(question) and question.suits(@history)
-
-  claim @history == old @history and 0 <= result <= wanted and @answers(question)
-  claim @nodes[sink].given == (old @nodes)[sink].given
-  claim every id in 0..@nodes.size {
-    @excess(id) == (old self).excess(id) + if id == sink { result } else { 0 }
-  }
-
-  var gained = Map<ParcelId, Int>()
-  for change in @propose(question, sink, wanted, avoid) {
-    invariant @has_marks_of(old self) and @answers(question)
-    invariant every id in 0..@nodes.size {
-      net_into(@edges, id) == net_into(old @edges, id) + (gained.get(id) else 0)
-    }
-
-    edge = @edges[change.edge]
-    if not (0 <= edge.flow + change.grams <= edge.grams)
-        or question.offered_by(edge.to, @history.parcels[edge.to]) is not none {
-      panic("a proposal only uses the room that there is")
-    }
-
-    @add_flow(change.edge, change.grams)
-    gained.get_or_insert(edge.to, 0) += change.grams
-    gained.get_or_insert(edge.from, 0) -= change.grams
-  }
-
-  for id, grams in gained {
-    invariant every each in 0..@nodes.size {
-      @excess(each)
-        == (old self).excess(each)
-          + if each == sink or _rest.has(each) { gained.get(each) else 0 } else { 0 }
-    }
-
-    if id == sink or grams == 0 { continue }
-    given = @nodes[id].given - grams
-    offered = question.offered_by(id, @history.parcels[id]) else 0
-    if not (0 <= given <= offered) or @nodes[id].first_outlet is none {
-      panic("a proposal only takes what the sources can spare")
-    }
-
-    @nodes[id].given = given
-  }
-
-  arrived = gained.get(sink) else 0
-  if not (0 <= arrived <= wanted) { panic("a proposal brings no more than is wanted") }
   arrived
 }
 

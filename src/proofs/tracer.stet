@@ -118,6 +118,23 @@ spec fn Tracer.delivers(self, target: Int, grams: Int) -> Bool {
   }
 }
 
+// Whether the flow so far is one for this question, which brings that much to its target.
+spec fn Tracer.has_head_start(self, question: Question, grams: Int) -> Bool {
+  @answers(question)
+    and @history.parcels.get(question.target) is some(target)
+    and 0 <= grams <= target.grams
+    and @delivers(question.target, grams)
+}
+
+proof fn cleared_flow_is_empty(tracer: Tracer, question: Question) {
+  require tracer.is_ready_for(tracer.history) and question.suits(tracer.history)
+
+  claim tracer.has_head_start(question, 0)
+
+  prove every edge in tracer.edges { edge.flow == 0 }
+  prove every node in tracer.nodes { node.given == 0 }
+}
+
 spec fn Tracer.is_full(self, question: Question) -> Bool {
   @answers(question)
     and @history.parcels.get(question.target) is some(target)
