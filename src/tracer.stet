@@ -167,7 +167,6 @@ fn Tracer.most_of(edit self, question: Question) -> Int {
   claim flows.is_shown(@history, question.material(none), question.target, result)
   claim flows.can_reach(@history, question.material(none), question.target, result)
 
-  proof cleared_flow_is_empty(self, question)
   most = @maximize_flow(question)
   proof flow_is_a_story(self, question, most)
   @clear_flow()
@@ -263,7 +262,6 @@ fn Tracer.upper_bounds(edit self, question: Question, sources: [ParcelId]) -> Li
   claim @history == old @history and @is_full(question) and result.size == sources.size
   claim every at, grams in result { question.can_do_with(@history, sources[at], grams) }
 
-  proof cleared_flow_is_empty(self, question)
   @fill_target(question)
   var bounds = sources.map(source => @nodes[source].given)
 

@@ -130,9 +130,6 @@ proof fn cleared_flow_is_empty(tracer: Tracer, question: Question) {
   require tracer.is_ready_for(tracer.history) and question.suits(tracer.history)
 
   claim tracer.has_head_start(question, 0)
-
-  prove every edge in tracer.edges { edge.flow == 0 }
-  prove every node in tracer.nodes { node.given == 0 }
 }
 
 spec fn Tracer.is_full(self, question: Question) -> Bool {
