@@ -89,18 +89,32 @@ pub spec fn are_in_order(entries: [Entry]) -> Bool {
   }
 }
 
-// Each action uses some of these, and has to leave the others blank.
-const action_columns: [Str] = ["from", "to", "grams", "batch", "certified_grams", "from_batch"]
-const optional_columns: [Str] = ["from_batch"]
+// A book's header may leave out a column that isn't required.
+table Column      | is_required: Bool {
+  time            | true
+  action          | true
+  from            | true
+  to              | true
+  grams           | true
+  batch           | true
+  certified_grams | true
+  from_batch      | false
+}
 
-table Action | word: Str | columns: [Str] {
-  receive    | "receive" | ["to", "grams", "batch", "certified_grams"]
-  move       | "move"    | ["from", "to", "grams", "from_batch"]
-  make       | "make"    | ["from", "to", "grams", "batch", "from_batch"]
-  waste      | "waste"   | ["from", "grams", "from_batch"]
-  return_    | "return"  | ["from", "to", "grams", "from_batch"]
-  ship       | "ship"    | ["from", "to", "grams", "from_batch"]
-  empty      | "empty"   | ["from"]
+type Action = receive | move | make | waste | return_ | ship | empty
+
+fn Action.word(self) -> Str {
+  if self is :return_ { "return" } else { @name }
+}
+
+fn Action.uses(self, column: Column) -> Bool {
+  column is :time | :action or match self {
+    :receive => column is :to | :grams | :batch | :certified_grams
+    :move | :return_ | :ship => column is :from | :to | :grams | :from_batch
+    :make => column is :from | :to | :grams | :batch | :from_batch
+    :waste => column is :from | :grams | :from_batch
+    :empty => column is :from
+  }
 }
 
 // Rows with the same time stay in the order that they were given in.
@@ -110,11 +124,11 @@ pub fn read(books: [Sheet], places: Places) -> List<Entry> {
     every entry in result { entry.event.is_plausible() }
   }
 
-  columns = ["time", "action"] + action_columns
-  required_columns = columns.filter(column => not optional_columns.has(column))
+  required = Column.all.filter(column => column.is_required).map(column => column.name)
+  optional = Column.all.filter(column => not column.is_required).map(column => column.name)
   var entries = List<Entry>(), is_day_timed = Map<time.Date, Bool>(), total_grams = 0
   for book, sheet in books {
-    sheet.each_row(required_columns, optional_columns, row => {
+    sheet.each_row(required, optional, row => {
       invariant every entry in entries { entry.event.is_plausible() }
 
       Stamp { date, time_of_day, fraction } = read_time(row)
@@ -175,7 +189,7 @@ fn read_event(row: Row, places: Places) -> Event {
   }
 
   if from is :place(id) and to == :place(id) { fail row.mistake("'from' and 'to' are the same") }
-  batch: Text? = if action.columns.has("batch") { row.required("batch") } else { none }
+  batch: Text? = if action.uses(:batch) { row.required("batch") } else { none }
   :moved(Movement {
     from,
     to,
@@ -189,14 +203,14 @@ fn read_event(row: Row, places: Places) -> Event {
 // A cell that the action has no use for is refused, since its writer would expect it to count.
 fn read_action(row: Row) -> Action {
   word = row.required("action")
-  action = Action.all.first_where(each => word.equals_no_case_ascii(each.word)) else {
-    known = Action.all.map(each => each.word).join(", ")
+  action = Action.all.first_where(each => word.equals_no_case_ascii(each.word())) else {
+    known = Action.all.map(each => each.word()).join(", ")
     fail row.mistake("the action '{word}' isn't one of {known}")
   }
 
-  for column in action_columns {
-    if not action.columns.has(column) and row.optional(column) is not none {
-      fail row.mistake("'{column}' has to be blank when the action is {action.word}")
+  for column in Column.all {
+    if not action.uses(column) and row.optional(column.name) is not none {
+      fail row.mistake("'{column.name}' has to be blank when the action is {action.word()}")
     }
   }
 

@@ -41,16 +41,17 @@ pub fn newest_first_books(entries: [Entry]) -> Set<Size> {
   var by_line = List.filled_by(entries.size, at => at)
   by_line.sort_by_int(at => entries[at].location.line)
 
-  // Each row is compared with the one above it in its book.
-  var last_seen = Map<Size, Size>(), falling = Set<Size>(), rising = Set<Size>()
+  // Each row is compared with the one above it in its book, and the top row with itself.
+  var row_above = Map<Size, Size>(), falling = Set<Size>(), rising = Set<Size>()
   for at in by_line {
     book = entries[at].book
-    if last_seen.get(book) is some(above) and not entries[at].has_time_of(entries[above]) {
+    edit above = row_above.get_or_insert(book, at)
+    if not entries[at].has_time_of(entries[above]) {
       is_earlier = at < above
       if is_earlier { falling.add(book) } else { rising.add(book) }
     }
 
-    last_seen[book] = at
+    above = at
   }
 
   falling.difference(rising)
