@@ -14,22 +14,17 @@
 11. What a well-quoted remark says never changes a report.
 
 ## Other rules
-- A mixed bin or a machine is never taken to be evenly blended: what leaves on a row that doesn't pick may be any of the grams there that aren't held.
-- Age in an oldest-first bin counts from when material last entered it, so a return into it goes to the back. Loads that enter at the same recorded time are equally old, and either may be used first. So is a load that enters at the time of a `waste` or `return` row that takes from the bin without picking, and what that row left behind.
-- A bin can't give out more than it holds, and books in which one does are refused.
-- Only a machine's net gain in a run counts, and one that has given out all that went in is taken to hold nothing.
-- A machine's gain is uncertified and of no lot, and may be in anything that left in that run without being picked. So such a batch has no certain parent if it weighs no more than its run gained.
-- A machine's run ends at an `empty` row, or when it's loaded again after giving out all that went in. Nothing, not even waste, may leave it between an `empty` row and its next load.
+- A machine that has given out all that went in is taken to hold nothing.
+- A gain may be in anything that left in its run without being picked. So such a batch has no certain parent if it weighs no more than its run gained.
+- Nothing, not even waste, may leave a machine before its first load, or between an `empty` row and its next load.
 - A run that still holds material when the books end shows it as its discrepancy, and is marked as open.
-- A bin is emptied by an `empty` row, or by having its last gram taken.
 - A loss in an oldest-first bin reaches back past a time when the bin had only held grams, since it wasn't empty.
 - Only a `make` row makes a batch. What leaves a machine by any other row keeps the batches that it went in as.
-- A shipment has the time of its last row. A return may be any part of it, can't exceed what's still out, and closes it to further rows.
+- A return from a shipment may be any part of it, can't exceed what's still out, and closes it to further `ship` rows.
 - The rows of one day must all have a time of day, or all lack one. A time with a zone is refused, and 14:30 is the same time as 14:30:00. Every digit of a fraction of a second counts for the order of rows and for whether two books clash, but reported times and ages in an oldest-first bin stop at the millisecond.
 - Of several clashes, one of the earliest is named. If books have several faults, a delivery that's in two books is named first, then a book that runs newest first, a clash between books, a pick of a lot whose deliveries aren't certified alike, and only then a row that takes what isn't there.
 - A row that picks and also overdraws its place is refused by the rules for picks: as picking too much, or else together with the earlier row that took its grams. A row that overdraws a bin without picking is refused as overdrawing, whatever is picked later.
-- No limit is set on the size of books or shipments.
 - Weights are whole grams above 0, and all the books' weights together must be under 2^63.
 - A filled cell that the row's action doesn't use is refused. So are a row with more or fewer cells than its header, a heading that's repeated, a place that isn't in the note, a place called `supplier`, a shipment with a place's name, and a book that's given twice. A copy of a book counts as another book, so it's refused for its deliveries or its clashes.
-- Names are compared exactly, apart from spaces around them, including no-break and ideographic ones. Headings, actions and kinds may be in any case. Other columns are ignored, so a row with nothing but a remark counts as blank. Cells may be separated by commas, semicolons, tabs or bars, and the header alone shows which.
+- Names are compared exactly, apart from spaces around them, including no-break and ideographic ones. Headings, actions and kinds may be in any case. A row with nothing but a remark counts as blank. Cells may be separated by commas, semicolons, tabs or bars, and the header alone shows which.
 - The text report leaves out origins that just repeat the parents. It rounds a least or an exact percentage down, and a most up.

@@ -1,34 +1,77 @@
 # lot-ancestry
 
-Turns a garment factory's stock books into batch links. For every batch and shipment, it gives:
+This command reads a garment factory's stock books, and works out which lots of yarn and fabric went into each batch and shipment. It also gives the least and the most certified cotton that each could contain. It's for whoever has to answer for that cotton, such as the factory's staff, an auditor or a traceability service.
 
-- its **parents** (the batches it was made from) and its **origins** (the received lots behind those). Each is *certain*, with the least weight that must be there, or merely *possible*
-- the **least and most certified cotton** that it could contain.
+Stock books record weights, and seldom say which grams were taken. So the program never assumes an even blend, and keeps what is certain apart from what is only possible.
 
-It also balances every machine run and every bin. It never assumes an even blend. Half of a batch may hold none of a lot that's certainly in the whole, so a chain of certain parents needn't make a certain origin.
+## A first report
+You need a *note* that lists the factory's bins and machines, which are its *places*. This is example/first/places.csv:
 
-## Running it
-Build it with `stet build`, and then:
+    place,kind
+    store,mixed
+    knitter,machine
+    rack,oldest-first
 
-    tmp/main example/places.csv example/mill.csv example/sewing.csv
-    tmp/main example/places.csv example/mill.csv example/sewing.csv --json
+You also need one or more *books*, with a row for each movement. In example/first/book.csv, two lots of yarn come in, half of the yarn is knitted, and most of the fabric is shipped:
 
-The first prints [example/report.txt](example/report.txt), which includes:
+    time,action,from,to,grams,batch,certified_grams
+    2026-03-01,receive,,store,800,Organic,800
+    2026-03-01,receive,,store,200,Plain,
+    2026-03-02,move,store,knitter,500,,
+    2026-03-03,make,knitter,rack,480,Fabric,
+    2026-03-03,waste,knitter,,15,,
+    2026-03-03,empty,knitter,,,,
+    2026-03-04,ship,rack,Order-1,400,,
 
-    Order-17, shipped 2026-03-09 10:00:00 (2,000 g of it came back)
-      80,000 g, of which 39,000 to 80,000 g (48.7% to 100.0%) is certified
-      parent  Shirts-1   certain, at least 80,000 g
-      origin  Y-organic  certain, at least 39,000 g
-      origin  Y-plain    possible
+Build the program with `stet build`, and run it:
 
-The second prints one object with the lists `batches`, `shipments`, `runs` and `bins`, whose fields are at the top of [src/findings.stet](src/findings.stet).
+    tmp/main example/first/places.csv example/first/book.csv
 
-It exits with 1 for a mistake in the note or the books, naming the file and the line, with 2 for a wrong command line or an unreadable file, and with 3 if output was lost, or quietly with 141 if its pipe was closed. A discrepancy isn't an error.
+It prints this report:
 
-## The input
-All files are CSV in UTF-8. The first is the note of places, with the columns `place` and `kind`. A kind is `mixed` or `oldest-first` for a bin, or `machine` for any process, such as knitting, dyeing or sewing.
+    BATCHES
 
-The rest are stock books, with the columns `time`, `action`, `from`, `to`, `grams`, `batch` and `certified_grams`, and if you like `from_batch`. A time is `2026-03-02` or `2026-03-02 14:30`, with seconds if you like, and all books share one clock. Record each movement once, in any book, and leave the cells that it doesn't use blank.
+    Organic, received 2026-03-01 00:00:00
+      800 g, of which 800 g (100.0%) is certified
+
+    Plain, received 2026-03-01 00:00:00
+      200 g, of which 0 g (0.0%) is certified
+
+    Fabric, made in knitter 2026-03-03 00:00:00
+      480 g, of which 280 to 480 g (58.3% to 100.0%) is certified
+      parent  Organic  certain, at least 280 g
+      parent  Plain    possible
+
+    SHIPMENTS
+
+    Order-1, shipped 2026-03-04 00:00:00
+      400 g, of which 200 to 400 g (50.0% to 100.0%) is certified
+      parent  Fabric   certain, at least 400 g
+      origin  Organic  certain, at least 200 g
+      origin  Plain    possible
+
+    MACHINE RUNS, in grams
+
+    machine  started               in  out  waste  discrepancy
+    knitter  2026-03-02 00:00:00  500  480     15            5
+
+    BINS, in grams
+
+    bin       in  out  waste  discrepancy  on hand
+    store  1,000  500      0            0      500
+    rack     480  400      0            0       80
+
+A *batch* is any named material, and a *lot* is a batch that came from a supplier. *Parents* are the batches that something was made from, and *origins* are the lots behind those. Both are called *links*. The order may have all 200 g of the plain yarn or none, so that origin is only *possible*. At least 200 g must be organic, so that one is *certain*. A chain of certain parents needn't make a certain origin, since part of a batch may have none of a lot that's in the whole.
+
+With `--json`, it prints one object with the lists `batches`, `shipments`, `runs` and `bins`, whose fields are at the top of [src/findings.stet](src/findings.stet). There are longer books in [example/](example).
+
+It exits with 1 if it refuses the note or the books, and names the file and the line. It exits with 2 for a wrong command line or an unreadable file, with 3 if output was lost, and quietly with 141 if its pipe was closed.
+
+## The rules
+[NOTES.md](NOTES.md) has the finer points.
+
+### Writing the books
+All files are CSV in UTF-8. A time is `2026-03-02` or `2026-03-02 14:30`, with seconds if you like, and all books share one clock. Record each movement once, in any book, and leave the cells that it doesn't use blank. The column `from_batch` is optional, and is explained under Picks.
 
 | action | from | to | grams | batch | certified_grams | from_batch |
 |-|-|-|-|-|-|-|
@@ -41,113 +84,99 @@ The rest are stock books, with the columns `time`, `action`, `from`, `to`, `gram
 | `ship`, on one row or several | place | shipment | yes | | | if known |
 | `empty`: cleaned out, or found empty | place | | | | | |
 
-Until a machine is recorded as `empty`, whatever hasn't come out of it may still be inside, and may turn up in any later batch.
+### Bins and machines
+A *load* is the material that one row moves.
 
-## A lot in several deliveries
-A `receive` row may repeat the name on an earlier `receive` row, in any book and into any place. Those rows are *deliveries* of one lot. This is [example/deliveries.csv](example/deliveries.csv), in which `greige-bin` is mixed:
+- What leaves a `mixed` bin may be any of the grams in it.
+- An `oldest-first` bin gives out first what entered it first, so a return goes to the back. Loads that enter at the same time are equally old, and either may go first.
+- A bin can't give out more than it holds. It's emptied by an `empty` row, or by having its last gram taken, and its *stretch* is the time from one emptying to the next.
+- A `machine` is any process, such as knitting, dyeing or sewing. What leaves it may be any of the grams in it, so whatever hasn't come out may turn up in a later batch. Its *run* ends at an `empty` row, or when it's loaded again after giving out all that went in.
+- A *discrepancy* is what went in, less what came out or was wasted, and isn't an error. Stock that's missing when a place is found `empty` is a *loss*. If a run gives out more than went in, that's a *gain*, which is uncertified and of no lot.
 
-    time,action,from,to,grams,batch,certified_grams
-    2026-03-01,receive,,greige-bin,600,Y,600
-    2026-03-02,receive,,greige-bin,400,Y,300
-    2026-03-03,ship,greige-bin,Order-1,500,,
+### Losses, waste and returns in an oldest-first bin
+- If the bin is found `empty` with L grams missing, that much may have been passed over. In that stretch, a `move`, `make` or `ship` row of W grams may take any of the oldest W + L grams that the books have in the bin, or any grams if it holds fewer. What's passed over keeps its age, and other stretches are unaffected.
+- A `waste` row, or a `return` row to anywhere, may take any grams in the bin. All that stays behind then counts as having entered at that row's time, so it's equally old, and still goes before later loads.
 
-Its report includes:
+Both rules can apply in one stretch, and both can lengthen the lists of possible links.
 
-    Y, received 2026-03-01 00:00:00 (first of 2 deliveries)
-      1,000 g, of which 900 g (90.0%) is certified
+### Rows with the same time
+Within one book, the higher row comes first. Two rows *clash* if they have exactly the same time and use the same place or shipment, and at least one takes from it or empties it. `supplier` doesn't count as a place.
 
-    Order-1, shipped 2026-03-03 00:00:00
-      500 g, of which 400 to 500 g (80.0% to 100.0%) is certified
-      parent  Y  certain, at least 500 g
+- Rows of different books that clash are refused. Give them times of day, or use `--in-order` to vouch that the book that's named first comes first. Without that option, the order of the books changes only the order of listing.
+- If a book's times fall at least once and never rise, it runs newest first, and its rows of one time may be backwards too. It's refused if two of them clash, even with `--in-order`. List such a book oldest first.
 
-- Both reports list the lot once, in the position and with the time of its first delivery, and with the totals of its rows. Only the text says how many deliveries it had.
-- A link is to the lot as a whole, so it can be certain even if no one delivery has to be there. Links are in the order in which batches are listed.
-- Each delivery keeps its own certified weight, and takes its own turn in an oldest-first bin.
-- Every delivery has the lot's name as its label, so one pick may draw on several. But a slip can't say which, so such a lot can only be picked if all its deliveries are wholly certified, or none has any certified cotton. Otherwise the books are refused at the earliest row that picks it, whenever and wherever the deliveries came, and they need a name each.
-- `receive` rows in different books that have the same time, place, lot, weight and certified weight are taken to be copies, and are refused, even with `--in-order`. Within one book, they're two deliveries.
-- A `make` row needs a new name, and a `receive` row can't use the name of a batch that was made.
+### Deliveries
+`receive` rows that share a name, in any book and into any place, are *deliveries* of one lot, as in [example/deliveries.csv](example/deliveries.csv). A `make` row needs a new name, and a `receive` row can't use the name of a batch that was made.
 
-## Saying which batch was picked
-A row with a `from_batch` *picks*: all its grams were of that batch, though they may be any grams of it. This is [example/slips.csv](example/slips.csv), in which `greige-bin` is mixed:
+- The lot is listed once, in the position and with the time of its first delivery, and with the totals of them all. Only the text report says how many there were.
+- A link is to the whole lot, so it can be certain even if no one delivery has to be there. Links are in the order in which batches are listed.
+- Each delivery keeps its own certified weight and place, and takes its own turn in an oldest-first bin.
+- `receive` rows in different books with the same time, place, lot, weight and certified weight are refused as *copies*, even with `--in-order`. Within one book, they're two deliveries.
 
-    time,action,from,to,grams,batch,certified_grams,from_batch
-    2026-03-01,receive,,greige-bin,1000,F-organic,1000,
-    2026-03-02,receive,,greige-bin,1000,F-plain,,
-    2026-03-03,ship,greige-bin,Order-1,900,,,
-    2026-03-04,move,greige-bin,finished-goods,600,,,F-organic
-    2026-03-05,ship,finished-goods,Order-2,600,,,F-organic
+### Picks
+A worker's *slip* may say which batch was taken. Write that batch in `from_batch`, and the row *picks*: all its grams were of that batch, though they may be any grams of it, of any age. [example/slips.csv](example/slips.csv) has two picks.
 
-With no picks, each order could be 0 to 100% certified. With them, Order-2 is all certified. Its 600 g were in the bin all along, so Order-1 has at most 400 g of certified cotton.
+- A load's *label* is the name that it can be picked by. That's the `batch` of a `receive` or `make` row, or the `from_batch` of a `move` or `return` row. Stock that's moved on a blank row has none, even if it can only be one batch. No label outlasts its stretch or run.
+- Picked grams are *held* for their row from when they came into the place, so a pick can change the figures of earlier rows. Picks are met in row order, each from the newest earlier loads with its label, of what isn't yet picked.
+- The rules above on which grams leave a place are for rows that don't pick, and for stock that isn't held. Missing grams are never held ones. A gain is never in a pick, and is there for other rows from the start of its run.
+- A pick from an oldest-first bin may really have been of any earlier load with its label in that stretch. So everything that entered in the *span* from the time of the first such load to that of the last is equally old, including what waste or a return left behind meanwhile. Spans join if they share a time, and other stock keeps its turn.
+- Books are refused if a row picks more than came in with that label, less earlier picks, and the message says how much could be picked. They're also refused if another row needs held grams, and the message names a later row that they're held for.
+- One pick may draw on several deliveries, but can't say which. So such a lot can only be picked if all its deliveries are wholly certified, or none has any certified cotton. Otherwise the earliest row that picks it is refused, whenever and wherever the deliveries came, and they need a name each.
 
-- **Labels.** Only grams that came into the place with that label can be picked. What a `receive` or `make` row puts in has its `batch` as its only label, and what a `move` or `return` row puts in has its `from_batch`. Labels don't outlast the emptying of a bin, or the end of a machine's run.
-- **Held grams.** Picked grams are *held* for their row from when they came into the place, so a pick can change the figures of earlier rows. Picks are met in row order, each from the newest earlier loads with its label, of what isn't yet picked. A pick may be of any age.
-- **Ages.** A pick from an oldest-first bin may really have been of any load with its label that came in before it, since the bin was last empty. So everything that entered from the time of the first such load to the time of the last is equally old, including what waste or a return left behind meanwhile. Such *spans* join if they share a time. Other stock keeps its turn.
-- **Other rows** follow the rules below on the stock that isn't held. Grams found missing are never held ones. A machine's gain is never in a pick, and counts as stock that isn't held from the start of its run.
-- **Refusals.** Books are refused if a row picks more than came in with that label, less earlier picks, or if a row that doesn't pick needs more than the stock that isn't held. The first message says how much could be picked, and the second also names a later row that grams are held for.
+## Limits
+The figures take the books at their word.
 
-## Where the books leave room for doubt
-- **Stock that's missing from an oldest-first bin.** If the bin is found `empty` with L grams missing, that much may have been passed over since it was last empty. In that stretch, a `move`, `make` or `ship` row of W grams may take any of the oldest W + L grams that the books have in the bin, or any grams if it holds fewer. What's passed over keeps its age, and other stretches are unaffected.
-- **Waste and returns from an oldest-first bin.** Unless it picks, a `waste` row, or a `return` row to anywhere, may take any grams in the bin that aren't held. All that stays behind then counts as having entered at that row's time, so it's equally old, and still goes before later loads. Both rules can apply in one stretch.
-- **Two books at the same time.** Books are refused if two rows in different books have exactly the same time and use the same place or shipment, and at least one of them takes from it or empties it. Rows that both only put in are fine, and `supplier` is no place. Give such rows times of day, or use `--in-order` to vouch that the book that's named first comes first. Without that option, the order of the books changes only the order of listing. Within one book, the higher row comes first.
-- **A book that runs newest first.** If a book's times fall at least once and never rise, its rows of one time may be backwards too. It's refused if two of them use the same place or shipment, and at least one takes from it or empties it, even with `--in-order`. List such a book oldest first.
-
-## How sure it is
-The figures take the books at their word, so these limits remain:
 - A loss counts only once an `empty` row shows it. Until then a least figure can be too high, and that row can widen figures that were reported before it.
-- A loss can lengthen the lists of possible links, since a few grams of any earlier lot in its stretch may have been passed over. So can waste and returns.
-- Picks are taken at their word. A wrong slip that the stock could have met gives wrong figures, for other rows too.
-- A slip can widen other rows' ranges. In an oldest-first bin it makes a span equally old, and on a `move` or a `return` it labels a newer load for a later pick to take.
-- A newest-first book isn't noticed if all its rows have one time, as a single day's export may, or if its times rise anywhere, as when two exports are joined. Its rows of one time are then followed backwards.
-- A copy is only noticed by a `receive` row that's the same in another book. A row that's repeated within one book, or copied with another time, place, name or weight, is counted twice. So is any other kind of row, unless it's refused as a clash or for its batch's name. Two suppliers' lots with one name count as one lot.
-- Other columns are ignored, even one whose heading is nearly `from_batch`, such as `from batch`. Its slips then don't count.
-- A quoted cell may span lines. So if two rows each end in a lone ditto mark (`"`), they're read as one, and the second is lost.
-- A shipment's name is one shipment, however far apart its rows are. An order number that's used again a year later is merged with the old one.
-- A shipment's figures are for all that was shipped. There are none for what the customer kept after a return, and certified grams that came back can be counted again in a later order.
-- Labeled stock that's moved on a blank row can't be picked again, even if it can only be one batch.
-- Dye or water should be a `receive` row into the machine, since only a machine's net gain is seen. If 5 g of unrecorded dye replaces 5 g of certified fabric, the batch is still called all certified.
+- A wrong slip that the stock could have met gives wrong figures, for other rows too. Even a true one can widen other rows' ranges, by making a span, or by labeling a newer load for a later pick to take.
+- Only a machine's net gain is seen, so record dye or water as a `receive` row into it. If 5 g of unrecorded dye replaces 5 g of certified fabric, the batch is still called all certified.
+- A newest-first book isn't noticed if all its rows have one time, or if its times rise anywhere, as when two exports are joined. Its rows of one time are then followed backwards.
+- A repeated row is counted twice, unless it's refused as a copy, as a clash or for its batch's name.
+- Two suppliers' lots with one name count as one lot. An order number that's used again, even a year later, is merged with the old shipment.
+- A shipment's figures are for all that was shipped, and not for what the customer kept. Certified grams that came back can be counted again in a later order.
+- Other columns are ignored, even one that's headed `from batch`, whose slips then don't count.
+- A quoted cell may span lines. So if two rows each end in a lone ditto mark (`"`), the second is lost.
 
-The program turns the rows into a *history*: a graph of which loads and heaps went into which. Certified ranges and links' least weights are proved right for that history. That it allows exactly what the books do is only tested.
+### Size
+No limit is set on size. A book of 1.2 million rows, with oldest-first bins and machines that are emptied after each run, takes 1 to 3 seconds and about 500 MB. Picks add about a fifth to the time, and deliveries add little. 10,000 short books take under a second. In these cases, time grows with the square of the size:
 
-The proofs don't cover reading the files or printing the reports. That the program never crashes or hangs is only tested too.
+| Case | Measured |
+|-|-|
+| Mixed bins or machines are never emptied | 35 s for 46,000 rows, with 1.7 GB of links, or 20 s for 30,000 rows of one lot |
+| The same, with thousands of small lots or gains behind each order | 5 s for 6,000 rows |
+| An oldest-first bin has a long stretch with a loss, or with frequent waste or returns | 3 s for 9,000 rows, with 1 GB of links |
+| An oldest-first bin has a long span | 3 s for 15,000 rows |
+| One shipment or batch is made of very many lots, deliveries, batches or rows | 2 s for 10,000 lots, or 4 s for 20,000 batches |
 
-**Proved of the books**
-- Rows are followed in order of time. Only `receive` rows share a name. Each batch has the time of the first row that names it and the weight of them all, and a lot has their certified weight. A shipment has the weight of all its rows, and the time of the last.
-- No batch has a parent or an origin that first arrived, or was made, after it.
-- A link is only made where the rows give the material a route, as defined in [src/routes.stet](src/routes.stet). Once a place is found `empty`, or a bin's last gram is taken, it passes on only the batches that later rows bring into it.
-- A row that picks takes only that batch, so it can only pass on that batch and what it may have been made of. No gram is used twice, whether it's held or not.
-- Without `--in-order`, books that break the rule for "Two books at the same time" are refused, and that check refuses no others.
-- The same goes for a delivery that two books both record, and for rows that clash within a book that was found to run newest first, with `--in-order` or without. Finding which books run that way is only tested.
-- Books that pick a lot of several deliveries, which is only partly certified, are refused. That check names the earliest such row, and refuses no other books.
-- An oldest-first bin keeps the stock that isn't held in order of age, and gives out the oldest first. If L grams may be passed over, a load of W grams may hold just the batches that may be in the oldest W + L. Working out L, and when waste, returns or picks make stock equally old, is only tested.
-- In every machine run, grams in equal grams out plus waste and discrepancy. Every run is reported, and a machine's runs add up to just the weights in, out and wasted of its rows.
-- Every bin is reported, with the weights in, out, wasted and on hand that its rows give. It balances, and neither its discrepancy nor its stock is below 0.
-- Books are refused if a row overdraws a bin, or takes from a machine that isn't loaded. That check names such a row's file and line, and refuses no other books. Nothing is reported from books that are refused.
-- A least certified weight is at least 0 and no more than the most, and the most is no more than the whole weight. A link's least weight is within the whole weight too.
+Time can grow with the cube if the same material keeps going round between places that are never emptied. The worst case that was found took 27 s for 2,500 rows.
 
-The rules on arrival, routes and picks treat a lot as a whole. That a batch has none of a delivery that came later, or was cleared out earlier, is only tested.
+## What is proved, and what is only tested
+The program turns the rows into a *history*, which is a graph of which loads and heaps of stock went into which. It works out its figures from that. The figures are proved right for the history, but that the history allows exactly what the books do is only tested.
 
-**Proved of the history,** for every way that material could have gone through it, as defined in [src/flows.stet](src/flows.stet):
-- The certified cotton in a batch or a shipment is within the reported range, and some way reaches each end of it.
+**These are proved of the history,** for every way that material could have gone through it ([src/flows.stet](src/flows.stet)):
+- The certified cotton in a batch or a shipment is within its range, and some way reaches each end. Ranges and links' least weights lie between 0 and the whole weight.
 - A link's least weight is always there, and some way needs no more. A link is certain just when that's above 0.
 - The links are to just the batches that the history leads back to.
 
-Where there are many small sources, a quicker method that isn't proved proposes how they flow. Each proposal is checked as it's used, so a wrong one would crash the program, and couldn't give a wrong figure.
+A quicker method for many small sources isn't proved. Its answers are checked on every call, so a wrong one would crash the program, and couldn't give a wrong figure. The figures are also tested against a library's maximum flow.
 
-**Only tested**
-- That the history allows exactly what the books do. It's proved to invent no route, but not to keep every one, nor to put a machine's gain in the right place. On small random books, all links and figures match a model that tries every path of every gram. Those books come in three files, and move material among two bins of each kind, two machines and two shipments. The figures also match a library's maximum flow, on longer histories too.
-- Which loss a row is given, which rows may take any grams, and the weights and the age of what's passed over or left behind. The model has those rules. Random books are also acted out with any grams vanishing, wasted or returned, and every range and link must be true of the outcome.
-- Which grams are held for a pick, its span, and the other refusals of picks. The model has those rules too. Random books are acted out with picks from any labeled load, and every range and link must be true of the outcome. Slips that are written from what really happened are accepted and give true figures, unless they pick a lot whose deliveries aren't certified alike. On random books, picks change no run or balance, and with no oldest-first bin, books with picks have no wider range or further link than with none.
-- That a lot is linked at most once and in its place, that each delivery's certified cotton only goes where that delivery could, and that sharing a name changes no run or balance. The model has deliveries too.
-- That the order of books with no clash changes no link or figure, that a book which is listed newest first gives the same figures or is refused, and that a refusal names rows that clash or are copies.
-- Where one run ends and the next begins, its times, and whether it's open. Also where a batch was made, how a time is written in a record, and how much of a shipment came back.
-- Reading the files, whatever their remarks say, the order of rows with the same time, and all other refusals.
-- That each batch and shipment is printed once, and that the text and the JSON say what the records do.
+**These are proved of the books:**
+- Rows are followed in order of time, and only `receive` rows share a name. A batch has the time of its first row and the weight of them all, and a lot has their certified weight. A shipment has the weight of all its rows, and the time of the last.
+- No batch has a parent or an origin that first arrived, or was made, after it.
+- A link is only made where the rows give the material a route ([src/routes.stet](src/routes.stet)), so an emptied place passes on only what later rows bring into it. A row that picks takes only that batch, and no gram is used twice.
+- An oldest-first bin keeps the stock that isn't held in order of age, and gives out the oldest first. If L grams may be passed over, a load of W grams may hold just the batches that may be in the oldest W + L.
+- Every run and bin is reported, and balances. A machine's runs add up to the weights of its rows, and so do a bin's figures. A bin's stock and discrepancy are never below 0.
+- The checks for clashes and for copies refuse just the books that have them.
+- The check for picks of deliveries that aren't certified alike refuses just such books, and names the earliest such row.
+- The check for a row that overdraws a bin, or takes from an unloaded machine, refuses just such books, and names such a row.
+- Nothing is reported from books that are refused.
 
-## Size
-A book of 1.2 million rows, with oldest-first bins and machines that are emptied after each run, took 1 to 3 seconds and 500 MB, or about a fifth longer and 560 MB when its moves, waste and shipments all picked. It takes about as long if its lots come in many deliveries. 10,000 short books took under a second. Time grows with the square of the size in these cases:
-- Mixed bins or machines are never emptied, so each batch may descend from all earlier ones. 46,000 such rows gave 1.7 GB of links in 35 seconds. Even with just one lot, 30,000 rows took 20 seconds. It takes about five times as long if each order may draw on thousands of small lots or gains: 6,000 such rows took 5 seconds.
-- An oldest-first bin goes a long time without being empty, and has a loss, or frequent waste or returns. 6,000 lots and 3,000 shipments in one such stretch gave 1 GB of links in 3 seconds.
-- An oldest-first bin has a long span, which makes it like a mixed one. 15,000 rows of one lot, which kept being delivered and picked, took 3 seconds.
-- One shipment or batch is made of very many lots, deliveries, batches or rows. 10,000 lots took up to 2 seconds, and 20,000 batches 4 seconds.
-
-It can grow faster, up to the cube, if the same material keeps going round between places that are never emptied. 1,800 rows that reworked nearly all of a store 600 times took 3 seconds, and 2,500 rows that passed half of one back and forth took 27.
+**These are only tested,** by examples, by comparing small random books with a slow model that tries every path of every gram, and by acting random books out with grams going missing, wasted, returned and picked:
+- The history keeps every route that the books allow, and puts a gain in the right place.
+- Each row is given the right loss, and waste, returns and picks make the right stock equally old.
+- The right grams are held for a pick. Picks change no run or balance, and with no oldest-first bin they widen no range and add no link.
+- A lot is linked once and in its place, and sharing a name changes no run or balance. The proofs treat a lot as a whole, so it's only tested that each delivery and its certified cotton go just where that delivery could.
+- A book that runs newest first is found, and gives the same figures or is refused. The order of books with no clash changes no link or figure, and a refusal names rows that do clash or are copies.
+- Runs begin and end at the right rows. Times, where a batch was made and how much of a shipment came back are reported rightly.
+- The files are read rightly, rows with the same time keep their order, and all other refusals are right.
+- Both reports print each batch and shipment once, and say what was found.
+- The program never crashes or hangs.

@@ -1,8 +1,19 @@
 #!/bin/sh
-# Runs the built program on the README's example.
+# Runs the built program on the examples.
 set -eu
 
-example=$(dirname "$0")/../example
+project=$(dirname "$0")/..
+example=$project/example
+
+# README.md's indented lines are the first example's note, book, command and report, as they are.
+command='example/first/places.csv example/first/book.csv'
+(cd "$project" && "$PROGRAM" $command) > report.txt
+{
+  cat "$example/first/places.csv" "$example/first/book.csv"
+  echo "tmp/main $command"
+  grep . report.txt
+} > expected.txt
+sed -n 's/^    //p' "$project/README.md" | diff expected.txt -
 
 "$PROGRAM" "$example/places.csv" "$example/mill.csv" "$example/sewing.csv" > report.txt
 diff "$example/report.txt" report.txt

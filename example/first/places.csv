@@ -1,0 +1,4 @@
+place,kind
+store,mixed
+knitter,machine
+rack,oldest-first
